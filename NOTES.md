@@ -1,0 +1,36 @@
+# Notes
+
+## Open questions
+- **Is a client one account, or a whole company?** The brief says that clients can't see others' voyages, so a voyage belongs to the one account that opened it. Colleagues don't share voyages.
+- **Who enters the terms of the deal?** The client does, when they open the voyage. They or an analyst can correct them, but once a report is out only an analyst can.
+- **Does "about 13 knots" allow a margin?** None is applied, and nor is any correction for currents. If the deal has a margin, enter the speed with it taken off.
+- **What if a ship crosses the date line and has one date twice?** A voyage has one entry for each date, so its log has to be kept by UTC days.
+
+## Rules that always hold
+A *client* hires ships. An *analyst* works for the firm. An *admin* is an analyst who also gives out roles.
+
+Who may see and do what:
+- A client sees only their own voyages, and can't tell that anyone else's exist. Analysts see them all.
+- Only a voyage's client enters, corrects or removes its days' distances and hours.
+- Only an analyst enters or changes the weather, or issues a report.
+- Nobody judges their own voyage. A client who becomes an analyst is still the client of the voyages that they opened.
+- A voyage never passes to another client.
+
+How a voyage is judged:
+- A day counts only when both its wind and its waves are within that voyage's limits. Exactly on a limit is within it. A day with no weather yet doesn't count.
+- The good weather speed is the distance of the days that count, divided by their hours.
+- The hours lost are the time that the whole distance takes at that speed, less the time that it takes at the promised speed. A ship that keeps its promise loses none.
+- If no day counts, there's no verdict: no speed, and no hours lost.
+
+Reports:
+- A report has the voyage's figures as they stood when it was issued, which are the ones that the analyst was looking at.
+- An issued report is never changed or removed. A correction is a new report, with the next number.
+- A report isn't issued until the voyage has a day, and every day has its weather.
+
+## Other rules that a user would notice
+- Distances are in nautical miles, speeds in knots, wind in Beaufort force and waves in meters.
+- A day has more than 0 and at most 25 hours, since a ship's clocks go back as it sails west. It may have no distance, but it can't average over 50 knots.
+- A day can't be logged before its date has begun somewhere on Earth. A voyage has at most 366 days.
+- Speeds and hours are shown to the nearest hundredth, but the verdict and the hours lost come from unrounded figures.
+- If the ship didn't move on any day that counts, it missed its promise, but the hours lost can't be worked out.
+- Removing a day leaves its weather, which applies again if that date is logged again.
