@@ -1,0 +1,17 @@
+// The deal under which a ship is hired for a voyage.
+import ./measures { DailyHire, PromisedSpeed, WaveHeight, WindForce }
+
+pub type Name = Text
+  where not it.is_blank() and it.char_count() <= 60, "Enter a name of up to 60 characters."
+
+// The owner promises `speed` for as long as the wind and the waves stay within their limits.
+pub data Terms {
+  speed: PromisedSpeed,
+  max_wind: WindForce,
+  max_waves: WaveHeight,
+  daily_hire: DailyHire?,
+}
+
+pub data Charter { ship: Name, company: Name, from_port: Name, to_port: Name, terms: Terms }
+
+pub fn Charter.route(self) -> Text { "{@from_port} to {@to_port}" }

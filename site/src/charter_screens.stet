@@ -1,0 +1,86 @@
+// The form for a voyage's ship, ports and terms.
+import editing { Draft }
+import router
+import ../../share/charter { Charter }
+import ../../src/voyages
+import ./layout { Field, Shell }
+
+view NewVoyageScreen() at "/voyages/new" in Shell {
+  var draft = Draft<Charter>.blank()
+
+  <title>"New voyage"</title>
+  <hgroup>
+    <h1>"New voyage"</h1>
+    <p>"Copy the promise from your charter party. You'll log the days at sea next."</p>
+  </hgroup>
+  <form
+    class="card short-form"
+    edits={edit @draft}
+    key={1}
+    on.submit={
+      _ = await Server.voyages.open(form)
+      form.reset()
+      router.push("/")
+    }
+  >
+    <CharterFields draft={edit @draft}/>
+    <footer>
+      <button type="button" on.click={router.push("/")}>"Cancel"</button>
+      <button class="primary">"Open voyage"</button>
+    </footer>
+  </form>
+}
+
+view CharterFields(edit draft: Draft<Charter>) {
+  <h2>"The voyage"</h2>
+  <div class="columns fields">
+    <Field label="Ship" value={edit @draft.ship} required autofocus/>
+    <Field
+      label="Hired by"
+      value={edit @draft.company}
+      required
+      autocomplete="organization"
+      placeholder="Company"
+    />
+  </div>
+  <div class="columns fields">
+    <Field label="From" value={edit @draft.from_port} required placeholder="Port"/>
+    <Field label="To" value={edit @draft.to_port} required placeholder="Port"/>
+  </div>
+  <hgroup>
+    <h2>"The promise"</h2>
+    <p>"A day counts only if both its wind and its waves are at or under these limits."</p>
+  </hgroup>
+  <div class="columns fields">
+    <Field
+      label="Promised speed (knots)"
+      value={edit @draft.terms.speed}
+      inputmode="decimal"
+      required
+    />
+    <Field
+      label="Wind limit (Beaufort)"
+      value={edit @draft.terms.max_wind}
+      inputmode="numeric"
+      required
+    />
+    <Field
+      label="Wave limit (meters)"
+      value={edit @draft.terms.max_waves}
+      inputmode="decimal"
+      required
+    />
+  </div>
+  <small class="muted">
+    "If the deal says “about”, take its margin off the speed. Douglas sea state 3 means waves of up to 1.25 meters."
+  </small>
+  <hgroup>
+    <h2>"The hire"</h2>
+    <p>"Give the rate, and we'll put a price on any hours lost."</p>
+  </hgroup>
+  <Field
+    label="US dollars a day (optional)"
+    value={edit @draft.terms.daily_hire}
+    inputmode="numeric"
+  />
+}

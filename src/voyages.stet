@@ -1,0 +1,51 @@
+// Opening voyages, and listing them.
+import calls
+import codec
+import server/backend { After, Tx, User }
+import server/private_rows { Private }
+import ../share/charter { Charter }
+import ./access { Pass }
+import ./account
+import ./state { State, Voyage }
+
+pub data ListedVoyage { key id: Text, charter: Charter, client: Text, opened_at: Moment }
+pub data VoyageList { voyages: List<ListedVoyage>, may_open: Bool }
+
+// Gives the newest voyages first.
+export query list(user: User, db: State) -> VoyageList {
+  voyages = access.all_passes(db, user).map(pass => listed(db, pass))
+  VoyageList {
+    voyages: voyages.sorted_by(voyage => voyage.opened_at).reversed(),
+    may_open: access.may_open_voyages(user),
+  }
+}
+
+fn listed(db: State, pass: Pass) -> ListedVoyage {
+  voyage = pass.voyage(db)
+  ListedVoyage {
+    id: pass.id,
+    charter: voyage.charter,
+    client: account.name_of(db, pass.client_id()),
+    opened_at: voyage.opened_at,
+  }
+}
+
+// Returns the voyage's id. That's random, since the store's own ids have a counter in them, which
+// would tell a client how busy the others are.
+export mutation open(_user: User, charter: Charter) -> After<Opening, Text> {
+  After(Opening { id: codec.hex(Random.bytes(12)), charter })
+}
+
+data Opening { id: Text, charter: Charter }
+
+Opening is backend.Change {
+  fn save(self, user: User, edit db: State, edit tx: Tx) -> Text {
+    if not access.may_open_voyages(user) {
+      fail calls.forbidden("Only a client can open a voyage.")
+    }
+
+    if db.voyages.has(@id) { panic("random ids don't repeat") }
+    db.voyages.insert(@id, Private(user.id, Voyage { charter: @charter, opened_at: tx.now }))
+    @id
+  }
+}
