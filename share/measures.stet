@@ -3,10 +3,32 @@
 
 pub type Knots = Decimal(2)
 pub type Meters = Decimal(2)
+pub type Miles = Decimal(1)
+pub type Hours = Decimal(2)
 
 pub type PromisedSpeed = Knots where 1 <= it <= 50, "Enter a speed from 1 to 50 knots."
 pub type WindForce = Int where 0 <= it <= 12, "Enter a Beaufort force from 0 to 12."
 pub type WaveHeight = Meters where 0 <= it <= 30, "Enter a wave height from 0 to 30 meters."
+pub type DayMiles = Miles where 0 <= it <= 1_250, "Enter a distance from 0 to 1,250 miles."
+
+// A ship that sails west puts its clocks back, so noon to noon can take 25 hours.
+pub type DayHours = Hours where 0 < it <= 25, "Enter more than 0 and up to 25 hours."
 
 // In whole US dollars.
 pub type DailyHire = Int where 1 <= it <= 1_000_000, "Enter from 1 to 1,000,000 dollars a day."
+
+// Miles are counted in tenths, and hours and knots in hundredths. So in those units, a speed is
+// this many times the distance over the time.
+pub const speed_scale = 1_000
+
+pub fn speed(miles: Miles, hours: Hours) -> Knots {
+  Knots.units(divide_to_nearest(miles.units * speed_scale, hours.units))
+}
+
+// A half goes up.
+pub fn divide_to_nearest(amount: Int, divisor: Int) -> Int {
+  require amount >= 0 and divisor > 0
+  claim result >= 0 and -divisor < 2 * (result * divisor - amount) <= divisor
+
+  (amount + divisor / 2) / divisor
+}

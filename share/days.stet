@@ -1,0 +1,42 @@
+// A day at sea, and whether its weather was good enough for it to count.
+import time
+import ./charter { Terms }
+import ./measures { DayHours, DayMiles, Knots, WaveHeight, WindForce }
+
+// What the client logs. The limit on speed catches a distance with a digit too many.
+pub data Run { miles: DayMiles, hours: DayHours }
+  where miles.units <= hours.units * 5, "That's over 50 knots. Check the distance and the hours."
+
+// What the analyst finds.
+pub data Weather { wind: WindForce, waves: WaveHeight }
+
+pub data Day { key date: time.Date, run: Run, weather: Weather? }
+
+pub fn Run.speed(self) -> Knots { measures.speed(@miles, @hours) }
+
+pub table Standing | label: Str {
+  counts     | "Counts"
+  too_windy  | "Wind over limit"
+  too_rough  | "Waves over limit"
+  both_over  | "Both over limit"
+  no_weather | "Awaiting weather"
+}
+
+pub fn Day.standing(self, terms: Terms) -> Standing {
+  weather = @weather else return :no_weather
+  standing_for(weather.wind > terms.max_wind, weather.waves > terms.max_waves)
+}
+
+table standing_for(is_wind_over: Bool, are_waves_over: Bool) -> Standing {
+  false | false => :counts
+  true  | false => :too_windy
+  false | true  => :too_rough
+  true  | true  => :both_over
+}
+
+pub fn Day.counts(self, terms: Terms) -> Bool {
+  claim result
+    == (@weather is some(seen) and seen.wind <= terms.max_wind and seen.waves <= terms.max_waves)
+
+  @standing(terms) is :counts
+}

@@ -1,0 +1,80 @@
+import time
+import ./days { Run, Weather }
+import ./measures { DayHours, DayMiles, WaveHeight, WindForce }
+
+const usual = Terms { speed: 13, max_wind: 4, max_waves: 1.25, daily_hire: none }
+
+fn sailed(miles: DayMiles, hours: DayHours, wind: WindForce = 3, waves: WaveHeight = 1) -> Day {
+  Day {
+    date: time.date(Moment.epoch()),
+    run: Run { miles, hours },
+    weather: Weather { wind, waves },
+  }
+}
+
+test "a day on both limits counts, and one that's over either doesn't" {
+  expect sailed(300, 24, wind: 4, waves: 1.25).standing(usual) is :counts
+  expect sailed(300, 24, wind: 5, waves: 1.25).standing(usual) is :too_windy
+  expect sailed(300, 24, wind: 4, waves: 1.26).standing(usual) is :too_rough
+  expect sailed(300, 24, wind: 5, waves: 1.26).standing(usual) is :both_over
+}
+
+test "the good days' speed is weighted by their hours, and applied to the whole distance" {
+  // 450 miles in 36 hours is 12.5 knots. 650 miles take 52 hours at that, and 50 at 13 knots.
+  found = assess(usual, [sailed(288, 24), sailed(200, 24, wind: 7), sailed(162, 12)])
+  expect found.good == Totals { days: 2, miles: 450, hours: 36 }
+  expect found.whole == Totals { days: 3, miles: 650, hours: 60 }
+  expect found.verdict == Verdict { speed: 12.5, outcome: :missed(2) }
+  expect hire_for(2, 18_000) == 1_500
+}
+
+test "there's no verdict unless a day counts" {
+  unweathered = Day { ..sailed(300, 24), weather: none }
+  expect assess(usual, []).verdict is none
+  expect assess(usual, [unweathered, sailed(200, 24, waves: 3)]).verdict is none
+}
+
+test "a ship that's on or over its promise loses nothing, however slow it is in a storm" {
+  days = [sailed(each(312, 340), 24), sailed(40, 24, wind: 10)]
+  expect assess(usual, days).verdict?.outcome == :kept
+}
+
+test "a speed that only rounds up to the promise has still missed it" {
+  expect assess(usual, [sailed(311.9, 24)]).verdict == Verdict { speed: 13, outcome: :missed(0.01) }
+}
+
+test "a ship that didn't move in good weather has no figure for its loss" {
+  days = [sailed(0, 24), sailed(200, 24, wind: 7)]
+  expect assess(usual, days).verdict == Verdict { speed: 0, outcome: :stood_still }
+}
+
+test "the worst year that can be logged doesn't overflow" {
+  terms = Terms { ..usual, speed: 50 }
+  days = List.filled(182, sailed(0, 25))
+    + [sailed(0.1, 25)]
+    + List.filled(183, sailed(1_250, 25, wind: 9))
+  lost = assess(terms, days).verdict?.hours_lost() else never
+  expect lost == 10_465_312_500 and hire_for(lost, 1_000_000) == 436_054_687_500_000
+}
+
+fn as_float<D: Decimal>(amount: D) -> F64 { "{amount}".to_float() else never }
+
+test "agrees with the sum as it's done on a calculator" (terms: Terms, days: List<Day>) {
+  var distance = 0.0, miles = 0.0, hours = 0.0
+  for day in days {
+    distance += as_float<Miles>(day.run.miles)
+    weather = day.weather else continue
+    if weather.wind > terms.max_wind or weather.waves > terms.max_waves { continue }
+    miles += as_float<Miles>(day.run.miles)
+    hours += as_float<Hours>(day.run.hours)
+  }
+
+  found = assess(terms, days).verdict
+  expect (found is none) == (hours == 0.0)
+  verdict = found else return
+  expect (as_float(verdict.speed) - miles / hours).abs() < 0.00501
+  expect (verdict.hours_lost() is none) == (miles == 0.0)
+  lost = verdict.hours_lost() else return
+  expected = max(0.0, distance / (miles / hours) - distance / as_float<Knots>(terms.speed))
+  expect (as_float(lost) - expected).abs() < 0.00501
+}
