@@ -1,5 +1,6 @@
 // A day at sea, and whether its weather was good enough for it to count.
 import time
+import zone
 import ./charter { Terms }
 import ./measures { DayHours, DayMiles, Knots, WaveHeight, WindForce }
 
@@ -15,11 +16,11 @@ pub data Day { key date: time.Date, run: Run, weather: Weather? }
 pub fn Run.speed(self) -> Knots { measures.speed(@miles, @hours) }
 
 pub table Standing | label: Str {
-  counts     | "Counts"
-  too_windy  | "Wind over limit"
-  too_rough  | "Waves over limit"
-  both_over  | "Both over limit"
-  no_weather | "Awaiting weather"
+  counts           | "Counts"
+  too_windy        | "Wind over limit"
+  too_rough        | "Waves over limit"
+  both_over        | "Both over limit"
+  no_weather       | "Awaiting weather"
 }
 
 pub fn Day.standing(self, terms: Terms) -> Standing {
@@ -40,3 +41,12 @@ pub fn Day.counts(self, terms: Terms) -> Bool {
 
   @standing(terms) is :counts
 }
+
+// Every screen and report has all of a voyage's days, so there has to be a limit.
+pub const max_days = 366
+
+// We don't know where the ship is, and the first clocks are 14 hours ahead of UTC.
+pub fn has_begun(date: time.Date, now: Moment) -> Bool { date <= time.date(now + 14h) }
+
+// Reports cross borders, so the month is always a word.
+pub fn day_name(date: time.Date) -> Text { zone.format("%-d %b %Y", date.start_of_day()) }

@@ -16,3 +16,7 @@
 .sign-in-again > .row { order: -1 }
 .sign-in-again::backdrop { background: var(--background) }
 fieldset[name=code] { display: contents }
+
+.beside-fields { align-self: end }
+.apart { margin-inline-end: auto }
+.panel { --gap: 1.25rem }

@@ -1,8 +1,11 @@
 // Who may see and do what. A voyage's rows are private, so queries and mutations read them through
 // a Pass from this module, and don't test the user themselves.
 import calls
+import time
 import server/backend { User }
 import server/private_rows { Private, Reader }
+import ../share/days { Day, Run }
+import ../share/figures { Figures }
 import ./roles { Role }
 import ./state { State, Voyage }
 
@@ -39,7 +42,32 @@ pub fn all_passes(db: State, user: User) -> List<Pass> {
   ids.map(id => pass_for(db, user, id))
 }
 
+// ## What each side may do
+
 pub fn may_open_voyages(user: User) -> Bool { not is_analyst(user) }
+
+pub type Action = keep_log | enter_weather
+
+// The first row that matches wins.
+table refusal(side: Side, action: Action) -> Str? {
+  :client  | :keep_log      => none
+  :analyst | :keep_log      => "Only the client can change the log."
+  :client  | :enter_weather => "The weather is entered by the firm's analysts, and never by the client."
+  :analyst | :enter_weather => none
+}
+
+pub fn permit(db: State, user: User, id: Str, action: Action) -> Pass {
+  pass = pass_for(db, user, id)
+  if refusal(pass.side, action) is some(reason) { fail calls.forbidden(reason) }
+  pass
+}
+
+// The page offers just these.
+pub fn Pass.allowed(self) -> List<Action> {
+  Action.all.filter(action => refusal(@side, action) is none)
+}
+
+// ## A voyage's rows
 
 pub fn Pass.client_id(self) -> Str { @reader.owner }
 
@@ -47,6 +75,19 @@ pub fn Pass.read<T: Copy + Owned>(self, stored: Private<T>) -> T {
   stored.read(@reader) else panic("a voyage's rows belong to its client")
 }
 
+pub fn Pass.seal<T>(self, take row: T) -> Private<T> { Private(@reader.owner, row) }
+
 pub fn Pass.voyage(self, db: State) -> Voyage {
   @read(db.voyages.get(@id) else panic("a pass is for a voyage that exists"))
+}
+
+pub fn Pass.run_on(self, db: State, date: time.Date) -> Run? {
+  @read(try db.runs.get((@id, date))).run
+}
+
+pub fn Pass.figures(self, db: State) -> Figures {
+  days = db.runs.all()
+    .under(@id)
+    .map(row => Day { date: row.key().1, run: @read(row.value()).run, weather: none })
+  Figures { charter: @voyage(db).charter, days }
 }

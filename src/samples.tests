@@ -1,5 +1,12 @@
-// The voyage that most tests use.
+// The voyage that most tests use, and their helpers. A scene starts on 1 March 2027.
+import test_tabs { BrowserTab, css }
+import time
+import server/scenarios { TestClient }
 import ../share/charter { Charter, Name, Terms }
+import ../share/days { Day, Run }
+import ../share/measures { DayHours, DayMiles }
+import ./logbook { LogEntry }
+import ./voyages
 
 pub fn sample_charter(ship: Name = "Petrel") -> Charter {
   Charter {
@@ -9,4 +16,25 @@ pub fn sample_charter(ship: Name = "Petrel") -> Charter {
     to_port: "Rotterdam",
     terms: Terms { speed: 13, max_wind: 4, max_waves: 1.25, daily_hire: 18_000 },
   }
+}
+
+pub fn feb(day: Int) -> time.Date {
+  time.Date.of(2027, 2, day) else panic("February has 28 days")
+}
+
+pub fn entry(day: Int, miles: DayMiles, hours: DayHours = 24) -> LogEntry {
+  LogEntry { date: feb(day), run: Run { miles, hours } }
+}
+
+pub fn open_voyage(client: TestClient, ship: Name = "Petrel") -> Text {
+  client.send(Server.voyages.open(sample_charter(ship)))
+}
+
+pub fn days_of(viewer: TestClient, id: Str) -> List<Day> {
+  viewer.send(Server.voyages.one(id)).figures.days
+}
+
+// Returns the cells in one row of the screen's table, counting from 1.
+pub fn row_of(tab: BrowserTab, number: Int) -> List<Text> {
+  tab.texts(css("tbody tr[aria-rowindex='{number + 1}'] > *"))
 }

@@ -1,17 +1,21 @@
 // What the server saves, and the rules that it follows. Rows are held in memory, and each change is
 // synced to a log on disk before the reply is sent.
+import time
 import server/members
 import server/private_rows { Private }
 import server/saved_state
 import server/store
 import ../share/charter { Charter }
+import ../share/days { Run }
 import ./roles { Role }
 
 // A form shows the message that follows each `where`.
 pub type UserName = Text
   where not it.is_blank() and it.char_count() <= 100, "Enter a name of up to 100 characters."
 
+// A row isn't sent to the page as it is, so a field that's added to one stays on the server.
 pub data Voyage { charter: Charter, opened_at: Moment }
+pub data RunRow { run: Run }
 
 pub data VoyageIndexes { client: store.Index<Text> }
 
@@ -19,11 +23,13 @@ pub VoyageIndexes is store.Indexes<Text, Private<Voyage>> {
   fn add_keys(edit self, _id: Text, voyage: Private<Voyage>) { @client.add(voyage.owner) }
 }
 
-// Each private row's owner is the client whose voyage it's about.
+// Each private row's owner is the client whose voyage it's about, and its key begins with the
+// voyage's id.
 pub type State {
   // By user id. Show these to others, and not email addresses.
   pub names: store.Table<Text, UserName> = store.Table(),
   pub voyages: store.Table<Text, Private<Voyage>, store.InMemory, VoyageIndexes> = store.Table(),
+  pub runs: store.Table<(Text, time.Date), Private<RunRow>> = store.Table(),
 }
 
 pub State is store.Tables
@@ -49,7 +55,7 @@ pub State is saved_state.Stored {
   // This runs after every change, whichever mutation, job or sign-up made it. If a rule is broken,
   // nothing is saved. A `proved require` shows that no mutation can break the rule above it.
   fn rules(before: State, after: State, edit tx: saved_state.Tx) {
-    State { names, voyages } = after
+    State { names, voyages, runs } = after
 
     only_own_name = names.all_changes(before.names, (member_id, _, _) => member_id == tx.user_id)
     tx.guard_rule(
@@ -63,5 +69,11 @@ pub State is saved_state.Stored {
 
     kept_client = tx.keeps_rule("a voyage stays with the client who opened it", stays_with_client)
     proved require kept_client
+
+    by_client = runs.all_changes(before.runs, (key, _, _) => before.client_of(key.0) == tx.user_id)
+    kept_log = tx.keeps_rule("only a voyage's client changes its log", by_client)
+    proved require kept_log
   }
 }
+
+fn State.client_of(self, voyage_id: Str) -> Text? { @voyages.get(voyage_id)?.owner }

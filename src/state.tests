@@ -1,15 +1,16 @@
 // These tests break each rule in `State.rules` on purpose. The mutations never do, so nothing else
 // would notice if a rule were weakened or removed.
-import ./samples { sample_charter }
+import ./samples { entry, feb, sample_charter }
 
 fn voyage_of(client_id: Str) -> Private<Voyage> {
   Private(client_id, Voyage { charter: sample_charter(), opened_at: Moment.epoch() })
 }
 
-// Ann has the voyage "v".
+// Ann has the voyage "v", and has logged one day.
 fn opened() -> State {
   var db = State {}
   db.voyages.insert("v", voyage_of("ann"))
+  db.runs.insert(("v", feb(1)), Private("ann", RunRow { run: entry(1, 288).run }))
   db
 }
 
@@ -30,4 +31,13 @@ test "a voyage stays with the client who opened it" {
   expect opened().allows("bo", :client, db => db.voyages.put("w", voyage_of("bo")))
   expect not opened().allows("bo", :client, db => db.voyages.put("w", voyage_of("ann")))
   expect not opened().allows(each("ann", "bo"), :admin, db => db.voyages.put("v", voyage_of("bo")))
+}
+
+test "only a voyage's client changes its log" {
+  run = Private("ann", RunRow { run: entry(2, 300).run })
+  expect opened().allows("ann", :client, db => db.runs.put(("v", feb(2)), run))
+
+  role = each(Role.client, Role.admin)
+  expect not opened().allows("bo", role, db => db.runs.put(("v", feb(each(1, 2))), run))
+  expect not opened().allows("bo", role, db => db.runs.remove(("v", feb(1))))
 }

@@ -1,10 +1,11 @@
-// Opening voyages, and listing them.
+// Opening voyages, and showing them.
 import calls
 import codec
 import server/backend { After, Tx, User }
 import server/private_rows { Private }
 import ../share/charter { Charter }
-import ./access { Pass }
+import ../share/figures { Figures }
+import ./access { Action, Pass }
 import ./account
 import ./state { State, Voyage }
 
@@ -27,6 +28,18 @@ fn listed(db: State, pass: Pass) -> ListedVoyage {
     charter: voyage.charter,
     client: account.name_of(db, pass.client_id()),
     opened_at: voyage.opened_at,
+  }
+}
+
+pub data ShownVoyage { id: Text, client: Text, figures: Figures, allowed: List<Action> }
+
+export query one(user: User, db: State, id: Text) -> ShownVoyage {
+  pass = access.pass_for(db, user, id)
+  ShownVoyage {
+    id,
+    client: account.name_of(db, pass.client_id()),
+    figures: pass.figures(db),
+    allowed: pass.allowed(),
   }
 }
 

@@ -52,6 +52,7 @@ test "a client opens a voyage, and a sign-out clears every tab" with scenarios, 
     tab.type("Promised speed (knots)", "13")
     tab.click("Open voyage")
     expect tab.is_visible("Petrel")
+    expect tab.is_visible("Promised 13.00 knots in winds up to force 4 and waves up to 1.25 m.")
 
     open_tab("/").click("Sign out")
     expect tab.is_visible("Sign in") and not tab.is_visible("Petrel")

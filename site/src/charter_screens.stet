@@ -18,9 +18,9 @@ view NewVoyageScreen() at "/voyages/new" in Shell {
     edits={edit @draft}
     key={1}
     on.submit={
-      _ = await Server.voyages.open(form)
+      id = await Server.voyages.open(form)
       form.reset()
-      router.push("/")
+      router.push("/voyages/{id}")
     }
   >
     <CharterFields draft={edit @draft}/>

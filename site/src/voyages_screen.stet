@@ -49,5 +49,12 @@ view VoyageTable(listed: List<ListedVoyage>) {
   ]
   live table = data_table.table(listed.map(it => Row(it)), row => row.id, @columns)
 
-  <DataTable table={@table} label="Voyages"/>
+  <DataTable table={@table} label="Voyages">
+    view cell(row, field) {
+      match field {
+        "ship" => <a class="row-link" href="/voyages/{row.id}">{row.ship}</a>
+        else => "{@table.cell_text(row, field)}"
+      }
+    }
+  </DataTable>
 }

@@ -1,0 +1,56 @@
+// A voyage's days, as a table.
+import fields
+import icons { Icon }
+import time
+import extra/data_table { Column, column }
+import ../../share/days { Day, day_name }
+import ../../share/figures { Figures }
+import ../../share/measures { Hours, Knots, Miles }
+
+data Row { date: time.Date, miles: Miles, hours: Hours, speed: Knots }
+
+Row is fields.Fields
+
+fn Row.new(day: Day) -> Row {
+  Row { date: day.date, miles: day.run.miles, hours: day.run.hours, speed: day.run.speed() }
+}
+
+fn columns_for(has_buttons: Bool) -> List<Column> {
+  var columns: List<Column> = [
+    column("date", "Day"),
+    column("miles", "Distance (nm)"),
+    column("hours", "Hours"),
+    column("speed", "Speed (kn)"),
+  ]
+
+  if has_buttons { columns.push(data_table.actions_column("Change")) }
+  columns
+}
+
+// If there's an `edit_label`, each row has a button that's named by that and the row's date.
+pub view DayTable(figures: Figures, edit_label: Str? = none, on.edit: time.Date) {
+  live columns = columns_for(edit_label is not none)
+  live rows = figures.days.map(day => Row(day))
+  live table =
+    data_table.table(@rows, row => "{row.date}", @columns, default_sort: "date", is_paged: false)
+
+  <data_table.Table table={@table} label="Days at sea" class="days">
+    view cell(row, field) {
+      match field {
+        "date" => "{day_name(row.date)}"
+        "actions" => {
+          label = "{edit_label else ""} {day_name(row.date)}"
+          <button
+            class="ghost icon small"
+            aria-label={label}
+            data-tip={label}
+            on.click={on.edit(row.date)}
+          >
+            <Icon name={icons.pencil}/>
+          </button>
+        }
+        else => "{@table.cell_text(row, field)}"
+      }
+    }
+  </data_table.Table>
+}

@@ -1,0 +1,109 @@
+import tasks
+import test_tabs { css }
+import server/scenarios { wait }
+import ./account { joined, signed_in }
+import ./main { play }
+import ./samples { days_of, entry, feb, open_voyage, row_of }
+
+test "only a voyage's client can keep its log" with scenarios {
+  play(() => {
+    (ann, bo, analyst) = (joined("ann"), joined("bo"), signed_in("admin"))
+    (id, first) = (open_voyage(ann), entry(1, 288))
+    ann.send(Server.logbook.add(id, first))
+
+    for (other, refusal) in [
+      (bo, "We can't find that voyage."),
+      (analyst, "Only the client can change the log."),
+    ] {
+      correction = Edit.of(first.run, entry(1, 100).run)
+      expect other.send(Server.logbook.add(id, entry(2, 300))) fails e and e.message == refusal
+      expect other.send(Server.logbook.correct(id, feb(1), correction)) fails e
+        and e.message == refusal
+      expect other.send(Server.logbook.remove(id, Seen.of(first))) fails e and e.message == refusal
+    }
+  })
+}
+
+test "a date can be logged once it has begun somewhere" with scenarios {
+  play(() => {
+    ann = joined("ann")
+    tomorrow = LogEntry { ..entry(1, 288), date: time.Date.of(2027, 3, 2) else never }
+    adding = Server.logbook.add(open_voyage(ann), tomorrow)
+    expect ann.send(adding) fails e and e.message == "2 Mar 2027 hasn't happened yet."
+    wait(1h)
+    ann.send(adding)
+  })
+}
+
+test "of several entries for one date that are sent at once, one is kept" with scenarios {
+  play(() => {
+    ann = joined("ann")
+    id = open_voyage(ann)
+    entries = [entry(1, 280), entry(1, 290), entry(1, 300)]
+    replies = tasks.map_index(3, i => ann.post_call(Server.logbook.add(id, entries[i])))
+    expect replies.count(reply => reply.contains("is already in the log")) == 2
+    winner = replies.find_where(reply => reply.status() == 200) else never
+    expect days_of(ann, id).map(day => day.run) == [entries[winner].run]
+  })
+}
+
+test "a screen that's behind can't correct or remove a day" with scenarios {
+  play(() => {
+    ann = joined("ann")
+    (id, first) = (open_voyage(ann), entry(1, 288))
+    ann.send(Server.logbook.add(id, first))
+    _ = ann.send(Server.logbook.correct(id, feb(1), Edit.of(first.run, entry(1, 290).run)))
+
+    late = Server.logbook.correct(id, feb(1), Edit.of(first.run, entry(1, 100).run))
+    expect ann.send(late) fails e and e.code == "changed_elsewhere"
+    expect ann.send(Server.logbook.remove(id, Seen.of(first))) fails e
+      and e.code == "changed_elsewhere"
+    ann.send(Server.logbook.remove(id, Seen.of(entry(1, 290))))
+    expect ann.send(late) fails e and e.message == "1 Feb 2027 isn't in the log."
+  })
+}
+
+// ## Through the page
+
+test "a client logs two days, corrects one and removes the other" with scenarios, test_tabs {
+  play(() => {
+    ann = joined("ann")
+    tab = ann.open_tab("/voyages/{open_voyage(ann)}")
+    expect tab.is_visible("No days have been logged yet.")
+    tab.type("Date", "2027-02-01")
+    tab.type("Distance (nautical miles)", "162")
+    tab.type("Hours at sea", "12")
+    tab.click("Add day")
+
+    tab.type("Distance (nautical miles)", "1240")
+    tab.click("Add day")
+    expect tab.has_text(css("body"), "That's over 50 knots.")
+    tab.type("Distance (nautical miles)", "288")
+    tab.click("Add day")
+    expect row_of(tab, 1)[..4] == ["1 Feb 2027", "162.0", "12.00", "13.50"]
+    expect row_of(tab, 2)[..4] == ["2 Feb 2027", "288.0", "24.00", "12.00"]
+
+    tab.click("Correct 2 Feb 2027")
+    tab.type("Miles sailed", "300")
+    tab.click("Save")
+    tab.click("Correct 1 Feb 2027")
+    tab.click("Remove this day")
+    tab.click("Remove")
+    expect row_of(tab, 1)[..4] == ["2 Feb 2027", "300.0", "24.00", "12.50"]
+  })
+}
+
+test "a day is logged once, whatever the network does" with scenarios, test_tabs {
+  play(() => {
+    ann = joined("ann")
+    id = open_voyage(ann)
+    tab = ann.open_tab("/voyages/{id}")
+    tab.type("Date", "2027-02-01")
+    tab.type("Distance (nautical miles)", "288")
+    tab.set_network(each(:lost_request(1), :lost_reply(1), :repeat(5s)))
+    tab.click("Add day")
+    wait(45s)
+    expect days_of(ann, id).size == 1 and tab.value("Date") == "2027-02-02"
+    expect not tab.has_text(css("body"), "already in the log")
+  })
+}
