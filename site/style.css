@@ -20,3 +20,5 @@ fieldset[name=code] { display: contents }
 .beside-fields { align-self: end }
 .apart { margin-inline-end: auto }
 .panel { --gap: 1.25rem }
+
+.days .over { color: var(--destructive); font-weight: 600 }

@@ -4,7 +4,7 @@ import calls
 import time
 import server/backend { User }
 import server/private_rows { Private, Reader }
-import ../share/days { Day, Run }
+import ../share/days { Day, Run, Weather }
 import ../share/figures { Figures }
 import ./roles { Role }
 import ./state { State, Voyage }
@@ -85,9 +85,15 @@ pub fn Pass.run_on(self, db: State, date: time.Date) -> Run? {
   @read(try db.runs.get((@id, date))).run
 }
 
+pub fn Pass.weather_on(self, db: State, date: time.Date) -> Weather? {
+  @read(try db.weather.get((@id, date))).weather
+}
+
 pub fn Pass.figures(self, db: State) -> Figures {
-  days = db.runs.all()
-    .under(@id)
-    .map(row => Day { date: row.key().1, run: @read(row.value()).run, weather: none })
+  days = db.runs.all().under(@id).map(row => {
+    date = row.key().1
+    Day { date, run: @read(row.value()).run, weather: @weather_on(db, date) }
+  })
+
   Figures { charter: @voyage(db).charter, days }
 }

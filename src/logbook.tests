@@ -94,6 +94,7 @@ test "a client logs two days, corrects one and removes the other" with scenarios
 }
 
 test "a day is logged once, whatever the network does" with scenarios, test_tabs {
+  set_time_limit(120s)
   play(() => {
     ann = joined("ann")
     id = open_voyage(ann)

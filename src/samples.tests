@@ -1,12 +1,14 @@
 // The voyage that most tests use, and their helpers. A scene starts on 1 March 2027.
+import calls { Edit, ExportCall }
 import test_tabs { BrowserTab, css }
 import time
 import server/scenarios { TestClient }
 import ../share/charter { Charter, Name, Terms }
-import ../share/days { Day, Run }
-import ../share/measures { DayHours, DayMiles }
+import ../share/days { Day, Run, Weather }
+import ../share/measures { DayHours, DayMiles, WaveHeight, WindForce }
 import ./logbook { LogEntry }
 import ./voyages
+import ./weather
 
 pub fn sample_charter(ship: Name = "Petrel") -> Charter {
   Charter {
@@ -28,6 +30,21 @@ pub fn entry(day: Int, miles: DayMiles, hours: DayHours = 24) -> LogEntry {
 
 pub fn open_voyage(client: TestClient, ship: Name = "Petrel") -> Text {
   client.send(Server.voyages.open(sample_charter(ship)))
+}
+
+// Its three days come to 650 miles in 60 hours.
+pub fn logged_voyage(client: TestClient, ship: Name = "Petrel") -> Text {
+  id = open_voyage(client, ship)
+  for day in [entry(1, 288), entry(2, 200), entry(3, 162, 12)] {
+    client.send(Server.logbook.add(id, day))
+  }
+
+  id
+}
+
+// The call for a day in February that has no weather yet.
+pub fn set_weather(id: Str, day: Int, wind: WindForce, waves: WaveHeight) -> ExportCall<Weather?> {
+  Server.weather.set(id, feb(day), Edit<Weather?>.of(none, Weather { wind, waves }))
 }
 
 pub fn days_of(viewer: TestClient, id: Str) -> List<Day> {

@@ -6,7 +6,7 @@ import server/private_rows { Private }
 import server/saved_state
 import server/store
 import ../share/charter { Charter }
-import ../share/days { Run }
+import ../share/days { Run, Weather }
 import ./roles { Role }
 
 // A form shows the message that follows each `where`.
@@ -16,6 +16,7 @@ pub type UserName = Text
 // A row isn't sent to the page as it is, so a field that's added to one stays on the server.
 pub data Voyage { charter: Charter, opened_at: Moment }
 pub data RunRow { run: Run }
+pub data WeatherRow { weather: Weather }
 
 pub data VoyageIndexes { client: store.Index<Text> }
 
@@ -30,6 +31,7 @@ pub type State {
   pub names: store.Table<Text, UserName> = store.Table(),
   pub voyages: store.Table<Text, Private<Voyage>, store.InMemory, VoyageIndexes> = store.Table(),
   pub runs: store.Table<(Text, time.Date), Private<RunRow>> = store.Table(),
+  pub weather: store.Table<(Text, time.Date), Private<WeatherRow>> = store.Table(),
 }
 
 pub State is store.Tables
@@ -55,7 +57,7 @@ pub State is saved_state.Stored {
   // This runs after every change, whichever mutation, job or sign-up made it. If a rule is broken,
   // nothing is saved. A `proved require` shows that no mutation can break the rule above it.
   fn rules(before: State, after: State, edit tx: saved_state.Tx) {
-    State { names, voyages, runs } = after
+    State { names, voyages, runs, weather } = after
 
     only_own_name = names.all_changes(before.names, (member_id, _, _) => member_id == tx.user_id)
     tx.guard_rule(
@@ -73,7 +75,15 @@ pub State is saved_state.Stored {
     by_client = runs.all_changes(before.runs, (key, _, _) => before.client_of(key.0) == tx.user_id)
     kept_log = tx.keeps_rule("only a voyage's client changes its log", by_client)
     proved require kept_log
+
+    by_analyst = weather.all_changes(before.weather, (key, _, _) => before.may_judge(tx, key.0))
+    kept_weather = tx.keeps_rule("only an analyst changes the weather", by_analyst)
+    proved require kept_weather
   }
 }
 
 fn State.client_of(self, voyage_id: Str) -> Text? { @voyages.get(voyage_id)?.owner }
+
+fn State.may_judge(self, tx: saved_state.Tx, voyage_id: Str) -> Bool {
+  tx.role >= Role.analyst.rank() and @client_of(voyage_id) != tx.user_id
+}

@@ -14,6 +14,15 @@ fn opened() -> State {
   db
 }
 
+fn weathered() -> State {
+  var db = opened()
+  db.weather.insert(("v", feb(1)), Private("ann", WeatherRow {
+    weather: Weather { wind: 3, waves: 1 },
+  }))
+
+  db
+}
+
 fn State.allows(self, user_id: Str, role: Role, make_edit: fn(edit State)) -> Bool {
   var after = copy self, tx = saved_state.fake_tx(user_id, Moment.epoch(), role.rank())
   make_edit(edit after)
@@ -40,4 +49,13 @@ test "only a voyage's client changes its log" {
   role = each(Role.client, Role.admin)
   expect not opened().allows("bo", role, db => db.runs.put(("v", feb(each(1, 2))), run))
   expect not opened().allows("bo", role, db => db.runs.remove(("v", feb(1))))
+}
+
+test "only an analyst changes the weather, and not on a voyage of their own" {
+  gale = Private("ann", WeatherRow { weather: Weather { wind: 8, waves: 5 } })
+  expect weathered().allows("ida", :analyst, db => db.weather.put(("v", feb(1)), gale))
+
+  (user_id, role) = each(("ann", Role.client), ("bo", Role.client), ("ann", Role.admin))
+  expect not weathered().allows(user_id, role, db => db.weather.put(("v", feb(each(1, 2))), gale))
+  expect not weathered().allows(user_id, role, db => db.weather.remove(("v", feb(1))))
 }

@@ -3,16 +3,33 @@ import fields
 import icons { Icon }
 import time
 import extra/data_table { Column, column }
-import ../../share/days { Day, day_name }
+import ../../share/charter { Terms }
+import ../../share/days { Day, Standing, day_name }
 import ../../share/figures { Figures }
-import ../../share/measures { Hours, Knots, Miles }
+import ../../share/measures { Hours, Knots, Meters, Miles }
 
-data Row { date: time.Date, miles: Miles, hours: Hours, speed: Knots }
+data Row {
+  date: time.Date,
+  miles: Miles,
+  hours: Hours,
+  speed: Knots,
+  wind: Int?,
+  waves: Meters?,
+  standing: Standing,
+}
 
 Row is fields.Fields
 
-fn Row.new(day: Day) -> Row {
-  Row { date: day.date, miles: day.run.miles, hours: day.run.hours, speed: day.run.speed() }
+fn Row.new(day: Day, terms: Terms) -> Row {
+  Row {
+    date: day.date,
+    miles: day.run.miles,
+    hours: day.run.hours,
+    speed: day.run.speed(),
+    wind: day.weather?.wind,
+    waves: day.weather?.waves,
+    standing: day.standing(terms),
+  }
 }
 
 fn columns_for(has_buttons: Bool) -> List<Column> {
@@ -21,6 +38,9 @@ fn columns_for(has_buttons: Bool) -> List<Column> {
     column("miles", "Distance (nm)"),
     column("hours", "Hours"),
     column("speed", "Speed (kn)"),
+    column("wind", "Wind (Bft)"),
+    column("waves", "Waves (m)"),
+    column("standing", "Good weather?", cell_class: "card-top"),
   ]
 
   if has_buttons { columns.push(data_table.actions_column("Change")) }
@@ -30,7 +50,8 @@ fn columns_for(has_buttons: Bool) -> List<Column> {
 // If there's an `edit_label`, each row has a button that's named by that and the row's date.
 pub view DayTable(figures: Figures, edit_label: Str? = none, on.edit: time.Date) {
   live columns = columns_for(edit_label is not none)
-  live rows = figures.days.map(day => Row(day))
+  live terms = figures.charter.terms
+  live rows = figures.days.map(day => Row(day, @terms))
   live table =
     data_table.table(@rows, row => "{row.date}", @columns, default_sort: "date", is_paged: false)
 
@@ -38,6 +59,13 @@ pub view DayTable(figures: Figures, edit_label: Str? = none, on.edit: time.Date)
     view cell(row, field) {
       match field {
         "date" => "{day_name(row.date)}"
+        "wind" => if row.wind is some(wind) {
+          <span class.over={wind > @terms.max_wind}>"{wind}"</span>
+        }
+        "waves" => if row.waves is some(waves) {
+          <span class.over={waves > @terms.max_waves}>"{waves}"</span>
+        }
+        "standing" => <StandingBadge standing={row.standing}/>
         "actions" => {
           label = "{edit_label else ""} {day_name(row.date)}"
           <button
@@ -53,4 +81,10 @@ pub view DayTable(figures: Figures, edit_label: Str? = none, on.edit: time.Date)
       }
     }
   </data_table.Table>
+}
+
+pub view StandingBadge(standing: Standing) {
+  <span class="badge" class.success={standing is :counts} class.warning={standing is :no_weather}>
+    {standing.label}
+  </span>
 }

@@ -4,13 +4,27 @@ import time
 import ../../src/voyages { ShownVoyage }
 import ./day_table { DayTable }
 import ./log_forms { NewDayForm, RunDialog }
+import ./weather_form { WeatherDialog }
 
 pub view DaysPanel(voyage: ShownVoyage) {
   var open_date: time.Date? = none
   live figures = voyage.figures
   live keeps_log = voyage.allowed.has(:keep_log)
+  live waiting = @figures.days.filter(day => day.weather is none)
 
   <div class="stack panel">
+    <div class="row">
+      if @waiting.first() is some(first) {
+        <span class="status warning">
+          "{@waiting.size.with_noun("day", "days")} awaiting weather"
+        </span>
+        if voyage.allowed.has(:enter_weather) {
+          <button class="primary" on.click={@open_date = first.date}>
+            <Icon name={icons.wind}/>"Enter weather"
+          </button>
+        }
+      }
+    </div>
     if @figures.days.is_empty() {
       <div class="empty">
         <Icon name={icons.notebook_pen}/>
@@ -19,7 +33,7 @@ pub view DaysPanel(voyage: ShownVoyage) {
     } else {
       <DayTable
         figures={@figures}
-        edit_label={if @keeps_log { "Correct" } else { none }}
+        edit_label={if @keeps_log { "Correct" } else { "Set the weather on" }}
         on.edit={@open_date = value}
       />
     }
@@ -28,6 +42,16 @@ pub view DaysPanel(voyage: ShownVoyage) {
     }
   </div>
   if @open_date is some(date) and @figures.day_on(date) is some(day) {
-    <RunDialog id={voyage.id} day={day} on.close={@open_date = none}/>
+    if @keeps_log {
+      <RunDialog id={voyage.id} day={day} on.close={@open_date = none}/>
+    } else {
+      <WeatherDialog
+        key={date}
+        id={voyage.id}
+        figures={@figures}
+        day={day}
+        on.move={@open_date = value}
+      />
+    }
   }
 }

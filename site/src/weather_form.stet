@@ -1,0 +1,57 @@
+// The analyst's form for one day's weather.
+import editing { Draft }
+import time
+import widgets/dialog
+import ../../share/days { Day, day_name }
+import ../../share/figures { Figures }
+import ../../src/weather
+import ./day_table { StandingBadge }
+import ./layout { Field }
+
+// After a day that had no weather, it moves on to the next such day, so that a whole voyage can be
+// typed in one go. `on.move` gets none when the dialog should close.
+pub view WeatherDialog(id: Text, figures: Figures, day: Day, on.move: time.Date?) {
+  var draft = Draft.of(day.weather)
+  live terms = figures.charter.terms
+  live next_date = if day.weather is none { next_without_weather(figures, day.date) } else { none }
+
+  <dialog.Dialog aria-label="The weather on {day_name(day.date)}" on.close={on.move(none)}>
+    <form
+      edits={edit @draft}
+      key={day.date}
+      on.submit={
+        following = @next_date
+        await Server.weather.set(id, day.date, form)
+        await on.move(following)
+      }
+    >
+      <hgroup>
+        <h2>"The weather on {day_name(day.date)}"</h2>
+        <p>"This voyage's limits are force {@terms.max_wind} and {@terms.max_waves} m."</p>
+      </hgroup>
+      <div class="columns fields">
+        <Field
+          label="Wind (Beaufort force)"
+          value={edit @draft.wind}
+          inputmode="numeric"
+          required
+          autofocus
+        />
+        <Field label="Wave height (meters)" value={edit @draft.waves} inputmode="decimal" required/>
+      </div>
+      <footer>
+        <output class="apart">
+          <StandingBadge standing={Day { ..day, weather: @draft.value() }.standing(@terms)}/>
+        </output>
+        <button type="button" on.click={on.move(none)}>"Cancel"</button>
+        <button class="primary">
+          if @next_date is none { "Save" } else { "Save and next" }
+        </button>
+      </footer>
+    </form>
+  </dialog.Dialog>
+}
+
+fn next_without_weather(figures: Figures, after: time.Date) -> time.Date? {
+  figures.days.first_where(day => day.date > after and day.weather is none)?.date
+}
