@@ -25,6 +25,10 @@ pub fn speed(miles: Miles, hours: Hours) -> Knots {
   Knots.units(divide_to_nearest(miles.units * speed_scale, hours.units))
 }
 
+pub fn time_for(miles: Miles, knots: Knots) -> Hours {
+  Hours.units(divide_to_nearest(miles.units * speed_scale, knots.units))
+}
+
 // A half goes up.
 pub fn divide_to_nearest(amount: Int, divisor: Int) -> Int {
   require amount >= 0 and divisor > 0

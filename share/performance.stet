@@ -51,6 +51,11 @@ fn judge(promised: PromisedSpeed, good: Totals, distance: Miles) -> Verdict {
   Verdict { speed, outcome: :missed(Hours.units(lost)) }
 }
 
+// Returns how long a distance takes at these days' speed.
+pub fn Totals.time_for(self, distance: Miles) -> Hours {
+  Hours.units(divide_to_nearest(distance.units * @hours.units, @miles.units))
+}
+
 pub fn Verdict.hours_lost(self) -> Hours? {
   match @outcome {
     :kept => Hours.units(0)

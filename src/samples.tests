@@ -42,6 +42,20 @@ pub fn logged_voyage(client: TestClient, ship: Name = "Petrel") -> Text {
   id
 }
 
+// The first and last days count, and make 12.5 knots. So 2 hours are lost, which cost $1,500.
+pub fn weathered_voyage(client: TestClient, analyst: TestClient, ship: Name = "Petrel") -> Text {
+  id = logged_voyage(client, ship)
+  for call in [
+    set_weather(id, 1, 4, 1.25),
+    set_weather(id, 2, 7, 3.5),
+    set_weather(id, 3, 2, 0.5),
+  ] {
+    _ = analyst.send(call)
+  }
+
+  id
+}
+
 // The call for a day in February that has no weather yet.
 pub fn set_weather(id: Str, day: Int, wind: WindForce, waves: WaveHeight) -> ExportCall<Weather?> {
   Server.weather.set(id, feb(day), Edit<Weather?>.of(none, Weather { wind, waves }))

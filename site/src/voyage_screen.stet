@@ -2,6 +2,7 @@
 import ../../src/voyages
 import ./days_panel { DaysPanel }
 import ./layout { Shell }
+import ./verdict { VerdictCard, Working }
 import ./wording
 
 view VoyageScreen(id: Text) at "/voyages/{id}" in Shell {
@@ -16,5 +17,7 @@ view VoyageScreen(id: Text) at "/voyages/{id}" in Shell {
     </hgroup>
   </header>
   <p class="promise">{wording.promise(@charter.terms)}</p>
+  <VerdictCard figures={@voyage.figures} caption="Provisional"/>
   <DaysPanel voyage={@voyage}/>
+  <Working figures={@voyage.figures}/>
 }

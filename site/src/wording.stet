@@ -1,6 +1,23 @@
 // How figures are written, so that every screen writes them alike.
 import ../../share/charter { Terms }
+import ../../share/performance { Verdict }
 
 pub fn promise(terms: Terms) -> Text {
   "Promised {terms.speed} knots in winds up to force {terms.max_wind} and waves up to {terms.max_waves} m."
 }
+
+pub fn headline(verdict: Verdict?) -> Text {
+  match verdict?.outcome {
+    none => "No verdict"
+    some(:kept) => "Promise kept"
+    some(_) => "Promise missed"
+  }
+}
+
+// Writes a distance or a time with commas, as in 5,412.0.
+pub fn amount<D: Decimal>(value: D) -> Text {
+  digits = "{value}"
+  "{value.to_int(:down).with_commas()}.{digits.cut('.').1 else "0"}"
+}
+
+pub fn dollars(count: Int) -> Text { "${count.with_commas()}" }

@@ -1,0 +1,12 @@
+.verdict { --tone: var(--muted-foreground); --wash: var(--muted); padding: 0; overflow: hidden; break-inside: avoid }
+.verdict.kept { --tone: var(--success); --wash: var(--success-soft) }
+.verdict.missed { --tone: var(--destructive); --wash: var(--destructive-soft) }
+
+.headline { display: flex; flex-wrap: wrap; align-items: center; gap: .5rem 1rem; padding: 1rem 1.5rem; background: var(--wash) }
+.headline :global(svg) { width: 1.75rem; height: 1.75rem; color: var(--tone) }
+.headline hgroup { flex: 1 1 14rem }
+.headline h2 { color: var(--tone); font-size: 1.35rem }
+.verdict .stats { margin: 0; padding: 1.25rem 1.5rem; border: 0 }
+
+.working { break-inside: avoid }
+.working .list { max-width: 40rem }
