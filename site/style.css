@@ -21,4 +21,4 @@ fieldset[name=code] { display: contents }
 .apart { margin-inline-end: auto }
 .panel { --gap: 1.25rem }
 
-.days .over { color: var(--destructive); font-weight: 600 }
+.days .over { color: var(--warning); font-weight: 600 }

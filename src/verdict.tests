@@ -1,5 +1,5 @@
 // These read back what the page says a voyage comes to. Each answer was worked out by hand.
-import test_tabs { css }
+import test_tabs { BrowserTab, css }
 import server/scenarios
 import ./account { joined, signed_in }
 import ./main { play }
@@ -34,5 +34,32 @@ test "there's no verdict until a day counts, and a fast one keeps the promise"
     tab.reload()
     expect tab.texts(css(".verdict h2")) == ["Promise kept"]
     expect tab.texts(css(".verdict dt + dd")) == ["1 of 3", "13.50 kn", "0.00 h", "$0"]
+  })
+}
+
+fn drawn(tab: BrowserTab, plot: Str, mark: Str) -> Bool {
+  tab.count(css("svg[aria-label='{plot} by day'] {mark}")) == 1
+}
+
+test "the chart puts each day, the promise and the limits where they belong"
+    with scenarios, test_tabs {
+  play(() => {
+    ann = joined("ann")
+    tab = ann.open_tab("/voyages/{weathered_voyage(ann, signed_in("admin"))}")
+
+    // The speeds are 12, 8.33 and 13.5 knots, on a scale from 14 down to 8.
+    expect tab.texts(css(".chart text")) == ["8", "10", "12", "14", "1 Feb", "2 Feb", "3 Feb"]
+    expect drawn(tab, "Speed", "circle.counts[cx='16.67%'][cy='33.33%']")
+    expect drawn(tab, "Speed", "circle:not(.counts)[cx='50.00%'][cy='94.50%']")
+    expect drawn(tab, "Speed", "circle.counts[cx='83.33%'][cy='8.33%']")
+    expect drawn(tab, "Speed", ".limit[y1='16.67%']")
+      and drawn(tab, "Speed", ".average[y1='25.00%']")
+    expect tab.count(css(".band")) == 6 and tab.count(css(".band[x='33.33%']")) == 0
+
+    // The wind's scale goes up to force 8, and the waves' to 3.94 m.
+    expect drawn(tab, "Wind", ".over") and drawn(tab, "Wind", ".over[height='87.50%']")
+    expect drawn(tab, "Wind", ".limit[y1='50.00%']")
+    expect drawn(tab, "Waves", ".over") and drawn(tab, "Waves", ".over[height='88.83%']")
+    expect drawn(tab, "Waves", ".limit[y1='68.27%']")
   })
 }

@@ -1,5 +1,6 @@
 // One voyage, as it stands now.
 import ../../src/voyages
+import ./chart { VoyageChart }
 import ./days_panel { DaysPanel }
 import ./layout { Shell }
 import ./verdict { VerdictCard, Working }
@@ -18,6 +19,7 @@ view VoyageScreen(id: Text) at "/voyages/{id}" in Shell {
   </header>
   <p class="promise">{wording.promise(@charter.terms)}</p>
   <VerdictCard figures={@voyage.figures} caption="Provisional"/>
+  if not @voyage.figures.days.is_empty() { <VoyageChart figures={@voyage.figures}/> }
   <DaysPanel voyage={@voyage}/>
   <Working figures={@voyage.figures}/>
 }

@@ -1,0 +1,144 @@
+// Three plots over the same days: speed, wind and waves. A day that counts has a band through all
+// three, so it's plain why the others were left out. Positions are percentages, so the chart fills
+// any width and its text stays the same size.
+import zone
+import ../../share/days { Day, day_name }
+import ../../share/figures { Figures }
+
+pub view VoyageChart(figures: Figures) {
+  terms = figures.charter.terms
+
+  <figure class="chart" class.dense={figures.days.size > 45}>
+    <figcaption>
+      <span class="key band-key">"Day that counts"</span>
+      <span class="key limit-key">"Promise or limit"</span>
+      if figures.assess().verdict is not none {
+        <span class="key average-key">"Good weather speed"</span>
+      }
+    </figcaption>
+    <SpeedPlot figures={figures}/>
+    <WeatherPlot
+      figures={figures}
+      name="Wind"
+      limit_text="force {terms.max_wind}"
+      limit={terms.max_wind}
+      amounts={figures.days.map(day => day.weather.map(it => Int(it.wind)))}
+    />
+    <WeatherPlot
+      figures={figures}
+      name="Waves"
+      limit_text="{terms.max_waves} m"
+      limit={terms.max_waves.units}
+      amounts={figures.days.map(day => day.weather.map(it => it.waves.units))}
+    />
+    <Dates days={figures.days}/>
+  </figure>
+}
+
+// The amounts at the bottom and the top of a plot.
+data Scale { low: Int, high: Int } where low < high
+
+// Returns how far an amount is from the top, in percent.
+fn Scale.y(self, amount: Int) -> F64 { 100.0 * F64(@high - amount) / F64(@high - @low) }
+
+// Returns how far it is from the left to `part` of the way through a day, in percent.
+fn x_of(index: Int, count: Int, part: F64 = 0.5) -> F64 { 100.0 * (F64(index) + part) / F64(count) }
+
+fn percent(amount: F64) -> Text { "{amount.to_fixed(2)}%" }
+
+// Speeds are plotted in hundredths of a knot.
+const knot = 100
+
+// Half a knot matters, so the scale covers just the whole knots around the speeds.
+fn speed_scale(figures: Figures) -> Scale {
+  var low = figures.charter.terms.speed.units, high = low
+  for day in figures.days {
+    low = min(low, day.run.speed().units)
+    high = max(high, day.run.speed().units)
+  }
+
+  Scale { low: low / knot * knot, high: (high / knot + 1) * knot }
+}
+
+view SpeedPlot(figures: Figures) {
+  (days, terms, scale) = (figures.days, figures.charter.terms, speed_scale(figures))
+
+  <h3>"Speed " <small>"in knots, promised {terms.speed}"</small></h3>
+  <svg class="speed" role="img" aria-label="Speed by day">
+    <Bands figures={figures}/>
+    <Ticks scale={scale}/>
+    <Level class="limit" y={scale.y(terms.speed.units)}/>
+    if figures.assess().verdict is some(verdict) {
+      <Level class="average" y={scale.y(verdict.speed.units)}/>
+    }
+    for i, day in days {
+      <circle
+        class.counts={day.counts(terms)}
+        cx={percent(x_of(i, days.size))}
+        cy={percent(scale.y(day.run.speed().units))}
+        r="5"
+        data-tip="{day_name(day.date)}: {day.run.speed()} kn. {day.standing(terms).label}."
+      />
+    }
+  </svg>
+}
+
+view Ticks(scale: Scale) {
+  step = (scale.high - scale.low).ceil_div(5 * knot) * knot
+
+  for i in 0..=(scale.high - scale.low) / step {
+    amount = scale.low + i * step
+    <Level class="tick" y={scale.y(amount)}/>
+    <text x="-8" y={percent(scale.y(amount))} dy="4" text-anchor="end">"{amount / knot}"</text>
+  }
+}
+
+// `amounts` has one for each day, which is none if the day has no weather yet.
+view WeatherPlot(figures: Figures, name: Str, limit_text: Str, limit: Int, amounts: List<Int?>) {
+  highest = max(limit, amounts.filter_map(it => it).max() else 0)
+  scale = Scale { low: 0, high: highest + highest / 8 + 1 }
+
+  <h3>"{name} " <small>"limit {limit_text}"</small></h3>
+  <svg class="weather" role="img" aria-label="{name} by day">
+    <Bands figures={figures}/>
+    for i, found in amounts key i {
+      amount = found else continue
+      <rect
+        class="bar"
+        class.over={amount > limit}
+        x={percent(x_of(i, amounts.size, 0.3))}
+        y={percent(scale.y(amount))}
+        width={percent(x_of(0, amounts.size, 0.4))}
+        height={percent(100.0 - scale.y(amount))}
+      />
+    }
+    <Level class="tick" y={100.0}/>
+    <Level class="limit" y={scale.y(limit)}/>
+  </svg>
+}
+
+view Bands(figures: Figures) {
+  count = figures.days.size
+
+  for i, day in figures.days if day.counts(figures.charter.terms) {
+    <rect
+      class="band"
+      x={percent(x_of(i, count, 0.0))}
+      width={percent(x_of(0, count, 1.0))}
+      height="100%"
+    />
+  }
+}
+
+view Level(y: F64, ...line) {<line x1="0" x2="100%" y1={percent(y)} y2={percent(y)} .../>}
+
+// At most six days are named, which is as many as fit on a phone.
+view Dates(days: List<Day>) {
+  <svg class="dates" aria-hidden="true">
+    for i, day in days if i % days.size.ceil_div(6) == 0 {
+      <text x={percent(x_of(i, days.size))} y="16" text-anchor="middle">
+        {zone.format("%-d %b", day.date.start_of_day())}
+      </text>
+    }
+  </svg>
+}
