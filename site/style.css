@@ -18,7 +18,7 @@
 fieldset[name=code] { display: contents }
 
 .beside-fields { align-self: end }
-.apart { margin-inline-end: auto }
+.apart { margin-inline-end: auto; align-self: center }
 .panel { --gap: 1.25rem }
 
 .days .over { color: var(--warning); font-weight: 600 }

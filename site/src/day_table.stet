@@ -2,9 +2,9 @@
 import fields
 import icons { Icon }
 import time
-import extra/data_table { Column, column }
+import extra/data_table { Column, Query, column }
 import ../../share/charter { Terms }
-import ../../share/days { Day, Standing, day_name }
+import ../../share/days { Day, Standing, day_name, max_days }
 import ../../share/figures { Figures }
 import ../../share/measures { Hours, Knots, Meters, Miles }
 
@@ -49,11 +49,19 @@ fn columns_for(has_buttons: Bool) -> List<Column> {
 
 // If there's an `edit_label`, each row has a button that's named by that and the row's date.
 pub view DayTable(figures: Figures, edit_label: Str? = none, on.edit: time.Date) {
+  // Every day is on one page.
+  var query = Query { page_size: max_days }
   live columns = columns_for(edit_label is not none)
   live terms = figures.charter.terms
   live rows = figures.days.map(day => Row(day, @terms))
-  live table =
-    data_table.table(@rows, row => "{row.date}", @columns, default_sort: "date", is_paged: false)
+  live table = data_table.table(
+    @rows,
+    row => "{row.date}",
+    @columns,
+    @query,
+    default_sort: "date",
+    on.query: @query = value,
+  )
 
   <data_table.Table table={@table} label="Days at sea" class="days">
     view cell(row, field) {

@@ -25,6 +25,9 @@ pub view DaysPanel(voyage: ShownVoyage) {
         }
       }
     </div>
+    if @keeps_log {
+      <NewDayForm id={voyage.id} last_date={@figures.days.last()?.date}/>
+    }
     if @figures.days.is_empty() {
       <div class="empty">
         <Icon name={icons.notebook_pen}/>
@@ -36,9 +39,6 @@ pub view DaysPanel(voyage: ShownVoyage) {
         edit_label={if @keeps_log { "Correct" } else { "Set the weather on" }}
         on.edit={@open_date = value}
       />
-    }
-    if @keeps_log {
-      <NewDayForm id={voyage.id} last_date={@figures.days.last()?.date}/>
     }
   </div>
   if @open_date is some(date) and @figures.day_on(date) is some(day) {

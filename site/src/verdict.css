@@ -7,6 +7,7 @@
 .headline hgroup { flex: 1 1 14rem }
 .headline h2 { color: var(--tone); font-size: 1.35rem }
 .verdict .stats { margin: 0; padding: 1.25rem 1.5rem; border: 0 }
+.stats > div { border: 0; padding-top: 0 }
 
 .working { break-inside: avoid }
 .working .list { max-width: 40rem }
