@@ -10,3 +10,10 @@ pub data Figures { charter: Charter, days: List<Day> }
 pub fn Figures.assess(self) -> Assessment { performance.assess(@charter.terms, @days) }
 
 pub fn Figures.day_on(self, date: time.Date) -> Day? { @days.first_where(day => day.date == date) }
+
+// Whether there's enough to issue a report on.
+pub fn Figures.is_complete(self) -> Bool {
+  claim result == (@days.size > 0 and every day in @days { day.weather is not none })
+
+  not @days.is_empty() and @days.all(day => day.weather is not none)
+}

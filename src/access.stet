@@ -4,8 +4,9 @@ import calls
 import time
 import server/backend { User }
 import server/private_rows { Private, Reader }
-import ../share/days { Day, Run, Weather }
+import ../share/days { Run, Weather }
 import ../share/figures { Figures }
+import ../share/report { Report }
 import ./roles { Role }
 import ./state { State, Voyage }
 
@@ -46,14 +47,15 @@ pub fn all_passes(db: State, user: User) -> List<Pass> {
 
 pub fn may_open_voyages(user: User) -> Bool { not is_analyst(user) }
 
-pub type Action = keep_log | enter_weather
+pub type Action = keep_log | enter_weather | issue_report
 
 // The first row that matches wins.
 table refusal(side: Side, action: Action) -> Str? {
-  :client  | :keep_log      => none
-  :analyst | :keep_log      => "Only the client can change the log."
-  :client  | :enter_weather => "The weather is entered by the firm's analysts, and never by the client."
-  :analyst | :enter_weather => none
+  :client  | :keep_log                       => none
+  :analyst | :keep_log                       => "Only the client can change the log."
+  :client  | :enter_weather                  => "The weather is entered by the firm's analysts, and never by the client."
+  :client  | :issue_report                   => "A report is issued by the firm's analysts, and never by the client."
+  :analyst | :enter_weather or :issue_report => none
 }
 
 pub fn permit(db: State, user: User, id: Str, action: Action) -> Pass {
@@ -71,9 +73,7 @@ pub fn Pass.allowed(self) -> List<Action> {
 
 pub fn Pass.client_id(self) -> Str { @reader.owner }
 
-pub fn Pass.read<T: Copy + Owned>(self, stored: Private<T>) -> T {
-  stored.read(@reader) else panic("a voyage's rows belong to its client")
-}
+pub fn Pass.read<T: Copy + Owned>(self, stored: Private<T>) -> T { state.unseal(stored, @reader) }
 
 pub fn Pass.seal<T>(self, take row: T) -> Private<T> { Private(@reader.owner, row) }
 
@@ -90,10 +90,14 @@ pub fn Pass.weather_on(self, db: State, date: time.Date) -> Weather? {
 }
 
 pub fn Pass.figures(self, db: State) -> Figures {
-  days = db.runs.all().under(@id).map(row => {
-    date = row.key().1
-    Day { date, run: @read(row.value()).run, weather: @weather_on(db, date) }
-  })
+  // These are the figures that `State.rules` compares a new report with.
+  claim identical(db.figures(private_rows.read_as(@client_id()), @id), some(result))
 
-  Figures { charter: @voyage(db).charter, days }
+  db.figures(@reader, @id) else panic("a pass is for a voyage that exists")
+}
+
+pub fn Pass.report_count(self, db: State) -> Int { db.reports.count_under(@id) }
+
+pub fn Pass.report(self, db: State, number: Int) -> Report? {
+  @read(try db.reports.get((@id, number))).report
 }

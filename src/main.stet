@@ -17,8 +17,9 @@ import ./people
 import ./routes
 import ./state { database }
 
-// Nothing can look inside a voyage's rows without a Pass from access.pass_for.
-claim never uses private_rows.read_as except [access.pass_for]
+// Apart from the rules, nothing can look inside a voyage's rows without a Pass from
+// access.pass_for.
+claim never uses private_rows.read_as except [access.pass_for, state.State.rules]
 
 fn main() {
   system.private_file_modes()  // so that this machine's other users can't read what it saves

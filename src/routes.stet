@@ -5,6 +5,7 @@ import ./account
 import ./account_mail
 import ./logbook
 import ./people
+import ./reports
 import ./reset
 import ./state { database }
 import ./voyages
@@ -22,6 +23,7 @@ pub fn add(edit router: backend.Router) {
   account.add_routes(edit router)
   logbook.add_routes(edit router)
   people.add_routes(edit router)
+  reports.add_routes(edit router)
   reset.add_routes(edit router)
   voyages.add_routes(edit router)
   weather.add_routes(edit router)

@@ -1,5 +1,5 @@
 // The voyage that most tests use, and their helpers. A scene starts on 1 March 2027.
-import calls { Edit, ExportCall }
+import calls { Edit, ExportCall, Seen }
 import test_tabs { BrowserTab, css }
 import time
 import server/scenarios { TestClient }
@@ -7,6 +7,7 @@ import ../share/charter { Charter, Name, Terms }
 import ../share/days { Day, Run, Weather }
 import ../share/measures { DayHours, DayMiles, WaveHeight, WindForce }
 import ./logbook { LogEntry }
+import ./reports { Basis }
 import ./voyages
 import ./weather
 
@@ -59,6 +60,13 @@ pub fn weathered_voyage(client: TestClient, analyst: TestClient, ship: Name = "P
 // The call for a day in February that has no weather yet.
 pub fn set_weather(id: Str, day: Int, wind: WindForce, waves: WaveHeight) -> ExportCall<Weather?> {
   Server.weather.set(id, feb(day), Edit<Weather?>.of(none, Weather { wind, waves }))
+}
+
+// The call that issues a report on the voyage as `viewer` sees it now.
+pub fn issuing(viewer: TestClient, id: Str, remarks: Str = "") -> ExportCall<Int> {
+  voyage = viewer.send(Server.voyages.one(id))
+  basis = Basis { figures: voyage.figures, earlier_reports: voyage.reports.size }
+  Server.reports.issue(id, Seen.of(basis), remarks)
 }
 
 pub fn days_of(viewer: TestClient, id: Str) -> List<Day> {

@@ -2,11 +2,13 @@
 // synced to a log on disk before the reply is sent.
 import time
 import server/members
-import server/private_rows { Private }
+import server/private_rows { Private, Reader }
 import server/saved_state
 import server/store
 import ../share/charter { Charter }
-import ../share/days { Run, Weather }
+import ../share/days { Day, Run, Weather }
+import ../share/figures { Figures }
+import ../share/report { Report }
 import ./roles { Role }
 
 // A form shows the message that follows each `where`.
@@ -17,6 +19,7 @@ pub type UserName = Text
 pub data Voyage { charter: Charter, opened_at: Moment }
 pub data RunRow { run: Run }
 pub data WeatherRow { weather: Weather }
+pub data ReportRow { report: Report }
 
 pub data VoyageIndexes { client: store.Index<Text> }
 
@@ -32,6 +35,7 @@ pub type State {
   pub voyages: store.Table<Text, Private<Voyage>, store.InMemory, VoyageIndexes> = store.Table(),
   pub runs: store.Table<(Text, time.Date), Private<RunRow>> = store.Table(),
   pub weather: store.Table<(Text, time.Date), Private<WeatherRow>> = store.Table(),
+  pub reports: store.Table<(Text, Int), Private<ReportRow>> = store.Table(),
 }
 
 pub State is store.Tables
@@ -57,7 +61,7 @@ pub State is saved_state.Stored {
   // This runs after every change, whichever mutation, job or sign-up made it. If a rule is broken,
   // nothing is saved. A `proved require` shows that no mutation can break the rule above it.
   fn rules(before: State, after: State, edit tx: saved_state.Tx) {
-    State { names, voyages, runs, weather } = after
+    State { names, voyages, runs, weather, reports } = after
 
     only_own_name = names.all_changes(before.names, (member_id, _, _) => member_id == tx.user_id)
     tx.guard_rule(
@@ -79,6 +83,23 @@ pub State is saved_state.Stored {
     by_analyst = weather.all_changes(before.weather, (key, _, _) => before.may_judge(tx, key.0))
     kept_weather = tx.keeps_rule("only an analyst changes the weather", by_analyst)
     proved require kept_weather
+
+    is_from_analyst =
+      reports.all_changes(before.reports, (key, _, _) => before.may_judge(tx, key.0))
+    kept_issuer = tx.keeps_rule("only an analyst issues a report", is_from_analyst)
+    proved require kept_issuer
+
+    is_untouched = reports.all_old_rows(before.reports, _ => false)
+    kept_reports = tx.keeps_rule("an issued report is never changed or removed", is_untouched)
+    proved require kept_reports
+
+    is_faithful = reports.all_changes(before.reports, (key, _, issued) => {
+      stored = issued else return true
+      before.bears_out(private_rows.read_as(stored.owner), key.0, stored)
+    })
+
+    kept_figures = tx.keeps_rule("a report has its voyage's figures, all complete", is_faithful)
+    proved require kept_figures
   }
 }
 
@@ -86,4 +107,28 @@ fn State.client_of(self, voyage_id: Str) -> Text? { @voyages.get(voyage_id)?.own
 
 fn State.may_judge(self, tx: saved_state.Tx, voyage_id: Str) -> Bool {
   tx.role >= Role.analyst.rank() and @client_of(voyage_id) != tx.user_id
+}
+
+fn State.bears_out(self, reader: Reader, voyage_id: Str, stored: Private<ReportRow>) -> Bool {
+  report = stored.read(reader)?.report else return false
+  @figures(reader, voyage_id) == report.figures
+    and report.figures.is_complete()
+    and report.found == report.figures.assess()
+}
+
+// Returns none unless the reader is for the voyage's client.
+pub fn State.figures(self, reader: Reader, voyage_id: Str) -> Figures? {
+  stored = try @voyages.get(voyage_id)
+  voyage = try stored.read(reader)
+  days = @runs.all().under(voyage_id).to_list().map(((key, row)) => Day {
+    date: key.1,
+    run: unseal(row, reader).run,
+    weather: @weather.get(key).map(found => unseal(found, reader).weather),
+  })
+
+  Figures { charter: voyage.charter, days }
+}
+
+pub fn unseal<T: Copy + Owned>(stored: Private<T>, reader: Reader) -> T {
+  stored.read(reader) else panic("a voyage's rows belong to its client")
 }

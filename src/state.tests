@@ -59,3 +59,41 @@ test "only an analyst changes the weather, and not on a voyage of their own" {
   expect not weathered().allows(user_id, role, db => db.weather.put(("v", feb(each(1, 2))), gale))
   expect not weathered().allows(user_id, role, db => db.weather.remove(("v", feb(1))))
 }
+
+fn sample_figures(db: State) -> Figures { db.figures(private_rows.read_as("ann"), "v") else never }
+
+// Saves a report, without any of the mutation's checks.
+fn force_report(edit db: State, figures: Figures, judged_on: Figures? = none, remarks: Str = "") {
+  found = (judged_on else figures).assess()
+  report = Report { number: 1, issued_at: Moment.epoch(), analyst: "Ida", remarks, figures, found }
+  db.reports.put(("v", 1), Private("ann", ReportRow { report }))
+}
+
+fn reported() -> State {
+  var db = weathered()
+  force_report(edit db, sample_figures(weathered()))
+  db
+}
+
+test "only an analyst issues a report, and not on a voyage of their own" {
+  figures = sample_figures(weathered())
+  expect weathered().allows("ida", :analyst, db => force_report(edit db, figures))
+  (user_id, role) = each(("ann", Role.client), ("bo", Role.client), ("ann", Role.admin))
+  expect not weathered().allows(user_id, role, db => force_report(edit db, figures))
+}
+
+test "an issued report is never changed or removed" {
+  figures = sample_figures(weathered())
+  expect not reported().allows("ida", :admin, db => force_report(edit db, figures, remarks: "New"))
+  expect not reported().allows("ida", :admin, db => db.reports.remove(("v", 1)))
+}
+
+test "a report has its voyage's figures, all complete" {
+  (figures, unweathered) = (sample_figures(weathered()), sample_figures(opened()))
+  var slower = copy figures
+  slower.days[0].run = entry(1, 100).run
+  expect not weathered().allows("ida", :analyst, db => force_report(edit db, slower))
+  expect not weathered()
+    .allows("ida", :analyst, db => force_report(edit db, figures, judged_on: slower))
+  expect not opened().allows("ida", :analyst, db => force_report(edit db, unweathered))
+}

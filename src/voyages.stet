@@ -5,6 +5,7 @@ import server/backend { After, Tx, User }
 import server/private_rows { Private }
 import ../share/charter { Charter }
 import ../share/figures { Figures }
+import ../share/report { Report }
 import ./access { Action, Pass }
 import ./account
 import ./state { State, Voyage }
@@ -31,7 +32,13 @@ fn listed(db: State, pass: Pass) -> ListedVoyage {
   }
 }
 
-pub data ShownVoyage { id: Text, client: Text, figures: Figures, allowed: List<Action> }
+pub data ShownVoyage {
+  id: Text,
+  client: Text,
+  figures: Figures,
+  reports: List<Report>,
+  allowed: List<Action>,
+}
 
 export query one(user: User, db: State, id: Text) -> ShownVoyage {
   pass = access.pass_for(db, user, id)
@@ -39,6 +46,7 @@ export query one(user: User, db: State, id: Text) -> ShownVoyage {
     id,
     client: account.name_of(db, pass.client_id()),
     figures: pass.figures(db),
+    reports: db.reports.all().under(id).map(row => pass.read(row.value()).report),
     allowed: pass.allowed(),
   }
 }

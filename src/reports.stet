@@ -1,0 +1,50 @@
+// Issuing reports, and reading them.
+import calls { Seen }
+import server/backend { Tx, User }
+import ../share/figures { Figures }
+import ../share/report { Remarks, Report }
+import ./access
+import ./account
+import ./state { ReportRow, State }
+
+// What an analyst was looking at when they chose to issue a report.
+pub data Basis { figures: Figures, earlier_reports: Int }
+
+const changed_meanwhile = "This voyage has changed since you looked at it, so no report was issued. Check it, and try again."
+
+// Returns the report's number.
+export mutation issue(
+  user: User,
+  edit db: State,
+  edit tx: Tx,
+  id: Text,
+  seen: Seen<Basis>,
+  remarks: Remarks,
+) -> Int {
+  pass = access.permit(db, user, id, :issue_report)
+  (figures, earlier_reports) = (pass.figures(db), pass.report_count(db))
+  seen.check_unchanged(Basis { figures, earlier_reports }, changed_meanwhile)
+  if figures.days.is_empty() { fail calls.invalid("There are no days to report on yet.") }
+  if not figures.is_complete() { fail calls.invalid("Every day needs its weather first.") }
+  if pass.report(db, earlier_reports) is some(last)
+      and last.figures == figures
+      and last.remarks == remarks {
+    fail calls.invalid("Report {last.number} already has these figures and remarks.")
+  }
+
+  number = earlier_reports + 1
+  analyst = account.name_of(db, user.id)
+  report = Report { number, issued_at: tx.now, analyst, remarks, figures, found: figures.assess() }
+  db.reports.insert((id, number), pass.seal(ReportRow { report }))
+  number
+}
+
+// `is_current` says whether the voyage's figures are still the ones that the report used.
+pub data ShownReport { report: Report, latest_number: Int, is_current: Bool }
+
+export query one(user: User, db: State, id: Text, number: Int) -> ShownReport {
+  pass = access.pass_for(db, user, id)
+  report = pass.report(db, number) else fail calls.not_found("We can't find that report.")
+  is_current = report.figures == pass.figures(db)
+  ShownReport { report, latest_number: pass.report_count(db), is_current }
+}

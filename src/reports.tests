@@ -1,0 +1,101 @@
+import calls { Edit }
+import tasks
+import server/scenarios { kill, start }
+import ../share/days { Weather }
+import ../share/performance { Verdict }
+import ./account { joined, signed_in }
+import ./main { play }
+import ./people { invited }
+import ./samples { entry, feb, issuing, logged_voyage, open_voyage, set_weather, weathered_voyage }
+import ./logbook
+import ./weather
+
+test "a report keeps its figures through corrections, a new report and a restart" with scenarios {
+  play(() => {
+    (ann, analyst) = (joined("ann"), signed_in("admin"))
+    id = weathered_voyage(ann, analyst)
+    expect analyst.send(issuing(analyst, id)) == 1
+    first = ann.send(Server.reports.one(id, 1))
+    expect first.is_current
+      and first.report.found.verdict == Verdict { speed: 12.5, outcome: :missed(2) }
+
+    ann.send(Server.logbook.remove(id, Seen.of(entry(2, 200))))
+    _ = ann.send(Server.logbook.correct(id, feb(1), Edit.of(entry(1, 288).run, entry(1, 336).run)))
+    rougher = Edit<Weather?>.of(Weather { wind: 2, waves: 0.5 }, Weather { wind: 6, waves: 2 })
+    _ = analyst.send(Server.weather.set(id, feb(3), rougher))
+    expect analyst.send(issuing(analyst, id)) == 2
+    kill()
+    start([])
+
+    expect ann.send(Server.reports.one(id, 1))
+      == ShownReport { report: first.report, latest_number: 2, is_current: false }
+    expect ann.send(Server.reports.one(id, 2)).report.found.verdict
+      == Verdict { speed: 14, outcome: :kept }
+  })
+}
+
+test "a client can't issue a report, or read another's" with scenarios {
+  play(() => {
+    (ann, bo, analyst) = (joined("ann"), joined("bo"), signed_in("admin"))
+    id = weathered_voyage(ann, analyst)
+    expect ann.send(issuing(ann, id)) fails e and e.kind is :forbidden
+    expect bo.send(issuing(ann, id)) fails e and e.kind is :not_found
+    _ = analyst.send(issuing(analyst, id))
+    expect bo.send(Server.reports.one(id, 1)) fails e and e.message == "We can't find that voyage."
+    expect ann.send(Server.reports.one(id, 2)) fails e and e.message == "We can't find that report."
+  })
+}
+
+test "a report needs every day's weather, and has no verdict if none was good" with scenarios {
+  play(() => {
+    (ann, analyst) = (joined("ann"), signed_in("admin"))
+    expect analyst.send(issuing(analyst, open_voyage(ann))) fails e
+      and e.message == "There are no days to report on yet."
+
+    id = logged_voyage(ann)
+    for day in 1..=3 {
+      expect analyst.send(issuing(analyst, id)) fails e
+        and e.message == "Every day needs its weather first."
+      _ = analyst.send(set_weather(id, day, 6, 3))
+    }
+
+    _ = analyst.send(issuing(analyst, id))
+    expect ann.send(Server.reports.one(id, 1)).report.found.verdict is none
+  })
+}
+
+test "a report isn't issued on figures that the analyst hasn't seen" with scenarios {
+  play(() => {
+    (ann, analyst) = (joined("ann"), signed_in("admin"))
+    id = weathered_voyage(ann, analyst)
+    late = issuing(analyst, id)
+    _ = ann.send(Server.logbook.correct(id, feb(1), Edit.of(entry(1, 288).run, entry(1, 188).run)))
+    expect analyst.send(late) fails e and e.message == changed_meanwhile
+  })
+}
+
+test "two analysts who issue at once make one report, and it isn't repeated" with scenarios {
+  play(() => {
+    analysts = [signed_in("admin"), invited("ida", :analyst).0]
+    id = weathered_voyage(joined("ann"), analysts[0])
+    both = [issuing(analysts[0], id, "0"), issuing(analysts[1], id, "1")]
+    replies = tasks.map_index(2, i => analysts[i].post_call(both[i]))
+    expect replies.count(reply => reply.contains(changed_meanwhile)) == 1
+
+    winner = replies.find_where(reply => reply.status() == 200) else never
+    expect analysts[0].send(issuing(analysts[0], id, "{winner}")) fails e
+      and e.message == "Report 1 already has these figures and remarks."
+  })
+}
+
+test "a report is issued once, even if the server crashes or its disk fails" with scenarios {
+  set_time_limit(3m)
+  play(() => {
+    analyst = signed_in("admin")
+    id = weathered_voyage(joined("ann"), analyst)
+    (same_call, call) = (analyst.with_header("idempotency-key", "k1"), issuing(analyst, id))
+    _ = simulate(() => same_call.post_call(call))
+    expect same_call.send(call) == 1
+    expect analyst.send(Server.reports.one(id, 1)).latest_number == 1
+  })
+}
