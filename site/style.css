@@ -22,3 +22,16 @@ fieldset[name=code] { display: contents }
 .panel { --gap: 1.25rem }
 
 .days .over { color: var(--warning); font-weight: 600 }
+
+hgroup .promise { color: var(--foreground) }
+.typed { white-space: pre-wrap; overflow-wrap: anywhere }
+
+.report { --gap: 1.5rem; padding: clamp(1rem, 4vw, 3rem); grid-template-columns: minmax(0, 1fr) }
+.report > * { --gap: .5rem }
+.letterhead { padding-bottom: 1rem; border-bottom: 2px solid var(--primary) }
+.letterhead strong { color: var(--primary-text) }
+
+@media print {
+  .screen-only, .shell > header { display: none }
+  .report { padding: 0; border: 0 }
+}

@@ -101,3 +101,5 @@ pub fn Pass.report_count(self, db: State) -> Int { db.reports.count_under(@id) }
 pub fn Pass.report(self, db: State, number: Int) -> Report? {
   @read(try db.reports.get((@id, number))).report
 }
+
+pub fn Pass.latest_report(self, db: State) -> Report? { @report(db, @report_count(db)) }

@@ -2,8 +2,9 @@
 import calls { Seen }
 import server/backend { Tx, User }
 import ../share/figures { Figures }
+import ../share/performance { Verdict }
 import ../share/report { Remarks, Report }
-import ./access
+import ./access { Pass }
 import ./account
 import ./state { ReportRow, State }
 
@@ -26,9 +27,7 @@ export mutation issue(
   seen.check_unchanged(Basis { figures, earlier_reports }, changed_meanwhile)
   if figures.days.is_empty() { fail calls.invalid("There are no days to report on yet.") }
   if not figures.is_complete() { fail calls.invalid("Every day needs its weather first.") }
-  if pass.report(db, earlier_reports) is some(last)
-      and last.figures == figures
-      and last.remarks == remarks {
+  if pass.latest_report(db) is some(last) and last.figures == figures and last.remarks == remarks {
     fail calls.invalid("Report {last.number} already has these figures and remarks.")
   }
 
@@ -47,4 +46,14 @@ export query one(user: User, db: State, id: Text, number: Int) -> ShownReport {
   report = pass.report(db, number) else fail calls.not_found("We can't find that report.")
   is_current = report.figures == pass.figures(db)
   ShownReport { report, latest_number: pass.report_count(db), is_current }
+}
+
+pub data ListedReport { key number: Int, issued_at: Moment, analyst: Text, verdict: Verdict? }
+
+// Gives the oldest first.
+pub fn listed(db: State, pass: Pass) -> List<ListedReport> {
+  db.reports.all().under(pass.id).map(row => {
+    Report { number, issued_at, analyst, found, .. } = pass.read(row.value()).report
+    ListedReport { number, issued_at, analyst, verdict: found.verdict }
+  })
 }

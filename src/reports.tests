@@ -1,13 +1,16 @@
 import calls { Edit }
 import tasks
-import server/scenarios { kill, start }
+import test_tabs { css }
+import server/scenarios { becomes_true, kill, start }
 import ../share/days { Weather }
 import ../share/performance { Verdict }
 import ./account { joined, signed_in }
+import ./logbook
 import ./main { play }
 import ./people { invited }
-import ./samples { entry, feb, issuing, logged_voyage, open_voyage, set_weather, weathered_voyage }
-import ./logbook
+import ./samples {
+  entry, feb, issuing, logged_voyage, open_voyage, row_of, set_weather, weathered_voyage,
+}
 import ./weather
 
 test "a report keeps its figures through corrections, a new report and a restart" with scenarios {
@@ -97,5 +100,54 @@ test "a report is issued once, even if the server crashes or its disk fails" wit
     _ = simulate(() => same_call.post_call(call))
     expect same_call.send(call) == 1
     expect analyst.send(Server.reports.one(id, 1)).latest_number == 1
+  })
+}
+
+// ## Through the page
+
+test "a report's screen shows its own figures, and says when it's out of date"
+    with scenarios, test_tabs {
+  play(() => {
+    (ann, analyst) = (joined("ann"), signed_in("admin"))
+    id = weathered_voyage(ann, analyst)
+    (client, desk) = (ann.open_tab("/voyages/{id}"), analyst.open_tab("/voyages/{id}"))
+    expect client.is_visible("Provisional") and not client.is_visible("Issue a report")
+    desk.click("Issue a report")
+    expect desk.is_visible("2.00 hours lost at 12.50 kn. Good weather days: 2 of 3.")
+    desk.type("Remarks (optional)", "From satellite data.")
+    desk.click("Issue")
+    expect desk.address() == "/voyages/{id}/reports/1" and desk.count(css(".alert")) == 0
+    expect becomes_true(15s, () => client.is_visible("As in report 1"))
+
+    _ = ann.send(Server.logbook.correct(id, feb(1), Edit.of(entry(1, 288).run, entry(1, 324).run)))
+    client.click("Reports (1)")
+    client.click("Report 1")
+    expect client.has_text(css(".alert"), "The voyage has changed since this report")
+    expect client.texts(css(".verdict dt + dd")) == ["2 of 3", "12.50 kn", "2.00 h", "$1,500"]
+    expect row_of(client, 1) == ["1 Feb 2027", "288.0", "24.00", "12.00", "4", "1.25", "Counts"]
+    expect client.is_visible("From satellite data.")
+    expect client.has_text(css(".letterhead"), "Issued by Admin on 1 Mar 2027")
+
+    _ = analyst.send(issuing(analyst, id))
+    expect becomes_true(15s, () => client.is_visible("This report has been replaced by report 2."))
+    client.visit("/voyages/{id}?show=reports")
+    expect client.texts(css(".reports li > span"))
+      == ["Promise kept at 13.50 kn", "Latest", "2.00 hours lost at 12.50 kn", "Replaced"]
+  })
+}
+
+test "Issue is stopped once if the log changes while its dialog is open" with scenarios, test_tabs {
+  play(() => {
+    (ann, analyst) = (joined("ann"), signed_in("admin"))
+    id = weathered_voyage(ann, analyst)
+    desk = analyst.open_tab("/voyages/{id}")
+    desk.click("Issue a report")
+    _ = ann.send(Server.logbook.correct(id, feb(1), Edit.of(entry(1, 288).run, entry(1, 324).run)))
+    expect becomes_true(15s, () => desk.has_text(css("dialog"), "Promise kept at 13.50 kn"))
+    desk.click("Issue")
+    expect desk.has_text(css("dialog"), "changed since")
+    expect ann.send(Server.reports.one(id, 1)) fails e and e.kind is :not_found
+    desk.click("Issue")
+    expect desk.address() == "/voyages/{id}/reports/1"
   })
 }

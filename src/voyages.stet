@@ -5,9 +5,9 @@ import server/backend { After, Tx, User }
 import server/private_rows { Private }
 import ../share/charter { Charter }
 import ../share/figures { Figures }
-import ../share/report { Report }
 import ./access { Action, Pass }
 import ./account
+import ./reports { ListedReport }
 import ./state { State, Voyage }
 
 pub data ListedVoyage { key id: Text, charter: Charter, client: Text, opened_at: Moment }
@@ -36,17 +36,20 @@ pub data ShownVoyage {
   id: Text,
   client: Text,
   figures: Figures,
-  reports: List<Report>,
+  reports: List<ListedReport>,
+  is_reported: Bool,  // Whether the latest report has these figures.
   allowed: List<Action>,
 }
 
 export query one(user: User, db: State, id: Text) -> ShownVoyage {
   pass = access.pass_for(db, user, id)
+  figures = pass.figures(db)
   ShownVoyage {
     id,
     client: account.name_of(db, pass.client_id()),
-    figures: pass.figures(db),
-    reports: db.reports.all().under(id).map(row => pass.read(row.value()).report),
+    figures,
+    reports: reports.listed(db, pass),
+    is_reported: pass.latest_report(db)?.figures == figures,
     allowed: pass.allowed(),
   }
 }

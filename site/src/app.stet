@@ -6,6 +6,7 @@ import ./account_screen
 import ./charter_screens
 import ./layout { Layout }
 import ./people_screen
+import ./report_screen
 import ./reset_screens
 import ./sign_in { SignInForm }
 import ./voyage_screen

@@ -4,19 +4,21 @@
 import zone
 import ../../share/days { Day, day_name }
 import ../../share/figures { Figures }
+import ../../share/measures { Knots }
 
-pub view VoyageChart(figures: Figures) {
+// `average` is the good weather speed, if there is one.
+pub view VoyageChart(figures: Figures, average: Knots?) {
   terms = figures.charter.terms
 
   <figure class="chart" class.dense={figures.days.size > 45}>
     <figcaption>
       <span class="key band-key">"Day that counts"</span>
       <span class="key limit-key">"Promise or limit"</span>
-      if figures.assess().verdict is not none {
+      if average is not none {
         <span class="key average-key">"Good weather speed"</span>
       }
     </figcaption>
-    <SpeedPlot figures={figures}/>
+    <SpeedPlot figures={figures} average={average}/>
     <WeatherPlot
       figures={figures}
       name="Wind"
@@ -60,7 +62,7 @@ fn speed_scale(figures: Figures) -> Scale {
   Scale { low: low / knot * knot, high: (high / knot + 1) * knot }
 }
 
-view SpeedPlot(figures: Figures) {
+view SpeedPlot(figures: Figures, average: Knots?) {
   (days, terms, scale) = (figures.days, figures.charter.terms, speed_scale(figures))
 
   <h3>"Speed " <small>"in knots, promised {terms.speed}"</small></h3>
@@ -68,8 +70,8 @@ view SpeedPlot(figures: Figures) {
     <Bands figures={figures}/>
     <Ticks scale={scale}/>
     <Level class="limit" y={scale.y(terms.speed.units)}/>
-    if figures.assess().verdict is some(verdict) {
-      <Level class="average" y={scale.y(verdict.speed.units)}/>
+    if average is some(speed) {
+      <Level class="average" y={scale.y(speed.units)}/>
     }
     for i, day in days {
       <circle

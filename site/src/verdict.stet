@@ -1,13 +1,12 @@
 // What a voyage's figures come to, and the sums behind that.
 import icons { Icon }
 import ../../share/figures { Figures }
-import ../../share/measures
+import ../../share/measures { Knots }
 import ../../share/performance { Assessment, Verdict, hire_for }
 import ./wording { amount }
 
-pub view VerdictCard(figures: Figures, caption: Str) {
-  live found = figures.assess()
-  live outcome = @found.verdict?.outcome
+pub view VerdictCard(figures: Figures, found: Assessment, caption: Str) {
+  live outcome = found.verdict?.outcome
 
   <div
     class="card verdict"
@@ -21,12 +20,12 @@ pub view VerdictCard(figures: Figures, caption: Str) {
         some(_) => <Icon name={icons.hourglass}/>
       }
       <hgroup>
-        <h2>{wording.headline(@found.verdict)}</h2>
-        <p>{explanation(figures, @found)}</p>
+        <h2>{wording.headline(found.verdict)}</h2>
+        <p>{explanation(figures, found)}</p>
       </hgroup>
       <small class="muted">{caption}</small>
     </div>
-    <KeyFigures figures={figures} found={@found}/>
+    <KeyFigures figures={figures} found={found}/>
   </div>
 }
 
@@ -87,11 +86,10 @@ view Figure(label: Str, value: Text?, note: Str) {
 }
 
 // Each step uses only the logged totals, so that a reader can check it on a calculator.
-pub view Working(figures: Figures) {
-  Assessment { whole, good, verdict: found } = figures.assess()
-  Verdict { speed, outcome } = found else return
+pub view Working(found: Assessment, promised: Knots) {
+  Assessment { whole, good, .. } = found
+  Verdict { speed, outcome } = found.verdict else return
   (miles, hours, distance) = (amount(good.miles), amount(good.hours), amount(whole.miles))
-  promised = figures.charter.terms.speed
 
   <section class="working">
     <h2>"How it's worked out"</h2>

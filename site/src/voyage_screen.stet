@@ -1,25 +1,63 @@
 // One voyage, as it stands now.
-import ../../src/voyages
+import widgets/tabs
+import ../../src/voyages { ShownVoyage }
 import ./chart { VoyageChart }
 import ./days_panel { DaysPanel }
 import ./layout { Shell }
+import ./reports_panel { IssueButton, ReportsPanel }
 import ./verdict { VerdictCard, Working }
 import ./wording
 
-view VoyageScreen(id: Text) at "/voyages/{id}" in Shell {
+type Part = days | reports
+
+view VoyageScreen(id: Text, edit show: Part = :days) at "/voyages/{id}" in Shell {
   live voyage = await Server.voyages.one(id)
-  live charter = @voyage.figures.charter
+  live figures = @voyage.figures
+  live charter = @figures.charter
+  live found = @figures.assess()
 
   <title>"{@charter.ship}, {@charter.route()}"</title>
   <header>
     <hgroup>
       <h1>{@charter.ship}</h1>
       <p>"{@charter.route()} · {@charter.company} ({@voyage.client})"</p>
+      <p class="promise">{wording.promise(@charter.terms)}</p>
     </hgroup>
+    if @voyage.allowed.has(:issue_report) and @figures.is_complete() {
+      <IssueButton voyage={@voyage}/>
+    }
   </header>
-  <p class="promise">{wording.promise(@charter.terms)}</p>
-  <VerdictCard figures={@voyage.figures} caption="Provisional"/>
-  if not @voyage.figures.days.is_empty() { <VoyageChart figures={@voyage.figures}/> }
-  <DaysPanel voyage={@voyage}/>
-  <Working figures={@voyage.figures}/>
+  if not @figures.days.is_empty() {
+    <VerdictCard figures={@figures} found={@found} caption={caption(@voyage)}/>
+    <VoyageChart figures={@figures} average={@found.verdict?.speed}/>
+  }
+  <tabs.Tabs
+    id="parts"
+    aria-label="Parts of the voyage"
+    items={Part.all}
+    selected={@show}
+    on.select={@show = value}
+  >
+    view label(part) { {tab_name(part, @voyage)} }
+  </tabs.Tabs>
+  <tabs.Panel id="parts" class="stack panel">
+    match @show {
+      :days => {
+        <DaysPanel voyage={@voyage}/>
+        <Working found={@found} promised={@charter.terms.speed}/>
+      }
+      :reports => <ReportsPanel voyage={@voyage}/>
+    }
+  </tabs.Panel>
+}
+
+fn caption(voyage: ShownVoyage) -> Text {
+  if voyage.is_reported { "As in report {voyage.reports.size}" } else { "Provisional" }
+}
+
+fn tab_name(part: Part, voyage: ShownVoyage) -> Text {
+  match part {
+    :days => "Days ({voyage.figures.days.size})"
+    :reports => "Reports ({voyage.reports.size})"
+  }
 }

@@ -1,4 +1,5 @@
 // How figures are written, so that every screen writes them alike.
+import zone
 import ../../share/charter { Terms }
 import ../../share/performance { Verdict }
 
@@ -21,3 +22,15 @@ pub fn amount<D: Decimal>(value: D) -> Text {
 }
 
 pub fn dollars(count: Int) -> Text { "${count.with_commas()}" }
+
+pub fn summary(found: Verdict?) -> Text {
+  verdict = found else return "No verdict"
+  match verdict.outcome {
+    :kept => "Promise kept at {verdict.speed} kn"
+    :missed(lost) => "{amount(lost)} hours lost at {verdict.speed} kn"
+    :stood_still => "Promise missed at {verdict.speed} kn"
+  }
+}
+
+// The ship, its owner and its hirer are in different zones, so times are in UTC.
+pub fn moment(at: Moment) -> Text { zone.format("%-d %b %Y, %H:%M UTC", at) }

@@ -1,0 +1,65 @@
+// An issued report, laid out to be printed. All of it is drawn from the report's own copy.
+import icons { Icon }
+import ../../share/report { Report }
+import ../../src/reports { ShownReport }
+import ./chart { VoyageChart }
+import ./day_table { DayTable }
+import ./layout { Shell }
+import ./verdict { VerdictCard, Working }
+import ./wording
+
+view ReportScreen(id: Text, number: Int) at "/voyages/{id}/reports/{number}" in Shell {
+  live shown = await Server.reports.one(id, number)
+
+  <title>"{@shown.report.figures.charter.ship}, speed report {number}"</title>
+  <div class="row screen-only">
+    <a class="button ghost apart" href="/voyages/{id}">
+      <Icon name={icons.arrow_left}/>"Back to the voyage"
+    </a>
+    <button class="primary" on.click={Window.print()}><Icon name={icons.printer}/>"Print"</button>
+  </div>
+  <OutOfDateNotice id={id} shown={@shown}/>
+  <ReportSheet report={@shown.report}/>
+}
+
+view OutOfDateNotice(id: Text, shown: ShownReport) {
+  latest = shown.latest_number
+
+  if latest > shown.report.number {
+    <p class="alert warning">
+      <span>
+        "This report has been replaced by "
+        <a href="/voyages/{id}/reports/{latest}">"report {latest}"</a> "."
+      </span>
+    </p>
+  } else if not shown.is_current {
+    <p class="alert warning">
+      "The voyage has changed since this report, which keeps the figures that it used."
+    </p>
+  }
+}
+
+view ReportSheet(report: Report) {
+  Report { figures, found, .. } = report
+
+  <article class="card stack report">
+    <header class="row letterhead">
+      <strong class="row apart">
+        <Icon name={icons.cloud_sun}/>"Good Weather Days · Speed report {report.number}"
+      </strong>
+      <span class="muted">"Issued by {report.analyst} on {wording.moment(report.issued_at)}"</span>
+    </header>
+    <hgroup>
+      <h1>{figures.charter.ship}</h1>
+      <p>"{figures.charter.route()} · Hired by {figures.charter.company}"</p>
+      <p class="promise">{wording.promise(figures.charter.terms)}</p>
+    </hgroup>
+    <VerdictCard figures={figures} found={found} caption="As issued"/>
+    if not report.remarks.is_blank() {
+      <section><h2>"The analyst's remarks"</h2><p class="typed">{report.remarks}</p></section>
+    }
+    <VoyageChart figures={figures} average={found.verdict?.speed}/>
+    <DayTable figures={figures}/>
+    <Working found={found} promised={figures.charter.terms.speed}/>
+  </article>
+}

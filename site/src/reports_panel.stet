@@ -1,0 +1,78 @@
+// A voyage's reports, and the dialog that issues another.
+import calls
+import icons { Icon }
+import router
+import widgets/dialog
+import ../../src/reports { Basis, ListedReport }
+import ../../src/voyages { ShownVoyage }
+import ./wording
+
+pub view ReportsPanel(voyage: ShownVoyage) {
+  if voyage.reports.is_empty() {
+    <div class="empty">
+      <Icon name={icons.file_text}/>
+      <p>
+        "No report has been issued yet. An analyst can issue one once every day has its weather."
+      </p>
+    </div>
+  }
+  <ul class="list reports">
+    for report in voyage.reports.reversed() {
+      <ReportRow id={voyage.id} report={report} is_latest={report.number == voyage.reports.size}/>
+    }
+  </ul>
+}
+
+view ReportRow(id: Text, report: ListedReport, is_latest: Bool) {
+  <li>
+    <div>
+      <a href="/voyages/{id}/reports/{report.number}">"Report {report.number}"</a>
+      <small>"{report.analyst}, {wording.moment(report.issued_at)}"</small>
+    </div>
+    <span>{wording.summary(report.verdict)}</span>
+    <span class="badge" class.primary={is_latest}>
+      if is_latest { "Latest" } else { "Replaced" }
+    </span>
+  </li>
+}
+
+pub view IssueButton(voyage: ShownVoyage) {
+  var is_open = false
+  live found = voyage.figures.assess()
+  live decision =
+    calls.deciding_on(Basis { figures: voyage.figures, earlier_reports: voyage.reports.size })
+
+  <button class="primary" on.click={@is_open = true}>
+    <Icon name={icons.stamp}/>"Issue a report"
+  </button>
+  if @is_open {
+    <dialog.Dialog aria-label="New report" on.close={@is_open = false}>
+      <form
+        on.submit={
+          number = await Server.reports.issue(voyage.id, @decision.seen, form)
+          form.reset()
+          router.push("/voyages/{voyage.id}/reports/{number}")
+        }
+      >
+        <hgroup>
+          <h2>"Issue report {voyage.reports.size + 1}"</h2>
+          <p>"It keeps the figures as they are now, and can't be changed or withdrawn."</p>
+        </hgroup>
+        <p class="alert">
+          "{wording.summary(@found.verdict)}. Good weather days: {@found.good.days} of {@found.whole.days}."
+        </p>
+        <label>
+          "Remarks (optional)"
+          <textarea
+            name="remarks"
+            placeholder="Where the weather came from, or why this replaces an earlier report"
+          ></textarea>
+        </label>
+        <footer>
+          <button type="button" on.click={@is_open = false}>"Cancel"</button>
+          <button class="primary">"Issue"</button>
+        </footer>
+      </form>
+    </dialog.Dialog>
+  }
+}
