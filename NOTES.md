@@ -14,6 +14,8 @@ Who may see and do what:
 - Only a voyage's client enters, corrects or removes its days' distances and hours.
 - Only an analyst enters or changes the weather, or issues a report.
 - Nobody judges their own voyage. A client who becomes an analyst is still the client of the voyages that they opened.
+- Once a voyage has a report, only an analyst can change its details or its terms.
+- Only its client can delete a voyage, and only before it has any weather.
 - A voyage never passes to another client.
 
 How a voyage is judged:

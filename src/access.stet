@@ -47,26 +47,45 @@ pub fn all_passes(db: State, user: User) -> List<Pass> {
 
 pub fn may_open_voyages(user: User) -> Bool { not is_analyst(user) }
 
-pub type Action = keep_log | enter_weather | issue_report
+pub type Action = keep_log | enter_weather | issue_report | amend_charter | delete
+
+// How far the firm has got with a voyage.
+type Progress = untouched | has_weather | reported
+
+const weather_is_ours = "The weather is entered by the firm's analysts, and never by the client."
+const reports_are_ours = "A report is issued by the firm's analysts, and never by the client."
+const terms_are_fixed = "A report has been issued, so only an analyst can change these details."
+const work_has_begun = "An analyst has begun work on this voyage, so it can't be deleted."
 
 // The first row that matches wins.
-table refusal(side: Side, action: Action) -> Str? {
-  :client  | :keep_log                       => none
-  :analyst | :keep_log                       => "Only the client can change the log."
-  :client  | :enter_weather                  => "The weather is entered by the firm's analysts, and never by the client."
-  :client  | :issue_report                   => "A report is issued by the firm's analysts, and never by the client."
-  :analyst | :enter_weather or :issue_report => none
+table refusal(action: Action, side: Side, progress: Progress) -> Str? {
+  :keep_log      | :client  | _          => none
+  :keep_log      | :analyst | _          => "Only the client can change the log."
+  :enter_weather | :analyst | _          => none
+  :enter_weather | :client  | _          => weather_is_ours
+  :issue_report  | :analyst | _          => none
+  :issue_report  | :client  | _          => reports_are_ours
+  :amend_charter | :client  | :reported  => terms_are_fixed
+  :amend_charter | _        | _          => none
+  :delete        | :client  | :untouched => none
+  :delete        | :client  | _          => work_has_begun
+  :delete        | :analyst | _          => "Only the client can delete a voyage."
+}
+
+fn Pass.progress(self, db: State) -> Progress {
+  if @report_count(db) > 0 { return :reported }
+  if db.weather.count_under(@id) > 0 { :has_weather } else { :untouched }
 }
 
 pub fn permit(db: State, user: User, id: Str, action: Action) -> Pass {
   pass = pass_for(db, user, id)
-  if refusal(pass.side, action) is some(reason) { fail calls.forbidden(reason) }
+  if refusal(action, pass.side, pass.progress(db)) is some(reason) { fail calls.forbidden(reason) }
   pass
 }
 
 // The page offers just these.
-pub fn Pass.allowed(self) -> List<Action> {
-  Action.all.filter(action => refusal(@side, action) is none)
+pub fn Pass.allowed(self, db: State) -> List<Action> {
+  Action.all.filter(action => refusal(action, @side, @progress(db)) is none)
 }
 
 // ## A voyage's rows

@@ -76,6 +76,18 @@ pub State is saved_state.Stored {
     kept_client = tx.keeps_rule("a voyage stays with the client who opened it", stays_with_client)
     proved require kept_client
 
+    may_amend = voyages.all_changes(before.voyages, (id, was, now) => {
+      stored = was else return true
+      reader = private_rows.read_as(stored.owner)
+      is_same = now is some(saved) and saved.read(reader)?.charter == stored.read(reader)?.charter
+      is_open = is_same or before.reports.count_under(id) == 0
+      before.may_judge(tx, id) or (stored.owner == tx.user_id and is_open)
+    })
+
+    kept_terms =
+      tx.keeps_rule("terms are changed by an analyst, or by the client before a report", may_amend)
+    proved require kept_terms
+
     by_client = runs.all_changes(before.runs, (key, _, _) => before.client_of(key.0) == tx.user_id)
     kept_log = tx.keeps_rule("only a voyage's client changes its log", by_client)
     proved require kept_log
@@ -101,9 +113,30 @@ pub State is saved_state.Stored {
     kept_figures = tx.keeps_rule("a report has its voyage's figures, all complete", is_faithful)
     proved require kept_figures
   }
+
+  fn invariants(before: State, after: State, edit checks: saved_state.Checks) {
+    State { names: _, voyages, runs, weather, reports } = after
+
+    is_clients = runs.all_changes(before.runs, (key, _, row) => after.fits(key.0, row?.owner))
+      and weather.all_changes(before.weather, (key, _, row) => after.fits(key.0, row?.owner))
+      and reports.all_changes(before.reports, (key, _, row) => after.fits(key.0, row?.owner))
+    checks.guard_rule("a voyage's rows belong to its client", is_clients)
+
+    nothing_left = voyages.all_changes(before.voyages, (id, _, now) => {
+      now is not none
+        or runs.count_under(id) + weather.count_under(id) + reports.count_under(id) == 0
+    })
+
+    checks.guard_rule("a deleted voyage leaves no rows behind", nothing_left)
+  }
 }
 
 fn State.client_of(self, voyage_id: Str) -> Text? { @voyages.get(voyage_id)?.owner }
+
+// `row_owner` is none for a row that has been removed.
+fn State.fits(self, voyage_id: Str, row_owner: Text?) -> Bool {
+  row_owner is none or row_owner == @client_of(voyage_id)
+}
 
 fn State.may_judge(self, tx: saved_state.Tx, voyage_id: Str) -> Bool {
   tx.role >= Role.analyst.rank() and @client_of(voyage_id) != tx.user_id

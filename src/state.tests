@@ -97,3 +97,33 @@ test "a report has its voyage's figures, all complete" {
     .allows("ida", :analyst, db => force_report(edit db, figures, judged_on: slower))
   expect not opened().allows("ida", :analyst, db => force_report(edit db, unweathered))
 }
+
+fn rename_ship(edit db: State) {
+  db.voyages.put("v", Private("ann", Voyage {
+    charter: sample_charter("Skua"),
+    opened_at: Moment.epoch(),
+  }))
+}
+
+test "terms are changed by an analyst, or by the client before a report" {
+  expect weathered().allows("ann", :client, rename_ship)
+  expect reported().allows("ida", :analyst, rename_ship)
+  expect not weathered().allows("bo", :client, rename_ship)
+  expect not reported().allows("ann", each(Role.client, Role.admin), rename_ship)
+}
+
+test "a voyage's rows belong to its client" {
+  run = Private("bo", RunRow { run: entry(2, 300).run })
+  expect not opened().allows("ann", :client, db => db.runs.put(("v", feb(2)), run))
+}
+
+fn remove_with_log(edit db: State) {
+  db.runs.remove(("v", feb(1)))
+  db.voyages.remove("v")
+}
+
+test "a deleted voyage leaves no rows behind" {
+  expect opened().allows("ann", :client, remove_with_log)
+  expect not opened().allows("ann", :client, db => db.voyages.remove("v"))
+  expect not weathered().allows("ann", :client, remove_with_log)
+}

@@ -1,5 +1,5 @@
-// Opening voyages, and showing them.
-import calls
+// Showing, opening, amending and deleting voyages.
+import calls { Edit, Seen }
 import codec
 import server/backend { After, Tx, User }
 import server/private_rows { Private }
@@ -50,7 +50,7 @@ export query one(user: User, db: State, id: Text) -> ShownVoyage {
     figures,
     reports: reports.listed(db, pass),
     is_reported: pass.latest_report(db)?.figures == figures,
-    allowed: pass.allowed(),
+    allowed: pass.allowed(db),
   }
 }
 
@@ -72,4 +72,19 @@ Opening is backend.Change {
     db.voyages.insert(@id, Private(user.id, Voyage { charter: @charter, opened_at: tx.now }))
     @id
   }
+}
+
+export mutation amend(user: User, edit db: State, id: Text, change: Edit<Charter>) -> Charter {
+  pass = access.permit(db, user, id, :amend_charter)
+  voyage = pass.voyage(db)
+  charter = change.over(voyage.charter)
+  db.voyages.put(id, pass.seal(Voyage { ..voyage, charter }))
+  charter
+}
+
+export mutation delete(user: User, edit db: State, id: Text, seen: Seen<Figures>) {
+  pass = access.permit(db, user, id, :delete)
+  seen.check_unchanged(pass.figures(db))
+  for key in db.runs.all().under(id).keys() { db.runs.remove(key) }
+  db.voyages.remove(id)
 }

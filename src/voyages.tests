@@ -1,8 +1,10 @@
 import test_tabs { css, open_tab }
 import server/scenarios { anonymous, kill, start, wait }
 import ./account { join_by_form, joined, signed_in }
+import ./logbook
 import ./main { play }
-import ./samples { sample_charter }
+import ./reports
+import ./samples { entry, issuing, logged_voyage, sample_charter, weathered_voyage }
 
 test "a client lists their own voyages, and an analyst everyone's" with scenarios {
   play(() => {
@@ -32,6 +34,38 @@ test "a voyage is opened once, even if it's sent again after the server is kille
   })
 }
 
+test "after a report only an analyst can amend the terms, and the report keeps the old ones"
+    with scenarios {
+  play(() => {
+    (ann, analyst) = (joined("ann"), signed_in("admin"))
+    id = weathered_voyage(ann, analyst)
+    _ = analyst.send(issuing(analyst, id))
+    var faster = sample_charter()
+    faster.terms.speed = 15
+    amending = Server.voyages.amend(id, Edit.of(sample_charter(), faster))
+
+    expect ann.send(amending) fails e and e.message.contains("only an analyst can change")
+    expect analyst.send(amending) == faster
+    expect ann.send(Server.reports.one(id, 1)).report.figures.charter == sample_charter()
+  })
+}
+
+test "only its client can delete a voyage, as they saw it, and before it has any weather"
+    with scenarios {
+  play(() => {
+    (ann, analyst) = (joined("ann"), signed_in("admin"))
+    (fresh, begun) = (logged_voyage(ann), weathered_voyage(ann, analyst))
+    deleting = [fresh, begun].map(
+      id => Server.voyages.delete(id, Seen.of(ann.send(Server.voyages.one(id)).figures))
+    )
+
+    expect ann.send(deleting[1]) fails e and e.message.contains("An analyst has begun work")
+    expect analyst.send(deleting[0]) fails e and e.message == "Only the client can delete a voyage."
+    ann.send(Server.logbook.add(fresh, entry(4, 300)))
+    expect ann.send(deleting[0]) fails e and e.code == "changed_elsewhere"
+  })
+}
+
 // ## Through the page
 
 test "a client opens a voyage, and a sign-out clears every tab" with scenarios, test_tabs {
@@ -56,5 +90,28 @@ test "a client opens a voyage, and a sign-out clears every tab" with scenarios, 
 
     open_tab("/").click("Sign out")
     expect tab.is_visible("Sign in") and not tab.is_visible("Petrel")
+  })
+}
+
+test "a tighter limit changes which days count" with scenarios, test_tabs {
+  play(() => {
+    ann = joined("ann")
+    tab = ann.open_tab("/voyages/{weathered_voyage(ann, signed_in("admin"))}")
+    tab.click("Edit details")
+    expect not tab.is_visible("Delete voyage")
+    tab.type("Wave limit (meters)", "1.24")
+    tab.type("US dollars a day (optional)", "")
+    tab.click("Save")
+    expect tab.texts(css(".verdict dt + dd")) == ["1 of 3", "13.50 kn", "0.00 h"]
+  })
+}
+
+test "a client deletes a voyage that they opened by mistake" with scenarios, test_tabs {
+  play(() => {
+    ann = joined("ann")
+    tab = ann.open_tab("/voyages/{logged_voyage(ann)}/details")
+    tab.click("Delete voyage")
+    tab.click("Delete")
+    expect tab.address() == "/" and tab.is_visible("No voyages yet")
   })
 }

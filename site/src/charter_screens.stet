@@ -1,8 +1,11 @@
-// The form for a voyage's ship, ports and terms.
+// The screens that enter and amend a voyage's ship, ports and terms.
+import calls
 import editing { Draft }
 import router
+import widgets/dialog
+import widgets/toasts
 import ../../share/charter { Charter }
-import ../../src/voyages
+import ../../src/voyages { ShownVoyage }
 import ./layout { Field, Shell }
 
 view NewVoyageScreen() at "/voyages/new" in Shell {
@@ -29,6 +32,53 @@ view NewVoyageScreen() at "/voyages/new" in Shell {
       <button class="primary">"Open voyage"</button>
     </footer>
   </form>
+}
+
+view AmendScreen(id: Text) at "/voyages/{id}/details" in Shell {
+  live voyage = await Server.voyages.one(id)
+  var draft = Draft.of(@voyage.figures.charter)
+
+  <title>"Edit details"</title>
+  <hgroup>
+    <h1>"Edit details"</h1>
+    <p>"A report that has already been issued keeps the details that it used."</p>
+  </hgroup>
+  <form
+    class="card short-form"
+    edits={edit @draft}
+    key={id}
+    on.submit={
+      await Server.voyages.amend(id, form)
+      router.push("/voyages/{id}")
+    }
+  >
+    <CharterFields draft={edit @draft}/>
+    <footer>
+      if @voyage.allowed.has(:delete) { <DeleteButton voyage={@voyage}/> }
+      <button type="button" on.click={router.push("/voyages/{id}")}>"Cancel"</button>
+      <button class="primary">"Save"</button>
+    </footer>
+  </form>
+}
+
+view DeleteButton(voyage: ShownVoyage) {
+  live decision = calls.deciding_on(voyage.figures)
+
+  fn delete() {
+    if await dialog.confirm(
+      "Delete this voyage and its log?",
+      accept: "Delete",
+      is_destructive: true,
+    ) {
+      await Server.voyages.delete(voyage.id, @decision.seen)
+      toasts.show("The voyage has been deleted.")
+      router.replace("/")
+    }
+  }
+
+  <button type="button" class="ghost danger apart" on.click={await delete()}>
+    "Delete voyage"
+  </button>
 }
 
 view CharterFields(edit draft: Draft<Charter>) {

@@ -1,4 +1,5 @@
 // One voyage, as it stands now.
+import icons { Icon }
 import widgets/tabs
 import ../../src/voyages { ShownVoyage }
 import ./chart { VoyageChart }
@@ -23,6 +24,11 @@ view VoyageScreen(id: Text, edit show: Part = :days) at "/voyages/{id}" in Shell
       <p>"{@charter.route()} · {@charter.company} ({@voyage.client})"</p>
       <p class="promise">{wording.promise(@charter.terms)}</p>
     </hgroup>
+    if @voyage.allowed.has(:amend_charter) {
+      <a class="button ghost" href="/voyages/{id}/details">
+        <Icon name={icons.pencil}/>"Edit details"
+      </a>
+    }
     if @voyage.allowed.has(:issue_report) and @figures.is_complete() {
       <IssueButton voyage={@voyage}/>
     }
