@@ -36,3 +36,4 @@ Reports:
 - Speeds and hours are shown to the nearest hundredth, but the verdict and the hours lost come from unrounded figures.
 - If the ship didn't move on any day that counts, it missed its promise, but the hours lost can't be worked out.
 - Removing a day leaves its weather, which applies again if that date is logged again.
+- A report is marked as interim unless the client had marked the ship as arrived. The log can still be corrected after that.

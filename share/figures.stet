@@ -5,7 +5,7 @@ import ./days { Day }
 import ./performance { Assessment }
 
 // The days are in order of date.
-pub data Figures { charter: Charter, days: List<Day> }
+pub data Figures { charter: Charter, days: List<Day>, has_arrived: Bool }
 
 pub fn Figures.assess(self) -> Assessment { performance.assess(@charter.terms, @days) }
 

@@ -23,6 +23,10 @@ fieldset[name=code] { display: contents }
 
 .days .over { color: var(--warning); font-weight: 600 }
 
+.next-step { padding: .75rem 1rem; border-radius: var(--radius); border: 1px solid var(--border); background: var(--card) }
+.next-step > p { flex: 1 1 16rem }
+.two-lines td small { display: block; color: var(--muted-foreground); font-weight: 400 }
+
 hgroup .promise { color: var(--foreground) }
 .typed { white-space: pre-wrap; overflow-wrap: anywhere }
 

@@ -4,7 +4,7 @@ import time
 import server/backend { Tx, User }
 import ../share/days { Run, day_name, max_days }
 import ./access { Pass }
-import ./state { RunRow, State }
+import ./state { RunRow, State, Voyage }
 
 pub data LogEntry { key date: time.Date, run: Run }
 
@@ -47,6 +47,13 @@ export mutation remove(user: User, edit db: State, id: Text, seen: Seen<LogEntry
   run = pass.run_on(db, date) else return
   seen.check_unchanged(LogEntry { date, run })
   db.runs.remove((id, date))
+}
+
+// Tells the analysts whether the log is finished.
+export mutation set_arrived(user: User, edit db: State, id: Text, has_arrived: Bool) {
+  pass = access.permit(db, user, id, :keep_log)
+  voyage = pass.voyage(db)
+  db.voyages.put(id, pass.seal(Voyage { ..voyage, has_arrived }))
 }
 
 pub fn not_logged(date: time.Date) -> calls.CallError {

@@ -16,7 +16,7 @@ pub type UserName = Text
   where not it.is_blank() and it.char_count() <= 100, "Enter a name of up to 100 characters."
 
 // A row isn't sent to the page as it is, so a field that's added to one stays on the server.
-pub data Voyage { charter: Charter, opened_at: Moment }
+pub data Voyage { charter: Charter, opened_at: Moment, has_arrived: Bool = false }
 pub data RunRow { run: Run }
 pub data WeatherRow { weather: Weather }
 pub data ReportRow { report: Report }
@@ -159,7 +159,7 @@ pub fn State.figures(self, reader: Reader, voyage_id: Str) -> Figures? {
     weather: @weather.get(key).map(found => unseal(found, reader).weather),
   })
 
-  Figures { charter: voyage.charter, days }
+  Figures { charter: voyage.charter, days, has_arrived: voyage.has_arrived }
 }
 
 pub fn unseal<T: Copy + Owned>(stored: Private<T>, reader: Reader) -> T {

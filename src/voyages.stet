@@ -1,16 +1,28 @@
 // Showing, opening, amending and deleting voyages.
 import calls { Edit, Seen }
 import codec
+import time
 import server/backend { After, Tx, User }
 import server/private_rows { Private }
 import ../share/charter { Charter }
 import ../share/figures { Figures }
+import ../share/performance { Assessment }
+import ../share/stage { Stage, stage_of }
 import ./access { Action, Pass }
 import ./account
 import ./reports { ListedReport }
 import ./state { State, Voyage }
 
-pub data ListedVoyage { key id: Text, charter: Charter, client: Text, opened_at: Moment }
+pub data ListedVoyage {
+  key id: Text,
+  charter: Charter,
+  client: Text,
+  opened_at: Moment,
+  first_date: time.Date?,
+  found: Assessment,
+  stage: Stage,
+}
+
 pub data VoyageList { voyages: List<ListedVoyage>, may_open: Bool }
 
 // Gives the newest voyages first.
@@ -23,12 +35,15 @@ export query list(user: User, db: State) -> VoyageList {
 }
 
 fn listed(db: State, pass: Pass) -> ListedVoyage {
-  voyage = pass.voyage(db)
+  figures = pass.figures(db)
   ListedVoyage {
     id: pass.id,
-    charter: voyage.charter,
+    charter: figures.charter,
     client: account.name_of(db, pass.client_id()),
-    opened_at: voyage.opened_at,
+    opened_at: pass.voyage(db).opened_at,
+    first_date: figures.days.first()?.date,
+    found: figures.assess(),
+    stage: stage_of(figures, pass.latest_report(db)?.figures),
   }
 }
 
@@ -38,18 +53,20 @@ pub data ShownVoyage {
   figures: Figures,
   reports: List<ListedReport>,
   is_reported: Bool,  // Whether the latest report has these figures.
+  stage: Stage,
   allowed: List<Action>,
 }
 
 export query one(user: User, db: State, id: Text) -> ShownVoyage {
   pass = access.pass_for(db, user, id)
-  figures = pass.figures(db)
+  (figures, last_reported) = (pass.figures(db), pass.latest_report(db)?.figures)
   ShownVoyage {
     id,
     client: account.name_of(db, pass.client_id()),
     figures,
     reports: reports.listed(db, pass),
-    is_reported: pass.latest_report(db)?.figures == figures,
+    is_reported: last_reported == figures,
+    stage: stage_of(figures, last_reported),
     allowed: pass.allowed(db),
   }
 }

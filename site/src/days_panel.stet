@@ -18,11 +18,6 @@ pub view DaysPanel(voyage: ShownVoyage) {
         <span class="status warning">
           "{@waiting.size.with_noun("day", "days")} awaiting weather"
         </span>
-        if voyage.allowed.has(:enter_weather) {
-          <button class="primary" on.click={@open_date = first.date}>
-            <Icon name={icons.wind}/>"Enter weather"
-          </button>
-        }
       }
     </div>
     if @keeps_log {

@@ -54,7 +54,11 @@ view ReportSheet(report: Report) {
       <p>"{figures.charter.route()} · Hired by {figures.charter.company}"</p>
       <p class="promise">{wording.promise(figures.charter.terms)}</p>
     </hgroup>
-    <VerdictCard figures={figures} found={found} caption="As issued"/>
+    <VerdictCard
+      figures={figures}
+      found={found}
+      caption={if figures.has_arrived { "Final report" } else { "Interim report" }}
+    />
     if not report.remarks.is_blank() {
       <section><h2>"The analyst's remarks"</h2><p class="typed">{report.remarks}</p></section>
     }

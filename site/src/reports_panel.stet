@@ -42,7 +42,7 @@ pub view IssueButton(voyage: ShownVoyage) {
   live decision =
     calls.deciding_on(Basis { figures: voyage.figures, earlier_reports: voyage.reports.size })
 
-  <button class="primary" on.click={@is_open = true}>
+  <button class.primary={voyage.stage is :ready | :changed} on.click={@is_open = true}>
     <Icon name={icons.stamp}/>"Issue a report"
   </button>
   if @is_open {

@@ -5,7 +5,8 @@ import ../../src/voyages { ShownVoyage }
 import ./chart { VoyageChart }
 import ./days_panel { DaysPanel }
 import ./layout { Shell }
-import ./reports_panel { IssueButton, ReportsPanel }
+import ./next_step { NextStep }
+import ./reports_panel { ReportsPanel }
 import ./verdict { VerdictCard, Working }
 import ./wording
 
@@ -29,10 +30,8 @@ view VoyageScreen(id: Text, edit show: Part = :days) at "/voyages/{id}" in Shell
         <Icon name={icons.pencil}/>"Edit details"
       </a>
     }
-    if @voyage.allowed.has(:issue_report) and @figures.is_complete() {
-      <IssueButton voyage={@voyage}/>
-    }
   </header>
+  <NextStep voyage={@voyage}/>
   if not @figures.days.is_empty() {
     <VerdictCard figures={@figures} found={@found} caption={caption(@voyage)}/>
     <VoyageChart figures={@figures} average={@found.verdict?.speed}/>

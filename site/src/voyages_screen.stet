@@ -1,9 +1,9 @@
 // The first screen lists the voyages that this person may see.
-import fields
 import icons { Icon }
-import extra/data_table { DataTable }
 import ../../src/voyages { ListedVoyage }
 import ./layout { Shell }
+import ./voyage_table { VoyageTable }
+import ./wording
 
 view VoyagesScreen() at "/" in Shell {
   live list = await Server.voyages.list()
@@ -28,33 +28,21 @@ view VoyagesScreen() at "/" in Shell {
       }
     </div>
   } else {
-    <VoyageTable listed={@list.voyages}/>
+    <Overview listed={@list.voyages}/>
+    <VoyageTable listed={@list.voyages} is_client={@list.may_open}/>
   }
 }
 
-data Row { id: Text, ship: Text, route: Text, company: Text }
+view Overview(listed: List<ListedVoyage>) {
+  reported = listed.filter(voyage => voyage.stage is :reported)
+  hours_lost = reported.filter_map(voyage => voyage.found.verdict?.hours_lost()).sum(hours => hours)
 
-Row is fields.Fields
-
-fn Row.new(voyage: ListedVoyage) -> Row {
-  charter = voyage.charter
-  Row { id: voyage.id, ship: charter.ship, route: charter.route(), company: charter.company }
-}
-
-view VoyageTable(listed: List<ListedVoyage>) {
-  live columns = [
-    data_table.column("ship", "Ship"),
-    data_table.column("route", "Route"),
-    data_table.column("company", "Hired by"),
-  ]
-  live table = data_table.table(listed.map(it => Row(it)), row => row.id, @columns)
-
-  <DataTable table={@table} label="Voyages">
-    view cell(row, field) {
-      match field {
-        "ship" => <a class="row-link" href="/voyages/{row.id}">{row.ship}</a>
-        else => "{@table.cell_text(row, field)}"
-      }
-    }
-  </DataTable>
+  <dl class="stats">
+    <div><dt>"Needing weather"</dt><dd>"{listed.count(it => it.stage is :needs_weather)}"</dd></div>
+    <div>
+      <dt>"Needing a report"</dt><dd>"{listed.count(it => it.stage is :ready | :changed)}"</dd>
+    </div>
+    <div><dt>"Reported"</dt><dd>"{reported.size}"</dd></div>
+    <div><dt>"Lost on reported voyages"</dt><dd>"{wording.amount(hours_lost)} h"</dd></div>
+  </dl>
 }

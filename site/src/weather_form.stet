@@ -1,5 +1,6 @@
 // The analyst's form for one day's weather.
 import editing { Draft }
+import icons { Icon }
 import time
 import widgets/dialog
 import ../../share/days { Day, day_name }
@@ -7,6 +8,19 @@ import ../../share/figures { Figures }
 import ../../src/weather
 import ./day_table { StandingBadge }
 import ./layout { Field }
+
+pub view EnterWeatherButton(id: Text, figures: Figures) {
+  var open_date: time.Date? = none
+
+  if figures.days.first_where(day => day.weather is none) is some(first) {
+    <button class="primary" on.click={@open_date = first.date}>
+      <Icon name={icons.wind}/>"Enter weather"
+    </button>
+  }
+  if @open_date is some(date) and figures.day_on(date) is some(day) {
+    <WeatherDialog key={date} id={id} figures={figures} day={day} on.move={@open_date = value}/>
+  }
+}
 
 // After a day that had no weather, it moves on to the next such day, so that a whole voyage can be
 // typed in one go. `on.move` gets none when the dialog should close.

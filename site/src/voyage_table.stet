@@ -1,0 +1,91 @@
+// The table of voyages, with each one's figures as they stand.
+import fields
+import time
+import extra/data_table { Column, DataTable, FilterOption, column }
+import ../../share/days { day_name }
+import ../../share/measures { Hours, Knots }
+import ../../share/stage { Stage }
+import ../../src/voyages { ListedVoyage }
+import ./next_step { StageBadge }
+import ./wording
+
+data Row {
+  id: Text,
+  ship: Text,
+  route: Text,
+  company: Text,
+  client: Text,
+  first_date: time.Date?,
+  days: Int,
+  good_days: Int,
+  promised: Knots,
+  speed: Knots?,
+  hours_lost: Hours?,
+  stage: Stage,
+}
+
+Row is fields.Fields
+
+fn Row.new(voyage: ListedVoyage) -> Row {
+  ListedVoyage { id, charter, client, first_date, found, stage, .. } = voyage
+  Row {
+    id,
+    ship: charter.ship,
+    route: charter.route(),
+    company: charter.company,
+    client,
+    first_date,
+    days: found.whole.days,
+    good_days: found.good.days,
+    promised: charter.terms.speed,
+    speed: found.verdict?.speed,
+    hours_lost: found.verdict?.hours_lost(),
+    stage,
+  }
+}
+
+fn columns_for(is_client: Bool) -> List<Column> {
+  stages = Stage.all.map(stage => FilterOption { value: stage.name, label: stage.label })
+  [
+    column("ship", "Ship", cell_class: "wrap", also_shows: ["route"]),
+    column("company", "Hired by", hidden: is_client, cell_class: "wrap", also_shows: ["client"]),
+    column("first_date", "First day"),
+    column("good_days", "Good days"),
+    column("promised", "Promised (kn)"),
+    column("speed", "Made (kn)"),
+    column("hours_lost", "Hours lost"),
+    column("stage", "Stage", options: stages, cell_class: "card-top"),
+  ]
+}
+
+// A client's newest voyage is first. An analyst's table starts with the work that's waiting.
+pub view VoyageTable(listed: List<ListedVoyage>, is_client: Bool) {
+  live rows = listed.map(voyage => Row(voyage))
+  live order = if is_client { "" } else { "stage" }
+  live table = data_table.table(@rows, row => row.id, columns_for(is_client), default_sort: @order)
+
+  <DataTable table={@table} label="Voyages" class="two-lines">
+    view cell(row, field) {
+      match field {
+        "ship" => <div>
+          <a class="row-link" href="/voyages/{row.id}">{row.ship}</a> " " <small>{row.route}</small>
+        </div>
+        "company" => <div>"{row.company} " <small>{row.client}</small></div>
+        "first_date" => "{row.first_date.map(date => day_name(date)) else "—"}"
+        "good_days" => "{row.good_days} of {row.days}"
+        "speed" => "{row.speed.map(speed => wording.amount(speed)) else "—"}"
+        "hours_lost" => <HoursLost hours={row.hours_lost}/>
+        "stage" => <StageBadge stage={row.stage}/>
+        else => "{@table.cell_text(row, field)}"
+      }
+    }
+  </DataTable>
+}
+
+view HoursLost(hours: Hours?) {
+  if hours is some(lost) {
+    <span class.danger={lost > 0}>{wording.amount(lost)}</span>
+  } else {
+    "—"
+  }
+}
