@@ -102,6 +102,6 @@ export mutation amend(user: User, edit db: State, id: Text, change: Edit<Charter
 export mutation delete(user: User, edit db: State, id: Text, seen: Seen<Figures>) {
   pass = access.permit(db, user, id, :delete)
   seen.check_unchanged(pass.figures(db))
-  for key in db.runs.all().under(id).keys() { db.runs.remove(key) }
+  _ = db.runs.remove_range(:under(id))
   db.voyages.remove(id)
 }

@@ -14,7 +14,7 @@ pub view DaysPanel(voyage: ShownVoyage) {
 
   <div class="stack panel">
     <div class="row">
-      if @waiting.first() is some(first) {
+      if not @waiting.is_empty() {
         <span class="status warning">
           "{@waiting.size.with_noun("day", "days")} awaiting weather"
         </span>
