@@ -37,3 +37,4 @@ Reports:
 - If the ship didn't move on any day that counts, it missed its promise, but the hours lost can't be worked out.
 - Removing a day leaves its weather, which applies again if that date is logged again.
 - A report is marked as interim unless the client had marked the ship as arrived. The log can still be corrected after that.
+- A log may skip dates, as for days in port. The voyage and its reports list the dates that were skipped.

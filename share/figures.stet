@@ -17,3 +17,18 @@ pub fn Figures.is_complete(self) -> Bool {
 
   not @days.is_empty() and @days.all(day => day.weather is not none)
 }
+
+// Dates that the log skips. They may be days in port, but a log that leaves out its fast days would
+// look the same, so analysts and reports are told of them.
+pub data Gap { first: time.Date, last: time.Date }
+
+pub fn Figures.gaps(self) -> List<Gap> {
+  var gaps = List<Gap>()
+  for i in 1..@days.size {
+    first = @days[i - 1].date.plus_days(1) else panic("a later date follows it")
+    last = @days[i].date.plus_days(-1) else panic("an earlier date comes before it")
+    if first <= last { gaps.push(Gap { first, last }) }
+  }
+
+  gaps
+}

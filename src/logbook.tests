@@ -108,3 +108,15 @@ test "a day is logged once, whatever the network does" with scenarios, test_tabs
     expect not tab.has_text(css("body"), "already in the log")
   })
 }
+
+test "days are put in order, and the dates that the log skips are pointed out"
+    with scenarios, test_tabs {
+  play(() => {
+    ann = joined("ann")
+    id = open_voyage(ann)
+    for day in [10, 1, 4, 2] { ann.send(Server.logbook.add(id, entry(day, 288))) }
+    tab = signed_in("admin").open_tab("/voyages/{id}")
+    expect tab.is_visible("The log has nothing for 3 Feb 2027, 5 Feb 2027 to 9 Feb 2027.")
+    expect row_of(tab, 4)[0] == "10 Feb 2027" and not tab.is_visible("Add day")
+  })
+}

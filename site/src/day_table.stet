@@ -5,7 +5,7 @@ import time
 import extra/data_table { Column, Query, column }
 import ../../share/charter { Terms }
 import ../../share/days { Day, Standing, day_name, max_days }
-import ../../share/figures { Figures }
+import ../../share/figures { Figures, Gap }
 import ../../share/measures { Hours, Knots, Meters, Miles }
 
 data Row {
@@ -63,6 +63,7 @@ pub view DayTable(figures: Figures, edit_label: Str? = none, on.edit: time.Date)
     on.query: @query = value,
   )
 
+  <GapNotice figures={figures}/>
   <data_table.Table table={@table} label="Days at sea" class="days">
     view cell(row, field) {
       match field {
@@ -95,4 +96,20 @@ pub view StandingBadge(standing: Standing) {
   <span class="badge" class.success={standing is :counts} class.warning={standing is :no_weather}>
     {standing.label}
   </span>
+}
+
+pub view GapNotice(figures: Figures) {
+  names = figures.gaps().map(gap_name)
+
+  if not names.is_empty() {
+    <p class="alert warning">"The log has nothing for {names.join(", ")}."</p>
+  }
+}
+
+fn gap_name(gap: Gap) -> Text {
+  if gap.first == gap.last {
+    day_name(gap.first)
+  } else {
+    "{day_name(gap.first)} to {day_name(gap.last)}"
+  }
 }

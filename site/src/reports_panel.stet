@@ -5,6 +5,7 @@ import router
 import widgets/dialog
 import ../../src/reports { Basis, ListedReport }
 import ../../src/voyages { ShownVoyage }
+import ./day_table { GapNotice }
 import ./wording
 
 pub view ReportsPanel(voyage: ShownVoyage) {
@@ -61,6 +62,7 @@ pub view IssueButton(voyage: ShownVoyage) {
         <p class="alert">
           "{wording.summary(@found.verdict)}. Good weather days: {@found.good.days} of {@found.whole.days}."
         </p>
+        <GapNotice figures={voyage.figures}/>
         <label>
           "Remarks (optional)"
           <textarea
