@@ -16,6 +16,7 @@ Who may see and do what:
 - Nobody judges their own voyage. A client who becomes an analyst is still the client of the voyages that they opened.
 - Once a voyage has a report, only an analyst can change its details or its terms.
 - Only its client can delete a voyage, and only before it has any weather.
+- Every change to a voyage is added to its history, which both sides can read and nobody can rewrite.
 - A voyage never passes to another client.
 
 How a voyage is judged:
@@ -38,3 +39,4 @@ Reports:
 - Removing a day leaves its weather, which applies again if that date is logged again.
 - A report is marked as interim unless the client had marked the ship as arrived. The log can still be corrected after that.
 - A log may skip dates, as for days in port. The voyage and its reports list the dates that were skipped.
+- The list of voyages flags a message from the other side until your side replies, or changes something on that voyage.

@@ -15,6 +15,9 @@ pub data Day { key date: time.Date, run: Run, weather: Weather? }
 
 pub fn Run.speed(self) -> Knots { measures.speed(@miles, @hours) }
 
+pub fn Run.in_words(self) -> Text { "{@miles} nm in {@hours} h" }
+pub fn Weather.in_words(self) -> Text { "force {@wind} with {@waves} m waves" }
+
 pub table Standing | label: Str {
   counts           | "Counts"
   too_windy        | "Wind over limit"

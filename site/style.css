@@ -29,6 +29,8 @@ fieldset[name=code] { display: contents }
 
 hgroup .promise { color: var(--foreground) }
 .typed { white-space: pre-wrap; overflow-wrap: anywhere }
+.message { width: fit-content; max-width: 44rem; margin-bottom: .25rem; padding: .5rem .75rem; border-radius: var(--radius); background: var(--selected) }
+.after-badge { margin-inline-start: .375rem }
 
 .report { --gap: 1.5rem; padding: clamp(1rem, 4vw, 3rem); grid-template-columns: minmax(0, 1fr) }
 .report > * { --gap: .5rem }

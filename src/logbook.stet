@@ -4,32 +4,35 @@ import time
 import server/backend { Tx, User }
 import ../share/days { Run, day_name, max_days }
 import ./access { Pass }
+import ./history
 import ./state { RunRow, State, Voyage }
 
 pub data LogEntry { key date: time.Date, run: Run }
 
 export mutation add(user: User, edit db: State, edit tx: Tx, id: Text, entry: LogEntry) {
   pass = access.permit(db, user, id, :keep_log)
-  add_entry(edit db, pass, entry, tx.now)
+  add_entry(edit db, tx, pass, entry)
 }
 
-fn add_entry(edit db: State, pass: Pass, entry: LogEntry, now: Moment) {
+fn add_entry(edit db: State, tx: Tx, pass: Pass, entry: LogEntry) {
   name = day_name(entry.date)
   if db.runs.has((pass.id, entry.date)) {
     fail calls.invalid("{name} is already in the log. To correct it, use the button on its row.")
   }
 
-  if not days.has_begun(entry.date, now) { fail calls.invalid("{name} hasn't happened yet.") }
+  if not days.has_begun(entry.date, tx.now) { fail calls.invalid("{name} hasn't happened yet.") }
   if db.runs.count_under(pass.id) >= max_days {
     fail calls.invalid("A voyage can have at most {max_days} days. Open another for the rest.")
   }
 
   db.runs.insert((pass.id, entry.date), pass.seal(RunRow { run: entry.run }))
+  history.record(edit db, tx, pass, "Logged {name}: {entry.run.in_words()}.")
 }
 
 export mutation correct(
   user: User,
   edit db: State,
+  edit tx: Tx,
   id: Text,
   date: time.Date,
   change: Edit<Run>,
@@ -38,22 +41,27 @@ export mutation correct(
   saved = pass.run_on(db, date) else fail not_logged(date)
   run = change.over(saved)
   db.runs.put((id, date), pass.seal(RunRow { run }))
+  history.record_change(edit db, tx, pass, day_name(date), saved.in_words(), run.in_words())
   run
 }
 
-export mutation remove(user: User, edit db: State, id: Text, seen: Seen<LogEntry>) {
+export mutation remove(user: User, edit db: State, edit tx: Tx, id: Text, seen: Seen<LogEntry>) {
   pass = access.permit(db, user, id, :keep_log)
   date = seen.value.date
   run = pass.run_on(db, date) else return
   seen.check_unchanged(LogEntry { date, run })
   db.runs.remove((id, date))
+  history.record(edit db, tx, pass, "Removed {day_name(date)}, which had {run.in_words()}.")
 }
 
 // Tells the analysts whether the log is finished.
-export mutation set_arrived(user: User, edit db: State, id: Text, has_arrived: Bool) {
+export mutation set_arrived(user: User, edit db: State, edit tx: Tx, id: Text, has_arrived: Bool) {
   pass = access.permit(db, user, id, :keep_log)
   voyage = pass.voyage(db)
+  if voyage.has_arrived == has_arrived { return }
   db.voyages.put(id, pass.seal(Voyage { ..voyage, has_arrived }))
+  position = if has_arrived { "arrived" } else { "still at sea" }
+  history.record(edit db, tx, pass, "Marked the ship as {position}.")
 }
 
 pub fn not_logged(date: time.Date) -> calls.CallError {

@@ -6,6 +6,7 @@ import ../share/performance { Verdict }
 import ../share/report { Remarks, Report }
 import ./access { Pass }
 import ./account
+import ./history
 import ./state { ReportRow, State }
 
 // What an analyst was looking at when they chose to issue a report.
@@ -35,6 +36,7 @@ export mutation issue(
   analyst = account.name_of(db, user.id)
   report = Report { number, issued_at: tx.now, analyst, remarks, figures, found: figures.assess() }
   db.reports.insert((id, number), pass.seal(ReportRow { report }))
+  history.record(edit db, tx, pass, "Issued report {number}.")
   number
 }
 

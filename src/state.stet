@@ -20,6 +20,7 @@ pub data Voyage { charter: Charter, opened_at: Moment, has_arrived: Bool = false
 pub data RunRow { run: Run }
 pub data WeatherRow { weather: Weather }
 pub data ReportRow { report: Report }
+pub data Event { at: Moment, author_id: Text, is_message: Bool, text: Text }
 
 pub data VoyageIndexes { client: store.Index<Text> }
 
@@ -36,6 +37,7 @@ pub type State {
   pub runs: store.Table<(Text, time.Date), Private<RunRow>> = store.Table(),
   pub weather: store.Table<(Text, time.Date), Private<WeatherRow>> = store.Table(),
   pub reports: store.Table<(Text, Int), Private<ReportRow>> = store.Table(),
+  pub events: store.Table<(Text, Int), Private<Event>> = store.Table(),
 }
 
 pub State is store.Tables
@@ -61,7 +63,7 @@ pub State is saved_state.Stored {
   // This runs after every change, whichever mutation, job or sign-up made it. If a rule is broken,
   // nothing is saved. A `proved require` shows that no mutation can break the rule above it.
   fn rules(before: State, after: State, edit tx: saved_state.Tx) {
-    State { names, voyages, runs, weather, reports } = after
+    State { names, voyages, runs, weather, reports, events } = after
 
     only_own_name = names.all_changes(before.names, (member_id, _, _) => member_id == tx.user_id)
     tx.guard_rule(
@@ -112,19 +114,24 @@ pub State is saved_state.Stored {
 
     kept_figures = tx.keeps_rule("a report has its voyage's figures, all complete", is_faithful)
     proved require kept_figures
+
+    only_grows =
+      events.all_changes(before.events, (key, was, _) => was is none or not voyages.has(key.0))
+    kept_history = tx.keeps_rule("a voyage's history is never rewritten", only_grows)
+    proved require kept_history
   }
 
   fn invariants(before: State, after: State, edit checks: saved_state.Checks) {
-    State { names: _, voyages, runs, weather, reports } = after
+    State { names: _, voyages, runs, weather, reports, events } = after
 
     is_clients = runs.all_changes(before.runs, (key, _, row) => after.fits(key.0, row?.owner))
       and weather.all_changes(before.weather, (key, _, row) => after.fits(key.0, row?.owner))
       and reports.all_changes(before.reports, (key, _, row) => after.fits(key.0, row?.owner))
+      and events.all_changes(before.events, (key, _, row) => after.fits(key.0, row?.owner))
     checks.guard_rule("a voyage's rows belong to its client", is_clients)
 
     nothing_left = voyages.all_changes(before.voyages, (id, _, now) => {
-      now is not none
-        or runs.count_under(id) + weather.count_under(id) + reports.count_under(id) == 0
+      now is not none or after.row_count(id) == 0
     })
 
     checks.guard_rule("a deleted voyage leaves no rows behind", nothing_left)
@@ -132,6 +139,13 @@ pub State is saved_state.Stored {
 }
 
 fn State.client_of(self, voyage_id: Str) -> Text? { @voyages.get(voyage_id)?.owner }
+
+fn State.row_count(self, voyage_id: Str) -> Int {
+  @runs.count_under(voyage_id)
+    + @weather.count_under(voyage_id)
+    + @reports.count_under(voyage_id)
+    + @events.count_under(voyage_id)
+}
 
 // `row_owner` is none for a row that has been removed.
 fn State.fits(self, voyage_id: Str, row_owner: Text?) -> Bool {

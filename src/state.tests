@@ -127,3 +127,15 @@ test "a deleted voyage leaves no rows behind" {
   expect not opened().allows("ann", :client, db => db.voyages.remove("v"))
   expect not weathered().allows("ann", :client, remove_with_log)
 }
+
+fn said(text: Str) -> Private<Event> {
+  Private("ann", Event { at: Moment.epoch(), author_id: "ann", is_message: true, text })
+}
+
+test "a voyage's history is never rewritten" {
+  var begun = opened()
+  begun.events.insert(("v", 1), said("Hello"))
+  expect begun.allows("ann", :client, db => db.events.put(("v", 2), said("Goodbye")))
+  expect not begun.allows("ann", :admin, db => db.events.put(("v", 1), said("Goodbye")))
+  expect not begun.allows("ann", :admin, db => db.events.remove(("v", 1)))
+}

@@ -10,6 +10,7 @@ import ../share/performance { Assessment }
 import ../share/stage { Stage, stage_of }
 import ./access { Action, Pass }
 import ./account
+import ./history
 import ./reports { ListedReport }
 import ./state { State, Voyage }
 
@@ -21,6 +22,7 @@ pub data ListedVoyage {
   first_date: time.Date?,
   found: Assessment,
   stage: Stage,
+  has_message: Bool,
 }
 
 pub data VoyageList { voyages: List<ListedVoyage>, may_open: Bool }
@@ -43,6 +45,7 @@ fn listed(db: State, pass: Pass) -> ListedVoyage {
     opened_at: pass.voyage(db).opened_at,
     first_date: figures.days.first()?.date,
     found: figures.assess(),
+    has_message: history.has_message_for(db, pass),
     stage: stage_of(figures, pass.latest_report(db)?.figures),
   }
 }
@@ -87,15 +90,28 @@ Opening is backend.Change {
 
     if db.voyages.has(@id) { panic("random ids don't repeat") }
     db.voyages.insert(@id, Private(user.id, Voyage { charter: @charter, opened_at: tx.now }))
+    history.record(edit db, tx, access.pass_for(db, user, @id), "Opened the voyage.")
     @id
   }
 }
 
-export mutation amend(user: User, edit db: State, id: Text, change: Edit<Charter>) -> Charter {
+export mutation amend(
+  user: User,
+  edit db: State,
+  edit tx: Tx,
+  id: Text,
+  change: Edit<Charter>,
+) -> Charter {
   pass = access.permit(db, user, id, :amend_charter)
   voyage = pass.voyage(db)
   charter = change.over(voyage.charter)
   db.voyages.put(id, pass.seal(Voyage { ..voyage, charter }))
+
+  earlier = voyage.charter.in_words()
+  for i, (what, now) in charter.in_words() {
+    history.record_change(edit db, tx, pass, what, earlier[i].1, now)
+  }
+
   charter
 }
 
@@ -103,5 +119,6 @@ export mutation delete(user: User, edit db: State, id: Text, seen: Seen<Figures>
   pass = access.permit(db, user, id, :delete)
   seen.check_unchanged(pass.figures(db))
   _ = db.runs.remove_range(:under(id))
+  _ = db.events.remove_range(:under(id))
   db.voyages.remove(id)
 }

@@ -1,9 +1,10 @@
 // The weather that an analyst finds for each logged day.
 import calls { Edit }
 import time
-import server/backend { User }
-import ../share/days { Weather }
-import ./access
+import server/backend { Tx, User }
+import ../share/days { Weather, day_name }
+import ./access { Pass }
+import ./history
 import ./logbook
 import ./state { State, WeatherRow }
 
@@ -12,14 +13,25 @@ import ./state { State, WeatherRow }
 export mutation set(
   user: User,
   edit db: State,
+  edit tx: Tx,
   id: Text,
   date: time.Date,
   change: Edit<Weather?>,
 ) -> Weather? {
   pass = access.permit(db, user, id, :enter_weather)
-  if not db.runs.has((id, date)) { fail logbook.not_logged(date) }
   saved = pass.weather_on(db, date)
   weather = change.over(saved) else fail calls.invalid("Enter both the wind and the waves.")
-  db.weather.put((id, date), pass.seal(WeatherRow { weather }))
+  save(edit db, tx, pass, date, weather)
   weather
+}
+
+fn save(edit db: State, tx: Tx, pass: Pass, date: time.Date, weather: Weather) {
+  if not db.runs.has((pass.id, date)) { fail logbook.not_logged(date) }
+  (what, now) = ("the weather on {day_name(date)}", weather.in_words())
+  match pass.weather_on(db, date) {
+    some(was) => history.record_change(edit db, tx, pass, what, was.in_words(), now)
+    none => history.record(edit db, tx, pass, "Entered {what}: {now}.")
+  }
+
+  db.weather.put((pass.id, date), pass.seal(WeatherRow { weather }))
 }

@@ -1,19 +1,22 @@
 // One voyage, as it stands now.
 import icons { Icon }
 import widgets/tabs
+import ../../src/history { ShownEvent }
 import ../../src/voyages { ShownVoyage }
 import ./chart { VoyageChart }
 import ./days_panel { DaysPanel }
+import ./history_panel { HistoryPanel }
 import ./layout { Shell }
 import ./next_step { NextStep }
 import ./reports_panel { ReportsPanel }
 import ./verdict { VerdictCard, Working }
 import ./wording
 
-type Part = days | reports
+type Part = days | reports | history
 
 view VoyageScreen(id: Text, edit show: Part = :days) at "/voyages/{id}" in Shell {
   live voyage = await Server.voyages.one(id)
+  live events = await Server.history.list(id)
   live figures = @voyage.figures
   live charter = @figures.charter
   live found = @figures.assess()
@@ -43,7 +46,7 @@ view VoyageScreen(id: Text, edit show: Part = :days) at "/voyages/{id}" in Shell
     selected={@show}
     on.select={@show = value}
   >
-    view label(part) { {tab_name(part, @voyage)} }
+    view label(part) { {tab_name(part, @voyage, @events)} }
   </tabs.Tabs>
   <tabs.Panel id="parts" class="stack panel">
     match @show {
@@ -52,6 +55,7 @@ view VoyageScreen(id: Text, edit show: Part = :days) at "/voyages/{id}" in Shell
         <Working found={@found} promised={@charter.terms.speed}/>
       }
       :reports => <ReportsPanel voyage={@voyage}/>
+      :history => <HistoryPanel id={id} events={@events}/>
     }
   </tabs.Panel>
 }
@@ -60,9 +64,10 @@ fn caption(voyage: ShownVoyage) -> Text {
   if voyage.is_reported { "As in report {voyage.reports.size}" } else { "Provisional" }
 }
 
-fn tab_name(part: Part, voyage: ShownVoyage) -> Text {
+fn tab_name(part: Part, voyage: ShownVoyage, events: [ShownEvent]) -> Text {
   match part {
     :days => "Days ({voyage.figures.days.size})"
     :reports => "Reports ({voyage.reports.size})"
+    :history => "Messages ({events.count(it => it.is_message)}) and changes"
   }
 }

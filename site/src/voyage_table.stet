@@ -22,12 +22,13 @@ data Row {
   speed: Knots?,
   hours_lost: Hours?,
   stage: Stage,
+  has_message: Bool,
 }
 
 Row is fields.Fields
 
 fn Row.new(voyage: ListedVoyage) -> Row {
-  ListedVoyage { id, charter, client, first_date, found, stage, .. } = voyage
+  ListedVoyage { id, charter, client, first_date, found, stage, has_message, .. } = voyage
   Row {
     id,
     ship: charter.ship,
@@ -41,6 +42,7 @@ fn Row.new(voyage: ListedVoyage) -> Row {
     speed: found.verdict?.speed,
     hours_lost: found.verdict?.hours_lost(),
     stage,
+    has_message,
   }
 }
 
@@ -75,7 +77,10 @@ pub view VoyageTable(listed: List<ListedVoyage>, is_client: Bool) {
         "good_days" => "{row.good_days} of {row.days}"
         "speed" => "{row.speed.map(speed => wording.amount(speed)) else "—"}"
         "hours_lost" => <HoursLost hours={row.hours_lost}/>
-        "stage" => <StageBadge stage={row.stage}/>
+        "stage" => {
+          <StageBadge stage={row.stage}/>
+          if row.has_message { <span class="badge hue-4 after-badge">"Message"</span> }
+        }
         else => "{@table.cell_text(row, field)}"
       }
     }

@@ -1,0 +1,34 @@
+// A voyage's messages and changes, newest first.
+import ../../src/history { ShownEvent }
+import ./wording
+
+pub view HistoryPanel(id: Text, events: List<ShownEvent>) {
+  <form
+    class="short-form"
+    on.submit={
+      await Server.history.send(id, form)
+      form.reset()
+    }
+  >
+    <label>
+      "Message"
+      <textarea
+        name="text"
+        required
+        placeholder="Ask about a figure. The client and the analysts can read this."
+      ></textarea>
+    </label>
+    <div><button>"Send"</button></div>
+  </form>
+  <ol class="list history">
+    for entry in events {
+      <li>
+        <div>
+          <p class="typed" class.message={entry.is_message}>{entry.text}</p>
+          side = if entry.is_by_client { "client" } else { "analyst" }
+          <small>"{entry.author} ({side}), {wording.moment(entry.at)}"</small>
+        </div>
+      </li>
+    }
+  </ol>
+}

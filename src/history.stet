@@ -1,0 +1,56 @@
+// What has happened on a voyage: each change to its figures, and the messages between its client
+// and the analysts. Money rides on these figures, so both sides can see who changed what.
+import server/backend { Tx, User }
+import ./access { Pass }
+import ./account
+import ./state { Event, State }
+
+pub type MessageText = Text
+  where not it.is_blank() and it.char_count() <= 2_000, "Write a message of up to 2,000 characters."
+
+pub data ShownEvent {
+  key number: Int,
+  at: Moment,
+  author: Text,
+  is_by_client: Bool,
+  is_message: Bool,
+  text: Text,
+}
+
+// Gives the newest first.
+export query list(user: User, db: State, id: Text) -> List<ShownEvent> {
+  pass = access.pass_for(db, user, id)
+  db.events.all().under(id).reversed().map(row => {
+    Event { at, author_id, is_message, text } = pass.read(row.value())
+    author = account.name_of(db, author_id)
+    is_by_client = author_id == pass.client_id()
+    ShownEvent { number: row.key().1, at, author, is_by_client, is_message, text }
+  })
+}
+
+// Whether the other side has sent a message since this side last did anything.
+pub fn has_message_for(db: State, pass: Pass) -> Bool {
+  for row in db.events.all().under(pass.id).reversed() {
+    event = pass.read(row.value())
+    if (event.author_id == pass.client_id()) == (pass.side is :client) { return false }
+    if event.is_message { return true }
+  }
+
+  false
+}
+
+export mutation send(user: User, edit db: State, edit tx: Tx, id: Text, text: MessageText) {
+  record(edit db, tx, access.pass_for(db, user, id), text, is_message: true)
+}
+
+pub fn record(edit db: State, tx: Tx, pass: Pass, text: Str, is_message: Bool = false) {
+  event = Event { at: tx.now, author_id: tx.user_id, is_message, text }
+  db.events.insert((pass.id, db.events.count_under(pass.id) + 1), pass.seal(event))
+}
+
+// Records nothing if the value is the same.
+pub fn record_change(edit db: State, tx: Tx, pass: Pass, what: Str, was: Str, now: Str) {
+  if was != now {
+    record(edit db, tx, pass, "Changed {what} from {was} to {now}.")
+  }
+}

@@ -1,0 +1,72 @@
+import calls { Edit, Seen }
+import test_tabs { css }
+import server/scenarios { becomes_true }
+import ../share/days { Weather }
+import ./account { joined, signed_in }
+import ./logbook
+import ./main { play }
+import ./samples { entry, feb, issuing, open_voyage, sample_charter, set_weather }
+import ./voyages
+import ./weather
+
+test "every change is recorded, with what it replaced" with scenarios {
+  play(() => {
+    (ann, analyst) = (joined("ann"), signed_in("admin"))
+    id = open_voyage(ann)
+    var amended = sample_charter()
+    amended.terms.max_wind = 5
+    amended.terms.daily_hire = none
+    calmer = Edit<Weather?>.of(Weather { wind: 6, waves: 2 }, Weather { wind: 3, waves: 1 })
+
+    _ = ann.send(Server.voyages.amend(id, Edit.of(sample_charter(), amended)))
+    ann.send(Server.logbook.add(id, entry(1, 288)))
+    _ = ann.send(
+      Server.logbook.correct(id, feb(1), Edit.of(entry(1, 288).run, entry(1, 280, 23).run))
+    )
+    _ = analyst.send(set_weather(id, 1, 6, 2))
+    _ = analyst.send(Server.weather.set(id, feb(1), calmer))
+    for _ in 0..2 { ann.send(Server.logbook.set_arrived(id, true)) }
+    _ = analyst.send(issuing(analyst, id))
+    ann.send(Server.logbook.remove(id, Seen.of(entry(1, 280, 23))))
+
+    expect ann.send(Server.history.list(id)).reversed().map(event => event.text) == [
+      "Opened the voyage.",
+      "Changed the wind limit from force 4 to force 5.",
+      "Changed the daily hire from $18,000 to none.",
+      "Logged 1 Feb 2027: 288.0 nm in 24.00 h.",
+      "Changed 1 Feb 2027 from 288.0 nm in 24.00 h to 280.0 nm in 23.00 h.",
+      "Entered the weather on 1 Feb 2027: force 6 with 2.00 m waves.",
+      "Changed the weather on 1 Feb 2027 from force 6 with 2.00 m waves to force 3 with 1.00 m waves.",
+      "Marked the ship as arrived.",
+      "Issued report 1.",
+      "Removed 1 Feb 2027, which had 280.0 nm in 23.00 h.",
+    ]
+  })
+}
+
+test "a client questions a figure, and the analyst is shown that it needs a reply"
+    with scenarios, test_tabs {
+  play(() => {
+    ann = joined("ann")
+    client = ann.open_tab("/voyages/{open_voyage(ann)}")
+    client.click("Messages (0) and changes")
+    client.type("Message", "Was it really force 7?")
+    client.click("Send")
+
+    desk = signed_in("admin").open_tab("/")
+    expect desk.is_visible("Message")
+    desk.click("Petrel")
+    desk.click("Messages (1) and changes")
+    desk.type("Message", "Yes, by two buoys.")
+    desk.click("Send")
+    expect becomes_true(
+      15s,
+      () => client.texts(css(".message")) == ["Yes, by two buoys.", "Was it really force 7?"],
+    )
+    expect client.texts(css(".history small"))[0].starts_with("Admin (analyst), 1 Mar 2027")
+
+    desk.visit("/")
+    client.visit("/")
+    expect not desk.is_visible("Message") and client.is_visible("Message")
+  })
+}
