@@ -4,9 +4,15 @@ import zone
 import ./charter { Terms }
 import ./measures { DayHours, DayMiles, Knots, WaveHeight, WindForce }
 
-// What the client logs. The limit on speed catches a distance with a digit too many.
+// What the client logs.
 pub data Run { miles: DayMiles, hours: DayHours }
-  where miles.units <= hours.units * 5, "That's over 50 knots. Check the distance and the hours."
+  where is_plausible(miles, hours), "That's over 50 knots. Check the distance and the hours."
+
+// No hired ship makes over 50 knots, so this catches a distance with a digit too many.
+pub fn is_plausible(miles: DayMiles, hours: DayHours) -> Bool {
+  top_speed: Knots = 50
+  miles.units * measures.speed_scale <= hours.units * top_speed.units
+}
 
 // What the analyst finds.
 pub data Weather { wind: WindForce, waves: WaveHeight }

@@ -19,6 +19,7 @@ fieldset[name=code] { display: contents }
 
 .beside-fields { align-self: end }
 .apart { margin-inline-end: auto; align-self: center }
+.pasted { min-height: 9rem; max-height: 50dvh; font-family: ui-monospace, monospace }
 .panel { --gap: 1.25rem }
 
 .days .over { color: var(--warning); font-weight: 600 }

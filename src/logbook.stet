@@ -7,11 +7,27 @@ import ./access { Pass }
 import ./history
 import ./state { RunRow, State, Voyage }
 
-pub data LogEntry { key date: time.Date, run: Run }
+pub data LogEntry { date: time.Date, run: Run }
 
 export mutation add(user: User, edit db: State, edit tx: Tx, id: Text, entry: LogEntry) {
   pass = access.permit(db, user, id, :keep_log)
   add_entry(edit db, tx, pass, entry)
+}
+
+// Adds all of the entries or none, and returns how many were new. One that's already logged just as
+// it is gets skipped, so a client can paste their whole sheet again each day.
+export mutation add_all(
+  user: User,
+  edit db: State,
+  edit tx: Tx,
+  id: Text,
+  entries: List<LogEntry>,
+) -> Int {
+  pass = access.permit(db, user, id, :keep_log)
+  check_distinct(entries.map(entry => entry.date))
+  fresh = entries.filter(entry => pass.run_on(db, entry.date) != entry.run)
+  for entry in fresh { add_entry(edit db, tx, pass, entry) }
+  fresh.size
 }
 
 fn add_entry(edit db: State, tx: Tx, pass: Pass, entry: LogEntry) {
@@ -66,4 +82,8 @@ export mutation set_arrived(user: User, edit db: State, edit tx: Tx, id: Text, h
 
 pub fn not_logged(date: time.Date) -> calls.CallError {
   calls.invalid("{day_name(date)} isn't in the log.")
+}
+
+pub fn check_distinct(dates: [time.Date]) {
+  if Set.of(dates).size < dates.size { fail calls.invalid("Two of those rows have the same date.") }
 }

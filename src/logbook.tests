@@ -19,6 +19,8 @@ test "only a voyage's client can keep its log" with scenarios {
       expect other.send(Server.logbook.add(id, entry(2, 300))) fails e and e.message == refusal
       expect other.send(Server.logbook.correct(id, feb(1), correction)) fails e
         and e.message == refusal
+      expect other.send(Server.logbook.add_all(id, [entry(2, 300)])) fails e
+        and e.message == refusal
       expect other.send(Server.logbook.remove(id, Seen.of(first))) fails e and e.message == refusal
     }
   })
@@ -60,6 +62,31 @@ test "a screen that's behind can't correct or remove a day" with scenarios {
       and e.code == "changed_elsewhere"
     ann.send(Server.logbook.remove(id, Seen.of(entry(1, 290))))
     expect ann.send(late) fails e and e.message == "1 Feb 2027 isn't in the log."
+  })
+}
+
+test "several days are added all together or not at all" with scenarios {
+  play(() => {
+    ann = joined("ann")
+    id = open_voyage(ann)
+    expect ann.send(Server.logbook.add_all(id, [entry(1, 288)])) == 1
+    expect ann.send(Server.logbook.add_all(id, [entry(2, 300), entry(1, 289)])) fails e
+      and e.message.starts_with("1 Feb 2027 is already in the log.")
+    expect ann.send(Server.logbook.add_all(id, [entry(2, 300), entry(2, 301)])) fails e
+      and e.message == "Two of those rows have the same date."
+    expect ann.send(Server.logbook.add_all(id, [entry(1, 288), entry(2, 300)])) == 1
+  })
+}
+
+test "a voyage can have 366 days, and no more" with scenarios {
+  play(() => {
+    ann = joined("ann")
+    id = open_voyage(ann)
+    year =
+      List.filled_by(366, i => LogEntry { ..entry(1, 288), date: feb(1).plus_days(-i) else never })
+    expect ann.send(Server.logbook.add_all(id, year)) == 366
+    expect ann.send(Server.logbook.add(id, entry(2, 288))) fails e
+      and e.message.contains("at most 366 days")
   })
 }
 

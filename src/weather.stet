@@ -25,6 +25,33 @@ export mutation set(
   weather
 }
 
+pub data WeatherEntry { date: time.Date, weather: Weather }
+
+// Adds all of the entries or none, and returns how many were new. It never replaces any weather.
+export mutation add_all(
+  user: User,
+  edit db: State,
+  edit tx: Tx,
+  id: Text,
+  entries: List<WeatherEntry>,
+) -> Int {
+  pass = access.permit(db, user, id, :enter_weather)
+  logbook.check_distinct(entries.map(entry => entry.date))
+  fresh = entries.filter(entry => pass.weather_on(db, entry.date) != entry.weather)
+  for entry in fresh {
+    if db.weather.has((id, entry.date)) {
+      name = day_name(entry.date)
+      fail calls.invalid(
+        "{name} already has other weather. To correct it, use the button on its row."
+      )
+    }
+
+    save(edit db, tx, pass, entry.date, entry.weather)
+  }
+
+  fresh.size
+}
+
 fn save(edit db: State, tx: Tx, pass: Pass, date: time.Date, weather: Weather) {
   if not db.runs.has((pass.id, date)) { fail logbook.not_logged(date) }
   (what, now) = ("the weather on {day_name(date)}", weather.in_words())

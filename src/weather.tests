@@ -13,6 +13,9 @@ test "a client can't enter or change the weather" with scenarios {
     id = logged_voyage(ann)
     _ = analyst.send(set_weather(id, 1, 6, 3))
 
+    pasted = WeatherEntry { date: feb(2), weather: Weather { wind: 2, waves: 1 } }
+    expect ann.send(Server.weather.add_all(id, [pasted])) fails e and e.kind is :forbidden
+
     calmer = Edit.of(some(Weather { wind: 6, waves: 3 }), some(Weather { wind: 2, waves: 1 }))
     for call in [set_weather(id, 2, 2, 1), Server.weather.set(id, feb(1), calmer)] {
       expect ann.send(call) fails e and e.message.contains("never by the client")
@@ -89,5 +92,31 @@ test "an analyst types a voyage's weather in one go, and its client sees which d
     expect analyst.texts(css("dialog output")) == ["Counts"]
     analyst.click("Save")
     expect row_of(analyst, 3)[4..7] == ["3", "0.80", "Counts"]
+  })
+}
+
+test "a client pastes days, and an analyst pastes their weather" with scenarios, test_tabs {
+  play(() => {
+    (ann, analyst) = (joined("ann"), signed_in("admin"))
+    id = logged_voyage(ann)
+    _ = analyst.send(set_weather(id, 1, 6, 3))
+    client = ann.open_tab("/voyages/{id}")
+    client.click("Paste days")
+    client.type("Rows", "2027-02-03\t162\t12\n2027-02-04\t300\tall day")
+    client.click("Add rows")
+    expect client.has_text(css("dialog"), "Row 2 needs more than 0 and up to 25 hours")
+    client.type("Rows", "2027-02-03\t162\t12\n2027-02-04\t300\t25")
+    client.click("Add rows")
+    expect client.is_visible("Logged 1 new day.")
+
+    desk = analyst.open_tab("/voyages/{id}")
+    desk.click("Paste weather")
+    desk.type("Rows", "2027-02-04,3,0.9\n2027-02-01,2,1")
+    desk.click("Add rows")
+    expect desk.has_text(css("dialog"), "1 Feb 2027 already has other weather.")
+    desk.type("Rows", "2027-02-04,3,0.9\n2027-02-01,6,3")
+    desk.click("Add rows")
+    expect desk.is_visible("Added the weather for 1 day.")
+    expect row_of(desk, 4)[..7] == ["4 Feb 2027", "300.0", "25.00", "12.00", "3", "0.90", "Counts"]
   })
 }

@@ -4,6 +4,7 @@ import time
 import ../../src/voyages { ShownVoyage }
 import ./day_table { DayTable }
 import ./log_forms { NewDayForm, RunDialog }
+import ./paste_buttons { PasteLogButton, PasteWeatherButton }
 import ./weather_form { WeatherDialog }
 
 pub view DaysPanel(voyage: ShownVoyage) {
@@ -18,6 +19,11 @@ pub view DaysPanel(voyage: ShownVoyage) {
         <span class="status warning">
           "{@waiting.size.with_noun("day", "days")} awaiting weather"
         </span>
+      }
+      if @keeps_log {
+        <PasteLogButton id={voyage.id}/>
+      } else if not @figures.days.is_empty() {
+        <PasteWeatherButton id={voyage.id}/>
       }
     </div>
     if @keeps_log {

@@ -1,0 +1,64 @@
+// Reads rows that were copied from a spreadsheet. Each has a date and two numbers.
+import csv
+import time
+import ./days { Run, Weather }
+import ./measures { DayHours, DayMiles, Hours, Meters, Miles, WaveHeight, WindForce }
+
+pub data BadPaste { reason: Text }
+
+pub fn runs(text: Str) -> List<(time.Date, Run)> {
+  rows_in(text).map(row => {
+    miles = miles_in(row.first) else fail row.needs("a distance from 0 to 1,250, such as 301.5")
+    hours = hours_in(row.second) else fail row.needs("more than 0 and up to 25 hours, such as 23.5")
+    if not days.is_plausible(miles, hours) { fail row.needs("checking, since it's over 50 knots") }
+    (row.date, Run { miles, hours })
+  })
+}
+
+pub fn weather(text: Str) -> List<(time.Date, Weather)> {
+  rows_in(text).map(row => {
+    wind = wind_in(row.first) else fail row.needs("a whole Beaufort force from 0 to 12")
+    waves = waves_in(row.second) else fail row.needs("a wave height from 0 to 30, such as 1.25")
+    (row.date, Weather { wind, waves })
+  })
+}
+
+fn miles_in(cell: Str) -> DayMiles? { DayMiles.of(try Miles.read(cell)) }
+fn hours_in(cell: Str) -> DayHours? { DayHours.of(try Hours.read(cell)) }
+fn wind_in(cell: Str) -> WindForce? { WindForce.of(try cell.to_int()) }
+fn waves_in(cell: Str) -> WaveHeight? { WaveHeight.of(try Meters.read(cell)) }
+
+data Row { number: Int, date: time.Date, first: Text, second: Text }
+
+fn Row.needs(self, what: Str) -> BadPaste { row_needs(@number, what) }
+
+fn row_needs(number: Int, what: Str) -> BadPaste {
+  BadPaste { reason: "Row {number} needs {what}." }
+}
+
+fn rows_in(text: Str) -> List<Row> {
+  lines = csv.rows(text, csv.guess_separator(text)) catch error {
+    fail row_needs(error.line, "its quotation marks checking")
+  }
+
+  var rows = List<Row>()
+  for i, cells in lines {
+    is_heading = i == 0 and not cells.any(cell => cell.bytes.any(byte => byte.is_digit()))
+    if not is_heading and not cells.all(cell => cell.is_blank()) {
+      rows.push(read_row(i + 1, cells))
+    }
+  }
+
+  if rows.is_empty() {
+    fail BadPaste { reason: "Paste at least one row of figures." }
+  }
+
+  rows
+}
+
+// A date such as 01/02/2027 is refused, since it's a different day in different countries.
+fn read_row(number: Int, cells: [Text]) -> Row {
+  [day, first, second] = cells else fail row_needs(number, "exactly three columns")
+  date = time.Date.parse(day.trim()) else fail row_needs(number, "a date such as 2027-02-28")
+  Row { number, date, first: first.trim(), second: second.trim() }
+}
