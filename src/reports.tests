@@ -151,3 +151,29 @@ test "Issue is stopped once if the log changes while its dialog is open" with sc
     expect desk.address() == "/voyages/{id}/reports/1"
   })
 }
+
+test "a report downloads as a spreadsheet" with scenarios, test_tabs {
+  play(() => {
+    (ann, analyst) = (joined("ann"), signed_in("admin"))
+    id = weathered_voyage(ann, analyst)
+    _ = analyst.send(issuing(analyst, id))
+    tab = ann.open_tab("/voyages/{id}/reports/1")
+    tab.click("Spreadsheet")
+
+    text = tab.downloads()[0].text()
+    expect tab.downloads()[0].name == "Petrel speed report 1.csv"
+    expect text.lines()[4..] == [
+      "Promised speed (kn),13.00",
+      "Wind limit (Bft),4",
+      "Wave limit (m),1.25",
+      "Verdict,Promise missed",
+      "Good weather speed (kn),12.50",
+      "Hours lost,2.00",
+      ",",
+      "Date,Distance (nm),Hours,Wind (Bft),Waves (m),Good weather?",
+      "2027-02-01,288.0,24.00,4,1.25,Counts",
+      "2027-02-02,200.0,24.00,7,3.50,Both over limit",
+      "2027-02-03,162.0,12.00,2,0.50,Counts",
+    ]
+  })
+}

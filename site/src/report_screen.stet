@@ -1,21 +1,27 @@
 // An issued report, laid out to be printed. All of it is drawn from the report's own copy.
+import browser
 import icons { Icon }
 import ../../share/report { Report }
 import ../../src/reports { ShownReport }
 import ./chart { VoyageChart }
 import ./day_table { DayTable }
 import ./layout { Shell }
+import ./report_file
 import ./verdict { VerdictCard, Working }
 import ./wording
 
 view ReportScreen(id: Text, number: Int) at "/voyages/{id}/reports/{number}" in Shell {
   live shown = await Server.reports.one(id, number)
+  live name = "{@shown.report.figures.charter.ship} speed report {number}"
 
-  <title>"{@shown.report.figures.charter.ship}, speed report {number}"</title>
+  <title>{@name}</title>
   <div class="row screen-only">
     <a class="button ghost apart" href="/voyages/{id}">
       <Icon name={icons.arrow_left}/>"Back to the voyage"
     </a>
+    <button on.click={Files.download(File([report_file.csv_text(@shown.report)], "{@name}.csv"))}>
+      <Icon name={icons.download}/>"Spreadsheet"
+    </button>
     <button class="primary" on.click={Window.print()}><Icon name={icons.printer}/>"Print"</button>
   </div>
   <OutOfDateNotice id={id} shown={@shown}/>
@@ -54,11 +60,7 @@ view ReportSheet(report: Report) {
       <p>"{figures.charter.route()} · Hired by {figures.charter.company}"</p>
       <p class="promise">{wording.promise(figures.charter.terms)}</p>
     </hgroup>
-    <VerdictCard
-      figures={figures}
-      found={found}
-      caption={if figures.has_arrived { "Final report" } else { "Interim report" }}
-    />
+    <VerdictCard figures={figures} found={found} caption={wording.kind_of(report)}/>
     if not report.remarks.is_blank() {
       <section><h2>"The analyst's remarks"</h2><p class="typed">{report.remarks}</p></section>
     }

@@ -1,0 +1,38 @@
+// A report as a spreadsheet, for whoever wants to check its sums.
+import csv
+import ../../share/days { Day }
+import ../../share/report { Report }
+import ./wording
+
+pub fn csv_text(report: Report) -> Text {
+  var sheet = csv.Writer.for_people(',')
+  for (name, value) in facts(report) { sheet.write_row([name, value]) }
+
+  sheet.write_row(["", ""])
+  sheet.write_row(["Date", "Distance (nm)", "Hours", "Wind (Bft)", "Waves (m)", "Good weather?"])
+  for day in report.figures.days {
+    Day { date, run, weather } = day
+    (wind, waves) = weather.map(it => ("{it.wind}", "{it.waves}")) else ("", "")
+    standing = day.standing(report.figures.charter.terms)
+    sheet.write_row(["{date}", "{run.miles}", "{run.hours}", wind, waves, standing.label])
+  }
+
+  // Without this mark, Excel garbles the accents in a ship's or a port's name.
+  "\u{feff}{sheet.take_text()}"
+}
+
+fn facts(report: Report) -> List<(Text, Text)> {
+  (charter, verdict) = (report.figures.charter, report.found.verdict)
+  [
+    ("Ship", charter.ship),
+    ("Route", charter.route()),
+    (wording.kind_of(report), "{report.number}"),
+    ("Issued", wording.moment(report.issued_at)),
+    ("Promised speed (kn)", "{charter.terms.speed}"),
+    ("Wind limit (Bft)", "{charter.terms.max_wind}"),
+    ("Wave limit (m)", "{charter.terms.max_waves}"),
+    ("Verdict", wording.headline(verdict)),
+    ("Good weather speed (kn)", verdict.map(it => "{it.speed}") else ""),
+    ("Hours lost", if verdict?.hours_lost() is some(lost) { "{lost}" } else { "" }),
+  ]
+}
