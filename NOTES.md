@@ -41,3 +41,4 @@ Reports:
 - A log may skip dates, as for days in port. The voyage and its reports list the dates that were skipped.
 - The list of voyages flags a message from the other side until your side replies, or changes something on that voyage.
 - A paste adds all of its rows or none, and never overwrites a day. Its dates are written as 2027-02-28.
+- A client is mailed a link to each new report, unless their account is disabled. The mail has no figures.

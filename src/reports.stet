@@ -7,6 +7,7 @@ import ../share/report { Remarks, Report }
 import ./access { Pass }
 import ./account
 import ./history
+import ./report_mail
 import ./state { ReportRow, State }
 
 // What an analyst was looking at when they chose to issue a report.
@@ -37,6 +38,7 @@ export mutation issue(
   report = Report { number, issued_at: tx.now, analyst, remarks, figures, found: figures.assess() }
   db.reports.insert((id, number), pass.seal(ReportRow { report }))
   history.record(edit db, tx, pass, "Issued report {number}.")
+  report_mail.queue(edit tx, pass.client_id(), id, number)
   number
 }
 

@@ -1,7 +1,7 @@
 import calls { Edit }
 import tasks
 import test_tabs { css }
-import server/scenarios { becomes_true, kill, start }
+import server/scenarios { becomes_true, checkpoint, kill, last_as_reply, start, wait }
 import ../share/days { Weather }
 import ../share/performance { Verdict }
 import ./account { joined, signed_in }
@@ -100,6 +100,18 @@ test "a report is issued once, even if the server crashes or its disk fails" wit
     _ = simulate(() => same_call.post_call(call))
     expect same_call.send(call) == 1
     expect analyst.send(Server.reports.one(id, 1)).latest_number == 1
+  })
+}
+
+test "only its client is mailed a link to a new report" with scenarios {
+  play(() => {
+    (ann, _, analyst) = (joined("ann"), joined("bo"), signed_in("admin"))
+    (id, since) = (weathered_voyage(ann, analyst), checkpoint())
+    _ = analyst.send(issuing(analyst, id))
+    wait(1m)
+    expect since.outgoing_calls("MAIL").size == 1
+    mailed = last_as_reply(since.outgoing_calls("MAIL ann@example.com"))
+    expect mailed.body.contains("https://app.example/voyages/{id}/reports/1")
   })
 }
 

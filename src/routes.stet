@@ -6,6 +6,7 @@ import ./account_mail
 import ./history
 import ./logbook
 import ./people
+import ./report_mail
 import ./reports
 import ./reset
 import ./state { database }
@@ -32,6 +33,7 @@ pub fn add(edit router: backend.Router) {
   backend.add_sign_out(edit router, database)
   router.background(() => account_mail.send_codes(database))
   router.background(() => account_mail.send_links(database))
+  router.background(() => report_mail.send_queued())
 }
 
 // Says who sent each request.
