@@ -7,9 +7,11 @@
 }
 
 .short-form { max-width: 44rem }
+.wide-form { max-width: none }
 .fields { --column-width: 11rem; --gap: 1rem; align-items: start }
 
 .sign-in { width: 100%; max-width: 24rem; margin-inline: auto }
+.sign-in button { width: 100% }
 .signed-out { visibility: hidden }
 .sign-in-again { width: 26rem; border: 0; background: none; box-shadow: none }
 .sign-in-again[open] { display: grid; gap: 1rem }
@@ -17,7 +19,7 @@
 .sign-in-again::backdrop { background: var(--background) }
 fieldset[name=code] { display: contents }
 
-.beside-fields { align-self: end }
+.beside-fields { flex: none; align-self: end }
 .apart { margin-inline-end: auto; align-self: center }
 .pasted { min-height: 9rem; max-height: 50dvh; font-family: ui-monospace, monospace }
 .panel { --gap: 1.25rem }
@@ -25,9 +27,12 @@ fieldset[name=code] { display: contents }
 .days .over { color: var(--warning); font-weight: 600 }
 
 .next-step { padding: .75rem 1rem; border-radius: var(--radius); border: 1px solid var(--border); background: var(--card) }
-.next-step > p { flex: 1 1 16rem }
+.next-step > p { flex: 1 1 16rem; max-width: none }
+.two-lines .row-link { font-weight: 600 }
+.overview { margin-bottom: 2rem }
 .two-lines td small { display: block; color: var(--muted-foreground); font-weight: 400 }
 
+hgroup { overflow-wrap: anywhere }
 hgroup .promise { color: var(--foreground) }
 .typed { white-space: pre-wrap; overflow-wrap: anywhere }
 .message { width: fit-content; max-width: 44rem; margin-bottom: .25rem; padding: .5rem .75rem; border-radius: var(--radius); background: var(--selected) }

@@ -56,7 +56,8 @@ test "a client questions a figure, and the analyst is shown that it needs a repl
     desk = signed_in("admin").open_tab("/")
     expect desk.is_visible("Message")
     desk.click("Petrel")
-    desk.click("Messages (1) and changes")
+    desk.click("Read message")
+    expect desk.is_visible("Messages (1) and changes")
     desk.type("Message", "Yes, by two buoys.")
     desk.click("Send")
     expect becomes_true(

@@ -57,6 +57,7 @@ pub data ShownVoyage {
   reports: List<ListedReport>,
   is_reported: Bool,  // Whether the latest report has these figures.
   stage: Stage,
+  has_message: Bool,
   allowed: List<Action>,
 }
 
@@ -70,6 +71,7 @@ export query one(user: User, db: State, id: Text) -> ShownVoyage {
     reports: reports.listed(db, pass),
     is_reported: last_reported == figures,
     stage: stage_of(figures, last_reported),
+    has_message: history.has_message_for(db, pass),
     allowed: pass.allowed(db),
   }
 }

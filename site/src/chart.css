@@ -1,4 +1,4 @@
-.chart { margin: 2rem 0; padding-inline-start: 1.5rem; break-inside: avoid; print-color-adjust: exact }
+.chart { margin: .75rem 0; padding-inline-start: 1.5rem; break-inside: avoid; print-color-adjust: exact }
 h3 { margin: .9rem 0 .4rem; font: 600 .85rem var(--font-sans) }
 h3 small { font-weight: 400; color: var(--muted-foreground) }
 

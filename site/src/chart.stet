@@ -99,6 +99,7 @@ view Ticks(scale: Scale) {
 view WeatherPlot(figures: Figures, name: Str, limit_text: Str, limit: Int, amounts: List<Int?>) {
   highest = max(limit, amounts.filter_map(it => it).max() else 0)
   scale = Scale { low: 0, high: highest + highest / 8 + 1 }
+  width = min(0.4, 0.04 * F64(amounts.size))  // As a part of a day, which may be very wide.
 
   <h3>"{name} " <small>"limit {limit_text}"</small></h3>
   <svg class="weather" role="img" aria-label="{name} by day">
@@ -108,9 +109,9 @@ view WeatherPlot(figures: Figures, name: Str, limit_text: Str, limit: Int, amoun
       <rect
         class="bar"
         class.over={amount > limit}
-        x={percent(x_of(i, amounts.size, 0.3))}
+        x={percent(x_of(i, amounts.size, 0.5 - width / 2.0))}
         y={percent(scale.y(amount))}
-        width={percent(x_of(0, amounts.size, 0.4))}
+        width={percent(x_of(0, amounts.size, width))}
         height={percent(100.0 - scale.y(amount))}
       />
     }

@@ -2,6 +2,7 @@
 import icons { Icon }
 import time
 import ../../src/voyages { ShownVoyage }
+import ./chart { VoyageChart }
 import ./day_table { DayTable }
 import ./log_forms { NewDayForm, RunDialog }
 import ./paste_buttons { PasteLogButton, PasteWeatherButton }
@@ -19,6 +20,8 @@ pub view DaysPanel(voyage: ShownVoyage) {
         <span class="status warning">
           "{@waiting.size.with_noun("day", "days")} awaiting weather"
         </span>
+      } else {
+        <span class="muted">"A day counts if its wind and waves are both within the limits."</span>
       }
       if @keeps_log {
         <PasteLogButton id={voyage.id}/>
@@ -35,6 +38,7 @@ pub view DaysPanel(voyage: ShownVoyage) {
         <p>"No days have been logged yet."</p>
       </div>
     } else {
+      <VoyageChart figures={@figures} average={@figures.assess().verdict?.speed}/>
       <DayTable
         figures={@figures}
         edit_label={if @keeps_log { "Correct" } else { "Set the weather on" }}

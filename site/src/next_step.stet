@@ -14,9 +14,12 @@ pub view NextStep(voyage: ShownVoyage) {
   <div class="row next-step">
     <StageBadge stage={voyage.stage}/>
     <p>{advice(voyage.stage, @is_client)}</p>
+    if voyage.has_message {
+      <a class="badge hue-4" href="/voyages/{voyage.id}?show=history">"Read message"</a>
+    }
     if @is_client and not @figures.days.is_empty() {
       <button on.click={await Server.logbook.set_arrived(voyage.id, not @figures.has_arrived)}>
-        if @figures.has_arrived { "Not arrived yet" } else { "Mark as arrived" }
+        if @figures.has_arrived { "Mark as still at sea" } else { "Mark as arrived" }
       </button>
     }
     if voyage.reports.last() is some(latest) {

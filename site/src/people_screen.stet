@@ -42,7 +42,7 @@ view PeopleScreen() at "/people" in Shell {
 
 view InviteForm(is_admin: Bool) {
   <form
-    class="card"
+    class="card wide-form"
     on.submit={
       await Server.people.invite(form)
       form.reset()

@@ -26,7 +26,7 @@ fn facts(report: Report) -> List<(Text, Text)> {
   [
     ("Ship", charter.ship),
     ("Route", charter.route()),
-    (wording.kind_of(report), "{report.number}"),
+    (wording.report_kind(report.figures), "{report.number}"),
     ("Issued", wording.moment(report.issued_at)),
     ("Promised speed (kn)", "{charter.terms.speed}"),
     ("Wind limit (Bft)", "{charter.terms.max_wind}"),

@@ -60,7 +60,7 @@ view ReportSheet(report: Report) {
       <p>"{figures.charter.route()} · Hired by {figures.charter.company}"</p>
       <p class="promise">{wording.promise(figures.charter.terms)}</p>
     </hgroup>
-    <VerdictCard figures={figures} found={found} caption={wording.kind_of(report)}/>
+    <VerdictCard figures={figures} found={found} caption={wording.report_kind(figures)}/>
     if not report.remarks.is_blank() {
       <section><h2>"The analyst's remarks"</h2><p class="typed">{report.remarks}</p></section>
     }

@@ -56,7 +56,7 @@ pub view IssueButton(voyage: ShownVoyage) {
         }
       >
         <hgroup>
-          <h2>"Issue report {voyage.reports.size + 1}"</h2>
+          <h2>"{wording.report_kind(voyage.figures)} {voyage.reports.size + 1}"</h2>
           <p>"It keeps the figures as they are now, and can't be changed or withdrawn."</p>
         </hgroup>
         <p class="alert">

@@ -6,7 +6,7 @@
 .headline :global(svg) { width: 1.75rem; height: 1.75rem; color: var(--tone) }
 .headline hgroup { flex: 1 1 14rem }
 .headline h2 { color: var(--tone); font-size: 1.35rem }
-.verdict .stats { margin: 0; padding: 1.25rem 1.5rem; border: 0 }
+.verdict .stats { display: grid; grid-template-columns: repeat(auto-fit, minmax(7.5rem, 1fr)); gap: 1rem; margin: 0; padding: 1.25rem 1.5rem; border: 0 }
 .stats > div { border: 0; padding-top: 0 }
 
 .working { break-inside: avoid }

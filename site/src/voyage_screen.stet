@@ -3,7 +3,6 @@ import icons { Icon }
 import widgets/tabs
 import ../../src/history { ShownEvent }
 import ../../src/voyages { ShownVoyage }
-import ./chart { VoyageChart }
 import ./days_panel { DaysPanel }
 import ./history_panel { HistoryPanel }
 import ./layout { Shell }
@@ -29,7 +28,7 @@ view VoyageScreen(id: Text, edit show: Part = :days) at "/voyages/{id}" in Shell
       <p class="promise">{wording.promise(@charter.terms)}</p>
     </hgroup>
     if @voyage.allowed.has(:amend_charter) {
-      <a class="button ghost" href="/voyages/{id}/details">
+      <a class="button" href="/voyages/{id}/details">
         <Icon name={icons.pencil}/>"Edit details"
       </a>
     }
@@ -37,7 +36,6 @@ view VoyageScreen(id: Text, edit show: Part = :days) at "/voyages/{id}" in Shell
   <NextStep voyage={@voyage}/>
   if not @figures.days.is_empty() {
     <VerdictCard figures={@figures} found={@found} caption={caption(@voyage)}/>
-    <VoyageChart figures={@figures} average={@found.verdict?.speed}/>
   }
   <tabs.Tabs
     id="parts"

@@ -1,8 +1,8 @@
 // How figures are written, so that every screen writes them alike.
 import zone
 import ../../share/charter { Terms }
+import ../../share/figures { Figures }
 import ../../share/performance { Verdict }
-import ../../share/report { Report }
 
 pub fn promise(terms: Terms) -> Text {
   "Promised {terms.speed} knots in winds up to force {terms.max_wind} and waves up to {terms.max_waves} m."
@@ -36,6 +36,6 @@ pub fn summary(found: Verdict?) -> Text {
 // The ship, its owner and its hirer are in different zones, so times are in UTC.
 pub fn moment(at: Moment) -> Text { zone.format("%-d %b %Y, %H:%M UTC", at) }
 
-pub fn kind_of(report: Report) -> Text {
-  if report.figures.has_arrived { "Final report" } else { "Interim report" }
+pub fn report_kind(figures: Figures) -> Text {
+  if figures.has_arrived { "Final report" } else { "Interim report" }
 }
