@@ -1,9 +1,17 @@
+import calls { Edit, Seen }
 import server/access_test { Customer }
-import server/scenarios { anonymous }
+import server/scenarios { TestClient, anonymous }
 import server/two_worlds
+import ../share/days { Weather }
 import ./account { joined, signed_in }
+import ./history
+import ./logbook
 import ./main { play }
 import ./people { invited }
+import ./reports
+import ./samples { entry, feb, issuing, logged_voyage, open_voyage, set_weather, weathered_voyage }
+import ./voyages
+import ./weather { WeatherEntry }
 
 // This fails if a user can see or change what's another's, or use what's only for staff. It finds
 // each export by itself.
@@ -16,8 +24,7 @@ test "each route keeps users apart" with scenarios {
 }
 
 // The test above lets a `:shared` route send anything. This one plays a scene twice, changing only
-// a secret, and fails if any route then sends an outsider something different. Copy it for each
-// thing that your app hides, such as a private title or a bid.
+// a secret, and fails if any route then sends an outsider something different.
 test "only staff can tell what a member's email address is" with scenarios {
   set_time_limit(5m)
   two_worlds.run(play, worlds => {
@@ -28,7 +35,50 @@ test "only staff can tell what a member's email address is" with scenarios {
       () => admin.post_call(Server.people.invite("Ann", "ann@example.com", :client)),
       () => admin.post_call(Server.people.invite("Ann", "amy@example.com", :client)),
     )
+
+    try_each_change(bo, logged_voyage(bo))
   })
+}
+
+test "a client can't tell what's in another's voyage" with scenarios {
+  set_time_limit(5m)
+  two_worlds.run(play, worlds => {
+    (ann, bo, analyst) = (joined("ann"), joined("bo"), signed_in("admin"))
+    id = open_voyage(ann)
+    _ = worlds.secretly(owner: ann, outsiders: [bo, anonymous()], () => {
+      ann.send(Server.logbook.add(id, entry(1, 288)))
+      _ = analyst.send(set_weather(id, 1, 3, 1))
+      _ = analyst.send(issuing(analyst, id, "Foul hull"))
+      _ = open_voyage(ann, "Skua")
+      ann.post_call(Server.history.send(id, "We mean to claim"))
+    })
+
+    try_each_change(bo, id)
+  })
+}
+
+// two_worlds can't make up valid arguments for these calls, but it compares their replies.
+fn try_each_change(client: TestClient, id: Str) {
+  (first, second) = (entry(1, 288), entry(1, 300))
+  own = client.send(Server.voyages.one(open_voyage(client)))
+  basis = Seen.of(reports.Basis { figures: own.figures, earlier_reports: 0 })
+  _ = client.post_call(Server.logbook.add(id, first))
+  _ = client.post_call(Server.logbook.add_all(id, [first]))
+  _ = client.post_call(Server.logbook.correct(id, feb(1), Edit.of(first.run, second.run)))
+  _ = client.post_call(Server.logbook.remove(id, Seen.of(first)))
+  _ = client.post_call(set_weather(id, 1, 3, 1))
+  _ = client.post_call(Server.reports.issue(id, basis, ""))
+}
+
+// This gives the access test an example of each call that it can't make up.
+fn sail_and_report(client: TestClient, analyst: TestClient, name: Str) {
+  id = weathered_voyage(client, analyst, name)
+  _ = client.send(Server.logbook.add_all(id, [entry(4, 300), entry(5, 300)]))
+  _ = client.send(Server.logbook.correct(id, feb(4), Edit.of(entry(4, 300).run, entry(4, 310).run)))
+  client.send(Server.logbook.remove(id, Seen.of(entry(5, 300))))
+  calm = WeatherEntry { date: feb(4), weather: Weather { wind: 2, waves: 1 } }
+  _ = analyst.send(Server.weather.add_all(id, [calm]))
+  _ = analyst.send(issuing(analyst, id, "For {name}"))
 }
 
 // List what a lower role may use after `except`, so that a route that's added later is refused too.
@@ -44,10 +94,11 @@ fn set_up_users(name: Str) -> Customer {
   expect signed_out.post("/_calls/sign_out", "").status() == 204
   ((clerk, _), (leaver, leaver_id)) =
     (invited("clerk-{name}", :analyst), invited("left-{name}", :analyst))
+  sail_and_report(user, admin, name)
   Customer {
     people: [user],
     staff: [copy admin, copy clerk],  // They may see every user's data.
-    staff_only: ["/_calls/people/*"],
+    staff_only: ["/_calls/people/*", "/_calls/weather/*", "/_calls/reports/issue"],
     refused: [(signed_out, "/_calls/account/my_name"), (clerk, only_for_admins)],
     leavers: [(leaver, admin.new_call(Server.people.set_disabled(leaver_id, true)))],
   }
