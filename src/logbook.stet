@@ -26,7 +26,15 @@ export mutation add_all(
   pass = access.permit(db, user, id, :keep_log)
   check_distinct(entries.map(entry => entry.date))
   fresh = entries.filter(entry => pass.run_on(db, entry.date) != entry.run)
-  for entry in fresh { add_entry(edit db, tx, pass, entry) }
+  for entry in fresh {
+    // No other voyage's log is touched.
+    invariant every key: (Text, time.Date) {
+      key.0 == id or identical(db.runs.row(key), (old db).runs.row(key))
+    }
+
+    add_entry(edit db, tx, pass, entry)
+  }
+
   fresh.size
 }
 

@@ -39,6 +39,11 @@ export mutation add_all(
   logbook.check_distinct(entries.map(entry => entry.date))
   fresh = entries.filter(entry => pass.weather_on(db, entry.date) != entry.weather)
   for entry in fresh {
+    // No other voyage's weather is touched.
+    invariant every key: (Text, time.Date) {
+      key.0 == id or identical(db.weather.row(key), (old db).weather.row(key))
+    }
+
     if db.weather.has((id, entry.date)) {
       name = day_name(entry.date)
       fail calls.invalid(
