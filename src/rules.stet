@@ -1,0 +1,110 @@
+// The rules that every change to the saved data has to follow.
+part of state
+
+pub State is saved_state.Stored {
+  keeps_members = true
+  keeps_jobs = true
+  staff_role = Role.analyst.rank()  // The lowest rank for an export that takes `Staff`.
+
+  // This runs after every change, whichever mutation, job or sign-up made it. If a rule is broken,
+  // nothing is saved. A `proved require` shows that no mutation can break the rule above it.
+  fn rules(before: State, after: State, edit tx: saved_state.Tx) {
+    State { names, voyages, runs, weather, reports, events } = after
+
+    only_own_name = names.all_changes(before.names, (member_id, _, _) => member_id == tx.user_id)
+    tx.guard_rule(
+      "only staff can set someone else's name",
+      only_own_name or tx.role >= Role.analyst.rank(),
+    )
+
+    stays_with_client = voyages.all_changes(before.voyages, (_, was, now) => {
+      now is none or now?.owner == (was?.owner else tx.user_id)
+    })
+
+    kept_client = tx.keeps_rule("a voyage stays with the client who opened it", stays_with_client)
+    proved require kept_client
+
+    may_amend = voyages.all_changes(before.voyages, (id, was, now) => {
+      stored = was else return true
+      reader = private_rows.read_as(stored.owner)
+      is_same = now is some(saved) and saved.read(reader)?.charter == stored.read(reader)?.charter
+      is_open = is_same or before.reports.count_under(id) == 0
+      before.may_judge(tx, id) or (stored.owner == tx.user_id and is_open)
+    })
+
+    kept_terms =
+      tx.keeps_rule("terms are changed by an analyst, or by the client before a report", may_amend)
+    proved require kept_terms
+
+    by_client = runs.all_changes(before.runs, (key, _, _) => before.client_of(key.0) == tx.user_id)
+    kept_log = tx.keeps_rule("only a voyage's client changes its log", by_client)
+    proved require kept_log
+
+    by_analyst = weather.all_changes(before.weather, (key, _, _) => before.may_judge(tx, key.0))
+    kept_weather = tx.keeps_rule("only an analyst changes the weather", by_analyst)
+    proved require kept_weather
+
+    is_from_analyst =
+      reports.all_changes(before.reports, (key, _, _) => before.may_judge(tx, key.0))
+    kept_issuer = tx.keeps_rule("only an analyst issues a report", is_from_analyst)
+    proved require kept_issuer
+
+    is_untouched = reports.all_old_rows(before.reports, _ => false)
+    kept_reports = tx.keeps_rule("an issued report is never changed or removed", is_untouched)
+    proved require kept_reports
+
+    is_faithful = reports.all_changes(before.reports, (key, _, issued) => {
+      stored = issued else return true
+      before.bears_out(private_rows.read_as(stored.owner), key.0, stored)
+    })
+
+    kept_figures = tx.keeps_rule("a report has its voyage's figures, all complete", is_faithful)
+    proved require kept_figures
+
+    only_grows =
+      events.all_changes(before.events, (key, was, _) => was is none or not voyages.has(key.0))
+    kept_history = tx.keeps_rule("a voyage's history is never rewritten", only_grows)
+    proved require kept_history
+  }
+
+  fn invariants(before: State, after: State, edit checks: saved_state.Checks) {
+    State { names: _, voyages, runs, weather, reports, events } = after
+
+    is_clients = runs.all_changes(before.runs, (key, _, row) => after.fits(key.0, row?.owner))
+      and weather.all_changes(before.weather, (key, _, row) => after.fits(key.0, row?.owner))
+      and reports.all_changes(before.reports, (key, _, row) => after.fits(key.0, row?.owner))
+      and events.all_changes(before.events, (key, _, row) => after.fits(key.0, row?.owner))
+    checks.guard_rule("a voyage's rows belong to its client", is_clients)
+
+    nothing_left = voyages.all_changes(before.voyages, (id, _, now) => {
+      now is not none or after.row_count(id) == 0
+    })
+
+    checks.guard_rule("a deleted voyage leaves no rows behind", nothing_left)
+  }
+}
+
+fn State.client_of(self, voyage_id: Str) -> Text? { @voyages.get(voyage_id)?.owner }
+
+fn State.row_count(self, voyage_id: Str) -> Int {
+  @runs.count_under(voyage_id)
+    + @weather.count_under(voyage_id)
+    + @reports.count_under(voyage_id)
+    + @events.count_under(voyage_id)
+}
+
+// `row_owner` is none for a row that has been removed.
+fn State.fits(self, voyage_id: Str, row_owner: Text?) -> Bool {
+  row_owner is none or row_owner == @client_of(voyage_id)
+}
+
+fn State.may_judge(self, tx: saved_state.Tx, voyage_id: Str) -> Bool {
+  tx.role >= Role.analyst.rank() and @client_of(voyage_id) != tx.user_id
+}
+
+fn State.bears_out(self, reader: Reader, voyage_id: Str, stored: Private<ReportRow>) -> Bool {
+  report = stored.read(reader)?.report else return false
+  @figures(reader, voyage_id) == report.figures
+    and report.figures.is_complete()
+    and report.found == report.figures.assess()
+}
