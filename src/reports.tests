@@ -189,3 +189,17 @@ test "a report downloads as a spreadsheet" with scenarios, test_tabs {
     ]
   })
 }
+
+test "a report keeps the name that its analyst had when it was issued" with scenarios, test_tabs {
+  play(() => {
+    analyst = signed_in("admin")
+    id = weathered_voyage(joined("ann"), analyst)
+    _ = analyst.send(issuing(analyst, id))
+    tab = analyst.open_tab("/account")
+    tab.type("Your name", "Ida Holm")
+    tab.click("Change name")
+    _ = analyst.send(issuing(analyst, id, "Signed properly"))
+    expect [1, 2].map(number => analyst.send(Server.reports.one(id, number)).report.analyst)
+      == ["Admin", "Ida Holm"]
+  })
+}
