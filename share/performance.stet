@@ -106,3 +106,26 @@ pub proof fn a_storm_never_lowers_the_speed(terms: Terms, days: [Day], with_stor
     and (storm.wind > terms.max_wind or storm.waves > terms.max_waves)
   claim assess(terms, with_storm).good == assess(terms, days).good
 }
+
+// An owner is never charged for a ship that made its speed on every day that counts.
+pub proof fn a_ship_that_keeps_up_loses_nothing(terms: Terms, days: [Day]) {
+  require every day in days {
+    if day.counts(terms) { keeps_up(day, terms.speed) }
+  }
+
+  claim if assess(terms, days).verdict is some(found) { found.outcome is :kept }
+
+  totals_keep_up(days.filter(day => day.counts(terms)), terms.speed)
+}
+
+spec fn keeps_up(day: Day, promised: Knots) -> Bool {
+  1_000 * day.run.miles.units >= promised.units * day.run.hours.units
+}
+
+proof fn totals_keep_up(days: [Day], promised: Knots) {
+  require every day in days { keeps_up(day, promised) }
+  claim 1_000 * days.sum(day => day.run.miles.units)
+    >= promised.units * days.sum(day => day.run.hours.units)
+
+  if days.size > 0 { totals_keep_up(days[1..], promised) }
+}
