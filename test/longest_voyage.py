@@ -1,0 +1,89 @@
+#!/usr/bin/env python3
+"""Takes a voyage of 366 days through the built server, from its log to its report."""
+import datetime
+import http.cookiejar
+import json
+import os
+import pathlib
+import re
+import subprocess
+import time
+import urllib.request
+import uuid
+
+LOG = pathlib.Path("server.log")
+PASSWORD = "a-password-for-this-test"
+DATES = [str(datetime.date(2024, 1, 1) + datetime.timedelta(days)) for days in range(366)]
+
+
+class Person:
+    def __init__(self):
+        cookies = urllib.request.HTTPCookieProcessor(http.cookiejar.CookieJar())
+        self.opener = urllib.request.build_opener(cookies, urllib.request.ProxyHandler({}))
+
+    def call(self, export, **arguments):
+        url = os.environ["URL"]
+        headers = {
+            "Content-Type": "application/json",
+            "Idempotency-Key": str(uuid.uuid4()),
+            "Origin": url,
+        }
+        body = json.dumps(arguments).encode()
+        request = urllib.request.Request(f"{url}/_calls/{export}", body, headers)
+        with self.opener.open(request, timeout=30) as reply:
+            return json.loads(reply.read() or "null")
+
+
+def eventually(attempt):
+    for _ in range(300):
+        try:
+            return attempt()
+        except (OSError, IndexError):
+            time.sleep(0.1)
+    return attempt()
+
+
+def join_as_client():
+    client = Person()
+    details = {"name": "Ann", "email": "ann@example.com", "password": PASSWORD}
+    client.call("account/join", **details)
+    code = eventually(lambda: re.findall(r"mail: +(\w+-\w+-\w+)", LOG.read_text())[0])
+    client.call("account/join", code=code, **details)
+    return client
+
+
+def report_on(client, analyst, dates):
+    terms = {"speed": 13, "max_wind": 4, "max_waves": 1.25}
+    names = {field: "Å" * 60 for field in ["ship", "company", "from_port", "to_port"]}
+    voyage = client.call("voyages/open", charter={**names, "terms": terms})
+    runs = [{"date": date, "run": {"miles": 300, "hours": 24}} for date in dates]
+    client.call("logbook/add_all", id=voyage, entries=runs)
+    weather = [{"date": date, "weather": {"wind": 4, "waves": 1.25}} for date in dates]
+    analyst.call("weather/add_all", id=voyage, entries=weather)
+    seen = {"figures": analyst.call("voyages/one", id=voyage)["figures"], "earlier_reports": 0}
+    number = analyst.call("reports/issue", id=voyage, seen=seen, remarks="🌊" * 2000)
+    return client.call("reports/one", id=voyage, number=number)["report"]
+
+
+def main():
+    settings = {"ADMIN_EMAIL": "admin@example.com", "ADMIN_PASSWORD": PASSWORD, "SMTP": "log"}
+    with LOG.open("w") as log:
+        program = [os.environ["PROGRAM"]]
+        server = subprocess.Popen(program, env=os.environ | settings, stdout=log, stderr=log)
+    try:
+        analyst = Person()
+        login = {"email": "admin@example.com", "password": PASSWORD}
+        eventually(lambda: analyst.call("account/sign_in", **login))
+        report = report_on(join_as_client(), analyst, DATES)
+
+        # 109,800 miles take 8,784 hours at 12.5 knots, and 8,446.15 at 13.
+        expected = {"speed": 12.5, "outcome": {"missed": 337.85}}
+        assert report["found"]["verdict"] == expected, report["found"]
+        assert len(report["figures"]["days"]) == 366
+    finally:
+        server.terminate()
+        server.wait()
+
+
+if __name__ == "__main__":
+    main()
