@@ -34,6 +34,8 @@ test "a report is interim until the ship arrives, and a late day reopens the wor
     expect stage_for(ann, id) is :needs_weather
     _ = analyst.send(set_weather(id, 4, 2, 1))
     expect stage_for(ann, id) is :changed
+    tab.visit("/")
+    expect tab.texts(css(".stats dt + dd")) == ["0", "1", "0", "0.00 h"]
   })
 }
 

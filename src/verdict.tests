@@ -2,8 +2,9 @@
 import test_tabs { BrowserTab, css }
 import server/scenarios
 import ./account { joined, signed_in }
+import ./logbook
 import ./main { play }
-import ./samples { logged_voyage, set_weather, weathered_voyage }
+import ./samples { entry, logged_voyage, open_voyage, set_weather, weathered_voyage }
 
 test "a slow ship's verdict, figures and working" with scenarios, test_tabs {
   play(() => {
@@ -61,5 +62,22 @@ test "the chart puts each day, the promise and the limits where they belong"
     expect drawn(tab, "Wind", ".limit[y1='50.00%']")
     expect drawn(tab, "Waves", ".over") and drawn(tab, "Waves", ".over[height='88.83%']")
     expect drawn(tab, "Waves", ".limit[y1='68.27%']")
+  })
+}
+
+test "a near miss, a ship that stood still and a voyage of storms are each explained"
+    with scenarios, test_tabs {
+  play(() => {
+    (day, wind, headline, reason) = each(
+      (entry(1, 311.9), 3, "Promise missed", "less than 0.01 knots under"),
+      (entry(1, 0), 3, "Promise missed", "the hours lost can't be worked out"),
+      (entry(1, 200), 8, "No verdict", "No day had both its wind and its waves within the limits"),
+    )
+    ann = joined("ann")
+    id = open_voyage(ann)
+    ann.send(Server.logbook.add(id, day))
+    _ = signed_in("admin").send(set_weather(id, 1, wind, 1))
+    tab = ann.open_tab("/voyages/{id}")
+    expect tab.texts(css(".verdict h2")) == [headline] and tab.has_text(css(".verdict"), reason)
   })
 }

@@ -37,7 +37,7 @@ view Overview(listed: List<ListedVoyage>) {
   reported = listed.filter(voyage => voyage.stage is :reported)
   hours_lost = reported.filter_map(voyage => voyage.found.verdict?.hours_lost()).sum(hours => hours)
 
-  <dl class="stats">
+  <dl class="stats overview">
     <div><dt>"Needing weather"</dt><dd>"{listed.count(it => it.stage is :needs_weather)}"</dd></div>
     <div>
       <dt>"Needing a report"</dt><dd>"{listed.count(it => it.stage is :ready | :changed)}"</dd>
