@@ -11,6 +11,7 @@ A *client* hires ships. An *analyst* works for the firm. An *admin* is an analys
 
 Who may see and do what:
 - A client sees only their own voyages, and can't tell that anyone else's exist. Analysts see them all.
+- Only a client opens a voyage.
 - Only a voyage's client enters, corrects or removes its days' distances and hours.
 - Only an analyst enters or changes the weather, or issues a report.
 - Nobody judges their own voyage. A client who becomes an analyst is still the client of the voyages that they opened.
@@ -31,7 +32,7 @@ Reports:
 - A report isn't issued until the voyage has a day, and every day has its weather.
 
 ## Other rules that a user would notice
-- Distances are in nautical miles, speeds in knots, wind in Beaufort force and waves in meters.
+- Distances are in nautical miles, speeds in knots, wind in Beaufort force and waves in meters. A distance can have one decimal place, a force none, and the rest two.
 - A day has more than 0 and at most 25 hours, since a ship's clocks go back as it sails west. It may have no distance, but it can't average over 50 knots.
 - A day can't be logged before its date has begun somewhere on Earth. A voyage has at most 366 days.
 - Speeds and hours are shown to the nearest hundredth, but the verdict and the hours lost come from unrounded figures.

@@ -22,7 +22,7 @@ Start reading at share/performance.stet, which has the sums. src/rules.stet has 
 
 Proved of the sums:
 - A day counts exactly when it has weather, and both its wind and its waves are within the limits.
-- There's a verdict exactly when some day counts. Its speed and its hours lost are the exact answers, to the nearest hundredth.
+- There's a verdict exactly when some day counts. Its speed and its hours lost are the exact answers, to the nearest hundredth. The hours are left out only if the ship didn't move on any day that counts.
 - A storm day never changes the totals that the speed comes from, and a ship that makes its speed on every good day loses no hours.
 
 Proved of every change that the server can make:

@@ -20,6 +20,7 @@
 fieldset[name=code] { display: contents }
 
 .beside-fields { flex: none; align-self: end }
+.fields:has(.field-error) .beside-fields { align-self: start; margin-top: 1.65rem }
 .apart { margin-inline-end: auto; align-self: center }
 .pasted { min-height: 9rem; max-height: 50dvh; font-family: ui-monospace, monospace }
 .panel { --gap: 1.25rem }
@@ -42,6 +43,10 @@ hgroup .promise { color: var(--foreground) }
 .report > * { --gap: .5rem }
 .letterhead { padding-bottom: 1rem; border-bottom: 2px solid var(--primary) }
 .letterhead strong { color: var(--primary-text) }
+
+@media (max-width: 40rem) {
+  .report { padding-inline: 0; border: 0; background: none }
+}
 
 @media print {
   .screen-only, .shell > header { display: none }

@@ -17,7 +17,7 @@ view ReportScreen(id: Text, number: Int) at "/voyages/{id}/reports/{number}" in 
   <title>{@name}</title>
   <div class="row screen-only">
     <a class="button ghost apart" href="/voyages/{id}">
-      <Icon name={icons.arrow_left}/>"Back to the voyage"
+      <Icon name={icons.arrow_left}/>"Voyage"
     </a>
     <button on.click={Files.download(File([report_file.csv_text(@shown.report)], "{@name}.csv"))}>
       <Icon name={icons.download}/>"Spreadsheet"
