@@ -7,7 +7,11 @@ import ./performance { Assessment }
 // The days are in order of date.
 pub data Figures { charter: Charter, days: List<Day>, has_arrived: Bool }
 
-pub fn Figures.assess(self) -> Assessment { performance.assess(@charter.terms, @days) }
+pub fn Figures.assess(self) -> Assessment {
+  claim result.is_right_for(@charter.terms, @days)
+
+  performance.assess(@charter.terms, @days)
+}
 
 pub fn Figures.day_on(self, date: time.Date) -> Day? { @days.first_where(day => day.date == date) }
 

@@ -14,12 +14,7 @@ pub data Verdict { speed: Knots, outcome: Outcome }
 pub data Assessment { whole: Totals, good: Totals, verdict: Verdict? }
 
 pub fn assess(terms: Terms, days: [Day]) -> Assessment {
-  spec good_days = days.filter(day => day.counts(terms))
-  claim are_totals_of(result.whole, days) and are_totals_of(result.good, good_days)
-  claim (result.verdict is none) == every day in days { not day.counts(terms) }
-  claim if result.verdict is some(found) {
-    is_fair(found, terms.speed, result.good, result.whole.miles)
-  }
+  claim result.is_right_for(terms, days)
 
   (whole, good) = (add_up(days), add_up(days.filter(day => day.counts(terms))))
   verdict = if good.days > 0 { some(judge(terms.speed, good, whole.miles)) } else { none }
@@ -71,6 +66,14 @@ pub fn hire_for(hours: Hours, daily_hire: DailyHire) -> Int {
 }
 
 // ## What the claims mean
+
+pub spec fn Assessment.is_right_for(self, terms: Terms, days: [Day]) -> Bool {
+  none_counts = every day in days { not day.counts(terms) }
+  are_totals_of(@whole, days)
+    and are_totals_of(@good, days.filter(day => day.counts(terms)))
+    and (@verdict is none) == none_counts
+    and if @verdict is some(found) { is_fair(found, terms.speed, @good, @whole.miles) }
+}
 
 spec fn are_totals_of(totals: Totals, days: [Day]) -> Bool {
   totals.days == days.size

@@ -58,6 +58,10 @@ pub const store_options: saved_state.Options = saved_state.Options {
 
 // Returns none unless the reader is for the voyage's client.
 pub fn State.figures(self, reader: Reader, voyage_id: Str) -> Figures? {
+  spec saved = @voyages.row(voyage_id)?.read(reader)
+  claim result?.charter == saved?.charter and result?.has_arrived == saved?.has_arrived
+  claim if result is some(found) { @are_days_of(reader, voyage_id, found.days) }
+
   stored = try @voyages.get(voyage_id)
   voyage = try stored.read(reader)
   days = @runs.all().under(voyage_id).to_list().map(((key, row)) => Day {
@@ -67,6 +71,23 @@ pub fn State.figures(self, reader: Reader, voyage_id: Str) -> Figures? {
   })
 
   Figures { charter: voyage.charter, days, has_arrived: voyage.has_arrived }
+}
+
+// Each date in the voyage's log comes once, in order, with what's saved for that date.
+pub spec fn State.are_days_of(self, reader: Reader, voyage_id: Str, days: [Day]) -> Bool {
+  has_every_date = every date: time.Date {
+    if @runs.row((voyage_id, date)) is not none {
+      any day in days { day.date == date }
+    }
+  }
+
+  are_in_order = every i in 1..days.size { days[i - 1].date < days[i].date }
+  are_as_saved = every day in days {
+    @runs.row((voyage_id, day.date))?.read(reader)?.run == day.run
+      and @weather.row((voyage_id, day.date))?.read(reader)?.weather == day.weather
+  }
+
+  has_every_date and are_in_order and are_as_saved
 }
 
 pub fn unseal<T: Copy + Owned>(stored: Private<T>, reader: Reader) -> T {

@@ -62,6 +62,22 @@ test "only an analyst changes the weather, and not on a voyage of their own" {
 
 fn sample_figures(db: State) -> Figures { db.figures(private_rows.read_as("ann"), "v") else never }
 
+test "a voyage's figures have its own days in order, each with its own date's weather" {
+  (calm, gale) = (Weather { wind: 3, waves: 1 }, Weather { wind: 8, waves: 5 })
+  var db = weathered()
+  for (id, day) in [("v", 4), ("v", 3), ("v2", 2)] {
+    db.runs.insert((id, feb(day)), Private("ann", RunRow { run: entry(day, 300).run }))
+  }
+
+  // The 2nd has weather but isn't in the log, as when a day has been removed.
+  for (id, day) in [("v", 2), ("v", 4), ("v2", 3)] {
+    db.weather.insert((id, feb(day)), Private("ann", WeatherRow { weather: gale }))
+  }
+
+  expect sample_figures(db).days.map(day => (day.date, day.weather))
+    == [(feb(1), some(calm)), (feb(3), none), (feb(4), some(gale))]
+}
+
 // Saves a report, without any of the mutation's checks.
 fn force_report(edit db: State, figures: Figures, judged_on: Figures? = none, remarks: Str = "") {
   found = (judged_on else figures).assess()
