@@ -24,6 +24,43 @@ pub State is saved_state.Stored {
     kept_client = tx.keeps_rule("a voyage stays with the client who opened it", stays_with_client)
     proved require kept_client
 
+    opened_by_client = voyages.all_changes(before.voyages, (_, was, _) => {
+      was is not none or tx.role < Role.analyst.rank()
+    })
+
+    kept_opener = tx.keeps_rule("only a client opens a voyage", opened_by_client)
+    proved require kept_opener
+
+    may_delete = voyages.all_changes(before.voyages, (id, was, now) => {
+      now is not none or (was?.owner == tx.user_id and before.weather.count_under(id) == 0)
+    })
+
+    kept_voyage = tx.keeps_rule("only its client deletes a voyage, before any weather", may_delete)
+    proved require kept_voyage
+
+    marked_by_client = voyages.all_changes(before.voyages, (_, was, now) => {
+      (some(stored), some(saved)) = (was, now) else return true
+      reader = private_rows.read_as(stored.owner)
+      stored.owner == tx.user_id
+        or saved.read(reader)?.has_arrived == stored.read(reader)?.has_arrived
+    })
+
+    kept_arrival =
+      tx.keeps_rule("only its client says whether a ship has arrived", marked_by_client)
+    proved require kept_arrival
+
+    has_same_start = voyages.all_changes(before.voyages, (_, was, now) => {
+      (some(stored), some(saved)) = (was, now) else return true
+      reader = private_rows.read_as(stored.owner)
+
+      // A new field won't compile until it's listed here. Give it a rule, as each of these has.
+      Voyage { opened_at, charter: _, has_arrived: _ } = unseal(stored, reader)
+      saved.read(reader)?.opened_at == opened_at
+    })
+
+    kept_start = tx.keeps_rule("a voyage keeps the time that it was opened", has_same_start)
+    proved require kept_start
+
     may_amend = voyages.all_changes(before.voyages, (id, was, now) => {
       stored = was else return true
       reader = private_rows.read_as(stored.owner)

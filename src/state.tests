@@ -2,9 +2,11 @@
 // would notice if a rule were weakened or removed.
 import ./samples { entry, feb, sample_charter }
 
-fn voyage_of(client_id: Str) -> Private<Voyage> {
-  Private(client_id, Voyage { charter: sample_charter(), opened_at: Moment.epoch() })
+fn sample_voyage() -> Voyage {
+  Voyage { charter: sample_charter(), opened_at: Moment.epoch() }
 }
+
+fn voyage_of(client_id: Str) -> Private<Voyage> { Private(client_id, sample_voyage()) }
 
 // Ann has the voyage "v", and has logged one day.
 fn opened() -> State {
@@ -40,6 +42,31 @@ test "a voyage stays with the client who opened it" {
   expect opened().allows("bo", :client, db => db.voyages.put("w", voyage_of("bo")))
   expect not opened().allows("bo", :client, db => db.voyages.put("w", voyage_of("ann")))
   expect not opened().allows(each("ann", "bo"), :admin, db => db.voyages.put("v", voyage_of("bo")))
+}
+
+test "only a client opens a voyage" {
+  role = each(Role.analyst, Role.admin)
+  expect not opened().allows("ida", role, db => db.voyages.put("w", voyage_of("ida")))
+}
+
+test "only its client says whether a ship has arrived" {
+  has_arrived = each(true, false)
+  var before = opened()
+  before.voyages.put("v", Private("ann", Voyage {
+    ..sample_voyage(),
+    has_arrived: not has_arrived,
+  }))
+
+  marked = Private("ann", Voyage { ..sample_voyage(), has_arrived })
+  for role in Role.all {
+    expect before.allows("ann", role, db => db.voyages.put("v", marked))
+    expect not before.allows("ida", role, db => db.voyages.put("v", marked))
+  }
+}
+
+test "a voyage keeps the time that it was opened" {
+  later = Private("ann", Voyage { ..sample_voyage(), opened_at: Moment.epoch() + 1h })
+  expect not opened().allows(each("ann", "ida"), :admin, db => db.voyages.put("v", later))
 }
 
 test "only a voyage's client changes its log" {
@@ -142,6 +169,17 @@ test "a deleted voyage leaves no rows behind" {
   expect opened().allows("ann", :client, remove_with_log)
   expect not opened().allows("ann", :client, db => db.voyages.remove("v"))
   expect not weathered().allows("ann", :client, remove_with_log)
+}
+
+test "only its client deletes a voyage, before any weather" {
+  for role in Role.all {
+    expect opened().allows("ann", role, remove_with_log)
+    expect not opened().allows("ida", role, remove_with_log)
+    expect not weathered().allows(each("ann", "ida"), role, db => {
+      db.weather.remove(("v", feb(1)))
+      remove_with_log(edit db)
+    })
+  }
 }
 
 fn said(text: Str) -> Private<Event> {
