@@ -15,19 +15,3 @@ pub data Terms {
 pub data Charter { ship: Name, company: Name, from_port: Name, to_port: Name, terms: Terms }
 
 pub fn Charter.route(self) -> Text { "{@from_port} to {@to_port}" }
-
-// Returns each part's name and its value.
-pub fn Charter.in_words(self) -> List<(Text, Text)> {
-  Charter { ship, company, from_port, to_port, terms } = self
-  Terms { speed, max_wind, max_waves, daily_hire } = terms
-  [
-    ("the ship", ship),
-    ("the company", company),
-    ("the port of departure", from_port),
-    ("the port of arrival", to_port),
-    ("the promised speed", "{speed} kn"),
-    ("the wind limit", "force {max_wind}"),
-    ("the wave limit", "{max_waves} m"),
-    ("the daily hire", daily_hire.map(rate => "${rate.with_commas()}") else "none"),
-  ]
-}

@@ -44,13 +44,10 @@ export mutation send(user: User, edit db: State, edit tx: Tx, id: Text, text: Me
 }
 
 pub fn record(edit db: State, tx: Tx, pass: Pass, text: Str, is_message: Bool = false) {
+  claim identical(db, State { ..old db, events: db.events }) and db.only_adds_entries(old db, tx)
+  claim db.events.count_under(pass.id) == (old db).events.count_under(pass.id) + 1
+  claim is_message or db.has_new_entry(old db, pass.id, text)
+
   event = Event { at: tx.now, author_id: tx.user_id, is_message, text }
   db.events.insert((pass.id, db.events.count_under(pass.id) + 1), pass.seal(event))
-}
-
-// Records nothing if the value is the same.
-pub fn record_change(edit db: State, tx: Tx, pass: Pass, what: Str, was: Str, now: Str) {
-  if was != now {
-    record(edit db, tx, pass, "Changed {what} from {was} to {now}.")
-  }
 }

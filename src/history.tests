@@ -1,11 +1,12 @@
 import calls { Edit, Seen }
 import test_tabs { css }
 import server/scenarios { becomes_true }
+import ../share/charter { Charter, Terms }
 import ../share/days { Weather }
 import ./account { joined, signed_in }
 import ./logbook
 import ./main { play }
-import ./samples { entry, feb, issuing, open_voyage, sample_charter, set_weather }
+import ./samples { entry, feb, issuing, open_voyage, sample_charter, set_weather, weathered_voyage }
 import ./voyages
 import ./weather
 
@@ -40,6 +41,32 @@ test "every change is recorded, with what it replaced" with scenarios {
       "Marked the ship as arrived.",
       "Issued report 1.",
       "Removed 1 Feb 2027, which had 280.0 nm in 23.00 h.",
+    ]
+  })
+}
+
+test "each part of an amendment is recorded, and a save that changes nothing isn't" with scenarios {
+  play(() => {
+    (ann, analyst) = (joined("ann"), signed_in("admin"))
+    id = weathered_voyage(ann, analyst)
+    earlier = ann.send(Server.history.list(id)).size
+    (run, gale) = (entry(1, 288).run, Weather { wind: 7, waves: 3.5 })
+    _ = ann.send(Server.voyages.amend(id, Edit.of(sample_charter(), sample_charter())))
+    _ = ann.send(Server.logbook.correct(id, feb(1), Edit.of(run, run)))
+    _ = analyst.send(Server.weather.set(id, feb(2), Edit<Weather?>.of(gale, gale)))
+
+    terms = Terms { speed: 12.5, max_wind: 5, max_waves: 2, daily_hire: 9_000 }
+    other = Charter { ship: "Skua", company: "Ore Co", from_port: "Lulea", to_port: "Hull", terms }
+    _ = ann.send(Server.voyages.amend(id, Edit.of(sample_charter(), other)))
+    expect ann.send(Server.history.list(id)).reversed()[earlier..].map(event => event.text) == [
+      "Changed the ship from Petrel to Skua.",
+      "Changed the company from Northgate Grain to Ore Co.",
+      "Changed the port of departure from Santos to Lulea.",
+      "Changed the port of arrival from Rotterdam to Hull.",
+      "Changed the promised speed from 13.00 kn to 12.50 kn.",
+      "Changed the wind limit from force 4 to force 5.",
+      "Changed the wave limit from 1.25 m to 2.00 m.",
+      "Changed the daily hire from $18,000 to $9,000.",
     ]
   })
 }

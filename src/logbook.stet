@@ -4,6 +4,7 @@ import time
 import server/backend { Tx, User }
 import ../share/days { Run, day_name, max_days }
 import ./access { Pass }
+import ./change_texts
 import ./history
 import ./state { RunRow, State, Voyage }
 
@@ -27,10 +28,7 @@ export mutation add_all(
   check_distinct(entries.map(entry => entry.date))
   fresh = entries.filter(entry => pass.run_on(db, entry.date) != entry.run)
   for entry in fresh {
-    // No other voyage's log is touched.
-    invariant every key: (Text, time.Date) {
-      key.0 == id or identical(db.runs.row(key), (old db).runs.row(key))
-    }
+    invariant db.extends_log(old db, tx, id)
 
     add_entry(edit db, tx, pass, entry)
   }
@@ -39,6 +37,8 @@ export mutation add_all(
 }
 
 fn add_entry(edit db: State, tx: Tx, pass: Pass, entry: LogEntry) {
+  claim if succeeds { db.extends_log(old db, tx, pass.id) }
+
   name = day_name(entry.date)
   if db.runs.has((pass.id, entry.date)) {
     fail calls.invalid("{name} is already in the log. To correct it, use the button on its row.")
@@ -50,7 +50,10 @@ fn add_entry(edit db: State, tx: Tx, pass: Pass, entry: LogEntry) {
   }
 
   db.runs.insert((pass.id, entry.date), pass.seal(RunRow { run: entry.run }))
-  history.record(edit db, tx, pass, "Logged {name}: {entry.run.in_words()}.")
+  text = change_texts.of_run(entry.date, none, entry.run)
+  history.record(edit db, tx, pass, text)
+  prove identical(state.inside(db.runs.row((pass.id, entry.date)))?.run, some(entry.run))
+  prove db.has_new_entry(old db, pass.id, text)
 }
 
 export mutation correct(
@@ -64,8 +67,9 @@ export mutation correct(
   pass = access.permit(db, user, id, :keep_log)
   saved = pass.run_on(db, date) else fail not_logged(date)
   run = change.over(saved)
+  if run == saved { return run }
   db.runs.put((id, date), pass.seal(RunRow { run }))
-  history.record_change(edit db, tx, pass, day_name(date), saved.in_words(), run.in_words())
+  history.record(edit db, tx, pass, change_texts.of_run(date, saved, run))
   run
 }
 
@@ -75,7 +79,7 @@ export mutation remove(user: User, edit db: State, edit tx: Tx, id: Text, seen: 
   run = pass.run_on(db, date) else return
   seen.check_unchanged(LogEntry { date, run })
   db.runs.remove((id, date))
-  history.record(edit db, tx, pass, "Removed {day_name(date)}, which had {run.in_words()}.")
+  history.record(edit db, tx, pass, change_texts.of_run(date, run, none))
 }
 
 // Tells the analysts whether the log is finished.
@@ -84,8 +88,7 @@ export mutation set_arrived(user: User, edit db: State, edit tx: Tx, id: Text, h
   voyage = pass.voyage(db)
   if voyage.has_arrived == has_arrived { return }
   db.voyages.put(id, pass.seal(Voyage { ..voyage, has_arrived }))
-  position = if has_arrived { "arrived" } else { "still at sea" }
-  history.record(edit db, tx, pass, "Marked the ship as {position}.")
+  history.record(edit db, tx, pass, change_texts.marked(has_arrived))
 }
 
 pub fn not_logged(date: time.Date) -> calls.CallError {

@@ -6,6 +6,7 @@ import ../share/performance { Verdict }
 import ../share/report { Remarks, Report }
 import ./access { Pass }
 import ./account
+import ./change_texts
 import ./history
 import ./report_mail
 import ./state { ReportRow, State }
@@ -37,7 +38,7 @@ export mutation issue(
   analyst = account.name_of(db, user.id)
   report = Report { number, issued_at: tx.now, analyst, remarks, figures, found: figures.assess() }
   db.reports.insert((id, number), pass.seal(ReportRow { report }))
-  history.record(edit db, tx, pass, "Issued report {number}.")
+  history.record(edit db, tx, pass, change_texts.issued(number))
   report_mail.queue(edit tx, pass.client_id(), id, number)
   number
 }

@@ -102,6 +102,31 @@ pub State is saved_state.Stored {
       events.all_changes(before.events, (key, was, _) => was is none or not voyages.has(key.0))
     kept_history = tx.keeps_rule("a voyage's history is never rewritten", only_grows)
     proved require kept_history
+
+    is_signed = events.all_changes(before.events, (_, _, added) => {
+      stored = added else return true
+      event = unseal(stored, private_rows.read_as(stored.owner))
+      event.author_id == tx.user_id and event.at == tx.now
+    })
+
+    kept_author = tx.keeps_rule("an entry in the history says who made it, and when", is_signed)
+    proved require kept_author
+
+    is_recorded = voyages.all_changes(before.voyages, (id, _, _) => after.has_news(before, id))
+      and runs.all_changes(before.runs, (key, _, _) => after.has_news(before, key.0))
+      and weather.all_changes(before.weather, (key, _, _) => after.has_news(before, key.0))
+      and reports.all_changes(before.reports, (key, _, _) => after.has_news(before, key.0))
+    kept_record = tx.keeps_rule("every change to a voyage adds to its history", is_recorded)
+    proved require kept_record
+
+    // Each thing that changed has an entry that says how. That's proved and not run, since it would
+    // search the new entries once for every row of a paste.
+    if not tx.skips_proof {
+      proved require after.records_voyages(before)
+      proved require after.records_log(before)
+      proved require after.records_weather(before)
+      proved require after.records_reports(before)
+    }
   }
 
   fn invariants(before: State, after: State, edit checks: saved_state.Checks) {
@@ -144,4 +169,10 @@ fn State.bears_out(self, reader: Reader, voyage_id: Str, stored: Private<ReportR
   @figures(reader, voyage_id) == report.figures
     and report.figures.is_complete()
     and report.found == report.figures.assess()
+}
+
+// A deleted voyage has no history to add to.
+fn State.has_news(self, before: State, voyage_id: Str) -> Bool {
+  not @voyages.has(voyage_id)
+    or @events.count_under(voyage_id) > before.events.count_under(voyage_id)
 }

@@ -25,7 +25,18 @@ fn weathered() -> State {
   db
 }
 
+// This adds to each voyage's history too, so that an edit is never refused just for lack of that.
 fn State.allows(self, user_id: Str, role: Role, make_edit: fn(edit State)) -> Bool {
+  @allows_alone(user_id, role, db => {
+    make_edit(edit db)
+    for (id, voyage) in db.voyages.all().to_list() {
+      event = Event { at: Moment.epoch(), author_id: user_id, is_message: false, text: "Edited." }
+      db.events.insert((id, 99), Private(voyage.owner, event))
+    }
+  })
+}
+
+fn State.allows_alone(self, user_id: Str, role: Role, make_edit: fn(edit State)) -> Bool {
   var after = copy self, tx = saved_state.fake_tx(user_id, Moment.epoch(), role.rank())
   make_edit(edit after)
   saved_state.run_rules(self, after, edit tx)
@@ -182,8 +193,8 @@ test "only its client deletes a voyage, before any weather" {
   }
 }
 
-fn said(text: Str) -> Private<Event> {
-  Private("ann", Event { at: Moment.epoch(), author_id: "ann", is_message: true, text })
+fn said(text: Str, at: Moment = Moment.epoch()) -> Private<Event> {
+  Private("ann", Event { at, author_id: "ann", is_message: true, text })
 }
 
 test "a voyage's history is never rewritten" {
@@ -192,4 +203,24 @@ test "a voyage's history is never rewritten" {
   expect begun.allows("ann", :client, db => db.events.put(("v", 2), said("Goodbye")))
   expect not begun.allows("ann", :admin, db => db.events.put(("v", 1), said("Goodbye")))
   expect not begun.allows("ann", :admin, db => db.events.remove(("v", 1)))
+}
+
+test "an entry in the history says who made it, and when" {
+  expect opened().allows_alone("ann", :client, db => db.events.put(("v", 1), said("Hello")))
+  expect not opened().allows_alone("ida", :admin, db => db.events.put(("v", 1), said("Hello")))
+  misdated = said("Hello", at: Moment.epoch() + 1h)
+  expect not opened().allows_alone("ann", :client, db => db.events.put(("v", 1), misdated))
+}
+
+fn needs_an_entry(user_id: Str, role: Role, make_edit: fn(edit State)) -> Bool {
+  weathered().allows(user_id, role, make_edit)
+    and not weathered().allows_alone(user_id, role, make_edit)
+}
+
+test "every change to a voyage adds to its history" {
+  expect needs_an_entry("bo", :client, db => db.voyages.put("w", voyage_of("bo")))
+  expect needs_an_entry("ann", :client, rename_ship)
+  expect needs_an_entry("ann", :client, db => db.runs.remove(("v", feb(1))))
+  expect needs_an_entry("ida", :analyst, db => db.weather.remove(("v", feb(1))))
+  expect needs_an_entry("ida", :analyst, db => force_report(edit db, sample_figures(weathered())))
 }

@@ -10,6 +10,7 @@ import ../share/performance { Assessment }
 import ../share/stage { Stage, stage_of }
 import ./access { Action, Pass }
 import ./account
+import ./change_texts
 import ./history
 import ./reports { ListedReport }
 import ./state { State, Voyage }
@@ -92,7 +93,7 @@ Opening is backend.Change {
 
     if db.voyages.has(@id) { panic("random ids don't repeat") }
     db.voyages.insert(@id, Private(user.id, Voyage { charter: @charter, opened_at: tx.now }))
-    history.record(edit db, tx, access.pass_for(db, user, @id), "Opened the voyage.")
+    history.record(edit db, tx, access.pass_for(db, user, @id), change_texts.opened)
     @id
   }
 }
@@ -109,9 +110,13 @@ export mutation amend(
   charter = change.over(voyage.charter)
   db.voyages.put(id, pass.seal(Voyage { ..voyage, charter }))
 
-  earlier = voyage.charter.in_words()
-  for i, (what, now) in charter.in_words() {
-    history.record_change(edit db, tx, pass, what, earlier[i].1, now)
+  texts = change_texts.amended(voyage.charter, charter)
+  for done, text in texts {
+    invariant db.only_adds_entries(old db, tx)
+    invariant db.events.count_under(id) == (old db).events.count_under(id) + done
+    invariant every written in texts[..done] { db.has_new_entry(old db, id, written) }
+
+    history.record(edit db, tx, pass, text)
   }
 
   charter

@@ -4,6 +4,7 @@ import time
 import server/backend { Tx, User }
 import ../share/days { Weather, day_name }
 import ./access { Pass }
+import ./change_texts
 import ./history
 import ./logbook
 import ./state { State, WeatherRow }
@@ -39,10 +40,7 @@ export mutation add_all(
   logbook.check_distinct(entries.map(entry => entry.date))
   fresh = entries.filter(entry => pass.weather_on(db, entry.date) != entry.weather)
   for entry in fresh {
-    // No other voyage's weather is touched.
-    invariant every key: (Text, time.Date) {
-      key.0 == id or identical(db.weather.row(key), (old db).weather.row(key))
-    }
+    invariant db.extends_weather(old db, tx, id)
 
     if db.weather.has((id, entry.date)) {
       name = day_name(entry.date)
@@ -58,12 +56,17 @@ export mutation add_all(
 }
 
 fn save(edit db: State, tx: Tx, pass: Pass, date: time.Date, weather: Weather) {
-  if not db.runs.has((pass.id, date)) { fail logbook.not_logged(date) }
-  (what, now) = ("the weather on {day_name(date)}", weather.in_words())
-  match pass.weather_on(db, date) {
-    some(was) => history.record_change(edit db, tx, pass, what, was.in_words(), now)
-    none => history.record(edit db, tx, pass, "Entered {what}: {now}.")
+  claim if succeeds and (old db).weather.row((pass.id, date)) is none {
+    db.extends_weather(old db, tx, pass.id)
   }
 
+  if not db.runs.has((pass.id, date)) { fail logbook.not_logged(date) }
+  saved = pass.weather_on(db, date)
+  if saved == weather { return }
   db.weather.put((pass.id, date), pass.seal(WeatherRow { weather }))
+  text = change_texts.of_weather(date, saved, weather)
+  history.record(edit db, tx, pass, text)
+  prove identical(state.inside(db.weather.row((pass.id, date)))?.weather, some(weather))
+  prove if (old db).weather.row((pass.id, date)) is none { saved is none }
+  prove db.has_new_entry(old db, pass.id, text)
 }

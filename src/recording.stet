@@ -1,0 +1,145 @@
+// What it means for a change to be put in the history. These are only for proofs, and never run.
+// In each, `self` is the state after a change.
+part of state
+
+import ./change_texts
+
+pub spec fn inside<T: Copy + Owned>(stored: Private<T>?) -> T? {
+  row = try stored
+  row.read(private_rows.read_as(row.owner))
+}
+
+// The history has only grown, by entries that have this change's user and time.
+pub spec fn State.only_adds_entries(self, before: State, tx: saved_state.Tx) -> Bool {
+  every key: (Text, Int) {
+    if not identical(@events.row(key), before.events.row(key)) {
+      before.events.row(key) is none
+        and inside(@events.row(key)) is some(event)
+        and event.author_id == tx.user_id
+        and event.at == tx.now
+    }
+  }
+}
+
+// A message with the same words doesn't count.
+pub spec fn State.has_new_entry(self, before: State, voyage_id: Str, text: Str) -> Bool {
+  any key: (Text, Int) {
+    key.0 == voyage_id
+      and before.events.row(key) is none
+      and inside(@events.row(key)) is some(event)
+      and not event.is_message
+      and event.text == text
+  }
+}
+
+spec fn State.records_voyages(self, before: State) -> Bool {
+  every id: Text {
+    match (inside(before.voyages.row(id)), inside(@voyages.row(id))) {
+      (_, none) => true
+      (none, some(_)) => @has_new_entry(before, id, change_texts.opened)
+      (some(was), some(now)) => @records_edit(before, id, was, now)
+    }
+  }
+}
+
+spec fn State.records_edit(self, before: State, id: Str, was: Voyage, now: Voyage) -> Bool {
+  has_marking = if was.has_arrived != now.has_arrived {
+    @has_new_entry(before, id, change_texts.marked(now.has_arrived))
+  }
+
+  has_amendments = if was.charter != now.charter
+      and change_texts.amended(was.charter, now.charter) returns texts {
+    every text in texts { @has_new_entry(before, id, text) }
+  }
+
+  has_marking and has_amendments
+}
+
+pub spec fn State.records_log(self, before: State) -> Bool {
+  every key: (Text, time.Date) {
+    (was, now) = (inside(before.runs.row(key))?.run, inside(@runs.row(key))?.run)
+    if was != now
+        and @voyages.row(key.0) is not none
+        and change_texts.of_run(key.1, was, now) returns text {
+      @has_new_entry(before, key.0, text)
+    }
+  }
+}
+
+pub spec fn State.records_weather(self, before: State) -> Bool {
+  every key: (Text, time.Date) {
+    (was, now) = (inside(before.weather.row(key))?.weather, inside(@weather.row(key))?.weather)
+    if was != now and change_texts.of_weather(key.1, was, now) returns text {
+      @has_new_entry(before, key.0, text)
+    }
+  }
+}
+
+spec fn State.records_reports(self, before: State) -> Bool {
+  every key: (Text, Int) {
+    identical(@reports.row(key), before.reports.row(key))
+      or @has_new_entry(before, key.0, change_texts.issued(key.1))
+  }
+}
+
+// ## Pastes
+// These say that rows have only been added, to one voyage, and that each has its entry. That's true
+// of saving one row, and the lemmas carry it from each row to the next.
+
+pub spec fn State.extends_log(self, before: State, tx: saved_state.Tx, id: Str) -> Bool {
+  added = @events.count_in(:under(id)) - before.events.count_in(:under(id))
+  has_entries = every key: (Text, time.Date) {
+    if not identical(@runs.row(key), before.runs.row(key)) {
+      key.0 == id
+        and added > 0
+        and before.runs.row(key) is none
+        and if change_texts.of_run(key.1, none, inside(@runs.row(key))?.run) returns text {
+          @has_new_entry(before, id, text)
+        }
+    }
+  }
+
+  has_entries and added >= 0 and @only_adds_entries(before, tx)
+}
+
+proof fn log_extends_twice(first: State, second: State, third: State, tx: saved_state.Tx, id: Str) {
+  about second.extends_log(first, tx, id), third.extends_log(second, tx, id)
+
+  require second.extends_log(first, tx, id) and third.extends_log(second, tx, id)
+
+  claim third.extends_log(first, tx, id)
+}
+
+pub spec fn State.extends_weather(self, before: State, tx: saved_state.Tx, id: Str) -> Bool {
+  added = @events.count_in(:under(id)) - before.events.count_in(:under(id))
+  has_entries = every key: (Text, time.Date) {
+    if not identical(@weather.row(key), before.weather.row(key)) {
+      key.0 == id
+        and added > 0
+        and before.weather.row(key) is none
+        and if change_texts.of_weather(
+          key.1,
+          none,
+          inside(@weather.row(key))?.weather,
+        ) returns text {
+          @has_new_entry(before, id, text)
+        }
+    }
+  }
+
+  has_entries and added >= 0 and @only_adds_entries(before, tx)
+}
+
+proof fn weather_extends_twice(
+  first: State,
+  second: State,
+  third: State,
+  tx: saved_state.Tx,
+  id: Str,
+) {
+  about second.extends_weather(first, tx, id), third.extends_weather(second, tx, id)
+
+  require second.extends_weather(first, tx, id) and third.extends_weather(second, tx, id)
+
+  claim third.extends_weather(first, tx, id)
+}
