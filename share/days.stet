@@ -24,12 +24,12 @@ pub fn Run.speed(self) -> Knots { measures.speed(@miles, @hours) }
 pub fn Run.in_words(self) -> Text { "{@miles} nm in {@hours} h" }
 pub fn Weather.in_words(self) -> Text { "force {@wind} with {@waves} m waves" }
 
-pub table Standing | label: Str {
-  counts           | "Counts"
-  too_windy        | "Wind over limit"
-  too_rough        | "Waves over limit"
-  both_over        | "Both over limit"
-  no_weather       | "Awaiting weather"
+pub table Standing | label: Str         | is_wind_over: Bool | are_waves_over: Bool {
+  counts           | "Counts"           | false              | false
+  too_windy        | "Wind over limit"  | true               | false
+  too_rough        | "Waves over limit" | false              | true
+  both_over        | "Both over limit"  | true               | true
+  no_weather       | "Awaiting weather" | false              | false
 }
 
 pub fn Day.standing(self, terms: Terms) -> Standing {

@@ -82,7 +82,7 @@ spec fn are_totals_of(totals: Totals, days: [Day]) -> Bool {
 }
 
 // Whether `rounded` is within a half of the exact fraction.
-spec fn is_nearest(rounded: Int, numerator: Int, denominator: Int) -> Bool {
+pub spec fn is_nearest(rounded: Int, numerator: Int, denominator: Int) -> Bool {
   denominator > 0 and -denominator <= 2 * (rounded * denominator - numerator) <= denominator
 }
 

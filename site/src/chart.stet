@@ -5,9 +5,10 @@ import zone
 import ../../share/days { Day, day_name }
 import ../../share/figures { Figures }
 import ../../share/measures { Knots }
+import ../../share/working { WorkedDay }
 
 // `average` is the good weather speed, if there is one.
-pub view VoyageChart(figures: Figures, average: Knots?) {
+pub view VoyageChart(figures: Figures, worked: List<WorkedDay>, average: Knots?) {
   terms = figures.charter.terms
 
   <figure class="chart" class.dense={figures.days.size > 45}>
@@ -18,20 +19,22 @@ pub view VoyageChart(figures: Figures, average: Knots?) {
         <span class="key average-key">"Good weather speed"</span>
       }
     </figcaption>
-    <SpeedPlot figures={figures} average={average}/>
+    <SpeedPlot figures={figures} worked={worked} average={average}/>
     <WeatherPlot
-      figures={figures}
+      worked={worked}
       name="Wind"
       limit_text="force {terms.max_wind}"
       limit={terms.max_wind}
       amounts={figures.days.map(day => day.weather.map(it => Int(it.wind)))}
+      are_over={worked.map(day => day.standing.is_wind_over)}
     />
     <WeatherPlot
-      figures={figures}
+      worked={worked}
       name="Waves"
       limit_text="{terms.max_waves} m"
       limit={terms.max_waves.units}
       amounts={figures.days.map(day => day.weather.map(it => it.waves.units))}
+      are_over={worked.map(day => day.standing.are_waves_over)}
     />
     <Dates days={figures.days}/>
   </figure>
@@ -52,22 +55,23 @@ fn percent(amount: F64) -> Text { "{amount.to_fixed(2)}%" }
 const knot = 100
 
 // Half a knot matters, so the scale covers just the whole knots around the speeds.
-fn speed_scale(figures: Figures) -> Scale {
-  var low = figures.charter.terms.speed.units, high = low
-  for day in figures.days {
-    low = min(low, day.run.speed().units)
-    high = max(high, day.run.speed().units)
+fn speed_scale(promised: Knots, worked: [WorkedDay]) -> Scale {
+  var low = promised.units, high = low
+  for day in worked {
+    low = min(low, day.speed.units)
+    high = max(high, day.speed.units)
   }
 
   Scale { low: low / knot * knot, high: (high / knot + 1) * knot }
 }
 
-view SpeedPlot(figures: Figures, average: Knots?) {
-  (days, terms, scale) = (figures.days, figures.charter.terms, speed_scale(figures))
+view SpeedPlot(figures: Figures, worked: List<WorkedDay>, average: Knots?) {
+  (days, terms) = (figures.days, figures.charter.terms)
+  scale = speed_scale(terms.speed, worked)
 
   <h3>"Speed " <small>"in knots, promised {terms.speed}"</small></h3>
   <svg class="speed" role="img" aria-label="Speed by day">
-    <Bands figures={figures}/>
+    <Bands worked={worked}/>
     <Ticks scale={scale}/>
     <Level class="limit" y={scale.y(terms.speed.units)}/>
     if average is some(speed) {
@@ -75,11 +79,11 @@ view SpeedPlot(figures: Figures, average: Knots?) {
     }
     for i, day in days {
       <circle
-        class.counts={day.counts(terms)}
+        class.counts={worked[i].standing is :counts}
         cx={percent(x_of(i, days.size))}
-        cy={percent(scale.y(day.run.speed().units))}
+        cy={percent(scale.y(worked[i].speed.units))}
         r="5"
-        data-tip="{day_name(day.date)}: {day.run.speed()} kn. {day.standing(terms).label}."
+        data-tip="{day_name(day.date)}: {worked[i].speed} kn. {worked[i].standing.label}."
       />
     }
   </svg>
@@ -96,19 +100,26 @@ view Ticks(scale: Scale) {
 }
 
 // `amounts` has one for each day, which is none if the day has no weather yet.
-view WeatherPlot(figures: Figures, name: Str, limit_text: Str, limit: Int, amounts: List<Int?>) {
+view WeatherPlot(
+  worked: List<WorkedDay>,
+  name: Str,
+  limit_text: Str,
+  limit: Int,
+  amounts: List<Int?>,
+  are_over: List<Bool>,
+) {
   highest = max(limit, amounts.filter_map(it => it).max() else 0)
   scale = Scale { low: 0, high: highest + highest / 8 + 1 }
   width = min(0.4, 0.04 * F64(amounts.size))  // As a part of a day, which may be very wide.
 
   <h3>"{name} " <small>"limit {limit_text}"</small></h3>
   <svg class="weather" role="img" aria-label="{name} by day">
-    <Bands figures={figures}/>
+    <Bands worked={worked}/>
     for i, found in amounts key i {
       amount = found else continue
       <rect
         class="bar"
-        class.over={amount > limit}
+        class.over={are_over[i]}
         x={percent(x_of(i, amounts.size, 0.5 - width / 2.0))}
         y={percent(scale.y(amount))}
         width={percent(x_of(0, amounts.size, width))}
@@ -120,10 +131,10 @@ view WeatherPlot(figures: Figures, name: Str, limit_text: Str, limit: Int, amoun
   </svg>
 }
 
-view Bands(figures: Figures) {
-  count = figures.days.size
+view Bands(worked: List<WorkedDay>) {
+  count = worked.size
 
-  for i, day in figures.days if day.counts(figures.charter.terms) {
+  for i in 0..count if worked[i].standing is :counts {
     <rect
       class="band"
       x={percent(x_of(i, count, 0.0))}

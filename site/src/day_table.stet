@@ -3,10 +3,10 @@ import fields
 import icons { Icon }
 import time
 import extra/data_table { Column, Query, column }
-import ../../share/charter { Terms }
 import ../../share/days { Day, Standing, day_name, max_days }
 import ../../share/figures { Figures, Gap }
 import ../../share/measures { Hours, Knots, Meters, Miles }
+import ../../share/working { WorkedDay, Working }
 
 data Row {
   date: time.Date,
@@ -20,15 +20,15 @@ data Row {
 
 Row is fields.Fields
 
-fn Row.new(day: Day, terms: Terms) -> Row {
+fn Row.new(day: Day, worked: WorkedDay) -> Row {
   Row {
     date: day.date,
     miles: day.run.miles,
     hours: day.run.hours,
-    speed: day.run.speed(),
+    speed: worked.speed,
     wind: day.weather?.wind,
     waves: day.weather?.waves,
-    standing: day.standing(terms),
+    standing: worked.standing,
   }
 }
 
@@ -48,12 +48,11 @@ fn columns_for(has_buttons: Bool) -> List<Column> {
 }
 
 // If there's an `edit_label`, each row has a button that's named by that and the row's date.
-pub view DayTable(figures: Figures, edit_label: Str? = none, on.edit: time.Date) {
+pub view DayTable(figures: Figures, working: Working, edit_label: Str? = none, on.edit: time.Date) {
   // Every day is on one page.
   var query = Query { page_size: max_days }
   live columns = columns_for(edit_label is not none)
-  live terms = figures.charter.terms
-  live rows = figures.days.map(day => Row(day, @terms))
+  live rows = List.filled_by(figures.days.size, i => Row(figures.days[i], working.days[i]))
   live table = data_table.table(
     @rows,
     row => "{row.date}",
@@ -63,16 +62,16 @@ pub view DayTable(figures: Figures, edit_label: Str? = none, on.edit: time.Date)
     on.query: @query = value,
   )
 
-  <GapNotice figures={figures}/>
+  <GapNotice gaps={working.gaps}/>
   <data_table.Table table={@table} label="Days at sea" class="days">
     view cell(row, field) {
       match field {
         "date" => "{day_name(row.date)}"
         "wind" => if row.wind is some(wind) {
-          <span class.over={wind > @terms.max_wind}>"{wind}"</span>
+          <span class.over={row.standing.is_wind_over}>"{wind}"</span>
         }
         "waves" => if row.waves is some(waves) {
-          <span class.over={waves > @terms.max_waves}>"{waves}"</span>
+          <span class.over={row.standing.are_waves_over}>"{waves}"</span>
         }
         "standing" => <StandingBadge standing={row.standing}/>
         "actions" => {
@@ -98,8 +97,8 @@ pub view StandingBadge(standing: Standing) {
   </span>
 }
 
-pub view GapNotice(figures: Figures) {
-  names = figures.gaps().map(gap_name)
+pub view GapNotice(gaps: List<Gap>) {
+  names = gaps.map(gap_name)
 
   if not names.is_empty() {
     <p class="alert warning">"The log has nothing for {names.join(", ")}."</p>

@@ -1,6 +1,8 @@
 // A voyage's days, with the forms that this person may use on them.
 import icons { Icon }
 import time
+import ../../share/performance { Assessment }
+import ../../share/working { Working }
 import ../../src/voyages { ShownVoyage }
 import ./chart { VoyageChart }
 import ./day_table { DayTable }
@@ -8,7 +10,7 @@ import ./log_forms { NewDayForm, RunDialog }
 import ./paste_buttons { PasteLogButton, PasteWeatherButton }
 import ./weather_form { WeatherDialog }
 
-pub view DaysPanel(voyage: ShownVoyage) {
+pub view DaysPanel(voyage: ShownVoyage, found: Assessment, working: Working) {
   var open_date: time.Date? = none
   live figures = voyage.figures
   live keeps_log = voyage.allowed.has(:keep_log)
@@ -38,9 +40,10 @@ pub view DaysPanel(voyage: ShownVoyage) {
         <p>"No days have been logged yet."</p>
       </div>
     } else {
-      <VoyageChart figures={@figures} average={@figures.assess().verdict?.speed}/>
+      <VoyageChart figures={@figures} worked={working.days} average={found.verdict?.speed}/>
       <DayTable
         figures={@figures}
+        working={working}
         edit_label={if @keeps_log { "Correct" } else { "Set the weather on" }}
         on.edit={@open_date = value}
       />

@@ -2,12 +2,13 @@
 import browser
 import icons { Icon }
 import ../../share/report { Report }
+import ../../share/working { work_out }
 import ../../src/reports { ShownReport }
 import ./chart { VoyageChart }
 import ./day_table { DayTable }
 import ./layout { Shell }
 import ./report_file
-import ./verdict { VerdictCard, Working }
+import ./verdict { VerdictCard, WorkingSteps }
 import ./wording
 
 view ReportScreen(id: Text, number: Int) at "/voyages/{id}/reports/{number}" in Shell {
@@ -47,6 +48,7 @@ view OutOfDateNotice(id: Text, shown: ShownReport) {
 
 view ReportSheet(report: Report) {
   Report { figures, found, .. } = report
+  working = work_out(figures, found)
 
   <article class="card stack report">
     <header class="row letterhead">
@@ -60,12 +62,17 @@ view ReportSheet(report: Report) {
       <p>"{figures.charter.route()} · Hired by {figures.charter.company}"</p>
       <p class="promise">{wording.promise(figures.charter.terms)}</p>
     </hgroup>
-    <VerdictCard figures={figures} found={found} caption={wording.report_kind(figures)}/>
+    <VerdictCard
+      figures={figures}
+      found={found}
+      working={working}
+      caption={wording.report_kind(figures)}
+    />
     if not report.remarks.is_blank() {
       <section><h2>"The analyst's remarks"</h2><p class="typed">{report.remarks}</p></section>
     }
-    <VoyageChart figures={figures} average={found.verdict?.speed}/>
-    <DayTable figures={figures}/>
-    <Working found={found} promised={figures.charter.terms.speed}/>
+    <VoyageChart figures={figures} worked={working.days} average={found.verdict?.speed}/>
+    <DayTable figures={figures} working={working}/>
+    <WorkingSteps found={found} working={working} promised={figures.charter.terms.speed}/>
   </article>
 }

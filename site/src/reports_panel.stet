@@ -62,7 +62,7 @@ pub view IssueButton(voyage: ShownVoyage) {
         <p class="alert">
           "{wording.summary(@found.verdict)}. Good weather days: {@found.good.days} of {@found.whole.days}."
         </p>
-        <GapNotice figures={voyage.figures}/>
+        <GapNotice gaps={voyage.figures.gaps()}/>
         <label>
           "Remarks (optional)"
           <textarea

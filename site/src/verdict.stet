@@ -2,10 +2,11 @@
 import icons { Icon }
 import ../../share/figures { Figures }
 import ../../share/measures { Knots }
-import ../../share/performance { Assessment, Verdict, hire_for }
+import ../../share/performance { Assessment, Verdict }
+import ../../share/working { Working }
 import ./wording { amount }
 
-pub view VerdictCard(figures: Figures, found: Assessment, caption: Str) {
+pub view VerdictCard(figures: Figures, found: Assessment, working: Working, caption: Str) {
   live outcome = found.verdict?.outcome
 
   <div
@@ -21,24 +22,24 @@ pub view VerdictCard(figures: Figures, found: Assessment, caption: Str) {
       }
       <hgroup>
         <h2>{wording.headline(found.verdict)}</h2>
-        <p>{explanation(figures, found)}</p>
+        <p>{explanation(figures, found, working)}</p>
       </hgroup>
       <small class="muted">{caption}</small>
     </div>
-    <KeyFigures figures={figures} found={found}/>
+    <KeyFigures figures={figures} found={found} working={working}/>
   </div>
 }
 
-fn explanation(figures: Figures, found: Assessment) -> Text {
+fn explanation(figures: Figures, found: Assessment, working: Working) -> Text {
   promised = figures.charter.terms.speed
   verdict = found.verdict else return why_no_verdict(figures)
-  match verdict.outcome {
-    :kept => "In good weather the ship made at least the {promised} knots that were promised."
-    :missed(_) if verdict.speed == promised =>
-      "In good weather the ship was less than 0.01 knots under its promise."
-    :missed(_) => "In good weather the ship was {promised - verdict.speed} knots under its promise."
-    :stood_still =>
-      "The ship didn't move on any day that counts, so the hours lost can't be worked out."
+  if working.shortfall is some(short) {
+    knots = if short.knots == 0 { "less than 0.01" } else { "{short.knots}" }
+    "In good weather the ship was {knots} knots under its promise."
+  } else if verdict.outcome is :kept {
+    "In good weather the ship made at least the {promised} knots that were promised."
+  } else {
+    "The ship didn't move on any day that counts, so the hours lost can't be worked out."
   }
 }
 
@@ -51,7 +52,7 @@ fn why_no_verdict(figures: Figures) -> Text {
   "No day had both its wind and its waves within the limits, so the ship's speed can't be judged."
 }
 
-view KeyFigures(figures: Figures, found: Assessment) {
+view KeyFigures(figures: Figures, found: Assessment, working: Working) {
   terms = figures.charter.terms
   lost = found.verdict?.hours_lost()
 
@@ -74,7 +75,7 @@ view KeyFigures(figures: Figures, found: Assessment) {
     if terms.daily_hire is some(rate) {
       <Figure
         label="Hire for those hours"
-        value={lost.map(hours => wording.dollars(hire_for(hours, rate)))}
+        value={working.hire_lost.map(wording.dollars)}
         note="At {wording.dollars(rate)} a day"
       />
     }
@@ -86,7 +87,7 @@ view Figure(label: Str, value: Text?, note: Str) {
 }
 
 // Each step uses only the logged totals, so that a reader can check it on a calculator.
-pub view Working(found: Assessment, promised: Knots) {
+pub view WorkingSteps(found: Assessment, working: Working, promised: Knots) {
   Assessment { whole, good, .. } = found
   Verdict { speed, outcome } = found.verdict else return
   (miles, hours, distance) = (amount(good.miles), amount(good.hours), amount(whole.miles))
@@ -95,16 +96,16 @@ pub view Working(found: Assessment, promised: Knots) {
     <h2>"How it's worked out"</h2>
     <ol class="list">
       <Step name="Speed on the days that count" sum="{miles} nm ÷ {hours} h" answer="{speed} kn"/>
-      if outcome is :missed(lost) {
+      if outcome is :missed(lost) and working.shortfall is some(short) {
         <Step
           name="The whole voyage at that speed"
           sum="{distance} nm × {hours} h ÷ {miles} nm"
-          answer="{amount(good.time_for(whole.miles))} h"
+          answer="{amount(short.time_taken)} h"
         />
         <Step
           name="The whole voyage at the promised speed"
           sum="{distance} nm ÷ {promised} kn"
-          answer="{amount(measures.time_for(whole.miles, promised))} h"
+          answer="{amount(short.time_promised)} h"
         />
         <Step
           name="Hours lost"

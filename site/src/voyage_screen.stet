@@ -1,6 +1,7 @@
 // One voyage, as it stands now.
 import icons { Icon }
 import widgets/tabs
+import ../../share/working { work_out }
 import ../../src/history { ShownEvent }
 import ../../src/voyages { ShownVoyage }
 import ./days_panel { DaysPanel }
@@ -8,7 +9,7 @@ import ./history_panel { HistoryPanel }
 import ./layout { Shell }
 import ./next_step { NextStep }
 import ./reports_panel { ReportsPanel }
-import ./verdict { VerdictCard, Working }
+import ./verdict { VerdictCard, WorkingSteps }
 import ./wording
 
 type Part = days | reports | history
@@ -19,6 +20,7 @@ view VoyageScreen(id: Text, edit show: Part = :days) at "/voyages/{id}" in Shell
   live figures = @voyage.figures
   live charter = @figures.charter
   live found = @figures.assess()
+  live working = work_out(@figures, @found)
 
   <title>"{@charter.ship}, {@charter.route()}"</title>
   <header>
@@ -35,7 +37,7 @@ view VoyageScreen(id: Text, edit show: Part = :days) at "/voyages/{id}" in Shell
   </header>
   <NextStep voyage={@voyage}/>
   if not @figures.days.is_empty() {
-    <VerdictCard figures={@figures} found={@found} caption={caption(@voyage)}/>
+    <VerdictCard figures={@figures} found={@found} working={@working} caption={caption(@voyage)}/>
   }
   <tabs.Tabs
     id="parts"
@@ -49,8 +51,8 @@ view VoyageScreen(id: Text, edit show: Part = :days) at "/voyages/{id}" in Shell
   <tabs.Panel id="parts" class="stack panel">
     match @show {
       :days => {
-        <DaysPanel voyage={@voyage}/>
-        <Working found={@found} promised={@charter.terms.speed}/>
+        <DaysPanel voyage={@voyage} found={@found} working={@working}/>
+        <WorkingSteps found={@found} working={@working} promised={@charter.terms.speed}/>
       }
       :reports => <ReportsPanel voyage={@voyage}/>
       :history => <HistoryPanel id={id} events={@events}/>

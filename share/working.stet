@@ -1,0 +1,84 @@
+// All that's shown beside a verdict, and takes a sum to find.
+import ./charter { Terms }
+import ./days { Day, Standing }
+import ./figures { Figures, Gap }
+import ./measures { Hours, Knots }
+import ./performance { Assessment, hire_for, is_nearest }
+
+pub data WorkedDay { speed: Knots, standing: Standing }
+
+// How far a ship was under its promise, and how long the whole voyage takes at each speed.
+pub data Shortfall { knots: Knots, time_taken: Hours, time_promised: Hours }
+
+pub data Working {
+  days: List<WorkedDay>,  // One for each of the figures' days.
+  gaps: List<Gap>,
+  shortfall: Shortfall?,
+  hire_lost: Int?,  // In dollars.
+}
+
+pub fn work_out(figures: Figures, found: Assessment) -> Working {
+  spec terms = figures.charter.terms
+  claim result.days.size == figures.days.size
+  claim every i, day in figures.days { result.days[i].is_right_for(day, terms) }
+  claim is_shortfall_of(result.shortfall, found, terms.speed)
+  claim is_price_of(result.hire_lost, found, terms)
+
+  Working {
+    days: figures.days.map(day => WorkedDay {
+      speed: day.run.speed(),
+      standing: day.standing(figures.charter.terms),
+    }),
+    gaps: figures.gaps(),
+    shortfall: shortfall_of(found, figures.charter.terms.speed),
+    hire_lost: price_of(found, figures.charter.terms),
+  }
+}
+
+fn shortfall_of(found: Assessment, promised: Knots) -> Shortfall? {
+  verdict = try found.verdict
+  if verdict.outcome is not :missed(_) { return none }
+  Shortfall {
+    knots: promised - verdict.speed,
+    time_taken: found.good.time_for(found.whole.miles),
+    time_promised: measures.time_for(found.whole.miles, promised),
+  }
+}
+
+fn price_of(found: Assessment, terms: Terms) -> Int? {
+  hire_for(try found.verdict?.hours_lost(), try terms.daily_hire)
+}
+
+// ## What the claims mean
+
+spec fn WorkedDay.is_right_for(self, day: Day, terms: Terms) -> Bool {
+  is_windy = day.weather is some(seen) and seen.wind > terms.max_wind
+  is_rough = day.weather is some(seen) and seen.waves > terms.max_waves
+  is_nearest(@speed.units, 1_000 * day.run.miles.units, day.run.hours.units) and match @standing {
+    :no_weather => day.weather is none
+    :counts => day.weather is not none and not is_windy and not is_rough
+    :too_windy => is_windy and not is_rough
+    :too_rough => is_rough and not is_windy
+    :both_over => is_windy and is_rough
+  }
+}
+
+spec fn is_shortfall_of(shortfall: Shortfall?, found: Assessment, promised: Knots) -> Bool {
+  verdict = found.verdict else return shortfall is none
+  if verdict.outcome is not :missed(_) { return shortfall is none }
+  (distance, good) = (found.whole.miles.units, found.good)
+  shortfall is some(short)
+    and short.knots.units == promised.units - verdict.speed.units
+    and is_nearest(short.time_taken.units, distance * good.hours.units, good.miles.units)
+    and is_nearest(short.time_promised.units, 1_000 * distance, promised.units)
+}
+
+// A day has 2,400 hundredths of an hour.
+spec fn is_price_of(dollars: Int?, found: Assessment, terms: Terms) -> Bool {
+  match (found.verdict?.outcome, terms.daily_hire) {
+    (some(:missed(lost)), some(rate)) =>
+      dollars is some(price) and is_nearest(price, lost.units * rate, 2_400)
+    (some(:kept), some(_)) => dollars == 0
+    else => dollars is none
+  }
+}
