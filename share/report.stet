@@ -1,7 +1,8 @@
 // What the firm issues. A report has its own copy of the figures and of what they came to, so
-// nothing that's corrected afterward can reach it.
+// neither a later correction nor a change to the sums can reach it.
 import ./figures { Figures }
 import ./performance { Assessment }
+import ./working { Working }
 
 pub type Remarks = Text where it.char_count() <= 2_000, "Keep the remarks to 2,000 characters."
 
@@ -13,4 +14,5 @@ pub data Report {
   remarks: Remarks,
   figures: Figures,
   found: Assessment,
+  working: Working,
 }

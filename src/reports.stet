@@ -4,6 +4,7 @@ import server/backend { Tx, User }
 import ../share/figures { Figures }
 import ../share/performance { Verdict }
 import ../share/report { Remarks, Report }
+import ../share/working { work_out }
 import ./access { Pass }
 import ./account
 import ./change_texts
@@ -36,7 +37,9 @@ export mutation issue(
 
   number = earlier_reports + 1
   analyst = account.name_of(db, user.id)
-  report = Report { number, issued_at: tx.now, analyst, remarks, figures, found: figures.assess() }
+  found = figures.assess()
+  working = work_out(figures, found)
+  report = Report { number, issued_at: tx.now, analyst, remarks, figures, found, working }
   db.reports.insert((id, number), pass.seal(ReportRow { report }))
   history.record(edit db, tx, pass, change_texts.issued(number))
   report_mail.queue(edit tx, pass.client_id(), id, number)

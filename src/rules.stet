@@ -169,6 +169,7 @@ fn State.bears_out(self, reader: Reader, voyage_id: Str, stored: Private<ReportR
   @figures(reader, voyage_id) == report.figures
     and report.figures.is_complete()
     and report.found == report.figures.assess()
+    and report.working == work_out(report.figures, report.found)
 }
 
 // A deleted voyage has no history to add to.

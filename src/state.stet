@@ -12,6 +12,8 @@ import ../share/charter { Charter }
 import ../share/days { Day, Run, Weather }
 import ../share/figures { Figures }
 import ../share/report { Report }
+import ../share/working { work_out }
+import ./first_reports { ReportV1 }
 import ./roles { Role }
 
 // A form shows the message that follows each `where`.
@@ -24,6 +26,14 @@ pub data RunRow { run: Run }
 pub data WeatherRow { weather: Weather }
 pub data ReportRow { report: Report }
 pub data Event { at: Moment, author_id: Text, is_message: Bool, text: Text }
+
+pub ReportRow is store.Row {
+  version = 2
+  fn upgrade(take old: ReportRowV1) -> ReportRow { ReportRow { report: old.report.with_working() } }
+}
+
+data ReportRowV1 { report: ReportV1 }
+pub ReportRowV1 is store.Row
 
 pub data VoyageIndexes { client: store.Index<Text> }
 

@@ -116,11 +116,19 @@ test "a voyage's figures have its own days in order, each with its own date's we
     == [(feb(1), some(calm)), (feb(3), none), (feb(4), some(gale))]
 }
 
-// Saves a report, without any of the mutation's checks.
+fn report_on(figures: Figures, judged_on: Figures? = none, remarks: Str = "") -> Report {
+  (issued_at, found) = (Moment.epoch(), (judged_on else figures).assess())
+  working = work_out(figures, found)
+  Report { number: 1, issued_at, analyst: "Ida", remarks, figures, found, working }
+}
+
+// These save a report, without any of the mutation's checks.
+fn put_report(edit db: State, number: Int, report: Report) {
+  db.reports.put(("v", number), Private("ann", ReportRow { report }))
+}
+
 fn force_report(edit db: State, figures: Figures, judged_on: Figures? = none, remarks: Str = "") {
-  found = (judged_on else figures).assess()
-  report = Report { number: 1, issued_at: Moment.epoch(), analyst: "Ida", remarks, figures, found }
-  db.reports.put(("v", 1), Private("ann", ReportRow { report }))
+  put_report(edit db, 1, report_on(figures, judged_on, remarks))
 }
 
 fn reported() -> State {
@@ -150,6 +158,17 @@ test "a report has its voyage's figures, all complete" {
   expect not weathered()
     .allows("ida", :analyst, db => force_report(edit db, figures, judged_on: slower))
   expect not opened().allows("ida", :analyst, db => force_report(edit db, unweathered))
+}
+
+test "a report has the working for its figures" {
+  var report = report_on(sample_figures(weathered()))
+  if each(true, false) {
+    report.working.days[0].standing = :too_windy
+  } else {
+    report.working.hire_lost = 1
+  }
+
+  expect not weathered().allows("ida", :analyst, db => put_report(edit db, 1, report))
 }
 
 fn rename_ship(edit db: State) {

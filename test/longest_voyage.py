@@ -80,6 +80,9 @@ def main():
         expected = {"speed": 12.5, "outcome": {"missed": 337.85}}
         assert report["found"]["verdict"] == expected, report["found"]
         assert len(report["figures"]["days"]) == 366
+        assert [day["standing"] for day in report["working"]["days"]] == ["counts"] * 366
+        times = {"knots": 0.5, "time_taken": 8784, "time_promised": 8446.15}
+        assert report["working"]["shortfall"] == times, report["working"]["shortfall"]
     finally:
         server.terminate()
         server.wait()

@@ -2,6 +2,9 @@
 // import that file here.
 import calls { CallError }
 import site
+import ../../share/days { Day }
+import ../../share/figures { Figures }
+import ../../share/measures
 import ./account_screen
 import ./charter_screens
 import ./layout { Layout }
@@ -11,6 +14,12 @@ import ./reset_screens
 import ./voyage_screen
 import ./voyages_screen
 import ./welcome { Welcome }
+
+// Only the screen of a voyage as it stands now judges a day, or works out a speed, a time or a
+// price. So a report's screen and its spreadsheet have to use what the report saved.
+claim never uses Day.standing except [voyage_screen.VoyageScreen]
+claim never uses measures.divide_to_nearest except [voyage_screen.VoyageScreen]
+claim never uses Figures.gaps except [voyage_screen.VoyageScreen]
 
 // The page's settings, which an ordinary app leaves as they are.
 const config = site.Config {}

@@ -2,7 +2,6 @@
 import csv
 import ../../share/days { Day }
 import ../../share/report { Report }
-import ../../share/working { work_out }
 import ./wording
 
 pub fn csv_text(report: Report) -> Text {
@@ -11,11 +10,10 @@ pub fn csv_text(report: Report) -> Text {
 
   sheet.write_row(["", ""])
   sheet.write_row(["Date", "Distance (nm)", "Hours", "Wind (Bft)", "Waves (m)", "Good weather?"])
-  working = work_out(report.figures, report.found)
   for i, day in report.figures.days {
     Day { date, run, weather } = day
     (wind, waves) = weather.map(it => ("{it.wind}", "{it.waves}")) else ("", "")
-    standing = working.days[i].standing
+    standing = report.working.days[i].standing
     sheet.write_row(["{date}", "{run.miles}", "{run.hours}", wind, waves, standing.label])
   }
 

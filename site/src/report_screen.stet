@@ -2,7 +2,6 @@
 import browser
 import icons { Icon }
 import ../../share/report { Report }
-import ../../share/working { work_out }
 import ../../src/reports { ShownReport }
 import ./chart { VoyageChart }
 import ./day_table { DayTable }
@@ -47,8 +46,7 @@ view OutOfDateNotice(id: Text, shown: ShownReport) {
 }
 
 view ReportSheet(report: Report) {
-  Report { figures, found, .. } = report
-  working = work_out(figures, found)
+  Report { figures, found, working, .. } = report
 
   <article class="card stack report">
     <header class="row letterhead">
