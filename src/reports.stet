@@ -26,6 +26,13 @@ export mutation issue(
   seen: Seen<Basis>,
   remarks: Remarks,
 ) -> Int {
+  // The report has the figures that the analyst was looking at, and their remarks.
+  claim if succeeds {
+    state.inside(db.reports.row((id, result)))?.report is some(saved)
+      and saved.figures == seen.value.figures
+      and saved.remarks == remarks
+  }
+
   pass = access.permit(db, user, id, :issue_report)
   (figures, earlier_reports) = (pass.figures(db), pass.report_count(db))
   seen.check_unchanged(Basis { figures, earlier_reports }, changed_meanwhile)

@@ -98,6 +98,17 @@ pub State is saved_state.Stored {
     kept_figures = tx.keeps_rule("a report has its voyage's figures, all complete", is_faithful)
     proved require kept_figures
 
+    is_next = reports.all_changes(before.reports, (key, _, issued) => {
+      stored = issued else return true
+      report = unseal(stored, private_rows.read_as(stored.owner)).report
+      key.1 == before.reports.count_under(key.0) + 1
+        and report.number == key.1
+        and report.issued_at == tx.now
+    })
+
+    kept_number = tx.keeps_rule("a report has the next number, and the time of its issue", is_next)
+    proved require kept_number
+
     only_grows =
       events.all_changes(before.events, (key, was, _) => was is none or not voyages.has(key.0))
     kept_history = tx.keeps_rule("a voyage's history is never rewritten", only_grows)

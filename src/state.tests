@@ -171,6 +171,15 @@ test "a report has the working for its figures" {
   expect not weathered().allows("ida", :analyst, db => put_report(edit db, 1, report))
 }
 
+test "a report has the next number, and the time of its issue" {
+  second = Report { ..report_on(sample_figures(weathered())), number: 2 }
+  (third, late) =
+    (Report { ..second, number: 3 }, Report { ..second, issued_at: Moment.epoch() + 1h })
+  expect reported().allows("ida", :analyst, db => put_report(edit db, 2, second))
+  expect not reported().allows("ida", :analyst, db => put_report(edit db, each(2, 3), third))
+  expect not reported().allows("ida", :analyst, db => put_report(edit db, 2, late))
+}
+
 fn rename_ship(edit db: State) {
   db.voyages.put("v", Private("ann", Voyage {
     charter: sample_charter("Skua"),
