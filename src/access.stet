@@ -34,6 +34,16 @@ pub fn pass_for(db: State, user: User, id: Str) -> Pass {
 }
 
 pub fn all_passes(db: State, user: User) -> List<Pass> {
+  // Each voyage that the user may see comes once.
+  claim succeeds and every i in 1..result.size { result[i - 1].id < result[i].id }
+  claim succeeds and every pass in result { identical(pass, pass_for(db, user, pass.id)) }
+  claim succeeds and every id: Text {
+    if db.voyages.row(id) is some(stored)
+        and (stored.owner == user.id or user.role >= Role.analyst.rank()) {
+      any pass in result { pass.id == id }
+    }
+  }
+
   ids = if is_analyst(user) {
     db.voyages.all().keys()
   } else {

@@ -20,16 +20,18 @@ pub data ShownEvent {
 // Gives the newest first.
 export query list(user: User, db: State, id: Text) -> List<ShownEvent> {
   pass = access.pass_for(db, user, id)
-  db.events.all().under(id).reversed().map(row => {
-    Event { at, author_id, is_message, text } = pass.read(row.value())
+  db.events.all().under(id).to_list().reversed().map(((key, row)) => {
+    Event { at, author_id, is_message, text } = pass.read(row)
     author = account.name_of(db, author_id)
     is_by_client = author_id == pass.client_id()
-    ShownEvent { number: row.key().1, at, author, is_by_client, is_message, text }
+    ShownEvent { number: key.1, at, author, is_by_client, is_message, text }
   })
 }
 
 // Whether the other side has sent a message since this side last did anything.
 pub fn has_message_for(db: State, pass: Pass) -> Bool {
+  claim result == has_unanswered_message(db, pass)
+
   for row in db.events.all().under(pass.id).reversed() {
     event = pass.read(row.value())
     if (event.author_id == pass.client_id()) == (pass.side is :client) { return false }
@@ -37,6 +39,20 @@ pub fn has_message_for(db: State, pass: Pass) -> Bool {
   }
 
   false
+}
+
+spec fn has_unanswered_message(db: State, pass: Pass) -> Bool {
+  any sent: (Text, Int) {
+    sent.0 == pass.id
+      and state.inside(db.events.row(sent))?.is_message == true
+      and every key: (Text, Int) {
+        if key.0 == pass.id
+            and key.1 >= sent.1
+            and state.inside(db.events.row(key)) is some(event) {
+          (event.author_id == pass.client_id()) != (pass.side is :client)
+        }
+      }
+  }
 }
 
 export mutation send(user: User, edit db: State, edit tx: Tx, id: Text, text: MessageText) {

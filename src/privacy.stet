@@ -1,11 +1,15 @@
 // Proves that a client can't tell anything about another's voyage. Nothing calls this code.
+part same_rows
+
 import calls { CallError, Edit, Seen }
 import time
 import server/backend { Tx, User }
+import server/store { SavedKey, Table }
 import ../share/charter { Charter }
 import ../share/days { Run, Weather }
 import ../share/figures { Figures }
 import ../share/report { Remarks }
+import ./access { Pass }
 import ./history { MessageText }
 import ./logbook { LogEntry }
 import ./reports { Basis }
@@ -67,4 +71,107 @@ pub fn anothers_voyage_looks_missing(
   }
 
   proof_only(false)
+}
+
+// ## A client's own voyages
+
+// Both stores have the same voyages for this client. Everyone else's can differ in any way.
+spec fn look_alike(a: State, b: State, client_id: Str) -> Bool {
+  identical(a.names, b.names) and every id: Text {
+    if a.voyages.row(id)?.owner == client_id or b.voyages.row(id)?.owner == client_id {
+      agree_on(a, b, id)
+    }
+  }
+}
+
+spec fn agree_on(a: State, b: State, id: Str) -> Bool {
+  has_same_row = every key: Text {
+    if key == id { identical(a.voyages.row(key), b.voyages.row(key)) }
+  }
+
+  has_same_row
+    and agree_under(a.runs, b.runs, id)
+    and agree_under(a.weather, b.weather, id)
+    and agree_under(a.reports, b.reports, id)
+    and agree_under(a.events, b.events, id)
+}
+
+spec fn agree_under<K: SavedKey, V: Copy + Owned>(
+  a: Table<(Text, K), V>,
+  b: Table<(Text, K), V>,
+  id: Str,
+) -> Bool {
+  every key: (Text, K) {
+    if key.0 == id { identical(a.row(key), b.row(key)) }
+  }
+}
+
+type Outcome<T, E> = replied(T) | refused(E)
+
+fn outcome<T, E>(call: fn() -> T fails E) -> Outcome<T, E> {
+  :replied(call() catch failure { return :refused(failure) })
+}
+
+// A client's list has the same rows, figures and order in both stores.
+pub fn list_is_the_same(user: User, a: State, b: State) -> ProofOnly<Bool> {
+  proved require user.role <= 0 and look_alike(a, b, user.id)
+  claim succeeds and result
+
+  (passes, other_passes) = (access.all_passes(a, user), access.all_passes(b, user))
+  proof same_members_sorted(passes, other_passes, (x, y) => x.id < y.id)
+  for done, pass in passes {
+    invariant every earlier in passes[..done] { are_listed_alike(a, b, earlier) }
+
+    same_listing(a, b, pass)
+  }
+
+  (rows, other_rows) =
+    (passes.map(pass => voyages.listed(a, pass)), passes.map(pass => voyages.listed(b, pass)))
+  prove every i in 0..passes.size { identical(rows[i], other_rows[i]) }
+  prove identical(rows, other_rows)
+  (x, y) = (voyages.list(user, a), voyages.list(user, b))
+  proof_only(identical(x, y))
+}
+
+// What anyone is shown of one voyage depends on no other voyage.
+pub fn voyage_is_the_same(user: User, a: State, b: State, id: Text) -> ProofOnly<Bool>
+    fails nothing {
+  proved require agree_on(a, b, id) and identical(a.names, b.names)
+  claim result
+
+  same_counts(a, b, id)
+  if outcome(() => access.pass_for(a, user, id)) is :replied(pass) {
+    proof same_figures(a, b, pass)
+  }
+
+  proof same_walk(a.reports, b.reports, id)
+  x = outcome(() => voyages.one(user, a, id))
+  y = outcome(() => voyages.one(user, b, id))
+  proof_only(identical(x, y))
+}
+
+pub fn report_is_the_same(user: User, a: State, b: State, id: Text, number: Int) -> ProofOnly<Bool>
+    fails nothing {
+  proved require agree_on(a, b, id) and identical(a.names, b.names)
+  claim result
+
+  same_counts(a, b, id)
+  if outcome(() => access.pass_for(a, user, id)) is :replied(pass) {
+    proof same_figures(a, b, pass)
+  }
+
+  x = outcome(() => reports.one(user, a, id, number))
+  y = outcome(() => reports.one(user, b, id, number))
+  proof_only(identical(x, y))
+}
+
+pub fn history_is_the_same(user: User, a: State, b: State, id: Text) -> ProofOnly<Bool>
+    fails nothing {
+  proved require agree_on(a, b, id) and identical(a.names, b.names)
+  claim result
+
+  proof same_walk(a.events, b.events, id)
+  x = outcome(() => history.list(user, a, id))
+  y = outcome(() => history.list(user, b, id))
+  proof_only(identical(x, y))
 }

@@ -67,8 +67,8 @@ pub data ListedReport { key number: Int, issued_at: Moment, analyst: Text, verdi
 
 // Gives the oldest first.
 pub fn listed(db: State, pass: Pass) -> List<ListedReport> {
-  db.reports.all().under(pass.id).map(row => {
-    Report { number, issued_at, analyst, found, .. } = pass.read(row.value()).report
+  db.reports.all().under(pass.id).to_list().map(((_, row)) => {
+    Report { number, issued_at, analyst, found, .. } = pass.read(row).report
     ListedReport { number, issued_at, analyst, verdict: found.verdict }
   })
 }

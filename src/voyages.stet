@@ -37,7 +37,7 @@ export query list(user: User, db: State) -> VoyageList {
   }
 }
 
-fn listed(db: State, pass: Pass) -> ListedVoyage {
+pub fn listed(db: State, pass: Pass) -> ListedVoyage {
   figures = pass.figures(db)
   ListedVoyage {
     id: pass.id,
