@@ -1,14 +1,15 @@
 import calls { Edit, Seen }
 import server/access_test { Customer }
-import server/scenarios { TestClient, anonymous }
+import server/scenarios { TestClient, anonymous, checkpoint }
 import server/two_worlds
 import ../share/days { Weather }
-import ./account { joined, signed_in }
+import ./account { joined, mailed_code, signed_in }
 import ./history
 import ./logbook
 import ./main { play }
 import ./people { invited }
 import ./reports
+import ./reset
 import ./samples { entry, feb, issuing, logged_voyage, open_voyage, set_weather, weathered_voyage }
 import ./voyages
 import ./weather { WeatherEntry }
@@ -54,6 +55,16 @@ test "a client can't tell what's in another's voyage" with scenarios {
     })
 
     try_each_change(bo, id)
+    try_each_change(bo, logged_voyage(bo))
+
+    // This is for another account, since a new password would sign Bo out.
+    _ = joined("cy")
+    since = checkpoint()
+    bo.send(Server.reset.send_link("cy@example.com"))
+    code = mailed_code("cy", since)
+    for outsider in [bo, anonymous()] {
+      _ = outsider.post_call(Server.reset.set_password(code, "another-password"))
+    }
   })
 }
 

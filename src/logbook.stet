@@ -12,6 +12,7 @@ pub data LogEntry { date: time.Date, run: Run }
 
 export mutation add(user: User, edit db: State, edit tx: Tx, id: Text, entry: LogEntry) {
   pass = access.permit(db, user, id, :keep_log)
+  check_can_log(entry.date, pass.run_on(db, entry.date), db.runs.count_under(id), tx.now)
   add_entry(edit db, tx, pass, entry)
 }
 
@@ -26,7 +27,8 @@ export mutation add_all(
 ) -> Int {
   pass = access.permit(db, user, id, :keep_log)
   check_distinct(entries.map(entry => entry.date))
-  fresh = entries.filter(entry => pass.run_on(db, entry.date) != entry.run)
+  saved = entries.map(entry => pass.run_on(db, entry.date))
+  fresh = fresh_entries(entries, saved, db.runs.count_under(id), tx.now)
   for entry in fresh {
     invariant db.extends_log(old db, tx, id)
 
@@ -36,18 +38,38 @@ export mutation add_all(
   fresh.size
 }
 
-fn add_entry(edit db: State, tx: Tx, pass: Pass, entry: LogEntry) {
-  claim if succeeds { db.extends_log(old db, tx, pass.id) }
+// `saved` is what the log has on each entry's date. This isn't given the store, so that its
+// refusals can't depend on anyone else's voyage.
+fn fresh_entries(
+  entries: [LogEntry],
+  saved: [Run?],
+  day_count: Int,
+  now: Moment,
+) -> List<LogEntry> {
+  var fresh = List<LogEntry>()
+  for i, entry in entries {
+    if saved[i] == entry.run { continue }
+    check_can_log(entry.date, saved[i], day_count + fresh.size, now)
+    fresh.push(entry)
+  }
 
-  name = day_name(entry.date)
-  if db.runs.has((pass.id, entry.date)) {
+  fresh
+}
+
+fn check_can_log(date: time.Date, saved: Run?, day_count: Int, now: Moment) {
+  name = day_name(date)
+  if saved is not none {
     fail calls.invalid("{name} is already in the log. To correct it, use the button on its row.")
   }
 
-  if not days.has_begun(entry.date, tx.now) { fail calls.invalid("{name} hasn't happened yet.") }
-  if db.runs.count_under(pass.id) >= max_days {
+  if not days.has_begun(date, now) { fail calls.invalid("{name} hasn't happened yet.") }
+  if day_count >= max_days {
     fail calls.invalid("A voyage can have at most {max_days} days. Open another for the rest.")
   }
+}
+
+fn add_entry(edit db: State, tx: Tx, pass: Pass, entry: LogEntry) {
+  claim db.extends_log(old db, tx, pass.id)
 
   db.runs.insert((pass.id, entry.date), pass.seal(RunRow { run: entry.run }))
   text = change_texts.of_run(entry.date, none, entry.run)

@@ -84,7 +84,12 @@ test "a voyage can have 366 days, and no more" with scenarios {
     id = open_voyage(ann)
     year =
       List.filled_by(366, i => LogEntry { ..entry(1, 288), date: feb(1).plus_days(-i) else never })
+    expect ann.send(Server.logbook.add_all(id, year + [entry(2, 288)])) fails e
+      and e.message.contains("at most 366 days")
     expect ann.send(Server.logbook.add_all(id, year)) == 366
+    expect ann.send(Server.logbook.add_all(id, year)) == 0
+    expect ann.send(Server.logbook.add_all(id, [entry(2, 288)])) fails e
+      and e.message.contains("at most 366 days")
     expect ann.send(Server.logbook.add(id, entry(2, 288))) fails e
       and e.message.contains("at most 366 days")
   })

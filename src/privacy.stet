@@ -1,4 +1,5 @@
 // Proves that a client can't tell anything about another's voyage. Nothing calls this code.
+part privacy_of_changes
 part same_rows
 
 import calls { CallError, Edit, Seen }

@@ -30,9 +30,11 @@ fn same_counts(a: State, b: State, id: Text) {
   proved require agree_on(a, b, id)
   claim a.weather.count_under(id) == b.weather.count_under(id)
   claim a.reports.count_under(id) == b.reports.count_under(id)
+  claim a.runs.count_under(id) == b.runs.count_under(id)
 
   same_count(a.weather, b.weather, id)
   same_count(a.reports, b.reports, id)
+  same_count(a.runs, b.runs, id)
 }
 
 proof fn same_figures(a: State, b: State, pass: Pass) {

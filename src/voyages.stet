@@ -87,6 +87,9 @@ data Opening { id: Text, charter: Charter }
 
 Opening is backend.Change {
   fn save(self, user: User, edit db: State, edit tx: Tx) -> Text {
+    // No client is refused, whatever voyages the others have.
+    claim if user.role <= 0 { succeeds and result == @id }
+
     if not access.may_open_voyages(user) {
       fail calls.forbidden("Only a client can open a voyage.")
     }
