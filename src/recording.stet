@@ -9,11 +9,14 @@ pub spec fn inside<T: Copy + Owned>(stored: Private<T>?) -> T? {
   row.read(private_rows.read_as(row.owner))
 }
 
-// The history has only grown, by entries that have this change's user and time.
-pub spec fn State.only_adds_entries(self, before: State, tx: saved_state.Tx) -> Bool {
-  every key: (Text, Int) {
+// Just this voyage's history has grown, by entries that have this change's user and time.
+pub spec fn State.only_adds_entries(self, before: State, tx: saved_state.Tx, id: Str) -> Bool {
+  (old_count, count) = (before.events.count_in(:under(id)), @events.count_in(:under(id)))
+  old_count <= count and every key: (Text, Int) {
     if not identical(@events.row(key), before.events.row(key)) {
-      before.events.row(key) is none
+      key.0 == id
+        and old_count < key.1 <= count
+        and before.events.row(key) is none
         and inside(@events.row(key)) is some(event)
         and event.author_id == tx.user_id
         and event.at == tx.now
@@ -99,7 +102,7 @@ pub spec fn State.extends_log(self, before: State, tx: saved_state.Tx, id: Str) 
     }
   }
 
-  has_entries and added >= 0 and @only_adds_entries(before, tx)
+  has_entries and @only_adds_entries(before, tx, id)
 }
 
 proof fn log_extends_twice(first: State, second: State, third: State, tx: saved_state.Tx, id: Str) {
@@ -127,7 +130,7 @@ pub spec fn State.extends_weather(self, before: State, tx: saved_state.Tx, id: S
     }
   }
 
-  has_entries and added >= 0 and @only_adds_entries(before, tx)
+  has_entries and @only_adds_entries(before, tx, id)
 }
 
 proof fn weather_extends_twice(

@@ -123,6 +123,14 @@ pub State is saved_state.Stored {
     kept_author = tx.keeps_rule("an entry in the history says who made it, and when", is_signed)
     proved require kept_author
 
+    // Clients see these numbers, so they mustn't count anyone else's entries.
+    is_at_end = events.all_changes(before.events, (key, _, added) => {
+      added is none or before.events.count_under(key.0) < key.1 <= events.count_under(key.0)
+    })
+
+    kept_order = tx.keeps_rule("an entry has its own history's next number", is_at_end)
+    proved require kept_order
+
     is_recorded = voyages.all_changes(before.voyages, (id, _, _) => after.has_news(before, id))
       and runs.all_changes(before.runs, (key, _, _) => after.has_news(before, key.0))
       and weather.all_changes(before.weather, (key, _, _) => after.has_news(before, key.0))

@@ -31,7 +31,7 @@ fn State.allows(self, user_id: Str, role: Role, make_edit: fn(edit State)) -> Bo
     make_edit(edit db)
     for (id, voyage) in db.voyages.all().to_list() {
       event = Event { at: Moment.epoch(), author_id: user_id, is_message: false, text: "Edited." }
-      db.events.insert((id, 99), Private(voyage.owner, event))
+      db.events.insert((id, db.events.count_under(id) + 1), Private(voyage.owner, event))
     }
   })
 }
@@ -228,9 +228,9 @@ fn said(text: Str, at: Moment = Moment.epoch()) -> Private<Event> {
 test "a voyage's history is never rewritten" {
   var begun = opened()
   begun.events.insert(("v", 1), said("Hello"))
-  expect begun.allows("ann", :client, db => db.events.put(("v", 2), said("Goodbye")))
-  expect not begun.allows("ann", :admin, db => db.events.put(("v", 1), said("Goodbye")))
-  expect not begun.allows("ann", :admin, db => db.events.remove(("v", 1)))
+  expect begun.allows_alone("ann", :client, db => db.events.put(("v", 2), said("Goodbye")))
+  expect not begun.allows_alone("ann", :admin, db => db.events.put(("v", 1), said("Goodbye")))
+  expect not begun.allows_alone("ann", :admin, db => db.events.remove(("v", 1)))
 }
 
 test "an entry in the history says who made it, and when" {
@@ -238,6 +238,11 @@ test "an entry in the history says who made it, and when" {
   expect not opened().allows_alone("ida", :admin, db => db.events.put(("v", 1), said("Hello")))
   misdated = said("Hello", at: Moment.epoch() + 1h)
   expect not opened().allows_alone("ann", :client, db => db.events.put(("v", 1), misdated))
+}
+
+test "an entry has its own history's next number" {
+  expect not opened()
+    .allows_alone("ann", :client, db => db.events.put(("v", each(0, 2)), said("Hi")))
 }
 
 fn needs_an_entry(user_id: Str, role: Role, make_edit: fn(edit State)) -> Bool {

@@ -115,7 +115,7 @@ export mutation amend(
 
   texts = change_texts.amended(voyage.charter, charter)
   for done, text in texts {
-    invariant db.only_adds_entries(old db, tx)
+    invariant db.only_adds_entries(old db, tx, id)
     invariant db.events.count_under(id) == (old db).events.count_under(id) + done
     invariant every written in texts[..done] { db.has_new_entry(old db, id, written) }
 
