@@ -132,3 +132,11 @@ pub fn Pass.report(self, db: State, number: Int) -> Report? {
 }
 
 pub fn Pass.latest_report(self, db: State) -> Report? { @report(db, @report_count(db)) }
+
+// The list asks this of every voyage, so it doesn't copy the rest of the report.
+pub fn Pass.last_reported(self, db: State) -> Figures? {
+  db.reports.read((@id, @report_count(db)), stored => {
+    row = stored.read(@reader) else panic("a voyage's rows belong to its client")
+    copy row.report.figures
+  })
+}

@@ -47,7 +47,7 @@ pub fn listed(db: State, pass: Pass) -> ListedVoyage {
     first_date: figures.days.first()?.date,
     found: figures.assess(),
     has_message: history.has_message_for(db, pass),
-    stage: stage_of(figures, pass.latest_report(db)?.figures),
+    stage: stage_of(figures, pass.last_reported(db)),
   }
 }
 
@@ -64,7 +64,7 @@ pub data ShownVoyage {
 
 export query one(user: User, db: State, id: Text) -> ShownVoyage {
   pass = access.pass_for(db, user, id)
-  (figures, last_reported) = (pass.figures(db), pass.latest_report(db)?.figures)
+  (figures, last_reported) = (pass.figures(db), pass.last_reported(db))
   ShownVoyage {
     id,
     client: account.name_of(db, pass.client_id()),
