@@ -37,10 +37,14 @@ fn State.allows(self, user_id: Str, role: Role, make_edit: fn(edit State)) -> Bo
 }
 
 fn State.allows_alone(self, user_id: Str, role: Role, make_edit: fn(edit State)) -> Bool {
+  @rule_broken_by(user_id, role, make_edit) is none
+}
+
+fn State.rule_broken_by(self, user_id: Str, role: Role, make_edit: fn(edit State)) -> Text? {
   var after = copy self, tx = saved_state.fake_tx(user_id, Moment.epoch(), role.rank())
   make_edit(edit after)
   saved_state.run_rules(self, after, edit tx)
-  tx.broken_rule is none
+  tx.broken_rule.map(rule => "{rule.text()}")
 }
 
 test "only staff can set someone else's name" {
@@ -219,6 +223,13 @@ test "only its client deletes a voyage, before any weather" {
       remove_with_log(edit db)
     })
   }
+}
+
+// Other rules refuse the deletions above too, so this asks which rule it was.
+test "the rule on deleting needs no help from the others" {
+  rule = "only its client deletes a voyage, before any weather"
+  expect opened().rule_broken_by("ida", :admin, db => db.voyages.remove("v")) == rule
+  expect weathered().rule_broken_by("ann", :client, db => db.voyages.remove("v")) == rule
 }
 
 fn said(text: Str, at: Moment = Moment.epoch()) -> Private<Event> {
