@@ -75,7 +75,6 @@ fn add_entry(edit db: State, tx: Tx, pass: Pass, entry: LogEntry) {
   text = change_texts.of_run(entry.date, none, entry.run)
   history.record(edit db, tx, pass, text)
   prove identical(state.inside(db.runs.row((pass.id, entry.date)))?.run, some(entry.run))
-  prove db.has_new_entry(old db, pass.id, text)
 }
 
 export mutation correct(

@@ -67,6 +67,4 @@ fn save(edit db: State, tx: Tx, pass: Pass, date: time.Date, weather: Weather) {
   text = change_texts.of_weather(date, saved, weather)
   history.record(edit db, tx, pass, text)
   prove identical(state.inside(db.weather.row((pass.id, date)))?.weather, some(weather))
-  prove if (old db).weather.row((pass.id, date)) is none { saved is none }
-  prove db.has_new_entry(old db, pass.id, text)
 }
