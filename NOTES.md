@@ -12,13 +12,13 @@ A *client* hires ships. An *analyst* works for the firm. An *admin* is an analys
 Who may see and do what:
 - A client sees only their own voyages, and can't tell that anyone else's exist. Analysts see them all.
 - Only a client opens a voyage.
-- Only a voyage's client enters, corrects or removes its days' distances and hours.
+- Only a voyage's client enters, corrects or removes its days' distances and hours, or says whether its ship has arrived.
 - Only an analyst enters or changes the weather, or issues a report.
 - Nobody judges their own voyage. A client who becomes an analyst is still the client of the voyages that they opened.
 - Once a voyage has a report, only an analyst can change its details or its terms.
 - Only its client can delete a voyage, and only before it has any weather.
-- Every change to a voyage is added to its history, which both sides can read and nobody can rewrite.
-- A voyage never passes to another client.
+- Every change to a voyage is added to its history, with who made it and when. Both sides can read that, and nobody can rewrite it.
+- A voyage never passes to another client, and keeps the time that it was opened.
 
 How a voyage is judged:
 - A day counts only when both its wind and its waves are within that voyage's limits. Exactly on a limit is within it. A day with no weather yet doesn't count.
@@ -28,6 +28,7 @@ How a voyage is judged:
 
 Reports:
 - A report has the voyage's figures as they stood when it was issued, which are the ones that the analyst was looking at.
+- A report keeps which of its days count, its working and its price, even if the firm later changes its sums.
 - An issued report is never changed or removed. A correction is a new report, with the next number.
 - A report isn't issued until the voyage has a day, and every day has its weather.
 

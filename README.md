@@ -24,16 +24,32 @@ Proved of the sums:
 - A day counts exactly when it has weather, and both its wind and its waves are within the limits.
 - There's a verdict exactly when some day counts. Its speed and its hours lost are the exact answers, to the nearest hundredth. The hours are left out only if the ship didn't move on any day that counts.
 - A storm day never changes the totals that the speed comes from, and a ship that makes its speed on every good day loses no hours.
+- Each day's speed and the reason that it doesn't count are right, and so are the two times in the working and the price of the hours lost.
+- A voyage is judged on its saved terms and on every day in its log, each once, in order, and with its own date's weather.
 
-Proved of every change that the server can make:
+Proved of every change that the server can make, even by a route that's added later (src/rules.stet):
+- Only a client opens a voyage, and it never passes to another.
+- Only its client changes its log, says whether the ship has arrived, or deletes it. They can't delete it once it has weather, or change its terms once it has a report.
 - Only an analyst changes the weather or issues a report, and never on a voyage of their own.
-- Only a voyage's client changes its log, and a voyage never passes to another client. Once it has a report, its client can't change its terms.
-- A new report has the figures that the server reads for its voyage at that moment, with weather on every day, and the verdict for them. Gathering those figures from the saved days is only tested.
+- A new report has the next number, its voyage's figures at that moment, weather on every day, and the verdict and the working for those figures.
 - An issued report is never changed or removed, and nor is an entry in the history of a voyage that still exists.
+- Each opening, amendment, arrival, report and changed day or weather is put in the history, with who did it and when. It has the words that src/change_texts.stet gives for that change. That those words are right, and name every part of an amendment, is only tested.
 
-Proved of reading: the one function that lets a query look inside a voyage's rows lets in just its client and the analysts. That no count or refusal gives anything away is only tested.
+Proved of what a client can learn (src/privacy.stet):
+- Any call that names another's voyage gets the same refusal as one for a voyage that doesn't exist.
+- Whatever the other clients' voyages are, a client gets the same list, voyages, reports and histories, and the same reply or refusal to each change.
+- That's about one call at a time, for the exports on voyages that there are today. A new one isn't covered until it's added there, though it can only look inside a voyage's rows through one function, which is proved to let in just its client and the analysts.
+- That a change copies nothing from one voyage to another, and that the account routes give nothing away, is only tested. Nothing checks how long a reply takes.
 
-Also only tested: everything that the screens show, the price of the hours lost, pasting, the mail, that each change is put in the history, and what happens with a screen that's behind, people acting at once, a lost reply or a crash.
+It's also proved that Issue saves the figures that the analyst's page says it was showing.
+
+A report saves which of its days count, its working and its price, so a change to the sums doesn't reach it. The compiler refuses a report screen or a spreadsheet that calls those sums. It wouldn't notice a new sum that's written there, and a report's wording and layout aren't saved. Reports from before the working was saved get theirs from a frozen copy of the sums, in src/first_reports.stet, which is only tested.
+
+The proofs are about calls that don't panic. They trust Stet's store, and that sign-in found the right person.
+
+Checked at run time, on every change: that only staff set someone else's name, that a voyage's rows belong to its client, and that a deleted voyage leaves none behind.
+
+Only tested: that each fair change is accepted and saves what was asked for, everything that the screens show, the dates that a log skips, the limits on a log's dates and length, pasting, the mail, and what happens with a screen that's behind, people acting at once, a lost reply or a crash.
 
 ## Stet's parts
 
@@ -48,3 +64,5 @@ For a hosting service, run `stet release --verify --target x86_64-linux-gnu` and
 - DATA is the folder that it saves in, which has to be on a disk that lasts. After the first start, set DATA_THERE=1, so that it won't start empty if that disk is missing. Back it up with `out/backup --from FOLDER --to NEW_FOLDER`, and never with cp.
 - ADMIN_EMAIL and ADMIN_PASSWORD add an admin. Use an address that's yours, since its mail can reset the password. If no admin can sign in, a new address adds another.
 - SMTP is the mail relay's HOST:PORT, and SMTP_LOGIN is user:password@HOST if it needs a login. MAIL_FROM is the sender's address, and SITE_URL is where a mail's links lead.
+
+Once a release that saves a report's working has run, going back to one that doesn't may take a backup from before it.

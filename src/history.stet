@@ -41,6 +41,7 @@ pub fn has_message_for(db: State, pass: Pass) -> Bool {
   false
 }
 
+// There's a message, and both it and every later entry are from the other side.
 spec fn has_unanswered_message(db: State, pass: Pass) -> Bool {
   any sent: (Text, Int) {
     sent.0 == pass.id

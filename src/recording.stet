@@ -4,6 +4,7 @@ part of state
 
 import ./change_texts
 
+// What's in a private row, whoever owns it.
 pub spec fn inside<T: Copy + Owned>(stored: Private<T>?) -> T? {
   row = try stored
   row.read(private_rows.read_as(row.owner))
