@@ -6,6 +6,7 @@ import ../share/days { Weather }
 import ./account { joined, signed_in }
 import ./logbook
 import ./main { play }
+import ./people { invited }
 import ./samples { entry, feb, issuing, open_voyage, sample_charter, set_weather, weathered_voyage }
 import ./voyages
 import ./weather
@@ -68,6 +69,15 @@ test "each part of an amendment is recorded, and a save that changes nothing isn
       "Changed the wave limit from 1.25 m to 2.00 m.",
       "Changed the daily hire from $18,000 to $9,000.",
     ]
+  })
+}
+
+test "an analyst can't put their changes in another's name by renaming themselves" with scenarios {
+  play(() => {
+    (ann, (ida, _)) = (joined("ann"), invited("ida", :analyst))
+    id = weathered_voyage(ann, ida)
+    _ = ida.send(Server.account.rename(Edit.of("ida", "Admin")))
+    expect ann.send(Server.history.list(id))[0].author == "ida"
   })
 }
 
