@@ -6,7 +6,7 @@ import ../share/days { Day, Weather }
 import ../share/figures { Figures }
 import ../share/measures { WindForce }
 import ./account { joined, signed_in }
-import ./history
+import ./history { ShownEvent }
 import ./logbook
 import ./main { play }
 import ./reports { Basis }
@@ -24,6 +24,7 @@ type Step =
   | set_limit(WindForce)
   | set_arrived(Bool)
   | issue
+  | rename
 
 type Steps = List<Step> where it.size <= 16
 
@@ -53,6 +54,7 @@ fn Model.allows(self, person: Person, step: Step) -> Bool {
     :remove(_) | :set_arrived(_) => person is :client
     :set_wind(day, _) => person is :analyst and @logged.has(day)
     :set_limit(_) => person is :analyst or (person is :client and @reports.is_empty())
+    :rename => true
     :issue => {
       days = @figures().days
       person is :analyst and days.size > 0 and days.all(day => day.weather is not none)
@@ -69,6 +71,7 @@ fn Model.after(self, step: Step) -> Model {
     :set_limit(limit) => next.limit = limit
     :set_arrived(has_arrived) => next.has_arrived = has_arrived
     :issue => next.reports.push(@figures())
+    :rename => {}
   }
 
   next
@@ -92,7 +95,16 @@ fn Model.send(self, caller: TestClient, id: Str, step: Step) -> Reply {
       basis = Basis { figures: @figures(), earlier_reports: @reports.size }
       caller.post_call(Server.reports.issue(id, Seen.of(basis), "After {@reports.size} others"))
     }
+    :rename => {
+      name = caller.send(Server.account.my_name())
+      caller.post_call(Server.account.rename(Edit.of(name, "{name}+")))
+    }
   }
+}
+
+// Gives the oldest first.
+fn as_read(entries: [ShownEvent]) -> List<Text> {
+  entries.reversed().map(it => "{it.number} {it.at} {it.author} {it.is_by_client} {it.text}")
 }
 
 test "the server agrees with a plain model of a voyage" (steps: Steps) with scenarios {
@@ -101,7 +113,7 @@ test "the server agrees with a plain model of a voyage" (steps: Steps) with scen
     callers = [joined("ann"), signed_in("admin"), joined("bo")]
     (ann, id) = (callers[0], open_voyage(callers[0]))
     ann.send(Server.logbook.add(id, entry(1, 288)))
-    var model = Model {}, changes = 2
+    var model = Model {}, changes = 2, read_so_far = ann.send(Server.history.list(id))
     for step in steps {
       // Everyone tries every step.
       for person in Person.all {
@@ -115,9 +127,14 @@ test "the server agrees with a plain model of a voyage" (steps: Steps) with scen
 
         expect ann.send(Server.voyages.one(id)).figures == model.figures()
       }
+
+      // Whatever anyone does, the entries that the client has read still say what they did.
+      entries = ann.send(Server.history.list(id))
+      expect as_read(entries)[..read_so_far.size] == as_read(read_so_far)
+      read_so_far = entries
     }
 
-    expect ann.send(Server.history.list(id)).size == changes
+    expect read_so_far.size == changes
     for i, figures in model.reports {
       expect ann.send(Server.reports.one(id, i + 1)).report.figures == figures
     }
