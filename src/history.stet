@@ -12,6 +12,7 @@ pub data ShownEvent {
   key number: Int,
   at: Moment,
   author: Text,
+  author_now: Text,  // Anyone can change their name, so they could borrow another's for a moment.
   is_by_client: Bool,
   is_message: Bool,
   text: Text,
@@ -21,10 +22,11 @@ pub data ShownEvent {
 export query list(user: User, db: State, id: Text) -> List<ShownEvent> {
   pass = access.pass_for(db, user, id)
   db.events.all().under(id).to_list().reversed().map(((key, row)) => {
-    Event { at, author_id, is_message, text } = pass.read(row)
-    author = account.name_of(db, author_id)
+    Event { at, author_id, author_name, is_message, text } = pass.read(row)
+    author_now = account.name_of(db, author_id)
+    author: Text = author_name else author_now
     is_by_client = author_id == pass.client_id()
-    ShownEvent { number: key.1, at, author, is_by_client, is_message, text }
+    ShownEvent { number: key.1, at, author, author_now, is_by_client, is_message, text }
   })
 }
 
@@ -66,6 +68,7 @@ pub fn record(edit db: State, tx: Tx, pass: Pass, text: Str, is_message: Bool = 
   claim db.events.count_under(pass.id) == (old db).events.count_under(pass.id) + 1
   claim is_message or db.has_new_entry(old db, pass.id, text)
 
-  event = Event { at: tx.now, author_id: tx.user_id, is_message, text }
+  author_name = db.names.get(tx.user_id)
+  event = Event { at: tx.now, author_id: tx.user_id, author_name, is_message, text }
   db.events.insert((pass.id, db.events.count_under(pass.id) + 1), pass.seal(event))
 }

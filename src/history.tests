@@ -81,6 +81,18 @@ test "an analyst can't put their changes in another's name by renaming themselve
   })
 }
 
+test "a name that was borrowed for one change is shown with its author's own"
+    with scenarios, test_tabs {
+  play(() => {
+    (ann, (ida, _)) = (joined("ann"), invited("ida", :analyst))
+    _ = ida.send(Server.account.rename(Edit.of("ida", "Admin")))
+    id = weathered_voyage(ann, ida)
+    _ = ida.send(Server.account.rename(Edit.of("Admin", "ida")))
+    tab = ann.open_tab("/voyages/{id}?show=history")
+    expect tab.texts(css(".history small"))[0].starts_with("Admin, now called ida (analyst), ")
+  })
+}
+
 test "a client questions a figure, and the analyst is shown that it needs a reply"
     with scenarios, test_tabs {
   play(() => {

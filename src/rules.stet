@@ -117,7 +117,9 @@ pub State is saved_state.Stored {
     is_signed = events.all_changes(before.events, (_, _, added) => {
       stored = added else return true
       event = unseal(stored, private_rows.read_as(stored.owner))
-      event.author_id == tx.user_id and event.at == tx.now
+      event.author_id == tx.user_id
+        and event.author_name == before.names.get(tx.user_id)
+        and event.at == tx.now
     })
 
     kept_author = tx.keeps_rule("an entry in the history says who made it, and when", is_signed)

@@ -25,7 +25,14 @@ pub data Voyage { charter: Charter, opened_at: Moment, has_arrived: Bool = false
 pub data RunRow { run: Run }
 pub data WeatherRow { weather: Weather }
 pub data ReportRow { report: Report }
-pub data Event { at: Moment, author_id: Text, is_message: Bool, text: Text }
+
+pub data Event {
+  at: Moment,
+  author_id: Text,
+  author_name: UserName? = none,  // As it was then. The first releases didn't save this.
+  is_message: Bool,
+  text: Text,
+}
 
 pub ReportRow is store.Row {
   version = 2

@@ -251,6 +251,15 @@ test "an entry in the history says who made it, and when" {
   expect not opened().allows_alone("ann", :client, db => db.events.put(("v", 1), misdated))
 }
 
+test "an entry has the name that its author has then" {
+  var named = opened()
+  named.names.put("ann", "Ann")
+  author_name: UserName? = each(some("Ann"), some("Ida"), none)
+  event = Event { at: Moment.epoch(), author_id: "ann", author_name, is_message: true, text: "Hi" }
+  expect named.allows_alone("ann", :client, db => db.events.put(("v", 1), Private("ann", event)))
+    == (author_name == "Ann")
+}
+
 test "an entry has its own history's next number" {
   expect not opened()
     .allows_alone("ann", :client, db => db.events.put(("v", each(0, 2)), said("Hi")))

@@ -25,10 +25,15 @@ pub view HistoryPanel(id: Text, events: List<ShownEvent>) {
       <li>
         <div>
           <p class="typed" class.message={entry.is_message}>{entry.text}</p>
-          side = if entry.is_by_client { "client" } else { "analyst" }
-          <small>"{entry.author} ({side}), {wording.moment(entry.at)}"</small>
+          <small>"{signature(entry)}, {wording.moment(entry.at)}"</small>
         </div>
       </li>
     }
   </ol>
+}
+
+fn signature(entry: ShownEvent) -> Text {
+  side = if entry.is_by_client { "client" } else { "analyst" }
+  if entry.author_now == entry.author { return "{entry.author} ({side})" }
+  "{entry.author}, now called {entry.author_now} ({side})"
 }
