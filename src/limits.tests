@@ -1,9 +1,11 @@
 // Anyone can join, so one client mustn't be able to use up the server that the others need.
-import server/scenarios { TestClient }
+import calls { Edit, Seen }
+import server/scenarios { Reply, TestClient }
 import ./account { joined }
 import ./history
+import ./logbook { LogEntry }
 import ./main { play }
-import ./samples { open_voyage, sample_charter }
+import ./samples { entry, feb, logged_voyage, open_voyage, sample_charter }
 import ./voyages
 
 // Tries to send 1.6 MB of messages, and returns how many of the 200 were accepted.
@@ -23,5 +25,37 @@ test "a client can't open voyages without end" with scenarios {
   play(() => {
     (ann, opening) = (joined("ann"), Server.voyages.open(sample_charter()))
     expect List.filled_by(200, _ => ann.post_call(opening).status()).has(409)
+  })
+}
+
+type Change = message | amend | log | paste | correct | relog | arrive
+
+// Each turn changes something, on a `logged_voyage` that has had the turns before it.
+fn Change.make(self, client: TestClient, id: Str, turn: Int) -> Reply {
+  (was, now) = (turn % 2, 1 - turn % 2)
+  charters = [sample_charter(), sample_charter("Skua")]
+  runs = [entry(1, 288).run, entry(1, 300).run]
+  earlier = LogEntry { date: feb(1).plus_days(-1 - turn) else never, run: runs[0] }
+  match self {
+    :message => client.post_call(Server.history.send(id, "?"))
+    :amend => client.post_call(Server.voyages.amend(id, Edit.of(charters[was], charters[now])))
+    :log => client.post_call(Server.logbook.add(id, earlier))
+    :paste => client.post_call(Server.logbook.add_all(id, [earlier]))
+    :correct => client.post_call(Server.logbook.correct(id, feb(1), Edit.of(runs[was], runs[now])))
+    :relog if was == 0 => client.post_call(Server.logbook.remove(id, Seen.of(entry(1, 288))))
+    :relog => client.post_call(Server.logbook.add(id, entry(1, 288)))
+    :arrive => client.post_call(Server.logbook.set_arrived(id, now == 1))
+  }
+}
+
+test "whichever change a client repeats, it's refused in the end" with scenarios {
+  set_time_limit(3m)
+  play(() => {
+    ann = joined("ann")
+    id = logged_voyage(ann)
+    _ = flood(ann, id)
+    change = Change.all[each(0..Change.all.size)]
+    statuses = List.filled_by(100, turn => change.make(ann, id, turn).status())
+    expect statuses.first_where(status => status != 200) == 409
   })
 }
