@@ -36,6 +36,7 @@ Reports:
 - Distances are in nautical miles, speeds in knots, wind in Beaufort force and waves in meters. A distance can have one decimal place, a force none, and the rest two.
 - A day has more than 0 and at most 25 hours, since a ship's clocks go back as it sails west. It may have no distance, but it can't average over 50 knots.
 - A day can't be logged before its date has begun somewhere on Earth. A voyage has at most 366 days.
+- A client can have at most 50 voyages that have no weather yet. Their changes and messages on one voyage can come to about 1 MB, which is some 4,000 changes, and any more are refused. Analysts have no limit.
 - Speeds and hours are shown to the nearest hundredth, but the verdict and the hours lost come from unrounded figures.
 - If the ship didn't move on any day that counts, it missed its promise, but the hours lost can't be worked out.
 - Removing a day leaves its weather, which applies again if that date is logged again.

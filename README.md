@@ -37,7 +37,7 @@ Proved of every change that the server can make, even by a route that's added la
 
 Proved of what a client can learn (src/privacy.stet):
 - Any call that names another's voyage gets the same refusal as one for a voyage that doesn't exist.
-- Whatever the other clients' voyages are, a client gets the same list, voyages, reports and histories, and the same reply or refusal to each change.
+- Whatever the other clients' voyages are, a client gets the same list, voyages, reports and histories, and the same reply or refusal to each change. That leaves out the limits on what they store, which are checked afterwards. That those count only their own voyages is only tested.
 - That's about one call at a time, for the exports on voyages that there are today. A new one isn't covered until it's added there, though it can only look inside a voyage's rows through one function, which is proved to let in just its client and the analysts.
 - That a change copies nothing from one voyage to another, and that the account routes give nothing away, is only tested. Nothing checks how long a reply takes.
 
@@ -47,7 +47,7 @@ A report saves which of its days count, its working and its price, so a change t
 
 The proofs are about calls that don't panic. They trust Stet's store, and that sign-in found the right person.
 
-Checked at run time, on every change: that only staff set someone else's name, that a voyage's rows belong to its client, and that a deleted voyage leaves none behind.
+Checked at run time, on every change: that only staff set someone else's name, that a voyage's rows belong to its client, that a deleted voyage leaves none behind, and the limits on what a client stores (src/limits.stet).
 
 Only tested: that each fair change is accepted and saves what was asked for, everything that the screens show, the dates that a log skips, the limits on a log's dates and length, pasting, the mail, and what happens with a screen that's behind, people acting at once, a lost reply or a crash.
 

@@ -1,11 +1,12 @@
-// Anyone can join, so one client mustn't be able to use up the server that the others need.
 import calls { Edit, Seen }
+import tasks
+import test_tabs
 import server/scenarios { Reply, TestClient }
-import ./account { joined }
+import ./account { joined, signed_in }
 import ./history
 import ./logbook { LogEntry }
 import ./main { play }
-import ./samples { entry, feb, logged_voyage, open_voyage, sample_charter }
+import ./samples { entry, feb, logged_voyage, open_voyage, sample_charter, set_weather }
 import ./voyages
 
 // Tries to send 1.6 MB of messages, and returns how many of the 200 were accepted.
@@ -14,17 +15,47 @@ fn flood(sender: TestClient, id: Str) -> Int {
   List.filled_by(200, _ => sender.post_call(longest).status()).count(status => status == 200)
 }
 
-test "a client can't send messages without end" with scenarios {
+test "a client can't send messages without end, and their flood stops nobody else"
+    with scenarios, test_tabs {
+  set_time_limit(2m)
   play(() => {
-    ann = joined("ann")
-    expect flood(ann, open_voyage(ann)) < 200
+    (ann, bo, analyst) = (joined("ann"), joined("bo"), signed_in("admin"))
+    id = open_voyage(ann)
+    expect flood(ann, id) == 121
+    expect flood(bo, open_voyage(bo)) == 121
+    analyst.send(Server.history.send(id, "🌊".repeat(2_000)))
+
+    tab = ann.open_tab("/voyages/{id}?show=history")
+    tab.type("Message", "🌊".repeat(2_000))
+    tab.click("Send")
+    expect tab.is_visible(history_is_full)
+    ann.send(Server.voyages.delete(id, Seen.of(ann.send(Server.voyages.one(id)).figures)))
   })
 }
 
-test "a client can't open voyages without end" with scenarios {
+test "an analyst's entries have no limit, and don't use up the client's room" with scenarios {
+  set_time_limit(2m)
+  play(() => {
+    ann = joined("ann")
+    id = open_voyage(ann)
+    expect flood(signed_in("admin"), id) == 200
+    expect flood(ann, id) == 121
+  })
+}
+
+test "a client can't open voyages without end, even at once, but can as the firm begins them"
+    with scenarios {
+  set_time_limit(2m)
   play(() => {
     (ann, opening) = (joined("ann"), Server.voyages.open(sample_charter()))
-    expect List.filled_by(200, _ => ann.post_call(opening).status()).has(409)
+    first = logged_voyage(ann)
+    statuses = tasks.map_index(200, _ => ann.post_call(opening).status())
+    expect statuses.count(it => it == 200) == 49 and statuses.count(it => it == 409) == 151
+    _ = open_voyage(joined("bo"))
+
+    _ = signed_in("admin").send(set_weather(first, 1, 2, 1))
+    _ = ann.send(opening)
+    expect ann.send(opening) fails e and e.message == too_many_waiting
   })
 }
 

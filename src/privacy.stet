@@ -5,7 +5,7 @@ part same_rows
 import calls { CallError, Edit, Seen }
 import time
 import server/backend { Tx, User }
-import server/store { SavedKey, Table }
+import server/store { InMemory, Indexes, SavedKey, Table }
 import ../share/charter { Charter }
 import ../share/days { Run, Weather }
 import ../share/figures { Figures }
@@ -97,9 +97,9 @@ spec fn agree_on(a: State, b: State, id: Str) -> Bool {
     and agree_under(a.events, b.events, id)
 }
 
-spec fn agree_under<K: SavedKey, V: Copy + Owned>(
-  a: Table<(Text, K), V>,
-  b: Table<(Text, K), V>,
+spec fn agree_under<K: SavedKey, V: Copy + Owned, By: Indexes<(Text, K), V>>(
+  a: Table<(Text, K), V, InMemory, By>,
+  b: Table<(Text, K), V, InMemory, By>,
   id: Str,
 ) -> Bool {
   every key: (Text, K) {

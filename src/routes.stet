@@ -13,7 +13,7 @@ import ./state { database }
 import ./voyages
 import ./weather
 
-// To keep one user from filling the server, add `calls_per_tenant` (`stet doc OVERLOAD`).
+// limits.stet caps what a client stores. To cap their calls at once too, add `calls_per_tenant`.
 pub fn config() -> http.Config {
   http.Config {
     logged_params: ["id"],  // The log shows each mutation's id, so it mustn't be a secret.

@@ -140,6 +140,19 @@ pub State is saved_state.Stored {
     kept_record = tx.keeps_rule("every change to a voyage adds to its history", is_recorded)
     proved require kept_record
 
+    // An honest call can reach these limits, so they have messages, and no mutation tests them.
+    has_room = events.all_changes(before.events, (key, _, added) => {
+      added?.owner != tx.user_id or limits.history_fits(after, key.0)
+    })
+
+    tx.guard_rule("a client's part of a history has a limit", has_room, limits.history_is_full)
+
+    may_open = voyages.all_changes(before.voyages, (_, was, _) => {
+      was is not none or limits.voyages_fit(after, tx.user_id)
+    })
+
+    tx.guard_rule("a client's waiting voyages have a limit", may_open, limits.too_many_waiting)
+
     // Each thing that changed has an entry that says how. That's proved and not run, since it would
     // search the new entries once for every row of a paste.
     if not tx.skips_proof {

@@ -2,7 +2,11 @@
 // them, walking or counting that voyage's rows gives the same answer.
 part of privacy
 
-proof fn same_walk<V: Copy + Owned>(a: Table<(Text, Int), V>, b: Table<(Text, Int), V>, id: Text) {
+proof fn same_walk<V: Copy + Owned, By: Indexes<(Text, Int), V>>(
+  a: Table<(Text, Int), V, InMemory, By>,
+  b: Table<(Text, Int), V, InMemory, By>,
+  id: Text,
+) {
   require agree_under(a, b, id)
   claim if a.all().under(id).to_list() returns xs and b.all().under(id).to_list() returns ys {
     identical(xs, ys)

@@ -14,6 +14,7 @@ import ../share/figures { Figures }
 import ../share/report { Report }
 import ../share/working { work_out }
 import ./first_reports { ReportV1 }
+import ./limits
 import ./roles { Role }
 
 // A form shows the message that follows each `where`.
@@ -48,6 +49,16 @@ pub VoyageIndexes is store.Indexes<Text, Private<Voyage>> {
   fn add_keys(edit self, _id: Text, voyage: Private<Voyage>) { @client.add(voyage.owner) }
 }
 
+// By voyage. The analysts' entries don't use up a client's room.
+pub data EventIndexes { client_bytes: store.Index<Text> }
+
+pub EventIndexes is store.Indexes<(Text, Int), Private<Event>> {
+  fn add_keys(edit self, key: (Text, Int), stored: Private<Event>) {
+    event = stored.read_for_index(@client_bytes)
+    if event.author_id == stored.owner { @client_bytes.add_amount(key.0, limits.bytes_for(event)) }
+  }
+}
+
 // Each private row's owner is the client whose voyage it's about, and its key begins with the
 // voyage's id.
 pub type State {
@@ -57,7 +68,8 @@ pub type State {
   pub runs: store.Table<(Text, time.Date), Private<RunRow>> = store.Table(),
   pub weather: store.Table<(Text, time.Date), Private<WeatherRow>> = store.Table(),
   pub reports: store.Table<(Text, Int), Private<ReportRow>> = store.Table(),
-  pub events: store.Table<(Text, Int), Private<Event>> = store.Table(),
+  pub events: store.Table<(Text, Int), Private<Event>, store.InMemory, EventIndexes> =
+    store.Table(),
 }
 
 pub State is store.Tables

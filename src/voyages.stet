@@ -87,7 +87,7 @@ data Opening { id: Text, charter: Charter }
 
 Opening is backend.Change {
   fn save(self, user: User, edit db: State, edit tx: Tx) -> Text {
-    // No client is refused, whatever voyages the others have.
+    // This refuses no client, whatever voyages the others have. The rules limit their own.
     claim if user.role <= 0 { succeeds and result == @id }
 
     if not access.may_open_voyages(user) {

@@ -52,12 +52,23 @@ def join_as_client():
     return client
 
 
+def fuss_over(client, voyage, entry):
+    """Does a day's worth of what src/limits.stet has to leave room for."""
+    runs = [entry["run"], {"miles": 301, "hours": 24}, {"miles": 302, "hours": 24}, entry["run"]]
+    for was, now in zip(runs, runs[1:]):
+        change = {"was": was, "now": now}
+        client.call("logbook/correct", id=voyage, date=entry["date"], change=change)
+    client.call("history/send", id=voyage, text="word " * 200)
+
+
 def report_on(client, analyst, dates):
     terms = {"speed": 13, "max_wind": 4, "max_waves": 1.25}
     names = {field: "Å" * 60 for field in ["ship", "company", "from_port", "to_port"]}
     voyage = client.call("voyages/open", charter={**names, "terms": terms})
     runs = [{"date": date, "run": {"miles": 300, "hours": 24}} for date in dates]
     client.call("logbook/add_all", id=voyage, entries=runs)
+    for entry in runs:
+        fuss_over(client, voyage, entry)
     weather = [{"date": date, "weather": {"wind": 4, "waves": 1.25}} for date in dates]
     analyst.call("weather/add_all", id=voyage, entries=weather)
     seen = {"figures": analyst.call("voyages/one", id=voyage)["figures"], "earlier_reports": 0}
