@@ -60,3 +60,13 @@ test "an admin can disable another, even the first, but not themselves" with sce
     expect ann.send(Server.people.set_disabled(ann_id, true)) fails e and e.kind is :forbidden
   })
 }
+
+test "a disabled admin can't come back by an invitation that they sent" with scenarios {
+  play(() => {
+    ((eve, eve_id), since) = (invited("eve", :admin), checkpoint())
+    eve.send(Server.people.invite("spare", "spare@example.com", :admin))
+    code = mailed_code("spare", since)
+    signed_in("admin").send(Server.people.set_disabled(eve_id, true))
+    expect anonymous().send(Server.reset.set_password(code, "a-password")) fails _
+  })
+}
