@@ -1,5 +1,5 @@
 import test_tabs { open_tab }
-import server/scenarios { TestClient, anonymous, checkpoint }
+import server/scenarios { TestClient, anonymous, checkpoint, wait }
 import ./account { mailed_code, signed_in }
 import ./main { play }
 import ./people
@@ -68,5 +68,40 @@ test "a disabled admin can't come back by an invitation that they sent" with sce
     code = mailed_code("spare", since)
     signed_in("admin").send(Server.people.set_disabled(eve_id, true))
     expect anonymous().send(Server.reset.set_password(code, "a-password")) fails _
+  })
+}
+
+type Offer = by_invitation | by_second_invitation | by_promotion
+
+test "an offer of a staff role lasts exactly as long as the admin who made it" with scenarios {
+  set_time_limit(3m)
+  play(() => {
+    (admin, (eve, eve_id), since) = (signed_in("admin"), invited("eve", :admin), checkpoint())
+    admin.send(Server.people.invite("other", "other@example.com", :analyst))
+    (offer, role) = (Offer.all[each(0..Offer.all.size)], each(Role.analyst, Role.admin))
+    if offer is not :by_invitation {
+      admin.send(Server.people.invite("new", "new@example.com", :client))
+    }
+
+    if offer is :by_promotion {
+      eve.send(Server.people.set_role(id_of(eve, "new"), role))
+    } else {
+      eve.send(Server.people.invite("new", "new@example.com", role))
+    }
+
+    wait(1m)
+    accepting = Server.reset.set_password(mailed_code("new", since), "a-password")
+    is_in_time = each(false, true)
+    if is_in_time { anonymous().send(accepting) }
+    (eves_role, is_disabled) =
+      each((Role.admin, true), (Role.analyst, false), (Role.client, false), (Role.admin, false))
+    admin.send(Server.people.set_role(eve_id, eves_role))
+    admin.send(Server.people.set_disabled(eve_id, is_disabled))
+    _ = anonymous().post_call(accepting)
+
+    everyone = admin.send(Server.people.list())
+    stands = is_in_time or (eves_role is :admin and not is_disabled)
+    expect everyone.any(it => it.name == "new" and it.role == role) == stands
+    expect everyone.any(it => it.name == "other" and it.role is :analyst)
   })
 }
