@@ -45,4 +45,5 @@ Reports:
 - The list of voyages flags a message from the other side until your side replies, or changes something on that voyage.
 - An entry in a history keeps the name that its author had then, and shows their present name too if that's different. Entries from before names were saved with them have only the present one.
 - A paste adds all of its rows or none, and never overwrites a day. Its dates are written as 2027-02-28.
+- When an admin is disabled or demoted, anyone whom they'd invited as an analyst or an admin, and who hasn't accepted yet, loses their invitation.
 - A client is mailed a link to each new report, unless their account is disabled. The mail has no figures.

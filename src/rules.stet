@@ -9,7 +9,7 @@ pub State is saved_state.Stored {
   // This runs after every change, whichever mutation, job or sign-up made it. If a rule is broken,
   // nothing is saved. A `proved require` shows that no mutation can break the rule above it.
   fn rules(before: State, after: State, edit tx: saved_state.Tx) {
-    State { names, voyages, runs, weather, reports, events } = after
+    State { names, offers: _, voyages, runs, weather, reports, events } = after
 
     only_own_name = names.all_changes(before.names, (member_id, _, _) => member_id == tx.user_id)
     tx.guard_rule(
@@ -164,7 +164,7 @@ pub State is saved_state.Stored {
   }
 
   fn invariants(before: State, after: State, edit checks: saved_state.Checks) {
-    State { names: _, voyages, runs, weather, reports, events } = after
+    State { names: _, offers: _, voyages, runs, weather, reports, events } = after
 
     is_clients = runs.all_changes(before.runs, (key, _, row) => after.fits(key.0, row?.owner))
       and weather.all_changes(before.weather, (key, _, row) => after.fits(key.0, row?.owner))

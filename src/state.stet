@@ -64,6 +64,8 @@ pub EventIndexes is store.Indexes<(Text, Int), Private<Event>> {
 pub type State {
   // By user id. Show these to others, and not email addresses.
   pub names: store.Table<Text, UserName> = store.Table(),
+  // By the id of someone who was invited to a staff role, the id of the admin who offered it.
+  pub offers: store.Table<Text, Text> = store.Table(),
   pub voyages: store.Table<Text, Private<Voyage>, store.InMemory, VoyageIndexes> = store.Table(),
   pub runs: store.Table<(Text, time.Date), Private<RunRow>> = store.Table(),
   pub weather: store.Table<(Text, time.Date), Private<WeatherRow>> = store.Table(),
