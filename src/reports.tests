@@ -190,6 +190,24 @@ test "a report downloads as a spreadsheet" with scenarios, test_tabs {
   })
 }
 
+test "a spreadsheet says which dates were skipped, and that its report has been replaced"
+    with scenarios, test_tabs {
+  play(() => {
+    (ann, analyst) = (joined("ann"), signed_in("admin"))
+    id = weathered_voyage(ann, analyst)
+    ann.send(Server.logbook.remove(id, Seen.of(entry(2, 200))))
+    for remarks in ["", "Report 1 was wrong."] { _ = analyst.send(issuing(analyst, id, remarks)) }
+    tab = ann.open_tab("/voyages/{id}/reports/1")
+    tab.click("Spreadsheet")
+
+    text = tab.downloads()[0].text()
+    expect text.lines().filter(line => line.starts_with("Warning")) == [
+      "Warning,This report has been replaced by report 2.",
+      "Warning,The log has nothing for 2 Feb 2027.",
+    ]
+  })
+}
+
 test "a report keeps the name that its analyst had when it was issued" with scenarios, test_tabs {
   play(() => {
     analyst = signed_in("admin")
