@@ -1,4 +1,5 @@
 import calls { Edit }
+import csv
 import tasks
 import test_tabs { css }
 import server/scenarios { becomes_true, checkpoint, kill, last_as_reply, start, wait }
@@ -205,6 +206,25 @@ test "a spreadsheet says which dates were skipped, and that its report has been 
       "Warning,This report has been replaced by report 2.",
       "Warning,The log has nothing for 2 Feb 2027.",
     ]
+  })
+}
+
+test "a spreadsheet has exactly the warnings and remarks that its report's screen has"
+    with scenarios, test_tabs {
+  set_time_limit(3m)
+  play(() => {
+    (ann, analyst) = (joined("ann"), signed_in("admin"))
+    id = weathered_voyage(ann, analyst)
+    if each(false, true) { ann.send(Server.logbook.remove(id, Seen.of(entry(2, 200)))) }
+    _ = analyst.send(issuing(analyst, id, each("", "One buoy failed, so \"calm\" is a guess.")))
+    if each(false, true) { ann.send(Server.logbook.set_arrived(id, true)) }
+    if each(false, true) { _ = analyst.send(issuing(analyst, id, "Corrected")) }
+    tab = ann.open_tab("/voyages/{id}/reports/1")
+    tab.click("Spreadsheet")
+
+    rows = csv.rows(tab.downloads()[0].text(), ',')
+    expect rows.filter(row => row[0] is "Warning" | "Remarks").map(row => copy row[1]).sorted()
+      == tab.texts(css(".alert, .typed")).sorted()
   })
 }
 
