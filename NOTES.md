@@ -42,6 +42,7 @@ Reports:
 - Removing a day leaves its weather, which applies again if that date is logged again.
 - A report is marked as interim unless the client had marked the ship as arrived. The log can still be corrected after that.
 - A log may skip dates, as for days in port. The voyage and its reports list the dates that were skipped.
+- A report's spreadsheet has its remarks and its screen's warnings, as they stood when it was downloaded.
 - The list of voyages flags a message from the other side until your side replies, or changes something on that voyage.
 - An entry in a history keeps the name that its author had then, and shows their present name too if that's different. Entries from before names were saved with them have only the present one.
 - A paste adds all of its rows or none, and never overwrites a day. Its dates are written as 2027-02-28.

@@ -7,6 +7,7 @@ import ../../share/days { Day, Standing, day_name, max_days }
 import ../../share/figures { Figures, Gap }
 import ../../share/measures { Hours, Knots, Meters, Miles }
 import ../../share/working { WorkedDay, Working }
+import ./wording
 
 data Row {
   date: time.Date,
@@ -98,17 +99,5 @@ pub view StandingBadge(standing: Standing) {
 }
 
 pub view GapNotice(gaps: List<Gap>) {
-  names = gaps.map(gap_name)
-
-  if not names.is_empty() {
-    <p class="alert warning">"The log has nothing for {names.join(", ")}."</p>
-  }
-}
-
-fn gap_name(gap: Gap) -> Text {
-  if gap.first == gap.last {
-    day_name(gap.first)
-  } else {
-    "{day_name(gap.first)} to {day_name(gap.last)}"
-  }
+  if not gaps.is_empty() { <p class="alert warning">{wording.skipped(gaps)}</p> }
 }

@@ -2,11 +2,13 @@
 import csv
 import ../../share/days { Day }
 import ../../share/report { Report }
+import ../../src/reports { ShownReport }
 import ./wording
 
-pub fn csv_text(report: Report) -> Text {
+pub fn csv_text(shown: ShownReport) -> Text {
+  report = shown.report
   var sheet = csv.Writer.for_people(',')
-  for (name, value) in facts(report) { sheet.write_row([name, value]) }
+  for (name, value) in facts(report) + cautions(shown) { sheet.write_row([name, value]) }
 
   sheet.write_row(["", ""])
   sheet.write_row(["Date", "Distance (nm)", "Hours", "Wind (Bft)", "Waves (m)", "Good weather?"])
@@ -35,4 +37,20 @@ fn facts(report: Report) -> List<(Text, Text)> {
     ("Good weather speed (kn)", verdict.map(it => "{it.speed}") else ""),
     ("Hours lost", if verdict?.hours_lost() is some(lost) { "{lost}" } else { "" }),
   ]
+}
+
+// The file gets passed on without its screen, so it has to carry these itself.
+fn cautions(shown: ShownReport) -> List<(Text, Text)> {
+  ShownReport { report, latest_number, is_current } = shown
+  var rows = List<(Text, Text)>()
+  if latest_number > report.number {
+    rows.push(("Warning", "This report has been replaced by report {latest_number}."))
+  } else if not is_current {
+    rows.push(("Warning", wording.changed_since_report))
+  }
+
+  gaps = report.working.gaps
+  if not gaps.is_empty() { rows.push(("Warning", wording.skipped(gaps))) }
+  if not report.remarks.is_blank() { rows.push(("Remarks", report.remarks)) }
+  rows
 }

@@ -19,7 +19,7 @@ view ReportScreen(id: Text, number: Int) at "/voyages/{id}/reports/{number}" in 
     <a class="button ghost apart" href="/voyages/{id}">
       <Icon name={icons.arrow_left}/>"Voyage"
     </a>
-    <button on.click={Files.download(File([report_file.csv_text(@shown.report)], "{@name}.csv"))}>
+    <button on.click={Files.download(File([report_file.csv_text(@shown)], "{@name}.csv"))}>
       <Icon name={icons.download}/>"Spreadsheet"
     </button>
     <button class="primary" on.click={Window.print()}><Icon name={icons.printer}/>"Print"</button>
@@ -39,9 +39,7 @@ view OutOfDateNotice(id: Text, shown: ShownReport) {
       </span>
     </p>
   } else if not shown.is_current {
-    <p class="alert warning">
-      "The voyage has changed since this report, which keeps the figures that it used."
-    </p>
+    <p class="alert warning">{wording.changed_since_report}</p>
   }
 }
 

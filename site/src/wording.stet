@@ -1,7 +1,8 @@
 // How figures are written, so that every screen writes them alike.
 import zone
 import ../../share/charter { Terms }
-import ../../share/figures { Figures }
+import ../../share/days { day_name }
+import ../../share/figures { Figures, Gap }
 import ../../share/performance { Verdict }
 
 pub fn promise(terms: Terms) -> Text {
@@ -38,4 +39,17 @@ pub fn moment(at: Moment) -> Text { zone.format("%-d %b %Y, %H:%M UTC", at) }
 
 pub fn report_kind(figures: Figures) -> Text {
   if figures.has_arrived { "Final report" } else { "Interim report" }
+}
+
+pub const changed_since_report =
+  "The voyage has changed since this report, which keeps the figures that it used."
+
+pub fn skipped(gaps: [Gap]) -> Text { "The log has nothing for {gaps.map(gap_name).join(", ")}." }
+
+fn gap_name(gap: Gap) -> Text {
+  if gap.first == gap.last {
+    day_name(gap.first)
+  } else {
+    "{day_name(gap.first)} to {day_name(gap.last)}"
+  }
 }
