@@ -57,6 +57,9 @@ test "a client can't tell what's in another's voyage" with scenarios {
     try_each_change(bo, id)
     try_each_change(bo, logged_voyage(bo))
 
+    // An analyst can read both voyages, so a change of theirs could copy from one to the other.
+    sail_and_report(bo, analyst, "Fulmar")
+
     // This is for another account, since a new password would sign Bo out.
     _ = joined("cy")
     since = checkpoint()
@@ -89,6 +92,11 @@ fn sail_and_report(client: TestClient, analyst: TestClient, name: Str) {
   client.send(Server.logbook.remove(id, Seen.of(entry(5, 300))))
   calm = WeatherEntry { date: feb(4), weather: Weather { wind: 2, waves: 1 } }
   _ = analyst.send(Server.weather.add_all(id, [calm]))
+  charter = analyst.send(Server.voyages.one(id)).figures.charter
+  var faster = copy charter
+  faster.terms.speed = 14
+  _ = analyst.send(Server.voyages.amend(id, Edit.of(charter, faster)))
+  analyst.send(Server.history.send(id, "To {name}"))
   _ = analyst.send(issuing(analyst, id, "For {name}"))
 }
 
