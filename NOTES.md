@@ -17,7 +17,7 @@ Who may see and do what:
 - Nobody judges their own voyage. A client who becomes an analyst is still the client of the voyages that they opened.
 - Once a voyage has a report, only an analyst can change its details or its terms.
 - Only its client can delete a voyage, and only before it has any weather.
-- Every change to a voyage is added to its history, with who made it and when. Both sides can read that, and nobody can rewrite it.
+- Every change to a voyage is added to its history, with who made it and when. Only the two sides can read that or add to it, and nobody can rewrite it.
 - A voyage never passes to another client, and keeps the time that it was opened.
 
 How a voyage is judged:

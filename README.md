@@ -32,6 +32,7 @@ Proved of every change that the server can make, even by a route that's added la
 - Only its client changes its log, says whether the ship has arrived, or deletes it. They can't delete it once it has weather, or change its terms once it has a report.
 - Only an analyst changes the weather or issues a report, and never on a voyage of their own.
 - A new report has the next number, its voyage's figures at that moment, weather on every day, and the verdict and the working for those figures.
+- Only its client and the analysts add to its history.
 - An issued report is never changed or removed, and nor is an entry in the history of a voyage that still exists.
 - Each opening, amendment, arrival, report and changed day or weather is put in the history, with who did it, their name at the time, and when. It has the words that src/change_texts.stet gives for that change. That those words are right, and name every part of an amendment, is only tested.
 

@@ -63,6 +63,7 @@ export mutation send(user: User, edit db: State, edit tx: Tx, id: Text, text: Me
 }
 
 pub fn record(edit db: State, tx: Tx, pass: Pass, text: Str, is_message: Bool = false) {
+  proved require db.voyages.row(pass.id)?.owner == pass.client_id()
   claim identical(db, State { ..old db, events: db.events })
   claim db.only_adds_entries(old db, tx, pass.id)
   claim db.events.count_under(pass.id) == (old db).events.count_under(pass.id) + 1

@@ -69,6 +69,7 @@ fn check_can_log(date: time.Date, saved: Run?, day_count: Int, now: Moment) {
 }
 
 fn add_entry(edit db: State, tx: Tx, pass: Pass, entry: LogEntry) {
+  proved require db.voyages.row(pass.id)?.owner == pass.client_id()
   claim db.extends_log(old db, tx, pass.id)
 
   db.runs.insert((pass.id, entry.date), pass.seal(RunRow { run: entry.run }))

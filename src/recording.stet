@@ -13,12 +13,15 @@ pub spec fn inside<T: Copy + Owned>(stored: Private<T>?) -> T? {
 // Just this voyage's history has grown, by entries that have this change's user and time.
 pub spec fn State.only_adds_entries(self, before: State, tx: saved_state.Tx, id: Str) -> Bool {
   (old_count, count) = (before.events.count_in(:under(id)), @events.count_in(:under(id)))
-  identical(@names, before.names) and old_count <= count and every key: (Text, Int) {
+  has_same_people =
+    identical(@names, before.names) and @voyages.row(id)?.owner == before.voyages.row(id)?.owner
+  has_same_people and old_count <= count and every key: (Text, Int) {
     if not identical(@events.row(key), before.events.row(key)) {
       key.0 == id
         and old_count < key.1 <= count
         and before.events.row(key) is none
         and inside(@events.row(key)) is some(event)
+        and @events.row(key)?.owner == before.voyages.row(id)?.owner
         and event.author_id == tx.user_id
         and event.author_name == before.names.row(tx.user_id)
         and event.at == tx.now

@@ -153,6 +153,13 @@ pub State is saved_state.Stored {
 
     tx.guard_rule("a client's waiting voyages have a limit", may_open, limits.too_many_waiting)
 
+    is_from_a_side = events.all_changes(before.events, (_, _, added) => {
+      added is none or added?.owner == tx.user_id or tx.role >= Role.analyst.rank()
+    })
+
+    kept_sides = tx.keeps_rule("only its client and the analysts add to a history", is_from_a_side)
+    proved require kept_sides
+
     // Each thing that changed has an entry that says how. That's proved and not run, since it would
     // search the new entries once for every row of a paste.
     if not tx.skips_proof {

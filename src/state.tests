@@ -26,14 +26,17 @@ fn weathered() -> State {
 }
 
 // This adds to each voyage's history too, so that an edit is never refused just for lack of that.
+// Nor is a stranger's refused for the entry, since that would hide the loss of any earlier rule.
 fn State.allows(self, user_id: Str, role: Role, make_edit: fn(edit State)) -> Bool {
-  @allows_alone(user_id, role, db => {
+  broken = @rule_broken_by(user_id, role, db => {
     make_edit(edit db)
     for (id, voyage) in db.voyages.all().to_list() {
       event = Event { at: Moment.epoch(), author_id: user_id, is_message: false, text: "Edited." }
       db.events.insert((id, db.events.count_under(id) + 1), Private(voyage.owner, event))
     }
   })
+
+  broken is none or broken == "only its client and the analysts add to a history"
 }
 
 fn State.allows_alone(self, user_id: Str, role: Role, make_edit: fn(edit State)) -> Bool {
@@ -242,6 +245,14 @@ test "a voyage's history is never rewritten" {
   expect begun.allows_alone("ann", :client, db => db.events.put(("v", 2), said("Goodbye")))
   expect not begun.allows_alone("ann", :admin, db => db.events.put(("v", 1), said("Goodbye")))
   expect not begun.allows_alone("ann", :admin, db => db.events.remove(("v", 1)))
+}
+
+test "only its client and the analysts add to a history" {
+  event = Event { at: Moment.epoch(), author_id: "bo", is_message: true, text: "Pay this account" }
+  for role in Role.all {
+    expect opened().allows_alone("bo", role, db => db.events.put(("v", 1), Private("ann", event)))
+      == (role is not :client)
+  }
 }
 
 test "an entry in the history says who made it, and when" {

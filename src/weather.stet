@@ -56,6 +56,7 @@ export mutation add_all(
 }
 
 fn save(edit db: State, tx: Tx, pass: Pass, date: time.Date, weather: Weather) {
+  proved require db.voyages.row(pass.id)?.owner == pass.client_id()
   claim if succeeds and (old db).weather.row((pass.id, date)) is none {
     db.extends_weather(old db, tx, pass.id)
   }
