@@ -42,7 +42,7 @@ Proved of what a client can learn (src/privacy.stet):
 - That's about one call at a time, for the exports on voyages that there are today. A new one isn't covered until it's added there, though it can only look inside a voyage's rows through one function, which is proved to let in just its client and the analysts.
 - That a change copies nothing from one voyage to another, and that the account routes give nothing away, is only tested. Nothing checks how long a reply takes.
 
-It's also proved that Issue saves the figures that the analyst's page says it was showing.
+It's also proved that Issue saves the figures that the analyst's page says it was showing. A voyage's stage asks for weather exactly when a day has none, and for a report exactly when the ship has arrived, its weather is complete and no latest report has those figures. Finding that report is only tested.
 
 A report saves which of its days count, its working and its price, so a change to the sums doesn't reach it. The compiler refuses a report screen or a spreadsheet that calls those sums. It wouldn't notice a new sum that's written there, and a report's wording and layout aren't saved. Reports from before the working was saved get theirs from a frozen copy of the sums, in src/first_reports.stet, which is only tested.
 
