@@ -1,6 +1,9 @@
 # Notes
 
 ## Open questions
+- **May a client change the log or the terms after seeing the weather? Please decide before the next release.** Today they can, and so can steer the verdict. Removing a fast last day from the tests' voyage raises its claim from $1,500 to $2,348, and on another it turned a kept promise into a missed one. Only the history shows that, since a report lists just the dates skipped between its first and last days. The alternatives are to need an analyst for such changes once there's weather, or to list them on the report.
+- **Should anyone be able to join?** They can today. Each account can store about 50 MB and put 50 voyages in the queue before the firm does anything, so someone with many addresses could still fill the server. Disabling an account leaves its voyages, which only it can delete. The alternatives are invitations only (share/joining.stet), or letting an admin delete voyages that have no weather.
+- **Should a message stay flagged until it's answered?** Today any change by the other side clears the flag. So "wait, day 2 is wrong" can go unread if it comes while an analyst is typing the weather. The alternative is that only a reply clears it, even for a "thanks".
 - **Is a client one account, or a whole company?** The brief says that clients can't see others' voyages, so a voyage belongs to the one account that opened it. Colleagues don't share voyages.
 - **Who enters the terms of the deal?** The client does, when they open the voyage. They or an analyst can correct them, but once a report is out only an analyst can.
 - **Does "about 13 knots" allow a margin?** None is applied, and nor is any correction for currents. If the deal has a margin, enter the speed with it taken off.
@@ -34,17 +37,17 @@ Reports:
 
 ## Other rules that a user would notice
 - Distances are in nautical miles, speeds in knots, wind in Beaufort force and waves in meters. A distance can have one decimal place, a force none, and the rest two.
-- A day has more than 0 and at most 25 hours, since a ship's clocks go back as it sails west. It may have no distance, but it can't average over 50 knots.
+- A day has more than 0 and at most 25 hours, since a ship's clocks go back as it sails west. It can't average over 50 knots. It may have no distance, and still counts if it's calm.
 - A day can't be logged before its date has begun somewhere on Earth. A voyage has at most 366 days.
 - A client can have at most 50 voyages that have no weather yet. Their changes and messages on one voyage can come to about 1 MB, which is some 4,000 changes, and any more are refused. Analysts have no limit.
-- Speeds and hours are shown to the nearest hundredth, but the verdict and the hours lost come from unrounded figures.
+- Speeds and hours are shown to the nearest hundredth, but the verdict and the hours lost come from unrounded figures. The price is for the hours as they're shown.
 - If the ship didn't move on any day that counts, it missed its promise, but the hours lost can't be worked out.
 - Removing a day leaves its weather, which applies again if that date is logged again.
 - A report is marked as interim unless the client had marked the ship as arrived. The log can still be corrected after that.
-- A log may skip dates, as for days in port. The voyage and its reports list the dates that were skipped.
+- A log may skip dates, as for days in port. The voyage and its reports list the dates that were skipped between its first and last days.
 - A report's spreadsheet has its remarks and its screen's warnings, as they stood when it was downloaded.
 - The list of voyages flags a message from the other side until your side replies, or changes something on that voyage.
 - An entry in a history keeps the name that its author had then, and shows their present name too if that's different. Entries from before names were saved with them have only the present one.
 - A paste adds all of its rows or none, and never overwrites a day. Its dates are written as 2027-02-28.
 - When an admin is disabled or demoted, anyone whom they'd invited as an analyst or an admin, and who hasn't accepted yet, loses their invitation.
-- A client is mailed a link to each new report, unless their account is disabled. The mail has no figures.
+- A client is mailed a link to each new report, unless their account is disabled when it's issued. The mail has no figures.

@@ -44,13 +44,13 @@ Proved of what a client can learn (src/privacy.stet):
 
 It's also proved that Issue saves the figures that the analyst's page says it was showing. A voyage's stage asks for weather exactly when a day has none, and for a report exactly when the ship has arrived, its weather is complete and no latest report has those figures. Finding that report is only tested.
 
-A report saves which of its days count, its working and its price, so a change to the sums doesn't reach it. The compiler refuses a report screen or a spreadsheet that calls those sums. It wouldn't notice a new sum that's written there, and a report's wording and layout aren't saved. Reports from before the working was saved get theirs from a frozen copy of the sums, in src/first_reports.stet, which is only tested.
+A report saves which of its days count, its working and its price, so a change to the sums doesn't reach it. The compiler refuses a report screen or a spreadsheet that calls those sums. It wouldn't notice a new sum that's written there, and a report's wording and layout aren't saved. The list and a voyage's own screen always use today's sums, even beside "Reported" or "As in report 1", so a change to the sums has to deal with those. Reports from before the working was saved get theirs from a frozen copy of the sums, in src/first_reports.stet, which is only tested.
 
 The proofs are about calls that don't panic. They trust Stet's store, and that sign-in found the right person.
 
 Checked at run time, on every change: that only staff set someone else's name, that a voyage's rows belong to its client, that a deleted voyage leaves none behind, and the limits on what a client stores (src/limits.stet).
 
-Only tested: that each fair change is accepted and saves what was asked for, everything that the screens show, the dates that a log skips, the limits on a log's dates and length, pasting, the mail, and what happens with a screen that's behind, people acting at once, a lost reply or a crash.
+Only tested: that each fair change is accepted and saves what was asked for, everything that the screens show, the dates that a log skips, the limits on a log's dates and length, pasting, the mail, when an invitation ends, and what happens with a screen that's behind, people acting at once, a lost reply or a crash.
 
 ## Stet's parts
 
@@ -66,4 +66,4 @@ For a hosting service, run `stet release --verify --target x86_64-linux-gnu` and
 - ADMIN_EMAIL and ADMIN_PASSWORD add an admin. Use an address that's yours, since its mail can reset the password. If no admin can sign in, a new address adds another.
 - SMTP is the mail relay's HOST:PORT, and SMTP_LOGIN is user:password@HOST if it needs a login. MAIL_FROM is the sender's address, and SITE_URL is where a mail's links lead.
 
-Once a release that saves a report's working has run, going back to one that doesn't may take a backup from before it.
+Take a backup before you upgrade. An earlier release refuses data that has a report's working, the names in a history or who offered a staff role, if it didn't save those itself.
