@@ -153,8 +153,8 @@ pub State is saved_state.Stored {
 
     tx.guard_rule("a client's waiting voyages have a limit", may_open, limits.too_many_waiting)
 
-    is_from_a_side = events.all_changes(before.events, (_, _, added) => {
-      added is none or added?.owner == tx.user_id or tx.role >= Role.analyst.rank()
+    is_from_a_side = events.all_changes(before.events, (key, _, added) => {
+      added is none or after.client_of(key.0) == tx.user_id or tx.role >= Role.analyst.rank()
     })
 
     kept_sides = tx.keeps_rule("only its client and the analysts add to a history", is_from_a_side)
