@@ -50,6 +50,19 @@ test "after a report only an analyst can amend the terms, and the report keeps t
   })
 }
 
+test "a client can't raise their claim by widening the limits after seeing the weather"
+    with scenarios {
+  play(() => {
+    ann = joined("ann")
+    id = weathered_voyage(ann, signed_in("admin"))
+    var wider = sample_charter()
+    wider.terms.max_wind = 7
+    wider.terms.max_waves = 3.5
+    expect ann.send(Server.voyages.amend(id, Edit.of(sample_charter(), wider))) fails e
+      and e.kind is :forbidden
+  })
+}
+
 test "only its client can delete a voyage, as they saw it, and before it has any weather"
     with scenarios {
   play(() => {
