@@ -53,7 +53,7 @@ fn Model.allows(self, person: Person, step: Step) -> Bool {
     :log(day) => person is :client and not @logged.has(day)
     :remove(_) | :set_arrived(_) => person is :client
     :set_wind(day, _) => person is :analyst and @logged.has(day)
-    :set_limit(_) => person is :analyst or (person is :client and @reports.is_empty())
+    :set_limit(_) => person is :analyst or (person is :client and @winds.is_empty())
     :rename => true
     :issue => {
       days = @figures().days

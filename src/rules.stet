@@ -65,12 +65,14 @@ pub State is saved_state.Stored {
       stored = was else return true
       reader = private_rows.read_as(stored.owner)
       is_same = now is some(saved) and saved.read(reader)?.charter == stored.read(reader)?.charter
-      is_open = is_same or before.reports.count_under(id) == 0
+      is_open = is_same or before.weather.count_under(id) == 0
       before.may_judge(tx, id) or (stored.owner == tx.user_id and is_open)
     })
 
-    kept_terms =
-      tx.keeps_rule("terms are changed by an analyst, or by the client before a report", may_amend)
+    kept_terms = tx.keeps_rule(
+      "terms are changed by an analyst, or by the client before any weather",
+      may_amend,
+    )
     proved require kept_terms
 
     by_client = runs.all_changes(before.runs, (key, _, _) => before.client_of(key.0) == tx.user_id)
@@ -80,6 +82,11 @@ pub State is saved_state.Stored {
     by_analyst = weather.all_changes(before.weather, (key, _, _) => before.may_judge(tx, key.0))
     kept_weather = tx.keeps_rule("only an analyst changes the weather", by_analyst)
     proved require kept_weather
+
+    // Otherwise the terms could be opened to the client again.
+    is_still_there = weather.all_changes(before.weather, (_, _, now) => now is not none)
+    kept_dates = tx.keeps_rule("weather is corrected, and never removed", is_still_there)
+    proved require kept_dates
 
     is_from_analyst =
       reports.all_changes(before.reports, (key, _, _) => before.may_judge(tx, key.0))

@@ -105,6 +105,10 @@ test "only an analyst changes the weather, and not on a voyage of their own" {
   expect not weathered().allows(user_id, role, db => db.weather.remove(("v", feb(1))))
 }
 
+test "weather is corrected, and never removed" {
+  expect not weathered().allows("ida", :admin, db => db.weather.remove(("v", feb(1))))
+}
+
 fn sample_figures(db: State) -> Figures { db.figures(private_rows.read_as("ann"), "v") else never }
 
 test "a voyage's figures have its own days in order, each with its own date's weather" {
@@ -194,11 +198,14 @@ fn rename_ship(edit db: State) {
   }))
 }
 
-test "terms are changed by an analyst, or by the client before a report" {
-  expect weathered().allows("ann", :client, rename_ship)
-  expect reported().allows("ida", :analyst, rename_ship)
-  expect not weathered().allows("bo", :client, rename_ship)
-  expect not reported().allows("ann", each(Role.client, Role.admin), rename_ship)
+test "terms are changed by an analyst, or by the client before any weather" {
+  expect opened().allows("ann", :client, rename_ship)
+  expect not opened().allows("bo", :client, rename_ship)
+  for db in [weathered(), reported()] {
+    expect db.allows("ida", :analyst, rename_ship)
+    expect not db.allows(each("ann", "bo"), :client, rename_ship)
+    expect not db.allows("ann", :admin, rename_ship)
+  }
 }
 
 test "a voyage's rows belong to its client" {
@@ -283,8 +290,9 @@ fn needs_an_entry(user_id: Str, role: Role, make_edit: fn(edit State)) -> Bool {
 
 test "every change to a voyage adds to its history" {
   expect needs_an_entry("bo", :client, db => db.voyages.put("w", voyage_of("bo")))
-  expect needs_an_entry("ann", :client, rename_ship)
+  expect needs_an_entry("ida", :analyst, rename_ship)
   expect needs_an_entry("ann", :client, db => db.runs.remove(("v", feb(1))))
-  expect needs_an_entry("ida", :analyst, db => db.weather.remove(("v", feb(1))))
+  gale = Private("ann", WeatherRow { weather: Weather { wind: 8, waves: 5 } })
+  expect needs_an_entry("ida", :analyst, db => db.weather.put(("v", feb(1)), gale))
   expect needs_an_entry("ida", :analyst, db => force_report(edit db, sample_figures(weathered())))
 }
