@@ -18,7 +18,7 @@ Who may see and do what:
 - Only a voyage's client enters, corrects or removes its days' distances and hours, or says whether its ship has arrived.
 - Only an analyst enters or changes the weather, or issues a report.
 - Nobody judges their own voyage. A client who becomes an analyst is still the client of the voyages that they opened.
-- Once a voyage has a report, only an analyst can change its details or its terms.
+- Once a voyage has any weather, only an analyst can change its details or its terms. Weather can be corrected, but never removed.
 - Only its client can delete a voyage, and only before it has any weather.
 - Every change to a voyage is added to its history, with who made it and when. Only the two sides can read that or add to it, and nobody can rewrite it.
 - A voyage never passes to another client, and keeps the time that it was opened.

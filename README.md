@@ -29,7 +29,7 @@ Proved of the sums:
 
 Proved of every change that the server can make, even by a route that's added later (src/rules.stet):
 - Only a client opens a voyage, and it never passes to another.
-- Only its client changes its log, says whether the ship has arrived, or deletes it. They can't delete it once it has weather, or change its terms once it has a report.
+- Only its client changes its log, says whether the ship has arrived, or deletes it. Once it has weather, which is never removed, they can't delete it or change its details or terms.
 - Only an analyst changes the weather or issues a report, and never on a voyage of their own.
 - A new report has the next number, its voyage's figures at that moment, weather on every day, and the verdict and the working for those figures.
 - Only its client and the analysts add to its history.

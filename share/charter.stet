@@ -15,3 +15,7 @@ pub data Terms {
 pub data Charter { ship: Name, company: Name, from_port: Name, to_port: Name, terms: Terms }
 
 pub fn Charter.route(self) -> Text { "{@from_port} to {@to_port}" }
+
+// Anyone who has seen the weather could pick the limits that suit them.
+pub const terms_are_fixed =
+  "This voyage has weather, so only an analyst can change its details or terms."

@@ -4,6 +4,7 @@ import calls
 import time
 import server/backend { User }
 import server/private_rows { Private, Reader }
+import ../share/charter { terms_are_fixed }
 import ../share/days { Run, Weather }
 import ../share/figures { Figures }
 import ../share/report { Report }
@@ -60,11 +61,10 @@ pub fn may_open_voyages(user: User) -> Bool { not is_analyst(user) }
 pub type Action = keep_log | enter_weather | issue_report | amend_charter | delete
 
 // How far the firm has got with a voyage.
-type Progress = untouched | has_weather | reported
+type Progress = untouched | has_weather
 
 const weather_is_ours = "The weather is entered by the firm's analysts, and never by the client."
 const reports_are_ours = "A report is issued by the firm's analysts, and never by the client."
-const terms_are_fixed = "A report has been issued, so only an analyst can change these details."
 const work_has_begun = "An analyst has begun work on this voyage, so it can't be deleted."
 
 // The first row that matches wins.
@@ -75,7 +75,7 @@ table refusal(action: Action, side: Side, progress: Progress) -> Str? {
   :enter_weather | :client  | _          => weather_is_ours
   :issue_report  | :analyst | _          => none
   :issue_report  | :client  | _          => reports_are_ours
-  :amend_charter | :client  | :reported  => terms_are_fixed
+  :amend_charter | :client  | :has_weather => terms_are_fixed
   :amend_charter | _        | _          => none
   :delete        | :client  | :untouched => none
   :delete        | :client  | _          => work_has_begun
@@ -83,7 +83,6 @@ table refusal(action: Action, side: Side, progress: Progress) -> Str? {
 }
 
 fn Pass.progress(self, db: State) -> Progress {
-  if @report_count(db) > 0 { return :reported }
   if db.weather.count_under(@id) > 0 { :has_weather } else { :untouched }
 }
 

@@ -52,13 +52,13 @@ test "each part of an amendment is recorded, and a save that changes nothing isn
     id = weathered_voyage(ann, analyst)
     earlier = ann.send(Server.history.list(id)).size
     (run, gale) = (entry(1, 288).run, Weather { wind: 7, waves: 3.5 })
-    _ = ann.send(Server.voyages.amend(id, Edit.of(sample_charter(), sample_charter())))
+    _ = analyst.send(Server.voyages.amend(id, Edit.of(sample_charter(), sample_charter())))
     _ = ann.send(Server.logbook.correct(id, feb(1), Edit.of(run, run)))
     _ = analyst.send(Server.weather.set(id, feb(2), Edit<Weather?>.of(gale, gale)))
 
     terms = Terms { speed: 12.5, max_wind: 5, max_waves: 2, daily_hire: 9_000 }
     other = Charter { ship: "Skua", company: "Ore Co", from_port: "Lulea", to_port: "Hull", terms }
-    _ = ann.send(Server.voyages.amend(id, Edit.of(sample_charter(), other)))
+    _ = analyst.send(Server.voyages.amend(id, Edit.of(sample_charter(), other)))
     expect ann.send(Server.history.list(id)).reversed()[earlier..].map(event => event.text) == [
       "Changed the ship from Petrel to Skua.",
       "Changed the company from Northgate Grain to Ore Co.",

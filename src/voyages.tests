@@ -4,7 +4,9 @@ import ./account { join_by_form, joined, signed_in }
 import ./logbook
 import ./main { play }
 import ./reports
-import ./samples { entry, issuing, logged_voyage, sample_charter, weathered_voyage }
+import ./samples {
+  entry, feb, issuing, logged_voyage, sample_charter, set_weather, weathered_voyage,
+}
 
 test "a client lists their own voyages, and an analyst everyone's" with scenarios {
   play(() => {
@@ -108,14 +110,41 @@ test "a client opens a voyage, and a sign-out clears every tab" with scenarios, 
 
 test "a tighter limit changes which days count" with scenarios, test_tabs {
   play(() => {
-    ann = joined("ann")
-    tab = ann.open_tab("/voyages/{weathered_voyage(ann, signed_in("admin"))}")
+    analyst = signed_in("admin")
+    tab = analyst.open_tab("/voyages/{weathered_voyage(joined("ann"), analyst)}")
     tab.click("Edit details")
     expect not tab.is_visible("Delete voyage")
     tab.type("Wave limit (meters)", "1.24")
     tab.type("US dollars a day (optional)", "")
     tab.click("Save")
     expect tab.texts(css(".verdict dt + dd")) == ["1 of 3", "13.50 kn", "0.00 h"]
+  })
+}
+
+test "the first weather fixes the terms, even in a form that's open, and the client is told why"
+    with scenarios, test_tabs {
+  play(() => {
+    (ann, analyst) = (joined("ann"), signed_in("admin"))
+    id = logged_voyage(ann)
+    tab = ann.open_tab("/voyages/{id}/details")
+    tab.type("Wind limit (Beaufort)", "5")
+    tab.click("Save")
+    _ = ann.send(Server.logbook.correct(id, feb(1), Edit.of(entry(1, 288).run, entry(1, 290).run)))
+
+    tab.click("Edit details")
+    tab.type("Wind limit (Beaufort)", "7")
+    _ = analyst.send(set_weather(id, 1, 4, 1.25))
+    tab.click("Save")
+    reason = "This voyage has weather, so only an analyst can change its details or terms."
+    expect tab.is_visible(reason)
+    tab.click("Cancel")
+    expect tab.has_text(css(".promise"), "up to force 5")
+    expect tab.is_visible(reason) and not tab.is_visible("Edit details")
+
+    desk = analyst.open_tab("/voyages/{id}/details")
+    desk.type("Wind limit (Beaufort)", "7")
+    desk.click("Save")
+    expect desk.has_text(css(".promise"), "up to force 7") and not desk.is_visible(reason)
   })
 }
 

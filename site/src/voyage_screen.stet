@@ -1,6 +1,7 @@
 // One voyage, as it stands now.
 import icons { Icon }
 import widgets/tabs
+import ../../share/charter { terms_are_fixed }
 import ../../share/working { work_out }
 import ../../src/history { ShownEvent }
 import ../../src/voyages { ShownVoyage }
@@ -33,6 +34,8 @@ view VoyageScreen(id: Text, edit show: Part = :days) at "/voyages/{id}" in Shell
       <a class="button" href="/voyages/{id}/details">
         <Icon name={icons.pencil}/>"Edit details"
       </a>
+    } else {
+      <small class="muted">{terms_are_fixed}</small>
     }
   </header>
   <NextStep voyage={@voyage}/>
