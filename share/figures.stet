@@ -1,11 +1,20 @@
 // All that a voyage is judged on.
 import time
 import ./charter { Charter }
-import ./days { Day }
+import ./days { Day, Run }
 import ./performance { Assessment }
 
-// The days are in order of date.
-pub data Figures { charter: Charter, days: List<Day>, has_arrived: Bool }
+// The days and the revisions are in order of date.
+pub data Figures {
+  charter: Charter,
+  days: List<Day>,
+  has_arrived: Bool,
+  revisions: List<Revision> = [],  // Reports from before these were listed have none.
+}
+
+// A date whose log isn't what it was when it first got weather. `present` is none if it's removed.
+// `first` is none only for a date that had already been removed before revisions were listed.
+pub data Revision { key date: time.Date, first: Run?, present: Run? }
 
 pub fn Figures.assess(self) -> Assessment {
   claim result.is_right_for(@charter.terms, @days)

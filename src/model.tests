@@ -2,12 +2,12 @@
 // checks that each fair call is accepted and saves what it asked for, in any order of calls.
 import calls { Edit, Seen }
 import server/scenarios { Reply, TestClient }
-import ../share/days { Day, Weather }
-import ../share/figures { Figures }
+import ../share/days { Day, Run, Weather }
+import ../share/figures { Figures, Revision }
 import ../share/measures { WindForce }
 import ./account { joined, signed_in }
 import ./history { ShownEvent }
-import ./logbook
+import ./logbook { LogEntry }
 import ./main { play }
 import ./reports { Basis }
 import ./samples { entry, feb, open_voyage, sample_charter }
@@ -17,8 +17,18 @@ import ./weather
 type Person = client | analyst | stranger
 type DayNumber = Int where 1 <= it <= 2
 
+// There are few of these, so that a day is often put back as it was.
+type Sailing = usual | farther | shorter
+
+table Sailing.run(self) -> Run {
+  :usual   => Run { miles: 288, hours: 24 }
+  :farther => Run { miles: 300, hours: 24 }
+  :shorter => Run { miles: 288, hours: 23 }
+}
+
 type Step =
-  | log(DayNumber)
+  | log(DayNumber, Sailing)
+  | correct(DayNumber, Sailing)
   | remove(DayNumber)
   | set_wind(DayNumber, WindForce)
   | set_limit(WindForce)
@@ -29,7 +39,8 @@ type Step =
 type Steps = List<Step> where it.size <= 16
 
 data Model {
-  logged: Set<Int> = Set.of([1]),
+  logged: Map<Int, Run> = Map.of([1], day => (day, Sailing.usual.run())),
+  at_first_weather: Map<Int, Run> = Map(),
   winds: Map<Int, WindForce> = Map(),
   limit: WindForce = 4,
   has_arrived: Bool = false,
@@ -38,19 +49,33 @@ data Model {
 
 fn Model.weather_on(self, day: Int) -> Weather? { Weather { wind: try @winds.get(day), waves: 1 } }
 
+// A day that isn't logged gets the usual figures, for a call that names it all the same.
+fn Model.entry_on(self, day: Int) -> LogEntry {
+  LogEntry { date: feb(day), run: @logged.get(day) else Sailing.usual.run() }
+}
+
 fn Model.figures(self) -> Figures {
   var charter = sample_charter()
   charter.terms.max_wind = @limit
   days = [1, 2]
     .filter(day => @logged.has(day))
-    .map(day => Day { date: feb(day), run: entry(day, 288).run, weather: @weather_on(day) })
+    .map(day => Day { date: feb(day), run: @entry_on(day).run, weather: @weather_on(day) })
 
-  Figures { charter, days, has_arrived: @has_arrived }
+  revisions = [1, 2]
+    .filter(day => @at_first_weather.has(day) and @at_first_weather.get(day) != @logged.get(day))
+    .map(day => Revision {
+      date: feb(day),
+      first: @at_first_weather.get(day),
+      present: @logged.get(day),
+    })
+
+  Figures { charter, days, has_arrived: @has_arrived, revisions }
 }
 
 fn Model.allows(self, person: Person, step: Step) -> Bool {
   match step {
-    :log(day) => person is :client and not @logged.has(day)
+    :log(day, _) => person is :client and not @logged.has(day)
+    :correct(day, _) => person is :client and @logged.has(day)
     :remove(_) | :set_arrived(_) => person is :client
     :set_wind(day, _) => person is :analyst and @logged.has(day)
     :set_limit(_) => person is :analyst or (person is :client and @winds.is_empty())
@@ -65,9 +90,12 @@ fn Model.allows(self, person: Person, step: Step) -> Bool {
 fn Model.after(self, step: Step) -> Model {
   var next = copy self
   match step {
-    :log(day) => _ = next.logged.add(day)
+    :log(day, sailing) | :correct(day, sailing) => next.logged[day] = sailing.run()
     :remove(day) => _ = next.logged.swap_remove(day)
-    :set_wind(day, wind) => next.winds[day] = wind
+    :set_wind(day, wind) => {
+      if not @winds.has(day) { next.at_first_weather[day] = @entry_on(day).run }
+      next.winds[day] = wind
+    }
     :set_limit(limit) => next.limit = limit
     :set_arrived(has_arrived) => next.has_arrived = has_arrived
     :issue => next.reports.push(@figures())
@@ -80,8 +108,12 @@ fn Model.after(self, step: Step) -> Model {
 fn Model.send(self, caller: TestClient, id: Str, step: Step) -> Reply {
   next = @after(step)
   match step {
-    :log(day) => caller.post_call(Server.logbook.add(id, entry(day, 288)))
-    :remove(day) => caller.post_call(Server.logbook.remove(id, Seen.of(entry(day, 288))))
+    :log(day, _) => caller.post_call(Server.logbook.add(id, next.entry_on(day)))
+    :correct(day, sailing) => {
+      change = Edit.of(@entry_on(day).run, sailing.run())
+      caller.post_call(Server.logbook.correct(id, feb(day), change))
+    }
+    :remove(day) => caller.post_call(Server.logbook.remove(id, Seen.of(@entry_on(day))))
     :set_wind(day, _) => {
       change = Edit.of(@weather_on(day), next.weather_on(day))
       caller.post_call(Server.weather.set(id, feb(day), change))
@@ -109,34 +141,49 @@ fn as_read(entries: [ShownEvent]) -> List<Text> {
 
 test "the server agrees with a plain model of a voyage" (steps: Steps) with scenarios {
   set_time_limit(3m)
-  play(() => {
-    callers = [joined("ann"), signed_in("admin"), joined("bo")]
-    (ann, id) = (callers[0], open_voyage(callers[0]))
-    ann.send(Server.logbook.add(id, entry(1, 288)))
-    var model = Model {}, changes = 2, read_so_far = ann.send(Server.history.list(id))
-    for step in steps {
-      // Everyone tries every step.
-      for person in Person.all {
-        is_allowed = model.allows(person, step)
-        status = model.send(callers[Int(person)], id, step).status()
-        expect if is_allowed { status == 200 } else { 400 <= status < 500 }
-        if is_allowed and model.after(step) != model {
-          model = model.after(step)
-          changes += 1
-        }
+  play(() => compare_with_model(steps))
+}
 
-        expect ann.send(Server.voyages.one(id)).figures == model.figures()
+// Few runs of the test above fit in its time, and they seldom get this far.
+test "the server agrees with the model on any two changes to a day with weather" with scenarios {
+  set_time_limit(3m)
+  changes: List<Step> = [
+    :remove(1), :log(1, :usual), :log(1, :farther), :correct(1, :usual), :correct(1, :shorter),
+  ]
+  (first, second) = (changes[each(0, 4)], changes[each(0..changes.size)])
+  play(() => compare_with_model([
+    :log(2, :usual), :correct(2, :farther), :set_wind(2, 3), :set_wind(1, 3), :set_limit(5),
+    :correct(2, :usual), first, :set_wind(1, 2), :issue, second, :issue,
+  ]))
+}
+
+fn compare_with_model(steps: [Step]) {
+  callers = [joined("ann"), signed_in("admin"), joined("bo")]
+  (ann, id) = (callers[0], open_voyage(callers[0]))
+  ann.send(Server.logbook.add(id, entry(1, 288)))
+  var model = Model {}, changes = 2, read_so_far = ann.send(Server.history.list(id))
+  for step in steps {
+    // Everyone tries every step.
+    for person in Person.all {
+      is_allowed = model.allows(person, step)
+      status = model.send(callers[Int(person)], id, step).status()
+      expect if is_allowed { status == 200 } else { 400 <= status < 500 }
+      if is_allowed and model.after(step) != model {
+        model = model.after(step)
+        changes += 1
       }
 
-      // Whatever anyone does, the entries that the client has read still say what they did.
-      entries = ann.send(Server.history.list(id))
-      expect as_read(entries)[..read_so_far.size] == as_read(read_so_far)
-      read_so_far = entries
+      expect ann.send(Server.voyages.one(id)).figures == model.figures()
     }
 
-    expect read_so_far.size == changes
-    for i, figures in model.reports {
-      expect ann.send(Server.reports.one(id, i + 1)).report.figures == figures
-    }
-  })
+    // Whatever anyone does, the entries that the client has read still say what they did.
+    entries = ann.send(Server.history.list(id))
+    expect as_read(entries)[..read_so_far.size] == as_read(read_so_far)
+    read_so_far = entries
+  }
+
+  expect read_so_far.size == changes
+  for i, figures in model.reports {
+    expect ann.send(Server.reports.one(id, i + 1)).report.figures == figures
+  }
 }
