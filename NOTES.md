@@ -29,8 +29,12 @@ How a voyage is judged:
 - The hours lost are the time that the whole distance takes at that speed, less the time that it takes at the promised speed. A ship that keeps its promise loses none.
 - If no day counts, there's no verdict: no speed, and no hours lost.
 
+Revised dates:
+- A date is *revised* while its distance or hours differ from what they were when it first got weather, or while it's removed. Only putting those figures back ends that.
+- A voyage lists exactly its revised dates, in order, each with its first figures and its present ones. The sums use the present ones.
+
 Reports:
-- A report has the voyage's figures as they stood when it was issued, which are the ones that the analyst was looking at.
+- A report has the voyage's figures and its list of revised dates as they stood when it was issued, which are the ones that the analyst was looking at. A change to either puts it out of date.
 - A report keeps which of its days count, its working and its price, even if the firm later changes its sums.
 - An issued report is never changed or removed. A correction is a new report, with the next number.
 - A report isn't issued until the voyage has a day, and every day has its weather.

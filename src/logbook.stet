@@ -6,7 +6,7 @@ import ../share/days { Run, day_name, max_days }
 import ./access { Pass }
 import ./change_texts
 import ./history
-import ./state { RunRow, State, Voyage }
+import ./state { FirstRunRow, RunRow, State, Voyage }
 
 pub data LogEntry { date: time.Date, run: Run }
 
@@ -72,6 +72,7 @@ fn add_entry(edit db: State, tx: Tx, pass: Pass, entry: LogEntry) {
   proved require db.voyages.row(pass.id)?.owner == pass.client_id()
   claim db.extends_log(old db, tx, pass.id)
 
+  keep_first_run(edit db, pass, entry.date)
   db.runs.insert((pass.id, entry.date), pass.seal(RunRow { run: entry.run }))
   text = change_texts.of_run(entry.date, none, entry.run)
   history.record(edit db, tx, pass, text)
@@ -90,6 +91,7 @@ export mutation correct(
   saved = pass.run_on(db, date) else fail not_logged(date)
   run = change.over(saved)
   if run == saved { return run }
+  keep_first_run(edit db, pass, date)
   db.runs.put((id, date), pass.seal(RunRow { run }))
   history.record(edit db, tx, pass, change_texts.of_run(date, saved, run))
   run
@@ -100,8 +102,17 @@ export mutation remove(user: User, edit db: State, edit tx: Tx, id: Text, seen: 
   date = seen.value.date
   run = pass.run_on(db, date) else return
   seen.check_unchanged(LogEntry { date, run })
+  keep_first_run(edit db, pass, date)
   db.runs.remove((id, date))
   history.record(edit db, tx, pass, change_texts.of_run(date, run, none))
+}
+
+// This comes before any change to a date's log. Whoever has seen the weather knows which days count,
+// so what they change after that is listed.
+fn keep_first_run(edit db: State, pass: Pass, date: time.Date) {
+  if db.weather.has((pass.id, date)) and not db.first_runs.has((pass.id, date)) {
+    db.first_runs.insert((pass.id, date), pass.seal(FirstRunRow { run: pass.run_on(db, date) }))
+  }
 }
 
 // Tells the analysts whether the log is finished.

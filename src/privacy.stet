@@ -93,6 +93,7 @@ spec fn agree_on(a: State, b: State, id: Str) -> Bool {
   has_same_row
     and agree_under(a.runs, b.runs, id)
     and agree_under(a.weather, b.weather, id)
+    and agree_under(a.first_runs, b.first_runs, id)
     and agree_under(a.reports, b.reports, id)
     and agree_under(a.events, b.events, id)
 }

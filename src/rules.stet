@@ -9,7 +9,7 @@ pub State is saved_state.Stored {
   // This runs after every change, whichever mutation, job or sign-up made it. If a rule is broken,
   // nothing is saved. A `proved require` shows that no mutation can break the rule above it.
   fn rules(before: State, after: State, edit tx: saved_state.Tx) {
-    State { names, offers: _, voyages, runs, weather, reports, events } = after
+    State { names, offers: _, voyages, runs, weather, first_runs, reports, events } = after
 
     only_own_name = names.all_changes(before.names, (member_id, _, _) => member_id == tx.user_id)
     tx.guard_rule(
@@ -83,10 +83,29 @@ pub State is saved_state.Stored {
     kept_weather = tx.keeps_rule("only an analyst changes the weather", by_analyst)
     proved require kept_weather
 
-    // Otherwise the terms could be opened to the client again.
+    // Otherwise the terms could be opened to the client again, or a date get its first weather
+    // twice.
     is_still_there = weather.all_changes(before.weather, (_, _, now) => now is not none)
     kept_dates = tx.keeps_rule("weather is corrected, and never removed", is_still_there)
     proved require kept_dates
+
+    is_noticed = runs.all_changes(before.runs, (key, _, _) => {
+      not before.weather.has(key) or first_runs.has(key)
+    })
+
+    kept_notice =
+      tx.keeps_rule("a date with weather isn't changed without its first figures", is_noticed)
+    proved require kept_notice
+
+    are_first = first_runs.all_changes(before.first_runs, (key, was, now) => {
+      (none, some(stored)) = (was, now) else return false
+      reader = private_rows.read_as(stored.owner)
+      before.weather.has(key)
+        and unseal(stored, reader).run == before.runs.get(key)?.read(reader)?.run
+    })
+
+    kept_first = tx.keeps_rule("first figures are those that got the weather, for good", are_first)
+    proved require kept_first
 
     is_from_analyst =
       reports.all_changes(before.reports, (key, _, _) => before.may_judge(tx, key.0))
@@ -178,10 +197,11 @@ pub State is saved_state.Stored {
   }
 
   fn invariants(before: State, after: State, edit checks: saved_state.Checks) {
-    State { names: _, offers: _, voyages, runs, weather, reports, events } = after
+    State { names: _, offers: _, voyages, runs, weather, first_runs, reports, events } = after
 
     is_clients = runs.all_changes(before.runs, (key, _, row) => after.fits(key.0, row?.owner))
       and weather.all_changes(before.weather, (key, _, row) => after.fits(key.0, row?.owner))
+      and first_runs.all_changes(before.first_runs, (key, _, row) => after.fits(key.0, row?.owner))
       and reports.all_changes(before.reports, (key, _, row) => after.fits(key.0, row?.owner))
       and events.all_changes(before.events, (key, _, row) => after.fits(key.0, row?.owner))
     checks.guard_rule("a voyage's rows belong to its client", is_clients)
@@ -199,6 +219,7 @@ fn State.client_of(self, voyage_id: Str) -> Text? { @voyages.get(voyage_id)?.own
 fn State.row_count(self, voyage_id: Str) -> Int {
   @runs.count_under(voyage_id)
     + @weather.count_under(voyage_id)
+    + @first_runs.count_under(voyage_id)
     + @reports.count_under(voyage_id)
     + @events.count_under(voyage_id)
 }

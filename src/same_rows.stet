@@ -47,6 +47,7 @@ proof fn same_figures(a: State, b: State, pass: Pass) {
 
   if pass.figures(a) returns x and pass.figures(b) returns y {
     same_members_sorted(x.days, y.days, (earlier, later) => earlier.date < later.date)
+    same_members_sorted(x.revisions, y.revisions, (earlier, later) => earlier.date < later.date)
   }
 }
 

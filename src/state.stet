@@ -10,7 +10,7 @@ import server/saved_state
 import server/store
 import ../share/charter { Charter }
 import ../share/days { Day, Run, Weather }
-import ../share/figures { Figures }
+import ../share/figures { Figures, Revision }
 import ../share/report { Report }
 import ../share/working { work_out }
 import ./first_reports { ReportV1 }
@@ -24,6 +24,7 @@ pub type UserName = Text
 // A row isn't sent to the page as it is, so a field that's added to one stays on the server.
 pub data Voyage { charter: Charter, opened_at: Moment, has_arrived: Bool = false }
 pub data RunRow { run: Run }
+pub data FirstRunRow { run: Run? }
 pub data WeatherRow { weather: Weather }
 pub data ReportRow { report: Report }
 
@@ -69,6 +70,9 @@ pub type State {
   pub voyages: store.Table<Text, Private<Voyage>, store.InMemory, VoyageIndexes> = store.Table(),
   pub runs: store.Table<(Text, time.Date), Private<RunRow>> = store.Table(),
   pub weather: store.Table<(Text, time.Date), Private<WeatherRow>> = store.Table(),
+  // What the log had for a date when it got its weather. That's saved as the log first changes from
+  // it, so weather from before this table was added needs nothing done to it.
+  pub first_runs: store.Table<(Text, time.Date), Private<FirstRunRow>> = store.Table(),
   pub reports: store.Table<(Text, Int), Private<ReportRow>> = store.Table(),
   pub events: store.Table<(Text, Int), Private<Event>, store.InMemory, EventIndexes> =
     store.Table(),
@@ -93,6 +97,7 @@ pub fn State.figures(self, reader: Reader, voyage_id: Str) -> Figures? {
   spec saved = @voyages.row(voyage_id)?.read(reader)
   claim result?.charter == saved?.charter and result?.has_arrived == saved?.has_arrived
   claim if result is some(found) { @are_days_of(reader, voyage_id, found.days) }
+  claim if result is some(found) { @are_revisions_of(reader, voyage_id, found.revisions) }
 
   stored = try @voyages.get(voyage_id)
   voyage = try stored.read(reader)
@@ -102,7 +107,20 @@ pub fn State.figures(self, reader: Reader, voyage_id: Str) -> Figures? {
     weather: @weather.get(key).map(found => unseal(found, reader).weather),
   })
 
-  Figures { charter: voyage.charter, days, has_arrived: voyage.has_arrived }
+  revisions = @revisions(reader, voyage_id)
+  Figures { charter: voyage.charter, days, has_arrived: voyage.has_arrived, revisions }
+}
+
+fn State.revisions(self, reader: Reader, voyage_id: Str) -> List<Revision> {
+  claim @are_revisions_of(reader, voyage_id, result)
+
+  changed_once = @first_runs.all().under(voyage_id).to_list().map(((key, row)) => Revision {
+    date: key.1,
+    first: unseal(row, reader).run,
+    present: @runs.get(key).map(found => unseal(found, reader).run),
+  })
+
+  changed_once.filter(revision => revision.first != revision.present)
 }
 
 // Each date in the voyage's log comes once, in order, with what's saved for that date.
@@ -117,6 +135,31 @@ pub spec fn State.are_days_of(self, reader: Reader, voyage_id: Str, days: [Day])
   are_as_saved = every day in days {
     @runs.row((voyage_id, day.date))?.read(reader)?.run == day.run
       and @weather.row((voyage_id, day.date))?.read(reader)?.weather == day.weather
+  }
+
+  has_every_date and are_in_order and are_as_saved
+}
+
+// Each date whose log differs from its first figures comes once, in order, and no other does.
+pub spec fn State.are_revisions_of(
+  self,
+  reader: Reader,
+  voyage_id: Str,
+  revisions: [Revision],
+) -> Bool {
+  has_every_date = every date: time.Date {
+    if @first_runs.row((voyage_id, date))?.read(reader) is some(first)
+        and first.run != @runs.row((voyage_id, date))?.read(reader)?.run {
+      any revision in revisions { revision.date == date }
+    }
+  }
+
+  are_in_order = every i in 1..revisions.size { revisions[i - 1].date < revisions[i].date }
+  are_as_saved = every revision in revisions {
+    @first_runs.row((voyage_id, revision.date))?.read(reader) is some(first)
+      and first.run == revision.first
+      and @runs.row((voyage_id, revision.date))?.read(reader)?.run == revision.present
+      and revision.first != revision.present
   }
 
   has_every_date and are_in_order and are_as_saved

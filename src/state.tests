@@ -109,6 +109,40 @@ test "weather is corrected, and never removed" {
   expect not weathered().allows("ida", :admin, db => db.weather.remove(("v", feb(1))))
 }
 
+fn put_first(edit db: State, run: Run?) {
+  db.first_runs.put(("v", feb(1)), Private("ann", FirstRunRow { run }))
+}
+
+fn change_first_day(edit db: State, run: Run?) {
+  match run {
+    some(changed) => db.runs.put(("v", feb(1)), Private("ann", RunRow { run: changed }))
+    none => db.runs.remove(("v", feb(1)))
+  }
+}
+
+test "a date with weather isn't changed without its first figures" {
+  run: Run? = each(some(entry(1, 100).run), none)
+  expect opened().allows("ann", :client, db => change_first_day(edit db, run))
+  expect not weathered().allows("ann", :client, db => change_first_day(edit db, run))
+  expect weathered().allows("ann", :client, db => {
+    put_first(edit db, entry(1, 288).run)
+    change_first_day(edit db, run)
+  })
+}
+
+test "first figures are those that got the weather, for good" {
+  (first, slower) = (entry(1, 288).run, entry(1, 100).run)
+  expect not opened().allows("ann", :client, db => put_first(edit db, first))
+  expect not weathered().allows("ann", :client, db => put_first(edit db, each(some(slower), none)))
+
+  var revised = weathered()
+  put_first(edit revised, first)
+  change_first_day(edit revised, slower)
+  (user_id, role) = each(("ann", Role.client), ("ida", Role.admin))
+  expect not revised.allows(user_id, role, db => put_first(edit db, slower))
+  expect not revised.allows(user_id, role, db => db.first_runs.remove(("v", feb(1))))
+}
+
 fn sample_figures(db: State) -> Figures { db.figures(private_rows.read_as("ann"), "v") else never }
 
 test "a voyage's figures have its own days in order, each with its own date's weather" {
@@ -169,6 +203,17 @@ test "a report has its voyage's figures, all complete" {
   expect not weathered()
     .allows("ida", :analyst, db => force_report(edit db, figures, judged_on: slower))
   expect not opened().allows("ida", :analyst, db => force_report(edit db, unweathered))
+}
+
+test "a report can't leave out a revised date" {
+  var revised = weathered()
+  put_first(edit revised, entry(1, 300).run)
+  figures = sample_figures(revised)
+  expect revised.allows("ida", :analyst, db => force_report(edit db, figures))
+  expect not revised.allows("ida", :analyst, db => force_report(edit db, Figures {
+    ..figures,
+    revisions: [],
+  }))
 }
 
 test "a report has the working for its figures" {
@@ -291,7 +336,11 @@ fn needs_an_entry(user_id: Str, role: Role, make_edit: fn(edit State)) -> Bool {
 test "every change to a voyage adds to its history" {
   expect needs_an_entry("bo", :client, db => db.voyages.put("w", voyage_of("bo")))
   expect needs_an_entry("ida", :analyst, rename_ship)
-  expect needs_an_entry("ann", :client, db => db.runs.remove(("v", feb(1))))
+  expect needs_an_entry("ann", :client, db => {
+    put_first(edit db, entry(1, 288).run)
+    db.runs.remove(("v", feb(1)))
+  })
+
   gale = Private("ann", WeatherRow { weather: Weather { wind: 8, waves: 5 } })
   expect needs_an_entry("ida", :analyst, db => db.weather.put(("v", feb(1)), gale))
   expect needs_an_entry("ida", :analyst, db => force_report(edit db, sample_figures(weathered())))
