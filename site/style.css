@@ -37,6 +37,7 @@ hgroup { overflow-wrap: anywhere }
 hgroup .promise { color: var(--foreground) }
 .typed { white-space: pre-wrap; overflow-wrap: anywhere }
 .message { width: fit-content; max-width: 44rem; margin-bottom: .25rem; padding: .5rem .75rem; border-radius: var(--radius); background: var(--selected) }
+.revisions ul { margin-block: .25rem 0; padding-inline-start: 1.25rem }
 .after-badge { margin-inline-start: .375rem }
 
 .report { --gap: 1.5rem; padding: clamp(1rem, 4vw, 3rem); grid-template-columns: minmax(0, 1fr) }

@@ -204,6 +204,7 @@ test "a spreadsheet says which dates were skipped, and that its report has been 
     text = tab.downloads()[0].text()
     expect text.lines().filter(line => line.starts_with("Warning")) == [
       "Warning,This report has been replaced by report 2.",
+      "Warning,The client revised these dates after their weather was entered. The sums use the present figures.",
       "Warning,The log has nothing for 2 Feb 2027.",
     ]
   })
@@ -223,8 +224,11 @@ test "a spreadsheet has exactly the warnings and remarks that its report's scree
     tab.click("Spreadsheet")
 
     rows = csv.rows(tab.downloads()[0].text(), ',')
-    expect rows.filter(row => row[0] is "Warning" | "Remarks").map(row => copy row[1]).sorted()
-      == tab.texts(css(".alert, .typed")).sorted()
+    expect rows
+        .filter(row => row[0] is "Warning" | "Revised" | "Remarks")
+        .map(row => copy row[1])
+        .sorted()
+      == tab.texts(css(".alert:not(.revisions), .revisions p, .revisions li, .typed")).sorted()
   })
 }
 

@@ -138,6 +138,7 @@ test "the first weather fixes the terms, even in a form that's open, and the cli
     reason = "This voyage has weather, so only an analyst can change its details or terms."
     expect tab.is_visible(reason)
     tab.click("Cancel")
+    expect tab.count(css(".revisions")) == 0
     expect tab.has_text(css(".promise"), "up to force 5")
     expect tab.is_visible(reason) and not tab.is_visible("Edit details")
 

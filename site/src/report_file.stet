@@ -49,6 +49,10 @@ fn cautions(shown: ShownReport) -> List<(Text, Text)> {
     rows.push(("Warning", wording.changed_since_report))
   }
 
+  revisions = report.figures.revisions
+  if not revisions.is_empty() { rows.push(("Warning", wording.revised)) }
+  for revision in revisions { rows.push(("Revised", wording.revision(revision))) }
+
   gaps = report.working.gaps
   if not gaps.is_empty() { rows.push(("Warning", wording.skipped(gaps))) }
   if not report.remarks.is_blank() { rows.push(("Remarks", report.remarks)) }

@@ -7,6 +7,7 @@ import ./chart { VoyageChart }
 import ./day_table { DayTable }
 import ./layout { Shell }
 import ./report_file
+import ./revisions { RevisionList }
 import ./verdict { VerdictCard, WorkingSteps }
 import ./wording
 
@@ -64,6 +65,7 @@ view ReportSheet(report: Report) {
       working={working}
       caption={wording.report_kind(figures)}
     />
+    <RevisionList revisions={figures.revisions}/>
     if not report.remarks.is_blank() {
       <section><h2>"The analyst's remarks"</h2><p class="typed">{report.remarks}</p></section>
     }

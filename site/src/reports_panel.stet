@@ -6,6 +6,7 @@ import widgets/dialog
 import ../../src/reports { Basis, ListedReport }
 import ../../src/voyages { ShownVoyage }
 import ./day_table { GapNotice }
+import ./revisions { RevisionList }
 import ./wording
 
 pub view ReportsPanel(voyage: ShownVoyage) {
@@ -62,6 +63,7 @@ pub view IssueButton(voyage: ShownVoyage) {
         <p class="alert">
           "{wording.summary(@found.verdict)}. Good weather days: {@found.good.days} of {@found.whole.days}."
         </p>
+        <RevisionList revisions={voyage.figures.revisions}/>
         <GapNotice gaps={voyage.figures.gaps()}/>
         <label>
           "Remarks (optional)"

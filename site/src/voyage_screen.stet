@@ -10,6 +10,7 @@ import ./history_panel { HistoryPanel }
 import ./layout { Shell }
 import ./next_step { NextStep }
 import ./reports_panel { ReportsPanel }
+import ./revisions { RevisionList }
 import ./verdict { VerdictCard, WorkingSteps }
 import ./wording
 
@@ -42,6 +43,7 @@ view VoyageScreen(id: Text, edit show: Part = :days) at "/voyages/{id}" in Shell
   if not @figures.days.is_empty() {
     <VerdictCard figures={@figures} found={@found} working={@working} caption={caption(@voyage)}/>
   }
+  <RevisionList revisions={@figures.revisions}/>
   <tabs.Tabs
     id="parts"
     aria-label="Parts of the voyage"

@@ -2,7 +2,7 @@
 import zone
 import ../../share/charter { Terms }
 import ../../share/days { day_name }
-import ../../share/figures { Figures, Gap }
+import ../../share/figures { Figures, Gap, Revision }
 import ../../share/performance { Verdict }
 
 pub fn promise(terms: Terms) -> Text {
@@ -43,6 +43,14 @@ pub fn report_kind(figures: Figures) -> Text {
 
 pub const changed_since_report =
   "The voyage has changed since this report, which keeps the figures that it used."
+
+pub const revised =
+  "The client revised these dates after their weather was entered. The sums use the present figures."
+
+pub fn revision(revised_date: Revision) -> Text {
+  Revision { date, first, present } = revised_date
+  "{day_name(date)}: was {first?.in_words() else "removed"}, now {present?.in_words() else "removed"}."
+}
 
 pub fn skipped(gaps: [Gap]) -> Text { "The log has nothing for {gaps.map(gap_name).join(", ")}." }
 

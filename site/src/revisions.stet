@@ -1,0 +1,16 @@
+// The dates that the client changed after they could see the weather.
+import ../../share/figures { Revision }
+import ./wording
+
+pub view RevisionList(revisions: List<Revision>) {
+  if revisions.is_empty() { return }
+
+  <div class="alert warning revisions">
+    <div>
+      <p>{wording.revised}</p>
+      <ul>
+        for revision in revisions { <li>{wording.revision(revision)}</li> }
+      </ul>
+    </div>
+  </div>
+}
