@@ -1,6 +1,6 @@
 import calls { Edit, Seen }
 import test_tabs { css }
-import server/scenarios { becomes_true }
+import server/scenarios { TestClient, becomes_true }
 import ../share/charter { Charter, Terms }
 import ../share/days { Weather }
 import ./account { joined, signed_in }
@@ -118,5 +118,21 @@ test "a client questions a figure, and the analyst is shown that it needs a repl
     desk.visit("/")
     client.visit("/")
     expect not desk.is_visible("Message") and client.is_visible("Message")
+  })
+}
+
+fn is_flagged(viewer: TestClient, id: Str) -> Bool {
+  viewer.send(Server.voyages.one(id)).has_message
+}
+
+test "a message stays flagged while the other side gets on with its work" with scenarios {
+  play(() => {
+    (ann, analyst) = (joined("ann"), signed_in("admin"))
+    id = weathered_voyage(ann, analyst)
+    ann.send(Server.history.send(id, "wait, day 2 is wrong"))
+    windier = Edit<Weather?>.of(Weather { wind: 2, waves: 0.5 }, Weather { wind: 3, waves: 0.5 })
+    _ = analyst.send(Server.weather.set(id, feb(3), windier))
+    _ = analyst.send(issuing(analyst, id))
+    expect is_flagged(analyst, id)
   })
 }
