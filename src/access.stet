@@ -69,17 +69,17 @@ const work_has_begun = "An analyst has begun work on this voyage, so it can't be
 
 // The first row that matches wins.
 table refusal(action: Action, side: Side, progress: Progress) -> Str? {
-  :keep_log      | :client  | _          => none
-  :keep_log      | :analyst | _          => "Only the client can change the log."
-  :enter_weather | :analyst | _          => none
-  :enter_weather | :client  | _          => weather_is_ours
-  :issue_report  | :analyst | _          => none
-  :issue_report  | :client  | _          => reports_are_ours
+  :keep_log      | :client  | _            => none
+  :keep_log      | :analyst | _            => "Only the client can change the log."
+  :enter_weather | :analyst | _            => none
+  :enter_weather | :client  | _            => weather_is_ours
+  :issue_report  | :analyst | _            => none
+  :issue_report  | :client  | _            => reports_are_ours
   :amend_charter | :client  | :has_weather => terms_are_fixed
-  :amend_charter | _        | _          => none
-  :delete        | :client  | :untouched => none
-  :delete        | :client  | _          => work_has_begun
-  :delete        | :analyst | _          => "Only the client can delete a voyage."
+  :amend_charter | _        | _            => none
+  :delete        | :client  | :untouched   => none
+  :delete        | :client  | _            => work_has_begun
+  :delete        | :analyst | _            => "Only the client can delete a voyage."
 }
 
 fn Pass.progress(self, db: State) -> Progress {

@@ -1,7 +1,6 @@
 // Rows that an earlier release saved, and that no call could save today. So these tests build the
 // store by hand, and call the exports directly.
 import calls { Edit, Seen }
-import time
 import server/backend { Tx, fake_user }
 import server/private_rows { Private }
 import server/saved_state

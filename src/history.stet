@@ -43,19 +43,19 @@ pub fn has_message_for(db: State, pass: Pass) -> Bool {
   false
 }
 
-// There's a message, and both it and every later entry are from the other side.
+// The other side has sent a message, and this side has sent none since.
 spec fn has_unanswered_message(db: State, pass: Pass) -> Bool {
   any sent: (Text, Int) {
-    sent.0 == pass.id
-      and state.inside(db.events.row(sent))?.is_message == true
-      and every key: (Text, Int) {
-        if key.0 == pass.id
-            and key.1 >= sent.1
-            and state.inside(db.events.row(key)) is some(event) {
-          (event.author_id == pass.client_id()) != (pass.side is :client)
-        }
+    is_message_on(db, pass, sent) and every key: (Text, Int) {
+      if is_message_on(db, pass, key) and key.1 >= sent.1 {
+        (state.inside(db.events.row(key))?.author_id == pass.client_id()) != (pass.side is :client)
       }
+    }
   }
+}
+
+spec fn is_message_on(db: State, pass: Pass, key: (Text, Int)) -> Bool {
+  key.0 == pass.id and state.inside(db.events.row(key))?.is_message == true
 }
 
 export mutation send(user: User, edit db: State, edit tx: Tx, id: Text, text: MessageText) {

@@ -107,8 +107,8 @@ export mutation remove(user: User, edit db: State, edit tx: Tx, id: Text, seen: 
   history.record(edit db, tx, pass, change_texts.of_run(date, run, none))
 }
 
-// This comes before any change to a date's log. Whoever has seen the weather knows which days count,
-// so what they change after that is listed.
+// This comes before any change to a date's log. Whoever has seen the weather knows which days
+// count, so what they change after that is listed.
 fn keep_first_run(edit db: State, pass: Pass, date: time.Date) {
   if db.weather.has((pass.id, date)) and not db.first_runs.has((pass.id, date)) {
     db.first_runs.insert((pass.id, date), pass.seal(FirstRunRow { run: pass.run_on(db, date) }))

@@ -44,8 +44,7 @@ pub fn report_kind(figures: Figures) -> Text {
 pub const changed_since_report =
   "The voyage has changed since this report, which keeps the figures that it used."
 
-pub const revised =
-  "The client revised these dates after their weather was entered. The sums use the present figures."
+pub const revised = "The client revised these dates after their weather was entered. The sums use the present figures."
 
 pub fn revision(revised_date: Revision) -> Text {
   Revision { date, first, present } = revised_date
