@@ -30,17 +30,23 @@ export query list(user: User, db: State, id: Text) -> List<ShownEvent> {
   })
 }
 
-// Whether the other side has sent a message since this side last did anything.
+// Whether the latest message is from the other side.
 pub fn has_message_for(db: State, pass: Pass) -> Bool {
   claim result == has_unanswered_message(db, pass)
 
-  for row in db.events.all().under(pass.id).reversed() {
-    event = pass.read(row.value())
-    if (event.author_id == pass.client_id()) == (pass.side is :client) { return false }
-    if event.is_message { return true }
+  key = latest_message(db, pass) else return false
+  latest = pass.read(db.events.get(key) else panic("an index has only rows that exist"))
+  (latest.author_id == pass.client_id()) != (pass.side is :client)
+}
+
+// The list asks this of every voyage, so it doesn't search their histories.
+fn latest_message(db: State, pass: Pass) -> (Text, Int)? {
+  claim if result is some(found) { is_message_on(db, pass, found) }
+  claim every key: (Text, Int) {
+    if is_message_on(db, pass, key) { result is some(found) and key.1 <= found.1 }
   }
 
-  false
+  db.events.all_with_key(it => it.messages, pass.id).reversed().limit(1).keys().first()
 }
 
 // The other side has sent a message, and this side has sent none since.

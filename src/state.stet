@@ -50,13 +50,14 @@ pub VoyageIndexes is store.Indexes<Text, Private<Voyage>> {
   fn add_keys(edit self, _id: Text, voyage: Private<Voyage>) { @client.add(voyage.owner) }
 }
 
-// By voyage. The analysts' entries don't use up a client's room.
-pub data EventIndexes { client_bytes: store.Index<Text> }
+// Both are by voyage. The analysts' entries don't use up a client's room.
+pub data EventIndexes { client_bytes: store.Index<Text>, messages: store.Index<Text> }
 
 pub EventIndexes is store.Indexes<(Text, Int), Private<Event>> {
   fn add_keys(edit self, key: (Text, Int), stored: Private<Event>) {
     event = stored.read_for_index(@client_bytes)
     if event.author_id == stored.owner { @client_bytes.add_amount(key.0, limits.bytes_for(event)) }
+    if event.is_message { @messages.add(key.0) }
   }
 }
 
