@@ -50,7 +50,8 @@ Reports:
 - A report is marked as interim unless the client had marked the ship as arrived. The log can still be corrected after that.
 - A log may skip dates, as for days in port. The voyage and its reports list the dates that were skipped between its first and last days.
 - A report's spreadsheet has its remarks and its screen's warnings, as they stood when it was downloaded.
-- The list of voyages flags a message from the other side until your side replies.
+- A message is flagged for the other side until that side replies or presses "Mark as read", and nothing else clears it. Any analyst acts for the firm.
+- Marking covers only the messages that were on that screen, but a reply covers all that came before it. A mark isn't put in the history, and the sender isn't told of it.
 - An entry in a history keeps the name that its author had then, and shows their present name too if that's different. Entries from before names were saved with them have only the present one.
 - A paste adds all of its rows or none, and never overwrites a day. Its dates are written as 2027-02-28.
 - When an admin is disabled or demoted, anyone whom they'd invited as an analyst or an admin, and who hasn't accepted yet, loses their invitation.

@@ -51,6 +51,10 @@ test "a client can't tell what's in another's voyage" with scenarios {
       _ = analyst.send(set_weather(id, 1, 3, 1))
       _ = analyst.send(issuing(analyst, id, "Foul hull"))
       _ = open_voyage(ann, "Skua")
+      _ = ann.send(
+        Server.logbook.correct(id, feb(1), Edit.of(entry(1, 288).run, entry(1, 200).run))
+      )
+      ann.send(Server.history.mark_read(id, 4))
       ann.post_call(Server.history.send(id, "We mean to claim"))
     })
 
@@ -82,6 +86,7 @@ fn try_each_change(client: TestClient, id: Str) {
   _ = client.post_call(Server.logbook.remove(id, Seen.of(first)))
   _ = client.post_call(set_weather(id, 1, 3, 1))
   _ = client.post_call(Server.reports.issue(id, basis, ""))
+  for through in [1, 4] { _ = client.post_call(Server.history.mark_read(id, through)) }
 }
 
 // This gives the access test an example of each call that it can't make up.
@@ -97,6 +102,8 @@ fn sail_and_report(client: TestClient, analyst: TestClient, name: Str) {
   faster.terms.speed = 14
   _ = analyst.send(Server.voyages.amend(id, Edit.of(charter, faster)))
   analyst.send(Server.history.send(id, "To {name}"))
+  client.send(Server.history.mark_read(id, client.send(Server.history.list(id)).size))
+  client.send(Server.logbook.remove(id, Seen.of(entry(4, 310))))
   _ = analyst.send(issuing(analyst, id, "For {name}"))
 }
 

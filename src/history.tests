@@ -1,6 +1,8 @@
 import calls { Edit, Seen }
+import random
+import tasks
 import test_tabs { css }
-import server/scenarios { TestClient, becomes_true }
+import server/scenarios { TestClient, becomes_true, kill, start, wait }
 import ../share/charter { Charter, Terms }
 import ../share/days { Weather }
 import ./account { joined, signed_in }
@@ -134,5 +136,81 @@ test "a message stays flagged while the other side gets on with its work" with s
     _ = analyst.send(Server.weather.set(id, feb(3), windier))
     _ = analyst.send(issuing(analyst, id))
     expect is_flagged(analyst, id)
+  })
+}
+
+test "Mark as read covers just the messages on its screen, for the whole firm, and lasts"
+    with scenarios, test_tabs {
+  play(() => {
+    (ann, analyst, (ida, _)) = (joined("ann"), signed_in("admin"), invited("ida", :analyst))
+    id = open_voyage(ann)
+    ann.send(Server.history.send(id, "First"))
+    expect not ann.open_tab("/voyages/{id}?show=history").is_visible("Mark as read")
+    desk = analyst.open_tab("/voyages/{id}?show=history")
+    desk.set_network(:late_request(5s), only: "mark_read")
+    expect desk.texts(css(".message")) == ["First"]
+    desk.click("Mark as read")
+    ann.send(Server.history.send(id, "Second"))
+    wait(20s)
+    expect desk.texts(css(".message")) == ["Second", "First"] and is_flagged(ida, id)
+
+    desk.click("Mark as read")
+    expect not desk.is_visible("Mark as read")
+    kill()
+    start([])
+    for viewer in [analyst, ida, ann] { expect not viewer.open_tab("/").is_visible("Message") }
+  })
+}
+
+test "nobody can mark a message before it's sent, or on another's voyage" with scenarios {
+  play(() => {
+    (ann, analyst) = (joined("ann"), signed_in("admin"))
+    id = open_voyage(ann)
+    ann.send(Server.history.send(id, "Hello"))
+    expect analyst.send(Server.history.mark_read(id, 3)) fails e and e.kind is :invalid
+    expect joined("bo").send(Server.history.mark_read(id, 2)) fails e and e.kind is :not_found
+    expect is_flagged(analyst, id)
+  })
+}
+
+test "of marks that are sent at once, the one from the newest screen stands" with scenarios {
+  play(() => {
+    (ann, analysts) = (joined("ann"), [signed_in("admin"), invited("ida", :analyst).0])
+    id = open_voyage(ann)
+    for text in ["First", "Second"] { ann.send(Server.history.send(id, text)) }
+    numbers = each([2, 3], [3, 2])
+    _ = tasks.map_index(2, i => analysts[i].post_call(Server.history.mark_read(id, numbers[i])))
+    expect not is_flagged(analysts[0], id)
+  })
+}
+
+test "a side is flagged exactly while it has a message that it hasn't answered or marked" (
+  seed: u16,
+) with scenarios {
+  set_time_limit(3m)
+  play(() => {
+    people = [joined("ann"), signed_in("admin")]
+    id = weathered_voyage(people[0], people[1])
+    var rng = random.new(seed), unread: List<List<Int>> = [[], []]
+    for turn in 0..60 {
+      side = rng.below(2)
+      (person, count) = (people[side], people[side].send(Server.history.list(id)).size)
+      match rng.below(3) {
+        0 => {
+          person.send(Server.history.send(id, "Hello"))
+          unread[side].clear()
+          unread[1 - side].push(count + 1)
+        }
+        1 => {
+          through = count - rng.below(3)
+          person.send(Server.history.mark_read(id, through))
+          unread[side].retain(number => number > through)
+        }
+        _ if side == 0 => person.send(Server.logbook.set_arrived(id, turn % 2 == 0))
+        else => _ = person.send(issuing(person, id, "{turn}"))
+      }
+
+      expect people.map(viewer => is_flagged(viewer, id)) == unread.map(it => not it.is_empty())
+    }
   })
 }

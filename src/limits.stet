@@ -1,5 +1,6 @@
 // How much a client may store. Anyone can join, so one of them mustn't be able to use up the server
 // that the others need. Every change adds to its voyage's history, so a limit on that covers all.
+// Marking messages as read doesn't, but it keeps just one row for each side.
 import ./state { Event, State }
 
 pub const history_is_full: Literal =

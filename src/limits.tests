@@ -29,6 +29,8 @@ test "a client can't send messages without end, and their flood stops nobody els
     tab.type("Message", "🌊".repeat(2_000))
     tab.click("Send")
     expect tab.is_visible(history_is_full)
+    tab.click("Mark as read")
+    expect not ann.send(Server.voyages.one(id)).has_message
     ann.send(Server.voyages.delete(id, Seen.of(ann.send(Server.voyages.one(id)).figures)))
   })
 }

@@ -34,6 +34,7 @@ pub type VoyageCall =
   | paste_weather(List<WeatherEntry>)
   | issue(Seen<Basis>, Remarks)
   | send_message(MessageText)
+  | mark_read(through: Int)
 
 fn make_call(user: User, edit db: State, edit tx: Tx, id: Text, call: VoyageCall) {
   match call {
@@ -51,6 +52,7 @@ fn make_call(user: User, edit db: State, edit tx: Tx, id: Text, call: VoyageCall
     :paste_weather(entries) => _ = weather.add_all(user, edit db, edit tx, id, entries)
     :issue(seen, remarks) => _ = reports.issue(user, edit db, edit tx, id, seen, remarks)
     :send_message(text) => history.send(user, edit db, edit tx, id, text)
+    :mark_read(through) => history.mark_read(user, edit db, id, through)
   }
 }
 
@@ -96,6 +98,7 @@ spec fn agree_on(a: State, b: State, id: Str) -> Bool {
     and agree_under(a.first_runs, b.first_runs, id)
     and agree_under(a.reports, b.reports, id)
     and agree_under(a.events, b.events, id)
+    and agree_under(a.read_marks, b.read_marks, id)
 }
 
 spec fn agree_under<K: SavedKey, V: Copy + Owned, By: Indexes<(Text, K), V>>(

@@ -149,6 +149,21 @@ pub fn send_is_the_same(
   proof_only(identical(x, y))
 }
 
+pub fn mark_is_the_same(
+  user: User,
+  edit a: World,
+  edit b: World,
+  id: Text,
+  through: Int,
+) -> ProofOnly<Bool> fails nothing {
+  proved require start_alike(a, b, id)
+  claim result
+
+  x = outcome(() => history.mark_read(user, edit a.db, id, through))
+  y = outcome(() => history.mark_read(user, edit b.db, id, through))
+  proof_only(identical(x, y))
+}
+
 // The other three are for analysts, so a voyage's client always gets the same refusal.
 pub fn analysts_work_is_the_same(
   user: User,

@@ -1,6 +1,8 @@
 // The rules that every change to the saved data has to follow.
 part of state
 
+import ./access { Side }
+
 pub State is saved_state.Stored {
   keeps_members = true
   keeps_jobs = true
@@ -9,7 +11,8 @@ pub State is saved_state.Stored {
   // This runs after every change, whichever mutation, job or sign-up made it. If a rule is broken,
   // nothing is saved. A `proved require` shows that no mutation can break the rule above it.
   fn rules(before: State, after: State, edit tx: saved_state.Tx) {
-    State { names, offers: _, voyages, runs, weather, first_runs, reports, events } = after
+    State { names, offers: _, voyages, runs, weather, first_runs, reports, events, read_marks } =
+      after
 
     only_own_name = names.all_changes(before.names, (member_id, _, _) => member_id == tx.user_id)
     tx.guard_rule(
@@ -186,6 +189,15 @@ pub State is saved_state.Stored {
     kept_sides = tx.keeps_rule("only its client and the analysts add to a history", is_from_a_side)
     proved require kept_sides
 
+    is_own_mark = read_marks.all_changes(before.read_marks, (key, _, _) => {
+      is_clients = key.1 == Side.client.name and before.client_of(key.0) == tx.user_id
+      is_firms = key.1 == Side.analyst.name and before.may_judge(tx, key.0)
+      is_clients or is_firms or not voyages.has(key.0)
+    })
+
+    kept_marks = tx.keeps_rule("each side marks messages as read only for itself", is_own_mark)
+    proved require kept_marks
+
     // Each thing that changed has an entry that says how. That's proved and not run, since it would
     // search the new entries once for every row of a paste.
     if not tx.skips_proof {
@@ -197,13 +209,15 @@ pub State is saved_state.Stored {
   }
 
   fn invariants(before: State, after: State, edit checks: saved_state.Checks) {
-    State { names: _, offers: _, voyages, runs, weather, first_runs, reports, events } = after
+    State { names: _, offers: _, voyages, runs, weather, first_runs, reports, events, read_marks } =
+      after
 
     is_clients = runs.all_changes(before.runs, (key, _, row) => after.fits(key.0, row?.owner))
       and weather.all_changes(before.weather, (key, _, row) => after.fits(key.0, row?.owner))
       and first_runs.all_changes(before.first_runs, (key, _, row) => after.fits(key.0, row?.owner))
       and reports.all_changes(before.reports, (key, _, row) => after.fits(key.0, row?.owner))
       and events.all_changes(before.events, (key, _, row) => after.fits(key.0, row?.owner))
+      and read_marks.all_changes(before.read_marks, (key, _, row) => after.fits(key.0, row?.owner))
     checks.guard_rule("a voyage's rows belong to its client", is_clients)
 
     nothing_left = voyages.all_changes(before.voyages, (id, _, now) => {
@@ -222,6 +236,7 @@ fn State.row_count(self, voyage_id: Str) -> Int {
     + @first_runs.count_under(voyage_id)
     + @reports.count_under(voyage_id)
     + @events.count_under(voyage_id)
+    + @read_marks.count_under(voyage_id)
 }
 
 // `row_owner` is none for a row that has been removed.

@@ -36,6 +36,9 @@ pub data Event {
   text: Text,
 }
 
+// One side has read its voyage's history as far as the entry with this number.
+pub data ReadMark { through: Int }
+
 pub ReportRow is store.Row {
   version = 2
   fn upgrade(take old: ReportRowV1) -> ReportRow { ReportRow { report: old.report.with_working() } }
@@ -77,6 +80,8 @@ pub type State {
   pub reports: store.Table<(Text, Int), Private<ReportRow>> = store.Table(),
   pub events: store.Table<(Text, Int), Private<Event>, store.InMemory, EventIndexes> =
     store.Table(),
+  // By voyage, and the name of a Side. The analysts share one.
+  pub read_marks: store.Table<(Text, Text), Private<ReadMark>> = store.Table(),
 }
 
 pub State is store.Tables

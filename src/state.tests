@@ -307,6 +307,21 @@ test "only its client and the analysts add to a history" {
   }
 }
 
+test "each side marks messages as read only for itself" {
+  (user_id, role, own_side) = each<(Str, Role, Side?)>(
+    ("ann", Role.client, Side.client),
+    ("ann", Role.admin, Side.client),
+    ("ida", Role.analyst, Side.analyst),
+    ("bo", Role.client, none),
+  )
+
+  mark = Private("ann", ReadMark { through: 1 })
+  for side in Side.all {
+    expect opened().allows_alone(user_id, role, db => db.read_marks.put(("v", side.name), mark))
+      == (own_side == side)
+  }
+}
+
 test "an entry in the history says who made it, and when" {
   expect opened().allows_alone("ann", :client, db => db.events.put(("v", 1), said("Hello")))
   expect not opened().allows_alone("ida", :admin, db => db.events.put(("v", 1), said("Hello")))

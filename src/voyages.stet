@@ -130,5 +130,6 @@ export mutation delete(user: User, edit db: State, id: Text, seen: Seen<Figures>
   seen.check_unchanged(pass.figures(db))
   _ = db.runs.remove_range(:under(id))
   _ = db.events.remove_range(:under(id))
+  _ = db.read_marks.remove_range(:under(id))
   db.voyages.remove(id)
 }

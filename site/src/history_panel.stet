@@ -2,7 +2,7 @@
 import ../../src/history { ShownEvent }
 import ./wording
 
-pub view HistoryPanel(id: Text, events: List<ShownEvent>) {
+pub view HistoryPanel(id: Text, events: List<ShownEvent>, has_message: Bool) {
   <form
     class="short-form"
     on.submit={
@@ -20,6 +20,12 @@ pub view HistoryPanel(id: Text, events: List<ShownEvent>) {
     </label>
     <div><button>"Send"</button></div>
   </form>
+  if has_message and events.first() is some(newest) {
+    <div class="row">
+      <span class="badge hue-4">"New message"</span>
+      <button on.click={await Server.history.mark_read(id, newest.number)}>"Mark as read"</button>
+    </div>
+  }
   <ol class="list history">
     for entry in events {
       <li>

@@ -60,7 +60,7 @@ view VoyageScreen(id: Text, edit show: Part = :days) at "/voyages/{id}" in Shell
         <WorkingSteps found={@found} working={@working} promised={@charter.terms.speed}/>
       }
       :reports => <ReportsPanel voyage={@voyage}/>
-      :history => <HistoryPanel id={id} events={@events}/>
+      :history => <HistoryPanel id={id} events={@events} has_message={@voyage.has_message}/>
     }
   </tabs.Panel>
 }
