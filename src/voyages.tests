@@ -1,11 +1,12 @@
 import test_tabs { css, open_tab }
-import server/scenarios { anonymous, kill, start, wait }
+import server/scenarios { TestClient, anonymous, kill, start, wait }
 import ./account { join_by_form, joined, signed_in }
 import ./logbook
 import ./main { play }
+import ./people { invited }
 import ./reports
 import ./samples {
-  entry, feb, issuing, logged_voyage, sample_charter, set_weather, weathered_voyage,
+  entry, feb, issuing, logged_voyage, sample_charter, open_voyage, set_weather, weathered_voyage,
 }
 
 test "a client lists their own voyages, and an analyst everyone's" with scenarios {
@@ -157,4 +158,28 @@ test "a client deletes a voyage that they opened by mistake" with scenarios, tes
     tab.click("Delete")
     expect tab.address() == "/" and tab.is_visible("No voyages yet")
   })
+}
+
+test "an admin clears a disabled client's junk from the queue, after confirming"
+    with scenarios, test_tabs {
+  play(() => {
+    ((ann, ann_id), (ida, _), admin) =
+      (invited("ann"), invited("ida", :analyst), signed_in("admin"))
+    (petrel, junk) = (weathered_voyage(ann, ida), open_voyage(ann, "Junk"))
+    ann.send(Server.logbook.add(junk, entry(1, 288)))
+    for id in [petrel, junk] { expect not offers_delete(admin, id) }
+
+    admin.send(Server.people.set_disabled(ann_id, true))
+    expect not offers_delete(ida, junk) and not offers_delete(admin, petrel)
+    tab = admin.open_tab("/voyages/{junk}/details")
+    tab.click("Delete voyage")
+    expect ida.send(Server.voyages.list()).voyages.size == 2
+    tab.click("Delete")
+    expect tab.address() == "/" and tab.texts(css(".row-link")) == ["Petrel"]
+    expect tab.texts(css(".stats dt + dd"))[0] == "0"
+  })
+}
+
+fn offers_delete(viewer: TestClient, id: Str) -> Bool {
+  viewer.open_tab("/voyages/{id}/details").is_visible("Delete voyage")
 }
