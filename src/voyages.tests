@@ -5,6 +5,7 @@ import ./logbook
 import ./main { play }
 import ./people { invited }
 import ./reports
+import ./roles { Role }
 import ./samples {
   entry, feb, issuing, logged_voyage, sample_charter, open_voyage, set_weather, weathered_voyage,
 }
@@ -79,6 +80,35 @@ test "only its client can delete a voyage, as they saw it, and before it has any
     expect analyst.send(deleting[0]) fails e and e.message == "Only the client can delete a voyage."
     ann.send(Server.logbook.add(fresh, entry(4, 300)))
     expect ann.send(deleting[0]) fails e and e.code == "changed_elsewhere"
+  })
+}
+
+type Account = active | disabled | enabled_again
+
+test "someone else can delete a voyage exactly if they're an admin, its client is disabled and it has no weather"
+    with scenarios {
+  set_time_limit(3m)
+  play(() => {
+    ((ann, ann_id), admin) = (invited("ann"), signed_in("admin"))
+    others = Role.all.map(role => (role, invited("a-{role.name}", role).0))
+    (fresh, begun, emptied) = (logged_voyage(ann), weathered_voyage(ann, admin), logged_voyage(ann))
+    _ = admin.send(set_weather(emptied, 1, 3, 1))
+    ann.send(Server.logbook.remove(emptied, Seen.of(entry(1, 288))))
+    admin.send(Server.history.send(fresh, "Is this yours?"))
+    ann.send(Server.history.mark_read(fresh, 5))
+
+    account = each(Account.active, Account.disabled, Account.enabled_again)
+    if account is not :active { admin.send(Server.people.set_disabled(ann_id, true)) }
+    if account is :enabled_again { admin.send(Server.people.set_disabled(ann_id, false)) }
+    for id in [fresh, begun, emptied] {
+      deleting = Server.voyages.delete(id, Seen.of(admin.send(Server.voyages.one(id)).figures))
+      for (role, other) in others {
+        may_delete = role is :admin and account is :disabled and id == fresh
+        refusal = if role is :client { 404 } else { 403 }
+        expect other.post_call(deleting).status() == if may_delete { 200 } else { refusal }
+        expect admin.send(Server.voyages.list()).voyages.any(it => it.id == id) != may_delete
+      }
+    }
   })
 }
 
