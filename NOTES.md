@@ -19,7 +19,7 @@ Who may see and do what:
 - Only an analyst enters or changes the weather, or issues a report.
 - Nobody judges their own voyage. A client who becomes an analyst is still the client of the voyages that they opened.
 - Once a voyage has any weather, only an analyst can change its details or its terms. Weather can be corrected, but never removed.
-- Only its client can delete a voyage, and only before it has any weather.
+- A voyage can be deleted only before it has any weather, and only by its client, or by an admin while that client's account is disabled.
 - Every change to a voyage is added to its history, with who made it and when. Only the two sides can read that or add to it, and nobody can rewrite it.
 - A voyage never passes to another client, and keeps the time that it was opened.
 

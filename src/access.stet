@@ -3,6 +3,7 @@
 import calls
 import time
 import server/backend { User }
+import server/members { Members }
 import server/private_rows { Private, Reader }
 import ../share/charter { terms_are_fixed }
 import ../share/days { Run, Weather }
@@ -66,6 +67,7 @@ type Progress = untouched | has_weather
 const weather_is_ours = "The weather is entered by the firm's analysts, and never by the client."
 const reports_are_ours = "A report is issued by the firm's analysts, and never by the client."
 const work_has_begun = "An analyst has begun work on this voyage, so it can't be deleted."
+const not_theirs_to_delete = "Only its client can delete a voyage, or an admin if it has no weather and that account is disabled."
 
 // The first row that matches wins.
 table refusal(action: Action, side: Side, progress: Progress) -> Str? {
@@ -79,7 +81,7 @@ table refusal(action: Action, side: Side, progress: Progress) -> Str? {
   :amend_charter | _        | _            => none
   :delete        | :client  | :untouched   => none
   :delete        | :client  | _            => work_has_begun
-  :delete        | :analyst | _            => "Only the client can delete a voyage."
+  :delete        | :analyst | _            => not_theirs_to_delete
 }
 
 fn Pass.progress(self, db: State) -> Progress {
@@ -92,7 +94,23 @@ pub fn permit(db: State, user: User, id: Str, action: Action) -> Pass {
   pass
 }
 
-// The page offers just these.
+// A disabled client can't delete their own junk, so an admin may.
+pub fn may_clear(db: State, accounts: Members, user: User, id: Str) -> Bool {
+  pass = pass_for(db, user, id)
+  user.role >= Role.admin.rank()
+    and pass.progress(db) is :untouched
+    and accounts.get(pass.client_id())?.disabled == true
+}
+
+pub fn permit_delete(db: State, accounts: Members, user: User, id: Str) -> Pass {
+  if may_clear(db, accounts, user, id) {
+    pass_for(db, user, id)
+  } else {
+    permit(db, user, id, :delete)
+  }
+}
+
+// The page offers just these, and Delete to an admin who `may_clear` the voyage.
 pub fn Pass.allowed(self, db: State) -> List<Action> {
   Action.all.filter(action => refusal(action, @side, @progress(db)) is none)
 }

@@ -14,11 +14,13 @@ import ./access { Pass }
 import ./history { MessageText }
 import ./logbook { LogEntry }
 import ./reports { Basis }
+import ./roles { Role }
 import ./state { State }
 import ./voyages
 import ./weather { WeatherEntry }
 
-// Every export that takes a voyage's id, with its other arguments. Add a case for each new one.
+// Every export that takes a voyage's id, with its other arguments. Add a case for each new one,
+// unless it takes `Staff`, which refuses a client before it runs.
 pub type VoyageCall =
   | show
   | show_report(number: Int)
@@ -42,7 +44,7 @@ fn make_call(user: User, edit db: State, edit tx: Tx, id: Text, call: VoyageCall
     :show_report(number) => _ = reports.one(user, db, id, number)
     :show_history => _ = history.list(user, db, id)
     :amend(change) => _ = voyages.amend(user, edit db, edit tx, id, change)
-    :delete(seen) => voyages.delete(user, edit db, id, seen)
+    :delete(seen) => voyages.delete(user, edit db, edit tx, id, seen)
     :log_day(entry) => logbook.add(user, edit db, edit tx, id, entry)
     :paste_days(entries) => _ = logbook.add_all(user, edit db, edit tx, id, entries)
     :correct_day(date, change) => _ = logbook.correct(user, edit db, edit tx, id, date, change)

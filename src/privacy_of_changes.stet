@@ -33,6 +33,9 @@ pub fn delete_is_the_same(
   seen: Seen<Figures>,
 ) -> ProofOnly<Bool> fails nothing {
   proved require start_alike(a, b, id)
+
+  // What an admin may delete depends on the accounts too.
+  proved require user.role < Role.admin.rank() or identical(a.tx.members, b.tx.members)
   claim result
 
   same_counts(a.db, b.db, id)
@@ -40,8 +43,8 @@ pub fn delete_is_the_same(
     proof same_figures(a.db, b.db, pass)
   }
 
-  x = outcome(() => voyages.delete(user, edit a.db, id, seen))
-  y = outcome(() => voyages.delete(user, edit b.db, id, seen))
+  x = outcome(() => voyages.delete(user, edit a.db, edit a.tx, id, seen))
+  y = outcome(() => voyages.delete(user, edit b.db, edit b.tx, id, seen))
   proof_only(identical(x, y))
 }
 

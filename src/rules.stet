@@ -35,10 +35,15 @@ pub State is saved_state.Stored {
     proved require kept_opener
 
     may_delete = voyages.all_changes(before.voyages, (id, was, now) => {
-      now is not none or (was?.owner == tx.user_id and before.weather.count_under(id) == 0)
+      (some(stored), none) = (was, now) else return true
+      is_clearing = tx.role >= Role.admin.rank() and tx.members.get(stored.owner)?.disabled == true
+      (stored.owner == tx.user_id or is_clearing) and before.weather.count_under(id) == 0
     })
 
-    kept_voyage = tx.keeps_rule("only its client deletes a voyage, before any weather", may_delete)
+    kept_voyage = tx.keeps_rule(
+      "a voyage is deleted before any weather, by its client or by an admin once they're disabled",
+      may_delete,
+    )
     proved require kept_voyage
 
     marked_by_client = voyages.all_changes(before.voyages, (_, was, now) => {
@@ -78,7 +83,11 @@ pub State is saved_state.Stored {
     )
     proved require kept_terms
 
-    by_client = runs.all_changes(before.runs, (key, _, _) => before.client_of(key.0) == tx.user_id)
+    by_client = runs.all_changes(before.runs, (key, _, now) => {
+      goes_with_voyage = now is none and not voyages.has(key.0)
+      before.client_of(key.0) == tx.user_id or goes_with_voyage
+    })
+
     kept_log = tx.keeps_rule("only a voyage's client changes its log", by_client)
     proved require kept_log
 

@@ -269,7 +269,7 @@ test "a deleted voyage leaves no rows behind" {
   expect not weathered().allows("ann", :client, remove_with_log)
 }
 
-test "only its client deletes a voyage, before any weather" {
+test "while its client is active only they delete a voyage, before any weather" {
   for role in Role.all {
     expect opened().allows("ann", role, remove_with_log)
     expect not opened().allows("ida", role, remove_with_log)
@@ -280,11 +280,34 @@ test "only its client deletes a voyage, before any weather" {
   }
 }
 
+const rule_on_deleting =
+  "a voyage is deleted before any weather, by its client or by an admin once they're disabled"
+
 // Other rules refuse the deletions above too, so this asks which rule it was.
 test "the rule on deleting needs no help from the others" {
-  rule = "only its client deletes a voyage, before any weather"
-  expect opened().rule_broken_by("ida", :admin, db => db.voyages.remove("v")) == rule
-  expect weathered().rule_broken_by("ann", :client, db => db.voyages.remove("v")) == rule
+  expect opened().rule_broken_by("ida", :admin, db => db.voyages.remove("v")) == rule_on_deleting
+  expect weathered().rule_broken_by("ann", :client, db => db.voyages.remove("v"))
+    == rule_on_deleting
+}
+
+test "once its client is disabled an admin can delete a voyage, before any weather" {
+  (role, has_weather) = (Role.all[each(0..Role.all.size)], each(false, true))
+  var tx = saved_state.fake_tx("ida", Moment.epoch(), role.rank())
+  client = members.add_account(edit tx, "ann", members.no_password(), database)
+  members.disable(edit tx, client.id, members.allowed_by_app(), database)
+
+  var before = State {}
+  before.voyages.insert("v", voyage_of(client.id))
+  before.runs.insert(("v", feb(1)), Private(client.id, RunRow { run: entry(1, 288).run }))
+  if has_weather {
+    before.weather.insert(("v", feb(1)), Private(client.id, WeatherRow {
+      weather: Weather { wind: 3, waves: 1 },
+    }))
+  }
+
+  saved_state.run_rules(before, State {}, edit tx)
+  expect tx.broken_rule.map(rule => "{rule.text()}")
+    == if role is :admin and not has_weather { none } else { some(Text(rule_on_deleting)) }
 }
 
 fn said(text: Str, at: Moment = Moment.epoch()) -> Private<Event> {

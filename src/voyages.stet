@@ -2,7 +2,7 @@
 import calls { Edit, Seen }
 import codec
 import time
-import server/backend { After, Tx, User }
+import server/backend { After, Staff, Tx, User }
 import server/private_rows { Private }
 import ../share/charter { Charter }
 import ../share/figures { Figures }
@@ -13,7 +13,7 @@ import ./account
 import ./change_texts
 import ./history
 import ./reports { ListedReport }
-import ./state { State, Voyage }
+import ./state { database, State, Voyage }
 
 pub data ListedVoyage {
   key id: Text,
@@ -125,8 +125,13 @@ export mutation amend(
   charter
 }
 
-export mutation delete(user: User, edit db: State, id: Text, seen: Seen<Figures>) {
-  pass = access.permit(db, user, id, :delete)
+// This isn't part of `one`, since a query that takes `db` can't read the accounts.
+export query may_clear(staff: Staff, id: Text) -> Bool {
+  access.may_clear(database.state(), database.members(), User.of_staff(staff), id)
+}
+
+export mutation delete(user: User, edit db: State, edit tx: Tx, id: Text, seen: Seen<Figures>) {
+  pass = access.permit_delete(db, tx.members, user, id)
   seen.check_unchanged(pass.figures(db))
   _ = db.runs.remove_range(:under(id))
   _ = db.events.remove_range(:under(id))

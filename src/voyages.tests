@@ -67,7 +67,7 @@ test "a client can't raise their claim by widening the limits after seeing the w
   })
 }
 
-test "only its client can delete a voyage, as they saw it, and before it has any weather"
+test "an active client's voyage is deleted only by them, as they saw it, and before any weather"
     with scenarios {
   play(() => {
     (ann, analyst) = (joined("ann"), signed_in("admin"))
@@ -77,7 +77,7 @@ test "only its client can delete a voyage, as they saw it, and before it has any
     )
 
     expect ann.send(deleting[1]) fails e and e.message.contains("An analyst has begun work")
-    expect analyst.send(deleting[0]) fails e and e.message == "Only the client can delete a voyage."
+    expect analyst.send(deleting[0]) fails e and e.message.starts_with("Only its client can delete")
     ann.send(Server.logbook.add(fresh, entry(4, 300)))
     expect ann.send(deleting[0]) fails e and e.code == "changed_elsewhere"
   })

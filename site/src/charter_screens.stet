@@ -54,11 +54,21 @@ view AmendScreen(id: Text) at "/voyages/{id}/details" in Shell {
   >
     <CharterFields draft={edit @draft}/>
     <footer>
-      if @voyage.allowed.has(:delete) { <DeleteButton voyage={@voyage}/> }
+      if @voyage.allowed.has(:delete) {
+        <DeleteButton voyage={@voyage}/>
+      } else if not @voyage.allowed.has(:keep_log) {
+        <StaffDeleteButton voyage={@voyage}/>
+      }
       <button type="button" on.click={router.push("/voyages/{id}")}>"Cancel"</button>
       <button class="primary">"Save"</button>
     </footer>
   </form>
+}
+
+view StaffDeleteButton(voyage: ShownVoyage) {
+  live may_clear = Server.voyages.may_clear(voyage.id)
+
+  if @may_clear == true { <DeleteButton voyage={voyage}/> }
 }
 
 view DeleteButton(voyage: ShownVoyage) {
