@@ -152,3 +152,25 @@ test "days are put in order, and the dates that the log skips are pointed out"
     expect row_of(tab, 4)[0] == "10 Feb 2027" and not tab.is_visible("Add day")
   })
 }
+
+test "a mistyped year is refused, whether it's typed or pasted" with scenarios, test_tabs {
+  play(() => {
+    ann = joined("ann")
+    id = open_voyage(ann)
+    tab = ann.open_tab("/voyages/{id}")
+    tab.type("Distance (nautical miles)", "288")
+    for (date, name) in [("0026-12-04", "4 Dec 0026"), ("1999-12-31", "31 Dec 1999")] {
+      tab.type("Date", date)
+      tab.click("Add day")
+      expect tab.is_visible("{name} is before 2000. Check the year.")
+    }
+
+    tab.type("Date", "2000-01-01")
+    tab.click("Add day")
+    tab.click("Paste days")
+    tab.type("Rows", "2027-02-04,300,24\n0027-02-05,300,24")
+    tab.click("Add rows")
+    expect tab.has_text(css("dialog"), "5 Feb 0027 is before 2000. Check the year.")
+    expect days_of(ann, id).map(day => "{day.date}") == ["2000-01-01"]
+  })
+}
