@@ -91,6 +91,12 @@ pub State is saved_state.Stored {
     kept_log = tx.keeps_rule("only a voyage's client changes its log", by_client)
     proved require kept_log
 
+    // This isn't in the date's type, since a day that's already saved may be older.
+    is_recent =
+      runs.all_changes(before.runs, (key, was, _) => was is not none or key.1.year >= 2000)
+    kept_year = tx.keeps_rule("no day before 2000 is added to a log", is_recent)
+    proved require kept_year
+
     by_analyst = weather.all_changes(before.weather, (key, _, _) => before.may_judge(tx, key.0))
     kept_weather = tx.keeps_rule("only an analyst changes the weather", by_analyst)
     proved require kept_weather

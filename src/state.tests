@@ -96,6 +96,13 @@ test "only a voyage's client changes its log" {
   expect not opened().allows("bo", role, db => db.runs.remove(("v", feb(1))))
 }
 
+test "no day before 2000 is added to a log" {
+  (text, is_allowed) = each(("0026-12-04", false), ("1999-12-31", false), ("2000-01-01", true))
+  (date, run) =
+    (time.Date.parse(text) else never, Private("ann", RunRow { run: entry(1, 300).run }))
+  expect opened().allows("ann", :client, db => db.runs.put(("v", date), run)) == is_allowed
+}
+
 test "only an analyst changes the weather, and not on a voyage of their own" {
   gale = Private("ann", WeatherRow { weather: Weather { wind: 8, waves: 5 } })
   expect weathered().allows("ida", :analyst, db => db.weather.put(("v", feb(1)), gale))
