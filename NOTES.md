@@ -42,6 +42,7 @@ Reports:
 ## Other rules that a user would notice
 - Distances are in nautical miles, speeds in knots, wind in Beaufort force and waves in meters. A distance can have one decimal place, a force none, and the rest two.
 - A day has more than 0 and at most 25 hours, since a ship's clocks go back as it sails west. It can't average over 50 knots. It may have no distance, and still counts if it's calm.
+- A day from before 2000 can't be logged again once it's removed. So if it had weather, it stays in the list of revised dates.
 - A day can't be logged before its date has begun somewhere on Earth. A voyage has at most 366 days.
 - A client can have at most 50 voyages that have no weather yet. Their changes and messages on one voyage can come to about 1 MB, which is some 4,000 changes, and any more are refused. Analysts have no limit.
 - Speeds and hours are shown to the nearest hundredth, but the verdict and the hours lost come from unrounded figures. The price is for the hours as they're shown.

@@ -6,7 +6,11 @@ A weather routing firm's voyage portal. It judges a hired ship's promised speed 
 - An **analyst** works through a queue of voyages, adds each day's wind and waves, and issues a report, which can be printed or downloaded. The client is mailed a link.
 - Both see which days count, the speed over them, the hours lost over the whole voyage and what those cost in hire. They can send each other messages, and see who changed what.
 
-NOTES.md has the rules and the open questions.
+Two limits to know of:
+- A new day can't be dated before 1 January 2000. One that's already saved still opens, and can be removed.
+- Where weather was saved by a release that didn't list revised dates, only changes after the upgrade are listed. The log as it stood at the upgrade gives those dates their first figures, so a day that had been removed by then is listed as "was removed" if it's logged again. Earlier changes are in the history, and earlier reports list nothing.
+
+NOTES.md has the rules.
 
 ## Starting it
 

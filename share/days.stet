@@ -54,6 +54,9 @@ pub fn Day.counts(self, terms: Terms) -> Bool {
 // Every screen and report has all of a voyage's days, so there has to be a limit.
 pub const max_days = 366
 
+// A new day from before this is taken for a mistyped year.
+pub const first_year = 2000
+
 // We don't know where the ship is, and the first clocks are 14 hours ahead of UTC.
 pub fn has_begun(date: time.Date, now: Moment) -> Bool { date <= time.date(now + 14h) }
 

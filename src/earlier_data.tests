@@ -1,6 +1,7 @@
 // Rows that an earlier release saved, and that no call could save today. So these tests build the
 // store by hand, and call the exports directly.
 import calls { Edit, Seen }
+import time
 import server/backend { Tx, fake_user }
 import server/private_rows { Private }
 import server/saved_state
@@ -77,4 +78,21 @@ test "a day that was removed before the upgrade can't be slipped back in, under 
   expect revisions_in(db) == [Revision { date: feb(2), first: none, present: slow.run }]
   db.change((draft, tx) => logbook.remove(ann, edit draft, edit tx, "v", Seen.of(slow)))
   expect revisions_in(db).is_empty()
+}
+
+test "a day with a mistyped year still opens, doesn't stop a paste, and can be corrected or removed" {
+  (ann, date) = (fake_user("ann"), time.Date.of(26, 12, 4) else never)
+  (typo, slower) = (LogEntry { ..entry(1, 288), date }, LogEntry { ..entry(1, 200), date })
+  var db = earlier_store(typo)
+  expect voyages.one(ann, db, "v").figures.days.map(day => day.date) == [date]
+  db.change((draft, tx) => {
+    expect logbook.add_all(ann, edit draft, edit tx, "v", [typo, entry(5, 300)]) == 1
+  })
+
+  db.change((draft, tx) => {
+    _ = logbook.correct(ann, edit draft, edit tx, "v", date, Edit.of(typo.run, slower.run))
+  })
+
+  db.change((draft, tx) => logbook.remove(ann, edit draft, edit tx, "v", Seen.of(slower)))
+  expect voyages.one(ann, db, "v").figures.days.map(day => day.date) == [feb(5)]
 }

@@ -2,7 +2,7 @@
 import calls { Edit, Seen }
 import time
 import server/backend { Tx, User }
-import ../share/days { Run, day_name, max_days }
+import ../share/days { Run, day_name, first_year, max_days }
 import ./access { Pass }
 import ./change_texts
 import ./history
@@ -60,6 +60,10 @@ fn check_can_log(date: time.Date, saved: Run?, day_count: Int, now: Moment) {
   name = day_name(date)
   if saved is not none {
     fail calls.invalid("{name} is already in the log. To correct it, use the button on its row.")
+  }
+
+  if date.year < first_year {
+    fail calls.invalid("{name} is before {first_year}. Check the year.")
   }
 
   if not days.has_begun(date, now) { fail calls.invalid("{name} hasn't happened yet.") }

@@ -159,10 +159,16 @@ test "a mistyped year is refused, whether it's typed or pasted" with scenarios, 
     id = open_voyage(ann)
     tab = ann.open_tab("/voyages/{id}")
     tab.type("Distance (nautical miles)", "288")
-    for (date, name) in [("0026-12-04", "4 Dec 0026"), ("1999-12-31", "31 Dec 1999")] {
+    for (date, reason) in [
+      ("0026-12-04", "Enter the year in full."),  // The field stops this one before it's sent.
+      ("1999-12-31", "31 Dec 1999 is before 2000. Check the year."),
+    ] {
       tab.type("Date", date)
       tab.click("Add day")
-      expect tab.is_visible("{name} is before 2000. Check the year.")
+      expect tab.is_visible(reason)
+      typo = LogEntry { ..entry(1, 288), date: time.Date.parse(date) else never }
+      expect ann.send(Server.logbook.add(id, typo)) fails e
+        and e.message.ends_with("Check the year.")
     }
 
     tab.type("Date", "2000-01-01")
