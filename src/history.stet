@@ -53,7 +53,11 @@ fn latest_message(db: State, pass: Pass) -> (Text, Int)? {
     if is_message_on(db, pass, key) { result is some(found) and key.1 <= found.1 }
   }
 
-  db.events.all_with_key(it => it.messages, pass.id).reversed().limit(1).keys().first()
+  for row in db.events.all_with_key(it => it.messages, pass.id).reversed() {
+    return some(row.key())
+  }
+
+  none
 }
 
 // The other side has sent a message beyond this side's mark, and this side has sent none since.

@@ -31,6 +31,7 @@ export mutation add_all(
   fresh = fresh_entries(entries, saved, db.runs.count_under(id), tx.now)
   for entry in fresh {
     invariant db.extends_log(old db, tx, id)
+    invariant db.keeps_first_runs(old db)
 
     add_entry(edit db, tx, pass, entry)
   }
@@ -46,6 +47,10 @@ fn fresh_entries(
   day_count: Int,
   now: Moment,
 ) -> List<LogEntry> {
+  claim if succeeds {
+    every entry in result { entry.date.year >= first_year }
+  }
+
   var fresh = List<LogEntry>()
   for i, entry in entries {
     if saved[i] == entry.run { continue }
@@ -74,7 +79,9 @@ fn check_can_log(date: time.Date, saved: Run?, day_count: Int, now: Moment) {
 
 fn add_entry(edit db: State, tx: Tx, pass: Pass, entry: LogEntry) {
   proved require db.voyages.row(pass.id)?.owner == pass.client_id()
+  proved require entry.date.year >= first_year
   claim db.extends_log(old db, tx, pass.id)
+  claim db.keeps_first_runs(old db)
 
   keep_first_run(edit db, pass, entry.date)
   db.runs.insert((pass.id, entry.date), pass.seal(RunRow { run: entry.run }))

@@ -2,6 +2,7 @@
 // In each, `self` is the state after a change.
 part of state
 
+import ../share/days { first_year }
 import ./change_texts
 
 // What's in a private row, whoever owns it.
@@ -101,6 +102,7 @@ pub spec fn State.extends_log(self, before: State, tx: saved_state.Tx, id: Str) 
       key.0 == id
         and added > 0
         and before.runs.row(key) is none
+        and key.1.year >= first_year
         and if change_texts.of_run(key.1, none, inside(@runs.row(key))?.run) returns text {
           @has_new_entry(before, id, text)
         }
@@ -116,6 +118,22 @@ proof fn log_extends_twice(first: State, second: State, third: State, tx: saved_
   require second.extends_log(first, tx, id) and third.extends_log(second, tx, id)
 
   claim third.extends_log(first, tx, id)
+}
+
+// An added date that had weather keeps its first figures. If it had none, it was removed before they
+// were kept, and they now say so.
+pub spec fn State.keeps_first_runs(self, before: State) -> Bool {
+  identical(@weather, before.weather) and every key: (Text, time.Date) {
+    is_first_change = before.weather.row(key) is not none and before.first_runs.row(key) is none
+    if identical(@first_runs.row(key), before.first_runs.row(key)) {
+      not is_first_change or identical(@runs.row(key), before.runs.row(key))
+    } else {
+      is_first_change
+        and before.runs.row(key) is none
+        and inside(@first_runs.row(key)) is some(first)
+        and first.run is none
+    }
+  }
 }
 
 pub spec fn State.extends_weather(self, before: State, tx: saved_state.Tx, id: Str) -> Bool {

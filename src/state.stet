@@ -126,7 +126,23 @@ fn State.revisions(self, reader: Reader, voyage_id: Str) -> List<Revision> {
     present: @runs.get(key).map(found => unseal(found, reader).run),
   })
 
-  changed_once.filter(revision => revision.first != revision.present)
+  prove every j in 0..changed_once.size {
+    every i in 0..j { changed_once[i].date < changed_once[j].date }
+  }
+
+  prove every date: time.Date {
+    if @first_runs.row((voyage_id, date)) is not none {
+      any revision in changed_once { revision.date == date }
+    }
+  }
+
+  prove every revision in changed_once { @is_as_saved(reader, voyage_id, revision) }
+  revised = changed_once.filter(revision => revision.first != revision.present)
+  prove every j in 0..revised.size {
+    every i in 0..j { revised[i].date < revised[j].date }
+  }
+
+  revised
 }
 
 // Each date in the voyage's log comes once, in order, with what's saved for that date.
@@ -162,13 +178,16 @@ pub spec fn State.are_revisions_of(
 
   are_in_order = every i in 1..revisions.size { revisions[i - 1].date < revisions[i].date }
   are_as_saved = every revision in revisions {
-    @first_runs.row((voyage_id, revision.date))?.read(reader) is some(first)
-      and first.run == revision.first
-      and @runs.row((voyage_id, revision.date))?.read(reader)?.run == revision.present
-      and revision.first != revision.present
+    @is_as_saved(reader, voyage_id, revision) and revision.first != revision.present
   }
 
   has_every_date and are_in_order and are_as_saved
+}
+
+spec fn State.is_as_saved(self, reader: Reader, voyage_id: Str, revision: Revision) -> Bool {
+  @first_runs.row((voyage_id, revision.date))?.read(reader) is some(first)
+    and first.run == revision.first
+    and @runs.row((voyage_id, revision.date))?.read(reader)?.run == revision.present
 }
 
 pub fn unseal<T: Copy + Owned>(stored: Private<T>, reader: Reader) -> T {
