@@ -14,6 +14,7 @@ import uuid
 LOG = pathlib.Path("server.log")
 PASSWORD = "a-password-for-this-test"
 DATES = [str(datetime.date(2024, 1, 1) + datetime.timedelta(days)) for days in range(366)]
+FIRST, PRESENT = {"miles": 310, "hours": 24}, {"miles": 300, "hours": 24}
 
 
 class Person:
@@ -65,12 +66,14 @@ def report_on(client, analyst, dates):
     terms = {"speed": 13, "max_wind": 4, "max_waves": 1.25}
     names = {field: "Å" * 60 for field in ["ship", "company", "from_port", "to_port"]}
     voyage = client.call("voyages/open", charter={**names, "terms": terms})
-    runs = [{"date": date, "run": {"miles": 300, "hours": 24}} for date in dates]
+    runs = [{"date": date, "run": FIRST} for date in dates]
     client.call("logbook/add_all", id=voyage, entries=runs)
     for entry in runs:
         fuss_over(client, voyage, entry)
     weather = [{"date": date, "weather": {"wind": 4, "waves": 1.25}} for date in dates]
     analyst.call("weather/add_all", id=voyage, entries=weather)
+    for date in dates:
+        client.call("logbook/correct", id=voyage, date=date, change={"was": FIRST, "now": PRESENT})
     seen = {"figures": analyst.call("voyages/one", id=voyage)["figures"], "earlier_reports": 0}
     number = analyst.call("reports/issue", id=voyage, seen=seen, remarks="🌊" * 2000)
     return client.call("reports/one", id=voyage, number=number)["report"]
@@ -94,6 +97,8 @@ def main():
         assert [day["standing"] for day in report["working"]["days"]] == ["counts"] * 366
         times = {"knots": 0.5, "time_taken": 8784, "time_promised": 8446.15}
         assert report["working"]["shortfall"] == times, report["working"]["shortfall"]
+        revised = [{"date": date, "first": FIRST, "present": PRESENT} for date in DATES]
+        assert report["figures"]["revisions"] == revised
     finally:
         server.terminate()
         server.wait()
