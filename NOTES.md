@@ -1,20 +1,14 @@
 # Notes
 
 ## Open questions
-- **May a client change the log or the terms after seeing the weather? Please decide before the next release.** Today they can, and so can steer the verdict. Removing a fast last day from the tests' voyage raises its claim from $1,500 to $2,348, and on another it turned a kept promise into a missed one. Only the history shows that, since a report lists just the dates skipped between its first and last days. The alternatives are to need an analyst for such changes once there's weather, or to list them on the report.
-- **Should anyone be able to join?** They can today. Each account can store about 50 MB and put 50 voyages in the queue before the firm does anything, so someone with many addresses could still fill the server. Disabling an account leaves its voyages, which only it can delete. The alternatives are invitations only (share/joining.stet), or letting an admin delete voyages that have no weather.
-- **Should a message stay flagged until it's answered?** Today any change by the other side clears the flag. So "wait, day 2 is wrong" can go unread if it comes while an analyst is typing the weather. The alternative is that only a reply clears it, even for a "thanks".
-- **Is a client one account, or a whole company?** The brief says that clients can't see others' voyages, so a voyage belongs to the one account that opened it. Colleagues don't share voyages.
-- **Who enters the terms of the deal?** The client does, when they open the voyage. They or an analyst can correct them, but once a report is out only an analyst can.
-- **Does "about 13 knots" allow a margin?** None is applied, and nor is any correction for currents. If the deal has a margin, enter the speed with it taken off.
-- **What if a ship crosses the date line and has one date twice?** A voyage has one entry for each date, so its log has to be kept by UTC days.
+There are none.
 
 ## Rules that always hold
 A *client* hires ships. An *analyst* works for the firm. An *admin* is an analyst who also gives out roles.
 
 Who may see and do what:
 - A client sees only their own voyages, and can't tell that anyone else's exist. Analysts see them all.
-- Only a client opens a voyage.
+- Only a client opens a voyage, and they enter its terms. A client is one account, so colleagues don't share voyages.
 - Only a voyage's client enters, corrects or removes its days' distances and hours, or says whether its ship has arrived.
 - Only an analyst enters or changes the weather, or issues a report.
 - Nobody judges their own voyage. A client who becomes an analyst is still the client of the voyages that they opened.
@@ -27,6 +21,7 @@ How a voyage is judged:
 - A day counts only when both its wind and its waves are within that voyage's limits. Exactly on a limit is within it. A day with no weather yet doesn't count.
 - The good weather speed is the distance of the days that count, divided by their hours.
 - The hours lost are the time that the whole distance takes at that speed, less the time that it takes at the promised speed. A ship that keeps its promise loses none.
+- No margin is allowed on the promised speed, and no correction is made for currents.
 - If no day counts, there's no verdict: no speed, and no hours lost.
 
 Revised dates:
@@ -41,6 +36,7 @@ Reports:
 
 ## Other rules that a user would notice
 - Distances are in nautical miles, speeds in knots, wind in Beaufort force and waves in meters. A distance can have one decimal place, a force none, and the rest two.
+- A log has one entry for each UTC date, even if the ship crosses the date line.
 - A day has more than 0 and at most 25 hours, since a ship's clocks go back as it sails west. It can't average over 50 knots. It may have no distance, and still counts if it's calm.
 - A day from before 2000 can't be logged again once it's removed. So if it had weather, it stays in the list of revised dates.
 - A day can't be logged before its date has begun somewhere on Earth. A voyage has at most 366 days.
@@ -50,7 +46,7 @@ Reports:
 - Removing a day leaves its weather, which applies again if that date is logged again.
 - A report is marked as interim unless the client had marked the ship as arrived. The log can still be corrected after that.
 - A log may skip dates, as for days in port. The voyage and its reports list the dates that were skipped between its first and last days.
-- A report's spreadsheet has its remarks and its screen's warnings, as they stood when it was downloaded.
+- A report's spreadsheet has its remarks, its revised dates and its screen's warnings, as they stood when it was downloaded.
 - A message is flagged for the other side until that side replies or presses "Mark as read", and nothing else clears it. Any analyst acts for the firm.
 - Marking covers only the messages that were on that screen, but a reply covers all that came before it. A mark isn't put in the history, and the sender isn't told of it.
 - An entry in a history keeps the name that its author had then, and shows their present name too if that's different. Entries from before names were saved with them have only the present one.

@@ -120,8 +120,8 @@ proof fn log_extends_twice(first: State, second: State, third: State, tx: saved_
   claim third.extends_log(first, tx, id)
 }
 
-// An added date that had weather keeps its first figures. If it had none, it was removed before they
-// were kept, and they now say so.
+// An added date that had weather keeps its first figures. If it had none, it was removed before
+// they were kept, and they now say so.
 pub spec fn State.keeps_first_runs(self, before: State) -> Bool {
   identical(@weather, before.weather) and every key: (Text, time.Date) {
     is_first_change = before.weather.row(key) is not none and before.first_runs.row(key) is none
