@@ -10,32 +10,45 @@ Who may see and do what:
 - A client sees only their own voyages, and can't tell that anyone else's exist. Analysts see them all.
 - Only a client opens a voyage, and they enter its terms. A client is one account, so colleagues don't share voyages.
 - Only a voyage's client enters, corrects or removes its days' distances and hours, or says whether its ship has arrived.
-- Only an analyst enters or changes the weather, or issues a report.
+- Only an analyst enters or changes the weather or a current, sets a day aside, brings one back, or issues a report.
 - Nobody judges their own voyage. A client who becomes an analyst is still the client of the voyages that they opened.
-- Once a voyage has any weather, only an analyst can change its details or its terms. Weather can be corrected, but never removed.
+- Once a voyage has any weather, only an analyst can change its details or its terms, which include the margin and the rule on currents. Wind and waves are enough for that. Weather and currents can be corrected, but never removed.
 - A voyage can be deleted only before it has any weather, and only by its client, or by an admin while that client's account is disabled.
 - Every change to a voyage is added to its history, with who made it and when. Only the two sides can read that or add to it, and nobody can rewrite it.
 - A voyage never passes to another client, and keeps the time that it was opened.
 
 How a voyage is judged:
-- A day counts only when both its wind and its waves are within that voyage's limits. Exactly on a limit is within it. A day with no weather yet doesn't count.
+- A day counts exactly when its wind and its waves are both within that voyage's limits, it isn't set aside, and it satisfies the rule on currents. Exactly on a limit is within it. Every other day shows why not.
+- The *speed to meet* is the promised speed less any margin, and is at least 1 knot. The promise is always stated as written, with its margin.
 - The good weather speed is the distance of the days that count, divided by their hours.
-- The hours lost are the time that the whole distance takes at that speed, less the time that it takes at the promised speed. A ship that keeps its promise loses none.
-- No margin is allowed on the promised speed, and no correction is made for currents.
+- The hours lost are the time that the whole distance takes at that speed, less the time that it takes at the speed to meet. A ship that makes that speed has kept its promise, and loses none.
+- The whole distance and each day's own speed are as logged, whatever the currents, and whichever days are set aside.
 - If no day counts, there's no verdict: no speed, and no hours lost.
+- With no margin, currents ignored and nothing set aside, every answer is what it was before the app had those.
+
+Currents, which are plus when they help the ship. The terms choose one rule:
+- *Ignored*, the default: they affect no sum.
+- *Corrected for*: each counting day's current times its hours comes off its distance, unrounded, before the good weather speed is found. If those distances total 0 or less, the ship didn't move.
+- *No adverse current*: a day with a current below 0 doesn't count, and nothing is corrected.
+- A day is *awaiting weather* if it has no wind and waves, or if it has no current under either of the last two rules. That goes for a stormy day too, and for one that's set aside. It doesn't count, and keeps its voyage in the queue.
+
+Days set aside:
+- An analyst can set aside a logged day that has wind and waves, with a reason that both sides see in full. They can change the reason, or bring the day back.
+- That belongs to the date, so it outlasts corrections, removal and logging again. It doesn't make the date revised.
 
 Revised dates:
-- A date is *revised* while its distance or hours differ from what they were when it first got weather, or while it's removed. Only putting those figures back ends that.
+- A date is *revised* while its distance or hours differ from what they were when it first got its wind and waves, or while it's removed. Only putting those figures back ends that.
 - A voyage lists exactly its revised dates, in order, each with its first figures and its present ones. The sums use the present ones.
 
 Reports:
-- A report has the voyage's figures and its list of revised dates as they stood when it was issued, which are the ones that the analyst was looking at. A change to either puts it out of date.
-- A report keeps which of its days count, its working and its price, even if the firm later changes its sums.
+- A report has the voyage's figures and its list of revised dates as they stood when it was issued, which are the ones that the analyst was looking at. A change to either puts it out of date. The figures include the terms, each current, and each reason for setting a day aside.
+- A report keeps which of its days count, its speed to meet, its correction, its working and its price, even if the firm later changes its sums.
 - An issued report is never changed or removed. A correction is a new report, with the next number.
-- A report isn't issued until the voyage has a day, and every day has its weather.
+- A report isn't issued until the voyage has a day, and no day is awaiting weather.
 
 ## Other rules that a user would notice
 - Distances are in nautical miles, speeds in knots, wind in Beaufort force and waves in meters. A distance can have one decimal place, a force none, and the rest two.
+- A margin is from 0 to 2 knots, and blank is none. A current is from -5 to 5 knots, and blank isn't zero. A reason for setting a day aside has up to 200 characters, and can't be blank.
 - A log has one entry for each UTC date, even if the ship crosses the date line.
 - A day has more than 0 and at most 25 hours, since a ship's clocks go back as it sails west. It can't average over 50 knots. It may have no distance, and still counts if it's calm.
 - A day from before 2000 can't be logged again once it's removed. So if it had weather, it stays in the list of revised dates.
@@ -43,13 +56,16 @@ Reports:
 - A client can have at most 50 voyages that have no weather yet. Their changes and messages on one voyage can come to about 1 MB, which is some 4,000 changes, and any more are refused. Analysts have no limit.
 - Speeds and hours are shown to the nearest hundredth, but the verdict and the hours lost come from unrounded figures. The price is for the hours as they're shown.
 - If the ship didn't move on any day that counts, it missed its promise, but the hours lost can't be worked out.
-- Removing a day leaves its weather, which applies again if that date is logged again.
+- Removing a day leaves its weather, which applies again if that date is logged again. Until then it can't be given a current, set aside or brought back.
+- A day that fails in several ways shows the first of these: awaiting weather, over a limit, against the current. If it's set aside, it always shows that too.
+- The screens and the spreadsheet show a margin, currents and days set aside only for a voyage that has them. A margin of 0 that was typed is shown as written.
 - A report is marked as interim unless the client had marked the ship as arrived. The log can still be corrected after that.
 - A log may skip dates, as for days in port. The voyage and its reports list the dates that were skipped between its first and last days.
-- A report's spreadsheet has its remarks, its revised dates and its screen's warnings, as they stood when it was downloaded.
+- A report's spreadsheet has its totals, its hire, any correction for currents, its remarks, its revised dates and its screen's warnings, as they stood when it was downloaded.
 - A message is flagged for the other side until that side replies or presses "Mark as read", and nothing else clears it. Any analyst acts for the firm.
 - Marking covers only the messages that were on that screen, but a reply covers all that came before it. A mark isn't put in the history, and the sender isn't told of it.
 - An entry in a history keeps the name that its author had then, and shows their present name too if that's different. Entries from before names were saved with them have only the present one.
 - A paste adds all of its rows or none, and never overwrites a day. Its dates are written as 2027-02-28.
+- A paste of weather may have the current as a fourth column. That fills in a missing current if the row's wind and waves are those that are saved. A row with no current leaves a saved one alone.
 - When an admin is disabled or demoted, anyone whom they'd invited as an analyst or an admin, and who hasn't accepted yet, loses their invitation.
 - A client is mailed a link to each new report, unless their account is disabled when it's issued. The mail has no figures.
