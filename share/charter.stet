@@ -1,5 +1,5 @@
 // The deal under which a ship is hired for a voyage.
-import ./measures { DailyHire, PromisedSpeed, WaveHeight, WindForce }
+import ./measures { DailyHire, Margin, PromisedSpeed, WaveHeight, WindForce }
 
 pub type Name = Text
   where not it.is_blank() and it.char_count() <= 60, "Enter a name of up to 60 characters."
@@ -10,6 +10,17 @@ pub data Terms {
   max_wind: WindForce,
   max_waves: WaveHeight,
   daily_hire: DailyHire?,
+  margin: Margin? = none,  // What the deal allows for the word "about".
+}
+  where leaves_a_knot(speed, margin),
+    "The promised speed less the margin has to be at least 1 knot."
+
+pub fn leaves_a_knot(speed: PromisedSpeed, margin: Margin?) -> Bool { speed - (margin else 0) >= 1 }
+
+pub fn Terms.speed_to_meet(self) -> PromisedSpeed {
+  claim result.units == @speed.units - (@margin?.units else 0)
+
+  @speed - (@margin else 0)
 }
 
 pub data Charter { ship: Name, company: Name, from_port: Name, to_port: Name, terms: Terms }

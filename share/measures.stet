@@ -7,6 +7,7 @@ pub type Miles = Decimal(1)
 pub type Hours = Decimal(2)
 
 pub type PromisedSpeed = Knots where 1 <= it <= 50, "Enter a speed from 1 to 50 knots."
+pub type Margin = Knots where 0 <= it <= 2, "Enter a margin from 0 to 2 knots."
 pub type WindForce = Int where 0 <= it <= 12, "Enter a Beaufort force from 0 to 12."
 pub type WaveHeight = Meters where 0 <= it <= 30, "Enter a wave height from 0 to 30 meters."
 pub type DayMiles = Miles where 0 <= it <= 1_250, "Enter a distance from 0 to 1,250 miles."

@@ -17,7 +17,7 @@ pub fn assess(terms: Terms, days: [Day]) -> Assessment {
   claim result.is_right_for(terms, days)
 
   (whole, good) = (add_up(days), add_up(days.filter(day => day.counts(terms))))
-  verdict = if good.days > 0 { some(judge(terms.speed, good, whole.miles)) } else { none }
+  verdict = if good.days > 0 { some(judge(terms.speed_to_meet(), good, whole.miles)) } else { none }
   Assessment { whole, good, verdict }
 }
 
@@ -31,18 +31,18 @@ fn add_up(days: [Day]) -> Totals {
   }
 }
 
-fn judge(promised: PromisedSpeed, good: Totals, distance: Miles) -> Verdict {
-  claim is_fair(result, promised, good, distance)
+fn judge(to_meet: PromisedSpeed, good: Totals, distance: Miles) -> Verdict {
+  claim is_fair(result, to_meet, good, distance)
 
   speed = measures.speed(good.miles, good.hours)
   if good.miles == 0 { return Verdict { speed, outcome: :stood_still } }
 
   // This is how much farther the ship should have gone on its good days.
-  shortfall = promised.units * good.hours.units - good.miles.units * speed_scale
+  shortfall = to_meet.units * good.hours.units - good.miles.units * speed_scale
   if shortfall <= 0 { return Verdict { speed, outcome: :kept } }
 
   // The two times are subtracted as one fraction, so that the answer is rounded only once.
-  lost = divide_to_nearest(distance.units * shortfall, good.miles.units * promised.units)
+  lost = divide_to_nearest(distance.units * shortfall, good.miles.units * to_meet.units)
   Verdict { speed, outcome: :missed(Hours.units(lost)) }
 }
 
@@ -72,7 +72,7 @@ pub spec fn Assessment.is_right_for(self, terms: Terms, days: [Day]) -> Bool {
   are_totals_of(@whole, days)
     and are_totals_of(@good, days.filter(day => day.counts(terms)))
     and (@verdict is none) == none_counts
-    and if @verdict is some(found) { is_fair(found, terms.speed, @good, @whole.miles) }
+    and if @verdict is some(found) { is_fair(found, terms.speed_to_meet(), @good, @whole.miles) }
 }
 
 spec fn are_totals_of(totals: Totals, days: [Day]) -> Bool {
@@ -87,9 +87,9 @@ pub spec fn is_nearest(rounded: Int, numerator: Int, denominator: Int) -> Bool {
 }
 
 // In hundredths, the exact speed is 1000 × miles / hours. The voyage takes distance × hours / miles
-// at that speed, and 1000 × distance / knots at the promised one.
-spec fn is_fair(verdict: Verdict, promised: Knots, good: Totals, distance: Miles) -> Bool {
-  (miles, hours, knots) = (good.miles.units, good.hours.units, promised.units)
+// at that speed, and 1000 × distance / knots at the speed to meet.
+spec fn is_fair(verdict: Verdict, to_meet: Knots, good: Totals, distance: Miles) -> Bool {
+  (miles, hours, knots) = (good.miles.units, good.hours.units, to_meet.units)
   is_slow = 1_000 * miles < knots * hours
   extra_time = distance.units * hours * knots - 1_000 * distance.units * miles
   is_nearest(verdict.speed.units, 1_000 * miles, hours) and match verdict.outcome {
@@ -110,15 +110,15 @@ pub proof fn a_storm_never_lowers_the_speed(terms: Terms, days: [Day], with_stor
   claim assess(terms, with_storm).good == assess(terms, days).good
 }
 
-// An owner is never charged for a ship that made its speed on every day that counts.
+// An owner is never charged for a ship that made the speed to meet on every day that counts.
 pub proof fn a_ship_that_keeps_up_loses_nothing(terms: Terms, days: [Day]) {
   require every day in days {
-    if day.counts(terms) { keeps_up(day, terms.speed) }
+    if day.counts(terms) { keeps_up(day, terms.speed_to_meet()) }
   }
 
   claim if assess(terms, days).verdict is some(found) { found.outcome is :kept }
 
-  totals_keep_up(days.filter(day => day.counts(terms)), terms.speed)
+  totals_keep_up(days.filter(day => day.counts(terms)), terms.speed_to_meet())
 }
 
 spec fn keeps_up(day: Day, promised: Knots) -> Bool {

@@ -75,6 +75,7 @@ test "agrees with the sum as it's done on a calculator" (terms: Terms, days: Lis
   expect (as_float(verdict.speed) - miles / hours).abs() < 0.00501
   expect (verdict.hours_lost() is none) == (miles == 0.0)
   lost = verdict.hours_lost() else return
-  expected = max(0.0, distance / (miles / hours) - distance / as_float<Knots>(terms.speed))
+  to_meet = as_float<Knots>(terms.speed) - as_float<Knots>(terms.margin else 0)
+  expected = max(0.0, distance / (miles / hours) - distance / to_meet)
   expect (as_float(lost) - expected).abs() < 0.00501
 }

@@ -7,41 +7,46 @@ import ./performance { Assessment, hire_for, is_nearest }
 
 pub data WorkedDay { speed: Knots, standing: Standing }
 
-// How far a ship was under its promise, and how long the whole voyage takes at each speed.
+// How far a ship was under the speed to meet, and how long the whole voyage takes at each speed.
 pub data Shortfall { knots: Knots, time_taken: Hours, time_promised: Hours }
 
 pub data Working {
   days: List<WorkedDay>,  // One for each of the figures' days.
   gaps: List<Gap>,
   shortfall: Shortfall?,
-  hire_lost: Int?,  // In dollars.
+  hire_lost: Int?,               // In dollars.
+  speed_to_meet: Knots? = none,  // With no margin there's only the promise.
 }
 
 pub fn work_out(figures: Figures, found: Assessment) -> Working {
   spec terms = figures.charter.terms
   claim result.days.size == figures.days.size
   claim every i, day in figures.days { result.days[i].is_right_for(day, terms) }
-  claim is_shortfall_of(result.shortfall, found, terms.speed)
+  claim result.speed_to_meet
+    == if terms.margin is none { none } else { some(terms.speed_to_meet()) }
+  claim is_shortfall_of(result.shortfall, found, terms.speed_to_meet())
   claim is_price_of(result.hire_lost, found, terms)
 
+  to_meet: Knots = figures.charter.terms.speed_to_meet()
   Working {
     days: figures.days.map(day => WorkedDay {
       speed: day.run.speed(),
       standing: day.standing(figures.charter.terms),
     }),
     gaps: figures.gaps(),
-    shortfall: shortfall_of(found, figures.charter.terms.speed),
+    shortfall: shortfall_of(found, to_meet),
     hire_lost: price_of(found, figures.charter.terms),
+    speed_to_meet: figures.charter.terms.margin.map(_ => to_meet),
   }
 }
 
-fn shortfall_of(found: Assessment, promised: Knots) -> Shortfall? {
+fn shortfall_of(found: Assessment, to_meet: Knots) -> Shortfall? {
   verdict = try found.verdict
   if verdict.outcome is not :missed(_) { return none }
   Shortfall {
-    knots: promised - verdict.speed,
+    knots: to_meet - verdict.speed,
     time_taken: found.good.time_for(found.whole.miles),
-    time_promised: measures.time_for(found.whole.miles, promised),
+    time_promised: measures.time_for(found.whole.miles, to_meet),
   }
 }
 
@@ -63,14 +68,14 @@ spec fn WorkedDay.is_right_for(self, day: Day, terms: Terms) -> Bool {
   }
 }
 
-spec fn is_shortfall_of(shortfall: Shortfall?, found: Assessment, promised: Knots) -> Bool {
+spec fn is_shortfall_of(shortfall: Shortfall?, found: Assessment, to_meet: Knots) -> Bool {
   verdict = found.verdict else return shortfall is none
   if verdict.outcome is not :missed(_) { return shortfall is none }
   (distance, good) = (found.whole.miles.units, found.good)
   shortfall is some(short)
-    and short.knots.units == promised.units - verdict.speed.units
+    and short.knots.units == to_meet.units - verdict.speed.units
     and is_nearest(short.time_taken.units, distance * good.hours.units, good.miles.units)
-    and is_nearest(short.time_promised.units, 1_000 * distance, promised.units)
+    and is_nearest(short.time_promised.units, 1_000 * distance, to_meet.units)
 }
 
 // A day has 2,400 hundredths of an hour.

@@ -100,6 +100,7 @@ fn sail_and_report(client: TestClient, analyst: TestClient, name: Str) {
   charter = analyst.send(Server.voyages.one(id)).figures.charter
   var faster = copy charter
   faster.terms.speed = 14
+  faster.terms.margin = 0.5
   _ = analyst.send(Server.voyages.amend(id, Edit.of(charter, faster)))
   analyst.send(Server.history.send(id, "To {name}"))
   client.send(Server.history.mark_read(id, client.send(Server.history.list(id)).size))

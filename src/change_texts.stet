@@ -2,7 +2,7 @@
 import time
 import ../share/charter { Charter }
 import ../share/days { Run, Weather, day_name }
-import ../share/measures { DailyHire }
+import ../share/measures { DailyHire, Margin }
 
 pub const opened = "Opened the voyage."
 
@@ -18,6 +18,7 @@ pub fn amended(was: Charter, now: Charter) -> List<Text> {
   compare(edit texts, "the port of departure", was.from_port, now.from_port, name => name)
   compare(edit texts, "the port of arrival", was.to_port, now.to_port, name => name)
   compare(edit texts, "the promised speed", from.speed, to.speed, speed => "{speed} kn")
+  compare(edit texts, "the margin", from.margin, to.margin, margin_in_words)
   compare(edit texts, "the wind limit", from.max_wind, to.max_wind, wind => "force {wind}")
   compare(edit texts, "the wave limit", from.max_waves, to.max_waves, waves => "{waves} m")
   compare(edit texts, "the daily hire", from.daily_hire, to.daily_hire, hire_in_words)
@@ -27,6 +28,8 @@ pub fn amended(was: Charter, now: Charter) -> List<Text> {
 fn compare<T: Equal>(edit texts: List<Text>, what: Str, was: T, now: T, in_words: fn(T) -> Text) {
   if was != now { texts.push(changed(what, in_words(was), in_words(now))) }
 }
+
+fn margin_in_words(margin: Margin?) -> Text { margin.map(knots => "{knots} kn") else "none" }
 
 fn hire_in_words(hire: DailyHire?) -> Text { hire.map(rate => "${rate.with_commas()}") else "none" }
 

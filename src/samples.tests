@@ -1,5 +1,6 @@
 // The voyage that most tests use, and their helpers. A scene starts on 1 March 2027.
 import calls { Edit, ExportCall, Seen }
+import csv
 import test_tabs { BrowserTab, css }
 import time
 import server/scenarios { TestClient }
@@ -62,6 +63,13 @@ pub fn set_weather(id: Str, day: Int, wind: WindForce, waves: WaveHeight) -> Exp
   Server.weather.set(id, feb(day), Edit<Weather?>.of(none, Weather { wind, waves }))
 }
 
+// Makes a change to the voyage's terms as they stand.
+pub fn change_terms(caller: TestClient, id: Str, change: fn(Terms) -> Terms) {
+  charter = caller.send(Server.voyages.one(id)).figures.charter
+  amended = Charter { ..charter, terms: change(charter.terms) }
+  _ = caller.send(Server.voyages.amend(id, Edit.of(charter, amended)))
+}
+
 // The call that issues a report on the voyage as `viewer` sees it now.
 pub fn issuing(viewer: TestClient, id: Str, remarks: Str = "") -> ExportCall<Int> {
   voyage = viewer.send(Server.voyages.one(id))
@@ -76,4 +84,15 @@ pub fn days_of(viewer: TestClient, id: Str) -> List<Day> {
 // Returns the cells in one row of the screen's table, counting from 1.
 pub fn row_of(tab: BrowserTab, number: Int) -> List<Text> {
   tab.texts(css("tbody tr[aria-rowindex='{number + 1}'] > *"))
+}
+
+// Returns the good days, the speed, the hours lost and their hire, as the screen has them.
+pub fn key_figures(tab: BrowserTab) -> List<Text> { tab.texts(css(".verdict dt + dd")) }
+
+// Downloads the spreadsheet from a report's screen, and returns its rows with | between the cells.
+pub fn spreadsheet(tab: BrowserTab) -> List<Text> {
+  tab.click("Spreadsheet")
+  text = tab.downloads().last()?.text() else panic("a file was downloaded")
+  rows = csv.rows(text, ',') catch _ { panic("it's a spreadsheet") }
+  rows.map(cells => cells.join("|"))
 }

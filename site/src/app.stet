@@ -2,6 +2,7 @@
 // import that file here.
 import calls { CallError }
 import site
+import ../../share/charter { Terms }
 import ../../share/days { Day }
 import ../../share/figures { Figures }
 import ../../share/measures
@@ -19,6 +20,7 @@ import ./welcome { Welcome }
 // price. So a report's screen and its spreadsheet have to use what the report saved.
 claim never uses Day.standing except [voyage_screen.VoyageScreen]
 claim never uses measures.divide_to_nearest except [voyage_screen.VoyageScreen]
+claim never uses Terms.speed_to_meet except [voyage_screen.VoyageScreen]
 claim never uses Figures.gaps except [voyage_screen.VoyageScreen]
 
 // The page's settings, which an ordinary app leaves as they are.

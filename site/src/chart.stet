@@ -5,21 +5,23 @@ import zone
 import ../../share/days { Day, day_name }
 import ../../share/figures { Figures }
 import ../../share/measures { Knots }
-import ../../share/working { WorkedDay }
+import ../../share/working { WorkedDay, Working }
 
 // `average` is the good weather speed, if there is one.
-pub view VoyageChart(figures: Figures, worked: List<WorkedDay>, average: Knots?) {
-  terms = figures.charter.terms
+pub view VoyageChart(figures: Figures, working: Working, average: Knots?) {
+  (terms, worked) = (figures.charter.terms, working.days)
 
   <figure class="chart" class.dense={figures.days.size > 45}>
     <figcaption>
       <span class="key band-key">"Day that counts"</span>
-      <span class="key limit-key">"Promise or limit"</span>
+      <span class="key limit-key">
+        if terms.margin is none { "Promise or limit" } else { "Speed to meet, or limit" }
+      </span>
       if average is not none {
         <span class="key average-key">"Good weather speed"</span>
       }
     </figcaption>
-    <SpeedPlot figures={figures} worked={worked} average={average}/>
+    <SpeedPlot figures={figures} working={working} average={average}/>
     <WeatherPlot
       worked={worked}
       name="Wind"
@@ -55,8 +57,8 @@ fn percent(amount: F64) -> Text { "{amount.to_fixed(2)}%" }
 const knot = 100
 
 // Half a knot matters, so the scale covers just the whole knots around the speeds.
-fn speed_scale(promised: Knots, worked: [WorkedDay]) -> Scale {
-  var low = promised.units, high = low
+fn speed_scale(to_meet: Knots, worked: [WorkedDay]) -> Scale {
+  var low = to_meet.units, high = low
   for day in worked {
     low = min(low, day.speed.units)
     high = max(high, day.speed.units)
@@ -65,15 +67,17 @@ fn speed_scale(promised: Knots, worked: [WorkedDay]) -> Scale {
   Scale { low: low / knot * knot, high: (high / knot + 1) * knot }
 }
 
-view SpeedPlot(figures: Figures, worked: List<WorkedDay>, average: Knots?) {
-  (days, terms) = (figures.days, figures.charter.terms)
-  scale = speed_scale(terms.speed, worked)
+view SpeedPlot(figures: Figures, working: Working, average: Knots?) {
+  (days, terms, worked) = (figures.days, figures.charter.terms, working.days)
+  to_meet = working.speed_to_meet else terms.speed
+  scale = speed_scale(to_meet, worked)
+  allowance = terms.margin.map(margin => " less {margin}, so {to_meet} to meet") else ""
 
-  <h3>"Speed " <small>"in knots, promised {terms.speed}"</small></h3>
+  <h3>"Speed " <small>"in knots, promised {terms.speed}{allowance}"</small></h3>
   <svg class="speed" role="img" aria-label="Speed by day">
     <Bands worked={worked}/>
     <Ticks scale={scale}/>
-    <Level class="limit" y={scale.y(terms.speed.units)}/>
+    <Level class="limit" y={scale.y(to_meet.units)}/>
     if average is some(speed) {
       <Level class="average" y={scale.y(speed.units)}/>
     }

@@ -118,6 +118,9 @@ view CharterFields(edit draft: Draft<Charter>) {
       inputmode="decimal"
       required
     />
+    <Field label="Margin (knots, optional)" value={edit @draft.terms.margin} inputmode="decimal"/>
+  </div>
+  <div class="columns fields">
     <Field
       label="Wind limit (Beaufort)"
       value={edit @draft.terms.max_wind}
@@ -132,7 +135,7 @@ view CharterFields(edit draft: Draft<Charter>) {
     />
   </div>
   <small class="muted">
-    "If the deal says “about”, take its margin off the speed. Douglas sea state 3 means waves of up to 1.25 meters."
+    "Enter the speed as it's written. If the deal says “about”, enter its margin too. Douglas sea state 3 means waves of up to 1.25 meters."
   </small>
   <hgroup>
     <h2>"The hire"</h2>

@@ -40,7 +40,7 @@ pub view DaysPanel(voyage: ShownVoyage, found: Assessment, working: Working) {
         <p>"No days have been logged yet."</p>
       </div>
     } else {
-      <VoyageChart figures={@figures} worked={working.days} average={found.verdict?.speed}/>
+      <VoyageChart figures={@figures} working={working} average={found.verdict?.speed}/>
       <DayTable
         figures={@figures}
         working={working}

@@ -25,12 +25,17 @@ pub fn csv_text(shown: ShownReport) -> Text {
 
 fn facts(report: Report) -> List<(Text, Text)> {
   (charter, verdict) = (report.figures.charter, report.found.verdict)
-  [
+  var rows: List<(Text, Text)> = [
     ("Ship", charter.ship),
     ("Route", charter.route()),
     (wording.report_kind(report.figures), "{report.number}"),
     ("Issued", wording.moment(report.issued_at)),
     ("Promised speed (kn)", "{charter.terms.speed}"),
+  ]
+
+  if charter.terms.margin is some(margin) { rows.push(("Margin (kn)", "{margin}")) }
+  if report.working.speed_to_meet is some(speed) { rows.push(("Speed to meet (kn)", "{speed}")) }
+  rows + [
     ("Wind limit (Bft)", "{charter.terms.max_wind}"),
     ("Wave limit (m)", "{charter.terms.max_waves}"),
     ("Verdict", wording.headline(verdict)),

@@ -69,8 +69,8 @@ view ReportSheet(report: Report) {
     if not report.remarks.is_blank() {
       <section><h2>"The analyst's remarks"</h2><p class="typed">{report.remarks}</p></section>
     }
-    <VoyageChart figures={figures} worked={working.days} average={found.verdict?.speed}/>
+    <VoyageChart figures={figures} working={working} average={found.verdict?.speed}/>
     <DayTable figures={figures} working={working}/>
-    <WorkingSteps found={found} working={working} promised={figures.charter.terms.speed}/>
+    <WorkingSteps figures={figures} found={found} working={working}/>
   </article>
 }

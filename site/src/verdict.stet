@@ -1,7 +1,6 @@
 // What a voyage's figures come to, and the sums behind that.
 import icons { Icon }
 import ../../share/figures { Figures }
-import ../../share/measures { Knots }
 import ../../share/performance { Assessment, Verdict }
 import ../../share/working { Working }
 import ./wording { amount }
@@ -31,13 +30,14 @@ pub view VerdictCard(figures: Figures, found: Assessment, working: Working, capt
 }
 
 fn explanation(figures: Figures, found: Assessment, working: Working) -> Text {
-  promised = figures.charter.terms.speed
   verdict = found.verdict else return why_no_verdict(figures)
+  target = working.speed_to_meet.map(speed => "the {speed} knots that it had to meet")
   if working.shortfall is some(short) {
     knots = if short.knots == 0 { "less than 0.01" } else { "{short.knots}" }
-    "In good weather the ship was {knots} knots under its promise."
+    "In good weather the ship was {knots} knots under {target else "its promise"}."
   } else if verdict.outcome is :kept {
-    "In good weather the ship made at least the {promised} knots that were promised."
+    promise = "the {figures.charter.terms.speed} knots that were promised"
+    "In good weather the ship made at least {target else promise}."
   } else {
     "The ship didn't move on any day that counts, so the hours lost can't be worked out."
   }
@@ -65,7 +65,10 @@ view KeyFigures(figures: Figures, found: Assessment, working: Working) {
     <Figure
       label="Good weather speed"
       value={found.verdict.map(it => "{it.speed} kn")}
-      note="Promised {terms.speed} kn"
+      note={
+        working.speed_to_meet.map(speed => "Speed to meet {speed} kn")
+          else "Promised {terms.speed} kn"
+      }
     />
     <Figure
       label="Hours lost"
@@ -87,14 +90,23 @@ view Figure(label: Str, value: Text?, note: Str) {
 }
 
 // Each step uses only the logged totals, so that a reader can check it on a calculator.
-pub view WorkingSteps(found: Assessment, working: Working, promised: Knots) {
+pub view WorkingSteps(figures: Figures, found: Assessment, working: Working) {
   Assessment { whole, good, .. } = found
   Verdict { speed, outcome } = found.verdict else return
   (miles, hours, distance) = (amount(good.miles), amount(good.hours), amount(whole.miles))
+  terms = figures.charter.terms
+  to_meet = working.speed_to_meet else terms.speed
 
   <section class="working">
     <h2>"How it's worked out"</h2>
     <ol class="list">
+      if terms.margin is some(margin) {
+        <Step
+          name="Speed to meet"
+          sum="{terms.speed} kn promised − {margin} kn margin"
+          answer="{to_meet} kn"
+        />
+      }
       <Step name="Speed on the days that count" sum="{miles} nm ÷ {hours} h" answer="{speed} kn"/>
       if outcome is :missed(lost) and working.shortfall is some(short) {
         <Step
@@ -103,8 +115,8 @@ pub view WorkingSteps(found: Assessment, working: Working, promised: Knots) {
           answer="{amount(short.time_taken)} h"
         />
         <Step
-          name="The whole voyage at the promised speed"
-          sum="{distance} nm ÷ {promised} kn"
+          name="The whole voyage at the {if terms.margin is none { "promised speed" } else { "speed to meet" }}"
+          sum="{distance} nm ÷ {to_meet} kn"
           answer="{amount(short.time_promised)} h"
         />
         <Step
@@ -113,7 +125,7 @@ pub view WorkingSteps(found: Assessment, working: Working, promised: Knots) {
           answer="{amount(lost)} h"
         />
       } else if outcome is :kept {
-        <Step name="Hours lost" sum="None, since that's at least {promised} kn" answer="0.00 h"/>
+        <Step name="Hours lost" sum="None, since that's at least {to_meet} kn" answer="0.00 h"/>
       }
     </ol>
   </section>

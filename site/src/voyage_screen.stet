@@ -57,7 +57,7 @@ view VoyageScreen(id: Text, edit show: Part = :days) at "/voyages/{id}" in Shell
     match @show {
       :days => {
         <DaysPanel voyage={@voyage} found={@found} working={@working}/>
-        <WorkingSteps found={@found} working={@working} promised={@charter.terms.speed}/>
+        <WorkingSteps figures={@figures} found={@found} working={@working}/>
       }
       :reports => <ReportsPanel voyage={@voyage}/>
       :history => <HistoryPanel id={id} events={@events} has_message={@voyage.has_message}/>

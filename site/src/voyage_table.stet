@@ -19,6 +19,7 @@ data Row {
   days: Int,
   good_days: Int,
   promised: Knots,
+  margin: Knots?,
   speed: Knots?,
   hours_lost: Hours?,
   stage: Stage,
@@ -39,6 +40,7 @@ fn Row.new(voyage: ListedVoyage) -> Row {
     days: found.whole.days,
     good_days: found.good.days,
     promised: charter.terms.speed,
+    margin: charter.terms.margin,
     speed: found.verdict?.speed,
     hours_lost: found.verdict?.hours_lost(),
     stage,
@@ -75,6 +77,10 @@ pub view VoyageTable(listed: List<ListedVoyage>, is_client: Bool) {
         "company" => <div>"{row.company} " <small>{row.client}</small></div>
         "first_date" => "{row.first_date.map(date => day_name(date)) else "—"}"
         "good_days" => "{row.good_days} of {row.days}"
+        "promised" => <div>
+          "{@table.cell_text(row, field)}"
+          if row.margin is some(margin) { " " <small>"margin {margin}"</small> }
+        </div>
         "speed" => "{row.speed.map(speed => wording.amount(speed)) else "—"}"
         "hours_lost" => <HoursLost hours={row.hours_lost}/>
         "stage" => {

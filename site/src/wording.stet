@@ -6,7 +6,8 @@ import ../../share/figures { Figures, Gap, Revision }
 import ../../share/performance { Verdict }
 
 pub fn promise(terms: Terms) -> Text {
-  "Promised {terms.speed} knots in winds up to force {terms.max_wind} and waves up to {terms.max_waves} m."
+  margin = terms.margin.map(knots => ", with a margin of {knots} knots,") else ""
+  "Promised {terms.speed} knots{margin} in winds up to force {terms.max_wind} and waves up to {terms.max_waves} m."
 }
 
 pub fn headline(verdict: Verdict?) -> Text {
