@@ -2,7 +2,7 @@
 import time
 import zone
 import ./charter { Terms }
-import ./measures { DayHours, DayMiles, Knots, WaveHeight, WindForce }
+import ./measures { Current, DayHours, DayMiles, Knots, WaveHeight, WindForce }
 
 // What the client logs.
 pub data Run { miles: DayMiles, hours: DayHours }
@@ -15,14 +15,18 @@ pub fn is_plausible(miles: DayMiles, hours: DayHours) -> Bool {
 }
 
 // What the analyst finds.
-pub data Weather { wind: WindForce, waves: WaveHeight }
+pub data Weather { wind: WindForce, waves: WaveHeight, current: Current? = none }
 
 pub data Day { key date: time.Date, run: Run, weather: Weather? }
 
 pub fn Run.speed(self) -> Knots { measures.speed(@miles, @hours) }
 
 pub fn Run.in_words(self) -> Text { "{@miles} nm in {@hours} h" }
-pub fn Weather.in_words(self) -> Text { "force {@wind} with {@waves} m waves" }
+
+pub fn Weather.in_words(self) -> Text {
+  current = @current.map(knots => " and a current of {knots} kn") else ""
+  "force {@wind} with {@waves} m waves{current}"
+}
 
 pub table Standing | label: Str         | is_wind_over: Bool | are_waves_over: Bool {
   counts           | "Counts"           | false              | false

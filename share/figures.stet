@@ -24,6 +24,9 @@ pub fn Figures.assess(self) -> Assessment {
 
 pub fn Figures.day_on(self, date: time.Date) -> Day? { @days.first_where(day => day.date == date) }
 
+// The screens leave currents out unless this is true.
+pub fn Figures.has_currents(self) -> Bool { @days.any(day => day.weather?.current is not none) }
+
 // Whether there's enough to issue a report on.
 pub fn Figures.is_complete(self) -> Bool {
   claim result == (@days.size > 0 and every day in @days { day.weather is not none })

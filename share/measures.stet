@@ -12,6 +12,9 @@ pub type WindForce = Int where 0 <= it <= 12, "Enter a Beaufort force from 0 to 
 pub type WaveHeight = Meters where 0 <= it <= 30, "Enter a wave height from 0 to 30 meters."
 pub type DayMiles = Miles where 0 <= it <= 1_250, "Enter a distance from 0 to 1,250 miles."
 
+// Plus helps the ship, and minus is against it.
+pub type Current = Knots where -5 <= it <= 5, "Enter a current from -5 to 5 knots."
+
 // A ship that sails west puts its clocks back, so noon to noon can take 25 hours.
 pub type DayHours = Hours where 0 < it <= 25, "Enter more than 0 and up to 25 hours."
 

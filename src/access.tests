@@ -10,7 +10,9 @@ import ./main { play }
 import ./people { invited }
 import ./reports
 import ./reset
-import ./samples { entry, feb, issuing, logged_voyage, open_voyage, set_weather, weathered_voyage }
+import ./samples {
+  entry, feb, issuing, logged_voyage, open_voyage, set_current, set_weather, weathered_voyage,
+}
 import ./voyages
 import ./weather { WeatherEntry }
 
@@ -85,6 +87,8 @@ fn try_each_change(client: TestClient, id: Str) {
   _ = client.post_call(Server.logbook.correct(id, feb(1), Edit.of(first.run, second.run)))
   _ = client.post_call(Server.logbook.remove(id, Seen.of(first)))
   _ = client.post_call(set_weather(id, 1, 3, 1))
+  pasted = WeatherEntry { date: feb(1), weather: Weather { wind: 3, waves: 1, current: 0.5 } }
+  _ = client.post_call(Server.weather.add_all(id, [pasted]))
   _ = client.post_call(Server.reports.issue(id, basis, ""))
   for through in [1, 4] { _ = client.post_call(Server.history.mark_read(id, through)) }
 }
@@ -95,8 +99,9 @@ fn sail_and_report(client: TestClient, analyst: TestClient, name: Str) {
   _ = client.send(Server.logbook.add_all(id, [entry(4, 300), entry(5, 300)]))
   _ = client.send(Server.logbook.correct(id, feb(4), Edit.of(entry(4, 300).run, entry(4, 310).run)))
   client.send(Server.logbook.remove(id, Seen.of(entry(5, 300))))
-  calm = WeatherEntry { date: feb(4), weather: Weather { wind: 2, waves: 1 } }
+  calm = WeatherEntry { date: feb(4), weather: Weather { wind: 2, waves: 1, current: 0.5 } }
   _ = analyst.send(Server.weather.add_all(id, [calm]))
+  _ = analyst.send(set_current(analyst, id, 1, -0.5))
   charter = analyst.send(Server.voyages.one(id)).figures.charter
   var faster = copy charter
   faster.terms.speed = 14

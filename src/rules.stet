@@ -107,6 +107,16 @@ pub State is saved_state.Stored {
     kept_dates = tx.keeps_rule("weather is corrected, and never removed", is_still_there)
     proved require kept_dates
 
+    keeps_current = weather.all_changes(before.weather, (_, was, now) => {
+      (some(stored), some(saved)) = (was, now) else return true
+      reader = private_rows.read_as(stored.owner)
+      stored.read(reader)?.weather.current is none
+        or saved.read(reader)?.weather.current is not none
+    })
+
+    kept_current = tx.keeps_rule("a current is corrected, and never removed", keeps_current)
+    proved require kept_current
+
     is_noticed = runs.all_changes(before.runs, (key, _, _) => {
       not before.weather.has(key) or first_runs.has(key)
     })

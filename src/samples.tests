@@ -6,7 +6,7 @@ import time
 import server/scenarios { TestClient }
 import ../share/charter { Charter, Name, Terms }
 import ../share/days { Day, Run, Weather }
-import ../share/measures { DayHours, DayMiles, WaveHeight, WindForce }
+import ../share/measures { Current, DayHours, DayMiles, WaveHeight, WindForce }
 import ./logbook { LogEntry }
 import ./reports { Basis }
 import ./voyages
@@ -61,6 +61,26 @@ pub fn weathered_voyage(client: TestClient, analyst: TestClient, ship: Name = "P
 // The call for a day in February that has no weather yet.
 pub fn set_weather(id: Str, day: Int, wind: WindForce, waves: WaveHeight) -> ExportCall<Weather?> {
   Server.weather.set(id, feb(day), Edit<Weather?>.of(none, Weather { wind, waves }))
+}
+
+// The call that changes just the current on a day that has weather.
+pub fn set_current(
+  viewer: TestClient,
+  id: Str,
+  day: Int,
+  current: Current?,
+) -> ExportCall<Weather?> {
+  figures = viewer.send(Server.voyages.one(id)).figures
+  saved = figures.day_on(feb(day))?.weather else panic("it has weather")
+  Server.weather.set(id, feb(day), Edit<Weather?>.of(saved, Weather { ..saved, current }))
+}
+
+// With currents against the ship on its first two days, and with it on the last.
+pub fn voyage_with_currents(client: TestClient, analyst: TestClient) -> Text {
+  id = weathered_voyage(client, analyst)
+  currents: List<Current> = [-0.5, -1, 0.25]
+  for i, current in currents { _ = analyst.send(set_current(analyst, id, i + 1, current)) }
+  id
 }
 
 // Makes a change to the voyage's terms as they stand.

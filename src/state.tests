@@ -1,5 +1,6 @@
 // These tests break each rule in `State.rules` on purpose. The mutations never do, so nothing else
 // would notice if a rule were weakened or removed.
+import ../share/measures { Current }
 import ./samples { entry, feb, sample_charter }
 
 fn sample_voyage() -> Voyage {
@@ -114,6 +115,19 @@ test "only an analyst changes the weather, and not on a voyage of their own" {
 
 test "weather is corrected, and never removed" {
   expect not weathered().allows("ida", :admin, db => db.weather.remove(("v", feb(1))))
+}
+
+fn put_current(edit db: State, current: Current?) {
+  weather = Weather { wind: 3, waves: 1, current }
+  db.weather.put(("v", feb(1)), Private("ann", WeatherRow { weather }))
+}
+
+test "only an analyst changes a current, which is never removed" {
+  var before = weathered()
+  put_current(edit before, -0.5)
+  expect before.allows("ida", :analyst, db => put_current(edit db, 0))
+  expect not before.allows("ida", :admin, db => put_current(edit db, none))
+  expect not before.allows("ann", each(Role.client, Role.admin), db => put_current(edit db, 0))
 }
 
 fn put_first(edit db: State, run: Run?) {

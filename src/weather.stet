@@ -22,6 +22,10 @@ export mutation set(
   pass = access.permit(db, user, id, :enter_weather)
   saved = pass.weather_on(db, date)
   weather = change.over(saved) else fail calls.invalid("Enter both the wind and the waves.")
+  if saved?.current is not none and weather.current is none {
+    fail calls.invalid("A current can be corrected, but not removed.")
+  }
+
   save(edit db, tx, pass, date, weather)
   weather
 }

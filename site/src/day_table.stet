@@ -16,6 +16,7 @@ data Row {
   speed: Knots,
   wind: Int?,
   waves: Meters?,
+  current: Knots?,
   standing: Standing,
 }
 
@@ -29,11 +30,12 @@ fn Row.new(day: Day, worked: WorkedDay) -> Row {
     speed: worked.speed,
     wind: day.weather?.wind,
     waves: day.weather?.waves,
+    current: day.weather?.current,
     standing: worked.standing,
   }
 }
 
-fn columns_for(has_buttons: Bool) -> List<Column> {
+fn columns_for(has_currents: Bool, has_buttons: Bool) -> List<Column> {
   var columns: List<Column> = [
     column("date", "Day"),
     column("miles", "Distance (nm)"),
@@ -41,6 +43,7 @@ fn columns_for(has_buttons: Bool) -> List<Column> {
     column("speed", "Speed (kn)"),
     column("wind", "Wind (Bft)"),
     column("waves", "Waves (m)"),
+    column("current", "Current (kn)", hidden: not has_currents),
     column("standing", "Good weather?", cell_class: "card-top"),
   ]
 
@@ -52,7 +55,7 @@ fn columns_for(has_buttons: Bool) -> List<Column> {
 pub view DayTable(figures: Figures, working: Working, edit_label: Str? = none, on.edit: time.Date) {
   // Every day is on one page.
   var query = Query { page_size: max_days }
-  live columns = columns_for(edit_label is not none)
+  live columns = columns_for(figures.has_currents(), edit_label is not none)
   live rows = List.filled_by(figures.days.size, i => Row(figures.days[i], working.days[i]))
   live table = data_table.table(
     @rows,
@@ -74,6 +77,7 @@ pub view DayTable(figures: Figures, working: Working, edit_label: Str? = none, o
         "waves" => if row.waves is some(waves) {
           <span class.over={row.standing.are_waves_over}>"{waves}"</span>
         }
+        "current" => if row.current is some(current) { "{current}" }
         "standing" => <StandingBadge standing={row.standing}/>
         "actions" => {
           label = "{edit_label else ""} {day_name(row.date)}"

@@ -1,6 +1,5 @@
 // A report as a spreadsheet, for whoever wants to check its sums.
 import csv
-import ../../share/days { Day }
 import ../../share/report { Report }
 import ../../src/reports { ShownReport }
 import ./wording
@@ -11,16 +10,38 @@ pub fn csv_text(shown: ShownReport) -> Text {
   for (name, value) in facts(report) + cautions(shown) { sheet.write_row([name, value]) }
 
   sheet.write_row(["", ""])
-  sheet.write_row(["Date", "Distance (nm)", "Hours", "Wind (Bft)", "Waves (m)", "Good weather?"])
-  for i, day in report.figures.days {
-    Day { date, run, weather } = day
-    (wind, waves) = weather.map(it => ("{it.wind}", "{it.waves}")) else ("", "")
-    standing = report.working.days[i].standing
-    sheet.write_row(["{date}", "{run.miles}", "{run.hours}", wind, waves, standing.label])
+  columns = day_columns(report)
+  sheet.write_row(columns.map(column => copy column.heading))
+  for i in 0..report.figures.days.size {
+    sheet.write_row(columns.map(column => copy column.cells[i]))
   }
 
   // Without this mark, Excel garbles the accents in a ship's or a port's name.
   "\u{feff}{sheet.take_text()}"
+}
+
+data DayColumn { heading: Text, cells: List<Text> }
+
+fn DayColumn.new(heading: Str, cells: [Text?]) -> DayColumn {
+  DayColumn { heading, cells: cells.map(cell => cell else "") }
+}
+
+fn day_columns(report: Report) -> List<DayColumn> {
+  (days, worked) = (report.figures.days, report.working.days)
+  var columns: List<DayColumn> = [
+    DayColumn("Date", days.map(day => some("{day.date}"))),
+    DayColumn("Distance (nm)", days.map(day => some("{day.run.miles}"))),
+    DayColumn("Hours", days.map(day => some("{day.run.hours}"))),
+    DayColumn("Wind (Bft)", days.map(day => day.weather.map(it => "{it.wind}"))),
+    DayColumn("Waves (m)", days.map(day => day.weather.map(it => "{it.waves}"))),
+  ]
+
+  if report.figures.has_currents() {
+    columns.push(DayColumn("Current (kn)", days.map(day => day.weather?.current.map(it => "{it}"))))
+  }
+
+  columns.push(DayColumn("Good weather?", worked.map(day => some(Text(day.standing.label)))))
+  columns
 }
 
 fn facts(report: Report) -> List<(Text, Text)> {

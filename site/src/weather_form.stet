@@ -53,6 +53,11 @@ pub view WeatherDialog(id: Text, figures: Figures, day: Day, on.move: time.Date?
         />
         <Field label="Wave height (meters)" value={edit @draft.waves} inputmode="decimal" required/>
       </div>
+      // A phone's keypad for decimals may have no minus.
+      <Field label="Current (knots)" value={edit @draft.current}/>
+      <small class="muted">
+        "Plus helps the ship, and minus is against it. Leave it blank if it isn't known."
+      </small>
       <footer>
         <output class="apart">
           <StandingBadge standing={Day { ..day, weather: @draft.value() }.standing(@terms)}/>

@@ -1,0 +1,63 @@
+// Each day's current, and what a voyage's terms make of it.
+import test_tabs { css }
+import server/scenarios
+import ./account { joined, signed_in }
+import ./history
+import ./main { play }
+import ./reports
+import ./samples {
+  issuing, key_figures, row_of, set_current, spreadsheet, voyage_with_currents, weathered_voyage,
+}
+
+test "an analyst gives a day a current, and can correct it but not remove it"
+    with scenarios, test_tabs {
+  play(() => {
+    (ann, analyst) = (joined("ann"), signed_in("admin"))
+    id = weathered_voyage(ann, analyst)
+    desk = analyst.open_tab("/voyages/{id}")
+    expect not desk.is_visible("Current (kn)")
+    desk.click("Set the weather on 1 Feb 2027")
+    desk.type("Current (knots)", each("5.01", "-5.01"))
+    desk.click("Save")
+    expect desk.is_visible("Enter a current from -5 to 5 knots.")
+    desk.type("Current (knots)", "-0.5")
+    desk.click("Save")
+    expect row_of(desk, 1)[4..8] == ["4", "1.25", "-0.50", "Counts"]
+    expect row_of(desk, 3)[4..8] == ["2", "0.50", "", "Counts"]
+
+    desk.click("Set the weather on 1 Feb 2027")
+    desk.type("Current (knots)", "")
+    desk.click("Save")
+    expect desk.has_text(css("dialog"), "A current can be corrected, but not removed.")
+    desk.type("Current (knots)", "+0.25")
+    desk.click("Save")
+    calm = "force 4 with 1.25 m waves"
+    expect ann.send(Server.history.list(id))[..2].map(entry => entry.text) == [
+      "Changed the weather on 1 Feb 2027 from {calm} and a current of -0.50 kn to {calm} and a current of 0.25 kn.",
+      "Changed the weather on 1 Feb 2027 from {calm} to {calm} and a current of -0.50 kn.",
+    ]
+  })
+}
+
+test "ignored currents change no sum, but a report keeps them" with scenarios, test_tabs {
+  play(() => {
+    (ann, analyst) = (joined("ann"), signed_in("admin"))
+    id = voyage_with_currents(ann, analyst)
+    _ = analyst.send(issuing(analyst, id))
+    as_first_seen = issuing(analyst, id, "Again")
+    _ = analyst.send(set_current(analyst, id, 1, 2))
+    expect analyst.send(as_first_seen) fails e and e.message.contains("This voyage has changed")
+    expect not ann.send(Server.reports.one(id, 1)).is_current
+
+    tab = ann.open_tab("/voyages/{id}/reports/1")
+    expect key_figures(tab) == ["2 of 3", "12.50 kn", "2.00 h", "$1,500"]
+    expect [1, 2, 3].map(day => copy row_of(tab, day)[6]) == ["-0.50", "-1.00", "0.25"]
+    rows = spreadsheet(tab)
+    expect rows[rows.size - 4..] == [
+      "Date|Distance (nm)|Hours|Wind (Bft)|Waves (m)|Current (kn)|Good weather?",
+      "2027-02-01|288.0|24.00|4|1.25|-0.50|Counts",
+      "2027-02-02|200.0|24.00|7|3.50|-1.00|Both over limit",
+      "2027-02-03|162.0|12.00|2|0.50|0.25|Counts",
+    ]
+  })
+}
