@@ -1,8 +1,11 @@
-// Reads rows that were copied from a spreadsheet. Each has a date and two numbers.
+// Reads rows that were copied from a spreadsheet. Each has a date and two numbers, and weather may
+// have a third.
 import csv
 import time
 import ./days { Run, Weather }
-import ./measures { DayHours, DayMiles, Hours, Meters, Miles, WaveHeight, WindForce }
+import ./measures {
+  Current, DayHours, DayMiles, Hours, Knots, Meters, Miles, WaveHeight, WindForce,
+}
 
 pub data BadPaste { reason: Text }
 
@@ -16,10 +19,15 @@ pub fn runs(text: Str) -> List<(time.Date, Run)> {
 }
 
 pub fn weather(text: Str) -> List<(time.Date, Weather)> {
-  rows_in(text).map(row => {
+  rows_in(text, may_have_third: true).map(row => {
     wind = wind_in(row.first) else fail row.needs("a whole Beaufort force from 0 to 12")
     waves = waves_in(row.second) else fail row.needs("a wave height from 0 to 30, such as 1.25")
-    (row.date, Weather { wind, waves })
+    current = current_in(row.third)
+    if current is none and not row.third.is_empty() {
+      fail row.needs("a current from -5 to 5, such as -0.5")
+    }
+
+    (row.date, Weather { wind, waves, current })
   })
 }
 
@@ -27,8 +35,10 @@ fn miles_in(cell: Str) -> DayMiles? { DayMiles.of(try Miles.read(cell)) }
 fn hours_in(cell: Str) -> DayHours? { DayHours.of(try Hours.read(cell)) }
 fn wind_in(cell: Str) -> WindForce? { WindForce.of(try cell.to_int()) }
 fn waves_in(cell: Str) -> WaveHeight? { WaveHeight.of(try Meters.read(cell)) }
+fn current_in(cell: Str) -> Current? { Current.of(try Knots.read(cell)) }
 
-data Row { number: Int, date: time.Date, first: Text, second: Text }
+// `third` is empty if it's blank or missing.
+data Row { number: Int, date: time.Date, first: Text, second: Text, third: Text }
 
 fn Row.needs(self, what: Str) -> BadPaste { row_needs(@number, what) }
 
@@ -36,7 +46,7 @@ fn row_needs(number: Int, what: Str) -> BadPaste {
   BadPaste { reason: "Row {number} needs {what}." }
 }
 
-fn rows_in(text: Str) -> List<Row> {
+fn rows_in(text: Str, may_have_third: Bool = false) -> List<Row> {
   lines = csv.rows(text, csv.guess_separator(text)) catch error {
     fail row_needs(error.line, "its quotation marks checking")
   }
@@ -45,7 +55,7 @@ fn rows_in(text: Str) -> List<Row> {
   for i, cells in lines {
     is_heading = i == 0 and not cells.any(cell => cell.bytes.any(byte => byte.is_digit()))
     if not is_heading and not cells.all(cell => cell.is_blank()) {
-      rows.push(read_row(i + 1, cells))
+      rows.push(read_row(i + 1, cells, may_have_third))
     }
   }
 
@@ -57,8 +67,20 @@ fn rows_in(text: Str) -> List<Row> {
 }
 
 // A date such as 01/02/2027 is refused, since it's a different day in different countries.
-fn read_row(number: Int, cells: [Text]) -> Row {
-  [day, first, second] = cells else fail row_needs(number, "exactly three columns")
-  date = time.Date.parse(day.trim()) else fail row_needs(number, "a date such as 2027-02-28")
-  Row { number, date, first: first.trim(), second: second.trim() }
+fn read_row(number: Int, cells: [Text], may_have_third: Bool) -> Row {
+  if cells.size != 3 and not (may_have_third and cells.size == 4) {
+    fail row_needs(
+      number,
+      if may_have_third { "three or four columns" } else { "exactly three columns" },
+    )
+  }
+
+  date = time.Date.parse(cells[0].trim()) else fail row_needs(number, "a date such as 2027-02-28")
+  Row {
+    number,
+    date,
+    first: cells[1].trim(),
+    second: cells[2].trim(),
+    third: cells.get(3)?.trim() else "",
+  }
 }

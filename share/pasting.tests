@@ -27,3 +27,17 @@ test "weather is never rounded into its limits" {
   expect weather("2027-02-01,4,1.25")[0].1 == Weather { wind: 4, waves: 1.25 }
   expect weather(each("2027-02-01,4.4,1.25", "2027-02-01,4,1.254", "2027-02-01,13,1", "")) fails _
 }
+
+test "any row of weather may have a current, and a blank one isn't zero" {
+  heading = each("", "Date|Wind|Waves\n", "Date|Wind|Waves|Current\n")
+  text = "{heading}2027-02-01|4|1\n2027-02-02|4|1|-0.5\n2027-02-03|4|1| \n2027-02-04|4|1|0\n2027-02-05|4|1|+5"
+  found = weather(text.replace("|", each("\t", ",", ";")))
+  expect found.map(row => row.1.current.map(knots => "{knots}") else "none")
+    == ["none", "-0.50", "none", "0.00", "5.00"]
+}
+
+test "a current that doesn't fit is refused, and not dropped or rounded" {
+  expect weather("2027-02-01,4,1,{each("5.01", "-5.01", "0.255", "n/a")}") fails e
+    and e.reason.starts_with("Row 1 needs a current")
+  expect weather("2027-02-01,4,1,0,0") fails e and e.reason == "Row 1 needs three or four columns."
+}

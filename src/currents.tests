@@ -1,13 +1,18 @@
 // Each day's current, and what a voyage's terms make of it.
+import tasks
 import test_tabs { css }
 import server/scenarios
+import ../share/days { Weather }
 import ./account { joined, signed_in }
 import ./history
 import ./main { play }
+import ./people { invited }
 import ./reports
 import ./samples {
-  issuing, key_figures, row_of, set_current, spreadsheet, voyage_with_currents, weathered_voyage,
+  days_of, feb, issuing, key_figures, row_of, set_current, spreadsheet, voyage_with_currents,
+  weathered_voyage,
 }
+import ./weather { WeatherEntry }
 
 test "an analyst gives a day a current, and can correct it but not remove it"
     with scenarios, test_tabs {
@@ -59,5 +64,53 @@ test "ignored currents change no sum, but a report keeps them" with scenarios, t
       "2027-02-02|200.0|24.00|7|3.50|-1.00|Both over limit",
       "2027-02-03|162.0|12.00|2|0.50|0.25|Counts",
     ]
+  })
+}
+
+test "a paste fills in missing currents, all or none, and overwrites nothing"
+    with scenarios, test_tabs {
+  play(() => {
+    (ann, analyst) = (joined("ann"), signed_in("admin"))
+    id = weathered_voyage(ann, analyst)
+    desk = analyst.open_tab("/voyages/{id}")
+    desk.click("Paste weather")
+    desk.type("Rows", "2027-02-01,4,1.25,-0.5\n2027-02-02,7,3.5,-1\n2027-02-03,3,0.5,0.25")
+    desk.click("Add rows")
+    expect desk.has_text(css("dialog"), "3 Feb 2027 already has other weather.")
+    expect days_of(ann, id).all(day => day.weather?.current is none)
+    desk.type("Rows", "2027-02-01,4,1.25,-0.5\n2027-02-02,7,3.5,-1\n2027-02-03,2,0.5,0.25")
+    desk.click("Add rows")
+    expect desk.is_visible("Added the weather for 3 days.")
+
+    history = ann.send(Server.history.list(id))
+    desk.click("Paste weather")
+    desk.type("Rows", "2027-02-01,4,1.25,-0.4")
+    desk.click("Add rows")
+    expect desk.has_text(css("dialog"), "1 Feb 2027 already has other weather.")
+    desk.type("Rows", "2027-02-01,4,1.25\n2027-02-02,7,3.5\n2027-02-03,2,0.5")
+    desk.click("Add rows")
+    expect desk.is_visible("Added the weather for 0 days.")
+    expect [1, 2, 3].map(day => copy row_of(desk, day)[6]) == ["-0.50", "-1.00", "0.25"]
+    expect ann.send(Server.history.list(id)) == history
+  })
+}
+
+test "of two analysts who paste a day's current at once, one is refused" with scenarios {
+  play(() => {
+    analysts = [signed_in("admin"), invited("ida", :analyst).0]
+    id = weathered_voyage(joined("ann"), analysts[0])
+    both = [
+      Weather { wind: 4, waves: 1.25, current: 0 },
+      Weather { wind: 4, waves: 1.25, current: 1 },
+    ]
+    replies = tasks.map_index(2, i => {
+      analysts[i].post_call(Server.weather.add_all(id, [
+        WeatherEntry { date: feb(1), weather: both[i] },
+      ]))
+    })
+
+    expect replies.count(reply => reply.contains("already has other weather")) == 1
+    winner = replies.find_where(reply => reply.status() == 200) else never
+    expect days_of(analysts[0], id)[0].weather == both[winner]
   })
 }

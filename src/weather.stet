@@ -32,7 +32,8 @@ export mutation set(
 
 pub data WeatherEntry { date: time.Date, weather: Weather }
 
-// Adds all of the entries or none, and returns how many were new. It never replaces any weather.
+// Adds all of the entries or none, and returns how many had something new. It may fill in a missing
+// current, but never replaces anything.
 export mutation add_all(
   user: User,
   edit db: State,
@@ -42,11 +43,11 @@ export mutation add_all(
 ) -> Int {
   pass = access.permit(db, user, id, :enter_weather)
   logbook.check_distinct(entries.map(entry => entry.date))
-  fresh = entries.filter(entry => pass.weather_on(db, entry.date) != entry.weather)
+  fresh = entries.filter(entry => not covers(pass.weather_on(db, entry.date), entry.weather))
   for entry in fresh {
     invariant db.extends_weather(old db, tx, id)
 
-    if db.weather.has((id, entry.date)) {
+    if pass.weather_on(db, entry.date) is some(saved) and not covers(entry.weather, saved) {
       name = day_name(entry.date)
       fail calls.invalid(
         "{name} already has other weather. To correct it, use the button on its row."
@@ -57,6 +58,12 @@ export mutation add_all(
   }
 
   fresh.size
+}
+
+// Whether `fuller` has all that `weather` has, and maybe a current too.
+fn covers(fuller: Weather?, weather: Weather) -> Bool {
+  found = fuller else return false
+  found == weather or Weather { ..found, current: none } == weather
 }
 
 fn save(edit db: State, tx: Tx, pass: Pass, date: time.Date, weather: Weather) {

@@ -16,7 +16,7 @@ pub view PasteLogButton(id: Text) {
 
   <PasteButton
     label="Paste days"
-    columns="the date, the distance in nautical miles, and the hours"
+    columns="three columns: the date, the distance in nautical miles, and the hours"
     example="2027-02-01, 301.5, 24"
     on.add={await add(value)}
   />
@@ -32,8 +32,8 @@ pub view PasteWeatherButton(id: Text) {
 
   <PasteButton
     label="Paste weather"
-    columns="the date, the Beaufort force, and the wave height in meters"
-    example="2027-02-01, 4, 1.25"
+    columns="three or four columns: the date, the Beaufort force, the wave height in meters, and any current in knots"
+    example="2027-02-01, 4, 1.25, -0.5"
     on.add={await add(value)}
   />
 }
@@ -55,7 +55,7 @@ view PasteButton(label: Str, columns: Str, example: Str, on.add: Text) {
       >
         <hgroup>
           <h2>"Paste from a spreadsheet"</h2>
-          <p>"Copy three columns: {columns}. Rows that are already here are skipped."</p>
+          <p>"Copy {columns}. Rows that are already here are skipped."</p>
         </hgroup>
         <textarea
           class="pasted"
