@@ -4,6 +4,11 @@ import ./measures { DailyHire, Margin, PromisedSpeed, WaveHeight, WindForce }
 pub type Name = Text
   where not it.is_blank() and it.char_count() <= 60, "Enter a name of up to 60 characters."
 
+pub table CurrentRule | label: Str {
+  ignored             | "Ignored"
+  no_adverse          | "No adverse current"
+}
+
 // The owner promises `speed` for as long as the wind and the waves stay within their limits.
 pub data Terms {
   speed: PromisedSpeed,
@@ -11,6 +16,7 @@ pub data Terms {
   max_waves: WaveHeight,
   daily_hire: DailyHire?,
   margin: Margin? = none,  // What the deal allows for the word "about".
+  currents: CurrentRule = :ignored,
 }
   where leaves_a_knot(speed, margin),
     "The promised speed less the margin has to be at least 1 knot."

@@ -28,29 +28,48 @@ pub fn Weather.in_words(self) -> Text {
   "force {@wind} with {@waves} m waves{current}"
 }
 
-pub table Standing | label: Str         | is_wind_over: Bool | are_waves_over: Bool {
-  counts           | "Counts"           | false              | false
-  too_windy        | "Wind over limit"  | true               | false
-  too_rough        | "Waves over limit" | false              | true
-  both_over        | "Both over limit"  | true               | true
-  no_weather       | "Awaiting weather" | false              | false
+pub table Standing | label: Str             | is_wind_over: Bool | are_waves_over: Bool {
+  counts           | "Counts"               | false              | false
+  too_windy        | "Wind over limit"      | true               | false
+  too_rough        | "Waves over limit"     | false              | true
+  both_over        | "Both over limit"      | true               | true
+  no_weather       | "Awaiting weather"     | false              | false
+  no_current       | "Awaiting current"     | false              | false
+  adverse_current  | "Current against ship" | false              | false
+}
+
+// Unless currents are ignored, a blank one isn't zero, but is still to be found.
+pub fn Day.awaits_weather(self, terms: Terms) -> Bool {
+  claim result == (@weather is none or (terms.currents != :ignored and @weather?.current is none))
+
+  weather = @weather else return true
+  weather.current is none and terms.currents is not :ignored
 }
 
 pub fn Day.standing(self, terms: Terms) -> Standing {
   weather = @weather else return :no_weather
-  standing_for(weather.wind > terms.max_wind, weather.waves > terms.max_waves)
+  if @awaits_weather(terms) { return :no_current }
+  is_adverse = terms.currents is :no_adverse and weather.current is some(knots) and knots < 0
+  standing_for(weather.wind > terms.max_wind, weather.waves > terms.max_waves, is_adverse)
 }
 
-table standing_for(is_wind_over: Bool, are_waves_over: Bool) -> Standing {
-  false | false => :counts
-  true  | false => :too_windy
-  false | true  => :too_rough
-  true  | true  => :both_over
+table standing_for(is_wind_over: Bool, are_waves_over: Bool, is_adverse: Bool) -> Standing {
+  true  | false | _     => :too_windy
+  false | true  | _     => :too_rough
+  true  | true  | _     => :both_over
+  false | false | true  => :adverse_current
+  false | false | false => :counts
 }
 
 pub fn Day.counts(self, terms: Terms) -> Bool {
-  claim result
-    == (@weather is some(seen) and seen.wind <= terms.max_wind and seen.waves <= terms.max_waves)
+  spec is_calm =
+    @weather is some(seen) and seen.wind <= terms.max_wind and seen.waves <= terms.max_waves
+  spec has_fair_current = match terms.currents {
+    :ignored => true
+    :no_adverse => @weather?.current is some(knots) and knots >= 0
+  }
+
+  claim result == (is_calm and has_fair_current)
 
   @standing(terms) is :counts
 }

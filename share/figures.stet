@@ -25,13 +25,17 @@ pub fn Figures.assess(self) -> Assessment {
 pub fn Figures.day_on(self, date: time.Date) -> Day? { @days.first_where(day => day.date == date) }
 
 // The screens leave currents out unless this is true.
-pub fn Figures.has_currents(self) -> Bool { @days.any(day => day.weather?.current is not none) }
+pub fn Figures.has_currents(self) -> Bool {
+  @charter.terms.currents is not :ignored or @days.any(day => day.weather?.current is not none)
+}
+
+pub fn Figures.awaits_weather(self) -> Bool { @days.any(day => day.awaits_weather(@charter.terms)) }
 
 // Whether there's enough to issue a report on.
 pub fn Figures.is_complete(self) -> Bool {
-  claim result == (@days.size > 0 and every day in @days { day.weather is not none })
+  claim result == (@days.size > 0 and every day in @days { not day.awaits_weather(@charter.terms) })
 
-  not @days.is_empty() and @days.all(day => day.weather is not none)
+  not @days.is_empty() and not @awaits_weather()
 }
 
 // Dates that the log skips. They may be days in port, but a log that leaves out its fast days would

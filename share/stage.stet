@@ -16,11 +16,12 @@ pub fn stage_of(figures: Figures, last_reported: Figures?) -> Stage {
   claim if result is :reported { last_reported == figures and figures.has_arrived }
 
   // Nor does work that's waiting drop out of the analysts' queue.
-  claim (result is :needs_weather) == any day in figures.days { day.weather is none }
+  claim (result is :needs_weather)
+    == any day in figures.days { day.awaits_weather(figures.charter.terms) }
   claim (result is :ready | :changed)
     == (figures.has_arrived and figures.is_complete() and last_reported != figures)
 
-  if figures.days.any(day => day.weather is none) { return :needs_weather }
+  if figures.awaits_weather() { return :needs_weather }
   if not figures.has_arrived or figures.days.is_empty() { return :under_way }
   if last_reported == figures { return :reported }
   if last_reported?.has_arrived == true { :changed } else { :ready }

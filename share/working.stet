@@ -59,12 +59,16 @@ fn price_of(found: Assessment, terms: Terms) -> Int? {
 spec fn WorkedDay.is_right_for(self, day: Day, terms: Terms) -> Bool {
   is_windy = day.weather is some(seen) and seen.wind > terms.max_wind
   is_rough = day.weather is some(seen) and seen.waves > terms.max_waves
+  is_adverse = terms.currents is :no_adverse and day.weather?.current is some(knots) and knots < 0
+  is_known = not day.awaits_weather(terms)
   is_nearest(@speed.units, 1_000 * day.run.miles.units, day.run.hours.units) and match @standing {
     :no_weather => day.weather is none
-    :counts => day.weather is not none and not is_windy and not is_rough
-    :too_windy => is_windy and not is_rough
-    :too_rough => is_rough and not is_windy
-    :both_over => is_windy and is_rough
+    :no_current => day.weather is not none and not is_known
+    :too_windy => is_known and is_windy and not is_rough
+    :too_rough => is_known and is_rough and not is_windy
+    :both_over => is_known and is_windy and is_rough
+    :adverse_current => is_adverse and not is_windy and not is_rough
+    :counts => is_known and not is_windy and not is_rough and not is_adverse
   }
 }
 

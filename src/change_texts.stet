@@ -21,6 +21,7 @@ pub fn amended(was: Charter, now: Charter) -> List<Text> {
   compare(edit texts, "the margin", from.margin, to.margin, margin_in_words)
   compare(edit texts, "the wind limit", from.max_wind, to.max_wind, wind => "force {wind}")
   compare(edit texts, "the wave limit", from.max_waves, to.max_waves, waves => "{waves} m")
+  compare(edit texts, "the rule on currents", from.currents, to.currents, rule => "“{rule.label}”")
   compare(edit texts, "the daily hire", from.daily_hire, to.daily_hire, hire_in_words)
   texts
 }

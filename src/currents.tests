@@ -1,17 +1,21 @@
 // Each day's current, and what a voyage's terms make of it.
+import calls { Edit, Seen }
 import tasks
 import test_tabs { css }
 import server/scenarios
+import ../share/charter { Terms }
 import ../share/days { Weather }
 import ./account { joined, signed_in }
 import ./history
+import ./logbook
 import ./main { play }
 import ./people { invited }
 import ./reports
 import ./samples {
-  days_of, feb, issuing, key_figures, row_of, set_current, spreadsheet, voyage_with_currents,
-  weathered_voyage,
+  change_terms, days_of, entry, sample_charter, feb, logged_voyage, set_weather, issuing,
+  key_figures, row_of, set_current, spreadsheet, voyage_with_currents, weathered_voyage,
 }
+import ./voyages
 import ./weather { WeatherEntry }
 
 test "an analyst gives a day a current, and can correct it but not remove it"
@@ -112,5 +116,77 @@ test "of two analysts who paste a day's current at once, one is refused" with sc
     expect replies.count(reply => reply.contains("already has other weather")) == 1
     winner = replies.find_where(reply => reply.status() == 200) else never
     expect days_of(analysts[0], id)[0].weather == both[winner]
+  })
+}
+
+test "with no adverse current allowed, a day needs one of 0 or more" with scenarios, test_tabs {
+  play(() => {
+    (ann, analyst) = (joined("ann"), signed_in("admin"))
+    id = voyage_with_currents(ann, analyst)
+    desk = analyst.open_tab("/voyages/{id}/details")
+    desk.type("Currents", "No adverse current")
+    desk.click("Save")
+    expect ann.send(Server.history.list(id))[0].text
+      == "Changed the rule on currents from “Ignored” to “No adverse current”."
+
+    tab = ann.open_tab("/voyages/{id}")
+    expect tab.has_text(css(".promise"), "No adverse current")
+    expect tab.texts(css("td .badge")) == ["Current against ship", "Both over limit", "Counts"]
+    expect tab.is_visible("Promise kept")
+      and key_figures(tab) == ["1 of 3", "13.50 kn", "0.00 h", "$0"]
+
+    _ = analyst.send(set_current(analyst, id, 1, 0))
+    tab.reload()
+    expect key_figures(tab) == ["2 of 3", "12.50 kn", "2.00 h", "$1,500"]
+
+    _ = analyst.send(set_current(analyst, id, 1, -0.5))
+    _ = analyst.send(set_current(analyst, id, 3, -0.01))
+    _ = analyst.send(issuing(analyst, id))
+    tab.visit("/voyages/{id}/reports/1")
+    expect tab.is_visible("No verdict") and tab.has_text(css(".verdict"), "current against it")
+    rows = spreadsheet(tab)
+    expect rows.has("Currents|No adverse current")
+      and rows.has("2027-02-03|162.0|12.00|2|0.50|-0.01|Current against ship")
+  })
+}
+
+test "a day with no current still awaits weather, even in a storm, and the analyst is led to each"
+    with scenarios, test_tabs {
+  play(() => {
+    (ann, analyst) = (joined("ann"), signed_in("admin"))
+    id = weathered_voyage(ann, analyst)
+    change_terms(analyst, id, terms => Terms { ..terms, currents: :no_adverse })
+    _ = analyst.send(set_current(analyst, id, 3, 0))
+    desk = analyst.open_tab("/voyages/{id}")
+    expect desk.texts(css("td .badge")) == ["Awaiting current", "Awaiting current", "Counts"]
+    expect desk.is_visible("2 days awaiting weather")
+
+    desk.click("Enter weather")
+    for button in ["Save and next", "Save"] {
+      expect ann.send(Server.voyages.list()).voyages[0].stage is :needs_weather
+      expect analyst.send(issuing(analyst, id)) fails e
+        and e.message == "Every day needs its weather, including its current, first."
+      expect desk.is_focused("Current (knots)")
+      desk.type("Current (knots)", "0")
+      desk.click(button)
+    }
+
+    expect analyst.send(issuing(analyst, id)) == 1
+  })
+}
+
+test "wind and waves alone lock the rule on currents, and fix a date's first figures"
+    with scenarios {
+  play(() => {
+    (ann, analyst) = (joined("ann"), signed_in("admin"))
+    id = logged_voyage(ann)
+    change_terms(ann, id, terms => Terms { ..terms, currents: :no_adverse })
+    _ = analyst.send(set_weather(id, 1, 4, 1.25))
+    charter = ann.send(Server.voyages.one(id)).figures.charter
+    expect ann.send(Server.voyages.amend(id, Edit.of(charter, sample_charter()))) fails e
+      and e.kind is :forbidden
+
+    ann.send(Server.logbook.remove(id, Seen.of(entry(1, 288))))
+    expect ann.send(Server.voyages.one(id)).figures.revisions.map(it => it.date) == [feb(1)]
   })
 }

@@ -37,7 +37,11 @@ export mutation issue(
   (figures, earlier_reports) = (pass.figures(db), pass.report_count(db))
   seen.check_unchanged(Basis { figures, earlier_reports }, changed_meanwhile)
   if figures.days.is_empty() { fail calls.invalid("There are no days to report on yet.") }
-  if not figures.is_complete() { fail calls.invalid("Every day needs its weather first.") }
+  if not figures.is_complete() {
+    also = if figures.charter.terms.currents is :ignored { "" } else { ", including its current," }
+    fail calls.invalid("Every day needs its weather{also} first.")
+  }
+
   if pass.latest_report(db) is some(last) and last.figures == figures and last.remarks == remarks {
     fail calls.invalid("Report {last.number} already has these figures and remarks.")
   }

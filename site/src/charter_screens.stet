@@ -4,9 +4,10 @@ import editing { Draft }
 import router
 import widgets/dialog
 import widgets/toasts
-import ../../share/charter { Charter }
+import ../../share/charter { Charter, CurrentRule }
 import ../../src/voyages { ShownVoyage }
 import ./layout { Field, Shell }
+import ./wording
 
 view NewVoyageScreen() at "/voyages/new" in Shell {
   var draft = Draft<Charter>.blank()
@@ -137,6 +138,17 @@ view CharterFields(edit draft: Draft<Charter>) {
   <small class="muted">
     "Enter the speed as it's written. If the deal says “about”, enter its margin too. Douglas sea state 3 means waves of up to 1.25 meters."
   </small>
+  <label>
+    "Currents"
+    <select value={edit @draft.terms.currents}>
+      for rule in CurrentRule.all {
+        <option value={rule.name}>{rule.label}</option>
+      }
+    </select>
+  </label>
+  if @draft.terms.currents.value() is some(rule) and rule is not :ignored {
+    <small class="muted">"{wording.current_rule(rule)} Every day will need its current."</small>
+  }
   <hgroup>
     <h2>"The hire"</h2>
     <p>"Give the rate, and we'll put a price on any hours lost."</p>

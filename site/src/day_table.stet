@@ -77,7 +77,9 @@ pub view DayTable(figures: Figures, working: Working, edit_label: Str? = none, o
         "waves" => if row.waves is some(waves) {
           <span class.over={row.standing.are_waves_over}>"{waves}"</span>
         }
-        "current" => if row.current is some(current) { "{current}" }
+        "current" => if row.current is some(current) {
+          <span class.over={row.standing is :adverse_current}>"{current}"</span>
+        }
         "standing" => <StandingBadge standing={row.standing}/>
         "actions" => {
           label = "{edit_label else ""} {day_name(row.date)}"
@@ -97,7 +99,11 @@ pub view DayTable(figures: Figures, working: Working, edit_label: Str? = none, o
 }
 
 pub view StandingBadge(standing: Standing) {
-  <span class="badge" class.success={standing is :counts} class.warning={standing is :no_weather}>
+  <span
+    class="badge"
+    class.success={standing is :counts}
+    class.warning={standing is :no_weather | :no_current}
+  >
     {standing.label}
   </span>
 }

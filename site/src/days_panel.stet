@@ -9,12 +9,13 @@ import ./day_table { DayTable }
 import ./log_forms { NewDayForm, RunDialog }
 import ./paste_buttons { PasteLogButton, PasteWeatherButton }
 import ./weather_form { WeatherDialog }
+import ./wording
 
 pub view DaysPanel(voyage: ShownVoyage, found: Assessment, working: Working) {
   var open_date: time.Date? = none
   live figures = voyage.figures
   live keeps_log = voyage.allowed.has(:keep_log)
-  live waiting = @figures.days.filter(day => day.weather is none)
+  live waiting = @figures.days.filter(day => day.awaits_weather(@figures.charter.terms))
 
   <div class="stack panel">
     <div class="row">
@@ -23,7 +24,7 @@ pub view DaysPanel(voyage: ShownVoyage, found: Assessment, working: Working) {
           "{@waiting.size.with_noun("day", "days")} awaiting weather"
         </span>
       } else {
-        <span class="muted">"A day counts if its wind and waves are both within the limits."</span>
+        <span class="muted">{wording.conditions(@figures)}</span>
       }
       if @keeps_log {
         <PasteLogButton id={voyage.id}/>

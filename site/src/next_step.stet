@@ -13,7 +13,13 @@ pub view NextStep(voyage: ShownVoyage) {
 
   <div class="row next-step">
     <StageBadge stage={voyage.stage}/>
-    <p>{advice(voyage.stage, @is_client)}</p>
+    <p>
+      if voyage.stage is :needs_weather and @figures.days.all(day => day.weather is not none) {
+        "Under these terms, an analyst still has to give every day its current."
+      } else {
+        {advice(voyage.stage, @is_client)}
+      }
+    </p>
     if voyage.has_message {
       <a class="badge hue-4" href="/voyages/{voyage.id}?show=history">"Read message"</a>
     }

@@ -56,9 +56,13 @@ fn facts(report: Report) -> List<(Text, Text)> {
 
   if charter.terms.margin is some(margin) { rows.push(("Margin (kn)", "{margin}")) }
   if report.working.speed_to_meet is some(speed) { rows.push(("Speed to meet (kn)", "{speed}")) }
-  rows + [
+  rows += [
     ("Wind limit (Bft)", "{charter.terms.max_wind}"),
     ("Wave limit (m)", "{charter.terms.max_waves}"),
+  ]
+
+  if report.figures.has_currents() { rows.push(("Currents", charter.terms.currents.label)) }
+  rows + [
     ("Verdict", wording.headline(verdict)),
     ("Good weather speed (kn)", verdict.map(it => "{it.speed}") else ""),
     ("Hours lost", if verdict?.hours_lost() is some(lost) { "{lost}" } else { "" }),

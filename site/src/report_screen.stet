@@ -57,7 +57,7 @@ view ReportSheet(report: Report) {
     <hgroup>
       <h1>{figures.charter.ship}</h1>
       <p>"{figures.charter.route()} · Hired by {figures.charter.company}"</p>
-      <p class="promise">{wording.promise(figures.charter.terms)}</p>
+      <p class="promise">{wording.promise(figures)}</p>
     </hgroup>
     <VerdictCard
       figures={figures}

@@ -30,7 +30,7 @@ pub view VerdictCard(figures: Figures, found: Assessment, working: Working, capt
 }
 
 fn explanation(figures: Figures, found: Assessment, working: Working) -> Text {
-  verdict = found.verdict else return why_no_verdict(figures)
+  verdict = found.verdict else return why_no_verdict(figures, working)
   target = working.speed_to_meet.map(speed => "the {speed} knots that it had to meet")
   if working.shortfall is some(short) {
     knots = if short.knots == 0 { "less than 0.01" } else { "{short.knots}" }
@@ -43,10 +43,14 @@ fn explanation(figures: Figures, found: Assessment, working: Working) -> Text {
   }
 }
 
-fn why_no_verdict(figures: Figures) -> Text {
+fn why_no_verdict(figures: Figures, working: Working) -> Text {
   if figures.days.is_empty() { return "There are no days to judge yet." }
-  if figures.days.any(day => day.weather is none) {
+  if working.days.any(day => day.standing is :no_weather | :no_current) {
     return "No day counts so far, and there's weather still to be entered."
+  }
+
+  if working.days.any(day => day.standing is :adverse_current) {
+    return "Every day within the limits had the current against it, so the ship's speed can't be judged."
   }
 
   "No day had both its wind and its waves within the limits, so the ship's speed can't be judged."

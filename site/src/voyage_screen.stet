@@ -29,7 +29,7 @@ view VoyageScreen(id: Text, edit show: Part = :days) at "/voyages/{id}" in Shell
     <hgroup>
       <h1>{@charter.ship}</h1>
       <p>"{@charter.route()} · {@charter.company} ({@voyage.client})"</p>
-      <p class="promise">{wording.promise(@charter.terms)}</p>
+      <p class="promise">{wording.promise(@figures)}</p>
     </hgroup>
     if @voyage.allowed.has(:amend_charter) {
       <a class="button" href="/voyages/{id}/details">

@@ -12,7 +12,7 @@ import ./layout { Field }
 pub view EnterWeatherButton(id: Text, figures: Figures) {
   var open_date: time.Date? = none
 
-  if figures.days.first_where(day => day.weather is none) is some(first) {
+  if figures.days.first_where(day => day.awaits_weather(figures.charter.terms)) is some(first) {
     <button class="primary" on.click={@open_date = first.date}>
       <Icon name={icons.wind}/>"Enter weather"
     </button>
@@ -22,12 +22,13 @@ pub view EnterWeatherButton(id: Text, figures: Figures) {
   }
 }
 
-// After a day that had no weather, it moves on to the next such day, so that a whole voyage can be
-// typed in one go. `on.move` gets none when the dialog should close.
+// After a day that was awaiting weather, it moves on to the next such day, so that a whole voyage
+// can be typed in one go. `on.move` gets none when the dialog should close.
 pub view WeatherDialog(id: Text, figures: Figures, day: Day, on.move: time.Date?) {
   var draft = Draft.of(day.weather)
   live terms = figures.charter.terms
-  live next_date = if day.weather is none { next_without_weather(figures, day.date) } else { none }
+  live lacks_only_current = day.standing(@terms) is :no_current
+  live next_date = if day.awaits_weather(@terms) { next_awaiting(figures, day.date) } else { none }
 
   <dialog.Dialog aria-label="The weather on {day_name(day.date)}" on.close={on.move(none)}>
     <form
@@ -49,12 +50,12 @@ pub view WeatherDialog(id: Text, figures: Figures, day: Day, on.move: time.Date?
           value={edit @draft.wind}
           inputmode="numeric"
           required
-          autofocus
+          autofocus={not @lacks_only_current}
         />
         <Field label="Wave height (meters)" value={edit @draft.waves} inputmode="decimal" required/>
       </div>
       // A phone's keypad for decimals may have no minus.
-      <Field label="Current (knots)" value={edit @draft.current}/>
+      <Field label="Current (knots)" value={edit @draft.current} autofocus={@lacks_only_current}/>
       <small class="muted">
         "Plus helps the ship, and minus is against it. Leave it blank if it isn't known."
       </small>
@@ -71,6 +72,8 @@ pub view WeatherDialog(id: Text, figures: Figures, day: Day, on.move: time.Date?
   </dialog.Dialog>
 }
 
-fn next_without_weather(figures: Figures, after: time.Date) -> time.Date? {
-  figures.days.first_where(day => day.date > after and day.weather is none)?.date
+fn next_awaiting(figures: Figures, after: time.Date) -> time.Date? {
+  figures.days.first_where(
+    day => day.date > after and day.awaits_weather(figures.charter.terms)
+  )?.date
 }

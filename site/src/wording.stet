@@ -1,13 +1,30 @@
 // How figures are written, so that every screen writes them alike.
 import zone
-import ../../share/charter { Terms }
+import ../../share/charter { CurrentRule }
 import ../../share/days { day_name }
 import ../../share/figures { Figures, Gap, Revision }
 import ../../share/performance { Verdict }
 
-pub fn promise(terms: Terms) -> Text {
+pub fn promise(figures: Figures) -> Text {
+  terms = figures.charter.terms
+  currents = if figures.has_currents() { " {current_rule(terms.currents)}" } else { "" }
   margin = terms.margin.map(knots => ", with a margin of {knots} knots,") else ""
-  "Promised {terms.speed} knots{margin} in winds up to force {terms.max_wind} and waves up to {terms.max_waves} m."
+  "Promised {terms.speed} knots{margin} in winds up to force {terms.max_wind} and waves up to {terms.max_waves} m.{currents}"
+}
+
+pub table current_rule(rule: CurrentRule) -> Str {
+  :ignored    => "Currents are ignored."
+  :no_adverse => "No adverse current: a day with the current against the ship doesn't count."
+}
+
+// What a day needs, in order to count.
+pub fn conditions(figures: Figures) -> Text {
+  var parts: List<Text> = ["its wind and waves are both within the limits"]
+  if figures.charter.terms.currents is :no_adverse {
+    parts.push("its current isn't against the ship")
+  }
+
+  "A day counts if {parts.join(", and ")}."
 }
 
 pub fn headline(verdict: Verdict?) -> Text {
