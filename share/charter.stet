@@ -6,6 +6,7 @@ pub type Name = Text
 
 pub table CurrentRule | label: Str {
   ignored             | "Ignored"
+  corrected           | "Corrected for"
   no_adverse          | "No adverse current"
 }
 

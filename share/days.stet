@@ -2,7 +2,7 @@
 import time
 import zone
 import ./charter { Terms }
-import ./measures { Current, DayHours, DayMiles, Knots, WaveHeight, WindForce }
+import ./measures { Current, DayHours, DayMiles, ExactMiles, Knots, WaveHeight, WindForce }
 
 // What the client logs.
 pub data Run { miles: DayMiles, hours: DayHours }
@@ -19,7 +19,7 @@ pub data Weather { wind: WindForce, waves: WaveHeight, current: Current? = none 
 
 pub data Day { key date: time.Date, run: Run, weather: Weather? }
 
-pub fn Run.speed(self) -> Knots { measures.speed(@miles, @hours) }
+pub fn Run.speed(self) -> Knots { measures.speed(measures.exact(@miles), @hours) }
 
 pub fn Run.in_words(self) -> Text { "{@miles} nm in {@hours} h" }
 
@@ -66,12 +66,20 @@ pub fn Day.counts(self, terms: Terms) -> Bool {
     @weather is some(seen) and seen.wind <= terms.max_wind and seen.waves <= terms.max_waves
   spec has_fair_current = match terms.currents {
     :ignored => true
+    :corrected => @weather?.current is not none
     :no_adverse => @weather?.current is some(knots) and knots >= 0
   }
 
   claim result == (is_calm and has_fair_current)
 
   @standing(terms) is :counts
+}
+
+// What's added to this day's distance for its current, if anything is.
+pub fn Day.correction(self, terms: Terms) -> ExactMiles? {
+  if terms.currents is not :corrected or not @counts(terms) { return none }
+  current = @weather?.current else panic("under this rule, a day that counts has a current")
+  ExactMiles.units(-current.units * @run.hours.units)
 }
 
 // Every screen and report has all of a voyage's days, so there has to be a limit.

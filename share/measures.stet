@@ -6,6 +6,9 @@ pub type Meters = Decimal(2)
 pub type Miles = Decimal(1)
 pub type Hours = Decimal(2)
 
+// This holds any speed times any time, with nothing rounded.
+pub type ExactMiles = Decimal(4)
+
 pub type PromisedSpeed = Knots where 1 <= it <= 50, "Enter a speed from 1 to 50 knots."
 pub type Margin = Knots where 0 <= it <= 2, "Enter a margin from 0 to 2 knots."
 pub type WindForce = Int where 0 <= it <= 12, "Enter a Beaufort force from 0 to 12."
@@ -25,8 +28,10 @@ pub type DailyHire = Int where 1 <= it <= 1_000_000, "Enter from 1 to 1,000,000 
 // this many times the distance over the time.
 pub const speed_scale = 1_000
 
-pub fn speed(miles: Miles, hours: Hours) -> Knots {
-  Knots.units(divide_to_nearest(miles.units * speed_scale, hours.units))
+pub fn exact(miles: Miles) -> ExactMiles { ExactMiles.units(miles.units * speed_scale) }
+
+pub fn speed(miles: ExactMiles, hours: Hours) -> Knots {
+  Knots.units(divide_to_nearest(miles.units, hours.units))
 }
 
 pub fn time_for(miles: Miles, knots: Knots) -> Hours {

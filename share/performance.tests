@@ -1,6 +1,6 @@
 import time
 import ./days { Run, Weather }
-import ./measures { DayHours, DayMiles, WaveHeight, WindForce }
+import ./measures { Current, DayHours, DayMiles, WaveHeight, WindForce }
 
 const usual = Terms { speed: 13, max_wind: 4, max_waves: 1.25, daily_hire: none }
 
@@ -57,6 +57,41 @@ test "the worst year that can be logged doesn't overflow" {
   expect lost == 10_465_312_500 and hire_for(lost, 1_000_000) == 436_054_687_500_000
 }
 
+const correcting = Terms { ..usual, currents: :corrected }
+
+fn Day.in_current(self, current: Current) -> Day {
+  Day { ..self, weather: @weather.map(seen => Weather { ..seen, current }) }
+}
+
+test "a corrected distance isn't rounded, and a storm's current isn't in it" {
+  days = [sailed(287.4, 23.5).in_current(0.33), sailed(200, 24, wind: 7).in_current(each(0, -5))]
+  found = assess(correcting, days)
+  expect found.correction == Correction { added: -7.755, miles: 279.645 }
+  expect found.verdict == Verdict { speed: 11.9, outcome: :missed(3.47) }
+  expect found.whole.miles == 487.4 and hire_for(3.47, 18_000) == 2_603
+}
+
+test "a ship stood still if its corrected total is 0 or less, and not if just one day's is" {
+  drifted = sailed(12, 24).in_current(each(0.5, 1))
+  expect assess(correcting, [drifted]).verdict == Verdict { speed: 0, outcome: :stood_still }
+  days = [sailed(12, 24).in_current(1), sailed(300, 24).in_current(0)]
+  expect assess(correcting, days).verdict?.speed == 6
+}
+
+test "the worst year that currents can make doesn't overflow" {
+  // The days that count come to 0.0001 nm in 5,000.01 h, and the voyage to 231,250 nm.
+  days = List.filled(200, sailed(125, 25).in_current(5))
+    + [sailed(0, 0.01).in_current(-0.01)]
+    + List.filled(165, sailed(1_250, 25, wind: 9).in_current(0))
+  lost = assess(Terms { ..correcting, speed: 50 }, days).verdict?.hours_lost() else never
+  expect lost == 11_562_523_120_375 and hire_for(lost, 1_000_000) == 481_771_796_682_291_667
+
+  // This has the largest product on the way: 251,625 nm, of which 205,875 are through the water.
+  halfway = List.filled(366, sailed(687.5, 25).in_current(5))
+  expect assess(Terms { ..correcting, speed: 50 }, halfway).verdict
+    == Verdict { speed: 22.5, outcome: :missed(6_150.83) }
+}
+
 fn as_float<D: Decimal>(amount: D) -> F64 { "{amount}".to_float() else never }
 
 test "agrees with the sum as it's done on a calculator" (terms: Terms, days: List<Day>) {
@@ -69,8 +104,13 @@ test "agrees with the sum as it's done on a calculator" (terms: Terms, days: Lis
     if terms.currents is :no_adverse and (weather.current else 0) < 0 { continue }
     miles += as_float<Miles>(day.run.miles)
     hours += as_float<Hours>(day.run.hours)
+    if terms.currents is :corrected and weather.current is some(current) {
+      miles -= as_float<Knots>(current) * as_float<Hours>(day.run.hours)
+    }
   }
 
+  // The exact distance has four decimal places, so this only takes out the floats' own error.
+  miles = max(0.0, (miles * 10_000.0).round() / 10_000.0)
   found = assess(terms, days).verdict
   expect (found is none) == (hours == 0.0)
   verdict = found else return

@@ -2,10 +2,10 @@
 import ./charter { Terms }
 import ./days { Day, Standing }
 import ./figures { Figures, Gap }
-import ./measures { Hours, Knots }
-import ./performance { Assessment, hire_for, is_nearest }
+import ./measures { ExactMiles, Hours, Knots }
+import ./performance { Assessment, added_for_current, hire_for, is_nearest }
 
-pub data WorkedDay { speed: Knots, standing: Standing }
+pub data WorkedDay { speed: Knots, standing: Standing, correction: ExactMiles? = none }
 
 // How far a ship was under the speed to meet, and how long the whole voyage takes at each speed.
 pub data Shortfall { knots: Knots, time_taken: Hours, time_promised: Hours }
@@ -32,6 +32,7 @@ pub fn work_out(figures: Figures, found: Assessment) -> Working {
     days: figures.days.map(day => WorkedDay {
       speed: day.run.speed(),
       standing: day.standing(figures.charter.terms),
+      correction: day.correction(figures.charter.terms),
     }),
     gaps: figures.gaps(),
     shortfall: shortfall_of(found, to_meet),
@@ -45,7 +46,7 @@ fn shortfall_of(found: Assessment, to_meet: Knots) -> Shortfall? {
   if verdict.outcome is not :missed(_) { return none }
   Shortfall {
     knots: to_meet - verdict.speed,
-    time_taken: found.good.time_for(found.whole.miles),
+    time_taken: found.time_taken(),
     time_promised: measures.time_for(found.whole.miles, to_meet),
   }
 }
@@ -61,7 +62,14 @@ spec fn WorkedDay.is_right_for(self, day: Day, terms: Terms) -> Bool {
   is_rough = day.weather is some(seen) and seen.waves > terms.max_waves
   is_adverse = terms.currents is :no_adverse and day.weather?.current is some(knots) and knots < 0
   is_known = not day.awaits_weather(terms)
-  is_nearest(@speed.units, 1_000 * day.run.miles.units, day.run.hours.units) and match @standing {
+  has_speed = is_nearest(@speed.units, 1_000 * day.run.miles.units, day.run.hours.units)
+  has_correction = if terms.currents is :corrected and @standing is :counts {
+    @correction?.units == added_for_current(day, terms)
+  } else {
+    @correction is none
+  }
+
+  has_speed and has_correction and match @standing {
     :no_weather => day.weather is none
     :no_current => day.weather is not none and not is_known
     :too_windy => is_known and is_windy and not is_rough
@@ -76,9 +84,10 @@ spec fn is_shortfall_of(shortfall: Shortfall?, found: Assessment, to_meet: Knots
   verdict = found.verdict else return shortfall is none
   if verdict.outcome is not :missed(_) { return shortfall is none }
   (distance, good) = (found.whole.miles.units, found.good)
+  miles = found.correction?.miles.units else (1_000 * good.miles.units)
   shortfall is some(short)
     and short.knots.units == to_meet.units - verdict.speed.units
-    and is_nearest(short.time_taken.units, distance * good.hours.units, good.miles.units)
+    and is_nearest(short.time_taken.units, 1_000 * distance * good.hours.units, miles)
     and is_nearest(short.time_promised.units, 1_000 * distance, to_meet.units)
 }
 

@@ -3,7 +3,7 @@ import calls { Edit, Seen }
 import tasks
 import test_tabs { css }
 import server/scenarios
-import ../share/charter { Terms }
+import ../share/charter { CurrentRule, Terms }
 import ../share/days { Weather }
 import ./account { joined, signed_in }
 import ./history
@@ -12,8 +12,8 @@ import ./main { play }
 import ./people { invited }
 import ./reports
 import ./samples {
-  change_terms, days_of, entry, sample_charter, feb, logged_voyage, set_weather, issuing,
-  key_figures, row_of, set_current, spreadsheet, voyage_with_currents, weathered_voyage,
+  change_terms, open_voyage, days_of, entry, sample_charter, feb, logged_voyage, set_weather,
+  issuing, key_figures, row_of, set_current, spreadsheet, voyage_with_currents, weathered_voyage,
 }
 import ./voyages
 import ./weather { WeatherEntry }
@@ -155,7 +155,8 @@ test "a day with no current still awaits weather, even in a storm, and the analy
   play(() => {
     (ann, analyst) = (joined("ann"), signed_in("admin"))
     id = weathered_voyage(ann, analyst)
-    change_terms(analyst, id, terms => Terms { ..terms, currents: :no_adverse })
+    currents = each(CurrentRule.corrected, CurrentRule.no_adverse)
+    change_terms(analyst, id, terms => Terms { ..terms, currents })
     _ = analyst.send(set_current(analyst, id, 3, 0))
     desk = analyst.open_tab("/voyages/{id}")
     expect desk.texts(css("td .badge")) == ["Awaiting current", "Awaiting current", "Counts"]
@@ -188,5 +189,69 @@ test "wind and waves alone lock the rule on currents, and fix a date's first fig
 
     ann.send(Server.logbook.remove(id, Seen.of(entry(1, 288))))
     expect ann.send(Server.voyages.one(id)).figures.revisions.map(it => it.date) == [feb(1)]
+  })
+}
+
+test "currents are corrected for in the speed, and the working shows how"
+    with scenarios, test_tabs {
+  play(() => {
+    (ann, analyst) = (joined("ann"), signed_in("admin"))
+    id = voyage_with_currents(ann, analyst)
+    change_terms(analyst, id, terms => Terms { ..terms, currents: :corrected })
+    _ = analyst.send(issuing(analyst, id))
+    change_terms(analyst, id, terms => Terms { ..terms, margin: 0.25 })
+    tab = ann.open_tab("/voyages/{id}")
+    expect tab.is_visible("Promise kept")
+
+    change_terms(analyst, id, terms => Terms { ..terms, margin: none })
+    _ = analyst.send(set_current(analyst, id, 1, 0.5))
+    _ = analyst.send(set_current(analyst, id, 3, 1))
+    tab.reload()
+    expect key_figures(tab) == ["2 of 3", "11.83 kn", "4.93 h", "$3,698"]
+    expect tab.texts(css(".working small"))[1] == "450.0 nm − 24.0 nm"
+
+    tab.visit("/voyages/{id}/reports/1")
+    expect tab.has_text(css(".promise"), "Currents are corrected for.")
+    expect key_figures(tab) == ["2 of 3", "12.75 kn", "0.98 h", "$735"]
+    expect row_of(tab, 1)[1..4] == ["288.0", "24.00", "12.00"]
+    expect tab.texts(css(".working small"))[..5] == [
+      "+ (0.50 kn × 24.00 h) − (0.25 kn × 12.00 h)",
+      "450.0 nm + 9.0 nm",
+      "459.0 nm ÷ 36.00 h",
+      "650.0 nm × 36.00 h ÷ 459.0 nm",
+      "650.0 nm ÷ 13.00 kn",
+    ]
+    expect tab.texts(css(".working strong"))
+      == ["9.0 nm", "459.0 nm", "12.75 kn", "50.98 h", "50.00 h", "0.98 h"]
+  })
+}
+
+test "the working has a corrected distance in full, and says when that leaves no speed"
+    with scenarios, test_tabs {
+  play(() => {
+    (ann, analyst) = (joined("ann"), signed_in("admin"))
+    (exact, drifting) = (open_voyage(ann), open_voyage(ann))
+    for (id, day, weather) in [
+      (exact, entry(1, 287.4, 23.5), Weather { wind: 3, waves: 1, current: 0.33 }),
+      (exact, entry(2, 200), Weather { wind: 8, waves: 5, current: 0 }),
+      (drifting, entry(1, 12), Weather { wind: 3, waves: 1, current: 1 }),
+    ] {
+      ann.send(Server.logbook.add(id, day))
+      _ = analyst.send(Server.weather.add_all(id, [WeatherEntry { date: day.date, weather }]))
+      change_terms(analyst, id, terms => Terms { ..terms, currents: :corrected })
+    }
+
+    tab = ann.open_tab("/voyages/{exact}")
+    expect key_figures(tab) == ["1 of 2", "11.90 kn", "3.47 h", "$2,603"]
+    expect tab.texts(css(".working strong"))[..2] == ["-7.755 nm", "279.645 nm"]
+
+    _ = analyst.send(issuing(analyst, drifting))
+    tab.visit("/voyages/{drifting}/reports/1")
+    expect tab.is_visible("Promise missed") and key_figures(tab) == ["1 of 1", "0.00 kn", "—", "—"]
+    expect tab.has_text(css(".verdict"), "the hours lost can't be worked out")
+    expect tab.texts(css(".working strong")) == ["-24.0 nm", "-12.0 nm", "0.00 kn"]
+
+    // The day's own speed is 0.5 knots, and the average is at the foot of the chart.
+    expect tab.count(css(".speed .average[y1='100.00%']")) == 1
   })
 }

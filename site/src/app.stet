@@ -6,6 +6,7 @@ import ../../share/charter { Terms }
 import ../../share/days { Day }
 import ../../share/figures { Figures }
 import ../../share/measures
+import ../../share/performance
 import ./account_screen
 import ./charter_screens
 import ./layout { Layout }
@@ -21,6 +22,7 @@ import ./welcome { Welcome }
 claim never uses Day.standing except [voyage_screen.VoyageScreen]
 claim never uses measures.divide_to_nearest except [voyage_screen.VoyageScreen]
 claim never uses Terms.speed_to_meet except [voyage_screen.VoyageScreen]
+claim never uses performance.hire_for except [voyage_screen.VoyageScreen]
 claim never uses Figures.gaps except [voyage_screen.VoyageScreen]
 
 // The page's settings, which an ordinary app leaves as they are.

@@ -18,7 +18,9 @@ pub view VoyageChart(figures: Figures, working: Working, average: Knots?) {
         if terms.margin is none { "Promise or limit" } else { "Speed to meet, or limit" }
       </span>
       if average is not none {
-        <span class="key average-key">"Good weather speed"</span>
+        <span class="key average-key">
+          "Good weather speed{if terms.currents is :corrected { ", corrected" } else { "" }}"
+        </span>
       }
     </figcaption>
     <SpeedPlot figures={figures} working={working} average={average}/>
@@ -56,9 +58,10 @@ fn percent(amount: F64) -> Text { "{amount.to_fixed(2)}%" }
 // Speeds are plotted in hundredths of a knot.
 const knot = 100
 
-// Half a knot matters, so the scale covers just the whole knots around the speeds.
-fn speed_scale(to_meet: Knots, worked: [WorkedDay]) -> Scale {
-  var low = to_meet.units, high = low
+// Half a knot matters, so the scale covers just the whole knots around the speeds. An average
+// that's corrected for currents can be beyond every day's own.
+fn speed_scale(to_meet: Knots, average: Knots, worked: [WorkedDay]) -> Scale {
+  var low = min(to_meet, average).units, high = max(to_meet, average).units
   for day in worked {
     low = min(low, day.speed.units)
     high = max(high, day.speed.units)
@@ -70,7 +73,7 @@ fn speed_scale(to_meet: Knots, worked: [WorkedDay]) -> Scale {
 view SpeedPlot(figures: Figures, working: Working, average: Knots?) {
   (days, terms, worked) = (figures.days, figures.charter.terms, working.days)
   to_meet = working.speed_to_meet else terms.speed
-  scale = speed_scale(to_meet, worked)
+  scale = speed_scale(to_meet, average else to_meet, worked)
   allowance = terms.margin.map(margin => " less {margin}, so {to_meet} to meet") else ""
 
   <h3>"Speed " <small>"in knots, promised {terms.speed}{allowance}"</small></h3>

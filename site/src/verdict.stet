@@ -1,7 +1,8 @@
 // What a voyage's figures come to, and the sums behind that.
 import icons { Icon }
 import ../../share/figures { Figures }
-import ../../share/performance { Assessment, Verdict }
+import ../../share/measures { Miles }
+import ../../share/performance { Assessment, Correction, Verdict }
 import ../../share/working { Working }
 import ./wording { amount }
 
@@ -38,6 +39,8 @@ fn explanation(figures: Figures, found: Assessment, working: Working) -> Text {
   } else if verdict.outcome is :kept {
     promise = "the {figures.charter.terms.speed} knots that were promised"
     "In good weather the ship made at least {target else promise}."
+  } else if found.correction is not none {
+    "Corrected for currents, the ship made no way over the days that count, so the hours lost can't be worked out."
   } else {
     "The ship didn't move on any day that counts, so the hours lost can't be worked out."
   }
@@ -64,7 +67,7 @@ view KeyFigures(figures: Figures, found: Assessment, working: Working) {
     <Figure
       label="Good weather days"
       value="{found.good.days} of {found.whole.days}"
-      note="{amount(found.good.miles)} nm in {amount(found.good.hours)} h"
+      note="{good_miles(found)} nm in {amount(found.good.hours)} h{if found.correction is none { "" } else { ", corrected for currents" }}"
     />
     <Figure
       label="Good weather speed"
@@ -89,15 +92,20 @@ view KeyFigures(figures: Figures, found: Assessment, working: Working) {
   </dl>
 }
 
+// The distance that the good weather speed comes from.
+fn good_miles(found: Assessment) -> Text {
+  found.correction.map(it => wording.exact(it.miles)) else amount(found.good.miles)
+}
+
 view Figure(label: Str, value: Text?, note: Str) {
   <div><dt>{label}</dt><dd>{value else "—"}</dd><dd>{note}</dd></div>
 }
 
-// Each step uses only the logged totals, so that a reader can check it on a calculator.
+// Each step uses only figures that aren't rounded, so that a reader can check it on a calculator.
 pub view WorkingSteps(figures: Figures, found: Assessment, working: Working) {
   Assessment { whole, good, .. } = found
   Verdict { speed, outcome } = found.verdict else return
-  (miles, hours, distance) = (amount(good.miles), amount(good.hours), amount(whole.miles))
+  (miles, hours, distance) = (good_miles(found), amount(good.hours), amount(whole.miles))
   terms = figures.charter.terms
   to_meet = working.speed_to_meet else terms.speed
 
@@ -111,7 +119,25 @@ pub view WorkingSteps(figures: Figures, found: Assessment, working: Working) {
           answer="{to_meet} kn"
         />
       }
-      <Step name="Speed on the days that count" sum="{miles} nm ÷ {hours} h" answer="{speed} kn"/>
+      if found.correction is some(correction) {
+        <CorrectionSteps
+          figures={figures}
+          working={working}
+          logged={good.miles}
+          correction={correction}
+        />
+      }
+      <Step
+        name="Speed on the days that count"
+        sum={
+          if outcome is :stood_still and found.correction is not none {
+            "None, since {miles} nm is 0 or less"
+          } else {
+            "{miles} nm ÷ {hours} h"
+          }
+        }
+        answer="{speed} kn"
+      />
       if outcome is :missed(lost) and working.shortfall is some(short) {
         <Step
           name="The whole voyage at that speed"
@@ -133,6 +159,33 @@ pub view WorkingSteps(figures: Figures, found: Assessment, working: Working) {
       }
     </ol>
   </section>
+}
+
+view CorrectionSteps(figures: Figures, working: Working, logged: Miles, correction: Correction) {
+  Correction { added, miles } = correction
+
+  <Step
+    name="Correction for currents on the days that count: less each current × its hours"
+    sum={correction_sum(figures, working)}
+    answer="{wording.exact(added)} nm"
+  />
+  <Step
+    name="Corrected distance on those days"
+    sum="{amount(logged)} nm {if added < 0 { "−" } else { "+" }} {wording.exact(added.abs())} nm"
+    answer="{wording.exact(miles)} nm"
+  />
+}
+
+// A current that helped is taken off, and one that was against the ship is added.
+fn correction_sum(figures: Figures, working: Working) -> Text {
+  var parts = List<Text>()
+  for i, day in figures.days {
+    if working.days[i].correction is not none and day.weather?.current is some(current) {
+      parts.push("{if current > 0 { "−" } else { "+" }} ({current.abs()} kn × {day.run.hours} h)")
+    }
+  }
+
+  parts.join(" ")
 }
 
 view Step(name: Str, sum: Str, answer: Str) {

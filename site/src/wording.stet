@@ -3,6 +3,7 @@ import zone
 import ../../share/charter { CurrentRule }
 import ../../share/days { day_name }
 import ../../share/figures { Figures, Gap, Revision }
+import ../../share/measures { ExactMiles }
 import ../../share/performance { Verdict }
 
 pub fn promise(figures: Figures) -> Text {
@@ -14,6 +15,7 @@ pub fn promise(figures: Figures) -> Text {
 
 pub table current_rule(rule: CurrentRule) -> Str {
   :ignored    => "Currents are ignored."
+  :corrected  => "Currents are corrected for."
   :no_adverse => "No adverse current: a day with the current against the ship doesn't count."
 }
 
@@ -39,6 +41,14 @@ pub fn headline(verdict: Verdict?) -> Text {
 pub fn amount<D: Decimal>(value: D) -> Text {
   digits = "{value}"
   "{value.to_int(:down).with_commas()}.{digits.cut('.').1 else "0"}"
+}
+
+// Writes a distance with all the decimal places that it needs, as in 459.0 or -279.645.
+pub fn exact(miles: ExactMiles) -> Text {
+  digits = amount(miles.abs())
+  var end = digits.size
+  while digits[end - 1] == '0' and digits[end - 2] != '.' { end -= 1 }
+  "{if miles < 0 { "-" } else { "" }}{digits.first_bytes(end)}"
 }
 
 pub fn dollars(count: Int) -> Text { "${count.with_commas()}" }
