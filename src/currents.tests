@@ -7,7 +7,7 @@ import ../share/charter { CurrentRule, Terms }
 import ../share/days { Weather }
 import ./account { joined, signed_in }
 import ./history
-import ./logbook
+import ./logbook { LogEntry }
 import ./main { play }
 import ./people { invited }
 import ./reports
@@ -223,6 +223,28 @@ test "currents are corrected for in the speed, and the working shows how"
     ]
     expect tab.texts(css(".working strong"))
       == ["9.0 nm", "459.0 nm", "12.75 kn", "50.98 h", "50.00 h", "0.98 h"]
+    expect spreadsheet(tab)[7..] == [
+      "Currents|Corrected for",
+      "Verdict|Promise missed",
+      "Good weather speed (kn)|12.75",
+      "Hours lost|0.98",
+      "Daily hire (USD)|18000",
+      "Hire for the hours lost (USD)|735",
+      "Days logged|3",
+      "Whole distance (nm)|650.0",
+      "Whole time (h)|60.00",
+      "Days that count|2",
+      "Distance on those days (nm)|450.0",
+      "Time on those days (h)|36.00",
+      "Correction for currents (nm)|9.0",
+      "Corrected distance (nm)|459.0",
+      "Warning|The voyage has changed since this report, which keeps the figures that it used.",
+      "|",
+      "Date|Distance (nm)|Hours|Wind (Bft)|Waves (m)|Current (kn)|Correction (nm)|Good weather?",
+      "2027-02-01|288.0|24.00|4|1.25|-0.50|12.0|Counts",
+      "2027-02-02|200.0|24.00|7|3.50|-1.00||Both over limit",
+      "2027-02-03|162.0|12.00|2|0.50|0.25|-3.0|Counts",
+    ]
   })
 }
 
@@ -253,5 +275,42 @@ test "the working has a corrected distance in full, and says when that leaves no
 
     // The day's own speed is 0.5 knots, and the average is at the foot of the chart.
     expect tab.count(css(".speed .average[y1='100.00%']")) == 1
+  })
+}
+
+test "the largest price that currents can make reaches the screens and the spreadsheet exactly"
+    with scenarios, test_tabs {
+  set_time_limit(3m)
+  play(() => {
+    (ann, analyst) = (joined("ann"), signed_in("admin"))
+    id = open_voyage(ann)
+    change_terms(ann, id, terms => Terms {
+      ..terms,
+      speed: 50,
+      daily_hire: 1_000_000,
+      currents: :corrected,
+    })
+
+    // The days that count come to 0.0001 nm in 5,000.01 h.
+    days = List.filled(200, (entry(1, 125, 25).run, Weather { wind: 3, waves: 1, current: 5 }))
+      + [(entry(1, 0, 0.01).run, Weather { wind: 3, waves: 1, current: -0.01 })]
+      + List.filled(165, (entry(1, 1_250, 25).run, Weather { wind: 9, waves: 1, current: 0 }))
+    dates = List.filled_by(366, i => feb(1).plus_days(-i) else never)
+    runs = List.filled_by(366, i => LogEntry { date: dates[i], run: days[i].0 })
+    weather = List.filled_by(366, i => WeatherEntry { date: dates[i], weather: days[i].1 })
+    _ = ann.send(Server.logbook.add_all(id, runs))
+    _ = analyst.send(Server.weather.add_all(id, weather))
+    _ = analyst.send(issuing(analyst, id))
+
+    tab = ann.open_tab("/")
+    for address in ["/voyages/{id}", "/voyages/{id}/reports/1"] {
+      tab.visit(address)
+      expect key_figures(tab)[2..] == ["11,562,523,120,375.00 h", "$481,771,796,682,291,667"]
+    }
+
+    rows = spreadsheet(tab)
+    expect rows.has("Hire for the hours lost (USD)|481771796682291667")
+      and rows.has("Correction for currents (nm)|-24999.9999")
+      and rows.has("Corrected distance (nm)|0.0001")
   })
 }

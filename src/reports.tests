@@ -182,6 +182,14 @@ test "a report downloads as a spreadsheet" with scenarios, test_tabs {
       "Verdict,Promise missed",
       "Good weather speed (kn),12.50",
       "Hours lost,2.00",
+      "Daily hire (USD),18000",
+      "Hire for the hours lost (USD),1500",
+      "Days logged,3",
+      "Whole distance (nm),650.0",
+      "Whole time (h),60.00",
+      "Days that count,2",
+      "Distance on those days (nm),450.0",
+      "Time on those days (h),36.00",
       ",",
       "Date,Distance (nm),Hours,Wind (Bft),Waves (m),Good weather?",
       "2027-02-01,288.0,24.00,4,1.25,Counts",

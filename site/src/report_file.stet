@@ -1,5 +1,7 @@
 // A report as a spreadsheet, for whoever wants to check its sums.
 import csv
+import ../../share/measures { ExactMiles }
+import ../../share/performance { Assessment }
 import ../../share/report { Report }
 import ../../src/reports { ShownReport }
 import ./wording
@@ -7,7 +9,9 @@ import ./wording
 pub fn csv_text(shown: ShownReport) -> Text {
   report = shown.report
   var sheet = csv.Writer.for_people(',')
-  for (name, value) in facts(report) + cautions(shown) { sheet.write_row([name, value]) }
+  for (name, value) in facts(report) + totals(report) + cautions(shown) {
+    sheet.write_row([name, value])
+  }
 
   sheet.write_row(["", ""])
   columns = day_columns(report)
@@ -40,6 +44,10 @@ fn day_columns(report: Report) -> List<DayColumn> {
     columns.push(DayColumn("Current (kn)", days.map(day => day.weather?.current.map(it => "{it}"))))
   }
 
+  if report.found.correction is not none {
+    columns.push(DayColumn("Correction (nm)", worked.map(day => day.correction.map(ungrouped))))
+  }
+
   columns.push(DayColumn("Good weather?", worked.map(day => some(Text(day.standing.label)))))
   columns
 }
@@ -68,6 +76,30 @@ fn facts(report: Report) -> List<(Text, Text)> {
     ("Hours lost", if verdict?.hours_lost() is some(lost) { "{lost}" } else { "" }),
   ]
 }
+
+fn totals(report: Report) -> List<(Text, Text)> {
+  Assessment { whole, good, correction, .. } = report.found
+  var rows: List<(Text, Text)> = [
+    ("Daily hire (USD)", report.figures.charter.terms.daily_hire.map(rate => "{rate}") else ""),
+    ("Hire for the hours lost (USD)", report.working.hire_lost.map(price => "{price}") else ""),
+    ("Days logged", "{whole.days}"),
+    ("Whole distance (nm)", "{whole.miles}"),
+    ("Whole time (h)", "{whole.hours}"),
+    ("Days that count", "{good.days}"),
+    ("Distance on those days (nm)", "{good.miles}"),
+    ("Time on those days (h)", "{good.hours}"),
+  ]
+
+  if correction is some(made) {
+    rows.push(("Correction for currents (nm)", ungrouped(made.added)))
+    rows.push(("Corrected distance (nm)", ungrouped(made.miles)))
+  }
+
+  rows
+}
+
+// A spreadsheet may not read a number that has commas.
+fn ungrouped(miles: ExactMiles) -> Text { wording.exact(miles).replace(",", "") }
 
 // The file gets passed on without its screen, so it has to carry these itself.
 fn cautions(shown: ShownReport) -> List<(Text, Text)> {
