@@ -17,7 +17,11 @@ pub fn is_plausible(miles: DayMiles, hours: DayHours) -> Bool {
 // What the analyst finds.
 pub data Weather { wind: WindForce, waves: WaveHeight, current: Current? = none }
 
-pub data Day { key date: time.Date, run: Run, weather: Weather? }
+// Why an analyst thinks that a day wasn't a fair test.
+pub type Reason = Text
+  where not it.is_blank() and it.char_count() <= 200, "Give a reason of up to 200 characters."
+
+pub data Day { key date: time.Date, run: Run, weather: Weather?, set_aside: Reason? = none }
 
 pub fn Run.speed(self) -> Knots { measures.speed(measures.exact(@miles), @hours) }
 
@@ -36,6 +40,7 @@ pub table Standing | label: Str             | is_wind_over: Bool | are_waves_ove
   no_weather       | "Awaiting weather"     | false              | false
   no_current       | "Awaiting current"     | false              | false
   adverse_current  | "Current against ship" | false              | false
+  set_aside        | "Set aside"            | false              | false
 }
 
 // Unless currents are ignored, a blank one isn't zero, but is still to be found.
@@ -46,19 +51,31 @@ pub fn Day.awaits_weather(self, terms: Terms) -> Bool {
   weather.current is none and terms.currents is not :ignored
 }
 
+// A day that fails in several ways gets the first. The screens always say if it's set aside too.
 pub fn Day.standing(self, terms: Terms) -> Standing {
   weather = @weather else return :no_weather
   if @awaits_weather(terms) { return :no_current }
   is_adverse = terms.currents is :no_adverse and weather.current is some(knots) and knots < 0
-  standing_for(weather.wind > terms.max_wind, weather.waves > terms.max_waves, is_adverse)
+  standing_for(
+    weather.wind > terms.max_wind,
+    weather.waves > terms.max_waves,
+    is_adverse,
+    @set_aside is not none,
+  )
 }
 
-table standing_for(is_wind_over: Bool, are_waves_over: Bool, is_adverse: Bool) -> Standing {
-  true  | false | _     => :too_windy
-  false | true  | _     => :too_rough
-  true  | true  | _     => :both_over
-  false | false | true  => :adverse_current
-  false | false | false => :counts
+table standing_for(
+  is_windy: Bool,
+  is_rough: Bool,
+  is_adverse: Bool,
+  is_set_aside: Bool,
+) -> Standing {
+  true  | false | _     | _     => :too_windy
+  false | true  | _     | _     => :too_rough
+  true  | true  | _     | _     => :both_over
+  false | false | true  | _     => :adverse_current
+  false | false | false | true  => :set_aside
+  false | false | false | false => :counts
 }
 
 pub fn Day.counts(self, terms: Terms) -> Bool {
@@ -70,7 +87,7 @@ pub fn Day.counts(self, terms: Terms) -> Bool {
     :no_adverse => @weather?.current is some(knots) and knots >= 0
   }
 
-  claim result == (is_calm and has_fair_current)
+  claim result == (is_calm and @set_aside is none and has_fair_current)
 
   @standing(terms) is :counts
 }

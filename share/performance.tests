@@ -99,6 +99,7 @@ test "agrees with the sum as it's done on a calculator" (terms: Terms, days: Lis
   for day in days {
     distance += as_float<Miles>(day.run.miles)
     weather = day.weather else continue
+    if day.set_aside is not none { continue }
     if weather.wind > terms.max_wind or weather.waves > terms.max_waves { continue }
     if terms.currents is not :ignored and weather.current is none { continue }
     if terms.currents is :no_adverse and (weather.current else 0) < 0 { continue }

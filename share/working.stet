@@ -62,6 +62,7 @@ spec fn WorkedDay.is_right_for(self, day: Day, terms: Terms) -> Bool {
   is_rough = day.weather is some(seen) and seen.waves > terms.max_waves
   is_adverse = terms.currents is :no_adverse and day.weather?.current is some(knots) and knots < 0
   is_known = not day.awaits_weather(terms)
+  is_fair_weather = is_known and not is_windy and not is_rough and not is_adverse
   has_speed = is_nearest(@speed.units, 1_000 * day.run.miles.units, day.run.hours.units)
   has_correction = if terms.currents is :corrected and @standing is :counts {
     @correction?.units == added_for_current(day, terms)
@@ -76,7 +77,8 @@ spec fn WorkedDay.is_right_for(self, day: Day, terms: Terms) -> Bool {
     :too_rough => is_known and is_rough and not is_windy
     :both_over => is_known and is_windy and is_rough
     :adverse_current => is_adverse and not is_windy and not is_rough
-    :counts => is_known and not is_windy and not is_rough and not is_adverse
+    :set_aside => is_fair_weather and day.set_aside is not none
+    :counts => is_fair_weather and day.set_aside is none
   }
 }
 

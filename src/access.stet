@@ -6,7 +6,7 @@ import server/backend { User }
 import server/members { Members }
 import server/private_rows { Private, Reader }
 import ../share/charter { terms_are_fixed }
-import ../share/days { Run, Weather }
+import ../share/days { Reason, Run, Weather }
 import ../share/figures { Figures }
 import ../share/report { Report }
 import ./roles { Role }
@@ -59,12 +59,16 @@ pub fn all_passes(db: State, user: User) -> List<Pass> {
 
 pub fn may_open_voyages(user: User) -> Bool { not is_analyst(user) }
 
-pub type Action = keep_log | enter_weather | issue_report | amend_charter | delete
+pub type Action = keep_log | enter_weather | set_aside | issue_report | amend_charter | delete
 
 // How far the firm has got with a voyage.
 type Progress = untouched | has_weather
 
 const weather_is_ours = "The weather is entered by the firm's analysts, and never by the client."
+
+const fairness_is_ours =
+  "A day is set aside or brought back by the firm's analysts, and never by the client."
+
 const reports_are_ours = "A report is issued by the firm's analysts, and never by the client."
 const work_has_begun = "An analyst has begun work on this voyage, so it can't be deleted."
 const not_theirs_to_delete = "Only its client can delete a voyage, or an admin if it has no weather and that account is disabled."
@@ -75,6 +79,8 @@ table refusal(action: Action, side: Side, progress: Progress) -> Str? {
   :keep_log      | :analyst | _            => "Only the client can change the log."
   :enter_weather | :analyst | _            => none
   :enter_weather | :client  | _            => weather_is_ours
+  :set_aside     | :analyst | _            => none
+  :set_aside     | :client  | _            => fairness_is_ours
   :issue_report  | :analyst | _            => none
   :issue_report  | :client  | _            => reports_are_ours
   :amend_charter | :client  | :has_weather => terms_are_fixed
@@ -133,6 +139,11 @@ pub fn Pass.run_on(self, db: State, date: time.Date) -> Run? {
 
 pub fn Pass.weather_on(self, db: State, date: time.Date) -> Weather? {
   @read(try db.weather.get((@id, date))).weather
+}
+
+// Returns none unless the date is set aside.
+pub fn Pass.reason_on(self, db: State, date: time.Date) -> Reason? {
+  @read(try db.weather.get((@id, date))).set_aside
 }
 
 pub fn Pass.figures(self, db: State) -> Figures {

@@ -11,7 +11,8 @@ import ./people { invited }
 import ./reports
 import ./reset
 import ./samples {
-  entry, feb, issuing, logged_voyage, open_voyage, set_current, set_weather, weathered_voyage,
+  bring_back, set_aside, entry, feb, issuing, logged_voyage, open_voyage, set_current, set_weather,
+  weathered_voyage,
 }
 import ./voyages
 import ./weather { WeatherEntry }
@@ -51,6 +52,7 @@ test "a client can't tell what's in another's voyage" with scenarios {
     _ = worlds.secretly(owner: ann, outsiders: [bo, anonymous()], () => {
       ann.send(Server.logbook.add(id, entry(1, 288)))
       _ = analyst.send(set_weather(id, 1, 3, 1))
+      _ = analyst.send(set_aside(id, 1, "Canal"))
       _ = analyst.send(issuing(analyst, id, "Foul hull"))
       _ = open_voyage(ann, "Skua")
       _ = ann.send(
@@ -89,6 +91,8 @@ fn try_each_change(client: TestClient, id: Str) {
   _ = client.post_call(set_weather(id, 1, 3, 1))
   pasted = WeatherEntry { date: feb(1), weather: Weather { wind: 3, waves: 1, current: 0.5 } }
   _ = client.post_call(Server.weather.add_all(id, [pasted]))
+  _ = client.post_call(set_aside(id, 1, "Canal"))
+  _ = client.post_call(bring_back(id, 1, "Canal"))
   _ = client.post_call(Server.reports.issue(id, basis, ""))
   for through in [1, 4] { _ = client.post_call(Server.history.mark_read(id, through)) }
 }
@@ -102,6 +106,8 @@ fn sail_and_report(client: TestClient, analyst: TestClient, name: Str) {
   calm = WeatherEntry { date: feb(4), weather: Weather { wind: 2, waves: 1, current: 0.5 } }
   _ = analyst.send(Server.weather.add_all(id, [calm]))
   _ = analyst.send(set_current(analyst, id, 1, -0.5))
+  for day in [1, 2] { _ = analyst.send(set_aside(id, day, "Waiting for {name}")) }
+  analyst.send(bring_back(id, 1, "Waiting for {name}"))
   charter = analyst.send(Server.voyages.one(id)).figures.charter
   var faster = copy charter
   faster.terms.speed = 14
@@ -132,6 +138,7 @@ fn set_up_users(name: Str) -> Customer {
     staff: [copy admin, copy clerk],  // They may see every user's data.
     staff_only: [
       "/_calls/people/*", "/_calls/weather/*", "/_calls/reports/issue", "/_calls/voyages/may_clear",
+      "/_calls/unfair_days/*",
     ],
     refused: [(signed_out, "/_calls/account/my_name"), (clerk, only_for_admins)],
     leavers: [(leaver, admin.new_call(Server.people.set_disabled(leaver_id, true)))],

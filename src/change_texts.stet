@@ -1,7 +1,7 @@
 // How the history words each change. The rules name these too, to say which entry a change needs.
 import time
 import ../share/charter { Charter }
-import ../share/days { Run, Weather, day_name }
+import ../share/days { Reason, Run, Weather, day_name }
 import ../share/measures { DailyHire, Margin }
 
 pub const opened = "Opened the voyage."
@@ -45,6 +45,17 @@ pub fn of_run(date: time.Date, was: Run?, now: Run?) -> Text {
 
 pub fn of_weather(date: time.Date, was: Weather?, now: Weather?) -> Text {
   describe("Entered", "the weather on {day_name(date)}", was?.in_words(), now?.in_words())
+}
+
+// `was` is none for a day that's being set aside, and `now` for one that's brought back.
+pub fn of_reason(date: time.Date, was: Reason?, now: Reason?) -> Text {
+  name = day_name(date)
+  match (was, now) {
+    (none, some(to)) => "Set {name} aside, as “{to}”."
+    (some(from), some(to)) => changed("the reason for setting {name} aside", "“{from}”", "“{to}”")
+    (some(from), none) => "Brought back {name}, which was set aside as “{from}”."
+    (none, none) => "Left {name} as it was."
+  }
 }
 
 pub fn issued(number: Int) -> Text { "Issued report {number}." }

@@ -30,14 +30,17 @@ test "a first report keeps all that it saved, and gets the working that it was s
   }
 }
 
-// The first reports had no margin or rule on currents, and without those every answer has to be as
-// it was. If the sums in share/ change even that on purpose, retire this test, and leave the copy
-// as it is.
+// The first reports had no margin, rule on currents or day set aside, and without those every
+// answer has to be as it was. If the sums in share/ change even that on purpose, retire this test,
+// and leave the copy as it is.
 test "the copy agrees with the sums that it was taken from" (drawn: Terms, days: List<Day>) {
   terms = Terms { ..drawn, margin: none, currents: :ignored }
   figures = Figures {
     charter: Charter { ..sample_charter(), terms },
-    days: Map.of(days, day => (day.date, day)).values().sorted_by(day => day.date),
+    days: Map
+      .of(days, day => (day.date, Day { ..day, set_aside: none }))
+      .values()
+      .sorted_by(day => day.date),
     has_arrived: true,
   }
 

@@ -7,7 +7,7 @@ import time
 import server/backend { Tx, User }
 import server/store { InMemory, Indexes, SavedKey, Table }
 import ../share/charter { Charter }
-import ../share/days { Run, Weather }
+import ../share/days { Reason, Run, Weather }
 import ../share/figures { Figures }
 import ../share/report { Remarks }
 import ./access { Pass }
@@ -16,6 +16,7 @@ import ./logbook { LogEntry }
 import ./reports { Basis }
 import ./roles { Role }
 import ./state { State }
+import ./unfair_days
 import ./voyages
 import ./weather { WeatherEntry }
 
@@ -34,6 +35,8 @@ pub type VoyageCall =
   | set_arrived(Bool)
   | set_weather(time.Date, Edit<Weather?>)
   | paste_weather(List<WeatherEntry>)
+  | set_aside(time.Date, Edit<Reason?>)
+  | bring_back(time.Date, Seen<Reason?>)
   | issue(Seen<Basis>, Remarks)
   | send_message(MessageText)
   | mark_read(through: Int)
@@ -52,6 +55,8 @@ fn make_call(user: User, edit db: State, edit tx: Tx, id: Text, call: VoyageCall
     :set_arrived(has_arrived) => logbook.set_arrived(user, edit db, edit tx, id, has_arrived)
     :set_weather(date, change) => _ = weather.set(user, edit db, edit tx, id, date, change)
     :paste_weather(entries) => _ = weather.add_all(user, edit db, edit tx, id, entries)
+    :set_aside(date, change) => _ = unfair_days.set_aside(user, edit db, edit tx, id, date, change)
+    :bring_back(date, seen) => unfair_days.bring_back(user, edit db, edit tx, id, date, seen)
     :issue(seen, remarks) => _ = reports.issue(user, edit db, edit tx, id, seen, remarks)
     :send_message(text) => history.send(user, edit db, edit tx, id, text)
     :mark_read(through) => history.mark_read(user, edit db, id, through)

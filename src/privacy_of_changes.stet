@@ -167,7 +167,7 @@ pub fn mark_is_the_same(
   proof_only(identical(x, y))
 }
 
-// The other three are for analysts, so a voyage's client always gets the same refusal.
+// The others are for analysts, so a voyage's client always gets the same refusal.
 pub fn analysts_work_is_the_same(
   user: User,
   edit a: World,
@@ -176,7 +176,11 @@ pub fn analysts_work_is_the_same(
   call: VoyageCall,
 ) -> ProofOnly<Bool> fails nothing {
   proved require start_alike(a, b, id) and a.db.voyages.row(id)?.owner == user.id
-  proved require call is :set_weather(_, _) | :paste_weather(_) | :issue(_, _)
+  proved require call is :set_weather(_, _)
+    | :paste_weather(_)
+    | :set_aside(_, _)
+    | :bring_back(_, _)
+    | :issue(_, _)
   claim result
 
   x = outcome(() => make_call(user, edit a.db, edit a.tx, id, call))

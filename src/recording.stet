@@ -84,6 +84,15 @@ pub spec fn State.records_weather(self, before: State) -> Bool {
   }
 }
 
+spec fn State.records_setting_aside(self, before: State) -> Bool {
+  every key: (Text, time.Date) {
+    (was, now) = (inside(before.weather.row(key))?.set_aside, inside(@weather.row(key))?.set_aside)
+    if was != now and change_texts.of_reason(key.1, was, now) returns text {
+      @has_new_entry(before, key.0, text)
+    }
+  }
+}
+
 spec fn State.records_reports(self, before: State) -> Bool {
   every key: (Text, Int) {
     identical(@reports.row(key), before.reports.row(key))

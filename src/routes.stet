@@ -10,6 +10,7 @@ import ./report_mail
 import ./reports
 import ./reset
 import ./state { database }
+import ./unfair_days
 import ./voyages
 import ./weather
 
@@ -28,6 +29,7 @@ pub fn add(edit router: backend.Router) {
   people.add_routes(edit router)
   reports.add_routes(edit router)
   reset.add_routes(edit router)
+  unfair_days.add_routes(edit router)
   voyages.add_routes(edit router)
   weather.add_routes(edit router)
   backend.add_sign_out(edit router, database)

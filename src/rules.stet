@@ -97,6 +97,7 @@ pub State is saved_state.Stored {
     kept_year = tx.keeps_rule("no day before 2000 is added to a log", is_recent)
     proved require kept_year
 
+    // That includes the currents, and which days are set aside.
     by_analyst = weather.all_changes(before.weather, (key, _, _) => before.may_judge(tx, key.0))
     kept_weather = tx.keeps_rule("only an analyst changes the weather", by_analyst)
     proved require kept_weather
@@ -229,6 +230,7 @@ pub State is saved_state.Stored {
       proved require after.records_voyages(before)
       proved require after.records_log(before)
       proved require after.records_weather(before)
+      proved require after.records_setting_aside(before)
       proved require after.records_reports(before)
     }
   }

@@ -5,10 +5,11 @@ import test_tabs { BrowserTab, css }
 import time
 import server/scenarios { TestClient }
 import ../share/charter { Charter, Name, Terms }
-import ../share/days { Day, Run, Weather }
+import ../share/days { Day, Reason, Run, Weather }
 import ../share/measures { Current, DayHours, DayMiles, WaveHeight, WindForce }
 import ./logbook { LogEntry }
 import ./reports { Basis }
+import ./unfair_days
 import ./voyages
 import ./weather
 
@@ -81,6 +82,14 @@ pub fn voyage_with_currents(client: TestClient, analyst: TestClient) -> Text {
   currents: List<Current> = [-0.5, -1, 0.25]
   for i, current in currents { _ = analyst.send(set_current(analyst, id, i + 1, current)) }
   id
+}
+
+pub fn set_aside(id: Str, day: Int, reason: Reason, was: Reason? = none) -> ExportCall<Reason?> {
+  Server.unfair_days.set_aside(id, feb(day), Edit<Reason?>.of(was, reason))
+}
+
+pub fn bring_back(id: Str, day: Int, was: Reason) -> ExportCall<()> {
+  Server.unfair_days.bring_back(id, feb(day), Seen<Reason?>.of(was))
 }
 
 // Makes a change to the voyage's terms as they stand.

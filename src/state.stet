@@ -9,7 +9,7 @@ import server/private_rows { Private, Reader }
 import server/saved_state
 import server/store
 import ../share/charter { Charter }
-import ../share/days { Day, Run, Weather }
+import ../share/days { Day, Reason, Run, Weather }
 import ../share/figures { Figures, Revision }
 import ../share/report { Report }
 import ../share/working { work_out }
@@ -25,7 +25,7 @@ pub type UserName = Text
 pub data Voyage { charter: Charter, opened_at: Moment, has_arrived: Bool = false }
 pub data RunRow { run: Run }
 pub data FirstRunRow { run: Run? }
-pub data WeatherRow { weather: Weather }
+pub data WeatherRow { weather: Weather, set_aside: Reason? = none }
 pub data ReportRow { report: Report }
 
 pub data Event {
@@ -73,6 +73,7 @@ pub type State {
   pub offers: store.Table<Text, Text> = store.Table(),
   pub voyages: store.Table<Text, Private<Voyage>, store.InMemory, VoyageIndexes> = store.Table(),
   pub runs: store.Table<(Text, time.Date), Private<RunRow>> = store.Table(),
+  // Whether a date is set aside is kept with its weather, so the same rules cover both.
   pub weather: store.Table<(Text, time.Date), Private<WeatherRow>> = store.Table(),
   // What the log had for a date when it got its weather. That's saved as the log first changes from
   // it, so weather from before this table was added needs nothing done to it.
@@ -107,10 +108,10 @@ pub fn State.figures(self, reader: Reader, voyage_id: Str) -> Figures? {
 
   stored = try @voyages.get(voyage_id)
   voyage = try stored.read(reader)
-  days = @runs.all().under(voyage_id).to_list().map(((key, row)) => Day {
-    date: key.1,
-    run: unseal(row, reader).run,
-    weather: @weather.get(key).map(found => unseal(found, reader).weather),
+  days = @runs.all().under(voyage_id).to_list().map(((key, row)) => {
+    found = @weather.get(key).map(sealed => unseal(sealed, reader))
+    run = unseal(row, reader).run
+    Day { date: key.1, run, weather: found?.weather, set_aside: found?.set_aside }
   })
 
   revisions = @revisions(reader, voyage_id)
@@ -157,6 +158,7 @@ pub spec fn State.are_days_of(self, reader: Reader, voyage_id: Str, days: [Day])
   are_as_saved = every day in days {
     @runs.row((voyage_id, day.date))?.read(reader)?.run == day.run
       and @weather.row((voyage_id, day.date))?.read(reader)?.weather == day.weather
+      and @weather.row((voyage_id, day.date))?.read(reader)?.set_aside == day.set_aside
   }
 
   has_every_date and are_in_order and are_as_saved

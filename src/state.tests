@@ -130,6 +130,20 @@ test "only an analyst changes a current, which is never removed" {
   expect not before.allows("ann", each(Role.client, Role.admin), db => put_current(edit db, 0))
 }
 
+fn put_reason(edit db: State, set_aside: Reason?) {
+  weather = Weather { wind: 3, waves: 1 }
+  db.weather.put(("v", feb(1)), Private("ann", WeatherRow { weather, set_aside }))
+}
+
+test "only an analyst sets a day aside or brings it back, and not on a voyage of their own" {
+  (was, now) = each<(Reason?, Reason?)>((none, "Canal"), ("Canal", "Convoy"), ("Canal", none))
+  var before = weathered()
+  put_reason(edit before, was)
+  expect before.allows("ida", :analyst, db => put_reason(edit db, now))
+  expect not before.allows_alone("ida", :analyst, db => put_reason(edit db, now))
+  expect not before.allows("ann", each(Role.client, Role.admin), db => put_reason(edit db, now))
+}
+
 fn put_first(edit db: State, run: Run?) {
   db.first_runs.put(("v", feb(1)), Private("ann", FirstRunRow { run }))
 }

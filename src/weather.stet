@@ -75,7 +75,8 @@ fn save(edit db: State, tx: Tx, pass: Pass, date: time.Date, weather: Weather) {
   if not db.runs.has((pass.id, date)) { fail logbook.not_logged(date) }
   saved = pass.weather_on(db, date)
   if saved == weather { return }
-  db.weather.put((pass.id, date), pass.seal(WeatherRow { weather }))
+  set_aside = pass.reason_on(db, date)
+  db.weather.put((pass.id, date), pass.seal(WeatherRow { weather, set_aside }))
   text = change_texts.of_weather(date, saved, weather)
   history.record(edit db, tx, pass, text)
   prove identical(state.inside(db.weather.row((pass.id, date)))?.weather, some(weather))

@@ -1,0 +1,126 @@
+import tasks
+import server/scenarios { TestClient, kill, start }
+import ../share/charter { Terms }
+import ../share/days { Weather }
+import ../share/performance { Verdict }
+import ./account { joined, signed_in }
+import ./main { play }
+import ./people { invited }
+import ./samples {
+  bring_back, change_terms, days_of, entry, feb, issuing, logged_voyage, set_aside, set_current,
+  set_weather, voyage_with_currents, weathered_voyage,
+}
+import ./voyages
+import ./weather { WeatherEntry }
+
+fn verdict_on(viewer: TestClient, id: Str) -> Verdict? {
+  viewer.send(Server.voyages.one(id)).figures.assess().verdict
+}
+
+test "a date stays set aside through corrections, a paste, removal and a restart, and isn't revised"
+    with scenarios {
+  play(() => {
+    (ann, analyst) = (joined("ann"), signed_in("admin"))
+    id = weathered_voyage(ann, analyst)
+    _ = analyst.send(set_aside(id, 3, "Following a convoy"))
+    expect verdict_on(ann, id) == Verdict { speed: 12, outcome: :missed(4.17) }
+    expect ann.send(Server.voyages.one(id)).figures.revisions.is_empty()
+
+    pasted = WeatherEntry { date: feb(3), weather: Weather { wind: 2, waves: 0.5, current: 1 } }
+    expect analyst.send(Server.weather.add_all(id, [pasted])) == 1
+    _ = analyst.send(set_current(analyst, id, 3, 0))
+    (first, slower) = (entry(3, 162, 12), entry(3, 150, 12))
+    _ = ann.send(Server.logbook.correct(id, feb(3), Edit.of(first.run, slower.run)))
+    ann.send(Server.logbook.remove(id, Seen.of(slower)))
+    expect analyst.send(bring_back(id, 3, "Following a convoy")) fails e
+      and e.message == "3 Feb 2027 isn't in the log."
+    kill()
+    start([])
+    ann.send(Server.logbook.add(id, first))
+    expect days_of(ann, id)[2].set_aside == "Following a convoy"
+    expect ann.send(Server.voyages.one(id)).figures.revisions.is_empty()
+
+    _ = analyst.send(set_aside(id, 1, "Canal"))
+    expect verdict_on(ann, id) is none
+    analyst.send(bring_back(id, 1, "Canal"))
+    analyst.send(bring_back(id, 3, "Following a convoy"))
+    expect verdict_on(ann, id) == Verdict { speed: 12.5, outcome: :missed(2) }
+    expect ann.send(Server.history.list(id))[..3].map(it => it.text) == [
+      "Brought back 3 Feb 2027, which was set aside as “Following a convoy”.",
+      "Brought back 1 Feb 2027, which was set aside as “Canal”.",
+      "Set 1 Feb 2027 aside, as “Canal”.",
+    ]
+  })
+}
+
+test "a client can't touch a current, a day set aside or the new terms, even as an analyst"
+    with scenarios {
+  play(() => {
+    ((ann, ann_id), bo, admin) = (invited("ann"), joined("bo"), signed_in("admin"))
+    id = voyage_with_currents(ann, admin)
+    _ = admin.send(set_aside(id, 3, "Canal"))
+    if each(false, true) { admin.send(Server.people.set_role(ann_id, :analyst)) }
+
+    figures = ann.send(Server.voyages.one(id)).figures
+    var (margin, rule) = (copy figures.charter, copy figures.charter)
+    margin.terms.margin = 0.5
+    rule.terms.currents = :corrected
+    for (caller, status) in [(copy ann, 403), (bo, 404)] {
+      for reply in [
+        caller.post_call(set_current(admin, id, 1, 2)),
+        caller.post_call(set_aside(id, 1, "Too fast")),
+        caller.post_call(set_aside(id, 3, "Convoy", was: "Canal")),
+        caller.post_call(bring_back(id, 3, "Canal")),
+        caller.post_call(Server.voyages.amend(id, Edit.of(figures.charter, margin))),
+        caller.post_call(Server.voyages.amend(id, Edit.of(figures.charter, rule))),
+      ] {
+        expect reply.status() == status
+        expect reply.contains("We can't find that voyage.") == (status == 404)
+      }
+    }
+
+    expect ann.send(Server.voyages.one(id)).figures == figures
+  })
+}
+
+test "a day needs its wind and waves to be set aside, and then still needs any current"
+    with scenarios {
+  play(() => {
+    (ann, analyst) = (joined("ann"), signed_in("admin"))
+    id = logged_voyage(ann)
+    expect analyst.send(set_aside(id, 1, "Canal")) fails e
+      and e.message == "1 Feb 2027 needs its wind and waves first."
+    expect analyst.send(set_aside(id, 9, "Canal")) fails e
+      and e.message == "9 Feb 2027 isn't in the log."
+
+    change_terms(ann, id, terms => Terms { ..terms, currents: :corrected })
+    for day in 1..=3 { _ = analyst.send(set_weather(id, day, 3, 1)) }
+    for day in 2..=3 { _ = analyst.send(set_current(analyst, id, day, 0)) }
+    _ = analyst.send(set_aside(id, 1, "Canal"))
+    expect ann.send(Server.voyages.one(id)).stage is :needs_weather
+    expect analyst.send(issuing(analyst, id)) fails e and e.message.contains("its current")
+
+    // A form's blank field arrives as none, which mustn't bring the day back.
+    blank = Server.unfair_days.set_aside(id, feb(1), Edit<Reason?>.of("Canal", none))
+    expect analyst.send(blank) fails e and e.message == "Give a reason."
+  })
+}
+
+test "analysts who act on one day at once keep each other's work" with scenarios {
+  play(() => {
+    analysts = [signed_in("admin"), invited("ida", :analyst).0]
+    id = weathered_voyage(joined("ann"), analysts[0])
+    (reasons, correcting) = (["Canal", "Convoy"], set_current(analysts[0], id, 1, 0.5))
+    replies = tasks.map_index(3, i => {
+      if i == 2 { return analysts[0].post_call(correcting) }
+      analysts[i].post_call(set_aside(id, 1, reasons[i]))
+    })
+
+    expect replies.count(reply => reply.contains("changed_elsewhere")) == 1
+    winner = replies.find_where(reply => reply.status() == 200) else never
+    expect analysts[0].send(bring_back(id, 1, reasons[1 - winner])) fails e
+      and e.code == "changed_elsewhere"
+    day = days_of(analysts[0], id)[0]
+    expect day.set_aside == reasons[winner] and day.weather?.current == 0.5
+  })
+}
