@@ -29,6 +29,8 @@ pub fn Figures.has_currents(self) -> Bool {
   @charter.terms.currents is not :ignored or @days.any(day => day.weather?.current is not none)
 }
 
+pub fn Figures.has_days_set_aside(self) -> Bool { @days.any(day => day.set_aside is not none) }
+
 pub fn Figures.awaits_weather(self) -> Bool { @days.any(day => day.awaits_weather(@charter.terms)) }
 
 // Whether there's enough to issue a report on.

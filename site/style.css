@@ -25,6 +25,9 @@ fieldset[name=code] { display: contents }
 .pasted { min-height: 9rem; max-height: 50dvh; font-family: ui-monospace, monospace }
 .panel { --gap: 1.25rem }
 
+.days .standing { display: flex; flex-wrap: wrap; gap: .25rem }
+.days .row-buttons { display: inline-flex; vertical-align: middle }
+.days .row-buttons button { margin-inline: 0 }
 .days .over { color: var(--warning); font-weight: 600 }
 
 .next-step { padding: .75rem 1rem; border-radius: var(--radius); border: 1px solid var(--border); background: var(--card) }
@@ -37,7 +40,8 @@ hgroup { overflow-wrap: anywhere }
 hgroup .promise { color: var(--foreground) }
 .typed { white-space: pre-wrap; overflow-wrap: anywhere }
 .message { width: fit-content; max-width: 44rem; margin-bottom: .25rem; padding: .5rem .75rem; border-radius: var(--radius); background: var(--selected) }
-.revisions ul { margin-block: .25rem 0; padding-inline-start: 1.25rem }
+.revisions ul, .set-aside ul { margin-block: .25rem 0; padding-inline-start: 1.25rem }
+.set-aside li { white-space: pre-wrap; overflow-wrap: anywhere }
 .after-badge { margin-inline-start: .375rem }
 
 .report { --gap: 1.5rem; padding: clamp(1rem, 4vw, 3rem); grid-template-columns: minmax(0, 1fr) }
@@ -49,7 +53,15 @@ hgroup .promise { color: var(--foreground) }
   .report { padding-inline: 0; border: 0; background: none }
 }
 
+/* Otherwise the column of currents pushes the last one off a small screen, or off the sheet. */
+@media print, (min-width: 44rem) {
+  .with-currents tr > :not(:first-child) { padding-inline: .375rem }
+}
+
 @media print {
   .screen-only, .shell > header { display: none }
   .report { padding: 0; border: 0 }
+  .with-currents thead * { white-space: normal }
+  .with-currents thead svg { display: none }
+  .with-currents tbody tr > :first-child { white-space: nowrap }
 }

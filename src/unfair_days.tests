@@ -1,4 +1,5 @@
 import tasks
+import test_tabs { css }
 import server/scenarios { TestClient, kill, start }
 import ../share/charter { Terms }
 import ../share/days { Weather }
@@ -7,9 +8,10 @@ import ./account { joined, signed_in }
 import ./main { play }
 import ./people { invited }
 import ./samples {
-  bring_back, change_terms, days_of, entry, feb, issuing, logged_voyage, set_aside, set_current,
-  set_weather, voyage_with_currents, weathered_voyage,
+  bring_back, change_terms, days_of, entry, feb, issuing, key_figures, logged_voyage, spreadsheet,
+  set_aside, set_current, set_weather, voyage_with_currents, weathered_voyage,
 }
+import ./reports
 import ./voyages
 import ./weather { WeatherEntry }
 
@@ -122,5 +124,102 @@ test "analysts who act on one day at once keep each other's work" with scenarios
       and e.code == "changed_elsewhere"
     day = days_of(analysts[0], id)[0]
     expect day.set_aside == reasons[winner] and day.weather?.current == 0.5
+  })
+}
+
+// ## Through the page
+
+test "a report gives the reason on its screen, printed page and spreadsheet, and keeps it"
+    with scenarios, test_tabs {
+  play(() => {
+    (ann, analyst) = (joined("ann"), signed_in("admin"))
+    id = weathered_voyage(ann, analyst)
+    desk = analyst.open_tab("/voyages/{id}")
+    expect desk.count(css(".set-aside")) == 0
+    desk.click("Set 3 Feb 2027 aside")
+    desk.type("Reason", "Following a convoy")
+    desk.click("Set aside")
+
+    listed = "3 Feb 2027: Following a convoy"
+    tab = ann.open_tab("/voyages/{id}")
+    expect tab.texts(css(".set-aside li")) == [listed] and tab.count(css("td button")) == 3
+    expect tab.texts(css("td .badge")) == ["Counts", "Both over limit", "Set aside"]
+    desk.click("Issue a report")
+    expect desk.texts(css("dialog .set-aside li")) == [listed]
+    desk.click("Issue")
+
+    _ = analyst.send(set_aside(id, 1, "Canal"))
+    desk.visit("/voyages/{id}")
+    expect desk.is_visible("No verdict")
+      and desk.has_text(css(".verdict"), "Every day within the limits was set aside")
+    for day in [1, 3] {
+      desk.click("Bring back {day} Feb 2027, or change its reason")
+      desk.click("Bring this day back")
+    }
+
+    expect key_figures(desk)[3] == "$1,500" and desk.count(css(".set-aside")) == 0
+    tab.visit("/voyages/{id}/reports/1")
+    expect key_figures(tab) == ["1 of 3", "12.00 kn", "4.17 h", "$3,128"]
+    expect tab.texts(css(".set-aside li")) == [listed]
+    expect spreadsheet(tab).last() == "2027-02-03|162.0|12.00|2|0.50|Set aside|Following a convoy"
+    tab.set_printing(true)
+    expect tab.is_visible(listed)
+  })
+}
+
+test "a new reason alone puts a report out of date, and stops an Issue that has the old one"
+    with scenarios, test_tabs {
+  play(() => {
+    (ann, analyst, (ida, _)) = (joined("ann"), signed_in("admin"), invited("ida", :analyst))
+    id = voyage_with_currents(ann, analyst)
+    ann.send(Server.logbook.set_arrived(id, true))
+    change_terms(analyst, id, terms => Terms { ..terms, margin: 0.25, currents: :corrected })
+    _ = analyst.send(set_aside(id, 3, "Convoy"))
+    _ = analyst.send(issuing(analyst, id))
+    desk = analyst.open_tab("/voyages/{id}")
+    expect desk.is_visible("Reported")
+      and key_figures(desk) == ["1 of 3", "12.50 kn", "1.02 h", "$765"]
+    expect desk.texts(css(".verdict dd + dd"))[..2]
+      == ["300.0 nm in 24.00 h, corrected for currents", "Speed to meet 12.75 kn"]
+    desk.click("Issue a report")
+    desk.type("Remarks (optional)", "Again")
+    desk.set_network(:offline)
+    as_first_seen = issuing(analyst, id, "Again")
+
+    other = ida.open_tab("/voyages/{id}")
+    other.click("Bring back 3 Feb 2027, or change its reason")
+    other.type("Reason", "Canal")
+    other.click("Save")
+    expect other.is_visible("Changed since report")
+    expect ann.send(Server.history.list(id))[0].text
+      == "Changed the reason for setting 3 Feb 2027 aside from “Convoy” to “Canal”."
+    expect analyst.send(as_first_seen) fails e and e.message.contains("This voyage has changed")
+    desk.set_network(:ok)
+    desk.click("Issue")
+    expect desk.has_text(css("dialog"), "changed since")
+    shown = ann.send(Server.reports.one(id, 1))
+    expect shown.latest_number == 1 and not shown.is_current
+  })
+}
+
+test "a reason is neither blank nor too long, and a stormy day shows both its reasons"
+    with scenarios, test_tabs {
+  play(() => {
+    (ann, analyst) = (joined("ann"), signed_in("admin"))
+    id = logged_voyage(ann)
+    _ = analyst.send(set_weather(id, 2, 7, 1))
+    desk = analyst.open_tab("/voyages/{id}")
+    expect not desk.is_visible("Set 1 Feb 2027 aside")
+    desk.click("Set 2 Feb 2027 aside")
+    for refused in ["", "  ", "é".repeat(201)] {
+      desk.type("Reason", refused)
+      desk.click("Set aside")
+      expect desk.count(css("dialog .field-error, dialog .form-error")) == 1
+    }
+
+    desk.type("Reason", "é".repeat(200))
+    desk.click("Set aside")
+    expect desk.texts(css(".set-aside li")) == ["2 Feb 2027: {"é".repeat(200)}"]
+    expect desk.texts(css("td .badge"))[1..3] == ["Wind over limit", "Set aside"]
   })
 }

@@ -26,5 +26,5 @@ figcaption { display: flex; flex-wrap: wrap; gap: .25rem 1.25rem; font-size: .8r
 .average-key::before { border-top: 2px solid var(--success-mark) }
 
 @media (min-width: 44rem) {
-  figcaption { justify-content: end; margin-bottom: -2rem }
+  .chart:not(.wordy) figcaption { justify-content: end; margin-bottom: -2rem }
 }

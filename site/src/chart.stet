@@ -11,7 +11,11 @@ import ../../share/working { WorkedDay, Working }
 pub view VoyageChart(figures: Figures, working: Working, average: Knots?) {
   (terms, worked) = (figures.charter.terms, working.days)
 
-  <figure class="chart" class.dense={figures.days.size > 45}>
+  <figure
+    class="chart"
+    class.dense={figures.days.size > 45}
+    class.wordy={terms.margin is not none or terms.currents is :corrected}
+  >
     <figcaption>
       <span class="key band-key">"Day that counts"</span>
       <span class="key limit-key">

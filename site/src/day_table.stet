@@ -7,6 +7,7 @@ import ../../share/days { Day, Standing, day_name, max_days }
 import ../../share/figures { Figures, Gap }
 import ../../share/measures { Hours, Knots, Meters, Miles }
 import ../../share/working { WorkedDay, Working }
+import ./set_aside { SetAsideList }
 import ./wording
 
 data Row {
@@ -18,6 +19,7 @@ data Row {
   waves: Meters?,
   current: Knots?,
   standing: Standing,
+  is_set_aside: Bool,
 }
 
 Row is fields.Fields
@@ -32,6 +34,7 @@ fn Row.new(day: Day, worked: WorkedDay) -> Row {
     waves: day.weather?.waves,
     current: day.weather?.current,
     standing: worked.standing,
+    is_set_aside: day.set_aside is not none,
   }
 }
 
@@ -47,12 +50,19 @@ fn columns_for(has_currents: Bool, has_buttons: Bool) -> List<Column> {
     column("standing", "Good weather?", cell_class: "card-top"),
   ]
 
-  if has_buttons { columns.push(data_table.actions_column("Change")) }
+  if has_buttons { columns.push(data_table.actions_column("Change", width: 88)) }
   columns
 }
 
 // If there's an `edit_label`, each row has a button that's named by that and the row's date.
-pub view DayTable(figures: Figures, working: Working, edit_label: Str? = none, on.edit: time.Date) {
+pub view DayTable(
+  figures: Figures,
+  working: Working,
+  edit_label: Str? = none,
+  may_set_aside: Bool = false,
+  on.edit: time.Date,
+  on.set_aside: time.Date,
+) {
   // Every day is on one page.
   var query = Query { page_size: max_days }
   live columns = columns_for(figures.has_currents(), edit_label is not none)
@@ -67,7 +77,13 @@ pub view DayTable(figures: Figures, working: Working, edit_label: Str? = none, o
   )
 
   <GapNotice gaps={working.gaps}/>
-  <data_table.Table table={@table} label="Days at sea" class="days">
+  <SetAsideList figures={figures}/>
+  <data_table.Table
+    table={@table}
+    label="Days at sea"
+    class="days"
+    class.with-currents={figures.has_currents()}
+  >
     view cell(row, field) {
       match field {
         "date" => "{day_name(row.date)}"
@@ -80,22 +96,44 @@ pub view DayTable(figures: Figures, working: Working, edit_label: Str? = none, o
         "current" => if row.current is some(current) {
           <span class.over={row.standing is :adverse_current}>"{current}"</span>
         }
-        "standing" => <StandingBadge standing={row.standing}/>
+        "standing" => <div class="standing">
+          <StandingBadge standing={row.standing}/>
+          if row.is_set_aside and row.standing is not :set_aside {
+            <StandingBadge standing={:set_aside}/>
+          }
+        </div>
         "actions" => {
-          label = "{edit_label else ""} {day_name(row.date)}"
-          <button
-            class="ghost icon small"
-            aria-label={label}
-            data-tip={label}
-            on.click={on.edit(row.date)}
-          >
-            <Icon name={icons.pencil}/>
-          </button>
+          name = day_name(row.date)
+          <div class="row-buttons">
+            <RowButton label="{edit_label else ""} {name}" on.click={on.edit(row.date)}>
+              <Icon name={icons.pencil}/>
+            </RowButton>
+            if may_set_aside and row.standing is not :no_weather {
+              <RowButton
+                label={
+                  if row.is_set_aside {
+                    "Bring back {name}, or change its reason"
+                  } else {
+                    "Set {name} aside"
+                  }
+                }
+                on.click={on.set_aside(row.date)}
+              >
+                <Icon
+                  name={if row.is_set_aside { icons.calendar_check } else { icons.calendar_off }}
+                />
+              </RowButton>
+            }
+          </div>
         }
         else => "{@table.cell_text(row, field)}"
       }
     }
   </data_table.Table>
+}
+
+view RowButton(label: Str, children: view(), ...button) {
+  <button class="ghost icon small" aria-label={label} data-tip={label} ...>children()</button>
 }
 
 pub view StandingBadge(standing: Standing) {

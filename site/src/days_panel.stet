@@ -8,11 +8,13 @@ import ./chart { VoyageChart }
 import ./day_table { DayTable }
 import ./log_forms { NewDayForm, RunDialog }
 import ./paste_buttons { PasteLogButton, PasteWeatherButton }
+import ./set_aside { SetAsideDialog }
 import ./weather_form { WeatherDialog }
 import ./wording
 
 pub view DaysPanel(voyage: ShownVoyage, found: Assessment, working: Working) {
   var open_date: time.Date? = none
+  var aside_date: time.Date? = none
   live figures = voyage.figures
   live keeps_log = voyage.allowed.has(:keep_log)
   live waiting = @figures.days.filter(day => day.awaits_weather(@figures.charter.terms))
@@ -46,10 +48,15 @@ pub view DaysPanel(voyage: ShownVoyage, found: Assessment, working: Working) {
         figures={@figures}
         working={working}
         edit_label={if @keeps_log { "Correct" } else { "Set the weather on" }}
+        may_set_aside={voyage.allowed.has(:set_aside)}
         on.edit={@open_date = value}
+        on.set_aside={@aside_date = value}
       />
     }
   </div>
+  if @aside_date is some(date) and @figures.day_on(date) is some(day) {
+    <SetAsideDialog key={date} id={voyage.id} day={day} on.close={@aside_date = none}/>
+  }
   if @open_date is some(date) and @figures.day_on(date) is some(day) {
     if @keeps_log {
       <RunDialog id={voyage.id} day={day} on.close={@open_date = none}/>

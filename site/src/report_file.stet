@@ -49,6 +49,10 @@ fn day_columns(report: Report) -> List<DayColumn> {
   }
 
   columns.push(DayColumn("Good weather?", worked.map(day => some(Text(day.standing.label)))))
+  if report.figures.has_days_set_aside() {
+    columns.push(DayColumn("Set aside because", days.map(day => day.set_aside.map(it => Text(it)))))
+  }
+
   columns
 }
 

@@ -7,6 +7,7 @@ import ../../src/reports { Basis, ListedReport }
 import ../../src/voyages { ShownVoyage }
 import ./day_table { GapNotice }
 import ./revisions { RevisionList }
+import ./set_aside { SetAsideList }
 import ./wording
 
 pub view ReportsPanel(voyage: ShownVoyage) {
@@ -64,6 +65,7 @@ pub view IssueButton(voyage: ShownVoyage) {
           "{wording.summary(@found.verdict)}. Good weather days: {@found.good.days} of {@found.whole.days}."
         </p>
         <RevisionList revisions={voyage.figures.revisions}/>
+        <SetAsideList figures={voyage.figures}/>
         <GapNotice gaps={voyage.figures.gaps()}/>
         <label>
           "Remarks (optional)"

@@ -11,3 +11,5 @@
 
 .working { break-inside: avoid }
 .working .list { max-width: 40rem }
+.working small { white-space: normal }
+.working strong { white-space: nowrap }

@@ -52,11 +52,16 @@ fn why_no_verdict(figures: Figures, working: Working) -> Text {
     return "No day counts so far, and there's weather still to be entered."
   }
 
-  if working.days.any(day => day.standing is :adverse_current) {
-    return "Every day within the limits had the current against it, so the ship's speed can't be judged."
-  }
+  has_adverse = working.days.any(day => day.standing is :adverse_current)
+  has_set_aside = working.days.any(day => day.standing is :set_aside)
+  "{why_none_counts(has_adverse, has_set_aside)}, so the ship's speed can't be judged."
+}
 
-  "No day had both its wind and its waves within the limits, so the ship's speed can't be judged."
+table why_none_counts(has_adverse: Bool, has_set_aside: Bool) -> Str {
+  false | false => "No day had both its wind and its waves within the limits"
+  true  | false => "Every day within the limits had the current against it"
+  false | true  => "Every day within the limits was set aside"
+  true  | true  => "Every day within the limits had the current against it or was set aside"
 }
 
 view KeyFigures(figures: Figures, found: Assessment, working: Working) {
@@ -165,7 +170,7 @@ view CorrectionSteps(figures: Figures, working: Working, logged: Miles, correcti
   Correction { added, miles } = correction
 
   <Step
-    name="Correction for currents on the days that count: less each current × its hours"
+    name="Correction for currents, added if against the ship and taken off if with it"
     sum={correction_sum(figures, working)}
     answer="{wording.exact(added)} nm"
   />

@@ -26,6 +26,7 @@ pub fn conditions(figures: Figures) -> Text {
     parts.push("its current isn't against the ship")
   }
 
+  if figures.has_days_set_aside() { parts.push("it isn't set aside") }
   "A day counts if {parts.join(", and ")}."
 }
 

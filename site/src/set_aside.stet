@@ -1,0 +1,74 @@
+// The days that weren't a fair test, and the analyst's form for setting one aside.
+import calls
+import editing { Draft }
+import widgets/dialog
+import ../../share/days { Day, day_name }
+import ../../share/figures { Figures }
+import ../../src/unfair_days
+import ./layout { Field }
+
+pub view SetAsideList(figures: Figures) {
+  if not figures.has_days_set_aside() { return }
+
+  <div class="alert set-aside">
+    <div>
+      <p>
+        "An analyst set these days aside. They don't count, but their distance stays in the whole voyage."
+      </p>
+      <ul>
+        for day in figures.days {
+          reason = day.set_aside else continue
+          <li>"{day_name(day.date)}: {reason}"</li>
+        }
+      </ul>
+    </div>
+  </div>
+}
+
+pub view SetAsideDialog(id: Text, day: Day, on.close) {
+  var draft = Draft.of(day.set_aside)
+  live decision = calls.deciding_on(day.set_aside)
+  live name = day_name(day.date)
+  live title = if day.set_aside is none { "Set {@name} aside" } else { "{@name} is set aside" }
+
+  fn bring_back() {
+    await Server.unfair_days.bring_back(id, day.date, @decision.seen)
+    await on.close()
+  }
+
+  <dialog.Dialog aria-label={@title} on.close={on.close()}>
+    <form
+      edits={edit @draft}
+      key={day.date}
+      on.submit={
+        await Server.unfair_days.set_aside(id, day.date, form)
+        await on.close()
+      }
+    >
+      <hgroup>
+        <h2>{@title}</h2>
+        <p>
+          "Use this for a day that wasn't a fair test. The client and each report will show your reason."
+        </p>
+      </hgroup>
+      <Field
+        label="Reason"
+        value={edit @draft}
+        placeholder="A canal, or an order to slow down"
+        required
+        autofocus
+      />
+      <footer>
+        if day.set_aside is not none {
+          <button type="button" class="ghost apart" on.click={await bring_back()}>
+            "Bring this day back"
+          </button>
+        }
+        <button type="button" on.click={on.close()}>"Cancel"</button>
+        <button class="primary">
+          if day.set_aside is none { "Set aside" } else { "Save" }
+        </button>
+      </footer>
+    </form>
+  </dialog.Dialog>
+}
