@@ -314,3 +314,32 @@ test "the largest price that currents can make reaches the screens and the sprea
       and rows.has("Corrected distance (nm)|0.0001")
   })
 }
+
+// Rows from before currents are read with these same defaults.
+test "a reported voyage goes back in the queue once it needs currents, and its report stays"
+    with scenarios, test_tabs {
+  play(() => {
+    (ann, analyst) = (joined("ann"), signed_in("admin"))
+    id = weathered_voyage(ann, analyst)
+    ann.send(Server.logbook.set_arrived(id, true))
+    _ = analyst.send(issuing(analyst, id))
+    desk = analyst.open_tab("/voyages/{id}")
+    expect desk.is_visible("Reported")
+    desk.click("Edit details")
+    desk.type("Currents", "Corrected for")
+    desk.click("Save")
+    expect desk.is_visible("Needs weather") and desk.is_visible("No verdict")
+    expect desk.is_visible("Under these terms, an analyst still has to give every day its current.")
+    expect not desk.is_visible("Issue a report")
+
+    desk.click("Paste weather")
+    desk.type("Rows", "2027-02-01,4,1.25,-0.5\n2027-02-02,7,3.5,-1\n2027-02-03,2,0.5,0.25")
+    desk.click("Add rows")
+    expect desk.is_visible("Changed since report")
+    desk.click("Issue a report")
+    desk.click("Issue")
+    expect desk.address() == "/voyages/{id}/reports/2" and key_figures(desk)[3] == "$735"
+    desk.visit("/voyages/{id}/reports/1")
+    expect key_figures(desk)[3] == "$1,500" and not desk.screen().contains("urrent")
+  })
+}
