@@ -8,6 +8,7 @@ import pathlib
 import re
 import subprocess
 import time
+import urllib.error
 import urllib.request
 import uuid
 
@@ -15,6 +16,8 @@ LOG = pathlib.Path("server.log")
 PASSWORD = "a-password-for-this-test"
 DATES = [str(datetime.date(2024, 1, 1) + datetime.timedelta(days)) for days in range(366)]
 FIRST, PRESENT = {"miles": 310, "hours": 24}, {"miles": 300, "hours": 24}
+CALM = {"wind": 4, "waves": 1.25}
+REASON = "🌊" * 200
 
 
 class Person:
@@ -70,13 +73,66 @@ def report_on(client, analyst, dates):
     client.call("logbook/add_all", id=voyage, entries=runs)
     for entry in runs:
         fuss_over(client, voyage, entry)
-    weather = [{"date": date, "weather": {"wind": 4, "waves": 1.25}} for date in dates]
+    weather = [{"date": date, "weather": CALM} for date in dates]
     analyst.call("weather/add_all", id=voyage, entries=weather)
     for date in dates:
         client.call("logbook/correct", id=voyage, date=date, change={"was": FIRST, "now": PRESENT})
-    seen = {"figures": analyst.call("voyages/one", id=voyage)["figures"], "earlier_reports": 0}
+    return voyage, issue(client, analyst, voyage, earlier_reports=0)
+
+
+def issue(client, analyst, voyage, earlier_reports):
+    figures = analyst.call("voyages/one", id=voyage)["figures"]
+    seen = {"figures": figures, "earlier_reports": earlier_reports}
     number = analyst.call("reports/issue", id=voyage, seen=seen, remarks="🌊" * 2000)
     return client.call("reports/one", id=voyage, number=number)["report"]
+
+
+def amend(analyst, voyage, **terms):
+    was = analyst.call("voyages/one", id=voyage)["figures"]["charter"]
+    now = {**was, "terms": {**was["terms"], **terms}}
+    analyst.call("voyages/amend", id=voyage, change={"was": was, "now": now})
+
+
+def set_aside(analyst, voyage, date, reason):
+    analyst.call("unfair_days/set_aside", id=voyage, date=date, change={"was": None, "now": reason})
+
+
+def is_refused(attempt):
+    try:
+        attempt()
+    except urllib.error.HTTPError as error:
+        return error.code in (400, 422)
+    return False
+
+
+def check_refusals(analyst, voyage):
+    """The page's types can't hold these, so no scene can send them."""
+    assert is_refused(lambda: amend(analyst, voyage, margin=2.01))
+    assert is_refused(lambda: amend(analyst, voyage, speed=1.5, margin=0.6))
+    assert is_refused(lambda: set_aside(analyst, voyage, DATES[0], " "))
+    assert is_refused(lambda: set_aside(analyst, voyage, DATES[0], REASON + "!"))
+    change = {"was": CALM, "now": {**CALM, "current": 5.01}}
+    assert is_refused(lambda: analyst.call("weather/set", id=voyage, date=DATES[0], change=change))
+
+
+def check_allowances(client, analyst, voyage):
+    """Gives every day a current, and then sets all but one aside, with the longest reason."""
+    amend(analyst, voyage, margin=0.25, currents="corrected")
+    weather = [{"date": date, "weather": {**CALM, "current": 0.33}} for date in DATES]
+    assert analyst.call("weather/add_all", id=voyage, entries=weather) == 366
+
+    # 109,800 miles take 9,022.19 hours at 12.17 knots, and 8,611.76 at 12.75.
+    expected = {"speed": 12.17, "outcome": {"missed": 410.42}}
+    found = issue(client, analyst, voyage, earlier_reports=1)["found"]
+    assert found["verdict"] == expected, found
+    assert found["correction"] == {"added": -2898.72, "miles": 106901.28}, found
+
+    for date in DATES[1:]:
+        set_aside(analyst, voyage, date, REASON)
+    report = issue(client, analyst, voyage, earlier_reports=2)
+    assert report["found"]["verdict"] == expected, report["found"]
+    assert [day["standing"] for day in report["working"]["days"]] == ["counts"] + ["set_aside"] * 365
+    assert [day["set_aside"] for day in report["figures"]["days"][1:]] == [REASON] * 365
 
 
 def main():
@@ -88,7 +144,8 @@ def main():
         analyst = Person()
         login = {"email": "admin@example.com", "password": PASSWORD}
         eventually(lambda: analyst.call("account/sign_in", **login))
-        report = report_on(join_as_client(), analyst, DATES)
+        client = join_as_client()
+        voyage, report = report_on(client, analyst, DATES)
 
         # 109,800 miles take 8,784 hours at 12.5 knots, and 8,446.15 at 13.
         expected = {"speed": 12.5, "outcome": {"missed": 337.85}}
@@ -99,6 +156,10 @@ def main():
         assert report["working"]["shortfall"] == times, report["working"]["shortfall"]
         revised = [{"date": date, "first": FIRST, "present": PRESENT} for date in DATES]
         assert report["figures"]["revisions"] == revised
+
+        check_refusals(analyst, voyage)
+        check_allowances(client, analyst, voyage)
+        assert client.call("reports/one", id=voyage, number=1)["report"] == report
     finally:
         server.terminate()
         server.wait()
