@@ -156,6 +156,30 @@ pub proof fn a_storm_never_lowers_the_speed(terms: Terms, days: [Day], with_stor
   claim assess(terms, with_storm).correction == assess(terms, days).correction
 }
 
+// Nor does a day that's set aside, though its distance is still in the whole voyage.
+pub proof fn an_unfair_day_never_lowers_the_speed(
+  terms: Terms,
+  days: [Day],
+  with_unfair: [Day],
+  at: Int,
+) {
+  require 0 <= at < with_unfair.size and days == with_unfair[..at] + with_unfair[at + 1..]
+  require with_unfair[at].set_aside is not none
+  claim assess(terms, with_unfair).good == assess(terms, days).good
+  claim assess(terms, with_unfair).correction == assess(terms, days).correction
+  claim assess(terms, with_unfair).whole.miles.units
+    == assess(terms, days).whole.miles.units + with_unfair[at].run.miles.units
+}
+
+// A current that was against the ship is never held against it.
+pub proof fn an_adverse_current_never_shortens_the_distance(terms: Terms, days: [Day]) {
+  require every day in days {
+    if day.weather?.current is some(knots) { knots <= 0 }
+  }
+
+  claim if assess(terms, days).correction is some(made) { made.added >= 0 }
+}
+
 // An owner is never charged for a ship that made the speed to meet on every day that counts.
 pub proof fn a_ship_that_keeps_up_loses_nothing(terms: Terms, days: [Day]) {
   require every day in days {
@@ -179,4 +203,34 @@ proof fn totals_keep_up(days: [Day], terms: Terms) {
     >= terms.speed_to_meet().units * days.sum(day => day.run.hours.units)
 
   if days.size > 0 { totals_keep_up(days[1..], terms) }
+}
+
+// A voyage with no margin, currents ignored and nothing set aside gets the answers that it got
+// before there were such things, whatever currents its days have.
+pub proof fn a_plain_voyage_is_judged_as_before(terms: Terms, days: [Day]) {
+  require terms.margin is none and terms.currents is :ignored
+  require every day in days { day.set_aside is none }
+
+  spec found = assess(terms, days)
+  claim are_totals_of(found.good, days.filter(day => is_calm(day, terms)))
+  claim found.correction is none
+  claim if found.verdict is some(verdict) {
+    was_fair(verdict, terms.speed, found.good, found.whole.miles)
+  }
+}
+
+spec fn is_calm(day: Day, terms: Terms) -> Bool {
+  day.weather is some(seen) and seen.wind <= terms.max_wind and seen.waves <= terms.max_waves
+}
+
+// This is what `is_fair` said then.
+spec fn was_fair(verdict: Verdict, promised: Knots, good: Totals, distance: Miles) -> Bool {
+  (miles, hours, knots) = (good.miles.units, good.hours.units, promised.units)
+  is_slow = 1_000 * miles < knots * hours
+  extra_time = distance.units * hours * knots - 1_000 * distance.units * miles
+  is_nearest(verdict.speed.units, 1_000 * miles, hours) and match verdict.outcome {
+    :kept => not is_slow
+    :missed(lost) => is_slow and lost >= 0 and is_nearest(lost.units, extra_time, miles * knots)
+    :stood_still => miles == 0
+  }
 }

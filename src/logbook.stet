@@ -140,5 +140,11 @@ pub fn not_logged(date: time.Date) -> calls.CallError {
 }
 
 pub fn check_distinct(dates: [time.Date]) {
+  claim if succeeds {
+    every j in 0..dates.size {
+      every i in 0..j { dates[i] != dates[j] }
+    }
+  }
+
   if Set.of(dates).size < dates.size { fail calls.invalid("Two of those rows have the same date.") }
 }

@@ -137,8 +137,7 @@ pub fn list_is_the_same(user: User, a: State, b: State) -> ProofOnly<Bool> {
     same_listing(a, b, pass)
   }
 
-  (rows, other_rows) =
-    (passes.map(pass => voyages.listed(a, pass)), passes.map(pass => voyages.listed(b, pass)))
+  (rows, other_rows) = (voyages.all_listed(a, passes), voyages.all_listed(b, other_passes))
   prove every i in 0..passes.size { identical(rows[i], other_rows[i]) }
   prove identical(rows, other_rows)
   (x, y) = (voyages.list(user, a), voyages.list(user, b))

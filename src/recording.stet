@@ -101,8 +101,8 @@ spec fn State.records_reports(self, before: State) -> Bool {
 }
 
 // ## Pastes
-// These say that rows have only been added, to one voyage, and that each has its entry. That's true
-// of saving one row, and the lemmas carry it from each row to the next.
+// These say that rows have only been added or filled in, on one voyage, and that each has its
+// entry. That's true of saving one row, and the lemmas carry it from each row to the next.
 
 pub spec fn State.extends_log(self, before: State, tx: saved_state.Tx, id: Str) -> Bool {
   added = @events.count_in(:under(id)) - before.events.count_in(:under(id))
@@ -149,14 +149,12 @@ pub spec fn State.extends_weather(self, before: State, tx: saved_state.Tx, id: S
   added = @events.count_in(:under(id)) - before.events.count_in(:under(id))
   has_entries = every key: (Text, time.Date) {
     if not identical(@weather.row(key), before.weather.row(key)) {
+      (was, now) = (inside(before.weather.row(key)), inside(@weather.row(key)))
       key.0 == id
         and added > 0
-        and before.weather.row(key) is none
-        and if change_texts.of_weather(
-          key.1,
-          none,
-          inside(@weather.row(key))?.weather,
-        ) returns text {
+        and @weather.row(key)?.owner == before.voyages.row(id)?.owner
+        and only_fills_in(was, now)
+        and if change_texts.of_weather(key.1, was?.weather, now?.weather) returns text {
           @has_new_entry(before, id, text)
         }
     }
@@ -165,6 +163,16 @@ pub spec fn State.extends_weather(self, before: State, tx: saved_state.Tx, id: S
   has_entries and @only_adds_entries(before, tx, id)
 }
 
+// A date has been given its first weather, or a current that it lacked, and that's all.
+pub spec fn only_fills_in(was: WeatherRow?, now: WeatherRow?) -> Bool {
+  row = now else return false
+  row.set_aside == was?.set_aside
+    and if was?.weather is some(saved) {
+      saved.current is none and row.weather.wind == saved.wind and row.weather.waves == saved.waves
+    }
+}
+
+// A date that changed twice would have two entries, and none for the whole change.
 proof fn weather_extends_twice(
   first: State,
   second: State,
@@ -175,6 +183,10 @@ proof fn weather_extends_twice(
   about second.extends_weather(first, tx, id), third.extends_weather(second, tx, id)
 
   require second.extends_weather(first, tx, id) and third.extends_weather(second, tx, id)
+  require every key: (Text, time.Date) {
+    identical(second.weather.row(key), first.weather.row(key))
+      or identical(third.weather.row(key), second.weather.row(key))
+  }
 
   claim third.extends_weather(first, tx, id)
 }

@@ -41,6 +41,14 @@ export mutation bring_back(
 fn save(edit db: State, tx: Tx, pass: Pass, date: time.Date, reason: Reason?) {
   proved require db.voyages.row(pass.id)?.owner == pass.client_id()
 
+  // It sets just this date's reason, and touches neither the log nor its first figures.
+  claim if succeeds {
+    state.inside(db.weather.row((pass.id, date)))?.set_aside == reason
+  }
+
+  claim db.weather.differs_only_at((old db).weather, (pass.id, date))
+  claim identical(db, State { ..old db, weather: db.weather, events: db.events })
+
   if not db.runs.has((pass.id, date)) { fail logbook.not_logged(date) }
   weather = pass.weather_on(db, date)
     else fail calls.invalid("{day_name(date)} needs its wind and waves first.")
@@ -48,4 +56,6 @@ fn save(edit db: State, tx: Tx, pass: Pass, date: time.Date, reason: Reason?) {
   if saved == reason { return }
   db.weather.put((pass.id, date), pass.seal(WeatherRow { weather, set_aside: reason }))
   history.record(edit db, tx, pass, change_texts.of_reason(date, saved, reason))
+  prove identical(state.inside(db.weather.row((pass.id, date)))?.weather, some(weather))
+  prove identical(state.inside(db.weather.row((pass.id, date)))?.set_aside, reason)
 }

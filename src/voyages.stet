@@ -30,11 +30,15 @@ pub data VoyageList { voyages: List<ListedVoyage>, may_open: Bool }
 
 // Gives the newest voyages first.
 export query list(user: User, db: State) -> VoyageList {
-  voyages = access.all_passes(db, user).map(pass => listed(db, pass))
+  voyages = all_listed(db, access.all_passes(db, user))
   VoyageList {
     voyages: voyages.sorted_by(voyage => voyage.opened_at).reversed(),
     may_open: access.may_open_voyages(user),
   }
+}
+
+pub fn all_listed(db: State, passes: [Pass]) -> List<ListedVoyage> {
+  passes.map(pass => listed(db, pass))
 }
 
 pub fn listed(db: State, pass: Pass) -> ListedVoyage {

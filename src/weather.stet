@@ -41,11 +41,25 @@ export mutation add_all(
   id: Text,
   entries: List<WeatherEntry>,
 ) -> Int {
+  // Each date that it changes is only filled in, and has its entry in the history.
+  claim if succeeds { db.extends_weather(old db, tx, id) }
+
   pass = access.permit(db, user, id, :enter_weather)
   logbook.check_distinct(entries.map(entry => entry.date))
   fresh = entries.filter(entry => not covers(pass.weather_on(db, entry.date), entry.weather))
-  for entry in fresh {
+  prove every j in 0..entries.size {
+    every i in 0..j { entries[i].date != entries[j].date }
+  }
+
+  prove every j in 0..fresh.size {
+    every i in 0..j { fresh[i].date != fresh[j].date }
+  }
+
+  for done, entry in fresh {
     invariant db.extends_weather(old db, tx, id)
+    invariant every i in done..fresh.size {
+      identical(db.weather.row((id, fresh[i].date)), (old db).weather.row((id, fresh[i].date)))
+    }
 
     if pass.weather_on(db, entry.date) is some(saved) and not covers(entry.weather, saved) {
       name = day_name(entry.date)
@@ -68,7 +82,9 @@ fn covers(fuller: Weather?, weather: Weather) -> Bool {
 
 fn save(edit db: State, tx: Tx, pass: Pass, date: time.Date, weather: Weather) {
   proved require db.voyages.row(pass.id)?.owner == pass.client_id()
-  claim if succeeds and (old db).weather.row((pass.id, date)) is none {
+  spec was = state.inside((old db).weather.row((pass.id, date)))?.weather
+  claim db.weather.differs_only_at((old db).weather, (pass.id, date))
+  claim if succeeds and (if was is some(earlier) { covers(weather, earlier) }) {
     db.extends_weather(old db, tx, pass.id)
   }
 
