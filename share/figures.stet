@@ -24,12 +24,17 @@ pub fn Figures.assess(self) -> Assessment {
 
 pub fn Figures.day_on(self, date: time.Date) -> Day? { @days.first_where(day => day.date == date) }
 
-// The screens leave currents out unless this is true.
+// The days have a column for currents only if this is true.
 pub fn Figures.has_currents(self) -> Bool {
   @charter.terms.currents is not :ignored or @days.any(day => day.weather?.current is not none)
 }
 
 pub fn Figures.has_days_set_aside(self) -> Bool { @days.any(day => day.set_aside is not none) }
+
+// The screens of a plain voyage don't mention the rule on currents.
+pub fn Figures.is_plain(self) -> Bool {
+  @charter.terms.margin is none and not @has_currents() and not @has_days_set_aside()
+}
 
 pub fn Figures.awaits_weather(self) -> Bool { @days.any(day => day.awaits_weather(@charter.terms)) }
 

@@ -26,7 +26,7 @@ test "a margin of 0.5 keeps the promise, which the report still gives as written
 
     tab = ann.open_tab("/voyages/{id}/reports/1")
     expect tab.texts(css(".promise")) == [
-      "Promised 13.00 knots, with a margin of 0.50 knots, in winds up to force 4 and waves up to 1.25 m.",
+      "Promised 13.00 knots, with a margin of 0.50 knots, in winds up to force 4 and waves up to 1.25 m. Currents are ignored.",
     ]
     expect tab.texts(css(".verdict hgroup > *")) == [
       "Promise kept",

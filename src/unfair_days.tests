@@ -161,7 +161,9 @@ test "a report gives the reason on its screen, printed page and spreadsheet, and
     tab.visit("/voyages/{id}/reports/1")
     expect key_figures(tab) == ["1 of 3", "12.00 kn", "4.17 h", "$3,128"]
     expect tab.texts(css(".set-aside li")) == [listed]
-    expect spreadsheet(tab).last() == "2027-02-03|162.0|12.00|2|0.50|Set aside|Following a convoy"
+    rows = spreadsheet(tab)
+    expect rows.has("Currents|Ignored")
+    expect rows.last() == "2027-02-03|162.0|12.00|2|0.50|Set aside|Following a convoy"
     tab.set_printing(true)
     expect tab.is_visible(listed)
   })
