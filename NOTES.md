@@ -1,7 +1,7 @@
 # Notes
 
 ## Open questions
-There are none.
+- Should an analyst's list of a ship's other voyages have every client's? The ticket doesn't say whose voyages are listed. A client can only be shown their own, and analysts see them all, so today the two can get different usual speeds on the same voyage. The analyst's screen says when it has another client's.
 
 ## Rules that always hold
 A *client* hires ships. An *analyst* works for the firm. An *admin* is an analyst who also gives out roles.
@@ -46,6 +46,13 @@ Reports:
 - An issued report is never changed or removed. A correction is a new report, with the next number.
 - A report isn't issued until the voyage has a day, and no day is awaiting weather.
 
+A ship's other voyages:
+- A voyage's screen lists only voyages that the viewer may see, and the usual speed comes from just those listed. So another client's voyage never reaches a client's list, its five places or its usual speed, even for the same ship.
+- It's the same ship if it has the same name, ignoring capitals and any spaces at either end.
+- The list has the latest five that have a verdict, by their first logged day and then by when they were opened. A voyage never lists itself, and each line agrees with that voyage's own screen.
+- The *usual speed* is the distance of the listed voyages' days that count, divided by those days' hours. Each is judged on its own terms, and one that's corrected for currents gives its corrected distance, or 0 if that's below 0.
+- It's only there to be read, and isn't in a report, a spreadsheet or a history. A change to one voyage never changes another's verdict, or puts its report out of date.
+
 ## Other rules that a user would notice
 - Distances are in nautical miles, speeds in knots, wind in Beaufort force and waves in meters. A distance can have one decimal place, a force none, and the rest two.
 - A margin is from 0 to 2 knots, and blank is none. A current is from -5 to 5 knots, and blank isn't zero. A reason for setting a day aside has up to 200 characters, and can't be blank.
@@ -59,6 +66,8 @@ Reports:
 - Removing a day leaves its weather, which applies again if that date is logged again. Until then it can't be given a current, set aside or brought back.
 - A day that fails in several ways shows the first of these: awaiting weather, over a limit, against the current. If it's set aside, it always shows that too.
 - The screens and the spreadsheet show a margin, currents and days set aside only for a voyage that has them, and give the rule on currents if it has any of the three. A margin of 0 that was typed is shown as written.
+- The working gives each term of the correction for currents its date, and never breaks one across lines. That goes for a report's working too, even an earlier one's.
+- A ship's other voyages come last on a voyage's screen, under any tab, and are left out if there are none. They may be later than this one, or still under way, and are listed even if this one has no verdict.
 - A report is marked as interim unless the client had marked the ship as arrived. The log can still be corrected after that.
 - A log may skip dates, as for days in port. The voyage and its reports list the dates that were skipped between its first and last days.
 - A report's spreadsheet has its totals, its hire, any correction for currents, its remarks, its revised dates and its screen's warnings, as they stood when it was downloaded.
