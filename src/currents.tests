@@ -208,14 +208,15 @@ test "currents are corrected for in the speed, and the working shows how"
     _ = analyst.send(set_current(analyst, id, 3, 1))
     tab.reload()
     expect key_figures(tab) == ["2 of 3", "11.83 kn", "4.93 h", "$3,698"]
-    expect tab.texts(css(".working small"))[1] == "450.0 nm − 24.0 nm"
+    expect tab.texts(css(".working small"))[0] == "450.0 nm − 24.0 nm"
 
     tab.visit("/voyages/{id}/reports/1")
     expect tab.has_text(css(".promise"), "Currents are corrected for.")
     expect key_figures(tab) == ["2 of 3", "12.75 kn", "0.98 h", "$735"]
     expect row_of(tab, 1)[1..4] == ["288.0", "24.00", "12.00"]
-    expect tab.texts(css(".working small"))[..5] == [
-      "+ (0.50 kn × 24.00 h) − (0.25 kn × 12.00 h)",
+    expect tab.texts(css(".terms li"))
+      == ["1 Feb 2027: + (0.50 kn × 24.00 h)", "3 Feb 2027: − (0.25 kn × 12.00 h)"]
+    expect tab.texts(css(".working small"))[..4] == [
       "450.0 nm + 9.0 nm",
       "459.0 nm ÷ 36.00 h",
       "650.0 nm × 36.00 h ÷ 459.0 nm",
@@ -245,6 +246,32 @@ test "currents are corrected for in the speed, and the working shows how"
       "2027-02-02|200.0|24.00|7|3.50|-1.00||Both over limit",
       "2027-02-03|162.0|12.00|2|0.50|0.25|-3.0|Counts",
     ]
+  })
+}
+
+test "each term of the correction is on one line, even on a small phone" with scenarios, test_tabs {
+  play(() => {
+    (ann, analyst) = (joined("ann"), signed_in("admin"))
+    id = open_voyage(ann)
+    change_terms(ann, id, terms => Terms { ..terms, currents: :corrected })
+    weather = Weather { wind: 3, waves: 1, current: 4.99 }
+    days = [entry(27, 300, 24.99), entry(28, 300, 24.98)]
+    _ = ann.send(Server.logbook.add_all(id, days))
+    rows = days.map(day => WeatherEntry { date: day.date, weather })
+    _ = analyst.send(Server.weather.add_all(id, rows))
+    _ = analyst.send(issuing(analyst, id))
+
+    tab = ann.open_tab("/")
+    for address in ["/voyages/{id}", "/voyages/{id}/reports/1"] {
+      tab.visit(address)
+      tab.resize(1280, 800)
+      line_height = tab.bounding_boxes(css(".terms li"))[0].height
+      tab.resize(320, 700)
+      expect tab.bounding_boxes(css(".terms li")).map(it => it.height) == [line_height, line_height]
+      expect not tab.overflows_horizontally(css(".terms, html"))
+      expect tab.texts(css(".terms li"))
+        == ["27 Feb 2027: − (4.99 kn × 24.99 h)", "28 Feb 2027: − (4.99 kn × 24.98 h)"]
+    }
   })
 }
 

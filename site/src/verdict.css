@@ -13,3 +13,7 @@
 .working .list { max-width: 40rem }
 .working small { white-space: normal }
 .working strong { white-space: nowrap }
+
+/* The terms have the step's whole width, so that on a phone they can't run into its answer. */
+.working .correction { display: grid; grid-template-columns: 1fr auto; row-gap: .25rem }
+.terms { grid-column: 1 / -1; margin: 0; padding: 0; list-style: none; color: var(--muted-foreground); font-size: .8125rem; font-variant-numeric: tabular-nums; white-space: nowrap }

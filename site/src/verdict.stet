@@ -1,5 +1,6 @@
 // What a voyage's figures come to, and the sums behind that.
 import icons { Icon }
+import ../../share/days { day_name }
 import ../../share/figures { Figures }
 import ../../share/measures { Miles }
 import ../../share/performance { Assessment, Correction, Verdict }
@@ -169,11 +170,13 @@ pub view WorkingSteps(figures: Figures, found: Assessment, working: Working) {
 view CorrectionSteps(figures: Figures, working: Working, logged: Miles, correction: Correction) {
   Correction { added, miles } = correction
 
-  <Step
-    name="Correction for currents, added if against the ship and taken off if with it"
-    sum={correction_sum(figures, working)}
-    answer="{wording.exact(added)} nm"
-  />
+  <li class="correction">
+    <div>"Correction for currents, added if against the ship and taken off if with it"</div>
+    <strong class="number">"{wording.exact(added)} nm"</strong>
+    <ul class="terms">
+      for term in correction_terms(figures, working) key term { <li>{term}</li> }
+    </ul>
+  </li>
   <Step
     name="Corrected distance on those days"
     sum="{amount(logged)} nm {if added < 0 { "−" } else { "+" }} {wording.exact(added.abs())} nm"
@@ -182,15 +185,16 @@ view CorrectionSteps(figures: Figures, working: Working, logged: Miles, correcti
 }
 
 // A current that helped is taken off, and one that was against the ship is added.
-fn correction_sum(figures: Figures, working: Working) -> Text {
-  var parts = List<Text>()
+fn correction_terms(figures: Figures, working: Working) -> List<Text> {
+  var terms = List<Text>()
   for i, day in figures.days {
     if working.days[i].correction is not none and day.weather?.current is some(current) {
-      parts.push("{if current > 0 { "−" } else { "+" }} ({current.abs()} kn × {day.run.hours} h)")
+      sign = if current > 0 { "−" } else { "+" }
+      terms.push("{day_name(day.date)}: {sign} ({current.abs()} kn × {day.run.hours} h)")
     }
   }
 
-  parts.join(" ")
+  terms
 }
 
 view Step(name: Str, sum: Str, answer: Str) {
