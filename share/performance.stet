@@ -67,9 +67,12 @@ fn judge(to_meet: PromisedSpeed, miles: ExactMiles, hours: Hours, distance: Mile
   Verdict { speed, outcome: :missed(Hours.units(lost)) }
 }
 
+// The distance that the good weather speed comes from. Currents can take it below 0.
+pub fn Assessment.good_miles(self) -> ExactMiles { @correction?.miles else measures.exact(@good.miles) }
+
 // Returns how long the whole voyage takes at the good weather speed.
 pub fn Assessment.time_taken(self) -> Hours {
-  miles = @correction?.miles else measures.exact(@good.miles)
+  miles = @good_miles()
   Hours.units(
     divide_to_nearest(measures.exact(@whole.miles).units * @good.hours.units, miles.units)
   )

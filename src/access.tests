@@ -7,6 +7,7 @@ import ./account { joined, mailed_code, signed_in }
 import ./history
 import ./logbook
 import ./main { play }
+import ./other_voyages
 import ./people { invited }
 import ./reports
 import ./reset
@@ -64,6 +65,9 @@ test "a client can't tell what's in another's voyage" with scenarios {
 
     try_each_change(bo, id)
     try_each_change(bo, logged_voyage(bo))
+
+    // Bo's ship has the same name as Ann's.
+    _ = bo.post_call(Server.other_voyages.list(weathered_voyage(bo, analyst)))
 
     // An analyst can read both voyages, so a change of theirs could copy from one to the other.
     sail_and_report(bo, analyst, "Fulmar")

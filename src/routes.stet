@@ -5,6 +5,7 @@ import ./account
 import ./account_mail
 import ./history
 import ./logbook
+import ./other_voyages
 import ./people
 import ./report_mail
 import ./reports
@@ -26,6 +27,7 @@ pub fn add(edit router: backend.Router) {
   account.add_routes(edit router)
   history.add_routes(edit router)
   logbook.add_routes(edit router)
+  other_voyages.add_routes(edit router)
   people.add_routes(edit router)
   reports.add_routes(edit router)
   reset.add_routes(edit router)
