@@ -68,7 +68,9 @@ fn judge(to_meet: PromisedSpeed, miles: ExactMiles, hours: Hours, distance: Mile
 }
 
 // The distance that the good weather speed comes from. Currents can take it below 0.
-pub fn Assessment.good_miles(self) -> ExactMiles { @correction?.miles else measures.exact(@good.miles) }
+pub fn Assessment.good_miles(self) -> ExactMiles {
+  @correction?.miles else measures.exact(@good.miles)
+}
 
 // Returns how long the whole voyage takes at the good weather speed.
 pub fn Assessment.time_taken(self) -> Hours {

@@ -51,6 +51,11 @@ hgroup .promise { color: var(--foreground) }
 
 @media (max-width: 40rem) {
   .report { padding-inline: 0; border: 0; background: none }
+
+  /* As cards, five voyages would take more than a screen. */
+  .other-voyages tr > *, .other-voyages thead * { white-space: normal }
+  .other-voyages tr > :not(:first-child) { padding-inline: .375rem 0 }
+  .other-voyages .wrap { min-width: 5rem; padding-inline: 0 }
 }
 
 /* Otherwise the column of currents pushes the last one off a small screen, or off the sheet. */

@@ -1,14 +1,18 @@
 import calls { Edit }
+import test_tabs { BrowserTab, css, wait }
 import time
 import server/scenarios { TestClient }
-import ../share/charter { Charter, Name }
-import ../share/days { Run, Weather }
+import ../share/charter { Charter, Name, Terms }
+import ../share/days { Reason, Run, Weather }
 import ../share/measures { Current, DayHours, DayMiles }
 import ./account { joined, signed_in }
+import ./history
 import ./logbook { LogEntry }
 import ./main { play }
-import ./people { invited }
-import ./samples { logged_voyage, open_voyage, sample_charter }
+import ./samples {
+  change_terms, issuing, key_figures, logged_voyage, open_voyage, sample_charter, spreadsheet,
+}
+import ./unfair_days
 import ./voyages
 import ./weather { WeatherEntry }
 
@@ -112,5 +116,129 @@ test "another client's voyages of the same ship reach an analyst, and never a cl
     // These would take all five places.
     for _ in 0..5 { _ = sail(bo, analyst, [calm(8, 240)]) }
     expect ann.send(Server.other_voyages.list(c)) == at_first and listed_ids(ann, c) == [b, a]
+  })
+}
+
+// ## On the screen
+
+const heading = "This ship's other voyages"
+
+// Returns the usual speed, and then the lines.
+fn section(tab: BrowserTab) -> List<Text> {
+  tab.texts(css(".other-voyages p strong, .other-voyages tbody tr"))
+}
+
+const line_a = "Santos to Rotterdam 1 Mar 2026 1 13.00 0.00"
+const line_b = "Rotterdam to Houston 1 Jun 2026 1 12.50 0.46"
+const line_c = "Houston to Lagos 1 Sep 2026 1 12.00 1.85"
+
+fn correct_b(client: TestClient, b: Str, miles: DayMiles) {
+  change = Edit.of(calm(6, 150, 12).run, calm(6, miles, 12).run)
+  _ = client.send(Server.logbook.correct(b, first_of(6), change))
+}
+
+test "a voyage lists the ship's others under its days, and each route opens its voyage"
+    with scenarios, test_tabs {
+  play(() => {
+    people = [joined("ann"), signed_in("admin")]
+    (a, b, c) = three_voyages(people[0], people[1])
+    tab = people[each(0, 1)].open_tab("/voyages/{c}")
+    expect section(tab) == ["12.83 kn", line_b, line_a]
+    expect tab.texts(css("main h2")) == ["Promise missed", "How it's worked out", heading]
+    expect not tab.has_text(css(".other-voyages"), "client")
+
+    tab.click("Rotterdam to Houston")
+    expect tab.address() == "/voyages/{b}"
+    expect key_figures(tab)[..3] == ["1 of 1", "12.50 kn", "0.46 h"]
+    expect section(tab) == ["12.50 kn", line_c, line_a]
+    tab.visit("/voyages/{a}")
+    expect section(tab) == ["12.17 kn", line_c, line_b]
+  })
+}
+
+test "a voyage that's corrected for currents gives its corrected distance, but never less than 0"
+    with scenarios, test_tabs {
+  play(() => {
+    (ann, analyst) = (joined("ann"), signed_in("admin"))
+    (_, b, c) = three_voyages(ann, analyst)
+    change_terms(analyst, b, terms => Terms { ..terms, currents: :corrected })
+    tab = ann.open_tab("/voyages/{b}")
+    expect tab.texts(css(".terms li")) == ["1 Jun 2026: + (0.50 kn × 12.00 h)"]
+    tab.visit("/voyages/{c}")
+    expect section(tab) == ["13.00 kn", "Rotterdam to Houston 1 Jun 2026 1 13.00 0.00", line_a]
+
+    correct_b(ann, b, 6)
+    helped = Edit<Weather?>.of(calm(6, 6, 12, -0.5).weather, calm(6, 6, 12, 1).weather)
+    _ = analyst.send(Server.weather.set(b, first_of(6), helped))
+    tab.reload()
+    expect section(tab)
+      == ["8.67 kn", "Rotterdam to Houston 1 Jun 2026 1 0.00 Can't be worked out", line_a]
+  })
+}
+
+test "a voyage leaves the list with its verdict or its name, and an empty section is left out"
+    with scenarios, test_tabs {
+  play(() => {
+    (ann, analyst) = (joined("ann"), signed_in("admin"))
+    (a, b, c) = three_voyages(ann, analyst)
+    reason = Edit<Reason?>.of(none, "Canal")
+    _ = analyst.send(Server.unfair_days.set_aside(a, first_of(3), reason))
+    tab = ann.open_tab("/voyages/{c}")
+    expect section(tab) == ["12.50 kn", line_b]
+    tab.visit("/voyages/{a}")
+    expect tab.is_visible("No verdict") and section(tab) == ["12.17 kn", line_c, line_b]
+
+    charter = analyst.send(Server.voyages.one(b)).figures.charter
+    renamed = Edit.of(charter, Charter { ..charter, ship: "MV Petrel" })
+    _ = analyst.send(Server.voyages.amend(b, renamed))
+    for id in [b, c] {
+      tab.visit("/voyages/{id}")
+      expect tab.is_visible("Promise missed") and not tab.is_visible(heading)
+      expect tab.count(css(".other-voyages")) == 0
+    }
+  })
+}
+
+test "an open screen follows a change to another voyage, which reaches no report or history"
+    with scenarios, test_tabs {
+  play(() => {
+    (ann, analyst) = (joined("ann"), signed_in("admin"))
+    (_, b, c) = three_voyages(ann, analyst)
+    ann.send(Server.logbook.set_arrived(c, true))
+    _ = analyst.send(issuing(analyst, c))
+    (voyage, entries) = (ann.send(Server.voyages.one(c)), ann.send(Server.history.list(c)))
+    report = ann.open_tab("/voyages/{c}/reports/1")
+    (sheet, rows) = (report.screen(), spreadsheet(report))
+    tab = ann.open_tab("/voyages/{c}")
+
+    correct_b(ann, b, 144)
+    wait(5s)
+    expect section(tab) == ["12.67 kn", "Rotterdam to Houston 1 Jun 2026 1 12.00 0.92", line_a]
+    expect tab.is_visible("Reported") and ann.send(Server.voyages.one(c)) == voyage
+    expect ann.send(Server.history.list(c)) == entries
+    report.reload()
+    expect report.screen() == sheet and spreadsheet(report) == rows
+    for word in ["Rotterdam", "other voyages", "usual"] {
+      expect not sheet.contains(word) and not rows.any(row => row.contains(word))
+    }
+  })
+}
+
+test "an analyst is told which voyages are another client's, and the list fits a phone"
+    with scenarios, test_tabs {
+  play(() => {
+    (ann, analyst) = (joined("ann"), signed_in("admin"))
+    (_, _, c) = three_voyages(ann, analyst)
+    _ = sail(joined("bo"), analyst, [calm(7, 0)], from_port: "Recife")
+    tab = ann.open_tab("/voyages/{c}")
+    expect section(tab) == ["12.83 kn", line_b, line_a]
+    expect not tab.received_text().contains("Recife")
+
+    desk = analyst.open_tab("/voyages/{c}")
+    anothers = "Recife to Rotterdam Another client's 1 Jul 2026 1 0.00 Can't be worked out"
+    expect section(desk) == ["7.70 kn", anothers, line_b, line_a]
+    expect desk.has_text(css(".other-voyages p"), "A client is shown only their own")
+    desk.resize(360, 700)
+    expect not desk.overflows_horizontally(css("html, .other-voyages > *"))
   })
 }

@@ -4,11 +4,13 @@ import widgets/tabs
 import ../../share/charter { terms_are_fixed }
 import ../../share/working { work_out }
 import ../../src/history { ShownEvent }
+import ../../src/other_voyages
 import ../../src/voyages { ShownVoyage }
 import ./days_panel { DaysPanel }
 import ./history_panel { HistoryPanel }
 import ./layout { Shell }
 import ./next_step { NextStep }
+import ./other_voyages_panel { OtherVoyagesPanel }
 import ./reports_panel { ReportsPanel }
 import ./revisions { RevisionList }
 import ./verdict { VerdictCard, WorkingSteps }
@@ -19,6 +21,7 @@ type Part = days | reports | history
 view VoyageScreen(id: Text, edit show: Part = :days) at "/voyages/{id}" in Shell {
   live voyage = await Server.voyages.one(id)
   live events = await Server.history.list(id)
+  live others = await Server.other_voyages.list(id)
   live figures = @voyage.figures
   live charter = @figures.charter
   live found = @figures.assess()
@@ -63,6 +66,7 @@ view VoyageScreen(id: Text, edit show: Part = :days) at "/voyages/{id}" in Shell
       :history => <HistoryPanel id={id} events={@events} has_message={@voyage.has_message}/>
     }
   </tabs.Panel>
+  if @others is some(others) { <OtherVoyagesPanel others={others}/> }
 }
 
 fn caption(voyage: ShownVoyage) -> Text {
