@@ -135,6 +135,22 @@ def check_allowances(client, analyst, voyage):
     assert [day["set_aside"] for day in report["figures"]["days"][1:]] == [REASON] * 365
 
 
+def check_other_voyages(client, analyst, voyage):
+    """Gives the ship six more years, each with the most distance that a day can have."""
+    charter = client.call("voyages/one", id=voyage)["figures"]["charter"]
+    runs = [{"date": date, "run": {"miles": 1250, "hours": 25}} for date in DATES]
+    weather = [{"date": date, "weather": {**CALM, "current": -5}} for date in DATES]
+    ids = [client.call("voyages/open", charter={**charter, "ship": "å" * 60}) for _ in range(6)]
+    for other in ids:
+        client.call("logbook/add_all", id=other, entries=runs)
+        analyst.call("weather/add_all", id=other, entries=weather)
+
+    for viewer in [client, analyst]:
+        others = viewer.call("other_voyages/list", id=voyage)
+        assert [line["found"]["good"]["days"] for line in others["voyages"]] == [366] * 5, others
+        assert others["usual_speed"] == 55, others
+
+
 def main():
     settings = {"ADMIN_EMAIL": "admin@example.com", "ADMIN_PASSWORD": PASSWORD, "SMTP": "log"}
     with LOG.open("w") as log:
@@ -159,6 +175,7 @@ def main():
 
         check_refusals(analyst, voyage)
         check_allowances(client, analyst, voyage)
+        check_other_voyages(client, analyst, voyage)
         assert client.call("reports/one", id=voyage, number=1)["report"] == report
     finally:
         server.terminate()
