@@ -13,6 +13,7 @@ import ../share/report { Remarks }
 import ./access { Pass }
 import ./history { MessageText }
 import ./logbook { LogEntry }
+import ./other_voyages
 import ./reports { Basis }
 import ./roles { Role }
 import ./state { State }
@@ -26,6 +27,7 @@ pub type VoyageCall =
   | show
   | show_report(number: Int)
   | show_history
+  | show_other_voyages
   | amend(Edit<Charter>)
   | delete(Seen<Figures>)
   | log_day(LogEntry)
@@ -46,6 +48,7 @@ fn make_call(user: User, edit db: State, edit tx: Tx, id: Text, call: VoyageCall
     :show => _ = voyages.one(user, db, id)
     :show_report(number) => _ = reports.one(user, db, id, number)
     :show_history => _ = history.list(user, db, id)
+    :show_other_voyages => _ = other_voyages.list(user, db, id)
     :amend(change) => _ = voyages.amend(user, edit db, edit tx, id, change)
     :delete(seen) => voyages.delete(user, edit db, edit tx, id, seen)
     :log_day(entry) => logbook.add(user, edit db, edit tx, id, entry)
@@ -144,7 +147,23 @@ pub fn list_is_the_same(user: User, a: State, b: State) -> ProofOnly<Bool> {
   proof_only(identical(x, y))
 }
 
-// What anyone is shown of one voyage depends on no other voyage.
+// So do a ship's other voyages and its usual speed, even if another client hires the same ship.
+pub fn other_voyages_are_the_same(user: User, a: State, b: State, id: Text) -> ProofOnly<Bool> {
+  proved require user.role <= 0 and look_alike(a, b, user.id)
+  claim succeeds and result
+
+  if outcome(() => access.pass_for(a, user, id)) is :replied(shown) {
+    (passes, other_passes) = (access.all_passes(a, user), access.all_passes(b, user))
+    proof same_members_sorted(passes, other_passes, (x, y) => x.id < y.id)
+    same_lines(a, b, shown, passes)
+  }
+
+  x = outcome(() => other_voyages.list(user, a, id))
+  y = outcome(() => other_voyages.list(user, b, id))
+  proof_only(identical(x, y))
+}
+
+// A voyage's own figures, its stage and whether it's reported depend on no other voyage.
 pub fn voyage_is_the_same(user: User, a: State, b: State, id: Text) -> ProofOnly<Bool>
     fails nothing {
   proved require agree_on(a, b, id) and identical(a.names, b.names)

@@ -65,3 +65,29 @@ fn same_listing(a: State, b: State, pass: Pass) {
   prove x.has_message == y.has_message
   prove identical(x, y)
 }
+
+spec fn have_same_line(a: State, b: State, shown: Pass, ship: Str, pass: Pass) -> Bool {
+  if other_voyages.line_for(a, shown, ship, pass) returns x
+      and other_voyages.line_for(b, shown, ship, pass) returns y {
+    identical(x, y)
+  }
+}
+
+fn same_lines(a: State, b: State, shown: Pass, passes: [Pass]) {
+  proved require agree_on(a, b, shown.id) and every pass in passes { agree_on(a, b, pass.id) }
+  claim if other_voyages.all_lines(a, shown, passes) returns xs
+      and other_voyages.all_lines(b, shown, passes) returns ys {
+    identical(xs, ys)
+  }
+
+  (ship, other_ship) = (other_voyages.ship_key(a, shown), other_voyages.ship_key(b, shown))
+  prove identical(ship, other_ship)
+  prove every pass in passes { have_same_line(a, b, shown, ship, pass) } by {
+    same_figures(a, b, pass)
+  }
+
+  lines = passes.map(pass => other_voyages.line_for(a, shown, ship, pass))
+  other_lines = passes.map(pass => other_voyages.line_for(b, shown, other_ship, pass))
+  prove every i in 0..passes.size { identical(lines[i], other_lines[i]) }
+  prove identical(lines, other_lines)
+}
