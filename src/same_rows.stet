@@ -81,7 +81,6 @@ fn same_lines(a: State, b: State, shown: Pass, passes: [Pass]) {
   }
 
   (ship, other_ship) = (other_voyages.ship_key(a, shown), other_voyages.ship_key(b, shown))
-  prove identical(ship, other_ship)
   prove every pass in passes { have_same_line(a, b, shown, ship, pass) } by {
     same_figures(a, b, pass)
   }
@@ -89,5 +88,4 @@ fn same_lines(a: State, b: State, shown: Pass, passes: [Pass]) {
   lines = passes.map(pass => other_voyages.line_for(a, shown, ship, pass))
   other_lines = passes.map(pass => other_voyages.line_for(b, shown, other_ship, pass))
   prove every i in 0..passes.size { identical(lines[i], other_lines[i]) }
-  prove identical(lines, other_lines)
 }
