@@ -10,6 +10,7 @@ import ./account { joined, signed_in }
 import ./history { ShownEvent }
 import ./logbook { LogEntry }
 import ./main { play }
+import ./other_voyages
 import ./reports { Basis }
 import ./samples { entry, feb, open_voyage, sample_charter }
 import ./unfair_days
@@ -114,6 +115,23 @@ fn Model.figures(self) -> Figures {
     })
 
   Figures { charter, days, has_arrived: @has_arrived, revisions }
+}
+
+// The usual speed that the ship's other voyage shows, in hundredths of a knot, if it lists this
+// one.
+fn Model.usual_speed(self) -> Int? {
+  var miles = 0, hours = 0
+  for day, run in @logged {
+    current = if @rule is :ignored { 0 } else { @currents.get(day)?.units else continue }
+    is_calm = @winds.get(day) is some(wind) and wind <= @limit
+    if not is_calm or @reasons.has(day) or (@rule is :no_adverse and current < 0) { continue }
+    miles += 1_000 * run.miles.units
+    if @rule is :corrected { miles -= current * run.hours.units }
+    hours += run.hours.units
+  }
+
+  if hours == 0 { return none }
+  (2 * miles + hours) / (2 * hours)
 }
 
 fn Model.allows(self, person: Person, step: Step) -> Bool {
@@ -271,6 +289,7 @@ test "the server agrees with the model on any two changes to a current or a day 
 fn compare_with_model(steps: [Step]) {
   callers = [joined("ann"), signed_in("admin"), joined("bo")]
   (ann, id) = (callers[0], open_voyage(callers[0]))
+  other_id = open_voyage(ann)
   ann.send(Server.logbook.add(id, entry(1, 288)))
   var model = Model {}, changes = 2, read_so_far = ann.send(Server.history.list(id))
   for step in steps {
@@ -286,6 +305,8 @@ fn compare_with_model(steps: [Step]) {
 
       expect ann.send(Server.voyages.one(id)).figures == model.figures()
     }
+
+    expect ann.send(Server.other_voyages.list(other_id))?.usual_speed.units == model.usual_speed()
 
     // Whatever anyone does, the entries that the client has read still say what they did.
     entries = ann.send(Server.history.list(id))
