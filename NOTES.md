@@ -67,7 +67,7 @@ A ship's other voyages:
 - A day that fails in several ways shows the first of these: awaiting weather, over a limit, against the current. If it's set aside, it always shows that too.
 - The screens and the spreadsheet show a margin, currents and days set aside only for a voyage that has them, and give the rule on currents if it has any of the three. A margin of 0 that was typed is shown as written.
 - The working gives each term of the correction for currents its date, and never breaks one across lines. That goes for a report's working too, even an earlier one's.
-- A ship's other voyages come last on a voyage's screen, under any tab, and are left out if there are none. They may be later than this one, or still under way, and are listed even if this one has no verdict.
+- A ship's other voyages come last on a voyage's screen, under any tab, and are left out if there are none. They may be later than this one, or still under way, and are listed even if this one has no verdict. Two with the same first day that were opened in the same millisecond come in a fixed but arbitrary order.
 - A report is marked as interim unless the client had marked the ship as arrived. The log can still be corrected after that.
 - A log may skip dates, as for days in port. The voyage and its reports list the dates that were skipped between its first and last days.
 - A report's spreadsheet has its totals, its hire, any correction for currents, its remarks, its revised dates and its screen's warnings, as they stood when it was downloaded.

@@ -5,9 +5,11 @@ A weather routing firm's voyage portal. It judges a hired ship's promised speed 
 - A **client** opens a voyage with the terms of their deal, including any margin and its rule on currents, and logs each day's distance and hours, by hand or pasted from a spreadsheet.
 - An **analyst** works through a queue of voyages, adds each day's wind, waves and current, sets aside any day that wasn't a fair test, and issues a report, which can be printed or downloaded. The client is mailed a link.
 - Both see which days count and why the others don't, the speed over them, the hours lost over the whole voyage and what those cost in hire. They can send each other messages, and see who changed what. If the client changes or removes a day after it gets its weather, the voyage and its reports list that date as revised.
+- A voyage's screen ends with the same ship's latest five other voyages, and its usual speed over them. A client gets only their own voyages there, and an analyst gets every client's, so their usual speeds can differ.
 - An **admin** is an analyst who can also delete a disabled client's voyage that has no weather, under its Edit details.
 
-Three limits to know of:
+Four limits to know of:
+- A ship is known only by its name, ignoring capitals and any spaces at either end. So "MV Petrel" isn't "Petrel", and two ships that share a name are taken for one. Capitals follow Unicode's default rules, which don't pair Turkish İ with i, or I with ı.
 - The form used to ask clients to take any margin off the promised speed. On a voyage where they did, put the speed back as written before you give it a margin, or that's allowed twice.
 - A new day can't be dated before 1 January 2000. One that's already saved still opens, and can be removed.
 - Where weather was saved by a release that didn't list revised dates, only changes after the upgrade are listed. The log as it stood at the upgrade gives those dates their first figures, so a day that had been removed by then is listed as "was removed" if it's logged again. Earlier changes are in the history, and earlier reports list nothing.
@@ -34,6 +36,12 @@ Proved of the sums:
 - Each day's speed, its correction and the first reason that it doesn't count are right, and so are the speed to meet, the two times in the working and the price of the hours lost.
 - A voyage is judged on its saved terms and on every day in its log, each once, in order, and with its own date's weather and any reason for setting it aside.
 
+Proved of a ship's other voyages, as the server sends them (src/other_voyages.stet):
+- Each line is another voyage that the viewer may see, with the same ship's name and a verdict. It has that voyage's route and first day, and the same sums on the same figures as its own screen.
+- There are at most five, with the latest first, and such a voyage is only left out for five that are no earlier.
+- The usual speed is the exact answer for those lines, to the nearest hundredth, with a corrected distance below 0 taken as 0.
+- Which names are the same, that no voyage is listed twice, and which lines are marked as another client's, is only tested.
+
 Proved of every change that the server can make, even by a route that's added later (src/rules.stet):
 - Only a client opens a voyage, and it never passes to another.
 - Only its client changes its log, or says whether the ship has arrived. No day from before 2000 is added.
@@ -48,13 +56,15 @@ Proved of every change that the server can make, even by a route that's added la
 
 Proved of what a client can learn (src/privacy.stet):
 - Any call that names another's voyage gets the same refusal as one for a voyage that doesn't exist.
-- Whatever the other clients' voyages are, a client gets the same list, voyages, reports and histories, and the same reply or refusal to each change. That leaves out the limits on what they store, which are checked afterwards. That those count only their own voyages is only tested.
+- Whatever the other clients' voyages are, a client gets the same list, voyages, ship's other voyages, usual speeds, reports and histories, and the same reply or refusal to each change. That leaves out the limits on what they store, which are checked afterwards. That those count only their own voyages is only tested.
 - That's about one call at a time, for the exports on voyages that there are today. A new one isn't covered until it's added there, though it can only look inside a voyage's rows through one function, which is proved to let in just its client and the analysts.
-- That a change copies nothing from one voyage to another, that the account routes give nothing away, and that a client can't ask whether an admin may delete a voyage, is only tested. Nothing checks how long a reply takes.
+- That a change copies nothing from one voyage to another and leaves the others' rows alone, that the account routes give nothing away, and that a client can't ask whether an admin may delete a voyage, is only tested. Nothing checks how long a reply takes.
 
 It's also proved that a paste of weather changes a date only by giving it its first weather or a missing current, and that Issue saves the figures and the revised dates that the analyst's page says it was showing. A voyage's stage asks for weather exactly when a day has none, or lacks a current that the terms need, and for a report exactly when the ship has arrived, its weather is complete and no latest report has those figures. Finding that report is only tested.
 
 A side is proved to be flagged exactly when the latest message is the other side's and is beyond its mark. "Mark as read" is proved to move only that mark, and no further than the entry that the page names. That the page names the newest one on its screen, and that no other call moves a mark, is only tested.
+
+A voyage's figures and its stage, and whether its report is out of date, are proved to depend on no other voyage's rows.
 
 A report saves which of its days count, its speed to meet, its correction, its working and its price, so a change to the sums doesn't reach it. The compiler refuses a report screen or a spreadsheet that calls those sums. It wouldn't notice a new sum that's written there, and a report's wording and layout aren't saved. The list and a voyage's own screen always use today's sums, even beside "Reported" or "As in report 1", so a change to the sums has to deal with those. Reports from before the working was saved get theirs from a frozen copy of the sums, in src/first_reports.stet, which is only tested.
 
@@ -66,7 +76,7 @@ Only tested: that each fair change is accepted and saves what was asked for, eve
 
 ## Stet's parts
 
-Every table is an extra/data_table. The revised dates aren't one, but a sentence each, so that they fit in a dialog and read the same in a spreadsheet. The days set aside are a list too, so that a long reason is never cut short. The table's `grid` isn't used, since that saves one cell at a time, and a day's two figures have to be checked together. A paste has dates in it, so that a row can't land on the wrong day. Nothing is uploaded, and no list of choices is long enough for a combobox. Stet has no part for charts here, so that's plain SVG.
+Every table is an extra/data_table. The revised dates aren't one, but a sentence each, so that they fit in a dialog and read the same in a spreadsheet. The days set aside are a list too, so that a long reason is never cut short, and so are the terms of a correction, which make one sum. A ship's other voyages stay a table on a phone, since cards would take more than a screen. The table's `grid` isn't used, since that saves one cell at a time, and a day's two figures have to be checked together. A paste has dates in it, so that a row can't land on the wrong day. Nothing is uploaded, and no list of choices is long enough for a combobox. Stet has no part for charts here, so that's plain SVG.
 
 ## Putting it online
 Stet's pages are experimental, and `stet doc KNOWN.pages` lists their known bugs.
