@@ -33,6 +33,7 @@ fieldset[name=code] { display: contents }
 .next-step { padding: .75rem 1rem; border-radius: var(--radius); border: 1px solid var(--border); background: var(--card) }
 .next-step > p { flex: 1 1 16rem; max-width: none }
 .two-lines .row-link { font-weight: 600 }
+.other-voyages .wrap { overflow-wrap: anywhere }
 .overview { margin-bottom: 2rem }
 .two-lines td small { display: block; color: var(--muted-foreground); font-weight: 400 }
 

@@ -238,6 +238,9 @@ test "an analyst is told which voyages are another client's, and the list fits a
     anothers = "Recife to Rotterdam Another client's 1 Jul 2026 1 0.00 Can't be worked out"
     expect section(desk) == ["7.70 kn", anothers, line_b, line_a]
     expect desk.has_text(css(".other-voyages p"), "A client is shown only their own")
+
+    _ = sail(ann, analyst, [calm(8, 288)], from_port: "W".repeat(60))
+    desk.reload()
     desk.resize(360, 700)
     expect not desk.overflows_horizontally(css("html, .other-voyages > *"))
   })
