@@ -28,51 +28,62 @@ Start reading at share/performance.stet, which has the sums. src/rules.stet has 
 
 ## What's proved, and what's tested
 
+The proofs cover the sums, and what the server saves and lets a client see. They trust Stet's store, and that sign-in found the right person with the right role, and they say nothing of a call that panics. **What the screens show is only tested.** So is the step that hands a voyage's figures to its own screen and to the list of voyages.
+
 Proved of the sums:
+- A voyage's figures are its saved terms and every day in its log, each once and in order, with that date's weather and any reason for setting it aside.
 - A day counts exactly when both its wind and its waves are within the limits, it isn't set aside, and it satisfies the rule on currents.
-- There's a verdict exactly when some day counts. Its speed and its hours lost are the exact answers, to the nearest hundredth, for the speed to meet and any correction for currents. The hours are left out only if the days that count come to no distance, or less once they're corrected.
-- A storm day never changes the totals that the speed comes from. Nor does a day that's set aside, though its distance is in the whole voyage. A ship that makes the speed to meet on every good day loses no hours, and currents that were all against it never shorten its distance.
-- With no margin, currents ignored and nothing set aside, the same days count as before there were such things, and the verdict obeys the same formula. That the working is as before is only tested.
-- Each day's speed, its correction and the first reason that it doesn't count are right, and so are the speed to meet, the two times in the working and the price of the hours lost.
-- A voyage is judged on its saved terms and on every day in its log, each once, in order, and with its own date's weather and any reason for setting it aside.
+- There's a verdict exactly when some day counts. Its speed and its hours lost are right to the nearest hundredth, allowing for any margin and any correction for currents. The hours lost are left out only if the days that count come to no distance, or less once they're corrected.
+- A storm day, or one that's set aside, never changes the totals that the speed comes from. Its distance is still in the whole voyage.
+- A ship loses no hours if it makes the speed to meet on every day that counts, after any correction for currents. Currents that were all against it never shorten its distance.
+- Each day's speed, its correction and the first reason that it doesn't count are right. So are the speed to meet, the two times in the working and the price of the hours lost.
+- With no margin, currents ignored and nothing set aside, the days that count and the verdict follow the same rules as before the app had those. That the working is as before is only tested.
 
 Proved of a ship's other voyages, as the server sends them (src/other_voyages.stet):
-- Each line is another voyage that the viewer may see, with the same ship's name and a verdict. It has that voyage's route and first day, and the same sums on the same figures as its own screen.
-- There are at most five, with the latest first, and such a voyage is only left out for five that are no earlier.
-- The usual speed is the exact answer for those lines, to the nearest hundredth, with a corrected distance below 0 taken as 0.
-- Which names are the same, that no voyage is listed twice, and which lines are marked as another client's, is only tested.
+- Each line is another voyage of that ship, which has a verdict and which the viewer may see. It has that voyage's route and first day, and the right sums for its saved figures.
+- There are at most five, with the latest first. A voyage is only left out if five that are no earlier are listed.
+- The usual speed is right for those lines, to the nearest hundredth, with a corrected distance below 0 taken as 0.
+- Only tested: which names count as the same ship, that no voyage is listed twice, and the "Another client's" mark.
 
 Proved of every change that the server can make, even by a route that's added later (src/rules.stet):
 - Only a client opens a voyage, and it never passes to another.
 - Only its client changes its log, or says whether the ship has arrived. No day from before 2000 is added.
 - It's deleted only before it has weather, and only by its client, or by an admin while that account is disabled.
-- Once it has weather, which is never removed, only an analyst changes its details or terms. A current is never removed either.
-- A date that has weather can't be changed, removed or logged again without its first figures being kept, and those never change. A voyage's revised dates are exactly those that differ from them, each once and in order.
+- Once it has weather, only an analyst changes its details or terms. Weather and currents are never removed.
+- If a date's log changes after it gets its weather, its first figures are kept for good. A voyage's revised dates are exactly those that differ from their first figures, each once and in order.
 - Only an analyst changes the weather, a current or which days are set aside, or issues a report, and never on a voyage of their own.
-- A new report has the next number, its voyage's figures and revised dates at that moment, no day that's awaiting weather, and the verdict and the working for those figures.
-- Only its client and the analysts add to its history, and each side marks messages as read only for itself.
+- A new report has the next number, its voyage's figures and revised dates at that moment, and the verdict and the working for those figures. None of its days is awaiting weather.
 - An issued report is never changed or removed, and nor is an entry in the history of a voyage that still exists.
-- Each opening, amendment, arrival, report and changed day, weather, current or reason for setting a day aside is put in the history, with who did it, their name at the time, and when. It has the words that src/change_texts.stet gives for that change. That those words are right, and name every part of an amendment, is only tested.
+- Only its client and the analysts add to a history, and each side marks messages as read only for itself.
+- Every change to a voyage, short of deleting it, is put in its history, with who made it, their name at the time, and when. That the entry's words are right, and name every part of an amendment, is only tested.
 
-Proved of what a client can learn (src/privacy.stet):
-- Any call that names another's voyage gets the same refusal as one for a voyage that doesn't exist.
-- Whatever the other clients' voyages are, a client gets the same list, voyages, ship's other voyages, usual speeds, reports and histories, and the same reply or refusal to each change. That leaves out the limits on what they store, which are checked afterwards. That those count only their own voyages is only tested.
-- That's about one call at a time, for the exports on voyages that there are today. A new one isn't covered until it's added there, though it can only look inside a voyage's rows through one function, which is proved to let in just its client and the analysts.
-- That a change copies nothing from one voyage to another and leaves the others' rows alone, that the account routes give nothing away, and that a client can't ask whether an admin may delete a voyage, is only tested. Nothing checks how long a reply takes.
+Proved of what a client can learn, one call at a time (src/privacy.stet):
+- A call that names another's voyage gets the same refusal as one for a voyage that doesn't exist.
+- Other clients' voyages make no difference to a client's list, voyages, reports, histories or usual speeds, or to the answer that a change gets. The limits on what a client stores aren't covered, and it's only tested that they count just that client's voyages.
+- That covers the calls on voyages that there are today, and a new one has to be added there. Even a new one can open a voyage's rows only for its client or an analyst, though that doesn't hide that the voyage exists, whose it is or which dates it has.
+- Only tested: that a change copies nothing from one voyage to another and leaves the others alone, that the calls on accounts give nothing away, and that a client can't ask whether an admin may delete a voyage. Nothing checks how long a reply takes.
 
-It's also proved that a paste of weather changes a date only by giving it its first weather or a missing current, and that Issue saves the figures and the revised dates that the analyst's page says it was showing. A voyage's stage asks for weather exactly when a day has none, or lacks a current that the terms need, and for a report exactly when the ship has arrived, its weather is complete and no latest report has those figures. Finding that report is only tested.
-
-A side is proved to be flagged exactly when the latest message is the other side's and is beyond its mark. "Mark as read" is proved to move only that mark, and no further than the entry that the page names. That the page names the newest one on its screen, and that no other call moves a mark, is only tested.
-
-A voyage's figures and its stage, and whether its report is out of date, are proved to depend on no other voyage's rows.
-
-A report saves which of its days count, its speed to meet, its correction, its working and its price, so a change to the sums doesn't reach it. The compiler refuses a report screen or a spreadsheet that calls those sums. It wouldn't notice a new sum that's written there, and a report's wording and layout aren't saved. The list and a voyage's own screen always use today's sums, even beside "Reported" or "As in report 1", so a change to the sums has to deal with those. Reports from before the working was saved get theirs from a frozen copy of the sums, in src/first_reports.stet, which is only tested.
-
-The proofs are about calls that don't panic. They trust Stet's store, and that sign-in found the right person.
+Also proved:
+- A paste of weather changes a date only by giving it its first weather or a missing current.
+- Issue saves the figures and the revised dates that the analyst's page says it was showing.
+- A voyage's stage asks for weather exactly when a day has none, or lacks a current that the terms need. It asks for a report exactly when the ship has arrived, the weather is complete and no latest report has those figures. Finding the latest report is only tested.
+- A voyage's figures, its stage and whether its report is out of date depend on no other voyage.
+- A message is flagged exactly when it's the latest, is from the other side and hasn't been marked as read. "Mark as read" goes no further than the entry that the page names. That the page names the newest one on its screen, and that nothing else marks a message, is only tested.
 
 Checked at run time, on every change: that only staff set someone else's name, that a voyage's rows belong to its client, that a deleted voyage leaves none behind, and the limits on what a client stores (src/limits.stet).
 
-Only tested: that each fair change is accepted and saves what was asked for, everything that the screens show, the dates that a log skips, the limits on a log's future dates and its length, that the longest voyage's sums don't overflow, that only a logged day can be set aside, the rest of pasting, the mail, when an invitation ends, and what happens with a screen that's behind, people acting at once, a lost reply or a crash.
+Only tested:
+- Who may give out roles or disable an account, when an invitation ends, and the mail.
+- That each fair call is accepted, and that a change saves what was asked for.
+- How a paste is read, the dates that a log skips, the limits on a log's future dates and its length, and that only a logged day can be set aside.
+- That the longest voyage's sums don't overflow.
+- What happens with a screen that's behind, people acting at once, a lost reply or a crash.
+
+If the sums are ever changed:
+- A report has saved which of its days count, its speed to meet, its correction, its working and its price, so it keeps them. Its wording and layout aren't saved.
+- The compiler refuses a report screen or a spreadsheet that calls today's sums, but wouldn't notice a new sum that's written there.
+- The list and a voyage's own screen always use the newest sums, even beside "Reported" or "As in report 1", so they could then disagree with the report.
+- Reports from before the working was saved get theirs from a frozen copy of the sums, in src/first_reports.stet, which is only tested.
 
 ## Stet's parts
 
