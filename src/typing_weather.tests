@@ -1,8 +1,12 @@
 // An analyst types weather without looking up, whatever the line and the other analysts are doing.
+import calls { Seen }
+import random
+import test_server
 import test_tabs { BrowserTab, css }
 import time
 import server/scenarios { TestClient, wait }
 import ../share/days { Run, Weather, day_name }
+import ../share/measures { Knots, Meters }
 import ./account { joined, signed_in }
 import ./logbook { LogEntry }
 import ./main { play }
@@ -61,5 +65,77 @@ test "three days that are typed straight through are saved as typed, however slo
       none,
     ]
     expect desk.texts(css("dialog h2")) == ["The weather on 4 Mar 2026"]
+  })
+}
+
+fn random_weather(edit rng: random.Rng) -> Weather {
+  current = if rng.below(4) == 0 { none } else { some(Knots.units(rng.below(1_001) - 500)) }
+  Weather { wind: rng.below(13), waves: Meters.units(rng.below(501)), current }
+}
+
+fn keys_for(weather: Weather) -> Text {
+  current = weather.current.map(knots => "Tab {knots}") else ""
+  "{weather.wind} Tab {weather.waves} {current} Enter"
+}
+
+// What can go wrong on one day.
+table Mishap      | stops_typing: Bool {
+  slow_request    | false
+  lost_reply      | false
+  never_arrives   | true
+  day_removed     | true
+  mistyped        | true
+  figure_left_out | true
+  enter_left_out  | true
+}
+
+test "each day is saved as typed, or else nothing is from there on until the analyst starts again" (
+  seed: u16,
+) with scenarios, test_tabs {
+  set_time_limit(3m)
+  var rng = random.new(seed)
+  meant = List.filled_by(4, _ => random_weather(edit rng))
+  (gap, delay) = (Duration.from_ms(rng.below(300)), Duration.from_ms(rng.below(3_000)))
+  (mishap, unlucky) = (Mishap.all[each(0..Mishap.all.size)], 1 + rng.below(2))
+  (date, all_saved) = (march(unlucky + 1), meant.map(weather => some(weather)))
+  play(() => {
+    (ann, analyst) = (joined("ann"), signed_in("admin"))
+    id = march_voyage(ann, 4)
+    logged = LogEntry { date, run: days_of(ann, id)[unlucky].run }
+    desk = analyst.open_tab("/voyages/{id}")
+    desk.click("Enter weather")
+    desk.set_network(:late_reply(delay))
+    type_keys(desk, keys_for(meant[0]), gap)
+
+    var keys = meant.map(weather => keys_for(weather))
+    match mishap {
+      :slow_request => desk.set_network(:late_request(delay), only: "{date}")
+      :lost_reply => desk.set_network(:lost_reply(1), only: "{date}")
+      :never_arrives => desk.set_network(:lost_request(test_server.every_time), only: "{date}")
+      :day_removed => ann.send(Server.logbook.remove(id, Seen.of(logged)))
+      :mistyped => keys[unlucky] = "33 Tab 1 Enter"
+      :figure_left_out => keys[unlucky] = "3 Enter"
+      :enter_left_out => keys[unlucky] = "3 Tab 1 Tab 0.2"
+    }
+
+    type_keys(desk, keys[1..].join(" "), gap)
+    wait(1m)
+    if mishap.stops_typing {
+      desk.set_network(:ok)
+      type_keys(desk, "Enter 5 Tab Enter 5 Tab 2 Enter Tab Tab Tab Enter 5 Tab 2 Enter", gap)
+      expect desk.has_text(css("dialog [role=alert]"), "{day_name(date)} wasn't saved")
+      if mishap is :day_removed { ann.send(Server.logbook.add(id, logged)) }
+      expect weather_of(ann, id) == all_saved[..unlucky] + List<Weather?>.filled(4 - unlucky, none)
+
+      wait(2s)
+      first = if mishap is :day_removed { unlucky + 1 } else { unlucky }
+      desk.click("Start again from {day_name(march(first + 1))}")
+      type_keys(desk, meant[first..].map(weather => keys_for(weather)).join(" "), gap)
+    }
+
+    var expected = copy all_saved
+    if mishap is :day_removed { expected[unlucky] = none }
+    expect weather_of(ann, id) == expected
+    expect desk.count(css("dialog")) == 0
   })
 }
