@@ -1,5 +1,5 @@
 // An analyst types weather without looking up, whatever the line and the other analysts are doing.
-import calls { Seen }
+import calls { Edit, Seen }
 import random
 import test_server
 import test_tabs { BrowserTab, css }
@@ -10,7 +10,10 @@ import ../share/measures { Knots, Meters }
 import ./account { joined, signed_in }
 import ./logbook { LogEntry }
 import ./main { play }
-import ./samples { days_of, open_voyage }
+import ./people { invited }
+import ./samples { days_of, key_figures, open_voyage }
+import ./weather
+import ./history
 
 fn march(day: Int) -> time.Date { time.Date.of(2026, 3, day) else panic("March has 31 days") }
 
@@ -137,5 +140,54 @@ test "each day is saved as typed, or else nothing is from there on until the ana
     if mishap is :day_removed { expected[unlucky] = none }
     expect weather_of(ann, id) == expected
     expect desk.count(css("dialog")) == 0
+  })
+}
+
+// ## Two analysts
+
+// 1 March is calm, and both analysts have the empty form open for a slower 2 March.
+fn two_open_forms(client: TestClient) -> (Text, BrowserTab, BrowserTab) {
+  analysts = [signed_in("admin"), invited("ida", :analyst).0]
+  id = march_voyage(client, 1)
+  client.send(Server.logbook.add(id, LogEntry {
+    date: march(2),
+    run: Run { miles: 264, hours: 24 },
+  }))
+
+  calm = Edit<Weather?>.of(none, Weather { wind: 3, waves: 1 })
+  _ = analysts[0].send(Server.weather.set(id, march(1), calm))
+  desks = analysts.map(analyst => analyst.open_tab("/voyages/{id}"))
+  for desk in desks { desk.click("Enter weather") }
+  (id, desks[0], desks[1])
+}
+
+test "two analysts who both enter force 1 save force 1" with scenarios, test_tabs {
+  play(() => {
+    ann = joined("ann")
+    (id, first, second) = two_open_forms(ann)
+    type_keys(first, "1 Tab 0.2 Enter")
+    wait(3s)
+    type_keys(second, "1 Tab 0.2 Enter")
+    expect weather_of(ann, id)[1] == Weather { wind: 1, waves: 0.2 }
+    expect second.count(css("dialog")) == 0 and key_figures(second)[2..] == ["3.69 h", "$2,768"]
+    expect ann.send(Server.history.list(id)).count(it => it.text.contains("weather on 2 Mar")) == 1
+  })
+}
+
+test "an analyst is shown the weather that another has just saved, and may choose their own"
+    with scenarios, test_tabs {
+  play(() => {
+    ann = joined("ann")
+    (id, first, second) = two_open_forms(ann)
+    type_keys(first, "0 Tab 0.2 Enter")
+    wait(3s)
+    type_keys(second, "5 Tab 2 Enter")
+    expect weather_of(ann, id)[1] == Weather { wind: 0, waves: 0.2 }
+    expect second.texts(css("dialog dd"))
+      == ["force 0 with 0.20 m waves", "force 5 with 2.00 m waves"]
+
+    second.click("Save mine")
+    expect weather_of(ann, id)[1] == Weather { wind: 5, waves: 2 }
+    expect second.count(css("dialog")) == 0 and second.has_text(css(".verdict"), "Promise kept")
   })
 }
