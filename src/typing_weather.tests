@@ -5,15 +5,17 @@ import test_server
 import test_tabs { BrowserTab, css }
 import time
 import server/scenarios { TestClient, wait }
+import ../share/charter { Terms }
 import ../share/days { Run, Weather, day_name }
 import ../share/measures { Knots, Meters }
 import ./account { joined, signed_in }
 import ./logbook { LogEntry }
 import ./main { play }
 import ./people { invited }
-import ./samples { days_of, key_figures, open_voyage }
+import ./samples { change_terms, days_of, key_figures, open_voyage }
 import ./weather
 import ./history
+import ./voyages
 
 fn march(day: Int) -> time.Date { time.Date.of(2026, 3, day) else panic("March has 31 days") }
 
@@ -189,5 +191,84 @@ test "an analyst is shown the weather that another has just saved, and may choos
     second.click("Save mine")
     expect weather_of(ann, id)[1] == Weather { wind: 5, waves: 2 }
     expect second.count(css("dialog")) == 0 and second.has_text(css(".verdict"), "Promise kept")
+  })
+}
+
+fn save_as(analyst: TestClient, id: Str, date: time.Date, found: Weather) {
+  was = analyst.send(Server.voyages.one(id)).figures.day_on(date)?.weather
+  _ = analyst.send(Server.weather.set(id, date, Edit<Weather?>.of(was, found)))
+}
+
+type Job = first_weather | missing_current | correction
+
+test "another's save is never mixed with what's typed, nor replaced unless it's shown and chosen" (
+  seed: u16,
+) with scenarios, test_tabs {
+  set_time_limit(3m)
+  var rng = random.new(seed)
+  (job, wants_own) = (Job.all[each(0..3)], each(true, false))
+  (is_behind, is_saved_twice) = (rng.below(2) == 0, rng.below(2) == 0)
+  calm = Weather { wind: 1, waves: 1 }
+  meant = List.filled_by(3, _ => {
+    drawn = random_weather(edit rng)
+    found = Weather { ..drawn, current: drawn.current else 0 }
+    match job {
+      :first_weather => found
+      :missing_current => Weather { ..calm, current: found.current }
+      :correction => Weather { ..found, wind: calm.wind }
+    }
+  })
+
+  keys = meant.map(found => match job {
+    :first_weather => keys_for(found)
+    :missing_current => "{found.current else 0} Enter"
+    :correction => "Tab {found.waves} Tab {found.current else 0} Enter"
+  })
+
+  // The other analyst saves 2 March at any point before its Enter. No drawn day has waves this
+  // high.
+  words = (if job is :correction { keys[1] } else { "{keys[0]} {keys[1]}" }).words().list()
+  moment = rng.below(words.size)
+  var theirs = Weather { wind: rng.below(2), waves: 6, current: 1 }
+  play(() => {
+    (ann, analyst, (ida, _)) = (joined("ann"), signed_in("admin"), invited("ida", :analyst))
+    id = march_voyage(ann, 3)
+    change_terms(ann, id, terms => Terms { ..terms, currents: :corrected })
+    for day in 1..=3 {
+      if job is :missing_current { save_as(ida, id, march(day), calm) }
+      if job is :correction { save_as(ida, id, march(day), Weather { ..calm, current: 0 }) }
+    }
+
+    var expected = weather_of(ann, id)
+    desk = analyst.open_tab("/voyages/{id}")
+    desk.click(if job is :correction { "Set the weather on 2 Mar 2026" } else { "Enter weather" })
+    if is_behind { desk.set_network(:hold_streams) }
+    type_keys(desk, words[..moment].join(" "))
+    save_as(ida, id, march(2), theirs)
+    wait(3s)
+    type_keys(desk, "{words[moment..].join(" ")} {keys[2]} Tab Enter Enter")
+    if job is not :correction { expected[0] = meant[0] }
+    expected[1] = theirs
+    expect weather_of(ann, id) == expected
+    expect desk.texts(css("dialog dd")) == [theirs.in_words(), meant[1].in_words()]
+
+    if is_saved_twice and wants_own {
+      desk.set_network(:hold_streams)
+      theirs.waves = 7
+      save_as(ida, id, march(2), theirs)
+      desk.click("Save mine")
+      wait(1s)
+      expect weather_of(ann, id)[1] == theirs
+      expect desk.texts(css("dialog dd")) == [theirs.in_words(), meant[1].in_words()]
+    }
+
+    desk.click(if wants_own { "Save mine" } else { "Keep theirs" })
+    if wants_own { expected[1] = meant[1] }
+    if job is not :correction {
+      type_keys(desk, keys[2])
+      expected[2] = meant[2]
+    }
+
+    expect weather_of(ann, id) == expected and desk.count(css("dialog")) == 0
   })
 }
