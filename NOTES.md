@@ -36,6 +36,10 @@ Days set aside:
 - An analyst can set aside a logged day that has wind and waves, with a reason that both sides see in full. They can change the reason, or bring the day back.
 - That belongs to the date, so it outlasts corrections, removal and logging again. It doesn't make the date revised.
 
+Entering weather:
+- A day's weather is saved only as an analyst typed it, for the day that they meant, however slow the line.
+- If a figure misses its field, a day doesn't fit or a save fails, the analyst is told which day to start again from. Nothing that they typed after that is saved until they've answered, which figures, Tab and Enter can't do.
+
 Revised dates:
 - A date is *revised* while its distance or hours differ from what they were when it first got its wind and waves, or while it's removed. Only putting those figures back ends that.
 - A voyage lists exactly its revised dates, in order, each with its first figures and its present ones. The sums use the present ones.
@@ -64,6 +68,8 @@ A ship's other voyages:
 - Speeds and hours are shown to the nearest hundredth, but the verdict and the hours lost come from unrounded figures. The price is for the hours as they're shown.
 - If the ship didn't move on any day that counts, it missed its promise, but the hours lost can't be worked out.
 - Removing a day leaves its weather, which applies again if that date is logged again. Until then it can't be given a current, set aside or brought back.
+- The weather form goes through the days that awaited weather when it was opened, even if someone else has since filled one in or logged another. It shows the next day at once, and only closes when the days before have been saved.
+- When saving stops, the analyst answers with a click or Space, and types that day again. A correction that doesn't fit stops nothing, and is put right in its form. If they've left the screen by the time that a save fails, a notice names the day.
 - A day that fails in several ways shows the first of these: awaiting weather, over a limit, against the current. If it's set aside, it always shows that too.
 - The screens and the spreadsheet show a margin, currents and days set aside only for a voyage that has them, and give the rule on currents if it has any of the three. A margin of 0 that was typed is shown as written.
 - The working gives each term of the correction for currents its date, and never breaks one across lines. That goes for a report's working too, even an earlier one's.

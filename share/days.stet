@@ -17,6 +17,8 @@ pub fn is_plausible(miles: DayMiles, hours: DayHours) -> Bool {
 // What the analyst finds.
 pub data Weather { wind: WindForce, waves: WaveHeight, current: Current? = none }
 
+pub const current_stays = "A current can be corrected, but not removed."
+
 // Why an analyst thinks that a day wasn't a fair test.
 pub type Reason = Text
   where not it.is_blank() and it.char_count() <= 200, "Give a reason of up to 200 characters."

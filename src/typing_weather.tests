@@ -128,7 +128,7 @@ test "each day is saved as typed, or else nothing is from there on until the ana
     if mishap.stops_typing {
       desk.set_network(:ok)
       type_keys(desk, "Enter 5 Tab Enter 5 Tab 2 Enter Tab Tab Tab Enter 5 Tab 2 Enter", gap)
-      expect desk.has_text(css("dialog [role=alert]"), "{day_name(date)} wasn't saved")
+      expect desk.texts(css("dialog h2")) == ["Saving stopped at {day_name(date)}"]
       if mishap is :day_removed { ann.send(Server.logbook.add(id, logged)) }
       expect weather_of(ann, id) == all_saved[..unlucky] + List<Weather?>.filled(4 - unlucky, none)
 
@@ -142,6 +142,78 @@ test "each day is saved as typed, or else nothing is from there on until the ana
     if mishap is :day_removed { expected[unlucky] = none }
     expect weather_of(ann, id) == expected
     expect desk.count(css("dialog")) == 0
+    expect mishap.stops_typing or desk.texts(css("#notices > *")) == []
+  })
+}
+
+test "the next day's figures never finish a day that didn't fit" with scenarios, test_tabs {
+  play(() => {
+    (ann, analyst) = (joined("ann"), signed_in("admin"))
+    id = march_voyage(ann, 2)
+    desk = analyst.open_tab("/voyages/{id}")
+    (keys, needed) = each(
+      ("3", "a wave height from 0 to 30 meters"),
+      ("", "a whole Beaufort force from 0 to 12"),
+      ("3 Tab 1 Tab -", "a current from -5 to 5 knots, or none"),
+    )
+    desk.click("Enter weather")
+    type_keys(desk, "{keys} Enter 2 Tab 1 Enter")
+    expect weather_of(ann, id) == [none, none]
+    expect desk.has_text(
+      css("dialog [role=alert]"),
+      "That day wasn't saved, since it needs {needed}.",
+    )
+  })
+}
+
+test "a figure that misses its field stops the typing, and Space starts it again"
+    with scenarios, test_tabs {
+  play(() => {
+    (ann, analyst) = (joined("ann"), signed_in("admin"))
+    id = march_voyage(ann, 2)
+    desk = analyst.open_tab("/voyages/{id}")
+    desk.click("Enter weather")
+    desk.focus("Cancel")
+    type_keys(desk, "7")
+    expect desk.texts(css("dialog [role=alert] p")) == [
+      "That day wasn't saved, since a “7” missed its fields. Nothing that you typed after that was saved.",
+    ]
+    type_keys(desk, "Tab 3 Tab 0.5 Enter")
+    desk.press("space")
+    type_keys(desk, "7 Tab 3 Enter")
+    expect weather_of(ann, id) == [Weather { wind: 7, waves: 3 }, none]
+  })
+}
+
+test "an analyst who leaves before a save fails is still told where to start again"
+    with scenarios, test_tabs {
+  play(() => {
+    (ann, analyst) = (joined("ann"), signed_in("admin"))
+    id = march_voyage(ann, 4)
+    desk = analyst.open_tab("/")
+    desk.click("Petrel")
+    desk.click("Enter weather")
+    ann.send(Server.logbook.remove(id, Seen.of(LogEntry {
+      date: march(3),
+      run: days_of(ann, id)[2].run,
+    })))
+
+    desk.set_network(:late_reply(1500ms))
+    type_keys(desk, "3 Tab 1 Enter", gap: 0ms)
+    desk.set_network(:late_reply(1500ms))
+    type_keys(desk, "7 Tab 3 Enter 4 Tab 1 Enter", gap: 0ms)
+    goes_back = each(true, false)
+    if goes_back { desk.back() } else { desk.click("Cancel") }
+    wait(1m)
+    expect desk.is_visible(
+      if goes_back {
+        "Start the weather for Petrel again from 3 Mar 2026. Saving stopped there."
+      } else {
+        "Saving stopped at 3 Mar 2026"
+      }
+    )
+    expect weather_of(ann, id)
+      == [Weather { wind: 3, waves: 1 }, Weather { wind: 7, waves: 3 }, none]
   })
 }
 

@@ -2,7 +2,7 @@
 import calls { Edit }
 import time
 import server/backend { Tx, User }
-import ../share/days { Weather, day_name }
+import ../share/days { Weather, current_stays, day_name }
 import ./access { Pass }
 import ./change_texts
 import ./history
@@ -22,9 +22,7 @@ export mutation set(
   pass = access.permit(db, user, id, :enter_weather)
   saved = pass.weather_on(db, date)
   weather = change.over(saved) else fail calls.invalid("Enter both the wind and the waves.")
-  if saved?.current is not none and weather.current is none {
-    fail calls.invalid("A current can be corrected, but not removed.")
-  }
+  if saved?.current is not none and weather.current is none { fail calls.invalid(current_stays) }
 
   save(edit db, tx, pass, date, weather)
   weather

@@ -57,17 +57,17 @@ pub view DaysPanel(voyage: ShownVoyage, found: Assessment, working: Working) {
   if @aside_date is some(date) and @figures.day_on(date) is some(day) {
     <SetAsideDialog key={date} id={voyage.id} day={day} on.close={@aside_date = none}/>
   }
-  if @open_date is some(date) and @figures.day_on(date) is some(day) {
-    if @keeps_log {
-      <RunDialog id={voyage.id} day={day} on.close={@open_date = none}/>
-    } else {
+  if @open_date is some(date) {
+    if not @keeps_log {
       <WeatherDialog
         key={date}
         id={voyage.id}
         figures={@figures}
-        day={day}
-        on.move={@open_date = value}
+        first={date}
+        on.close={@open_date = none}
       />
+    } else if @figures.day_on(date) is some(day) {
+      <RunDialog id={voyage.id} day={day} on.close={@open_date = none}/>
     }
   }
 }

@@ -1,13 +1,18 @@
-// The analyst's form for one day's weather.
+// The analyst's form for the weather, which takes one day after another.
+import calls { Edit }
 import editing { Draft }
 import icons { Icon }
 import time
 import widgets/dialog
-import ../../share/days { Day, day_name }
+import widgets/toasts
+import ../../share/charter { Terms }
+import ../../share/days { Day, Weather, current_stays, day_name }
 import ../../share/figures { Figures }
+import ../../src/voyages
 import ../../src/weather
 import ./day_table { StandingBadge }
 import ./layout { Field }
+import ./weather_stop { Stop, StopNotice }
 
 pub view EnterWeatherButton(id: Text, figures: Figures) {
   var open_date: time.Date? = none
@@ -17,63 +22,193 @@ pub view EnterWeatherButton(id: Text, figures: Figures) {
       <Icon name={icons.wind}/>"Enter weather"
     </button>
   }
-  if @open_date is some(date) and figures.day_on(date) is some(day) {
-    <WeatherDialog key={date} id={id} figures={figures} day={day} on.move={@open_date = value}/>
+  if @open_date is some(date) {
+    <WeatherDialog key={date} id={id} figures={figures} first={date} on.close={@open_date = none}/>
   }
 }
 
-// After a day that was awaiting weather, it moves on to the next such day, so that a whole voyage
-// can be typed in one go. `on.move` gets none when the dialog should close.
-pub view WeatherDialog(id: Text, figures: Figures, day: Day, on.move: time.Date?) {
-  var draft = Draft.of(day.weather)
-  live terms = figures.charter.terms
-  live lacks_only_current = day.standing(@terms) is :no_current
-  live next_date = if day.awaits_weather(@terms) { next_awaiting(figures, day.date) } else { none }
+// A whole voyage can be typed in one go, without looking up. So the next day's form comes at once,
+// while the saves wait their turn, and the first day that isn't saved stops all that follow it.
+pub view WeatherDialog(id: Text, figures: Figures, first: time.Date, on.close) {
+  // These are as they stood when the dialog opened, so nobody else's change can alter which day
+  // comes next, or what its form holds.
+  var days = days_to_type(figures, first)
+  var position = 0
+  var is_typing = true
+  var stop: Stop? = none
+  var has_gone = false
 
-  <dialog.Dialog aria-label="The weather on {day_name(day.date)}" on.close={on.move(none)}>
-    <form
-      edits={edit @draft}
-      key={day.date}
-      on.submit={
-        following = @next_date
-        await Server.weather.set(id, day.date, form)
-        await on.move(following)
+  fn go_to(next: Int) {
+    @is_typing = next < @days.size
+    if @is_typing { @position = next }
+  }
+
+  fn stop_at(date: time.Date, reason: Str, present: Figures) {
+    @is_typing = false
+    if @stop is some(earlier) and earlier.date <= date { return }
+    restart = @days.first_where(day => day.date >= date and present.day_on(day.date) is not none)
+    @stop = Stop { date, reason, restart: restart?.date }
+    if @has_gone {
+      text = "Start the weather for {figures.charter.ship} again from {day_name(date)}. Saving stopped there."
+      toasts.show(text, kind: :error, duration: 0s)
+    }
+  }
+
+  action save(day: Day, typed: Weather) {
+    queue if running
+
+    if @stop is some(earlier) and earlier.date <= day.date { return }
+    _ = await Server.weather.set(id, day.date, Edit<Weather?>.of(day.weather, typed)) catch error {
+      // `figures` is from before the save, so it may lack the change that got this refused.
+      var present = copy figures
+      if error.kind is :invalid {
+        present = (await Server.voyages.one(id)).figures catch _ { present }
       }
-    >
-      <hgroup>
-        <h2>"The weather on {day_name(day.date)}"</h2>
-        <p>"This voyage's limits are force {@terms.max_wind} and {@terms.max_waves} m."</p>
-      </hgroup>
-      <div class="columns fields">
-        <Field
-          label="Wind (Beaufort force)"
-          value={edit @draft.wind}
-          inputmode="numeric"
-          required
-          autofocus={not @lacks_only_current}
-        />
-        <Field label="Wave height (meters)" value={edit @draft.waves} inputmode="decimal" required/>
-      </div>
-      // A phone's keypad for decimals may have no minus.
-      <Field label="Current (knots)" value={edit @draft.current} autofocus={@lacks_only_current}/>
-      <small class="muted">
-        "Plus helps the ship, and minus is against it. Leave it blank if it isn't known."
-      </small>
-      <footer>
-        <output class="apart">
-          <StandingBadge standing={Day { ..day, weather: @draft.value() }.standing(@terms)}/>
-        </output>
-        <button type="button" on.click={on.move(none)}>"Cancel"</button>
-        <button class="primary">
-          if @next_date is none { "Save" } else { "Save and next" }
-        </button>
-      </footer>
-    </form>
+
+      stop_at(day.date, error.message, present)
+    }
+  }
+
+  fn start_again(date: time.Date?) {
+    @stop = none
+    go_to(@days.find_where(day => day.date == date) else @days.size)
+  }
+
+  task close_when_saved {
+    run while not @is_typing and not save.running and @stop is none
+
+    on.close()
+  }
+
+  // Saves go on after the browser's Back, when there's no dialog to say that one has failed.
+  task notice_leaving {
+    on_exit(() => @has_gone = true)
+    await until false
+  }
+
+  day = @days.get(@position) else return
+
+  <dialog.Dialog
+    aria-label="The weather on {day_name(day.date)}"
+    on.close={@is_typing = false}
+    on.keydown={
+      if @is_typing and not event.in_text_field and is_figure(event) {
+        stop_at(
+          day.date,
+          "That day wasn't saved, since a “{event.key}” missed its fields.",
+          figures,
+        )
+      }
+    }
+  >
+    if @stop is some(stop) and not save.running {
+      <StopNotice stop={stop} on.start_again={start_again(stop.restart)} on.close={on.close()}/>
+    } else {
+      <DayForm
+        key={day.date}
+        day={day}
+        terms={figures.charter.terms}
+        has_next={@position + 1 < @days.size}
+        is_locked={not @is_typing}
+        on.enter={
+          save(day, value)
+          go_to(@position + 1)
+        }
+        on.misfit={stop_at(day.date, "That day wasn't saved, since it needs {value}.", figures)}
+        on.cancel={@is_typing = false}
+      />
+    }
   </dialog.Dialog>
 }
 
-fn next_awaiting(figures: Figures, after: time.Date) -> time.Date? {
-  figures.days.first_where(
-    day => day.date > after and day.awaits_weather(figures.charter.terms)
-  )?.date
+// A day that awaits weather leads on to the later ones that do, and a correction to none.
+fn days_to_type(figures: Figures, first: time.Date) -> List<Day> {
+  terms = figures.charter.terms
+  if figures.day_on(first) is some(day) and not day.awaits_weather(terms) { return [day] }
+  figures.days.filter(day => day.date >= first and day.awaits_weather(terms))
+}
+
+fn is_figure(event: KeyEvent) -> Bool {
+  event.key.to_int() is not none and not (event.ctrl or event.meta or event.alt)
+}
+
+view DayForm(
+  day: Day,
+  terms: Terms,
+  has_next: Bool,
+  is_locked: Bool,
+  on.enter: Weather,
+  on.misfit: Text,
+  on.cancel,
+) {
+  var draft = Draft.of(day.weather)
+  live lacks_only_current = day.standing(terms) is :no_current
+
+  // The next day's figures may come at once, and mustn't be taken for a second try at this one's.
+  // So only a correction is put right where it is, and any other day that doesn't fit is reported.
+  live may_be_followed = day.awaits_weather(terms)
+
+  fn misfit() -> Text? {
+    if @draft.wind.value() is none { return "a whole Beaufort force from 0 to 12" }
+    if @draft.waves.value() is none { return "a wave height from 0 to 30 meters" }
+    if @draft.value() is none { return "a current from -5 to 5 knots, or none" }
+    none
+  }
+
+  fn enter(typed: Weather) {
+    if day.weather?.current is not none and typed.current is none {
+      fail calls.invalid(current_stays)
+    }
+
+    on.enter(typed)
+  }
+
+  <form
+    edits={edit @draft}
+    key={day.date}
+    inert={is_locked}
+    novalidate={@may_be_followed}
+    on.submit={
+      if @may_be_followed and misfit() is some(needed) {
+        form.reset()
+        on.misfit(needed)
+      } else {
+        enter(form)
+      }
+    }
+  >
+    <hgroup>
+      <h2>"The weather on {day_name(day.date)}"</h2>
+      <p>"This voyage's limits are force {terms.max_wind} and {terms.max_waves} m."</p>
+    </hgroup>
+    <div class="columns fields">
+      <Field
+        label="Wind (Beaufort force)"
+        value={edit @draft.wind}
+        inputmode="numeric"
+        required
+        autofocus={not @lacks_only_current}
+      />
+      <Field label="Wave height (meters)" value={edit @draft.waves} inputmode="decimal" required/>
+    </div>
+    // A phone's keypad for decimals may have no minus.
+    <Field label="Current (knots)" value={edit @draft.current} autofocus={@lacks_only_current}/>
+    <small class="muted">
+      "Plus helps the ship, and minus is against it. Leave it blank if it isn't known."
+    </small>
+    <footer>
+      <output class="apart">
+        <StandingBadge standing={Day { ..day, weather: @draft.value() }.standing(terms)}/>
+      </output>
+      <button type="button" on.click={on.cancel()}>"Cancel"</button>
+      <button class="primary">
+        if has_next { "Save and next" } else { "Save" }
+      </button>
+    </footer>
+  </form>
+  if is_locked {
+    <p role="status" class="muted saving" tabindex="-1" autofocus on.keydown.tab.prevent={}>
+      "Saving…"
+    </p>
+  }
 }
