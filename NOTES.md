@@ -39,6 +39,7 @@ Days set aside:
 Entering weather:
 - A day's weather is saved only as an analyst typed it, for the day that they meant, however slow the line.
 - If a figure misses its field, a day doesn't fit or a save fails, the analyst is told which day to start again from. Nothing that they typed after that is saved until they've answered, which figures, Tab and Enter can't do.
+- No analyst overwrites another's weather unseen. Someone else's save never gets into an open form, and is only replaced once the analyst has been shown it and has chosen their own. That goes for a current and a correction too.
 
 Revised dates:
 - A date is *revised* while its distance or hours differ from what they were when it first got its wind and waves, or while it's removed. Only putting those figures back ends that.
@@ -70,6 +71,7 @@ A ship's other voyages:
 - Removing a day leaves its weather, which applies again if that date is logged again. Until then it can't be given a current, set aside or brought back.
 - The weather form goes through the days that awaited weather when it was opened, even if someone else has since filled one in or logged another. It shows the next day at once, and only closes when the days before have been saved.
 - When saving stops, the analyst answers with a click or Space, and types that day again. A correction that doesn't fit stops nothing, and is put right in its form. If they've left the screen by the time that a save fails, a notice names the day.
+- If someone else has just saved the same figures for a day, the typing goes on with no question. If theirs differ, either answer goes on from the next day. Their current stays if the analyst's own figures have none.
 - A day that fails in several ways shows the first of these: awaiting weather, over a limit, against the current. If it's set aside, it always shows that too.
 - The screens and the spreadsheet show a margin, currents and days set aside only for a voyage that has them, and give the rule on currents if it has any of the three. A margin of 0 that was typed is shown as written.
 - The working gives each term of the correction for currents its date, and never breaks one across lines. That goes for a report's working too, even an earlier one's.

@@ -23,7 +23,6 @@ fieldset[name=code] { display: contents }
 .fields:has(.field-error) .beside-fields { align-self: start; margin-top: 1.65rem }
 .apart { margin-inline-end: auto; align-self: center }
 .pasted { min-height: 9rem; max-height: 50dvh; font-family: ui-monospace, monospace }
-form[inert] { opacity: .6 }
 .saving { outline: none }
 .panel { --gap: 1.25rem }
 

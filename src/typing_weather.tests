@@ -124,7 +124,7 @@ test "each day is saved as typed, or else nothing is from there on until the ana
     }
 
     type_keys(desk, keys[1..].join(" "), gap)
-    wait(1m)
+    wait(if mishap is :never_arrives { 1m } else { 10s })
     if mishap.stops_typing {
       desk.set_network(:ok)
       type_keys(desk, "Enter 5 Tab Enter 5 Tab 2 Enter Tab Tab Tab Enter 5 Tab 2 Enter", gap)
@@ -244,6 +244,7 @@ test "two analysts who both enter force 1 save force 1" with scenarios, test_tab
     type_keys(second, "1 Tab 0.2 Enter")
     expect weather_of(ann, id)[1] == Weather { wind: 1, waves: 0.2 }
     expect second.count(css("dialog")) == 0 and key_figures(second)[2..] == ["3.69 h", "$2,768"]
+    expect second.texts(css("#notices > *")) == []
     expect ann.send(Server.history.list(id)).count(it => it.text.contains("weather on 2 Mar")) == 1
   })
 }
@@ -269,6 +270,20 @@ test "an analyst is shown the weather that another has just saved, and may choos
 fn save_as(analyst: TestClient, id: Str, date: time.Date, found: Weather) {
   was = analyst.send(Server.voyages.one(id)).figures.day_on(date)?.weather
   _ = analyst.send(Server.weather.set(id, date, Edit<Weather?>.of(was, found)))
+}
+
+test "an analyst who chooses their own weather is told that the other's current stays"
+    with scenarios, test_tabs {
+  play(() => {
+    ann = joined("ann")
+    (id, first, second) = two_open_forms(ann)
+    type_keys(first, "0 Tab 0.2 Tab -1 Enter")
+    type_keys(second, "5 Tab 2 Enter")
+    expect second.is_visible("Their current stays either way, since a current can't be removed.")
+    second.press("tab")
+    second.press("space")
+    expect weather_of(ann, id)[1] == Weather { wind: 5, waves: 2, current: -1 }
+  })
 }
 
 type Job = first_weather | missing_current | correction
@@ -297,10 +312,10 @@ test "another's save is never mixed with what's typed, nor replaced unless it's 
     :correction => "Tab {found.waves} Tab {found.current else 0} Enter"
   })
 
-  // The other analyst saves 2 March at any point before its Enter. No drawn day has waves this
-  // high.
+  // The other analyst saves 2 March at any point in the typing, or while its save is on the way.
+  // No drawn day has waves this high.
   words = (if job is :correction { keys[1] } else { "{keys[0]} {keys[1]}" }).words().list()
-  moment = rng.below(words.size)
+  moment = if is_behind { words.size } else { rng.below(words.size) }
   var theirs = Weather { wind: rng.below(2), waves: 6, current: 1 }
   play(() => {
     (ann, analyst, (ida, _)) = (joined("ann"), signed_in("admin"), invited("ida", :analyst))
@@ -314,7 +329,7 @@ test "another's save is never mixed with what's typed, nor replaced unless it's 
     var expected = weather_of(ann, id)
     desk = analyst.open_tab("/voyages/{id}")
     desk.click(if job is :correction { "Set the weather on 2 Mar 2026" } else { "Enter weather" })
-    if is_behind { desk.set_network(:hold_streams) }
+    if is_behind { desk.set_network(:late_request(1500ms), only: "{march(2)}") }
     type_keys(desk, words[..moment].join(" "))
     save_as(ida, id, march(2), theirs)
     wait(3s)
@@ -325,7 +340,6 @@ test "another's save is never mixed with what's typed, nor replaced unless it's 
     expect desk.texts(css("dialog dd")) == [theirs.in_words(), meant[1].in_words()]
 
     if is_saved_twice and wants_own {
-      desk.set_network(:hold_streams)
       theirs.waves = 7
       save_as(ida, id, march(2), theirs)
       desk.click("Save mine")

@@ -12,7 +12,7 @@ import ../../src/voyages
 import ../../src/weather
 import ./day_table { StandingBadge }
 import ./layout { Field }
-import ./weather_stop { Stop, StopNotice }
+import ./weather_stop { Cause, Stop, StopNotice, in_place_of }
 
 pub view EnterWeatherButton(id: Text, figures: Figures) {
   var open_date: time.Date? = none
@@ -43,35 +43,54 @@ pub view WeatherDialog(id: Text, figures: Figures, first: time.Date, on.close) {
     if @is_typing { @position = next }
   }
 
-  fn stop_at(date: time.Date, reason: Str, present: Figures) {
+  fn has_stopped_by(date: time.Date) -> Bool { @stop is some(stop) and stop.date <= date }
+
+  fn stop_at(date: time.Date, cause: Cause, present: Figures) {
     @is_typing = false
-    if @stop is some(earlier) and earlier.date <= date { return }
-    restart = @days.first_where(day => day.date >= date and present.day_on(day.date) is not none)
-    @stop = Stop { date, reason, restart: restart?.date }
+    if has_stopped_by(date) { return }
+
+    // The answer to a clash settles that day, and one that has left the log can't be saved.
+    restart = @days.first_where(day => {
+      is_unsaved = day.date > date or (day.date == date and cause is :failure(_))
+      is_unsaved and present.day_on(day.date) is not none
+    })
+
+    @stop = Stop { date, cause, restart: restart?.date }
     if @has_gone {
       text = "Start the weather for {figures.charter.ship} again from {day_name(date)}. Saving stopped there."
       toasts.show(text, kind: :error, duration: 0s)
     }
   }
 
-  action save(day: Day, typed: Weather) {
+  fn refuse(date: time.Date, why: Str) {
+    stop_at(date, :failure("That day wasn't saved, since {why}."), figures)
+  }
+
+  // `shown` is what the analyst was shown for that date. The server replaces nothing else.
+  action save(date: time.Date, shown: Weather?, typed: Weather) {
     queue if running
 
-    if @stop is some(earlier) and earlier.date <= day.date { return }
-    _ = await Server.weather.set(id, day.date, Edit<Weather?>.of(day.weather, typed)) catch error {
+    if has_stopped_by(date) { return }
+    _ = await Server.weather.set(id, date, Edit<Weather?>.of(shown, typed)) catch error {
       // `figures` is from before the save, so it may lack the change that got this refused.
       var present = copy figures
       if error.kind is :invalid {
         present = (await Server.voyages.one(id)).figures catch _ { present }
       }
 
-      stop_at(day.date, error.message, present)
+      if error.code == "changed_elsewhere"
+          and present.day_on(date)?.weather is some(theirs)
+          and theirs != shown {
+        if in_place_of(theirs, typed) != theirs { stop_at(date, :clash(theirs, typed), present) }
+      } else {
+        stop_at(date, :failure(error.message), present)
+      }
     }
   }
 
-  fn start_again(date: time.Date?) {
+  fn go_on(stop: Stop) {
     @stop = none
-    go_to(@days.find_where(day => day.date == date) else @days.size)
+    go_to(@days.find_where(day => day.date == stop.restart) else @days.size)
   }
 
   task close_when_saved {
@@ -93,28 +112,38 @@ pub view WeatherDialog(id: Text, figures: Figures, first: time.Date, on.close) {
     on.close={@is_typing = false}
     on.keydown={
       if @is_typing and not event.in_text_field and is_figure(event) {
-        stop_at(
-          day.date,
-          "That day wasn't saved, since a “{event.key}” missed its fields.",
-          figures,
-        )
+        refuse(day.date, "a “{event.key}” missed its fields")
       }
     }
   >
     if @stop is some(stop) and not save.running {
-      <StopNotice stop={stop} on.start_again={start_again(stop.restart)} on.close={on.close()}/>
+      <StopNotice
+        stop={stop}
+        on.go_on={go_on(stop)}
+        on.replace={
+          go_on(stop)
+          if stop.cause is :clash(theirs, typed) {
+            save(stop.date, theirs, in_place_of(theirs, typed))
+          }
+        }
+        on.close={on.close()}
+      />
+    } else if not @is_typing {
+      // This holds the focus, so that any more keys go nowhere.
+      <p role="status" class="saving" tabindex="-1" autofocus on.keydown.tab.prevent={}>
+        "Saving the weather…"
+      </p>
     } else {
       <DayForm
         key={day.date}
         day={day}
         terms={figures.charter.terms}
         has_next={@position + 1 < @days.size}
-        is_locked={not @is_typing}
         on.enter={
-          save(day, value)
+          save(day.date, day.weather, value)
           go_to(@position + 1)
         }
-        on.misfit={stop_at(day.date, "That day wasn't saved, since it needs {value}.", figures)}
+        on.misfit={refuse(day.date, "it needs {value}")}
         on.cancel={@is_typing = false}
       />
     }
@@ -136,11 +165,11 @@ view DayForm(
   day: Day,
   terms: Terms,
   has_next: Bool,
-  is_locked: Bool,
   on.enter: Weather,
   on.misfit: Text,
   on.cancel,
 ) {
+  // allow(unchecked-edit): WeatherDialog makes the Edit, since its save outlasts this form.
   var draft = Draft.of(day.weather)
   live lacks_only_current = day.standing(terms) is :no_current
 
@@ -166,15 +195,11 @@ view DayForm(
   <form
     edits={edit @draft}
     key={day.date}
-    inert={is_locked}
     novalidate={@may_be_followed}
     on.submit={
-      if @may_be_followed and misfit() is some(needed) {
-        form.reset()
-        on.misfit(needed)
-      } else {
-        enter(form)
-      }
+      if @may_be_followed and misfit() is some(needed) { on.misfit(needed) } else { enter(form) }
+
+      form.reset()  // The dialog says what becomes of these figures, so no notice need quote them.
     }
   >
     <hgroup>
@@ -206,9 +231,4 @@ view DayForm(
       </button>
     </footer>
   </form>
-  if is_locked {
-    <p role="status" class="muted saving" tabindex="-1" autofocus on.keydown.tab.prevent={}>
-      "Saving…"
-    </p>
-  }
 }

@@ -1,31 +1,65 @@
 // Tells an analyst which day's weather wasn't saved, and waits for their answer.
 import time
-import ../../share/days { day_name }
+import ../../share/days { Weather, day_name }
 
 // `restart` is none if there's no day left to type.
-pub data Stop { date: time.Date, reason: Text, restart: time.Date? }
+pub data Stop { date: time.Date, cause: Cause, restart: time.Date? }
+
+// In a clash, someone else has saved other weather for the day since its form was filled in.
+pub type Cause = failure(reason: Text) | clash(theirs: Weather, typed: Weather)
+
+// What would be saved in place of theirs, whose current can't be removed.
+pub fn in_place_of(theirs: Weather, typed: Weather) -> Weather {
+  if typed.current is none { Weather { ..typed, current: theirs.current } } else { typed }
+}
 
 // The analyst may still be typing. So Enter presses nothing here, and Tab can't leave the page.
-pub view StopNotice(stop: Stop, on.start_again, on.close) {
+pub view StopNotice(stop: Stop, on.go_on, on.replace, on.close) {
   <form on.keydown={if event.key == "Enter" { event.prevent_default() }}>
     <div role="alert" class="stack">
       <h2>"Saving stopped at {day_name(stop.date)}"</h2>
-      <p>"{stop.reason} Nothing that you typed after that was saved."</p>
+      match stop.cause {
+        :failure(reason) => <p>"{reason} Nothing that you typed after that was saved."</p>
+        :clash(theirs, typed) => <Clash theirs={theirs} typed={typed} restart={stop.restart}/>
+      }
     </div>
     <small class="muted">"To go on, click a button or press Space on it."</small>
     <footer>
-      <button type="button" id="first-answer" on.click={on.close()}>"Close"</button>
-      if stop.restart is some(date) {
-        <button
-          type="button"
-          class="primary"
-          autofocus
-          on.click={on.start_again()}
-          on.keydown.tab.prevent={Window.focus("first-answer")}
-        >
-          "Start again from {day_name(date)}"
+      if stop.cause is :clash(_, _) {
+        <button type="button" id="first-answer" autofocus on.click={on.go_on()}>
+          "Keep theirs"
         </button>
+        <LastAnswer on.click={on.replace()}>"Save mine"</LastAnswer>
+      } else if stop.restart is some(date) {
+        <button type="button" id="first-answer" on.click={on.close()}>"Close"</button>
+        <LastAnswer class="primary" autofocus on.click={on.go_on()}>
+          "Start again from {day_name(date)}"
+        </LastAnswer>
+      } else {
+        <LastAnswer id="first-answer" autofocus on.click={on.close()}>"Close"</LastAnswer>
       }
     </footer>
   </form>
+}
+
+view LastAnswer(children: view(), ...button) {
+  <button type="button" on.keydown.tab.prevent={Window.focus("first-answer")} ...>
+    children()
+  </button>
+}
+
+view Clash(theirs: Weather, typed: Weather, restart: time.Date?) {
+  <p>"Someone else has saved other weather for that day, so yours wasn't saved."</p>
+  <dl>
+    <dt>"Theirs"</dt><dd>{theirs.in_words()}</dd>
+    <dt>"Yours"</dt><dd>{typed.in_words()}</dd>
+  </dl>
+  if in_place_of(theirs, typed) != typed {
+    <p>"Their current stays either way, since a current can't be removed."</p>
+  }
+  if restart is some(date) {
+    <p>
+      "Nothing that you typed after that was saved. Choose, and then start again from {day_name(date)}."
+    </p>
+  }
 }
