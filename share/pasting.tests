@@ -41,3 +41,33 @@ test "a current that doesn't fit is refused, and not dropped or rounded" {
     and e.reason.starts_with("Row 1 needs a current")
   expect weather("2027-02-01,4,1,0,0") fails e and e.reason == "Row 1 needs three or four columns."
 }
+
+test "weather is refused if its headings aren't the wind, the waves and the current" {
+  (text, reason) = each(
+    (
+      "Date,Wind,Waves,Swell\n2026-03-01,4,1,2.5",
+      "Column 4 has to be the current, with “current” in its heading.",
+    ),
+    ("Date;Waves;Wind\n2026-03-01;2;3", "Column 2 has to be the wind, with “wind” in its heading."),
+    ("Date,Wind,Waves\n2026-03-01,4,1,0.5", "Row 2 has a figure with no heading above it."),
+  )
+  expect weather(text) fails e and e.reason.starts_with(reason)
+}
+
+test "weather with no headings is refused where a comma may be a decimal one" {
+  (text, number) = each(("2026-03-01, 3, 0.5\n2026-03-02, 4, 1,5", 2), ("2026-03-01,4,1,0", 1))
+  expect weather(text) fails e and e.reason.starts_with("Row {number} may have a decimal comma.")
+}
+
+test "a whole current is taken where nothing else can be meant" {
+  found = weather(
+    each(
+      "Day,WIND (Bft),Wave height (m),Current (kn)\n2026-03-01,4,1,2",
+      "2026-03-01,4,1,+2",
+      "2026-03-01,4,1.0,2",
+      "2026-03-01;4;1;2",
+      "2026-03-01\t4\t1\t2",
+    )
+  )
+  expect found.map(row => row.1) == [Weather { wind: 4, waves: 1, current: 2 }]
+}
