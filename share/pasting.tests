@@ -71,3 +71,44 @@ test "a whole current is taken where nothing else can be meant" {
   )
   expect found.map(row => row.1) == [Weather { wind: 4, waves: 1, current: 2 }]
 }
+
+// A column that a weather sheet might have. No two have the same figure.
+table Kind | heading: Str      | figure: Str {
+  wind     | "WIND (Bft)"      | "4"
+  waves    | "Wave height (m)" | "1.5"
+  current  | "current"         | "-0.25"
+  swell    | "Swell"           | "2"
+  unnamed  | ""                | "3"
+}
+
+test "under any headings, a figure is saved as what its heading says, or the paste is refused" {
+  kinds = [Kind.all[each(0..5)], Kind.all[each(0..5)], Kind.all[each(0..5)]]
+  (named, filled, separator) = (each(0..=3), each(2, 3), each(",", ";", "\t"))
+  headings = kinds[..named].map(kind => "{separator}{kind.heading}").join("")
+  figures = kinds[..filled].map(kind => "{separator}{kind.figure}").join("")
+  text = "Date{headings}\n2026-03-01{figures}"
+
+  has_current = named == 3 and kinds[2] is :current
+  has_no_fourth = filled == 2 and (named == 2 or kinds[2] is :unnamed)
+  if named >= 2 and kinds[0] is :wind and kinds[1] is :waves and (has_current or has_no_fourth) {
+    current: Current? = if filled == 3 { -0.25 } else { none }
+    expect weather(text)[0].1 == Weather { wind: 4, waves: 1.5, current }
+  } else {
+    expect weather(text) fails _
+  }
+}
+
+test "waves that are written with a decimal comma never become a current" (
+  wind: WindForce,
+  waves: WaveHeight,
+) {
+  (above, gap) = (each("", "\n", ",,,\n", "Date,Wind,Waves\n", "2026-02-28,3,0.5\n"), each("", " "))
+  written = "{waves}".replace(".", ",")
+  shortest = written.strip_suffix("0") else written
+  expect weather("{above}2026-03-01,{gap}{wind},{gap}{shortest}{gap}") fails _
+}
+
+test "a paste of days takes any headings, and whole numbers" {
+  found = runs("{each("", "Date,Hours,Miles,Notes\n", "Log\n")}2026-03-01,288,24")
+  expect found.map(row => row.1) == [Run { miles: 288, hours: 24 }]
+}
