@@ -84,5 +84,7 @@ A ship's other voyages:
 - An entry in a history keeps the name that its author had then, and shows their present name too if that's different. Entries from before names were saved with them have only the present one.
 - A paste adds all of its rows or none, and never overwrites a day. Its dates are written as 2027-02-28.
 - A paste of weather may have the current as a fourth column. That fills in a missing current if the row's wind and waves are those that are saved. A row with no current leaves a saved one alone.
+- A paste of weather is refused if it has headings, and those after the date's don't contain "wind", "wave" and then, for any fourth column, "current", in any capitals. So is a figure with no heading above it. A first row with a digit in it isn't taken for headings.
+- With no headings and commas between its columns, a paste of weather is refused if a row's third and fourth are both just digits, since that may be a decimal comma.
 - When an admin is disabled or demoted, anyone whom they'd invited as an analyst or an admin, and who hasn't accepted yet, loses their invitation.
 - A client is mailed a link to each new report, unless their account is disabled when it's issued. The mail has no figures.

@@ -29,8 +29,8 @@ test "weather is never rounded into its limits" {
 }
 
 test "any row of weather may have a current, and a blank one isn't zero" {
-  heading = each("", "Date|Wind|Waves\n", "Date|Wind|Waves|Current\n")
-  text = "{heading}2027-02-01|4|1\n2027-02-02|4|1|-0.5\n2027-02-03|4|1| \n2027-02-04|4|1|0\n2027-02-05|4|1|+5"
+  heading = each("", "Date|Wind|Waves|Current\n")
+  text = "{heading}2027-02-01|4|1\n2027-02-02|4|1|-0.5\n2027-02-03|4|1| \n2027-02-04|4|1.0|0\n2027-02-05|4|1|+5"
   found = weather(text.replace("|", each("\t", ",", ";")))
   expect found.map(row => row.1.current.map(knots => "{knots}") else "none")
     == ["none", "-0.50", "none", "0.00", "5.00"]

@@ -111,6 +111,12 @@ test "a client pastes days, and an analyst pastes their weather" with scenarios,
 
     desk = analyst.open_tab("/voyages/{id}")
     desk.click("Paste weather")
+    desk.type("Rows", "2027-02-02, 3, 0.5\n2027-02-03, 4, 1,5")
+    desk.click("Add rows")
+    expect desk.is_visible(
+      "Row 2 may have a decimal comma. For waves of 1.5 m, write 1.5. For a current of 5, write +5, or add headings."
+    )
+    expect days_of(ann, id)[1..].all(day => day.weather is none)
     desk.type("Rows", "2027-02-04,3,0.9\n2027-02-01,2,1")
     desk.click("Add rows")
     expect desk.has_text(css("dialog"), "1 Feb 2027 already has other weather.")
