@@ -1,0 +1,57 @@
+// Where the list puts the voyages that have a message.
+import test_tabs { BrowserTab, css }
+import server/scenarios { TestClient, wait }
+import ./account { joined, signed_in }
+import ./history
+import ./logbook
+import ./main { play }
+import ./samples { entry, issuing, logged_voyage, open_voyage, set_weather }
+import ../share/charter { Name }
+
+fn reported_voyage(client: TestClient, analyst: TestClient, ship: Name) -> Text {
+  id = open_voyage(client, ship)
+  client.send(Server.logbook.add(id, entry(1, 288)))
+  client.send(Server.logbook.set_arrived(id, true))
+  _ = analyst.send(set_weather(id, 1, 3, 1))
+  _ = analyst.send(issuing(analyst, id))
+  id
+}
+
+fn ships(tab: BrowserTab) -> List<Text> { tab.texts(css(".row-link")) }
+
+fn message_count(tab: BrowserTab) -> List<Text> { tab.texts(css(".flagged")) }
+
+test "a dispute on the oldest of 30 reported voyages comes first, and so does the reply"
+    with scenarios, test_tabs {
+  set_time_limit(2m)
+  play(() => {
+    (ann, bo, analyst) = (joined("ann"), joined("bo"), signed_in("admin"))
+    for ship in ["Skua", "Tern"] {
+      _ = open_voyage(bo, ship)
+      wait(1s)
+    }
+
+    oldest = reported_voyage(ann, analyst, "Oldest")
+    for number in 2..=30 {
+      wait(1s)
+      _ = reported_voyage(ann, analyst, "Ship {number}")
+    }
+
+    wait(1s)
+    _ = logged_voyage(ann, "Newest")
+    ann.send(Server.history.send(oldest, "We dispute report 1"))
+    (desk, client) = (analyst.open_tab("/"), ann.open_tab("/"))
+    expect ships(desk)[..2] == ["Oldest", "Newest"]
+    expect message_count(desk) == ["1 voyage has a message."]
+    expect ships(client)[..2] == ["Newest", "Ship 30"] and message_count(client) == []
+
+    analyst.send(Server.history.send(oldest, "Which day?"))
+    for tab in [desk, client] { tab.reload() }
+    expect ships(desk)[..4] == ["Newest", "Tern", "Skua", "Ship 30"] and message_count(desk) == []
+    expect ships(client)[..3] == ["Oldest", "Newest", "Ship 30"]
+    expect message_count(client) == ["1 voyage has a message."]
+
+    other = bo.open_tab("/")
+    expect ships(other) == ["Tern", "Skua"] and message_count(other) == []
+  })
+}
