@@ -1,4 +1,5 @@
 // Where the list puts the voyages that have a message.
+import random
 import test_tabs { BrowserTab, css }
 import server/scenarios { TestClient, wait }
 import ./account { joined, signed_in }
@@ -7,6 +8,7 @@ import ./logbook
 import ./main { play }
 import ./samples { entry, issuing, logged_voyage, open_voyage, set_weather }
 import ../share/charter { Name }
+import ../share/stage { Stage }
 
 fn reported_voyage(client: TestClient, analyst: TestClient, ship: Name) -> Text {
   id = open_voyage(client, ship)
@@ -53,5 +55,51 @@ test "a dispute on the oldest of 30 reported voyages comes first, and so does th
 
     other = bo.open_tab("/")
     expect ships(other) == ["Tern", "Skua"] and message_count(other) == []
+  })
+}
+
+// `flagged_for` is 0 for the client, 1 for the analyst and 2 for neither.
+data Drawn { ship: Name, stage: Stage, flagged_for: Int }
+
+test "flagged voyages come first, in the usual order, until the list is sorted by a column" (
+  seed: u16,
+) with scenarios, test_tabs {
+  set_time_limit(2m)
+  var rng = random.new(seed)
+  stages = [Stage.needs_weather, :under_way, :reported]
+  names: List<Name> = ["Fulmar", "Auk", "Tern", "Gannet", "Skua", "Petrel"]
+  drawn = names.map(ship => Drawn { ship, stage: stages[rng.below(3)], flagged_for: rng.below(3) })
+  play(() => {
+    people = [joined("ann"), signed_in("admin")]
+    for voyage in drawn {
+      id = match voyage.stage {
+        :needs_weather => logged_voyage(people[0], voyage.ship)
+        :reported => reported_voyage(people[0], people[1], voyage.ship)
+        else => open_voyage(people[0], voyage.ship)
+      }
+
+      if voyage.flagged_for < 2 {
+        people[1 - voyage.flagged_for].send(Server.history.send(id, "Hello"))
+      }
+
+      wait(1s)
+    }
+
+    newest_first = drawn.reversed()
+    by_stage = newest_first.sorted_by(it => Int(it.stage))
+    for side, usual in [newest_first, by_stage] {
+      tab = people[side].open_tab("/")
+      flagged = usual.filter(it => it.flagged_for == side)
+      expect ships(tab)
+        == (flagged + usual.filter(it => it.flagged_for != side)).map(it => Text(it.ship))
+      expect message_count(tab).map(text => text.cut(' ').0.to_int() else 0)
+        == [flagged.size].filter(count => count > 0)
+
+      tab.click("Ship")
+      expect ships(tab) == ["Auk", "Fulmar", "Gannet", "Petrel", "Skua", "Tern"]
+      tab.reload()
+      tab.click("Stage")
+      expect ships(tab) == by_stage.map(it => Text(it.ship))
+    }
   })
 }
