@@ -80,6 +80,7 @@ A ship's other voyages:
 - A log may skip dates, as for days in port. The voyage and its reports list the dates that were skipped between its first and last days.
 - A report's spreadsheet has its totals, its hire, any correction for currents, its remarks, its revised dates and its screen's warnings, as they stood when it was downloaded.
 - A message is flagged for the other side until that side replies or presses "Mark as read", and nothing else clears it. Any analyst acts for the firm.
+- The list opens with the voyages that are flagged for the viewer, and gives their number if there are any. Within each group, a client's are newest first, and an analyst's are by stage and then newest first. Sorting by a column sorts them all together.
 - Marking covers only the messages that were on that screen, but a reply covers all that came before it. A mark isn't put in the history, and the sender isn't told of it.
 - An entry in a history keeps the name that its author had then, and shows their present name too if that's different. Entries from before names were saved with them have only the present one.
 - A paste adds all of its rows or none, and never overwrites a day. Its dates are written as 2027-02-28.

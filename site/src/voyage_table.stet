@@ -1,7 +1,7 @@
 // The table of voyages, with each one's figures as they stand.
 import fields
 import time
-import extra/data_table { Column, DataTable, FilterOption, column }
+import extra/data_table { Column, DataTable, FilterOption, Query, column }
 import ../../share/days { day_name }
 import ../../share/measures { Hours, Knots }
 import ../../share/stage { Stage }
@@ -62,11 +62,21 @@ fn columns_for(is_client: Bool) -> List<Column> {
   ]
 }
 
-// A client's newest voyage is first. An analyst's table starts with the work that's waiting.
+// Messages come first, and then for an analyst the work that's waiting. Ties stay newest first.
+fn in_opening_order(listed: [ListedVoyage], is_client: Bool) -> List<ListedVoyage> {
+  listed.sorted_by(
+    voyage => (not voyage.has_message, if is_client { 0 } else { Int(voyage.stage) })
+  )
+}
+
 pub view VoyageTable(listed: List<ListedVoyage>, is_client: Bool) {
-  live rows = listed.map(voyage => Row(voyage))
-  live order = if is_client { "" } else { "stage" }
-  live table = data_table.table(@rows, row => row.id, columns_for(is_client), default_sort: @order)
+  var query = Query {}
+
+  // A table's default sort has to be by its columns, and the flag isn't one.
+  live ordered = if @query.sort.is_empty() { in_opening_order(listed, is_client) } else { listed }
+  live rows = @ordered.map(voyage => Row(voyage))
+  live table =
+    data_table.table(@rows, row => row.id, columns_for(is_client), @query, on.query: @query = value)
 
   <DataTable table={@table} label="Voyages" class="two-lines">
     view cell(row, field) {

@@ -29,6 +29,7 @@ view VoyagesScreen() at "/" in Shell {
     </div>
   } else {
     <Overview listed={@list.voyages}/>
+    <FlaggedCount count={@list.voyages.count(it => it.has_message)}/>
     <VoyageTable listed={@list.voyages} is_client={@list.may_open}/>
   }
 }
@@ -45,4 +46,10 @@ view Overview(listed: List<ListedVoyage>) {
     <div><dt>"Reported"</dt><dd>"{reported.size}"</dd></div>
     <div><dt>"Lost on reported voyages"</dt><dd>"{wording.amount(hours_lost)} h"</dd></div>
   </dl>
+}
+
+view FlaggedCount(count: Int) {
+  if count > 0 {
+    <p class="alert flagged">"{count.with_noun("voyage has", "voyages have")} a message."</p>
+  }
 }
