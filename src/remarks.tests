@@ -1,10 +1,11 @@
 // What becomes of a report's remarks before it's issued.
 import test_tabs { BrowserTab, css }
-import server/scenarios { wait }
+import server/scenarios { becomes_true, wait }
 import ./account { joined, signed_in }
+import ./logbook
 import ./main { play }
 import ./reports
-import ./samples { weathered_voyage }
+import ./samples { entry, issuing, set_weather, weathered_voyage }
 
 const remarks = "Weather from the hindcast."
 
@@ -49,5 +50,53 @@ test "remarks outlast a stray click or Escape, and go into just that report"
     }
 
     expect reopen(desk) == ""
+  })
+}
+
+type Interruption = escape | stray_click | other_tab | details | reload | new_day | refused_issue
+
+test "whatever interrupts an analyst on a voyage, their report has all the remarks that they typed"
+    with scenarios, test_tabs {
+  play(() => {
+    (ann, analyst) = (joined("ann"), signed_in("admin"))
+    id = weathered_voyage(ann, analyst)
+    desk = analyst.open_tab("/voyages/{id}")
+    desk.click("Issue a report")
+    desk.type("Remarks (optional)", remarks)
+    match Interruption.all[each(0..Interruption.all.size)] {
+      :escape => desk.press("escape")
+      :stray_click => click_beside_dialog(desk)
+      :other_tab => {
+        desk.press("escape")
+        desk.click("Reports (0)")
+      }
+      :details => {
+        desk.press("escape")
+        desk.click("Edit details")
+        desk.click("Cancel")
+      }
+      :reload => {
+        desk.press("escape")
+        desk.reload()
+      }
+      :new_day => {
+        ann.send(Server.logbook.add(id, entry(4, 300)))
+        expect becomes_true(15s, () => desk.count(css("dialog")) == 0)
+        _ = analyst.send(set_weather(id, 4, 3, 1))
+        wait(3s)
+      }
+      :refused_issue => {
+        _ = analyst.send(issuing(analyst, id))
+        wait(3s)
+        desk.click("Issue")
+        expect desk.has_text(css("dialog"), "changed since")
+        desk.press("escape")
+      }
+    }
+
+    expect reopen(desk) == remarks
+    desk.click("Issue")
+    latest = ann.send(Server.reports.one(id, 1)).latest_number
+    expect ann.send(Server.reports.one(id, latest)).report.remarks == remarks
   })
 }
