@@ -77,6 +77,7 @@ A ship's other voyages:
 - The working gives each term of the correction for currents its date, and never breaks one across lines. That goes for a report's working too, even an earlier one's.
 - A ship's other voyages come last on a voyage's screen, under any tab, and are left out if there are none. They may be later than this one, or still under way, and are listed even if this one has no verdict. Two with the same first day that were opened in the same millisecond come in a fixed but arbitrary order.
 - A report is marked as interim unless the client had marked the ship as arrived. The log can still be corrected after that.
+- A report's remarks are kept on the analyst's device, for that voyage, until they press Cancel or the report is issued. That outlasts closing the dialog, a reload and a sign-out.
 - A log may skip dates, as for days in port. The voyage and its reports list the dates that were skipped between its first and last days.
 - A report's spreadsheet has its totals, its hire, any correction for currents, its remarks, its revised dates and its screen's warnings, as they stood when it was downloaded.
 - A message is flagged for the other side until that side replies or presses "Mark as read", and nothing else clears it. Any analyst acts for the firm.

@@ -1,8 +1,11 @@
 // A voyage's reports, and the dialog that issues another.
 import calls
+import drafts
+import editing { Draft }
 import icons { Icon }
 import router
 import widgets/dialog
+import ../../share/report { Remarks }
 import ../../src/reports { Basis, ListedReport }
 import ../../src/voyages { ShownVoyage }
 import ./day_table { GapNotice }
@@ -41,6 +44,7 @@ view ReportRow(id: Text, report: ListedReport, is_latest: Bool) {
 
 pub view IssueButton(voyage: ShownVoyage) {
   var is_open = false
+  var remarks = Draft<Remarks>.blank()
   live found = voyage.figures.assess()
   live decision =
     calls.deciding_on(Basis { figures: voyage.figures, earlier_reports: voyage.reports.size })
@@ -51,6 +55,8 @@ pub view IssueButton(voyage: ShownVoyage) {
   if @is_open {
     <dialog.Dialog aria-label="New report" on.close={@is_open = false}>
       <form
+        edits={edit @remarks}
+        key={voyage.id}
         on.submit={
           number = await Server.reports.issue(voyage.id, @decision.seen, form)
           form.reset()
@@ -70,12 +76,21 @@ pub view IssueButton(voyage: ShownVoyage) {
         <label>
           "Remarks (optional)"
           <textarea
-            name="remarks"
+            value={edit @remarks}
             placeholder="Where the weather came from, or why this replaces an earlier report"
           ></textarea>
         </label>
+        <drafts.Autosave name="remarks"/>
         <footer>
-          <button type="button" on.click={@is_open = false}>"Cancel"</button>
+          <button
+            type="button"
+            on.click={
+              form.reset()
+              @is_open = false
+            }
+          >
+            "Cancel"
+          </button>
           <button class="primary">"Issue"</button>
         </footer>
       </form>
