@@ -286,6 +286,22 @@ test "an analyst who chooses their own weather is told that the other's current 
   })
 }
 
+test "a change to the rule on currents doesn't move the typing to another field"
+    with scenarios, test_tabs {
+  play(() => {
+    (ann, analyst, (ida, _)) = (joined("ann"), signed_in("admin"), invited("ida", :analyst))
+    id = march_voyage(ann, 2)
+    change_terms(ann, id, terms => Terms { ..terms, currents: :corrected })
+    for day in 1..=2 { save_as(ida, id, march(day), Weather { wind: 1, waves: 1 }) }
+    desk = analyst.open_tab("/voyages/{id}")
+    desk.click("Enter weather")
+    change_terms(ida, id, terms => Terms { ..terms, currents: :ignored })
+    wait(3s)
+    type_keys(desk, "1 Enter 1 Enter")
+    expect weather_of(ann, id).all(found => found == Weather { wind: 1, waves: 1, current: 1 })
+  })
+}
+
 type Job = first_weather | missing_current | correction
 
 test "another's save is never mixed with what's typed, nor replaced unless it's shown and chosen" (

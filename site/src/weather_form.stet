@@ -31,8 +31,10 @@ pub view EnterWeatherButton(id: Text, figures: Figures) {
 // while the saves wait their turn, and the first day that isn't saved stops all that follow it.
 pub view WeatherDialog(id: Text, figures: Figures, first: time.Date, on.close) {
   // These are as they stood when the dialog opened, so nobody else's change can alter which day
-  // comes next, or what its form holds.
+  // comes next, what its form holds or which field has the focus.
   var days = days_to_type(figures, first)
+  var currents = figures.charter.terms.currents
+
   var position = 0
   var is_typing = true
   var stop: Stop? = none
@@ -137,7 +139,7 @@ pub view WeatherDialog(id: Text, figures: Figures, first: time.Date, on.close) {
       <DayForm
         key={day.date}
         day={day}
-        terms={figures.charter.terms}
+        terms={Terms { ..figures.charter.terms, currents: @currents }}
         has_next={@position + 1 < @days.size}
         on.enter={
           save(day.date, day.weather, value)
