@@ -1,6 +1,6 @@
 import tasks
 import test_tabs { css }
-import server/scenarios { TestClient, kill, start }
+import server/scenarios { TestClient, kill, start, wait }
 import ../share/charter { Terms }
 import ../share/days { Weather }
 import ../share/performance { Verdict }
@@ -223,5 +223,30 @@ test "a reason is neither blank nor too long, and a stormy day shows both its re
     desk.click("Set aside")
     expect desk.texts(css(".set-aside li")) == ["2 Feb 2027: {"é".repeat(200)}"]
     expect desk.texts(css("td .badge"))[1..3] == ["Wind over limit", "Set aside"]
+  })
+}
+
+test "another analyst's reason is never mixed with one that's typed, nor replaced until it's shown"
+    with scenarios, test_tabs {
+  play(() => {
+    (ann, analyst, (ida, _)) = (joined("ann"), signed_in("admin"), invited("ida", :analyst))
+    id = weathered_voyage(ann, analyst)
+    desk = analyst.open_tab("/voyages/{id}")
+    desk.click("Set 1 Feb 2027 aside")
+    moment = each(0..3)
+    for i, key in ["f", "o", "g"] {
+      if i == moment {
+        _ = ida.send(set_aside(id, 1, "Canal"))
+        wait(3s)
+      }
+
+      desk.press(key)
+    }
+
+    desk.press("enter")
+    expect days_of(ann, id)[0].set_aside == "Canal" and desk.has_text(css("dialog"), "Canal")
+    wait(1s)
+    desk.click("Save")
+    expect days_of(ann, id)[0].set_aside == "fog"
   })
 }
