@@ -35,6 +35,7 @@ Currents, which are plus when they help the ship. The terms choose one rule:
 Days set aside:
 - An analyst can set aside a logged day that has wind and waves, with a reason that both sides see in full. They can change the reason, or bring the day back.
 - That belongs to the date, so it outlasts corrections, removal and logging again. It doesn't make the date revised.
+- Another analyst's reason never gets into an open form, and is only replaced once it has been shown.
 
 Entering weather:
 - A day's weather is saved only as an analyst typed it, for the day that they meant, however slow the line.

@@ -247,6 +247,6 @@ test "another analyst's reason is never mixed with one that's typed, nor replace
     expect days_of(ann, id)[0].set_aside == "Canal" and desk.has_text(css("dialog"), "Canal")
     wait(1s)
     desk.click("Save")
-    expect days_of(ann, id)[0].set_aside == "fog"
+    expect days_of(ann, id)[0].set_aside == "fog" and desk.texts(css("dialog, #notices > *")) == []
   })
 }

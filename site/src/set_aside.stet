@@ -1,8 +1,8 @@
 // The days that weren't a fair test, and the analyst's form for setting one aside.
-import calls
+import calls { Edit }
 import editing { Draft }
 import widgets/dialog
-import ../../share/days { Day, day_name }
+import ../../share/days { Day, Reason, day_name }
 import ../../share/figures { Figures }
 import ../../src/unfair_days
 import ./layout { Field }
@@ -26,10 +26,24 @@ pub view SetAsideList(figures: Figures) {
 }
 
 pub view SetAsideDialog(id: Text, day: Day, on.close) {
-  var draft = Draft.of(day.set_aside)
+  var at_first = day.set_aside
+  var shown = day.set_aside
+
+  // The form doesn't follow the saved reason, or someone else's would get into what's being typed.
+  var draft = Draft<Reason?>.blank().preset((edit new) => new.set(@at_first))
   live decision = calls.deciding_on(day.set_aside)
   live name = day_name(day.date)
   live title = if day.set_aside is none { "Set {@name} aside" } else { "{@name} is set aside" }
+
+  fn save(reason: Reason) {
+    if day.set_aside != @shown {
+      @shown = day.set_aside
+      change = @shown.map(theirs => "set this day aside as “{theirs}”") else "brought this day back"
+      fail calls.invalid("Someone else has just {change}. Press again to save your reason instead.")
+    }
+
+    _ = await Server.unfair_days.set_aside(id, day.date, Edit<Reason?>.of(@shown, reason))
+  }
 
   fn bring_back() {
     await Server.unfair_days.bring_back(id, day.date, @decision.seen)
@@ -41,7 +55,7 @@ pub view SetAsideDialog(id: Text, day: Day, on.close) {
       edits={edit @draft}
       key={day.date}
       on.submit={
-        await Server.unfair_days.set_aside(id, day.date, form)
+        await save(form)
         await on.close()
       }
     >
