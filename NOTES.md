@@ -1,7 +1,7 @@
 # Notes
 
 ## Open questions
-- Should an analyst's list of a ship's other voyages have every client's? The ticket doesn't say whose voyages are listed. A client can only be shown their own, and analysts see them all, so today the two can get different usual speeds on the same voyage. The analyst's screen says when it has another client's.
+None.
 
 ## Rules that always hold
 A *client* hires ships. An *analyst* works for the firm. An *admin* is an analyst who also gives out roles.
@@ -54,6 +54,7 @@ Reports:
 
 A ship's other voyages:
 - A voyage's screen lists only voyages that the viewer may see, and the usual speed comes from just those listed. So another client's voyage never reaches a client's list, its five places or its usual speed, even for the same ship.
+- An analyst's list and usual speed have every client's voyages, so they can differ from the client's. The analyst's screen says when a line is another client's.
 - It's the same ship if it has the same name, ignoring capitals and any spaces at either end.
 - The list has the latest five that have a verdict, by their first logged day and then by when they were opened. A voyage never lists itself, and each line agrees with that voyage's own screen.
 - The *usual speed* is the distance of the listed voyages' days that count, divided by those days' hours. Each is judged on its own terms, and one that's corrected for currents gives its corrected distance, or 0 if that's below 0.
@@ -78,7 +79,7 @@ A ship's other voyages:
 - The working gives each term of the correction for currents its date, and never breaks one across lines. That goes for a report's working too, even an earlier one's.
 - A ship's other voyages come last on a voyage's screen, under any tab, and are left out if there are none. They may be later than this one, or still under way, and are listed even if this one has no verdict. Two with the same first day that were opened in the same millisecond come in a fixed but arbitrary order.
 - A report is marked as interim unless the client had marked the ship as arrived. The log can still be corrected after that.
-- A report's remarks are kept on the analyst's device, for that voyage, until they press Cancel or the report is issued. That outlasts closing the dialog, a reload and a sign-out.
+- A report's remarks are kept on the analyst's device, for that voyage, until the report is issued or they press Cancel, or Discard once the remarks have been brought back. They outlast closing the dialog, a reload and a sign-out.
 - A log may skip dates, as for days in port. The voyage and its reports list the dates that were skipped between its first and last days.
 - A report's spreadsheet has its totals, its hire, any correction for currents, its remarks, its revised dates and its screen's warnings, as they stood when it was downloaded.
 - A message is flagged for the other side until that side replies or presses "Mark as read", and nothing else clears it. Any analyst acts for the firm.

@@ -4,12 +4,16 @@ A weather routing firm's voyage portal. It judges a hired ship's promised speed 
 
 - A **client** opens a voyage with the terms of their deal, including any margin and its rule on currents, and logs each day's distance and hours, by hand or pasted from a spreadsheet.
 - An **analyst** works through a queue of voyages, adds each day's wind, waves and current, sets aside any day that wasn't a fair test, and issues a report, which can be printed or downloaded. The client is mailed a link.
-- Both see which days count and why the others don't, the speed over them, the hours lost over the whole voyage and what those cost in hire. They can send each other messages, and see who changed what. If the client changes or removes a day after it gets its weather, the voyage and its reports list that date as revised.
+- Both see which days count and why the others don't, the speed over them, the hours lost over the whole voyage and what those cost in hire. They can send each other messages, which bring a voyage to the top of the other side's list, and see who changed what. If the client changes or removes a day after it gets its weather, the voyage and its reports list that date as revised.
 - A voyage's screen ends with the same ship's latest five other voyages, and its usual speed over them. A client gets only their own voyages there, and an analyst gets every client's, so their usual speeds can differ.
 - An **admin** is an analyst who can also delete a disabled client's voyage that has no weather, under its Edit details.
 
-Four limits to know of:
+Limits to know of:
 - A ship is known only by its name, ignoring capitals and any spaces at either end. So "MV Petrel" isn't "Petrel", and two ships that share a name are taken for one. Capitals follow Unicode's default rules, which don't pair Turkish İ with i, or I with ı.
+- Accents and inner spaces make a different ship. So "Étoile" isn't "Etoile", and "Sea Star" isn't the same with two spaces in it.
+- A voyage that's entered twice is judged twice, each time on its own terms, and counts twice in the ship's usual speed.
+- A client whose history on a voyage is full can't mark the ship as arrived, and an analyst can't do it for them.
+- In a paste of weather that has no headings, the columns are taken on trust as the date, the wind, the waves and any current. Paste the headings too, and they're checked.
 - The form used to ask clients to take any margin off the promised speed. On a voyage where they did, put the speed back as written before you give it a margin, or that's allowed twice.
 - A new day can't be dated before 1 January 2000. One that's already saved still opens, and can be removed.
 - Where weather was saved by a release that didn't list revised dates, only changes after the upgrade are listed. The log as it stood at the upgrade gives those dates their first figures, so a day that had been removed by then is listed as "was removed" if it's logged again. Earlier changes are in the history, and earlier reports list nothing.
@@ -77,6 +81,8 @@ Only tested:
 - That each fair call is accepted, and that a change saves what was asked for.
 - How a paste is read, the dates that a log skips, the limits on a log's future dates and its length, and that only a logged day can be set aside.
 - That the longest voyage's sums don't overflow.
+- That weather is saved as it was typed and for the day that was meant, on a slow line or when a save fails, and that no analyst overwrites another's unseen.
+- The order of the list and its number of messages, and that a report's remarks are kept until it's issued.
 - What happens with a screen that's behind, people acting at once, a lost reply or a crash.
 
 If the sums are ever changed:
@@ -87,7 +93,7 @@ If the sums are ever changed:
 
 ## Stet's parts
 
-Every table is an extra/data_table. The revised dates aren't one, but a sentence each, so that they fit in a dialog and read the same in a spreadsheet. The days set aside are a list too, so that a long reason is never cut short, and so are the terms of a correction, which make one sum. A ship's other voyages stay a table on a phone, since cards would take more than a screen. The table's `grid` isn't used, since that saves one cell at a time, and a day's two figures have to be checked together. A paste has dates in it, so that a row can't land on the wrong day. Nothing is uploaded, and no list of choices is long enough for a combobox. Stet has no part for charts here, so that's plain SVG.
+Every table is an extra/data_table. The revised dates aren't one, but a sentence each, so that they fit in a dialog and read the same in a spreadsheet. The days set aside are a list too, so that a long reason is never cut short, and so are the terms of a correction, which make one sum. A ship's other voyages stay a table on a phone, since cards would take more than a screen. The table's `grid` isn't used, since that saves one cell at a time, and a day's two figures have to be checked together. A paste has dates in it, so that a row can't land on the wrong day. The weather form and the reason for setting a day aside ask their own question about someone else's change, since a form that follows the saved value takes that change in unseen until the first key. A report's remarks are kept by drafts.Autosave. Nothing is uploaded, and no list of choices is long enough for a combobox. Stet has no part for charts here, so that's plain SVG.
 
 ## Putting it online
 Stet's pages are experimental, and `stet doc KNOWN.pages` lists their known bugs.
