@@ -58,11 +58,13 @@ test "a dispute on the oldest of 30 reported voyages comes first, and so does th
   })
 }
 
+type Seed = u8 where it < 20  // Each run takes seconds.
+
 // `flagged_for` is 0 for the client, 1 for the analyst and 2 for neither.
 data Drawn { ship: Name, stage: Stage, flagged_for: Int }
 
 test "flagged voyages come first, in the usual order, until the list is sorted by a column" (
-  seed: u16,
+  seed: Seed,
 ) with scenarios, test_tabs {
   set_time_limit(2m)
   var rng = random.new(seed)

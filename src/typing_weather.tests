@@ -73,6 +73,9 @@ test "three days that are typed straight through are saved as typed, however slo
   })
 }
 
+// Each run takes seconds, and each seed is tried with every case.
+type Seed = u8 where it < 6
+
 fn random_weather(edit rng: random.Rng) -> Weather {
   current = if rng.below(4) == 0 { none } else { some(Knots.units(rng.below(1_001) - 500)) }
   Weather { wind: rng.below(13), waves: Meters.units(rng.below(501)), current }
@@ -95,7 +98,7 @@ table Mishap      | stops_typing: Bool {
 }
 
 test "each day is saved as typed, or else nothing is from there on until the analyst starts again" (
-  seed: u16,
+  seed: Seed,
 ) with scenarios, test_tabs {
   set_time_limit(3m)
   var rng = random.new(seed)
@@ -305,12 +308,12 @@ test "a change to the rule on currents doesn't move the typing to another field"
 type Job = first_weather | missing_current | correction
 
 test "another's save is never mixed with what's typed, nor replaced unless it's shown and chosen" (
-  seed: u16,
+  seed: Seed,
 ) with scenarios, test_tabs {
   set_time_limit(3m)
   var rng = random.new(seed)
   (job, wants_own) = (Job.all[each(0..3)], each(true, false))
-  (is_behind, is_saved_twice) = (rng.below(2) == 0, rng.below(2) == 0)
+  (is_behind, is_saved_twice) = (seed % 3 == 0, seed % 2 == 1)
   calm = Weather { wind: 1, waves: 1 }
   meant = List.filled_by(3, _ => {
     drawn = random_weather(edit rng)
