@@ -6,7 +6,7 @@ A weather routing firm's voyage portal. It judges a hired ship's promised speed 
 - An **analyst** works through a queue of voyages, adds each day's wind, waves and current, sets aside any day that wasn't a fair test, and issues a report, which can be printed or downloaded. The client is mailed a link.
 - Both see which days count and why the others don't, the speed over them, the hours lost over the whole voyage and what those cost in hire. They can send each other messages, which bring a voyage to the top of the other side's list, and see who changed what. If the client changes or removes a day after it gets its weather, the voyage and its reports list that date as revised.
 - A voyage's screen ends with the same ship's latest five other voyages, and its usual speed over them. A client gets only their own voyages there, and an analyst gets every client's, so their usual speeds can differ.
-- An **admin** is an analyst who can also delete a disabled client's voyage that has no weather, under its Edit details.
+- An **admin** is an analyst who also gives out roles, and can delete a disabled client's voyage that has no weather, under its Edit details.
 
 Limits to know of:
 - A ship is known only by its name, ignoring capitals and any spaces at either end. So "MV Petrel" isn't "Petrel", and two ships that share a name are taken for one. Capitals follow Unicode's default rules, which don't pair Turkish İ with i, or I with ı.
