@@ -58,6 +58,32 @@ test "a dispute on the oldest of 30 reported voyages comes first, and so does th
   })
 }
 
+test "a search doesn't change the number of messages, and a voyage that's read goes back in place"
+    with scenarios, test_tabs {
+  play(() => {
+    ann = joined("ann")
+    skua = open_voyage(ann, "Skua")
+    wait(1s)
+    tern = open_voyage(ann, "Tern")
+    wait(1s)
+    _ = logged_voyage(ann, "Petrel")
+    for id in [skua, tern] { ann.send(Server.history.send(id, "Hello")) }
+    desk = signed_in("admin").open_tab("/")
+    expect ships(desk) == ["Tern", "Skua", "Petrel"]
+    expect message_count(desk) == ["2 voyages have a message."]
+
+    desk.type(css("input[type=search]"), "Petrel")
+    wait(1s)
+    expect ships(desk) == ["Petrel"] and message_count(desk) == ["2 voyages have a message."]
+
+    desk.visit("/voyages/{tern}?show=history")
+    desk.click("Mark as read")
+    desk.click("Voyages")
+    expect ships(desk) == ["Skua", "Petrel", "Tern"]
+    expect message_count(desk) == ["1 voyage has a message."]
+  })
+}
+
 type Seed = u8 where it < 20  // Each run takes seconds.
 
 // `flagged_for` is 0 for the client, 1 for the analyst and 2 for neither.

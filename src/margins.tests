@@ -62,6 +62,26 @@ test "with a margin of 0.25, the verdict, the working and the chart go by the sp
   })
 }
 
+test "a margin of 0 is shown as written, and changes no sum" with scenarios, test_tabs {
+  play(() => {
+    (ann, analyst) = (joined("ann"), signed_in("admin"))
+    id = weathered_voyage(ann, analyst)
+    change_terms(analyst, id, terms => Terms { ..terms, margin: 0 })
+    _ = analyst.send(issuing(analyst, id))
+    tab = ann.open_tab("/")
+    for address in ["/voyages/{id}", "/voyages/{id}/reports/1"] {
+      tab.visit(address)
+      expect tab.texts(css(".promise")) == [
+        "Promised 13.00 knots, with a margin of 0.00 knots, in winds up to force 4 and waves up to 1.25 m. Currents are ignored.",
+      ]
+      expect tab.texts(css(".working small"))[0] == "13.00 kn promised − 0.00 kn margin"
+      expect key_figures(tab)[2..] == ["2.00 h", "$1,500"]
+    }
+
+    expect spreadsheet(tab)[5..7] == ["Margin (kn)|0.00", "Speed to meet (kn)|13.00"]
+  })
+}
+
 test "a margin is at most 2 knots, leaves at least 1 to meet, and can be cleared"
     with scenarios, test_tabs {
   play(() => {

@@ -1,9 +1,10 @@
 // What becomes of a report's remarks before it's issued.
 import test_tabs { BrowserTab, css }
 import server/scenarios { becomes_true, wait }
-import ./account { joined, signed_in }
+import ./account { joined, sign_in_by_form, signed_in }
 import ./logbook
 import ./main { play }
+import ./people { invited }
 import ./reports
 import ./samples { entry, issuing, set_weather, weathered_voyage }
 
@@ -98,5 +99,28 @@ test "whatever interrupts an analyst on a voyage, their report has all the remar
     desk.click("Issue")
     latest = ann.send(Server.reports.one(id, 1)).latest_number
     expect ann.send(Server.reports.one(id, latest)).report.remarks == remarks
+  })
+}
+
+test "remarks wait through a sign-out for just their own analyst, who can discard them"
+    with scenarios, test_tabs {
+  play(() => {
+    (ann, analyst, _) = (joined("ann"), signed_in("admin"), invited("ida", :analyst))
+    address = "/voyages/{weathered_voyage(ann, analyst)}"
+    desk = analyst.open_tab(address)
+    desk.click("Issue a report")
+    desk.type("Remarks (optional)", remarks)
+    for (name, found) in [("ida", ""), ("admin", remarks)] {
+      desk.press("escape")
+      desk.click("Sign out")
+      sign_in_by_form(desk, name, "a-password")
+      desk.visit(address)
+      expect reopen(desk) == found
+    }
+
+    desk.click("Discard")
+    expect desk.value("Remarks (optional)") == ""
+    desk.reload()
+    expect reopen(desk) == ""
   })
 }

@@ -116,6 +116,22 @@ test "only its client is mailed a link to a new report" with scenarios {
   })
 }
 
+test "a report that's issued while its client is disabled is never mailed, but can be read later"
+    with scenarios {
+  play(() => {
+    ((ann, ann_id), admin) = (invited("ann"), signed_in("admin"))
+    id = weathered_voyage(ann, admin)
+    admin.send(Server.people.set_disabled(ann_id, true))
+    since = checkpoint()
+    _ = admin.send(issuing(admin, id))
+    wait(1m)
+    admin.send(Server.people.set_disabled(ann_id, false))
+    wait(1h)
+    expect since.outgoing_calls("MAIL").is_empty()
+    expect signed_in("ann").send(Server.reports.one(id, 1)).is_current
+  })
+}
+
 // ## Through the page
 
 test "a report's screen shows its own figures, and says when it's out of date"

@@ -12,7 +12,9 @@ import ./account { joined, signed_in }
 import ./logbook { LogEntry }
 import ./main { play }
 import ./people { invited }
-import ./samples { change_terms, days_of, key_figures, open_voyage }
+import ./samples {
+  change_terms, days_of, entry, key_figures, logged_voyage, open_voyage, weathered_voyage,
+}
 import ./weather
 import ./history
 import ./voyages
@@ -70,6 +72,28 @@ test "three days that are typed straight through are saved as typed, however slo
       none,
     ]
     expect desk.texts(css("dialog h2")) == ["The weather on 4 Mar 2026"]
+  })
+}
+
+test "a day that's logged while the form is open waits for the next time that it's opened"
+    with scenarios, test_tabs {
+  play(() => {
+    (ann, analyst) = (joined("ann"), signed_in("admin"))
+    id = logged_voyage(ann)
+    desk = analyst.open_tab("/voyages/{id}")
+    desk.click("Enter weather")
+    ann.send(Server.logbook.add(id, entry(4, 300)))
+    wait(3s)
+    type_keys(desk, "3 Tab 1 Enter 7 Tab 3 Enter 4 Tab 1 Enter")
+    expect weather_of(ann, id) == [
+      Weather { wind: 3, waves: 1 },
+      Weather { wind: 7, waves: 3 },
+      Weather { wind: 4, waves: 1 },
+      none,
+    ]
+    expect desk.count(css("dialog")) == 0 and desk.is_visible("1 day awaiting weather")
+    desk.click("Enter weather")
+    expect desk.texts(css("dialog h2")) == ["The weather on 4 Feb 2027"]
   })
 }
 
@@ -166,6 +190,44 @@ test "the next day's figures never finish a day that didn't fit" with scenarios,
       css("dialog [role=alert]"),
       "That day wasn't saved, since it needs {needed}.",
     )
+  })
+}
+
+test "a correction that doesn't fit is put right in its form" with scenarios, test_tabs {
+  play(() => {
+    (ann, analyst) = (joined("ann"), signed_in("admin"))
+    id = weathered_voyage(ann, analyst)
+    desk = analyst.open_tab("/voyages/{id}")
+    desk.click("Set the weather on 1 Feb 2027")
+    desk.type("Wind (Beaufort force)", "33")
+    desk.click("Save")
+    expect desk.is_visible("Enter a Beaufort force from 0 to 12.")
+    expect desk.value("Wind (Beaufort force)") == "33"
+    expect weather_of(ann, id)[0] == Weather { wind: 4, waves: 1.25 }
+
+    desk.type("Wind (Beaufort force)", "3")
+    desk.click("Save")
+    expect weather_of(ann, id)[0] == Weather { wind: 3, waves: 1.25 }
+  })
+}
+
+test "once saving has stopped, Tab stays among the answers, and Escape isn't one"
+    with scenarios, test_tabs {
+  play(() => {
+    desk = signed_in("admin").open_tab("/voyages/{logged_voyage(joined("ann"))}")
+    desk.click("Enter weather")
+    type_keys(desk, "3 Enter")
+    for _ in 0..2 {
+      expect desk.is_focused("Start again from 1 Feb 2027")
+      desk.press("tab")
+      expect desk.is_focused("Close")
+      desk.press("tab")
+    }
+
+    desk.press("escape")
+    expect desk.is_visible("Saving stopped at 1 Feb 2027")
+    desk.click("Close")
+    expect desk.count(css("dialog")) == 0
   })
 }
 
@@ -267,6 +329,29 @@ test "an analyst is shown the weather that another has just saved, and may choos
     second.click("Save mine")
     expect weather_of(ann, id)[1] == Weather { wind: 5, waves: 2 }
     expect second.count(css("dialog")) == 0 and second.has_text(css(".verdict"), "Promise kept")
+  })
+}
+
+test "two analysts' corrections to different figures of one day aren't merged"
+    with scenarios, test_tabs {
+  play(() => {
+    (ann, analysts) = (joined("ann"), [signed_in("admin"), invited("ida", :analyst).0])
+    id = weathered_voyage(ann, analysts[0])
+    desks = analysts.map(analyst => analyst.open_tab("/voyages/{id}"))
+    for desk in desks { desk.click("Set the weather on 1 Feb 2027") }
+    desks[0].type("Wind (Beaufort force)", "7")
+    desks[0].click("Save")
+    wait(each(0s, 3s))
+    desks[1].type("Wave height (meters)", "0.5")
+    desks[1].click("Save")
+    theirs = Weather { wind: 7, waves: 1.25 }
+    expect weather_of(ann, id)[0] == theirs
+    expect desks[1].texts(css("dialog dd"))
+      == ["force 7 with 1.25 m waves", "force 4 with 0.50 m waves"]
+
+    (answer, saved) = each(("Save mine", Weather { wind: 4, waves: 0.5 }), ("Keep theirs", theirs))
+    desks[1].click(answer)
+    expect weather_of(ann, id)[0] == saved and desks[1].count(css("dialog")) == 0
   })
 }
 

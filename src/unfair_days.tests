@@ -250,3 +250,46 @@ test "another analyst's reason is never mixed with one that's typed, nor replace
     expect days_of(ann, id)[0].set_aside == "fog" and desk.texts(css("dialog, #notices > *")) == []
   })
 }
+
+test "a new reason sets a day aside again only once its analyst is told that it was brought back"
+    with scenarios, test_tabs {
+  play(() => {
+    (ann, analyst, (ida, _)) = (joined("ann"), signed_in("admin"), invited("ida", :analyst))
+    id = weathered_voyage(ann, analyst)
+    _ = analyst.send(set_aside(id, 3, "Convoy"))
+    desk = analyst.open_tab("/voyages/{id}")
+    desk.click("Bring back 3 Feb 2027, or change its reason")
+    ida.send(bring_back(id, 3, "Convoy"))
+    wait(3s)
+    expect desk.value("Reason") == "Convoy"
+    desk.type("Reason", "Canal")
+    desk.press("enter")
+    expect days_of(ann, id)[2].set_aside is none
+    expect desk.is_visible(
+      "Someone else has just brought this day back. Press again to save your reason instead."
+    )
+
+    wait(1s)
+    desk.press("enter")
+    expect days_of(ann, id)[2].set_aside == "Canal"
+    expect key_figures(desk)[2..] == ["4.17 h", "$3,128"]
+  })
+}
+
+test "a day isn't brought back by the first press after another analyst changes its reason"
+    with scenarios, test_tabs {
+  play(() => {
+    (ann, analyst, (ida, _)) = (joined("ann"), signed_in("admin"), invited("ida", :analyst))
+    id = weathered_voyage(ann, analyst)
+    _ = analyst.send(set_aside(id, 3, "Convoy"))
+    desk = analyst.open_tab("/voyages/{id}")
+    desk.click("Bring back 3 Feb 2027, or change its reason")
+    _ = ida.send(set_aside(id, 3, "Canal", was: "Convoy"))
+    wait(3s)
+    desk.click("Bring this day back")
+    expect days_of(ann, id)[2].set_aside == "Canal" and desk.value("Reason") == "Convoy"
+    wait(1s)
+    desk.click("Bring this day back")
+    expect days_of(ann, id)[2].set_aside is none
+  })
+}

@@ -1,7 +1,7 @@
 import calls { Seen }
 import tasks
-import test_tabs { css }
-import server/scenarios { becomes_true }
+import test_tabs { BrowserTab, css }
+import server/scenarios { TestClient, becomes_true }
 import ./account { joined, signed_in }
 import ./main { play }
 import ./people { invited }
@@ -124,5 +124,41 @@ test "a client pastes days, and an analyst pastes their weather" with scenarios,
     desk.click("Add rows")
     expect desk.is_visible("Added the weather for 1 day.")
     expect row_of(desk, 4)[..7] == ["4 Feb 2027", "300.0", "25.00", "12.00", "3", "0.90", "Counts"]
+  })
+}
+
+fn paste_weather(analyst: TestClient, id: Str, rows: Str) -> BrowserTab {
+  desk = analyst.open_tab("/voyages/{id}")
+  desk.click("Paste weather")
+  desk.type("Rows", rows)
+  desk.click("Add rows")
+  desk
+}
+
+test "a paste's blank fourth column is no current, and a signed one is no decimal comma"
+    with scenarios, test_tabs {
+  play(() => {
+    (rows, saved) = each(
+      ("Date,Wind,Waves,\n2027-02-01,4,1,", Weather { wind: 4, waves: 1 }),
+      ("2027-02-01,4,1,-1", Weather { wind: 4, waves: 1, current: -1 }),
+    )
+    ann = joined("ann")
+    id = logged_voyage(ann)
+    _ = paste_weather(signed_in("admin"), id, rows)
+    expect days_of(ann, id).map(day => day.weather) == [saved, none, none]
+  })
+}
+
+test "a paste is refused for a quoted decimal comma, or for headings that have a digit"
+    with scenarios, test_tabs {
+  play(() => {
+    (rows, refusal) = each(
+      ("2027-02-01,4,\"1,5\"", "Row 1 needs a wave height from 0 to 30, such as 1.25."),
+      ("Date,Wind 10m,Waves\n2027-02-01,4,1", "Row 1 needs a date such as 2027-02-28."),
+    )
+    ann = joined("ann")
+    id = logged_voyage(ann)
+    expect paste_weather(signed_in("admin"), id, rows).is_visible(refusal)
+    expect days_of(ann, id).all(day => day.weather is none)
   })
 }
