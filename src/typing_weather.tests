@@ -193,6 +193,23 @@ test "the next day's figures never finish a day that didn't fit" with scenarios,
   })
 }
 
+test "a stop waits for the saves that are on their way, and moves back if one of them fails"
+    with scenarios, test_tabs {
+  play(() => {
+    (ann, analyst) = (joined("ann"), signed_in("admin"))
+    id = logged_voyage(ann)
+    desk = analyst.open_tab("/voyages/{id}")
+    desk.click("Enter weather")
+    desk.set_network(:late_request(5s))
+    type_keys(desk, "3 Tab 1 Enter 7 Tab 3 Enter 33 Enter")
+    expect desk.texts(css("dialog h2, dialog [role=status]")) == ["Saving the weather…"]
+    ann.send(Server.logbook.remove(id, Seen.of(entry(1, 288))))
+    wait(1m)
+    expect desk.is_visible("Saving stopped at 1 Feb 2027")
+    expect desk.is_focused("Start again from 2 Feb 2027") and weather_of(ann, id) == [none, none]
+  })
+}
+
 test "a correction that doesn't fit is put right in its form" with scenarios, test_tabs {
   play(() => {
     (ann, analyst) = (joined("ann"), signed_in("admin"))

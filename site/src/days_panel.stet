@@ -9,7 +9,7 @@ import ./day_table { DayTable }
 import ./log_forms { NewDayForm, RunDialog }
 import ./paste_buttons { PasteLogButton, PasteWeatherButton }
 import ./set_aside { SetAsideDialog }
-import ./weather_form { WeatherDialog }
+import ./weather_dialog { WeatherDialog }
 import ./wording
 
 pub view DaysPanel(voyage: ShownVoyage, found: Assessment, working: Working) {

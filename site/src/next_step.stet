@@ -3,7 +3,7 @@ import ../../share/stage { Stage }
 import ../../src/logbook
 import ../../src/voyages { ShownVoyage }
 import ./reports_panel { IssueButton }
-import ./weather_form { EnterWeatherButton }
+import ./weather_dialog { EnterWeatherButton }
 
 pub view StageBadge(stage: Stage) { <span class="badge {stage.tone}">{stage.label}</span> }
 

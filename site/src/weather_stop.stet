@@ -1,17 +1,8 @@
 // Tells an analyst which day's weather wasn't saved, and waits for their answer.
 import time
 import ../../share/days { Weather, day_name }
-
-// `restart` is none if there's no day left to type.
-pub data Stop { date: time.Date, cause: Cause, restart: time.Date? }
-
-// In a clash, someone else has saved other weather for the day since its form was filled in.
-pub type Cause = failure(reason: Text) | clash(theirs: Weather, typed: Weather)
-
-// What would be saved in place of theirs, whose current can't be removed.
-pub fn in_place_of(theirs: Weather, typed: Weather) -> Weather {
-  if typed.current is none { Weather { ..typed, current: theirs.current } } else { typed }
-}
+import ./weather_refusals { in_place_of }
+import ./weather_walk { Stop }
 
 // The analyst may still be typing. So Enter presses nothing here, and Tab can't leave the page.
 pub view StopNotice(stop: Stop, on.go_on, on.replace, on.close) {
