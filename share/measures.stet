@@ -18,6 +18,11 @@ pub type DayMiles = Miles where 0 <= it <= 1_250, "Enter a distance from 0 to 1,
 // Plus helps the ship, and minus is against it.
 pub type Current = Knots where -5 <= it <= 5, "Enter a current from -5 to 5 knots."
 
+// The weather's ranges, for the refusals that don't come from a form's field.
+pub const wind_range = "from 0 to 12"
+pub const wave_range = "from 0 to 30"
+pub const current_range = "from -5 to 5"
+
 // A ship that sails west puts its clocks back, so noon to noon can take 25 hours.
 pub type DayHours = Hours where 0 < it <= 25, "Enter more than 0 and up to 25 hours."
 

@@ -3,6 +3,7 @@ import calls
 import editing { Draft }
 import ../../share/charter { Terms }
 import ../../share/days { Day, Weather, current_stays, day_name }
+import ../../share/measures { current_range, wave_range, wind_range }
 import ./day_table { StandingBadge }
 import ./layout { Field }
 
@@ -18,31 +19,35 @@ pub view DayForm(
   var draft = Draft.of(day.weather)
   live lacks_only_current = day.standing(terms) is :no_current
 
-  // The next day's figures may come at once, and mustn't be taken for a second try at this one's.
-  // So only a correction is put right where it is, and any other day that doesn't fit is reported.
-  live may_be_followed = day.awaits_weather(terms)
+  // Whether this is a correction decides how its figures are refused. A correction is put right in
+  // its form. Any other day is a misfit, which stops the typing, since the next day's figures may
+  // come at once and mustn't be taken for a second try at this one's.
+  live is_correction = not day.awaits_weather(terms)
 
-  fn misfit() -> Text? {
-    if @draft.wind.value() is none { return "a whole Beaufort force from 0 to 12" }
-    if @draft.waves.value() is none { return "a wave height from 0 to 30 meters" }
-    if @draft.value() is none { return "a current from -5 to 5 knots, or none" }
-    none
-  }
+  // If `form` went straight to the handler, a notice would quote the figures as unsaved.
+  fn enter(typed: Weather) { on.enter(typed) }
 
-  fn enter(typed: Weather) {
+  // The form refuses whatever isn't a Weather, before this is called.
+  fn correct(typed: Weather) {
     if day.weather?.current is not none and typed.current is none {
       fail calls.invalid(current_stays)
     }
 
-    on.enter(typed)
+    enter(typed)
   }
 
   <form
     edits={edit @draft}
     key={day.date}
-    novalidate={@may_be_followed}
+    novalidate={not @is_correction}
     on.submit={
-      if @may_be_followed and misfit() is some(needed) { on.misfit(needed) } else { enter(form) }
+      if @is_correction {
+        correct(form)
+      } else if still_needed(@draft) is some(needed) {
+        on.misfit(needed)
+      } else {
+        enter(form)
+      }
 
       form.reset()  // The dialog says what becomes of these figures, so no notice need quote them.
     }
@@ -76,4 +81,12 @@ pub view DayForm(
       </button>
     </footer>
   </form>
+}
+
+// Describes the first figure that's missing or doesn't fit.
+fn still_needed(draft: Draft<Weather?>) -> Text? {
+  if draft.wind.value() is none { return "a whole Beaufort force {wind_range}" }
+  if draft.waves.value() is none { return "a wave height {wave_range} meters" }
+  if draft.value() is none { return "a current {current_range} knots, or none" }
+  none
 }

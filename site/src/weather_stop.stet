@@ -4,7 +4,8 @@ import ../../share/days { Weather, day_name }
 import ./weather_refusals { in_place_of }
 import ./weather_walk { Stop }
 
-// The analyst may still be typing. So Enter presses nothing here, and Tab can't leave the page.
+// The analyst may still be typing. So Enter presses nothing here, and the answers are a focus trap,
+// which Tab can't leave.
 pub view StopNotice(stop: Stop, on.go_on, on.replace, on.close) {
   <form on.keydown={if event.key == "Enter" { event.prevent_default() }}>
     <div role="alert" class="stack">
@@ -17,24 +18,27 @@ pub view StopNotice(stop: Stop, on.go_on, on.replace, on.close) {
     <small class="muted">"To go on, click a button or press Space on it."</small>
     <footer>
       if stop.cause is :clash(_, _) {
-        <button type="button" id="first-answer" autofocus on.click={on.go_on()}>
+        <button type="button" id={focus_trap_start} autofocus on.click={on.go_on()}>
           "Keep theirs"
         </button>
-        <LastAnswer on.click={on.replace()}>"Save mine"</LastAnswer>
+        <FocusTrapEnd on.click={on.replace()}>"Save mine"</FocusTrapEnd>
       } else if stop.restart is some(date) {
-        <button type="button" id="first-answer" on.click={on.close()}>"Close"</button>
-        <LastAnswer class="primary" autofocus on.click={on.go_on()}>
+        <button type="button" id={focus_trap_start} on.click={on.close()}>"Close"</button>
+        <FocusTrapEnd class="primary" autofocus on.click={on.go_on()}>
           "Start again from {day_name(date)}"
-        </LastAnswer>
+        </FocusTrapEnd>
       } else {
-        <LastAnswer id="first-answer" autofocus on.click={on.close()}>"Close"</LastAnswer>
+        <FocusTrapEnd id={focus_trap_start} autofocus on.click={on.close()}>"Close"</FocusTrapEnd>
       }
     </footer>
   </form>
 }
 
-view LastAnswer(children: view(), ...button) {
-  <button type="button" on.keydown.tab.prevent={Window.focus("first-answer")} ...>
+const focus_trap_start = "focus-trap-start"  // The id of the trap's first button.
+
+// The trap's last button, from which Tab goes back to its first.
+view FocusTrapEnd(children: view(), ...button) {
+  <button type="button" on.keydown.tab.prevent={Window.focus(focus_trap_start)} ...>
     children()
   </button>
 }
