@@ -25,28 +25,33 @@ pub view SetAsideList(figures: Figures) {
   </div>
 }
 
+// Another analyst may change `day.set_aside` while this is open. Their reason mustn't get into the
+// field, or be replaced or removed unseen, so the field and each button remember their own.
 pub view SetAsideDialog(id: Text, day: Day, on.close) {
-  var at_first = day.set_aside
-  var shown = day.set_aside
+  // The field starts with the reason that the dialog opened with, and never follows the saved one.
+  var opened_with = day.set_aside
+  var draft = Draft<Reason?>.blank().preset((edit new) => new.set(@opened_with))
 
-  // The form doesn't follow the saved reason, or someone else's would get into what's being typed.
-  var draft = Draft<Reason?>.blank().preset((edit new) => new.set(@at_first))
-  live decision = calls.deciding_on(day.set_aside)
+  // Save replaces only the reason that this analyst knows of, and tells them of any newer one.
+  var known_reason = day.set_aside
+
+  // "Bring this day back" has Stet's own check, which stops its first press after a change.
+  live bringing_back = calls.deciding_on(day.set_aside)
+
   live name = day_name(day.date)
   live title = if day.set_aside is none { "Set {@name} aside" } else { "{@name} is set aside" }
 
   fn save(reason: Reason) {
-    if day.set_aside != @shown {
-      @shown = day.set_aside
-      change = @shown.map(theirs => "set this day aside as “{theirs}”") else "brought this day back"
-      fail calls.invalid("Someone else has just {change}. Press again to save your reason instead.")
+    if day.set_aside != @known_reason {
+      @known_reason = day.set_aside
+      fail calls.invalid(news_of(day.set_aside))
     }
 
-    _ = await Server.unfair_days.set_aside(id, day.date, Edit<Reason?>.of(@shown, reason))
+    _ = await Server.unfair_days.set_aside(id, day.date, Edit<Reason?>.of(@known_reason, reason))
   }
 
   fn bring_back() {
-    await Server.unfair_days.bring_back(id, day.date, @decision.seen)
+    await Server.unfair_days.bring_back(id, day.date, @bringing_back.seen)
     await on.close()
   }
 
@@ -85,4 +90,9 @@ pub view SetAsideDialog(id: Text, day: Day, on.close) {
       </footer>
     </form>
   </dialog.Dialog>
+}
+
+fn news_of(theirs: Reason?) -> Text {
+  change = theirs.map(reason => "set this day aside as “{reason}”") else "brought this day back"
+  "Someone else has just {change}. Press again to save your reason instead."
 }
