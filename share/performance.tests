@@ -1,16 +1,8 @@
-import time
-import ./days { Run, Weather }
-import ./measures { Current, DayHours, DayMiles, WaveHeight, WindForce }
+import ./days { Weather }
+import ./measures { Current }
+import ./sample_days { sailed }
 
 const usual = Terms { speed: 13, max_wind: 4, max_waves: 1.25, daily_hire: none }
-
-fn sailed(miles: DayMiles, hours: DayHours, wind: WindForce = 3, waves: WaveHeight = 1) -> Day {
-  Day {
-    date: time.date(Moment.epoch()),
-    run: Run { miles, hours },
-    weather: Weather { wind, waves },
-  }
-}
 
 test "a day on both limits counts, and one that's over either doesn't" {
   expect sailed(300, 24, wind: 4, waves: 1.25).standing(usual) is :counts

@@ -1,17 +1,8 @@
-import time
 import ./charter { Charter }
-import ./days { Run, Weather }
-import ./measures { DayHours, DayMiles, WaveHeight, WindForce }
+import ./measures { WaveHeight, WindForce }
+import ./sample_days { sailed }
 
 const usual = Terms { speed: 13, max_wind: 4, max_waves: 1.25, daily_hire: 18_000 }
-
-fn sailed(miles: DayMiles, hours: DayHours, wind: WindForce = 3, waves: WaveHeight = 1) -> Day {
-  Day {
-    date: time.date(Moment.epoch()),
-    run: Run { miles, hours },
-    weather: Weather { wind, waves },
-  }
-}
 
 fn working_for(terms: Terms, days: [Day]) -> Working {
   charter = Charter { ship: "Petrel", company: "Grain", from_port: "A", to_port: "B", terms }

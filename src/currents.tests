@@ -342,7 +342,6 @@ test "the largest price that currents can make reaches the screens and the sprea
   })
 }
 
-// Rows from before currents are read with these same defaults.
 test "a reported voyage goes back in the queue once it needs currents, and its report stays"
     with scenarios, test_tabs {
   play(() => {

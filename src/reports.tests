@@ -1,5 +1,4 @@
 import calls { Edit }
-import csv
 import tasks
 import test_tabs { css }
 import server/scenarios { becomes_true, checkpoint, kill, last_as_reply, start, wait }
@@ -10,7 +9,8 @@ import ./logbook
 import ./main { play }
 import ./people { invited }
 import ./samples {
-  entry, feb, issuing, logged_voyage, open_voyage, row_of, set_weather, weathered_voyage,
+  download, entry, feb, issuing, key_figures, logged_voyage, open_voyage, row_of, set_weather,
+  spreadsheet, weathered_voyage,
 }
 import ./weather
 
@@ -152,7 +152,7 @@ test "a report's screen shows its own figures, and says when it's out of date"
     client.click("Reports (1)")
     client.click("Report 1")
     expect client.has_text(css(".alert"), "The voyage has changed since this report")
-    expect client.texts(css(".verdict dt + dd")) == ["2 of 3", "12.50 kn", "2.00 h", "$1,500"]
+    expect key_figures(client) == ["2 of 3", "12.50 kn", "2.00 h", "$1,500"]
     expect row_of(client, 1) == ["1 Feb 2027", "288.0", "24.00", "12.00", "4", "1.25", "Counts"]
     expect client.is_visible("From satellite data.")
     expect client.has_text(css(".letterhead"), "Issued by Admin on 1 Mar 2027")
@@ -186,12 +186,9 @@ test "a report downloads as a spreadsheet" with scenarios, test_tabs {
     (ann, analyst) = (joined("ann"), signed_in("admin"))
     id = weathered_voyage(ann, analyst)
     _ = analyst.send(issuing(analyst, id))
-    tab = ann.open_tab("/voyages/{id}/reports/1")
-    tab.click("Spreadsheet")
-
-    text = tab.downloads()[0].text()
-    expect tab.downloads()[0].name == "Petrel speed report 1.csv"
-    expect text.lines()[4..] == [
+    file = download(ann.open_tab("/voyages/{id}/reports/1"))
+    expect file.name == "Petrel speed report 1.csv"
+    expect file.text().lines()[4..] == [
       "Promised speed (kn),13.00",
       "Wind limit (Bft),4",
       "Wave limit (m),1.25",
@@ -222,14 +219,11 @@ test "a spreadsheet says which dates were skipped, and that its report has been 
     id = weathered_voyage(ann, analyst)
     ann.send(Server.logbook.remove(id, Seen.of(entry(2, 200))))
     for remarks in ["", "Report 1 was wrong."] { _ = analyst.send(issuing(analyst, id, remarks)) }
-    tab = ann.open_tab("/voyages/{id}/reports/1")
-    tab.click("Spreadsheet")
-
-    text = tab.downloads()[0].text()
-    expect text.lines().filter(line => line.starts_with("Warning")) == [
-      "Warning,This report has been replaced by report 2.",
-      "Warning,The client revised these dates after their weather was entered. The sums use the present figures.",
-      "Warning,The log has nothing for 2 Feb 2027.",
+    rows = spreadsheet(ann.open_tab("/voyages/{id}/reports/1"))
+    expect rows.filter(row => row.starts_with("Warning")) == [
+      "Warning|This report has been replaced by report 2.",
+      "Warning|The client revised these dates after their weather was entered. The sums use the present figures.",
+      "Warning|The log has nothing for 2 Feb 2027.",
     ]
   })
 }
@@ -245,13 +239,12 @@ test "a spreadsheet has exactly the warnings and remarks that its report's scree
     if each(false, true) { ann.send(Server.logbook.set_arrived(id, true)) }
     if each(false, true) { _ = analyst.send(issuing(analyst, id, "Corrected")) }
     tab = ann.open_tab("/voyages/{id}/reports/1")
-    tab.click("Spreadsheet")
+    cautions = spreadsheet(tab).filter_map(row => match row.cut('|') {
+      ("Warning" | "Revised" | "Remarks", some(text)) => some(Text(text))
+      else => none
+    })
 
-    rows = csv.rows(tab.downloads()[0].text(), ',')
-    expect rows
-        .filter(row => row[0] is "Warning" | "Revised" | "Remarks")
-        .map(row => copy row[1])
-        .sorted()
+    expect cautions.sorted()
       == tab.texts(css(".alert:not(.revisions), .revisions p, .revisions li, .typed")).sorted()
   })
 }

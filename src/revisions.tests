@@ -10,7 +10,9 @@ import ./history
 import ./logbook
 import ./main { play }
 import ./people { invited }
-import ./samples { entry, feb, issuing, logged_voyage, set_weather, weathered_voyage }
+import ./samples {
+  entry, feb, issuing, key_figures, logged_voyage, set_weather, spreadsheet, weathered_voyage,
+}
 import ./voyages
 import ./weather
 import ./reports
@@ -24,16 +26,15 @@ test "a report says that a fast last day was removed, and goes on saying so once
     _ = analyst.send(issuing(analyst, id))
     tab = ann.open_tab("/voyages/{id}/reports/1")
     removal = "3 Feb 2027: was 162.0 nm in 12.00 h, now removed."
-    expect tab.texts(css(".verdict dt + dd")) == ["1 of 2", "12.00 kn", "3.13 h", "$2,348"]
+    expect key_figures(tab) == ["1 of 2", "12.00 kn", "3.13 h", "$2,348"]
     expect tab.texts(css(".revisions li")) == [removal]
-    tab.click("Spreadsheet")
-    expect tab.downloads()[0].text().contains(removal)
+    expect spreadsheet(tab).has("Revised|{removal}")
 
     ann.send(Server.logbook.add(id, entry(3, 162, 12)))
     _ = analyst.send(issuing(analyst, id))
     for address in ["/voyages/{id}", "/voyages/{id}/reports/2"] {
       tab.visit(address)
-      expect tab.texts(css(".verdict dt + dd"))[3] == "$1,500" and tab.count(css(".revisions")) == 0
+      expect key_figures(tab)[3] == "$1,500" and tab.count(css(".revisions")) == 0
     }
 
     tab.visit("/voyages/{id}/reports/1")
@@ -61,7 +62,8 @@ test "a date is listed once, from its first figures, through new weather and a r
     desk.click("Issue a report")
     expect desk.texts(css("dialog .revisions li")) == listed
     desk.click("Issue")
-    expect desk.texts(css(".report .verdict dt + dd")) == ["2 of 3", "12.00 kn", "4.05 h", "$3,038"]
+    expect desk.address() == "/voyages/{id}/reports/1"
+    expect key_figures(desk) == ["2 of 3", "12.00 kn", "4.05 h", "$3,038"]
     expect desk.texts(css(".report .revisions li")) == listed
   })
 }
@@ -91,7 +93,7 @@ test "a change to the list alone stops an Issue, and puts the latest report out 
 
     expect ida.send(issuing(ida, id)) == 2
     tab = ann.open_tab("/voyages/{id}/reports/2")
-    expect tab.texts(css(".verdict dt + dd"))[3] == "$1,500"
+    expect key_figures(tab)[3] == "$1,500"
     expect tab.texts(css(".revisions li")) == ["4 Feb 2027: was 330.0 nm in 24.00 h, now removed."]
   })
 }

@@ -1,7 +1,7 @@
 // The voyage that most tests use, and their helpers. A scene starts on 1 March 2027.
 import calls { Edit, ExportCall, Seen }
 import csv
-import test_tabs { BrowserTab, css }
+import test_tabs { BrowserTab, TestFile, css }
 import time
 import server/scenarios { TestClient }
 import ../share/charter { Charter, Name, Terms }
@@ -118,10 +118,14 @@ pub fn row_of(tab: BrowserTab, number: Int) -> List<Text> {
 // Returns the good days, the speed, the hours lost and their hire, as the screen has them.
 pub fn key_figures(tab: BrowserTab) -> List<Text> { tab.texts(css(".verdict dt + dd")) }
 
-// Downloads the spreadsheet from a report's screen, and returns its rows with | between the cells.
-pub fn spreadsheet(tab: BrowserTab) -> List<Text> {
+// Downloads the spreadsheet from a report's screen.
+pub fn download(tab: BrowserTab) -> TestFile {
   tab.click("Spreadsheet")
-  text = tab.downloads().last()?.text() else panic("a file was downloaded")
-  rows = csv.rows(text, ',') catch _ { panic("it's a spreadsheet") }
+  tab.downloads().last() else panic("a file was downloaded")
+}
+
+// Downloads it, and returns its rows with | between the cells.
+pub fn spreadsheet(tab: BrowserTab) -> List<Text> {
+  rows = csv.rows(download(tab).text(), ',') catch _ { panic("it's a spreadsheet") }
   rows.map(cells => cells.join("|"))
 }

@@ -4,7 +4,7 @@ import server/scenarios
 import ./account { joined, signed_in }
 import ./logbook
 import ./main { play }
-import ./samples { entry, logged_voyage, open_voyage, set_weather, weathered_voyage }
+import ./samples { entry, key_figures, logged_voyage, open_voyage, set_weather, weathered_voyage }
 
 test "a slow ship's verdict, figures and working" with scenarios, test_tabs {
   play(() => {
@@ -12,7 +12,7 @@ test "a slow ship's verdict, figures and working" with scenarios, test_tabs {
     tab = ann.open_tab("/voyages/{weathered_voyage(ann, signed_in("admin"))}")
     expect tab.texts(css(".verdict hgroup > *"))
       == ["Promise missed", "In good weather the ship was 0.50 knots under its promise."]
-    expect tab.texts(css(".verdict dt + dd")) == ["2 of 3", "12.50 kn", "2.00 h", "$1,500"]
+    expect key_figures(tab) == ["2 of 3", "12.50 kn", "2.00 h", "$1,500"]
     expect tab.texts(css(".verdict dd + dd"))
       == ["450.0 nm in 36.00 h", "Promised 13.00 kn", "Over all 650.0 nm", "At $18,000 a day"]
     expect tab.texts(css(".working strong")) == ["12.50 kn", "52.00 h", "50.00 h", "2.00 h"]
@@ -29,12 +29,12 @@ test "there's no verdict until a day counts, and a fast one keeps the promise"
     _ = analyst.send(set_weather(id, 1, 5, 1))
     tab = ann.open_tab("/voyages/{id}")
     expect tab.texts(css(".verdict h2")) == ["No verdict"] and tab.count(css(".working")) == 0
-    expect tab.texts(css(".verdict dt + dd")) == ["0 of 3", "—", "—", "—"]
+    expect key_figures(tab) == ["0 of 3", "—", "—", "—"]
 
     _ = analyst.send(set_weather(id, 3, 2, 1))
     tab.reload()
     expect tab.texts(css(".verdict h2")) == ["Promise kept"]
-    expect tab.texts(css(".verdict dt + dd")) == ["1 of 3", "13.50 kn", "0.00 h", "$0"]
+    expect key_figures(tab) == ["1 of 3", "13.50 kn", "0.00 h", "$0"]
   })
 }
 

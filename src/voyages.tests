@@ -7,7 +7,8 @@ import ./people { invited }
 import ./reports
 import ./roles { Role }
 import ./samples {
-  entry, feb, issuing, logged_voyage, sample_charter, open_voyage, set_weather, weathered_voyage,
+  entry, feb, issuing, key_figures, logged_voyage, open_voyage, sample_charter, set_weather,
+  weathered_voyage,
 }
 
 test "a client lists their own voyages, and an analyst everyone's" with scenarios {
@@ -148,7 +149,7 @@ test "a tighter limit changes which days count" with scenarios, test_tabs {
     tab.type("Wave limit (meters)", "1.24")
     tab.type("US dollars a day (optional)", "")
     tab.click("Save")
-    expect tab.texts(css(".verdict dt + dd")) == ["1 of 3", "13.50 kn", "0.00 h"]
+    expect key_figures(tab) == ["1 of 3", "13.50 kn", "0.00 h"]
   })
 }
 
