@@ -12,7 +12,7 @@ import ./people { invited }
 import ./reports
 import ./reset
 import ./samples {
-  bring_back, set_aside, entry, feb, issuing, logged_voyage, open_voyage, set_current, set_weather,
+  bring_back, entry, feb, issuing, logged_voyage, open_voyage, set_aside, set_current, set_weather,
   weathered_voyage,
 }
 import ./voyages
@@ -51,13 +51,13 @@ test "a client can't tell what's in another's voyage" with scenarios {
     (ann, bo, analyst) = (joined("ann"), joined("bo"), signed_in("admin"))
     id = open_voyage(ann)
     _ = worlds.secretly(owner: ann, outsiders: [bo, anonymous()], () => {
-      ann.send(Server.logbook.add(id, entry(1, 288)))
-      _ = analyst.send(set_weather(id, 1, 3, 1))
-      _ = analyst.send(set_aside(id, 1, "Canal"))
+      ann.send(Server.logbook.add(id, entry(feb(1), 288)))
+      _ = analyst.send(set_weather(id, feb(1), 3, 1))
+      _ = analyst.send(set_aside(id, feb(1), "Canal"))
       _ = analyst.send(issuing(analyst, id, "Foul hull"))
       _ = open_voyage(ann, "Skua")
       _ = ann.send(
-        Server.logbook.correct(id, feb(1), Edit.of(entry(1, 288).run, entry(1, 200).run))
+        Server.logbook.correct(id, feb(1), Edit.of(entry(feb(1), 288).run, entry(feb(1), 200).run))
       )
       ann.send(Server.history.mark_read(id, 4))
       ann.post_call(Server.history.send(id, "We mean to claim"))
@@ -85,18 +85,18 @@ test "a client can't tell what's in another's voyage" with scenarios {
 
 // two_worlds can't make up valid arguments for these calls, but it compares their replies.
 fn try_each_change(client: TestClient, id: Str) {
-  (first, second) = (entry(1, 288), entry(1, 300))
+  (first, second) = (entry(feb(1), 288), entry(feb(1), 300))
   own = client.send(Server.voyages.one(open_voyage(client)))
   basis = Seen.of(reports.Basis { figures: own.figures, earlier_reports: 0 })
   _ = client.post_call(Server.logbook.add(id, first))
   _ = client.post_call(Server.logbook.add_all(id, [first]))
   _ = client.post_call(Server.logbook.correct(id, feb(1), Edit.of(first.run, second.run)))
   _ = client.post_call(Server.logbook.remove(id, Seen.of(first)))
-  _ = client.post_call(set_weather(id, 1, 3, 1))
+  _ = client.post_call(set_weather(id, feb(1), 3, 1))
   pasted = WeatherEntry { date: feb(1), weather: Weather { wind: 3, waves: 1, current: 0.5 } }
   _ = client.post_call(Server.weather.add_all(id, [pasted]))
-  _ = client.post_call(set_aside(id, 1, "Canal"))
-  _ = client.post_call(bring_back(id, 1, "Canal"))
+  _ = client.post_call(set_aside(id, feb(1), "Canal"))
+  _ = client.post_call(bring_back(id, feb(1), "Canal"))
   _ = client.post_call(Server.reports.issue(id, basis, ""))
   for through in [1, 4] { _ = client.post_call(Server.history.mark_read(id, through)) }
 }
@@ -104,14 +104,19 @@ fn try_each_change(client: TestClient, id: Str) {
 // This gives the access test an example of each call that it can't make up.
 fn sail_and_report(client: TestClient, analyst: TestClient, name: Str) {
   id = weathered_voyage(client, analyst, name)
-  _ = client.send(Server.logbook.add_all(id, [entry(4, 300), entry(5, 300)]))
-  _ = client.send(Server.logbook.correct(id, feb(4), Edit.of(entry(4, 300).run, entry(4, 310).run)))
-  client.send(Server.logbook.remove(id, Seen.of(entry(5, 300))))
+  _ = client.send(Server.logbook.add_all(id, [entry(feb(4), 300), entry(feb(5), 300)]))
+  _ = client.send(
+    Server.logbook.correct(id, feb(4), Edit.of(entry(feb(4), 300).run, entry(feb(4), 310).run))
+  )
+  client.send(Server.logbook.remove(id, Seen.of(entry(feb(5), 300))))
   calm = WeatherEntry { date: feb(4), weather: Weather { wind: 2, waves: 1, current: 0.5 } }
   _ = analyst.send(Server.weather.add_all(id, [calm]))
-  _ = analyst.send(set_current(analyst, id, 1, -0.5))
-  for day in [1, 2] { _ = analyst.send(set_aside(id, day, "Waiting for {name}")) }
-  analyst.send(bring_back(id, 1, "Waiting for {name}"))
+  _ = analyst.send(set_current(analyst, id, feb(1), -0.5))
+  for day in [1, 2] {
+    _ = analyst.send(set_aside(id, feb(day), "Waiting for {name}"))
+  }
+
+  analyst.send(bring_back(id, feb(1), "Waiting for {name}"))
   charter = analyst.send(Server.voyages.one(id)).figures.charter
   var faster = copy charter
   faster.terms.speed = 14
@@ -119,7 +124,7 @@ fn sail_and_report(client: TestClient, analyst: TestClient, name: Str) {
   _ = analyst.send(Server.voyages.amend(id, Edit.of(charter, faster)))
   analyst.send(Server.history.send(id, "To {name}"))
   client.send(Server.history.mark_read(id, client.send(Server.history.list(id)).size))
-  client.send(Server.logbook.remove(id, Seen.of(entry(4, 310))))
+  client.send(Server.logbook.remove(id, Seen.of(entry(feb(4), 310))))
   _ = analyst.send(issuing(analyst, id, "For {name}"))
 }
 

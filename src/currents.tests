@@ -12,8 +12,8 @@ import ./main { play }
 import ./people { invited }
 import ./reports
 import ./samples {
-  change_terms, open_voyage, days_of, entry, sample_charter, feb, logged_voyage, set_weather,
-  issuing, key_figures, row_of, set_current, spreadsheet, voyage_with_currents, weathered_voyage,
+  change_terms, days_of, entry, feb, issuing, key_figures, logged_voyage, open_voyage, row_of,
+  sample_charter, set_current, set_weather, spreadsheet, voyage_with_currents, weathered_voyage,
 }
 import ./voyages
 import ./weather { WeatherEntry }
@@ -54,7 +54,7 @@ test "ignored currents change no sum, but a report keeps them" with scenarios, t
     id = voyage_with_currents(ann, analyst)
     _ = analyst.send(issuing(analyst, id))
     as_first_seen = issuing(analyst, id, "Again")
-    _ = analyst.send(set_current(analyst, id, 1, 2))
+    _ = analyst.send(set_current(analyst, id, feb(1), 2))
     expect analyst.send(as_first_seen) fails e and e.message.contains("This voyage has changed")
     expect not ann.send(Server.reports.one(id, 1)).is_current
 
@@ -135,12 +135,12 @@ test "with no adverse current allowed, a day needs one of 0 or more" with scenar
     expect tab.is_visible("Promise kept")
       and key_figures(tab) == ["1 of 3", "13.50 kn", "0.00 h", "$0"]
 
-    _ = analyst.send(set_current(analyst, id, 1, 0))
+    _ = analyst.send(set_current(analyst, id, feb(1), 0))
     tab.reload()
     expect key_figures(tab) == ["2 of 3", "12.50 kn", "2.00 h", "$1,500"]
 
-    _ = analyst.send(set_current(analyst, id, 1, -0.5))
-    _ = analyst.send(set_current(analyst, id, 3, -0.01))
+    _ = analyst.send(set_current(analyst, id, feb(1), -0.5))
+    _ = analyst.send(set_current(analyst, id, feb(3), -0.01))
     _ = analyst.send(issuing(analyst, id))
     tab.visit("/voyages/{id}/reports/1")
     expect tab.is_visible("No verdict") and tab.has_text(css(".verdict"), "current against it")
@@ -157,7 +157,7 @@ test "a day with no current still awaits weather, even in a storm, and the analy
     id = weathered_voyage(ann, analyst)
     currents = each(CurrentRule.corrected, CurrentRule.no_adverse)
     change_terms(analyst, id, terms => Terms { ..terms, currents })
-    _ = analyst.send(set_current(analyst, id, 3, 0))
+    _ = analyst.send(set_current(analyst, id, feb(3), 0))
     desk = analyst.open_tab("/voyages/{id}")
     expect desk.texts(css("td .badge")) == ["Awaiting current", "Awaiting current", "Counts"]
     expect desk.is_visible("2 days awaiting weather")
@@ -182,12 +182,12 @@ test "wind and waves alone lock the rule on currents, and fix a date's first fig
     (ann, analyst) = (joined("ann"), signed_in("admin"))
     id = logged_voyage(ann)
     change_terms(ann, id, terms => Terms { ..terms, currents: :no_adverse })
-    _ = analyst.send(set_weather(id, 1, 4, 1.25))
+    _ = analyst.send(set_weather(id, feb(1), 4, 1.25))
     charter = ann.send(Server.voyages.one(id)).figures.charter
     expect ann.send(Server.voyages.amend(id, Edit.of(charter, sample_charter()))) fails e
       and e.kind is :forbidden
 
-    ann.send(Server.logbook.remove(id, Seen.of(entry(1, 288))))
+    ann.send(Server.logbook.remove(id, Seen.of(entry(feb(1), 288))))
     expect ann.send(Server.voyages.one(id)).figures.revisions.map(it => it.date) == [feb(1)]
   })
 }
@@ -204,8 +204,8 @@ test "currents are corrected for in the speed, and the working shows how"
     expect tab.is_visible("Promise kept")
 
     change_terms(analyst, id, terms => Terms { ..terms, margin: none })
-    _ = analyst.send(set_current(analyst, id, 1, 0.5))
-    _ = analyst.send(set_current(analyst, id, 3, 1))
+    _ = analyst.send(set_current(analyst, id, feb(1), 0.5))
+    _ = analyst.send(set_current(analyst, id, feb(3), 1))
     tab.reload()
     expect key_figures(tab) == ["2 of 3", "11.83 kn", "4.93 h", "$3,698"]
     expect tab.texts(css(".working small"))[0] == "450.0 nm − 24.0 nm"
@@ -255,7 +255,7 @@ test "each term of the correction is on one line, even on a small phone" with sc
     id = open_voyage(ann)
     change_terms(ann, id, terms => Terms { ..terms, currents: :corrected })
     weather = Weather { wind: 3, waves: 1, current: 4.99 }
-    days = [entry(27, 300, 24.99), entry(28, 300, 24.98)]
+    days = [entry(feb(27), 300, 24.99), entry(feb(28), 300, 24.98)]
     _ = ann.send(Server.logbook.add_all(id, days))
     rows = days.map(day => WeatherEntry { date: day.date, weather })
     _ = analyst.send(Server.weather.add_all(id, rows))
@@ -281,9 +281,9 @@ test "the working has a corrected distance in full, and says when that leaves no
     (ann, analyst) = (joined("ann"), signed_in("admin"))
     (exact, drifting) = (open_voyage(ann), open_voyage(ann))
     for (id, day, weather) in [
-      (exact, entry(1, 287.4, 23.5), Weather { wind: 3, waves: 1, current: 0.33 }),
-      (exact, entry(2, 200), Weather { wind: 8, waves: 5, current: 0 }),
-      (drifting, entry(1, 12), Weather { wind: 3, waves: 1, current: 1 }),
+      (exact, entry(feb(1), 287.4, 23.5), Weather { wind: 3, waves: 1, current: 0.33 }),
+      (exact, entry(feb(2), 200), Weather { wind: 8, waves: 5, current: 0 }),
+      (drifting, entry(feb(1), 12), Weather { wind: 3, waves: 1, current: 1 }),
     ] {
       ann.send(Server.logbook.add(id, day))
       _ = analyst.send(Server.weather.add_all(id, [WeatherEntry { date: day.date, weather }]))
@@ -319,9 +319,9 @@ test "the largest price that currents can make reaches the screens and the sprea
     })
 
     // The days that count come to 0.0001 nm in 5,000.01 h.
-    days = List.filled(200, (entry(1, 125, 25).run, Weather { wind: 3, waves: 1, current: 5 }))
-      + [(entry(1, 0, 0.01).run, Weather { wind: 3, waves: 1, current: -0.01 })]
-      + List.filled(165, (entry(1, 1_250, 25).run, Weather { wind: 9, waves: 1, current: 0 }))
+    days = List.filled(200, (entry(feb(1), 125, 25).run, Weather { wind: 3, waves: 1, current: 5 }))
+      + [(entry(feb(1), 0, 0.01).run, Weather { wind: 3, waves: 1, current: -0.01 })]
+      + List.filled(165, (entry(feb(1), 1_250, 25).run, Weather { wind: 9, waves: 1, current: 0 }))
     dates = List.filled_by(366, i => feb(1).plus_days(-i) else never)
     runs = List.filled_by(366, i => LogEntry { date: dates[i], run: days[i].0 })
     weather = List.filled_by(366, i => WeatherEntry { date: dates[i], weather: days[i].1 })

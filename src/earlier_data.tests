@@ -1,7 +1,6 @@
 // Rows that an earlier release saved, and that no call could save today. So these tests build the
 // store by hand, and call the exports directly.
 import calls { Edit, Seen }
-import time
 import server/backend { Tx, fake_user }
 import server/private_rows { Private }
 import server/saved_state
@@ -11,7 +10,7 @@ import ../share/report { Report }
 import ../share/working { work_out }
 import ./logbook { LogEntry }
 import ./reports
-import ./samples { entry, feb, sample_charter }
+import ./samples { date_of, entry, feb, sample_charter }
 import ./state { ReportRow, RunRow, State, Voyage, WeatherRow }
 import ./voyages
 
@@ -51,14 +50,14 @@ fn revisions_in(db: State) -> List<Revision> {
 }
 
 test "the upgrade lists nothing, and puts no report out of date" {
-  (ann, db) = (fake_user("ann"), earlier_store(entry(1, 288)))
+  (ann, db) = (fake_user("ann"), earlier_store(entry(feb(1), 288)))
   expect revisions_in(db).is_empty() and voyages.one(ann, db, "v").stage is :reported
   expect reports.one(ann, db, "v", 1).is_current
 }
 
 test "a day that had its weather before the upgrade is listed once it's changed" {
-  (ann, first, slower) = (fake_user("ann"), entry(1, 288).run, entry(1, 200).run)
-  var db = earlier_store(entry(1, 288))
+  (ann, first, slower) = (fake_user("ann"), entry(feb(1), 288).run, entry(feb(1), 200).run)
+  var db = earlier_store(entry(feb(1), 288))
   db.change(
     (draft, tx) => _ =
       logbook.correct(ann, edit draft, edit tx, "v", feb(1), Edit.of(first, slower))
@@ -72,8 +71,8 @@ test "a day that had its weather before the upgrade is listed once it's changed"
 }
 
 test "a day that was removed before the upgrade can't be slipped back in, under its old weather" {
-  (ann, slow) = (fake_user("ann"), entry(2, 100))
-  var db = earlier_store(entry(1, 288))
+  (ann, slow) = (fake_user("ann"), entry(feb(2), 100))
+  var db = earlier_store(entry(feb(1), 288))
   db.change((draft, tx) => _ = logbook.add_all(ann, edit draft, edit tx, "v", [slow]))
   expect revisions_in(db) == [Revision { date: feb(2), first: none, present: slow.run }]
   db.change((draft, tx) => logbook.remove(ann, edit draft, edit tx, "v", Seen.of(slow)))
@@ -81,12 +80,12 @@ test "a day that was removed before the upgrade can't be slipped back in, under 
 }
 
 test "a day with a mistyped year still opens, doesn't stop a paste, and can be corrected or removed" {
-  (ann, date) = (fake_user("ann"), time.Date.of(26, 12, 4) else never)
-  (typo, slower) = (LogEntry { ..entry(1, 288), date }, LogEntry { ..entry(1, 200), date })
+  (ann, date) = (fake_user("ann"), date_of(26, 12, 4))
+  (typo, slower) = (entry(date, 288), entry(date, 200))
   var db = earlier_store(typo)
   expect voyages.one(ann, db, "v").figures.days.map(day => day.date) == [date]
   db.change((draft, tx) => {
-    expect logbook.add_all(ann, edit draft, edit tx, "v", [typo, entry(5, 300)]) == 1
+    expect logbook.add_all(ann, edit draft, edit tx, "v", [typo, entry(feb(5), 300)]) == 1
   })
 
   db.change((draft, tx) => {

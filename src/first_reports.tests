@@ -10,9 +10,9 @@ fn first_report(figures: Figures) -> ReportV1 {
 
 test "a first report keeps all that it saved, and gets the working that it was shown with" {
   days: List<Day> = [
-    Day { date: feb(1), run: entry(1, 288).run, weather: Weather { wind: 4, waves: 1.25 } },
-    Day { date: feb(2), run: entry(2, 200).run, weather: Weather { wind: 5, waves: 1 } },
-    Day { date: feb(5), run: entry(5, 162, 12).run, weather: Weather { wind: 2, waves: 0.5 } },
+    Day { date: feb(1), run: entry(feb(1), 288).run, weather: Weather { wind: 4, waves: 1.25 } },
+    Day { date: feb(2), run: entry(feb(2), 200).run, weather: Weather { wind: 5, waves: 1 } },
+    Day { date: feb(5), run: entry(feb(5), 162, 12).run, weather: Weather { wind: 2, waves: 0.5 } },
   ]
 
   saved = first_report(Figures { charter: sample_charter(), days, has_arrived: true })

@@ -6,15 +6,15 @@ import ./account { joined, signed_in }
 import ./history
 import ./logbook
 import ./main { play }
-import ./samples { entry, issuing, logged_voyage, open_voyage, set_weather }
+import ./samples { entry, feb, issuing, logged_voyage, open_voyage, set_weather }
 import ../share/charter { Name }
 import ../share/stage { Stage }
 
 fn reported_voyage(client: TestClient, analyst: TestClient, ship: Name) -> Text {
   id = open_voyage(client, ship)
-  client.send(Server.logbook.add(id, entry(1, 288)))
+  client.send(Server.logbook.add(id, entry(feb(1), 288)))
   client.send(Server.logbook.set_arrived(id, true))
-  _ = analyst.send(set_weather(id, 1, 3, 1))
+  _ = analyst.send(set_weather(id, feb(1), 3, 1))
   _ = analyst.send(issuing(analyst, id))
   id
 }

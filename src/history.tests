@@ -23,15 +23,19 @@ test "every change is recorded, with what it replaced" with scenarios {
     calmer = Edit<Weather?>.of(Weather { wind: 6, waves: 2 }, Weather { wind: 3, waves: 1 })
 
     _ = ann.send(Server.voyages.amend(id, Edit.of(sample_charter(), amended)))
-    ann.send(Server.logbook.add(id, entry(1, 288)))
+    ann.send(Server.logbook.add(id, entry(feb(1), 288)))
     _ = ann.send(
-      Server.logbook.correct(id, feb(1), Edit.of(entry(1, 288).run, entry(1, 280, 23).run))
+      Server.logbook.correct(
+        id,
+        feb(1),
+        Edit.of(entry(feb(1), 288).run, entry(feb(1), 280, 23).run),
+      )
     )
-    _ = analyst.send(set_weather(id, 1, 6, 2))
+    _ = analyst.send(set_weather(id, feb(1), 6, 2))
     _ = analyst.send(Server.weather.set(id, feb(1), calmer))
     for _ in 0..2 { ann.send(Server.logbook.set_arrived(id, true)) }
     _ = analyst.send(issuing(analyst, id))
-    ann.send(Server.logbook.remove(id, Seen.of(entry(1, 280, 23))))
+    ann.send(Server.logbook.remove(id, Seen.of(entry(feb(1), 280, 23))))
 
     expect ann.send(Server.history.list(id)).reversed().map(event => event.text) == [
       "Opened the voyage.",
@@ -53,7 +57,7 @@ test "each part of an amendment is recorded, and a save that changes nothing isn
     (ann, analyst) = (joined("ann"), signed_in("admin"))
     id = weathered_voyage(ann, analyst)
     earlier = ann.send(Server.history.list(id)).size
-    (run, gale) = (entry(1, 288).run, Weather { wind: 7, waves: 3.5 })
+    (run, gale) = (entry(feb(1), 288).run, Weather { wind: 7, waves: 3.5 })
     _ = analyst.send(Server.voyages.amend(id, Edit.of(sample_charter(), sample_charter())))
     _ = ann.send(Server.logbook.correct(id, feb(1), Edit.of(run, run)))
     _ = analyst.send(Server.weather.set(id, feb(2), Edit<Weather?>.of(gale, gale)))

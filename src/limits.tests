@@ -4,7 +4,7 @@ import test_tabs
 import server/scenarios { Reply, TestClient }
 import ./account { joined, signed_in }
 import ./history
-import ./logbook { LogEntry }
+import ./logbook
 import ./main { play }
 import ./samples { entry, feb, logged_voyage, open_voyage, sample_charter, set_weather }
 import ./voyages
@@ -55,7 +55,7 @@ test "a client can't open voyages without end, even at once, but can as the firm
     expect statuses.count(it => it == 200) == 49 and statuses.count(it => it == 409) == 151
     _ = open_voyage(joined("bo"))
 
-    _ = signed_in("admin").send(set_weather(first, 1, 2, 1))
+    _ = signed_in("admin").send(set_weather(first, feb(1), 2, 1))
     _ = ann.send(opening)
     expect ann.send(opening) fails e and e.message == too_many_waiting
   })
@@ -67,16 +67,16 @@ type Change = message | amend | log | paste | correct | relog | arrive
 fn Change.make(self, client: TestClient, id: Str, turn: Int) -> Reply {
   (was, now) = (turn % 2, 1 - turn % 2)
   charters = [sample_charter(), sample_charter("Skua")]
-  runs = [entry(1, 288).run, entry(1, 300).run]
-  earlier = LogEntry { date: feb(1).plus_days(-1 - turn) else never, run: runs[0] }
+  runs = [entry(feb(1), 288).run, entry(feb(1), 300).run]
+  earlier = entry(feb(1).plus_days(-1 - turn) else never, 288)
   match self {
     :message => client.post_call(Server.history.send(id, "?"))
     :amend => client.post_call(Server.voyages.amend(id, Edit.of(charters[was], charters[now])))
     :log => client.post_call(Server.logbook.add(id, earlier))
     :paste => client.post_call(Server.logbook.add_all(id, [earlier]))
     :correct => client.post_call(Server.logbook.correct(id, feb(1), Edit.of(runs[was], runs[now])))
-    :relog if was == 0 => client.post_call(Server.logbook.remove(id, Seen.of(entry(1, 288))))
-    :relog => client.post_call(Server.logbook.add(id, entry(1, 288)))
+    :relog if was == 0 => client.post_call(Server.logbook.remove(id, Seen.of(entry(feb(1), 288))))
+    :relog => client.post_call(Server.logbook.add(id, entry(feb(1), 288)))
     :arrive => client.post_call(Server.logbook.set_arrived(id, now == 1))
   }
 }

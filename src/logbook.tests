@@ -3,23 +3,23 @@ import test_tabs { css }
 import server/scenarios { wait }
 import ./account { joined, signed_in }
 import ./main { play }
-import ./samples { days_of, entry, feb, open_voyage, row_of }
+import ./samples { date_of, days_of, entry, feb, open_voyage, row_of }
 
 test "only a voyage's client can keep its log" with scenarios {
   play(() => {
     (ann, bo, analyst) = (joined("ann"), joined("bo"), signed_in("admin"))
-    (id, first) = (open_voyage(ann), entry(1, 288))
+    (id, first) = (open_voyage(ann), entry(feb(1), 288))
     ann.send(Server.logbook.add(id, first))
 
     for (other, refusal) in [
       (bo, "We can't find that voyage."),
       (analyst, "Only the client can change the log."),
     ] {
-      correction = Edit.of(first.run, entry(1, 100).run)
-      expect other.send(Server.logbook.add(id, entry(2, 300))) fails e and e.message == refusal
+      correction = Edit.of(first.run, entry(feb(1), 100).run)
+      expect other.send(Server.logbook.add(id, entry(feb(2), 300))) fails e and e.message == refusal
       expect other.send(Server.logbook.correct(id, feb(1), correction)) fails e
         and e.message == refusal
-      expect other.send(Server.logbook.add_all(id, [entry(2, 300)])) fails e
+      expect other.send(Server.logbook.add_all(id, [entry(feb(2), 300)])) fails e
         and e.message == refusal
       expect other.send(Server.logbook.remove(id, Seen.of(first))) fails e and e.message == refusal
     }
@@ -29,7 +29,7 @@ test "only a voyage's client can keep its log" with scenarios {
 test "a date can be logged once it has begun somewhere" with scenarios {
   play(() => {
     ann = joined("ann")
-    tomorrow = LogEntry { ..entry(1, 288), date: time.Date.of(2027, 3, 2) else never }
+    tomorrow = entry(date_of(2027, 3, 2), 288)
     adding = Server.logbook.add(open_voyage(ann), tomorrow)
     expect ann.send(adding) fails e and e.message == "2 Mar 2027 hasn't happened yet."
     wait(1h)
@@ -41,7 +41,7 @@ test "of several entries for one date that are sent at once, one is kept" with s
   play(() => {
     ann = joined("ann")
     id = open_voyage(ann)
-    entries = [entry(1, 280), entry(1, 290), entry(1, 300)]
+    entries = [entry(feb(1), 280), entry(feb(1), 290), entry(feb(1), 300)]
     replies = tasks.map_index(3, i => ann.post_call(Server.logbook.add(id, entries[i])))
     expect replies.count(reply => reply.contains("is already in the log")) == 2
     winner = replies.find_where(reply => reply.status() == 200) else never
@@ -52,15 +52,15 @@ test "of several entries for one date that are sent at once, one is kept" with s
 test "a screen that's behind can't correct or remove a day" with scenarios {
   play(() => {
     ann = joined("ann")
-    (id, first) = (open_voyage(ann), entry(1, 288))
+    (id, first) = (open_voyage(ann), entry(feb(1), 288))
     ann.send(Server.logbook.add(id, first))
-    _ = ann.send(Server.logbook.correct(id, feb(1), Edit.of(first.run, entry(1, 290).run)))
+    _ = ann.send(Server.logbook.correct(id, feb(1), Edit.of(first.run, entry(feb(1), 290).run)))
 
-    late = Server.logbook.correct(id, feb(1), Edit.of(first.run, entry(1, 100).run))
+    late = Server.logbook.correct(id, feb(1), Edit.of(first.run, entry(feb(1), 100).run))
     expect ann.send(late) fails e and e.code == "changed_elsewhere"
     expect ann.send(Server.logbook.remove(id, Seen.of(first))) fails e
       and e.code == "changed_elsewhere"
-    ann.send(Server.logbook.remove(id, Seen.of(entry(1, 290))))
+    ann.send(Server.logbook.remove(id, Seen.of(entry(feb(1), 290))))
     expect ann.send(late) fails e and e.message == "1 Feb 2027 isn't in the log."
   })
 }
@@ -69,12 +69,12 @@ test "several days are added all together or not at all" with scenarios {
   play(() => {
     ann = joined("ann")
     id = open_voyage(ann)
-    expect ann.send(Server.logbook.add_all(id, [entry(1, 288)])) == 1
-    expect ann.send(Server.logbook.add_all(id, [entry(2, 300), entry(1, 289)])) fails e
+    expect ann.send(Server.logbook.add_all(id, [entry(feb(1), 288)])) == 1
+    expect ann.send(Server.logbook.add_all(id, [entry(feb(2), 300), entry(feb(1), 289)])) fails e
       and e.message.starts_with("1 Feb 2027 is already in the log.")
-    expect ann.send(Server.logbook.add_all(id, [entry(2, 300), entry(2, 301)])) fails e
+    expect ann.send(Server.logbook.add_all(id, [entry(feb(2), 300), entry(feb(2), 301)])) fails e
       and e.message == "Two of those rows have the same date."
-    expect ann.send(Server.logbook.add_all(id, [entry(1, 288), entry(2, 300)])) == 1
+    expect ann.send(Server.logbook.add_all(id, [entry(feb(1), 288), entry(feb(2), 300)])) == 1
   })
 }
 
@@ -82,15 +82,14 @@ test "a voyage can have 366 days, and no more" with scenarios {
   play(() => {
     ann = joined("ann")
     id = open_voyage(ann)
-    year =
-      List.filled_by(366, i => LogEntry { ..entry(1, 288), date: feb(1).plus_days(-i) else never })
-    expect ann.send(Server.logbook.add_all(id, year + [entry(2, 288)])) fails e
+    year = List.filled_by(366, i => entry(feb(1).plus_days(-i) else never, 288))
+    expect ann.send(Server.logbook.add_all(id, year + [entry(feb(2), 288)])) fails e
       and e.message.contains("at most 366 days")
     expect ann.send(Server.logbook.add_all(id, year)) == 366
     expect ann.send(Server.logbook.add_all(id, year)) == 0
-    expect ann.send(Server.logbook.add_all(id, [entry(2, 288)])) fails e
+    expect ann.send(Server.logbook.add_all(id, [entry(feb(2), 288)])) fails e
       and e.message.contains("at most 366 days")
-    expect ann.send(Server.logbook.add(id, entry(2, 288))) fails e
+    expect ann.send(Server.logbook.add(id, entry(feb(2), 288))) fails e
       and e.message.contains("at most 366 days")
   })
 }
@@ -146,7 +145,7 @@ test "days are put in order, and the dates that the log skips are pointed out"
   play(() => {
     ann = joined("ann")
     id = open_voyage(ann)
-    for day in [10, 1, 4, 2] { ann.send(Server.logbook.add(id, entry(day, 288))) }
+    for day in [10, 1, 4, 2] { ann.send(Server.logbook.add(id, entry(feb(day), 288))) }
     tab = signed_in("admin").open_tab("/voyages/{id}")
     expect tab.is_visible("The log has nothing for 3 Feb 2027, 5 Feb 2027 to 9 Feb 2027.")
     expect row_of(tab, 4)[0] == "10 Feb 2027" and not tab.is_visible("Add day")
@@ -166,7 +165,7 @@ test "a mistyped year is refused, whether it's typed or pasted" with scenarios, 
       tab.type("Date", date)
       tab.click("Add day")
       expect tab.is_visible(reason)
-      typo = LogEntry { ..entry(1, 288), date: time.Date.parse(date) else never }
+      typo = entry(time.Date.parse(date) else never, 288)
       expect ann.send(Server.logbook.add(id, typo)) fails e
         and e.message.ends_with("Check the year.")
     }

@@ -290,7 +290,7 @@ fn compare_with_model(steps: [Step]) {
   callers = [joined("ann"), signed_in("admin"), joined("bo")]
   (ann, id) = (callers[0], open_voyage(callers[0]))
   other_id = open_voyage(ann)
-  ann.send(Server.logbook.add(id, entry(1, 288)))
+  ann.send(Server.logbook.add(id, entry(feb(1), 288)))
   var model = Model {}, changes = 2, read_so_far = ann.send(Server.history.list(id))
   for step in steps {
     // Everyone tries every step.

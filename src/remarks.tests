@@ -6,7 +6,7 @@ import ./logbook
 import ./main { play }
 import ./people { invited }
 import ./reports
-import ./samples { entry, issuing, set_weather, weathered_voyage }
+import ./samples { entry, feb, issuing, set_weather, weathered_voyage }
 
 const remarks = "Weather from the hindcast."
 
@@ -81,9 +81,9 @@ test "whatever interrupts an analyst on a voyage, their report has all the remar
         desk.reload()
       }
       :new_day => {
-        ann.send(Server.logbook.add(id, entry(4, 300)))
+        ann.send(Server.logbook.add(id, entry(feb(4), 300)))
         expect becomes_true(15s, () => desk.count(css("dialog")) == 0)
-        _ = analyst.send(set_weather(id, 4, 3, 1))
+        _ = analyst.send(set_weather(id, feb(4), 3, 1))
         wait(3s)
       }
       :refused_issue => {

@@ -23,8 +23,10 @@ test "a report keeps its figures through corrections, a new report and a restart
     expect first.is_current
       and first.report.found.verdict == Verdict { speed: 12.5, outcome: :missed(2) }
 
-    ann.send(Server.logbook.remove(id, Seen.of(entry(2, 200))))
-    _ = ann.send(Server.logbook.correct(id, feb(1), Edit.of(entry(1, 288).run, entry(1, 336).run)))
+    ann.send(Server.logbook.remove(id, Seen.of(entry(feb(2), 200))))
+    _ = ann.send(
+      Server.logbook.correct(id, feb(1), Edit.of(entry(feb(1), 288).run, entry(feb(1), 336).run))
+    )
     rougher = Edit<Weather?>.of(Weather { wind: 2, waves: 0.5 }, Weather { wind: 6, waves: 2 })
     _ = analyst.send(Server.weather.set(id, feb(3), rougher))
     expect analyst.send(issuing(analyst, id)) == 2
@@ -60,7 +62,7 @@ test "a report needs every day's weather, and has no verdict if none was good" w
     for day in 1..=3 {
       expect analyst.send(issuing(analyst, id)) fails e
         and e.message == "Every day needs its weather first."
-      _ = analyst.send(set_weather(id, day, 6, 3))
+      _ = analyst.send(set_weather(id, feb(day), 6, 3))
     }
 
     _ = analyst.send(issuing(analyst, id))
@@ -73,7 +75,9 @@ test "a report isn't issued on figures that the analyst hasn't seen" with scenar
     (ann, analyst) = (joined("ann"), signed_in("admin"))
     id = weathered_voyage(ann, analyst)
     late = issuing(analyst, id)
-    _ = ann.send(Server.logbook.correct(id, feb(1), Edit.of(entry(1, 288).run, entry(1, 188).run)))
+    _ = ann.send(
+      Server.logbook.correct(id, feb(1), Edit.of(entry(feb(1), 288).run, entry(feb(1), 188).run))
+    )
     expect analyst.send(late) fails e and e.message == changed_meanwhile
   })
 }
@@ -148,7 +152,9 @@ test "a report's screen shows its own figures, and says when it's out of date"
     expect desk.address() == "/voyages/{id}/reports/1" and desk.count(css(".alert")) == 0
     expect becomes_true(15s, () => client.is_visible("As in report 1"))
 
-    _ = ann.send(Server.logbook.correct(id, feb(1), Edit.of(entry(1, 288).run, entry(1, 324).run)))
+    _ = ann.send(
+      Server.logbook.correct(id, feb(1), Edit.of(entry(feb(1), 288).run, entry(feb(1), 324).run))
+    )
     client.click("Reports (1)")
     client.click("Report 1")
     expect client.has_text(css(".alert"), "The voyage has changed since this report")
@@ -171,7 +177,9 @@ test "Issue is stopped once if the log changes while its dialog is open" with sc
     id = weathered_voyage(ann, analyst)
     desk = analyst.open_tab("/voyages/{id}")
     desk.click("Issue a report")
-    _ = ann.send(Server.logbook.correct(id, feb(1), Edit.of(entry(1, 288).run, entry(1, 324).run)))
+    _ = ann.send(
+      Server.logbook.correct(id, feb(1), Edit.of(entry(feb(1), 288).run, entry(feb(1), 324).run))
+    )
     expect becomes_true(15s, () => desk.has_text(css("dialog"), "Promise kept at 13.50 kn"))
     desk.click("Issue")
     expect desk.has_text(css("dialog"), "changed since")
@@ -217,7 +225,7 @@ test "a spreadsheet says which dates were skipped, and that its report has been 
   play(() => {
     (ann, analyst) = (joined("ann"), signed_in("admin"))
     id = weathered_voyage(ann, analyst)
-    ann.send(Server.logbook.remove(id, Seen.of(entry(2, 200))))
+    ann.send(Server.logbook.remove(id, Seen.of(entry(feb(2), 200))))
     for remarks in ["", "Report 1 was wrong."] { _ = analyst.send(issuing(analyst, id, remarks)) }
     rows = spreadsheet(ann.open_tab("/voyages/{id}/reports/1"))
     expect rows.filter(row => row.starts_with("Warning")) == [
@@ -234,7 +242,10 @@ test "a spreadsheet has exactly the warnings and remarks that its report's scree
   play(() => {
     (ann, analyst) = (joined("ann"), signed_in("admin"))
     id = weathered_voyage(ann, analyst)
-    if each(false, true) { ann.send(Server.logbook.remove(id, Seen.of(entry(2, 200)))) }
+    if each(false, true) {
+      ann.send(Server.logbook.remove(id, Seen.of(entry(feb(2), 200))))
+    }
+
     _ = analyst.send(issuing(analyst, id, each("", "One buoy failed, so \"calm\" is a guess.")))
     if each(false, true) { ann.send(Server.logbook.set_arrived(id, true)) }
     if each(false, true) { _ = analyst.send(issuing(analyst, id, "Corrected")) }

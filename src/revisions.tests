@@ -22,7 +22,7 @@ test "a report says that a fast last day was removed, and goes on saying so once
   play(() => {
     (ann, analyst) = (joined("ann"), signed_in("admin"))
     id = weathered_voyage(ann, analyst)
-    ann.send(Server.logbook.remove(id, Seen.of(entry(3, 162, 12))))
+    ann.send(Server.logbook.remove(id, Seen.of(entry(feb(3), 162, 12))))
     _ = analyst.send(issuing(analyst, id))
     tab = ann.open_tab("/voyages/{id}/reports/1")
     removal = "3 Feb 2027: was 162.0 nm in 12.00 h, now removed."
@@ -30,7 +30,7 @@ test "a report says that a fast last day was removed, and goes on saying so once
     expect tab.texts(css(".revisions li")) == [removal]
     expect spreadsheet(tab).has("Revised|{removal}")
 
-    ann.send(Server.logbook.add(id, entry(3, 162, 12)))
+    ann.send(Server.logbook.add(id, entry(feb(3), 162, 12)))
     _ = analyst.send(issuing(analyst, id))
     for address in ["/voyages/{id}", "/voyages/{id}/reports/2"] {
       tab.visit(address)
@@ -48,7 +48,7 @@ test "a date is listed once, from its first figures, through new weather and a r
   play(() => {
     (ann, analyst) = (joined("ann"), signed_in("admin"))
     id = weathered_voyage(ann, analyst)
-    runs = [entry(3, 162, 12).run, entry(3, 150, 12).run, entry(3, 144, 12).run]
+    runs = [entry(feb(3), 162, 12).run, entry(feb(3), 150, 12).run, entry(feb(3), 144, 12).run]
     _ = ann.send(Server.logbook.correct(id, feb(3), Edit.of(runs[0], runs[1])))
     windier = Edit<Weather?>.of(Weather { wind: 2, waves: 0.5 }, Weather { wind: 3, waves: 0.5 })
     _ = analyst.send(Server.weather.set(id, feb(3), windier))
@@ -80,9 +80,9 @@ test "a change to the list alone stops an Issue, and puts the latest report out 
     desk.set_network(:offline)
     as_first_seen = issuing(analyst, id, "Again")
 
-    ann.send(Server.logbook.add(id, entry(4, 330)))
-    _ = ida.send(set_weather(id, 4, 3, 1))
-    ann.send(Server.logbook.remove(id, Seen.of(entry(4, 330))))
+    ann.send(Server.logbook.add(id, entry(feb(4), 330)))
+    _ = ida.send(set_weather(id, feb(4), 3, 1))
+    ann.send(Server.logbook.remove(id, Seen.of(entry(feb(4), 330))))
     expect desk.count(css(".revisions")) == 0
     expect analyst.send(as_first_seen) fails e and e.message.contains("This voyage has changed")
     desk.set_network(:ok)
@@ -103,13 +103,13 @@ test "revised dates are in order, even with no day left, and a paste can put one
   play(() => {
     ann = joined("ann")
     id = weathered_voyage(ann, signed_in("admin"))
-    for day in [entry(3, 162, 12), entry(1, 288), entry(2, 200)] {
+    for day in [entry(feb(3), 162, 12), entry(feb(1), 288), entry(feb(2), 200)] {
       ann.send(Server.logbook.remove(id, Seen.of(day)))
     }
 
     tab = ann.open_tab("/voyages/{id}")
     expect tab.texts(css(".revisions li")).map(line => Text(line.cut(' ').0)) == ["1", "2", "3"]
-    _ = ann.send(Server.logbook.add_all(id, [entry(3, 162, 13), entry(2, 200)]))
+    _ = ann.send(Server.logbook.add_all(id, [entry(feb(3), 162, 13), entry(feb(2), 200)]))
     tab.reload()
     expect tab.texts(css(".revisions li")) == [
       "1 Feb 2027: was 288.0 nm in 24.00 h, now removed.",
@@ -122,13 +122,13 @@ test "a correction that races a day's first weather is listed only if it came se
     with scenarios {
   play(() => {
     (ann, analyst) = (joined("ann"), signed_in("admin"))
-    (id, first, slower) = (logged_voyage(ann), entry(1, 288).run, entry(1, 200).run)
+    (id, first, slower) = (logged_voyage(ann), entry(feb(1), 288).run, entry(feb(1), 200).run)
     clients_turn = each(0, 1)
     _ = tasks.map_index(2, turn => {
       if turn == clients_turn {
         ann.post_call(Server.logbook.correct(id, feb(1), Edit.of(first, slower)))
       } else {
-        analyst.post_call(set_weather(id, 1, 3, 1))
+        analyst.post_call(set_weather(id, feb(1), 3, 1))
       }
     })
 

@@ -23,12 +23,15 @@ pub fn sample_charter(ship: Name = "Petrel") -> Charter {
   }
 }
 
-pub fn feb(day: Int) -> time.Date {
-  time.Date.of(2027, 2, day) else panic("February has 28 days")
+pub fn date_of(year: Int, month: Int, day: Int) -> time.Date {
+  time.Date.of(year, month, day) else panic("a test names a real date")
 }
 
-pub fn entry(day: Int, miles: DayMiles, hours: DayHours = 24) -> LogEntry {
-  LogEntry { date: feb(day), run: Run { miles, hours } }
+// The sample voyage's month.
+pub fn feb(day: Int) -> time.Date { date_of(2027, 2, day) }
+
+pub fn entry(date: time.Date, miles: DayMiles, hours: DayHours = 24) -> LogEntry {
+  LogEntry { date, run: Run { miles, hours } }
 }
 
 pub fn open_voyage(client: TestClient, ship: Name = "Petrel") -> Text {
@@ -38,7 +41,7 @@ pub fn open_voyage(client: TestClient, ship: Name = "Petrel") -> Text {
 // Its three days come to 650 miles in 60 hours.
 pub fn logged_voyage(client: TestClient, ship: Name = "Petrel") -> Text {
   id = open_voyage(client, ship)
-  for day in [entry(1, 288), entry(2, 200), entry(3, 162, 12)] {
+  for day in [entry(feb(1), 288), entry(feb(2), 200), entry(feb(3), 162, 12)] {
     client.send(Server.logbook.add(id, day))
   }
 
@@ -49,9 +52,9 @@ pub fn logged_voyage(client: TestClient, ship: Name = "Petrel") -> Text {
 pub fn weathered_voyage(client: TestClient, analyst: TestClient, ship: Name = "Petrel") -> Text {
   id = logged_voyage(client, ship)
   for call in [
-    set_weather(id, 1, 4, 1.25),
-    set_weather(id, 2, 7, 3.5),
-    set_weather(id, 3, 2, 0.5),
+    set_weather(id, feb(1), 4, 1.25),
+    set_weather(id, feb(2), 7, 3.5),
+    set_weather(id, feb(3), 2, 0.5),
   ] {
     _ = analyst.send(call)
   }
@@ -59,37 +62,50 @@ pub fn weathered_voyage(client: TestClient, analyst: TestClient, ship: Name = "P
   id
 }
 
-// The call for a day in February that has no weather yet.
-pub fn set_weather(id: Str, day: Int, wind: WindForce, waves: WaveHeight) -> ExportCall<Weather?> {
-  Server.weather.set(id, feb(day), Edit<Weather?>.of(none, Weather { wind, waves }))
+// The call for a day that has no weather yet.
+pub fn set_weather(
+  id: Str,
+  date: time.Date,
+  wind: WindForce,
+  waves: WaveHeight,
+) -> ExportCall<Weather?> {
+  Server.weather.set(id, date, Edit<Weather?>.of(none, Weather { wind, waves }))
 }
 
 // The call that changes just the current on a day that has weather.
 pub fn set_current(
   viewer: TestClient,
   id: Str,
-  day: Int,
+  date: time.Date,
   current: Current?,
 ) -> ExportCall<Weather?> {
   figures = viewer.send(Server.voyages.one(id)).figures
-  saved = figures.day_on(feb(day))?.weather else panic("it has weather")
-  Server.weather.set(id, feb(day), Edit<Weather?>.of(saved, Weather { ..saved, current }))
+  saved = figures.day_on(date)?.weather else panic("it has weather")
+  Server.weather.set(id, date, Edit<Weather?>.of(saved, Weather { ..saved, current }))
 }
 
 // With currents against the ship on its first two days, and with it on the last.
 pub fn voyage_with_currents(client: TestClient, analyst: TestClient) -> Text {
   id = weathered_voyage(client, analyst)
   currents: List<Current> = [-0.5, -1, 0.25]
-  for i, current in currents { _ = analyst.send(set_current(analyst, id, i + 1, current)) }
+  for i, current in currents {
+    _ = analyst.send(set_current(analyst, id, feb(i + 1), current))
+  }
+
   id
 }
 
-pub fn set_aside(id: Str, day: Int, reason: Reason, was: Reason? = none) -> ExportCall<Reason?> {
-  Server.unfair_days.set_aside(id, feb(day), Edit<Reason?>.of(was, reason))
+pub fn set_aside(
+  id: Str,
+  date: time.Date,
+  reason: Reason,
+  was: Reason? = none,
+) -> ExportCall<Reason?> {
+  Server.unfair_days.set_aside(id, date, Edit<Reason?>.of(was, reason))
 }
 
-pub fn bring_back(id: Str, day: Int, was: Reason) -> ExportCall<()> {
-  Server.unfair_days.bring_back(id, feb(day), Seen<Reason?>.of(was))
+pub fn bring_back(id: Str, date: time.Date, was: Reason) -> ExportCall<()> {
+  Server.unfair_days.bring_back(id, date, Seen<Reason?>.of(was))
 }
 
 // Makes a change to the voyage's terms as they stand.

@@ -6,7 +6,7 @@ import ./account { joined, signed_in }
 import ./logbook
 import ./main { play }
 import ./samples {
-  entry, issuing, logged_voyage, open_voyage, row_of, set_weather, weathered_voyage,
+  entry, feb, issuing, logged_voyage, open_voyage, row_of, set_weather, weathered_voyage,
 }
 import ./voyages
 
@@ -30,9 +30,9 @@ test "a report is interim until the ship arrives, and a late day reopens the wor
     tab.visit("/voyages/{id}/reports/2")
     expect tab.is_visible("Final report") and stage_for(ann, id) is :reported
 
-    ann.send(Server.logbook.add(id, entry(4, 300)))
+    ann.send(Server.logbook.add(id, entry(feb(4), 300)))
     expect stage_for(ann, id) is :needs_weather
-    _ = analyst.send(set_weather(id, 4, 2, 1))
+    _ = analyst.send(set_weather(id, feb(4), 2, 1))
     expect stage_for(ann, id) is :changed
     tab.visit("/")
     expect tab.texts(css(".stats dt + dd")) == ["0", "1", "0", "0.00 h"]

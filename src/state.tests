@@ -13,7 +13,7 @@ fn voyage_of(client_id: Str) -> Private<Voyage> { Private(client_id, sample_voya
 fn opened() -> State {
   var db = State {}
   db.voyages.insert("v", voyage_of("ann"))
-  db.runs.insert(("v", feb(1)), Private("ann", RunRow { run: entry(1, 288).run }))
+  db.runs.insert(("v", feb(1)), Private("ann", RunRow { run: entry(feb(1), 288).run }))
   db
 }
 
@@ -89,7 +89,7 @@ test "a voyage keeps the time that it was opened" {
 }
 
 test "only a voyage's client changes its log" {
-  run = Private("ann", RunRow { run: entry(2, 300).run })
+  run = Private("ann", RunRow { run: entry(feb(2), 300).run })
   expect opened().allows("ann", :client, db => db.runs.put(("v", feb(2)), run))
 
   role = each(Role.client, Role.admin)
@@ -100,7 +100,7 @@ test "only a voyage's client changes its log" {
 test "no day before 2000 is added to a log" {
   (text, is_allowed) = each(("0026-12-04", false), ("1999-12-31", false), ("2000-01-01", true))
   (date, run) =
-    (time.Date.parse(text) else never, Private("ann", RunRow { run: entry(1, 300).run }))
+    (time.Date.parse(text) else never, Private("ann", RunRow { run: entry(feb(1), 300).run }))
   expect opened().allows("ann", :client, db => db.runs.put(("v", date), run)) == is_allowed
 }
 
@@ -156,17 +156,17 @@ fn change_first_day(edit db: State, run: Run?) {
 }
 
 test "a date with weather isn't changed without its first figures" {
-  run: Run? = each(some(entry(1, 100).run), none)
+  run: Run? = each(some(entry(feb(1), 100).run), none)
   expect opened().allows("ann", :client, db => change_first_day(edit db, run))
   expect not weathered().allows("ann", :client, db => change_first_day(edit db, run))
   expect weathered().allows("ann", :client, db => {
-    put_first(edit db, entry(1, 288).run)
+    put_first(edit db, entry(feb(1), 288).run)
     change_first_day(edit db, run)
   })
 }
 
 test "first figures are those that got the weather, for good" {
-  (first, slower) = (entry(1, 288).run, entry(1, 100).run)
+  (first, slower) = (entry(feb(1), 288).run, entry(feb(1), 100).run)
   expect not opened().allows("ann", :client, db => put_first(edit db, first))
   expect not weathered().allows("ann", :client, db => put_first(edit db, each(some(slower), none)))
 
@@ -184,7 +184,7 @@ test "a voyage's figures have its own days in order, each with its own date's we
   (calm, gale) = (Weather { wind: 3, waves: 1 }, Weather { wind: 8, waves: 5 })
   var db = weathered()
   for (id, day) in [("v", 4), ("v", 3), ("v2", 2)] {
-    db.runs.insert((id, feb(day)), Private("ann", RunRow { run: entry(day, 300).run }))
+    db.runs.insert((id, feb(day)), Private("ann", RunRow { run: entry(feb(day), 300).run }))
   }
 
   // The 2nd has weather but isn't in the log, as when a day has been removed.
@@ -233,7 +233,7 @@ test "an issued report is never changed or removed" {
 test "a report has its voyage's figures, all complete" {
   (figures, unweathered) = (sample_figures(weathered()), sample_figures(opened()))
   var slower = copy figures
-  slower.days[0].run = entry(1, 100).run
+  slower.days[0].run = entry(feb(1), 100).run
   expect not weathered().allows("ida", :analyst, db => force_report(edit db, slower))
   expect not weathered()
     .allows("ida", :analyst, db => force_report(edit db, figures, judged_on: slower))
@@ -242,7 +242,7 @@ test "a report has its voyage's figures, all complete" {
 
 test "a report can't leave out a revised date" {
   var revised = weathered()
-  put_first(edit revised, entry(1, 300).run)
+  put_first(edit revised, entry(feb(1), 300).run)
   figures = sample_figures(revised)
   expect revised.allows("ida", :analyst, db => force_report(edit db, figures))
   expect not revised.allows("ida", :analyst, db => force_report(edit db, Figures {
@@ -289,7 +289,7 @@ test "terms are changed by an analyst, or by the client before any weather" {
 }
 
 test "a voyage's rows belong to its client" {
-  run = Private("bo", RunRow { run: entry(2, 300).run })
+  run = Private("bo", RunRow { run: entry(feb(2), 300).run })
   expect not opened().allows("ann", :client, db => db.runs.put(("v", feb(2)), run))
 }
 
@@ -333,7 +333,7 @@ test "once its client is disabled an admin can delete a voyage, before any weath
 
   var before = State {}
   before.voyages.insert("v", voyage_of(client.id))
-  before.runs.insert(("v", feb(1)), Private(client.id, RunRow { run: entry(1, 288).run }))
+  before.runs.insert(("v", feb(1)), Private(client.id, RunRow { run: entry(feb(1), 288).run }))
   if has_weather {
     before.weather.insert(("v", feb(1)), Private(client.id, WeatherRow {
       weather: Weather { wind: 3, waves: 1 },
@@ -410,7 +410,7 @@ test "every change to a voyage adds to its history" {
   expect needs_an_entry("bo", :client, db => db.voyages.put("w", voyage_of("bo")))
   expect needs_an_entry("ida", :analyst, rename_ship)
   expect needs_an_entry("ann", :client, db => {
-    put_first(edit db, entry(1, 288).run)
+    put_first(edit db, entry(feb(1), 288).run)
     db.runs.remove(("v", feb(1)))
   })
 

@@ -13,7 +13,7 @@ import ./logbook { LogEntry }
 import ./main { play }
 import ./people { invited }
 import ./samples {
-  change_terms, days_of, entry, key_figures, logged_voyage, open_voyage, weathered_voyage,
+  change_terms, days_of, entry, feb, key_figures, logged_voyage, open_voyage, weathered_voyage,
 }
 import ./weather
 import ./history
@@ -82,7 +82,7 @@ test "a day that's logged while the form is open waits for the next time that it
     id = logged_voyage(ann)
     desk = analyst.open_tab("/voyages/{id}")
     desk.click("Enter weather")
-    ann.send(Server.logbook.add(id, entry(4, 300)))
+    ann.send(Server.logbook.add(id, entry(feb(4), 300)))
     wait(3s)
     type_keys(desk, "3 Tab 1 Enter 7 Tab 3 Enter 4 Tab 1 Enter")
     expect weather_of(ann, id) == [
@@ -203,7 +203,7 @@ test "a stop waits for the saves that are on their way, and moves back if one of
     desk.set_network(:late_request(5s))
     type_keys(desk, "3 Tab 1 Enter 7 Tab 3 Enter 33 Enter")
     expect desk.texts(css("dialog h2, dialog [role=status]")) == ["Saving the weather…"]
-    ann.send(Server.logbook.remove(id, Seen.of(entry(1, 288))))
+    ann.send(Server.logbook.remove(id, Seen.of(entry(feb(1), 288))))
     wait(1m)
     expect desk.is_visible("Saving stopped at 1 Feb 2027")
     expect desk.is_focused("Start again from 2 Feb 2027") and weather_of(ann, id) == [none, none]

@@ -8,8 +8,8 @@ import ./account { joined, signed_in }
 import ./main { play }
 import ./people { invited }
 import ./samples {
-  bring_back, change_terms, days_of, entry, feb, issuing, key_figures, logged_voyage, spreadsheet,
-  set_aside, set_current, set_weather, voyage_with_currents, weathered_voyage,
+  bring_back, change_terms, days_of, entry, feb, issuing, key_figures, logged_voyage, set_aside,
+  set_current, set_weather, spreadsheet, voyage_with_currents, weathered_voyage,
 }
 import ./reports
 import ./voyages
@@ -24,17 +24,17 @@ test "a date stays set aside through corrections, a paste, removal and a restart
   play(() => {
     (ann, analyst) = (joined("ann"), signed_in("admin"))
     id = weathered_voyage(ann, analyst)
-    _ = analyst.send(set_aside(id, 3, "Following a convoy"))
+    _ = analyst.send(set_aside(id, feb(3), "Following a convoy"))
     expect verdict_on(ann, id) == Verdict { speed: 12, outcome: :missed(4.17) }
     expect ann.send(Server.voyages.one(id)).figures.revisions.is_empty()
 
     pasted = WeatherEntry { date: feb(3), weather: Weather { wind: 2, waves: 0.5, current: 1 } }
     expect analyst.send(Server.weather.add_all(id, [pasted])) == 1
-    _ = analyst.send(set_current(analyst, id, 3, 0))
-    (first, slower) = (entry(3, 162, 12), entry(3, 150, 12))
+    _ = analyst.send(set_current(analyst, id, feb(3), 0))
+    (first, slower) = (entry(feb(3), 162, 12), entry(feb(3), 150, 12))
     _ = ann.send(Server.logbook.correct(id, feb(3), Edit.of(first.run, slower.run)))
     ann.send(Server.logbook.remove(id, Seen.of(slower)))
-    expect analyst.send(bring_back(id, 3, "Following a convoy")) fails e
+    expect analyst.send(bring_back(id, feb(3), "Following a convoy")) fails e
       and e.message == "3 Feb 2027 isn't in the log."
     kill()
     start([])
@@ -42,10 +42,10 @@ test "a date stays set aside through corrections, a paste, removal and a restart
     expect days_of(ann, id)[2].set_aside == "Following a convoy"
     expect ann.send(Server.voyages.one(id)).figures.revisions.is_empty()
 
-    _ = analyst.send(set_aside(id, 1, "Canal"))
+    _ = analyst.send(set_aside(id, feb(1), "Canal"))
     expect verdict_on(ann, id) is none
-    analyst.send(bring_back(id, 1, "Canal"))
-    analyst.send(bring_back(id, 3, "Following a convoy"))
+    analyst.send(bring_back(id, feb(1), "Canal"))
+    analyst.send(bring_back(id, feb(3), "Following a convoy"))
     expect verdict_on(ann, id) == Verdict { speed: 12.5, outcome: :missed(2) }
     expect ann.send(Server.history.list(id))[..3].map(it => it.text) == [
       "Brought back 3 Feb 2027, which was set aside as “Following a convoy”.",
@@ -60,7 +60,7 @@ test "a client can't touch a current, a day set aside or the new terms, even as 
   play(() => {
     ((ann, ann_id), bo, admin) = (invited("ann"), joined("bo"), signed_in("admin"))
     id = voyage_with_currents(ann, admin)
-    _ = admin.send(set_aside(id, 3, "Canal"))
+    _ = admin.send(set_aside(id, feb(3), "Canal"))
     if each(false, true) { admin.send(Server.people.set_role(ann_id, :analyst)) }
 
     figures = ann.send(Server.voyages.one(id)).figures
@@ -69,10 +69,10 @@ test "a client can't touch a current, a day set aside or the new terms, even as 
     rule.terms.currents = :corrected
     for (caller, status) in [(copy ann, 403), (bo, 404)] {
       for reply in [
-        caller.post_call(set_current(admin, id, 1, 2)),
-        caller.post_call(set_aside(id, 1, "Too fast")),
-        caller.post_call(set_aside(id, 3, "Convoy", was: "Canal")),
-        caller.post_call(bring_back(id, 3, "Canal")),
+        caller.post_call(set_current(admin, id, feb(1), 2)),
+        caller.post_call(set_aside(id, feb(1), "Too fast")),
+        caller.post_call(set_aside(id, feb(3), "Convoy", was: "Canal")),
+        caller.post_call(bring_back(id, feb(3), "Canal")),
         caller.post_call(Server.voyages.amend(id, Edit.of(figures.charter, margin))),
         caller.post_call(Server.voyages.amend(id, Edit.of(figures.charter, rule))),
       ] {
@@ -90,15 +90,15 @@ test "a day needs its wind and waves to be set aside, and then still needs any c
   play(() => {
     (ann, analyst) = (joined("ann"), signed_in("admin"))
     id = logged_voyage(ann)
-    expect analyst.send(set_aside(id, 1, "Canal")) fails e
+    expect analyst.send(set_aside(id, feb(1), "Canal")) fails e
       and e.message == "1 Feb 2027 needs its wind and waves first."
-    expect analyst.send(set_aside(id, 9, "Canal")) fails e
+    expect analyst.send(set_aside(id, feb(9), "Canal")) fails e
       and e.message == "9 Feb 2027 isn't in the log."
 
     change_terms(ann, id, terms => Terms { ..terms, currents: :corrected })
-    for day in 1..=3 { _ = analyst.send(set_weather(id, day, 3, 1)) }
-    for day in 2..=3 { _ = analyst.send(set_current(analyst, id, day, 0)) }
-    _ = analyst.send(set_aside(id, 1, "Canal"))
+    for day in 1..=3 { _ = analyst.send(set_weather(id, feb(day), 3, 1)) }
+    for day in 2..=3 { _ = analyst.send(set_current(analyst, id, feb(day), 0)) }
+    _ = analyst.send(set_aside(id, feb(1), "Canal"))
     expect ann.send(Server.voyages.one(id)).stage is :needs_weather
     expect analyst.send(issuing(analyst, id)) fails e and e.message.contains("its current")
 
@@ -112,15 +112,15 @@ test "analysts who act on one day at once keep each other's work" with scenarios
   play(() => {
     analysts = [signed_in("admin"), invited("ida", :analyst).0]
     id = weathered_voyage(joined("ann"), analysts[0])
-    (reasons, correcting) = (["Canal", "Convoy"], set_current(analysts[0], id, 1, 0.5))
+    (reasons, correcting) = (["Canal", "Convoy"], set_current(analysts[0], id, feb(1), 0.5))
     replies = tasks.map_index(3, i => {
       if i == 2 { return analysts[0].post_call(correcting) }
-      analysts[i].post_call(set_aside(id, 1, reasons[i]))
+      analysts[i].post_call(set_aside(id, feb(1), reasons[i]))
     })
 
     expect replies.count(reply => reply.contains("changed_elsewhere")) == 1
     winner = replies.find_where(reply => reply.status() == 200) else never
-    expect analysts[0].send(bring_back(id, 1, reasons[1 - winner])) fails e
+    expect analysts[0].send(bring_back(id, feb(1), reasons[1 - winner])) fails e
       and e.code == "changed_elsewhere"
     day = days_of(analysts[0], id)[0]
     expect day.set_aside == reasons[winner] and day.weather?.current == 0.5
@@ -148,7 +148,7 @@ test "a report gives the reason on its screen, printed page and spreadsheet, and
     expect desk.texts(css("dialog .set-aside li")) == [listed]
     desk.click("Issue")
 
-    _ = analyst.send(set_aside(id, 1, "Canal"))
+    _ = analyst.send(set_aside(id, feb(1), "Canal"))
     desk.visit("/voyages/{id}")
     expect desk.is_visible("No verdict")
       and desk.has_text(css(".verdict"), "Every day within the limits was set aside")
@@ -176,7 +176,7 @@ test "a new reason alone puts a report out of date, and stops an Issue that has 
     id = voyage_with_currents(ann, analyst)
     ann.send(Server.logbook.set_arrived(id, true))
     change_terms(analyst, id, terms => Terms { ..terms, margin: 0.25, currents: :corrected })
-    _ = analyst.send(set_aside(id, 3, "Convoy"))
+    _ = analyst.send(set_aside(id, feb(3), "Convoy"))
     _ = analyst.send(issuing(analyst, id))
     desk = analyst.open_tab("/voyages/{id}")
     expect desk.is_visible("Reported")
@@ -209,7 +209,7 @@ test "a reason is neither blank nor too long, and a stormy day shows both its re
   play(() => {
     (ann, analyst) = (joined("ann"), signed_in("admin"))
     id = logged_voyage(ann)
-    _ = analyst.send(set_weather(id, 2, 7, 1))
+    _ = analyst.send(set_weather(id, feb(2), 7, 1))
     desk = analyst.open_tab("/voyages/{id}")
     expect not desk.is_visible("Set 1 Feb 2027 aside")
     desk.click("Set 2 Feb 2027 aside")
@@ -236,7 +236,7 @@ test "another analyst's reason is never mixed with one that's typed, nor replace
     moment = each(0..3)
     for i, key in ["f", "o", "g"] {
       if i == moment {
-        _ = ida.send(set_aside(id, 1, "Canal"))
+        _ = ida.send(set_aside(id, feb(1), "Canal"))
         wait(3s)
       }
 
@@ -256,10 +256,10 @@ test "a new reason sets a day aside again only once its analyst is told that it 
   play(() => {
     (ann, analyst, (ida, _)) = (joined("ann"), signed_in("admin"), invited("ida", :analyst))
     id = weathered_voyage(ann, analyst)
-    _ = analyst.send(set_aside(id, 3, "Convoy"))
+    _ = analyst.send(set_aside(id, feb(3), "Convoy"))
     desk = analyst.open_tab("/voyages/{id}")
     desk.click("Bring back 3 Feb 2027, or change its reason")
-    ida.send(bring_back(id, 3, "Convoy"))
+    ida.send(bring_back(id, feb(3), "Convoy"))
     wait(3s)
     expect desk.value("Reason") == "Convoy"
     desk.type("Reason", "Canal")
@@ -281,10 +281,10 @@ test "a day isn't brought back by the first press after another analyst changes 
   play(() => {
     (ann, analyst, (ida, _)) = (joined("ann"), signed_in("admin"), invited("ida", :analyst))
     id = weathered_voyage(ann, analyst)
-    _ = analyst.send(set_aside(id, 3, "Convoy"))
+    _ = analyst.send(set_aside(id, feb(3), "Convoy"))
     desk = analyst.open_tab("/voyages/{id}")
     desk.click("Bring back 3 Feb 2027, or change its reason")
-    _ = ida.send(set_aside(id, 3, "Canal", was: "Convoy"))
+    _ = ida.send(set_aside(id, feb(3), "Canal", was: "Convoy"))
     wait(3s)
     desk.click("Bring this day back")
     expect days_of(ann, id)[2].set_aside == "Canal" and desk.value("Reason") == "Convoy"

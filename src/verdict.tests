@@ -4,7 +4,9 @@ import server/scenarios
 import ./account { joined, signed_in }
 import ./logbook
 import ./main { play }
-import ./samples { entry, key_figures, logged_voyage, open_voyage, set_weather, weathered_voyage }
+import ./samples {
+  entry, feb, key_figures, logged_voyage, open_voyage, set_weather, weathered_voyage,
+}
 
 test "a slow ship's verdict, figures and working" with scenarios, test_tabs {
   play(() => {
@@ -26,12 +28,12 @@ test "there's no verdict until a day counts, and a fast one keeps the promise"
   play(() => {
     (ann, analyst) = (joined("ann"), signed_in("admin"))
     id = logged_voyage(ann)
-    _ = analyst.send(set_weather(id, 1, 5, 1))
+    _ = analyst.send(set_weather(id, feb(1), 5, 1))
     tab = ann.open_tab("/voyages/{id}")
     expect tab.texts(css(".verdict h2")) == ["No verdict"] and tab.count(css(".working")) == 0
     expect key_figures(tab) == ["0 of 3", "—", "—", "—"]
 
-    _ = analyst.send(set_weather(id, 3, 2, 1))
+    _ = analyst.send(set_weather(id, feb(3), 2, 1))
     tab.reload()
     expect tab.texts(css(".verdict h2")) == ["Promise kept"]
     expect key_figures(tab) == ["1 of 3", "13.50 kn", "0.00 h", "$0"]
@@ -69,14 +71,19 @@ test "a near miss, a ship that stood still and a voyage of storms are each expla
     with scenarios, test_tabs {
   play(() => {
     (day, wind, headline, reason) = each(
-      (entry(1, 311.9), 3, "Promise missed", "less than 0.01 knots under"),
-      (entry(1, 0), 3, "Promise missed", "the hours lost can't be worked out"),
-      (entry(1, 200), 8, "No verdict", "No day had both its wind and its waves within the limits"),
+      (entry(feb(1), 311.9), 3, "Promise missed", "less than 0.01 knots under"),
+      (entry(feb(1), 0), 3, "Promise missed", "the hours lost can't be worked out"),
+      (
+        entry(feb(1), 200),
+        8,
+        "No verdict",
+        "No day had both its wind and its waves within the limits",
+      ),
     )
     ann = joined("ann")
     id = open_voyage(ann)
     ann.send(Server.logbook.add(id, day))
-    _ = signed_in("admin").send(set_weather(id, 1, wind, 1))
+    _ = signed_in("admin").send(set_weather(id, feb(1), wind, 1))
     tab = ann.open_tab("/voyages/{id}")
     expect tab.texts(css(".verdict h2")) == [headline] and tab.has_text(css(".verdict"), reason)
   })

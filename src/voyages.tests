@@ -79,7 +79,7 @@ test "an active client's voyage is deleted only by them, as they saw it, and bef
 
     expect ann.send(deleting[1]) fails e and e.message.contains("An analyst has begun work")
     expect analyst.send(deleting[0]) fails e and e.message.starts_with("Only its client can delete")
-    ann.send(Server.logbook.add(fresh, entry(4, 300)))
+    ann.send(Server.logbook.add(fresh, entry(feb(4), 300)))
     expect ann.send(deleting[0]) fails e and e.code == "changed_elsewhere"
   })
 }
@@ -93,8 +93,8 @@ test "someone else can delete a voyage exactly if they're an admin, its client i
     ((ann, ann_id), admin) = (invited("ann"), signed_in("admin"))
     others = Role.all.map(role => (role, invited("a-{role.name}", role).0))
     (fresh, begun, emptied) = (logged_voyage(ann), weathered_voyage(ann, admin), logged_voyage(ann))
-    _ = admin.send(set_weather(emptied, 1, 3, 1))
-    ann.send(Server.logbook.remove(emptied, Seen.of(entry(1, 288))))
+    _ = admin.send(set_weather(emptied, feb(1), 3, 1))
+    ann.send(Server.logbook.remove(emptied, Seen.of(entry(feb(1), 288))))
     admin.send(Server.history.send(fresh, "Is this yours?"))
     ann.send(Server.history.mark_read(fresh, 5))
 
@@ -161,11 +161,13 @@ test "the first weather fixes the terms, even in a form that's open, and the cli
     tab = ann.open_tab("/voyages/{id}/details")
     tab.type("Wind limit (Beaufort)", "5")
     tab.click("Save")
-    _ = ann.send(Server.logbook.correct(id, feb(1), Edit.of(entry(1, 288).run, entry(1, 290).run)))
+    _ = ann.send(
+      Server.logbook.correct(id, feb(1), Edit.of(entry(feb(1), 288).run, entry(feb(1), 290).run))
+    )
 
     tab.click("Edit details")
     tab.type("Wind limit (Beaufort)", "7")
-    _ = analyst.send(set_weather(id, 1, 4, 1.25))
+    _ = analyst.send(set_weather(id, feb(1), 4, 1.25))
     tab.click("Save")
     reason = "This voyage has weather, so only an analyst can change its details or terms."
     expect tab.is_visible(reason)
@@ -197,7 +199,7 @@ test "an admin clears a disabled client's junk from the queue, after confirming"
     ((ann, ann_id), (ida, _), admin) =
       (invited("ann"), invited("ida", :analyst), signed_in("admin"))
     (petrel, junk) = (weathered_voyage(ann, ida), open_voyage(ann, "Junk"))
-    ann.send(Server.logbook.add(junk, entry(1, 288)))
+    ann.send(Server.logbook.add(junk, entry(feb(1), 288)))
     for id in [petrel, junk] { expect not offers_delete(admin, id) }
 
     admin.send(Server.people.set_disabled(ann_id, true))

@@ -11,13 +11,13 @@ test "a client can't enter or change the weather" with scenarios {
   play(() => {
     (ann, bo, analyst) = (joined("ann"), joined("bo"), signed_in("admin"))
     id = logged_voyage(ann)
-    _ = analyst.send(set_weather(id, 1, 6, 3))
+    _ = analyst.send(set_weather(id, feb(1), 6, 3))
 
     pasted = WeatherEntry { date: feb(2), weather: Weather { wind: 2, waves: 1 } }
     expect ann.send(Server.weather.add_all(id, [pasted])) fails e and e.kind is :forbidden
 
     calmer = Edit.of(some(Weather { wind: 6, waves: 3 }), some(Weather { wind: 2, waves: 1 }))
-    for call in [set_weather(id, 2, 2, 1), Server.weather.set(id, feb(1), calmer)] {
+    for call in [set_weather(id, feb(2), 2, 1), Server.weather.set(id, feb(1), calmer)] {
       expect ann.send(call) fails e and e.message.contains("never by the client")
       expect bo.send(call) fails e and e.kind is :not_found
     }
@@ -29,9 +29,9 @@ test "a client can't be rid of a day's weather by removing the day and logging i
   play(() => {
     (ann, analyst) = (joined("ann"), signed_in("admin"))
     id = logged_voyage(ann)
-    _ = analyst.send(set_weather(id, 1, 6, 3))
-    ann.send(Server.logbook.remove(id, Seen.of(entry(1, 288))))
-    ann.send(Server.logbook.add(id, entry(1, 250)))
+    _ = analyst.send(set_weather(id, feb(1), 6, 3))
+    ann.send(Server.logbook.remove(id, Seen.of(entry(feb(1), 288))))
+    ann.send(Server.logbook.add(id, entry(feb(1), 250)))
     expect days_of(ann, id)[0].weather == Weather { wind: 6, waves: 3 }
   })
 }
@@ -41,8 +41,8 @@ test "a client who becomes an analyst still can't judge their own voyage" with s
     (ann, ann_id) = invited("ann")
     (own, other) = (logged_voyage(ann), logged_voyage(joined("bo")))
     signed_in("admin").send(Server.people.set_role(ann_id, :analyst))
-    _ = ann.send(set_weather(other, 1, 2, 1))
-    expect ann.send(set_weather(own, 1, 2, 1)) fails e and e.kind is :forbidden
+    _ = ann.send(set_weather(other, feb(1), 2, 1))
+    expect ann.send(set_weather(own, feb(1), 2, 1)) fails e and e.kind is :forbidden
   })
 }
 
@@ -51,10 +51,10 @@ test "weather is only for a logged day, and the first of two analysts to save it
   play(() => {
     analysts = [signed_in("admin"), invited("ida", :analyst).0]
     id = logged_voyage(joined("ann"))
-    expect analysts[0].send(set_weather(id, 9, 2, 1)) fails e
+    expect analysts[0].send(set_weather(id, feb(9), 2, 1)) fails e
       and e.message == "9 Feb 2027 isn't in the log."
 
-    replies = tasks.map_index(2, i => analysts[i].post_call(set_weather(id, 1, i, 1)))
+    replies = tasks.map_index(2, i => analysts[i].post_call(set_weather(id, feb(1), i, 1)))
     expect replies.count(reply => reply.contains("changed_elsewhere")) == 1
     winner = replies.find_where(reply => reply.status() == 200) else never
     expect days_of(analysts[0], id)[0].weather == Weather { wind: winner, waves: 1 }
@@ -99,7 +99,7 @@ test "a client pastes days, and an analyst pastes their weather" with scenarios,
   play(() => {
     (ann, analyst) = (joined("ann"), signed_in("admin"))
     id = logged_voyage(ann)
-    _ = analyst.send(set_weather(id, 1, 6, 3))
+    _ = analyst.send(set_weather(id, feb(1), 6, 3))
     client = ann.open_tab("/voyages/{id}")
     client.click("Paste days")
     client.type("Rows", "2027-02-03\t162\t12\n2027-02-04\t300\tall day")
