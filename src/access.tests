@@ -12,8 +12,8 @@ import ./people { invited }
 import ./reports
 import ./reset
 import ./samples {
-  bring_back, entry, feb, issuing, logged_voyage, open_voyage, set_aside, set_current, set_weather,
-  weathered_voyage,
+  bring_back, correct_day, entry, feb, issuing, logged_voyage, open_voyage, set_aside, set_current,
+  set_weather, weathered_voyage,
 }
 import ./voyages
 import ./weather { WeatherEntry }
@@ -56,9 +56,7 @@ test "a client can't tell what's in another's voyage" with scenarios {
       _ = analyst.send(set_aside(id, feb(1), "Canal"))
       _ = analyst.send(issuing(analyst, id, "Foul hull"))
       _ = open_voyage(ann, "Skua")
-      _ = ann.send(
-        Server.logbook.correct(id, feb(1), Edit.of(entry(feb(1), 288).run, entry(feb(1), 200).run))
-      )
+      _ = ann.send(correct_day(id, entry(feb(1), 288), miles: 200))
       ann.send(Server.history.mark_read(id, 4))
       ann.post_call(Server.history.send(id, "We mean to claim"))
     })
@@ -85,12 +83,12 @@ test "a client can't tell what's in another's voyage" with scenarios {
 
 // two_worlds can't make up valid arguments for these calls, but it compares their replies.
 fn try_each_change(client: TestClient, id: Str) {
-  (first, second) = (entry(feb(1), 288), entry(feb(1), 300))
+  first = entry(feb(1), 288)
   own = client.send(Server.voyages.one(open_voyage(client)))
   basis = Seen.of(reports.Basis { figures: own.figures, earlier_reports: 0 })
   _ = client.post_call(Server.logbook.add(id, first))
   _ = client.post_call(Server.logbook.add_all(id, [first]))
-  _ = client.post_call(Server.logbook.correct(id, feb(1), Edit.of(first.run, second.run)))
+  _ = client.post_call(correct_day(id, first, miles: 300))
   _ = client.post_call(Server.logbook.remove(id, Seen.of(first)))
   _ = client.post_call(set_weather(id, feb(1), 3, 1))
   pasted = WeatherEntry { date: feb(1), weather: Weather { wind: 3, waves: 1, current: 0.5 } }
@@ -105,9 +103,7 @@ fn try_each_change(client: TestClient, id: Str) {
 fn sail_and_report(client: TestClient, analyst: TestClient, name: Str) {
   id = weathered_voyage(client, analyst, name)
   _ = client.send(Server.logbook.add_all(id, [entry(feb(4), 300), entry(feb(5), 300)]))
-  _ = client.send(
-    Server.logbook.correct(id, feb(4), Edit.of(entry(feb(4), 300).run, entry(feb(4), 310).run))
-  )
+  _ = client.send(correct_day(id, entry(feb(4), 300), miles: 310))
   client.send(Server.logbook.remove(id, Seen.of(entry(feb(5), 300))))
   calm = WeatherEntry { date: feb(4), weather: Weather { wind: 2, waves: 1, current: 0.5 } }
   _ = analyst.send(Server.weather.add_all(id, [calm]))

@@ -9,9 +9,11 @@ import ./account { joined, signed_in }
 import ./logbook
 import ./main { play }
 import ./people { invited }
-import ./samples { entry, feb, issuing, open_voyage, sample_charter, set_weather, weathered_voyage }
+import ./samples {
+  correct_day, correct_weather, entry, feb, issuing, open_voyage, sample_charter, set_weather,
+  weathered_voyage,
+}
 import ./voyages
-import ./weather
 
 test "every change is recorded, with what it replaced" with scenarios {
   play(() => {
@@ -20,19 +22,12 @@ test "every change is recorded, with what it replaced" with scenarios {
     var amended = sample_charter()
     amended.terms.max_wind = 5
     amended.terms.daily_hire = none
-    calmer = Edit<Weather?>.of(Weather { wind: 6, waves: 2 }, Weather { wind: 3, waves: 1 })
 
     _ = ann.send(Server.voyages.amend(id, Edit.of(sample_charter(), amended)))
     ann.send(Server.logbook.add(id, entry(feb(1), 288)))
-    _ = ann.send(
-      Server.logbook.correct(
-        id,
-        feb(1),
-        Edit.of(entry(feb(1), 288).run, entry(feb(1), 280, 23).run),
-      )
-    )
+    _ = ann.send(correct_day(id, entry(feb(1), 288), miles: 280, hours: 23))
     _ = analyst.send(set_weather(id, feb(1), 6, 2))
-    _ = analyst.send(Server.weather.set(id, feb(1), calmer))
+    _ = analyst.send(correct_weather(analyst, id, feb(1), Weather { wind: 3, waves: 1 }))
     for _ in 0..2 { ann.send(Server.logbook.set_arrived(id, true)) }
     _ = analyst.send(issuing(analyst, id))
     ann.send(Server.logbook.remove(id, Seen.of(entry(feb(1), 280, 23))))
@@ -57,10 +52,9 @@ test "each part of an amendment is recorded, and a save that changes nothing isn
     (ann, analyst) = (joined("ann"), signed_in("admin"))
     id = weathered_voyage(ann, analyst)
     earlier = ann.send(Server.history.list(id)).size
-    (run, gale) = (entry(feb(1), 288).run, Weather { wind: 7, waves: 3.5 })
     _ = analyst.send(Server.voyages.amend(id, Edit.of(sample_charter(), sample_charter())))
-    _ = ann.send(Server.logbook.correct(id, feb(1), Edit.of(run, run)))
-    _ = analyst.send(Server.weather.set(id, feb(2), Edit<Weather?>.of(gale, gale)))
+    _ = ann.send(correct_day(id, entry(feb(1), 288), miles: 288))
+    _ = analyst.send(correct_weather(analyst, id, feb(2), Weather { wind: 7, waves: 3.5 }))
 
     terms = Terms { speed: 12.5, max_wind: 5, max_waves: 2, daily_hire: 9_000 }
     other = Charter { ship: "Skua", company: "Ore Co", from_port: "Lulea", to_port: "Hull", terms }
@@ -136,8 +130,7 @@ test "a message stays flagged while the other side gets on with its work" with s
     (ann, analyst) = (joined("ann"), signed_in("admin"))
     id = weathered_voyage(ann, analyst)
     ann.send(Server.history.send(id, "wait, day 2 is wrong"))
-    windier = Edit<Weather?>.of(Weather { wind: 2, waves: 0.5 }, Weather { wind: 3, waves: 0.5 })
-    _ = analyst.send(Server.weather.set(id, feb(3), windier))
+    _ = analyst.send(correct_weather(analyst, id, feb(3), Weather { wind: 3, waves: 0.5 }))
     _ = analyst.send(issuing(analyst, id))
     expect is_flagged(analyst, id)
   })

@@ -6,7 +6,9 @@ import ./account { joined, signed_in }
 import ./history
 import ./logbook
 import ./main { play }
-import ./samples { entry, feb, logged_voyage, open_voyage, sample_charter, set_weather }
+import ./samples {
+  correct_day, entry, feb, logged_voyage, open_voyage, sample_charter, set_weather,
+}
 import ./voyages
 
 // Tries to send 1.6 MB of messages, and returns how many of the 200 were accepted.
@@ -67,14 +69,14 @@ type Change = message | amend | log | paste | correct | relog | arrive
 fn Change.make(self, client: TestClient, id: Str, turn: Int) -> Reply {
   (was, now) = (turn % 2, 1 - turn % 2)
   charters = [sample_charter(), sample_charter("Skua")]
-  runs = [entry(feb(1), 288).run, entry(feb(1), 300).run]
+  firsts = [entry(feb(1), 288), entry(feb(1), 300)]
   earlier = entry(feb(1).plus_days(-1 - turn) else never, 288)
   match self {
     :message => client.post_call(Server.history.send(id, "?"))
     :amend => client.post_call(Server.voyages.amend(id, Edit.of(charters[was], charters[now])))
     :log => client.post_call(Server.logbook.add(id, earlier))
     :paste => client.post_call(Server.logbook.add_all(id, [earlier]))
-    :correct => client.post_call(Server.logbook.correct(id, feb(1), Edit.of(runs[was], runs[now])))
+    :correct => client.post_call(correct_day(id, firsts[was], miles: firsts[now].run.miles))
     :relog if was == 0 => client.post_call(Server.logbook.remove(id, Seen.of(entry(feb(1), 288))))
     :relog => client.post_call(Server.logbook.add(id, entry(feb(1), 288)))
     :arrive => client.post_call(Server.logbook.set_arrived(id, now == 1))

@@ -3,7 +3,7 @@ import test_tabs { css }
 import server/scenarios { wait }
 import ./account { joined, signed_in }
 import ./main { play }
-import ./samples { date_of, days_of, entry, feb, open_voyage, row_of }
+import ./samples { correct_day, date_of, days_of, entry, feb, open_voyage, row_of }
 
 test "only a voyage's client can keep its log" with scenarios {
   play(() => {
@@ -15,10 +15,8 @@ test "only a voyage's client can keep its log" with scenarios {
       (bo, "We can't find that voyage."),
       (analyst, "Only the client can change the log."),
     ] {
-      correction = Edit.of(first.run, entry(feb(1), 100).run)
       expect other.send(Server.logbook.add(id, entry(feb(2), 300))) fails e and e.message == refusal
-      expect other.send(Server.logbook.correct(id, feb(1), correction)) fails e
-        and e.message == refusal
+      expect other.send(correct_day(id, first, miles: 100)) fails e and e.message == refusal
       expect other.send(Server.logbook.add_all(id, [entry(feb(2), 300)])) fails e
         and e.message == refusal
       expect other.send(Server.logbook.remove(id, Seen.of(first))) fails e and e.message == refusal
@@ -54,9 +52,9 @@ test "a screen that's behind can't correct or remove a day" with scenarios {
     ann = joined("ann")
     (id, first) = (open_voyage(ann), entry(feb(1), 288))
     ann.send(Server.logbook.add(id, first))
-    _ = ann.send(Server.logbook.correct(id, feb(1), Edit.of(first.run, entry(feb(1), 290).run)))
+    _ = ann.send(correct_day(id, first, miles: 290))
 
-    late = Server.logbook.correct(id, feb(1), Edit.of(first.run, entry(feb(1), 100).run))
+    late = correct_day(id, first, miles: 100)
     expect ann.send(late) fails e and e.code == "changed_elsewhere"
     expect ann.send(Server.logbook.remove(id, Seen.of(first))) fails e
       and e.code == "changed_elsewhere"

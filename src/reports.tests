@@ -1,4 +1,3 @@
-import calls { Edit }
 import tasks
 import test_tabs { css }
 import server/scenarios { becomes_true, checkpoint, kill, last_as_reply, start, wait }
@@ -9,10 +8,9 @@ import ./logbook
 import ./main { play }
 import ./people { invited }
 import ./samples {
-  download, entry, feb, issuing, key_figures, logged_voyage, open_voyage, row_of, set_weather,
-  spreadsheet, weathered_voyage,
+  correct_day, correct_weather, download, entry, feb, issuing, key_figures, logged_voyage,
+  open_voyage, row_of, set_weather, spreadsheet, weathered_voyage,
 }
-import ./weather
 
 test "a report keeps its figures through corrections, a new report and a restart" with scenarios {
   play(() => {
@@ -24,11 +22,8 @@ test "a report keeps its figures through corrections, a new report and a restart
       and first.report.found.verdict == Verdict { speed: 12.5, outcome: :missed(2) }
 
     ann.send(Server.logbook.remove(id, Seen.of(entry(feb(2), 200))))
-    _ = ann.send(
-      Server.logbook.correct(id, feb(1), Edit.of(entry(feb(1), 288).run, entry(feb(1), 336).run))
-    )
-    rougher = Edit<Weather?>.of(Weather { wind: 2, waves: 0.5 }, Weather { wind: 6, waves: 2 })
-    _ = analyst.send(Server.weather.set(id, feb(3), rougher))
+    _ = ann.send(correct_day(id, entry(feb(1), 288), miles: 336))
+    _ = analyst.send(correct_weather(analyst, id, feb(3), Weather { wind: 6, waves: 2 }))
     expect analyst.send(issuing(analyst, id)) == 2
     kill()
     start([])
@@ -75,9 +70,7 @@ test "a report isn't issued on figures that the analyst hasn't seen" with scenar
     (ann, analyst) = (joined("ann"), signed_in("admin"))
     id = weathered_voyage(ann, analyst)
     late = issuing(analyst, id)
-    _ = ann.send(
-      Server.logbook.correct(id, feb(1), Edit.of(entry(feb(1), 288).run, entry(feb(1), 188).run))
-    )
+    _ = ann.send(correct_day(id, entry(feb(1), 288), miles: 188))
     expect analyst.send(late) fails e and e.message == changed_meanwhile
   })
 }
@@ -152,9 +145,7 @@ test "a report's screen shows its own figures, and says when it's out of date"
     expect desk.address() == "/voyages/{id}/reports/1" and desk.count(css(".alert")) == 0
     expect becomes_true(15s, () => client.is_visible("As in report 1"))
 
-    _ = ann.send(
-      Server.logbook.correct(id, feb(1), Edit.of(entry(feb(1), 288).run, entry(feb(1), 324).run))
-    )
+    _ = ann.send(correct_day(id, entry(feb(1), 288), miles: 324))
     client.click("Reports (1)")
     client.click("Report 1")
     expect client.has_text(css(".alert"), "The voyage has changed since this report")
@@ -177,9 +168,7 @@ test "Issue is stopped once if the log changes while its dialog is open" with sc
     id = weathered_voyage(ann, analyst)
     desk = analyst.open_tab("/voyages/{id}")
     desk.click("Issue a report")
-    _ = ann.send(
-      Server.logbook.correct(id, feb(1), Edit.of(entry(feb(1), 288).run, entry(feb(1), 324).run))
-    )
+    _ = ann.send(correct_day(id, entry(feb(1), 288), miles: 324))
     expect becomes_true(15s, () => desk.has_text(css("dialog"), "Promise kept at 13.50 kn"))
     desk.click("Issue")
     expect desk.has_text(css("dialog"), "changed since")

@@ -1,5 +1,5 @@
 // The dates whose distance or hours were changed after they got their weather.
-import calls { Edit, Seen }
+import calls { Seen }
 import tasks
 import test_tabs { css }
 import server/scenarios { kill, start }
@@ -11,10 +11,10 @@ import ./logbook
 import ./main { play }
 import ./people { invited }
 import ./samples {
-  entry, feb, issuing, key_figures, logged_voyage, set_weather, spreadsheet, weathered_voyage,
+  correct_day, correct_weather, entry, feb, issuing, key_figures, logged_voyage, set_weather,
+  spreadsheet, weathered_voyage,
 }
 import ./voyages
-import ./weather
 import ./reports
 
 test "a report says that a fast last day was removed, and goes on saying so once it's put back"
@@ -48,13 +48,11 @@ test "a date is listed once, from its first figures, through new weather and a r
   play(() => {
     (ann, analyst) = (joined("ann"), signed_in("admin"))
     id = weathered_voyage(ann, analyst)
-    runs = [entry(feb(3), 162, 12).run, entry(feb(3), 150, 12).run, entry(feb(3), 144, 12).run]
-    _ = ann.send(Server.logbook.correct(id, feb(3), Edit.of(runs[0], runs[1])))
-    windier = Edit<Weather?>.of(Weather { wind: 2, waves: 0.5 }, Weather { wind: 3, waves: 0.5 })
-    _ = analyst.send(Server.weather.set(id, feb(3), windier))
+    _ = ann.send(correct_day(id, entry(feb(3), 162, 12), miles: 150))
+    _ = analyst.send(correct_weather(analyst, id, feb(3), Weather { wind: 3, waves: 0.5 }))
     kill()
     start([])
-    _ = ann.send(Server.logbook.correct(id, feb(3), Edit.of(runs[1], runs[2])))
+    _ = ann.send(correct_day(id, entry(feb(3), 150, 12), miles: 144))
 
     listed: List<Text> = ["3 Feb 2027: was 162.0 nm in 12.00 h, now 144.0 nm in 12.00 h."]
     (client, desk) = (ann.open_tab("/voyages/{id}"), analyst.open_tab("/voyages/{id}"))
@@ -126,7 +124,7 @@ test "a correction that races a day's first weather is listed only if it came se
     clients_turn = each(0, 1)
     _ = tasks.map_index(2, turn => {
       if turn == clients_turn {
-        ann.post_call(Server.logbook.correct(id, feb(1), Edit.of(first, slower)))
+        ann.post_call(correct_day(id, entry(feb(1), 288), miles: 200))
       } else {
         analyst.post_call(set_weather(id, feb(1), 3, 1))
       }

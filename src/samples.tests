@@ -62,6 +62,17 @@ pub fn weathered_voyage(client: TestClient, analyst: TestClient, ship: Name = "P
   id
 }
 
+// The call that corrects a day that's logged as `was`. Its hours stay unless they're given.
+pub fn correct_day(
+  id: Str,
+  was: LogEntry,
+  miles: DayMiles,
+  hours: DayHours? = none,
+) -> ExportCall<Run> {
+  now = Run { miles, hours: hours else was.run.hours }
+  Server.logbook.correct(id, was.date, Edit.of(was.run, now))
+}
+
 // The call for a day that has no weather yet.
 pub fn set_weather(
   id: Str,
@@ -72,6 +83,16 @@ pub fn set_weather(
   Server.weather.set(id, date, Edit<Weather?>.of(none, Weather { wind, waves }))
 }
 
+// The call that replaces whatever weather `viewer` sees on that day now.
+pub fn correct_weather(
+  viewer: TestClient,
+  id: Str,
+  date: time.Date,
+  found: Weather,
+) -> ExportCall<Weather?> {
+  Server.weather.set(id, date, Edit<Weather?>.of(weather_on(viewer, id, date), found))
+}
+
 // The call that changes just the current on a day that has weather.
 pub fn set_current(
   viewer: TestClient,
@@ -79,9 +100,12 @@ pub fn set_current(
   date: time.Date,
   current: Current?,
 ) -> ExportCall<Weather?> {
-  figures = viewer.send(Server.voyages.one(id)).figures
-  saved = figures.day_on(date)?.weather else panic("it has weather")
+  saved = weather_on(viewer, id, date) else panic("it has weather")
   Server.weather.set(id, date, Edit<Weather?>.of(saved, Weather { ..saved, current }))
+}
+
+fn weather_on(viewer: TestClient, id: Str, date: time.Date) -> Weather? {
+  viewer.send(Server.voyages.one(id)).figures.day_on(date)?.weather
 }
 
 // With currents against the ship on its first two days, and with it on the last.

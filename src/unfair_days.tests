@@ -8,8 +8,8 @@ import ./account { joined, signed_in }
 import ./main { play }
 import ./people { invited }
 import ./samples {
-  bring_back, change_terms, days_of, entry, feb, issuing, key_figures, logged_voyage, set_aside,
-  set_current, set_weather, spreadsheet, voyage_with_currents, weathered_voyage,
+  bring_back, change_terms, correct_day, days_of, entry, feb, issuing, key_figures, logged_voyage,
+  set_aside, set_current, set_weather, spreadsheet, voyage_with_currents, weathered_voyage,
 }
 import ./reports
 import ./voyages
@@ -32,7 +32,7 @@ test "a date stays set aside through corrections, a paste, removal and a restart
     expect analyst.send(Server.weather.add_all(id, [pasted])) == 1
     _ = analyst.send(set_current(analyst, id, feb(3), 0))
     (first, slower) = (entry(feb(3), 162, 12), entry(feb(3), 150, 12))
-    _ = ann.send(Server.logbook.correct(id, feb(3), Edit.of(first.run, slower.run)))
+    _ = ann.send(correct_day(id, first, miles: 150))
     ann.send(Server.logbook.remove(id, Seen.of(slower)))
     expect analyst.send(bring_back(id, feb(3), "Following a convoy")) fails e
       and e.message == "3 Feb 2027 isn't in the log."

@@ -7,8 +7,8 @@ import ./people { invited }
 import ./reports
 import ./roles { Role }
 import ./samples {
-  entry, feb, issuing, key_figures, logged_voyage, open_voyage, sample_charter, set_weather,
-  weathered_voyage,
+  correct_day, entry, feb, issuing, key_figures, logged_voyage, open_voyage, sample_charter,
+  set_weather, weathered_voyage,
 }
 
 test "a client lists their own voyages, and an analyst everyone's" with scenarios {
@@ -161,9 +161,7 @@ test "the first weather fixes the terms, even in a form that's open, and the cli
     tab = ann.open_tab("/voyages/{id}/details")
     tab.type("Wind limit (Beaufort)", "5")
     tab.click("Save")
-    _ = ann.send(
-      Server.logbook.correct(id, feb(1), Edit.of(entry(feb(1), 288).run, entry(feb(1), 290).run))
-    )
+    _ = ann.send(correct_day(id, entry(feb(1), 288), miles: 290))
 
     tab.click("Edit details")
     tab.type("Wind limit (Beaufort)", "7")

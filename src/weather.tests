@@ -5,7 +5,7 @@ import server/scenarios { TestClient, becomes_true }
 import ./account { joined, signed_in }
 import ./main { play }
 import ./people { invited }
-import ./samples { days_of, entry, feb, logged_voyage, row_of, set_weather }
+import ./samples { correct_weather, days_of, entry, feb, logged_voyage, row_of, set_weather }
 
 test "a client can't enter or change the weather" with scenarios {
   play(() => {
@@ -16,8 +16,8 @@ test "a client can't enter or change the weather" with scenarios {
     pasted = WeatherEntry { date: feb(2), weather: Weather { wind: 2, waves: 1 } }
     expect ann.send(Server.weather.add_all(id, [pasted])) fails e and e.kind is :forbidden
 
-    calmer = Edit.of(some(Weather { wind: 6, waves: 3 }), some(Weather { wind: 2, waves: 1 }))
-    for call in [set_weather(id, feb(2), 2, 1), Server.weather.set(id, feb(1), calmer)] {
+    calmer = correct_weather(analyst, id, feb(1), Weather { wind: 2, waves: 1 })
+    for call in [set_weather(id, feb(2), 2, 1), calmer] {
       expect ann.send(call) fails e and e.message.contains("never by the client")
       expect bo.send(call) fails e and e.kind is :not_found
     }
