@@ -4,16 +4,17 @@ import tasks
 import test_tabs { css }
 import server/scenarios
 import ../share/charter { CurrentRule, Terms }
-import ../share/days { Weather }
+import ../share/days { Day, Weather }
 import ./account { joined, signed_in }
 import ./history
-import ./logbook { LogEntry }
+import ./logbook
 import ./main { play }
 import ./people { invited }
 import ./reports
 import ./samples {
-  change_terms, days_of, entry, feb, issuing, key_figures, logged_voyage, open_voyage, row_of,
-  sample_charter, set_current, set_weather, spreadsheet, voyage_with_currents, weathered_voyage,
+  add_days, calm_day, change_terms, days_of, entry, feb, issuing, key_figures, logged_voyage,
+  open_voyage, row_of, sample_charter, set_current, set_weather, spreadsheet, stormy_day,
+  voyage_with, voyage_with_currents, weathered_voyage,
 }
 import ./voyages
 import ./weather { WeatherEntry }
@@ -254,11 +255,11 @@ test "each term of the correction is on one line, even on a small phone" with sc
     (ann, analyst) = (joined("ann"), signed_in("admin"))
     id = open_voyage(ann)
     change_terms(ann, id, terms => Terms { ..terms, currents: :corrected })
-    weather = Weather { wind: 3, waves: 1, current: 4.99 }
-    days = [entry(feb(27), 300, 24.99), entry(feb(28), 300, 24.98)]
-    _ = ann.send(Server.logbook.add_all(id, days))
-    rows = days.map(day => WeatherEntry { date: day.date, weather })
-    _ = analyst.send(Server.weather.add_all(id, rows))
+    days = [
+      calm_day(feb(27), 300, 24.99, current: 4.99),
+      calm_day(feb(28), 300, 24.98, current: 4.99),
+    ]
+    add_days(ann, analyst, id, days)
     _ = analyst.send(issuing(analyst, id))
 
     tab = ann.open_tab("/")
@@ -279,14 +280,10 @@ test "the working has a corrected distance in full, and says when that leaves no
     with scenarios, test_tabs {
   play(() => {
     (ann, analyst) = (joined("ann"), signed_in("admin"))
-    (exact, drifting) = (open_voyage(ann), open_voyage(ann))
-    for (id, day, weather) in [
-      (exact, entry(feb(1), 287.4, 23.5), Weather { wind: 3, waves: 1, current: 0.33 }),
-      (exact, entry(feb(2), 200), Weather { wind: 8, waves: 5, current: 0 }),
-      (drifting, entry(feb(1), 12), Weather { wind: 3, waves: 1, current: 1 }),
-    ] {
-      ann.send(Server.logbook.add(id, day))
-      _ = analyst.send(Server.weather.add_all(id, [WeatherEntry { date: day.date, weather }]))
+    storm = Day { ..stormy_day(feb(2)), weather: Weather { wind: 8, waves: 5, current: 0 } }
+    exact = voyage_with(ann, analyst, [calm_day(feb(1), 287.4, 23.5, current: 0.33), storm])
+    drifting = voyage_with(ann, analyst, [calm_day(feb(1), 12, current: 1)])
+    for id in [exact, drifting] {
       change_terms(analyst, id, terms => Terms { ..terms, currents: :corrected })
     }
 
@@ -319,14 +316,12 @@ test "the largest price that currents can make reaches the screens and the sprea
     })
 
     // The days that count come to 0.0001 nm in 5,000.01 h.
-    days = List.filled(200, (entry(feb(1), 125, 25).run, Weather { wind: 3, waves: 1, current: 5 }))
-      + [(entry(feb(1), 0, 0.01).run, Weather { wind: 3, waves: 1, current: -0.01 })]
-      + List.filled(165, (entry(feb(1), 1_250, 25).run, Weather { wind: 9, waves: 1, current: 0 }))
-    dates = List.filled_by(366, i => feb(1).plus_days(-i) else never)
-    runs = List.filled_by(366, i => LogEntry { date: dates[i], run: days[i].0 })
-    weather = List.filled_by(366, i => WeatherEntry { date: dates[i], weather: days[i].1 })
-    _ = ann.send(Server.logbook.add_all(id, runs))
-    _ = analyst.send(Server.weather.add_all(id, weather))
+    gale = Weather { wind: 9, waves: 1, current: 0 }
+    days = List.filled(200, calm_day(feb(1), 125, 25, current: 5))
+      + [calm_day(feb(1), 0, 0.01, current: -0.01)]
+      + List.filled(165, Day { ..calm_day(feb(1), 1_250, 25), weather: gale })
+    dated = List.filled_by(366, i => Day { ..days[i], date: feb(1).plus_days(-i) else never })
+    add_days(ann, analyst, id, dated)
     _ = analyst.send(issuing(analyst, id))
 
     tab = ann.open_tab("/")

@@ -1,4 +1,4 @@
-// The voyage that most tests use, and their helpers. A scene starts on 1 March 2027.
+// The voyage that most tests use, and the helpers that they share. A scene starts on 1 March 2027.
 import calls { Edit, ExportCall, Seen }
 import csv
 import test_tabs { BrowserTab, TestFile, css }
@@ -11,7 +11,7 @@ import ./logbook { LogEntry }
 import ./reports { Basis }
 import ./unfair_days
 import ./voyages
-import ./weather
+import ./weather { WeatherEntry }
 
 pub fn sample_charter(ship: Name = "Petrel") -> Charter {
   Charter {
@@ -33,6 +33,8 @@ pub fn feb(day: Int) -> time.Date { date_of(2027, 2, day) }
 pub fn entry(date: time.Date, miles: DayMiles, hours: DayHours = 24) -> LogEntry {
   LogEntry { date, run: Run { miles, hours } }
 }
+
+// ## The sample voyage
 
 pub fn open_voyage(client: TestClient, ship: Name = "Petrel") -> Text {
   client.send(Server.voyages.open(sample_charter(ship)))
@@ -61,6 +63,50 @@ pub fn weathered_voyage(client: TestClient, analyst: TestClient, ship: Name = "P
 
   id
 }
+
+// With currents against the ship on its first two days, and with it on the last.
+pub fn voyage_with_currents(client: TestClient, analyst: TestClient) -> Text {
+  id = weathered_voyage(client, analyst)
+  currents: List<Current> = [-0.5, -1, 0.25]
+  for i, current in currents {
+    _ = analyst.send(set_current(analyst, id, feb(i + 1), current))
+  }
+
+  id
+}
+
+// ## Other voyages
+
+// It has this many days of 312 miles from 1 February, which all await weather.
+pub fn steady_voyage(client: TestClient, days: Int) -> Text {
+  id = open_voyage(client)
+  _ = client.send(Server.logbook.add_all(id, List.filled_by(days, i => entry(feb(i + 1), 312))))
+  id
+}
+
+pub fn calm_day(date: time.Date, miles: DayMiles, hours: DayHours = 24, current: Current? = none) -> Day {
+  Day { date, run: Run { miles, hours }, weather: Weather { wind: 3, waves: 1, current } }
+}
+
+pub fn stormy_day(date: time.Date) -> Day {
+  Day { date, run: Run { miles: 200, hours: 24 }, weather: Weather { wind: 7, waves: 3.5 } }
+}
+
+// Pastes these days into a voyage's log, and then their weather.
+pub fn add_days(client: TestClient, analyst: TestClient, id: Str, days: [Day]) {
+  runs = days.map(day => LogEntry { date: day.date, run: day.run })
+  found = days.filter_map(day => day.weather.map(weather => WeatherEntry { date: day.date, weather }))
+  _ = client.send(Server.logbook.add_all(id, runs))
+  _ = analyst.send(Server.weather.add_all(id, found))
+}
+
+pub fn voyage_with(client: TestClient, analyst: TestClient, days: [Day], ship: Name = "Petrel", from_port: Name = "Santos", to_port: Name = "Rotterdam") -> Text {
+  id = client.send(Server.voyages.open(Charter { ..sample_charter(ship), from_port, to_port }))
+  add_days(client, analyst, id, days)
+  id
+}
+
+// ## Changes
 
 // The call that corrects a day that's logged as `was`. Its hours stay unless they're given.
 pub fn correct_day(
@@ -104,21 +150,6 @@ pub fn set_current(
   Server.weather.set(id, date, Edit<Weather?>.of(saved, Weather { ..saved, current }))
 }
 
-fn weather_on(viewer: TestClient, id: Str, date: time.Date) -> Weather? {
-  viewer.send(Server.voyages.one(id)).figures.day_on(date)?.weather
-}
-
-// With currents against the ship on its first two days, and with it on the last.
-pub fn voyage_with_currents(client: TestClient, analyst: TestClient) -> Text {
-  id = weathered_voyage(client, analyst)
-  currents: List<Current> = [-0.5, -1, 0.25]
-  for i, current in currents {
-    _ = analyst.send(set_current(analyst, id, feb(i + 1), current))
-  }
-
-  id
-}
-
 pub fn set_aside(
   id: Str,
   date: time.Date,
@@ -146,8 +177,14 @@ pub fn issuing(viewer: TestClient, id: Str, remarks: Str = "") -> ExportCall<Int
   Server.reports.issue(id, Seen.of(basis), remarks)
 }
 
+// ## Reading back
+
 pub fn days_of(viewer: TestClient, id: Str) -> List<Day> {
   viewer.send(Server.voyages.one(id)).figures.days
+}
+
+fn weather_on(viewer: TestClient, id: Str, date: time.Date) -> Weather? {
+  viewer.send(Server.voyages.one(id)).figures.day_on(date)?.weather
 }
 
 // Returns the cells in one row of the screen's table, counting from 1.

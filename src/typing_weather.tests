@@ -1,34 +1,23 @@
 // An analyst types weather without looking up, whatever the line and the other analysts are doing.
-import calls { Edit, Seen }
+import calls { Seen }
 import random
 import test_server
 import test_tabs { BrowserTab, css }
-import time
 import server/scenarios { TestClient, wait }
 import ../share/charter { Terms }
-import ../share/days { Run, Weather, day_name }
+import ../share/days { Weather, day_name }
 import ../share/measures { Knots, Meters }
 import ./account { joined, signed_in }
-import ./logbook { LogEntry }
+import ./logbook
 import ./main { play }
 import ./people { invited }
 import ./samples {
-  change_terms, days_of, entry, feb, key_figures, logged_voyage, open_voyage, weathered_voyage,
+  change_terms, correct_weather, days_of, entry, feb, key_figures, logged_voyage, set_weather,
+  steady_voyage, weathered_voyage,
 }
 import ./weather
 import ./history
 import ./voyages
-
-fn march(day: Int) -> time.Date { time.Date.of(2026, 3, day) else panic("March has 31 days") }
-
-// Each of its days, from 1 March 2026, awaits weather.
-fn march_voyage(client: TestClient, days: Int) -> Text {
-  id = open_voyage(client)
-  run = Run { miles: 312, hours: 24 }
-  entries = List.filled_by(days, i => LogEntry { date: march(i + 1), run })
-  _ = client.send(Server.logbook.add_all(id, entries))
-  id
-}
 
 // Presses keys such as "3 Tab 0.5 Enter" wherever the focus is, with `gap` after each.
 fn type_keys(tab: BrowserTab, keys: Str, gap: Duration = 250ms) {
@@ -55,7 +44,7 @@ test "three days that are typed straight through are saved as typed, however slo
     with scenarios, test_tabs {
   play(() => {
     (ann, analyst) = (joined("ann"), signed_in("admin"))
-    id = march_voyage(ann, 4)
+    id = steady_voyage(ann, 4)
     desk = analyst.open_tab("/voyages/{id}")
     delay = each(600ms, 100ms, 700ms, 900ms, 1100ms, 1600ms)
     desk.click("Enter weather")
@@ -71,7 +60,7 @@ test "three days that are typed straight through are saved as typed, however slo
       Weather { wind: 4, waves: 1, current: 0.3 },
       none,
     ]
-    expect desk.texts(css("dialog h2")) == ["The weather on 4 Mar 2026"]
+    expect desk.texts(css("dialog h2")) == ["The weather on 4 Feb 2027"]
   })
 }
 
@@ -129,11 +118,11 @@ test "each day is saved as typed, or else nothing is from there on until the ana
   meant = List.filled_by(4, _ => random_weather(edit rng))
   (gap, delay) = (Duration.from_ms(rng.below(300)), Duration.from_ms(rng.below(3_000)))
   (mishap, unlucky) = (Mishap.all[each(0..Mishap.all.size)], 1 + rng.below(2))
-  (date, all_saved) = (march(unlucky + 1), meant.map(weather => some(weather)))
+  (date, all_saved) = (feb(unlucky + 1), meant.map(weather => some(weather)))
   play(() => {
     (ann, analyst) = (joined("ann"), signed_in("admin"))
-    id = march_voyage(ann, 4)
-    logged = LogEntry { date, run: days_of(ann, id)[unlucky].run }
+    id = steady_voyage(ann, 4)
+    logged = entry(date, 312)
     desk = analyst.open_tab("/voyages/{id}")
     desk.click("Enter weather")
     desk.set_network(:late_reply(delay))
@@ -161,7 +150,7 @@ test "each day is saved as typed, or else nothing is from there on until the ana
 
       wait(2s)
       first = if mishap is :day_removed { unlucky + 1 } else { unlucky }
-      desk.click("Start again from {day_name(march(first + 1))}")
+      desk.click("Start again from {day_name(feb(first + 1))}")
       type_keys(desk, meant[first..].map(weather => keys_for(weather)).join(" "), gap)
     }
 
@@ -176,7 +165,7 @@ test "each day is saved as typed, or else nothing is from there on until the ana
 test "the next day's figures never finish a day that didn't fit" with scenarios, test_tabs {
   play(() => {
     (ann, analyst) = (joined("ann"), signed_in("admin"))
-    id = march_voyage(ann, 2)
+    id = steady_voyage(ann, 2)
     desk = analyst.open_tab("/voyages/{id}")
     (keys, needed) = each(
       ("3", "a wave height from 0 to 30 meters"),
@@ -252,7 +241,7 @@ test "a figure that misses its field stops the typing, and Space starts it again
     with scenarios, test_tabs {
   play(() => {
     (ann, analyst) = (joined("ann"), signed_in("admin"))
-    id = march_voyage(ann, 2)
+    id = steady_voyage(ann, 2)
     desk = analyst.open_tab("/voyages/{id}")
     desk.click("Enter weather")
     desk.focus("Cancel")
@@ -271,14 +260,11 @@ test "an analyst who leaves before a save fails is still told where to start aga
     with scenarios, test_tabs {
   play(() => {
     (ann, analyst) = (joined("ann"), signed_in("admin"))
-    id = march_voyage(ann, 4)
+    id = steady_voyage(ann, 4)
     desk = analyst.open_tab("/")
     desk.click("Petrel")
     desk.click("Enter weather")
-    ann.send(Server.logbook.remove(id, Seen.of(LogEntry {
-      date: march(3),
-      run: days_of(ann, id)[2].run,
-    })))
+    ann.send(Server.logbook.remove(id, Seen.of(entry(feb(3), 312))))
 
     desk.set_network(:late_reply(1500ms))
     type_keys(desk, "3 Tab 1 Enter", gap: 0ms)
@@ -289,9 +275,9 @@ test "an analyst who leaves before a save fails is still told where to start aga
     wait(1m)
     expect desk.is_visible(
       if goes_back {
-        "Start the weather for Petrel again from 3 Mar 2026. Saving stopped there."
+        "Start the weather for Petrel again from 3 Feb 2027. Saving stopped there."
       } else {
-        "Saving stopped at 3 Mar 2026"
+        "Saving stopped at 3 Feb 2027"
       }
     )
     expect weather_of(ann, id)
@@ -301,17 +287,12 @@ test "an analyst who leaves before a save fails is still told where to start aga
 
 // ## Two analysts
 
-// 1 March is calm, and both analysts have the empty form open for a slower 2 March.
+// 1 February is calm, and both analysts have the empty form open for a slower 2 February.
 fn two_open_forms(client: TestClient) -> (Text, BrowserTab, BrowserTab) {
   analysts = [signed_in("admin"), invited("ida", :analyst).0]
-  id = march_voyage(client, 1)
-  client.send(Server.logbook.add(id, LogEntry {
-    date: march(2),
-    run: Run { miles: 264, hours: 24 },
-  }))
-
-  calm = Edit<Weather?>.of(none, Weather { wind: 3, waves: 1 })
-  _ = analysts[0].send(Server.weather.set(id, march(1), calm))
+  id = steady_voyage(client, 1)
+  client.send(Server.logbook.add(id, entry(feb(2), 264)))
+  _ = analysts[0].send(set_weather(id, feb(1), 3, 1))
   desks = analysts.map(analyst => analyst.open_tab("/voyages/{id}"))
   for desk in desks { desk.click("Enter weather") }
   (id, desks[0], desks[1])
@@ -327,7 +308,7 @@ test "two analysts who both enter force 1 save force 1" with scenarios, test_tab
     expect weather_of(ann, id)[1] == Weather { wind: 1, waves: 0.2 }
     expect second.count(css("dialog")) == 0 and key_figures(second)[2..] == ["3.69 h", "$2,768"]
     expect second.texts(css("#notices > *")) == []
-    expect ann.send(Server.history.list(id)).count(it => it.text.contains("weather on 2 Mar")) == 1
+    expect ann.send(Server.history.list(id)).count(it => it.text.contains("weather on 2 Feb")) == 1
   })
 }
 
@@ -372,11 +353,6 @@ test "two analysts' corrections to different figures of one day aren't merged"
   })
 }
 
-fn save_as(analyst: TestClient, id: Str, date: time.Date, found: Weather) {
-  was = analyst.send(Server.voyages.one(id)).figures.day_on(date)?.weather
-  _ = analyst.send(Server.weather.set(id, date, Edit<Weather?>.of(was, found)))
-}
-
 test "an analyst who chooses their own weather is told that the other's current stays"
     with scenarios, test_tabs {
   play(() => {
@@ -395,9 +371,12 @@ test "a change to the rule on currents doesn't move the typing to another field"
     with scenarios, test_tabs {
   play(() => {
     (ann, analyst, (ida, _)) = (joined("ann"), signed_in("admin"), invited("ida", :analyst))
-    id = march_voyage(ann, 2)
+    id = steady_voyage(ann, 2)
     change_terms(ann, id, terms => Terms { ..terms, currents: :corrected })
-    for day in 1..=2 { save_as(ida, id, march(day), Weather { wind: 1, waves: 1 }) }
+    for day in 1..=2 {
+      _ = ida.send(correct_weather(ida, id, feb(day), Weather { wind: 1, waves: 1 }))
+    }
+
     desk = analyst.open_tab("/voyages/{id}")
     desk.click("Enter weather")
     change_terms(ida, id, terms => Terms { ..terms, currents: :ignored })
@@ -433,26 +412,28 @@ test "another's save is never mixed with what's typed, nor replaced unless it's 
     :correction => "Tab {found.waves} Tab {found.current else 0} Enter"
   })
 
-  // The other analyst saves 2 March at any point in the typing, or while its save is on the way.
+  // The other analyst saves 2 February at any point in the typing, or while its save is on the way.
   // No drawn day has waves this high.
   words = (if job is :correction { keys[1] } else { "{keys[0]} {keys[1]}" }).words().list()
   moment = if is_behind { words.size } else { rng.below(words.size) }
   var theirs = Weather { wind: rng.below(2), waves: 6, current: 1 }
   play(() => {
     (ann, analyst, (ida, _)) = (joined("ann"), signed_in("admin"), invited("ida", :analyst))
-    id = march_voyage(ann, 3)
+    id = steady_voyage(ann, 3)
     change_terms(ann, id, terms => Terms { ..terms, currents: :corrected })
     for day in 1..=3 {
-      if job is :missing_current { save_as(ida, id, march(day), calm) }
-      if job is :correction { save_as(ida, id, march(day), Weather { ..calm, current: 0 }) }
+      if job is :missing_current { _ = ida.send(correct_weather(ida, id, feb(day), calm)) }
+      if job is :correction {
+        _ = ida.send(correct_weather(ida, id, feb(day), Weather { ..calm, current: 0 }))
+      }
     }
 
     var expected = weather_of(ann, id)
     desk = analyst.open_tab("/voyages/{id}")
-    desk.click(if job is :correction { "Set the weather on 2 Mar 2026" } else { "Enter weather" })
-    if is_behind { desk.set_network(:late_request(1500ms), only: "{march(2)}") }
+    desk.click(if job is :correction { "Set the weather on 2 Feb 2027" } else { "Enter weather" })
+    if is_behind { desk.set_network(:late_request(1500ms), only: "{feb(2)}") }
     type_keys(desk, words[..moment].join(" "))
-    save_as(ida, id, march(2), theirs)
+    _ = ida.send(correct_weather(ida, id, feb(2), theirs))
     wait(3s)
     type_keys(desk, "{words[moment..].join(" ")} {keys[2]} Tab Enter Enter")
     if job is not :correction { expected[0] = meant[0] }
@@ -462,7 +443,7 @@ test "another's save is never mixed with what's typed, nor replaced unless it's 
 
     if is_saved_twice and wants_own {
       theirs.waves = 7
-      save_as(ida, id, march(2), theirs)
+      _ = ida.send(correct_weather(ida, id, feb(2), theirs))
       desk.click("Save mine")
       wait(1s)
       expect weather_of(ann, id)[1] == theirs
