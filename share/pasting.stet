@@ -1,68 +1,100 @@
-// Reads rows that were copied from a spreadsheet. Each has a date and two numbers, and weather may
-// have a third.
+// Reads days or their weather from rows that were copied from a spreadsheet. Rows and columns count
+// from 1, as they do in a refusal.
 import csv
 import time
 import ./days { Run, Weather }
 import ./measures {
-  Current, DayHours, DayMiles, Hours, Knots, Meters, Miles, WaveHeight, WindForce,
+  Current, DayHours, DayMiles, Hours, Knots, Meters, Miles, WaveHeight, WindForce, current_range,
+  wave_range, wind_range,
 }
 
 pub data BadPaste { reason: Text }
 
+// ## Days
+
 pub fn runs(text: Str) -> List<(time.Date, Run)> {
-  sheet_in(text).rows.map(row => {
-    miles = miles_in(row.first) else fail row.needs("a distance from 0 to 1,250, such as 301.5")
-    hours = hours_in(row.second) else fail row.needs("more than 0 and up to 25 hours, such as 23.5")
-    if not days.is_plausible(miles, hours) { fail row.needs("checking, since it's over 50 knots") }
-    (row.date, Run { miles, hours })
-  })
+  rows = sheet_in(text).rows
+  dates = dates_in(rows, widths: [3], "exactly three columns")
+  List.filled_by(rows.size, i => (dates[i], run_in(rows[i])))
 }
+
+const miles_column = 2
+const hours_column = 3
+
+fn run_in(row: Row) -> Run {
+  miles = miles_in(row.cell(miles_column))
+    else fail row.needs("a distance from 0 to 1,250, such as 301.5")
+  hours = hours_in(row.cell(hours_column))
+    else fail row.needs("more than 0 and up to 25 hours, such as 23.5")
+  if not days.is_plausible(miles, hours) { fail row.needs("checking, since it's over 50 knots") }
+  Run { miles, hours }
+}
+
+fn miles_in(cell: Str) -> DayMiles? { DayMiles.of(try Miles.read(cell)) }
+fn hours_in(cell: Str) -> DayHours? { DayHours.of(try Hours.read(cell)) }
+
+// ## Weather
 
 pub fn weather(text: Str) -> List<(time.Date, Weather)> {
-  sheet = sheet_in(text, may_have_third: true)
-  if sheet.headings is some(headings) {
-    check_weather_headings(headings, sheet.rows)
-  } else if sheet.separator == ',' {
-    check_no_decimal_comma(sheet.rows)
+  Sheet { separator, headings, rows } = sheet_in(text)
+  dates = dates_in(rows, widths: [3, 4], "three or four columns")
+  if headings is some(top_row) {
+    check_headings(top_row, rows)
+  } else if separator == ',' {
+    check_no_decimal_comma(rows)
   }
 
-  sheet.rows.map(row => {
-    wind = wind_in(row.first) else fail row.needs("a whole Beaufort force from 0 to 12")
-    waves = waves_in(row.second) else fail row.needs("a wave height from 0 to 30, such as 1.25")
-    current = current_in(row.third)
-    if current is none and not row.third.is_empty() {
-      fail row.needs("a current from -5 to 5, such as -0.5")
-    }
-
-    (row.date, Weather { wind, waves, current })
-  })
+  List.filled_by(rows.size, i => (dates[i], weather_in(rows[i])))
 }
 
-fn check_weather_headings(headings: [Text], rows: [Row]) {
-  check_heading(headings, 2, "the wind", "wind")
-  check_heading(headings, 3, "the waves", "wave")
-  if headings.get(3) is some(fourth) and not fourth.is_blank() {
-    check_heading(headings, 4, "the current", "current")
-  } else if rows.first_where(row => not row.third.is_empty()) is some(row) {
+const wind_column = 2
+const waves_column = 3
+const current_column = 4  // This one may be blank or missing.
+
+fn weather_in(row: Row) -> Weather {
+  wind = wind_in(row.cell(wind_column)) else fail row.needs("a whole Beaufort force {wind_range}")
+  waves =
+    waves_in(row.cell(waves_column)) else fail row.needs("a wave height {wave_range}, such as 1.25")
+  current = current_in(row.cell(current_column))
+  if current is none and row.has(current_column) {
+    fail row.needs("a current {current_range}, such as -0.5")
+  }
+
+  Weather { wind, waves, current }
+}
+
+fn wind_in(cell: Str) -> WindForce? { WindForce.of(try cell.to_int()) }
+fn waves_in(cell: Str) -> WaveHeight? { WaveHeight.of(try Meters.read(cell)) }
+fn current_in(cell: Str) -> Current? { Current.of(try Knots.read(cell)) }
+
+fn check_headings(headings: Row, rows: [Row]) {
+  check_heading(headings, wind_column, "the wind", "wind")
+  check_heading(headings, waves_column, "the waves", "wave")
+  if not headings.cell(current_column).is_blank() {
+    check_heading(headings, current_column, "the current", "current")
+  } else if rows.first_where(row => row.has(current_column)) is some(row) {
     fail BadPaste {
-      reason: "Row {row.number} has a figure with no heading above it. If it's a current, head column 4 “Current”. If not, take it out, and write decimals with a point.",
+      reason: "Row {row.number} has a figure with no heading above it. If it's a current, head column {current_column} “Current”. If not, take it out, and write decimals with a point.",
     }
   }
 }
 
-// `column` counts from 1.
-fn check_heading(headings: [Text], column: Int, what: Str, word: Str) {
-  if headings.get(column - 1) is some(heading) and heading.lower_ascii().contains(word) { return }
+fn check_heading(headings: Row, column: Int, what: Str, word: Str) {
+  if headings.cell(column).lower_ascii().contains(word) { return }
   fail BadPaste {
     reason: "Column {column} has to be {what}, with “{word}” in its heading. Paste only the date, the wind, the waves and any current, in that order.",
   }
 }
 
+// Waves of 1,5 m would otherwise be read as 1 m, with a current of 5 knots.
 fn check_no_decimal_comma(rows: [Row]) {
-  row = rows.first_where(row => is_digits(row.second) and is_digits(row.third)) else return
-  (whole, rest) = (row.second, row.third)
-  fail BadPaste {
-    reason: "Row {row.number} may have a decimal comma. For waves of {whole}.{rest} m, write {whole}.{rest}. For a current of {rest}, write +{rest}, or add headings.",
+  for row in rows {
+    (whole, rest) = (row.cell(waves_column), row.cell(current_column))
+    if is_digits(whole) and is_digits(rest) {
+      fail BadPaste {
+        reason: "Row {row.number} may have a decimal comma. For waves of {whole}.{rest} m, write {whole}.{rest}. For a current of {rest}, write +{rest}, or add headings.",
+      }
+    }
   }
 }
 
@@ -70,14 +102,15 @@ fn is_digits(cell: Str) -> Bool {
   not cell.is_empty() and cell.bytes.all(byte => byte.is_digit())
 }
 
-fn miles_in(cell: Str) -> DayMiles? { DayMiles.of(try Miles.read(cell)) }
-fn hours_in(cell: Str) -> DayHours? { DayHours.of(try Hours.read(cell)) }
-fn wind_in(cell: Str) -> WindForce? { WindForce.of(try cell.to_int()) }
-fn waves_in(cell: Str) -> WaveHeight? { WaveHeight.of(try Meters.read(cell)) }
-fn current_in(cell: Str) -> Current? { Current.of(try Knots.read(cell)) }
+// ## Any sheet
 
-// `third` is empty if it's blank or missing.
-data Row { number: Int, date: time.Date, first: Text, second: Text, third: Text }
+data Sheet { separator: csv.Separator, headings: Row?, rows: List<Row> }
+data Row { number: Int, cells: List<Text> }
+
+// A cell that's missing is empty.
+fn Row.cell(self, column: Int) -> Str { @cells.get(column - 1)?.trim() else "" }
+
+fn Row.has(self, column: Int) -> Bool { not @cell(column).is_empty() }
 
 fn Row.needs(self, what: Str) -> BadPaste { row_needs(@number, what) }
 
@@ -85,22 +118,18 @@ fn row_needs(number: Int, what: Str) -> BadPaste {
   BadPaste { reason: "Row {number} needs {what}." }
 }
 
-data Sheet { separator: csv.Separator, headings: List<Text>?, rows: List<Row> }
-
-fn sheet_in(text: Str, may_have_third: Bool = false) -> Sheet {
+fn sheet_in(text: Str) -> Sheet {
   separator = csv.guess_separator(text)
   lines = csv.rows(text, separator) catch error {
     fail row_needs(error.line, "its quotation marks checking")
   }
 
-  var headings: List<Text>? = none, rows = List<Row>()
-  for i, cells in lines {
+  var headings: Row? = none, rows = List<Row>()
+  for i, cells in take lines {
     if cells.all(cell => cell.is_blank()) { continue }
-    if i == 0 and not cells.any(cell => cell.bytes.any(byte => byte.is_digit())) {
-      headings = cells
-    } else {
-      rows.push(read_row(i + 1, cells, may_have_third))
-    }
+    is_headings = i == 0 and not cells.any(cell => cell.bytes.any(byte => byte.is_digit()))
+    row = Row { number: i + 1, cells }
+    if is_headings { headings = row } else { rows.push(row) }
   }
 
   if rows.is_empty() {
@@ -110,21 +139,13 @@ fn sheet_in(text: Str, may_have_third: Bool = false) -> Sheet {
   Sheet { separator, headings, rows }
 }
 
-// A date such as 01/02/2027 is refused, since it's a different day in different countries.
-fn read_row(number: Int, cells: [Text], may_have_third: Bool) -> Row {
-  if cells.size != 3 and not (may_have_third and cells.size == 4) {
-    fail row_needs(
-      number,
-      if may_have_third { "three or four columns" } else { "exactly three columns" },
-    )
-  }
+const date_column = 1
 
-  date = time.Date.parse(cells[0].trim()) else fail row_needs(number, "a date such as 2027-02-28")
-  Row {
-    number,
-    date,
-    first: cells[1].trim(),
-    second: cells[2].trim(),
-    third: cells.get(3)?.trim() else "",
-  }
+// Each row needs one of these numbers of columns, and a date. One such as 01/02/2027 is refused,
+// since it's a different day in different countries.
+fn dates_in(rows: [Row], widths: [Int], widths_in_words: Str) -> List<time.Date> {
+  rows.map(row => {
+    if not widths.has(row.cells.size) { fail row.needs(widths_in_words) }
+    time.Date.parse(row.cell(date_column)) else fail row.needs("a date such as 2027-02-28")
+  })
 }

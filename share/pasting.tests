@@ -112,3 +112,16 @@ test "a paste of days takes any headings, and whole numbers" {
   found = runs("{each("", "Date,Hours,Miles,Notes\n", "Log\n")}2026-03-01,288,24")
   expect found.map(row => row.1) == [Run { miles: 288, hours: 24 }]
 }
+
+test "every row's columns and date are checked before the headings, and those before any figure" {
+  (text, reason) = each(
+    ("Date,Swell,Waves\n2026-03-01,13,1\n2026-03-02,4", "Row 3 needs three or four columns."),
+    ("Date,Swell,Waves\n2026-03-01,13,1\n2 March,4,1\n2026-03-03", "Row 3 needs a date"),
+    ("Date,Swell,Waves\n2026-03-01,13,1", "Column 2 has to be the wind"),
+  )
+  expect weather(text) fails e and e.reason.starts_with(reason)
+}
+
+test "a fourth heading of just a no-break space is no heading" {
+  expect weather("Date,Wind,Waves,\u{a0}\n2026-03-01,4,1,")[0].1 == Weather { wind: 4, waves: 1 }
+}
