@@ -84,7 +84,12 @@ pub fn steady_voyage(client: TestClient, days: Int) -> Text {
   id
 }
 
-pub fn calm_day(date: time.Date, miles: DayMiles, hours: DayHours = 24, current: Current? = none) -> Day {
+pub fn calm_day(
+  date: time.Date,
+  miles: DayMiles,
+  hours: DayHours = 24,
+  current: Current? = none,
+) -> Day {
   Day { date, run: Run { miles, hours }, weather: Weather { wind: 3, waves: 1, current } }
 }
 
@@ -95,12 +100,20 @@ pub fn stormy_day(date: time.Date) -> Day {
 // Pastes these days into a voyage's log, and then their weather.
 pub fn add_days(client: TestClient, analyst: TestClient, id: Str, days: [Day]) {
   runs = days.map(day => LogEntry { date: day.date, run: day.run })
-  found = days.filter_map(day => day.weather.map(weather => WeatherEntry { date: day.date, weather }))
+  found =
+    days.filter_map(day => day.weather.map(weather => WeatherEntry { date: day.date, weather }))
   _ = client.send(Server.logbook.add_all(id, runs))
   _ = analyst.send(Server.weather.add_all(id, found))
 }
 
-pub fn voyage_with(client: TestClient, analyst: TestClient, days: [Day], ship: Name = "Petrel", from_port: Name = "Santos", to_port: Name = "Rotterdam") -> Text {
+pub fn voyage_with(
+  client: TestClient,
+  analyst: TestClient,
+  days: [Day],
+  ship: Name = "Petrel",
+  from_port: Name = "Santos",
+  to_port: Name = "Rotterdam",
+) -> Text {
   id = client.send(Server.voyages.open(Charter { ..sample_charter(ship), from_port, to_port }))
   add_days(client, analyst, id, days)
   id

@@ -15,9 +15,7 @@ import ./samples {
   change_terms, correct_weather, days_of, entry, feb, key_figures, logged_voyage, set_weather,
   steady_voyage, weathered_voyage,
 }
-import ./weather
 import ./history
-import ./voyages
 
 // Presses keys such as "3 Tab 0.5 Enter" wherever the focus is, with `gap` after each.
 fn type_keys(tab: BrowserTab, keys: Str, gap: Duration = 250ms) {

@@ -211,6 +211,23 @@ test "an admin clears a disabled client's junk from the queue, after confirming"
   })
 }
 
+test "a client who becomes an analyst gets an analyst's list, and their own voyage as its client"
+    with scenarios, test_tabs {
+  play(() => {
+    (ann, ann_id) = invited("ann")
+    _ = (logged_voyage(ann), logged_voyage(joined("bo"), "Skua"))
+    signed_in("admin").send(Server.people.set_role(ann_id, :analyst))
+    tab = ann.open_tab("/")
+    expect tab.is_visible("Hired by") and not tab.is_visible("New voyage")
+    for (ship, is_own) in [("Petrel", true), ("Skua", false)] {
+      tab.click(ship)
+      expect tab.is_visible("Add day") == is_own and tab.is_visible("Mark as arrived") == is_own
+      expect tab.is_visible("Paste weather") != is_own
+      tab.back()
+    }
+  })
+}
+
 fn offers_delete(viewer: TestClient, id: Str) -> Bool {
   viewer.open_tab("/voyages/{id}/details").is_visible("Delete voyage")
 }

@@ -7,6 +7,7 @@ import widgets/toasts
 import ../../share/charter { Charter, CurrentRule }
 import ../../src/voyages { ShownVoyage }
 import ./layout { Field, Shell }
+import ./viewer
 import ./wording
 
 view NewVoyageScreen() at "/voyages/new" in Shell {
@@ -57,7 +58,7 @@ view AmendScreen(id: Text) at "/voyages/{id}/details" in Shell {
     <footer>
       if @voyage.allowed.has(:delete) {
         <DeleteButton voyage={@voyage}/>
-      } else if not @voyage.allowed.has(:keep_log) {
+      } else if not viewer.is_client_of(@voyage) {
         <StaffDeleteButton voyage={@voyage}/>
       }
       <button type="button" on.click={router.push("/voyages/{id}")}>"Cancel"</button>

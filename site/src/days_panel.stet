@@ -9,6 +9,7 @@ import ./day_table { DayTable }
 import ./log_forms { NewDayForm, RunDialog }
 import ./paste_buttons { PasteLogButton, PasteWeatherButton }
 import ./set_aside { SetAsideDialog }
+import ./viewer
 import ./weather_dialog { WeatherDialog }
 import ./wording
 
@@ -16,7 +17,7 @@ pub view DaysPanel(voyage: ShownVoyage, found: Assessment, working: Working) {
   var open_date: time.Date? = none
   var aside_date: time.Date? = none
   live figures = voyage.figures
-  live keeps_log = voyage.allowed.has(:keep_log)
+  live is_client = viewer.is_client_of(voyage)
   live waiting = @figures.days.filter(day => day.awaits_weather(@figures.charter.terms))
 
   <div class="stack panel">
@@ -28,13 +29,13 @@ pub view DaysPanel(voyage: ShownVoyage, found: Assessment, working: Working) {
       } else {
         <span class="muted">{wording.conditions(@figures)}</span>
       }
-      if @keeps_log {
+      if @is_client {
         <PasteLogButton id={voyage.id}/>
       } else if not @figures.days.is_empty() {
         <PasteWeatherButton id={voyage.id}/>
       }
     </div>
-    if @keeps_log {
+    if @is_client {
       <NewDayForm id={voyage.id} last_date={@figures.days.last()?.date}/>
     }
     if @figures.days.is_empty() {
@@ -47,7 +48,7 @@ pub view DaysPanel(voyage: ShownVoyage, found: Assessment, working: Working) {
       <DayTable
         figures={@figures}
         working={working}
-        edit_label={if @keeps_log { "Correct" } else { "Set the weather on" }}
+        edit_label={if @is_client { "Correct" } else { "Set the weather on" }}
         may_set_aside={voyage.allowed.has(:set_aside)}
         on.edit={@open_date = value}
         on.set_aside={@aside_date = value}
@@ -58,7 +59,7 @@ pub view DaysPanel(voyage: ShownVoyage, found: Assessment, working: Working) {
     <SetAsideDialog key={date} id={voyage.id} day={day} on.close={@aside_date = none}/>
   }
   if @open_date is some(date) {
-    if not @keeps_log {
+    if not @is_client {
       <WeatherDialog
         key={date}
         id={voyage.id}

@@ -3,13 +3,14 @@ import ../../share/stage { Stage }
 import ../../src/logbook
 import ../../src/voyages { ShownVoyage }
 import ./reports_panel { IssueButton }
+import ./viewer
 import ./weather_dialog { EnterWeatherButton }
 
 pub view StageBadge(stage: Stage) { <span class="badge {stage.tone}">{stage.label}</span> }
 
 pub view NextStep(voyage: ShownVoyage) {
   live figures = voyage.figures
-  live is_client = voyage.allowed.has(:keep_log)
+  live is_client = viewer.is_client_of(voyage)
 
   <div class="row next-step">
     <StageBadge stage={voyage.stage}/>

@@ -4,6 +4,7 @@ import ../../share/measures { ExactMiles }
 import ../../share/performance { Assessment }
 import ../../share/report { Report }
 import ../../src/reports { ShownReport }
+import ./report_status { status_of }
 import ./wording
 
 pub fn csv_text(shown: ShownReport) -> Text {
@@ -107,12 +108,12 @@ fn ungrouped(miles: ExactMiles) -> Text { wording.exact(miles).replace(",", "") 
 
 // The file gets passed on without its screen, so it has to carry these itself.
 fn cautions(shown: ShownReport) -> List<(Text, Text)> {
-  ShownReport { report, latest_number, is_current } = shown
+  report = shown.report
   var rows = List<(Text, Text)>()
-  if latest_number > report.number {
-    rows.push(("Warning", "This report has been replaced by report {latest_number}."))
-  } else if not is_current {
-    rows.push(("Warning", wording.changed_since_report))
+  match status_of(shown) {
+    :current => {}
+    :out_of_date => rows.push(("Warning", wording.changed_since_report))
+    :replaced(latest) => rows.push(("Warning", "This report has been replaced by report {latest}."))
   }
 
   revisions = report.figures.revisions

@@ -2,11 +2,12 @@
 import browser
 import icons { Icon }
 import ../../share/report { Report }
-import ../../src/reports { ShownReport }
+import ../../src/reports
 import ./chart { VoyageChart }
 import ./day_table { DayTable }
 import ./layout { Shell }
 import ./report_file
+import ./report_status { ReportStatus, status_of }
 import ./revisions { RevisionList }
 import ./verdict { VerdictCard, WorkingSteps }
 import ./wording
@@ -25,22 +26,20 @@ view ReportScreen(id: Text, number: Int) at "/voyages/{id}/reports/{number}" in 
     </button>
     <button class="primary" on.click={Window.print()}><Icon name={icons.printer}/>"Print"</button>
   </div>
-  <OutOfDateNotice id={id} shown={@shown}/>
+  <StatusNotice id={id} status={status_of(@shown)}/>
   <ReportSheet report={@shown.report}/>
 }
 
-view OutOfDateNotice(id: Text, shown: ShownReport) {
-  latest = shown.latest_number
-
-  if latest > shown.report.number {
-    <p class="alert warning">
+view StatusNotice(id: Text, status: ReportStatus) {
+  match status {
+    :current => {}
+    :out_of_date => <p class="alert warning">{wording.changed_since_report}</p>
+    :replaced(latest) => <p class="alert warning">
       <span>
         "This report has been replaced by "
         <a href="/voyages/{id}/reports/{latest}">"report {latest}"</a> "."
       </span>
     </p>
-  } else if not shown.is_current {
-    <p class="alert warning">{wording.changed_since_report}</p>
   }
 }
 

@@ -2,16 +2,18 @@
 import icons { Icon }
 import ../../src/voyages { ListedVoyage }
 import ./layout { Shell }
+import ./viewer
 import ./voyage_table { VoyageTable }
 import ./wording
 
 view VoyagesScreen() at "/" in Shell {
   live list = await Server.voyages.list()
+  live is_client = viewer.is_client_in(@list)
 
   <title>"Voyages"</title>
   <header>
     <h1>"Voyages"</h1>
-    if @list.may_open {
+    if @is_client {
       <a class="button primary" href="/voyages/new"><Icon name={icons.plus}/>"New voyage"</a>
     }
   </header>
@@ -19,7 +21,7 @@ view VoyagesScreen() at "/" in Shell {
     <div class="empty">
       <Icon name={icons.ship}/>
       <h2>"No voyages yet"</h2>
-      if @list.may_open {
+      if @is_client {
         <p>
           "Open a voyage and log its days. Our analysts add the weather, and report on its speed."
         </p>
@@ -30,7 +32,7 @@ view VoyagesScreen() at "/" in Shell {
   } else {
     <Overview listed={@list.voyages}/>
     <FlaggedCount count={@list.voyages.count(it => it.has_message)}/>
-    <VoyageTable listed={@list.voyages} is_client={@list.may_open}/>
+    <VoyageTable listed={@list.voyages} is_client={@is_client}/>
   }
 }
 
