@@ -31,9 +31,9 @@ pub fn Figures.has_currents(self) -> Bool {
 
 pub fn Figures.has_days_set_aside(self) -> Bool { @days.any(day => day.set_aside is not none) }
 
-// The screens of a plain voyage don't mention the rule on currents.
-pub fn Figures.is_plain(self) -> Bool {
-  @charter.terms.margin is none and not @has_currents() and not @has_days_set_aside()
+// The screens and the spreadsheet give the rule on currents only if this is true.
+pub fn Figures.shows_current_rule(self) -> Bool {
+  @charter.terms.margin is not none or @has_currents() or @has_days_set_aside()
 }
 
 pub fn Figures.awaits_weather(self) -> Bool { @days.any(day => day.awaits_weather(@charter.terms)) }

@@ -210,9 +210,9 @@ proof fn totals_keep_up(days: [Day], terms: Terms) {
   if days.size > 0 { totals_keep_up(days[1..], terms) }
 }
 
-// A voyage with no margin, currents ignored and nothing set aside gets the answers that it got
-// before there were such things, whatever currents its days have.
-pub proof fn a_plain_voyage_is_judged_as_before(terms: Terms, days: [Day]) {
+// With no margin, currents ignored and nothing set aside, just the wind and the waves decide which
+// days count. Their speed as logged is held to the promise as written, whatever their currents.
+pub proof fn only_wind_and_waves_matter_by_default(terms: Terms, days: [Day]) {
   require terms.margin is none and terms.currents is :ignored
   require every day in days { day.set_aside is none }
 
@@ -220,7 +220,7 @@ pub proof fn a_plain_voyage_is_judged_as_before(terms: Terms, days: [Day]) {
   claim are_totals_of(found.good, days.filter(day => is_calm(day, terms)))
   claim found.correction is none
   claim if found.verdict is some(verdict) {
-    was_fair(verdict, terms.speed, found.good, found.whole.miles)
+    is_fair_as_logged(verdict, terms.speed, found.good, found.whole.miles)
   }
 }
 
@@ -228,8 +228,14 @@ spec fn is_calm(day: Day, terms: Terms) -> Bool {
   day.weather is some(seen) and seen.wind <= terms.max_wind and seen.waves <= terms.max_waves
 }
 
-// This is what `is_fair` said then.
-spec fn was_fair(verdict: Verdict, promised: Knots, good: Totals, distance: Miles) -> Bool {
+// What `is_fair` has to come to with no margin and no correction. It's written out apart on
+// purpose, so that a slip in how those are allowed for can't change both.
+spec fn is_fair_as_logged(
+  verdict: Verdict,
+  promised: Knots,
+  good: Totals,
+  distance: Miles,
+) -> Bool {
   (miles, hours, knots) = (good.miles.units, good.hours.units, promised.units)
   is_slow = 1_000 * miles < knots * hours
   extra_time = distance.units * hours * knots - 1_000 * distance.units * miles

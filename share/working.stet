@@ -8,6 +8,8 @@ import ./performance { Assessment, added_for_current, hire_for, is_nearest }
 pub data WorkedDay { speed: Knots, standing: Standing, correction: ExactMiles? = none }
 
 // How far a ship was under the speed to meet, and how long the whole voyage takes at each speed.
+// `time_promised` is the time at the speed to meet, so it allows for any margin. Reports have saved
+// it under that name.
 pub data Shortfall { knots: Knots, time_taken: Hours, time_promised: Hours }
 
 pub data Working {
@@ -17,6 +19,9 @@ pub data Working {
   hire_lost: Int?,               // In dollars.
   speed_to_meet: Knots? = none,  // With no margin there's only the promise.
 }
+
+// The speed to meet, with or without a margin. This does no sum, so a report can use it.
+pub fn Working.speed_to_meet_under(self, terms: Terms) -> Knots { @speed_to_meet else terms.speed }
 
 pub fn work_out(figures: Figures, found: Assessment) -> Working {
   spec terms = figures.charter.terms

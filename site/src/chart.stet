@@ -64,7 +64,7 @@ const knot = 100
 
 // Half a knot matters, so the scale covers just the whole knots around the speeds. An average
 // that's corrected for currents can be beyond every day's own.
-fn speed_scale(to_meet: Knots, average: Knots, worked: [WorkedDay]) -> Scale {
+fn scale_around(to_meet: Knots, average: Knots, worked: [WorkedDay]) -> Scale {
   var low = min(to_meet, average).units, high = max(to_meet, average).units
   for day in worked {
     low = min(low, day.speed.units)
@@ -76,8 +76,8 @@ fn speed_scale(to_meet: Knots, average: Knots, worked: [WorkedDay]) -> Scale {
 
 view SpeedPlot(figures: Figures, working: Working, average: Knots?) {
   (days, terms, worked) = (figures.days, figures.charter.terms, working.days)
-  to_meet = working.speed_to_meet else terms.speed
-  scale = speed_scale(to_meet, average else to_meet, worked)
+  to_meet = working.speed_to_meet_under(terms)
+  scale = scale_around(to_meet, average else to_meet, worked)
   allowance = terms.margin.map(margin => " less {margin}, so {to_meet} to meet") else ""
 
   <h3>"Speed " <small>"in knots, promised {terms.speed}{allowance}"</small></h3>

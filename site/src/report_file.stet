@@ -74,7 +74,7 @@ fn facts(report: Report) -> List<(Text, Text)> {
     ("Wave limit (m)", "{charter.terms.max_waves}"),
   ]
 
-  if not report.figures.is_plain() { rows.push(("Currents", charter.terms.currents.label)) }
+  if report.figures.shows_current_rule() { rows.push(("Currents", charter.terms.currents.label)) }
   rows + [
     ("Verdict", wording.headline(verdict)),
     ("Good weather speed (kn)", verdict.map(it => "{it.speed}") else ""),

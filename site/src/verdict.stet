@@ -113,7 +113,7 @@ pub view WorkingSteps(figures: Figures, found: Assessment, working: Working) {
   Verdict { speed, outcome } = found.verdict else return
   (miles, hours, distance) = (good_miles(found), amount(good.hours), amount(whole.miles))
   terms = figures.charter.terms
-  to_meet = working.speed_to_meet else terms.speed
+  to_meet = working.speed_to_meet_under(terms)
 
   <section class="working">
     <h2>"How it's worked out"</h2>

@@ -8,7 +8,7 @@ import ../../share/performance { Verdict }
 
 pub fn promise(figures: Figures) -> Text {
   terms = figures.charter.terms
-  currents = if figures.is_plain() { "" } else { " {current_rule(terms.currents)}" }
+  currents = if figures.shows_current_rule() { " {current_rule(terms.currents)}" } else { "" }
   margin = terms.margin.map(knots => ", with a margin of {knots} knots,") else ""
   "Promised {terms.speed} knots{margin} in winds up to force {terms.max_wind} and waves up to {terms.max_waves} m.{currents}"
 }
