@@ -139,7 +139,7 @@ fn sheet_in(text: Str) -> Sheet {
   Sheet { separator, headings, rows }
 }
 
-const date_column = 1
+const date_column = 1  // Every row has its date, so that it can't land on the wrong day.
 
 // Each row needs one of these numbers of columns, and a date. One such as 01/02/2027 is refused,
 // since it's a different day in different countries.

@@ -13,8 +13,8 @@ import ./people { invited }
 import ./reports
 import ./samples {
   add_days, calm_day, change_terms, days_of, entry, feb, issuing, key_figures, logged_voyage,
-  open_voyage, row_of, sample_charter, set_current, set_weather, spreadsheet, stormy_day,
-  voyage_with, voyage_with_currents, weathered_voyage,
+  open_voyage, paste_rows, row_of, sample_charter, set_current, set_weather, spreadsheet,
+  stormy_day, voyage_with, voyage_with_currents, weathered_voyage,
 }
 import ./voyages
 import ./weather { WeatherEntry }
@@ -78,9 +78,11 @@ test "a paste fills in missing currents, all or none, and overwrites nothing"
     (ann, analyst) = (joined("ann"), signed_in("admin"))
     id = weathered_voyage(ann, analyst)
     desk = analyst.open_tab("/voyages/{id}")
-    desk.click("Paste weather")
-    desk.type("Rows", "2027-02-01,4,1.25,-0.5\n2027-02-02,7,3.5,-1\n2027-02-03,3,0.5,0.25")
-    desk.click("Add rows")
+    paste_rows(
+      desk,
+      "Paste weather",
+      "2027-02-01,4,1.25,-0.5\n2027-02-02,7,3.5,-1\n2027-02-03,3,0.5,0.25",
+    )
     expect desk.has_text(css("dialog"), "3 Feb 2027 already has other weather.")
     expect days_of(ann, id).all(day => day.weather?.current is none)
     desk.type("Rows", "2027-02-01,4,1.25,-0.5\n2027-02-02,7,3.5,-1\n2027-02-03,2,0.5,0.25")
@@ -88,9 +90,7 @@ test "a paste fills in missing currents, all or none, and overwrites nothing"
     expect desk.is_visible("Added the weather for 3 days.")
 
     history = ann.send(Server.history.list(id))
-    desk.click("Paste weather")
-    desk.type("Rows", "2027-02-01,4,1.25,-0.4")
-    desk.click("Add rows")
+    paste_rows(desk, "Paste weather", "2027-02-01,4,1.25,-0.4")
     expect desk.has_text(css("dialog"), "1 Feb 2027 already has other weather.")
     desk.type("Rows", "2027-02-01,4,1.25\n2027-02-02,7,3.5\n2027-02-03,2,0.5")
     desk.click("Add rows")
@@ -353,9 +353,11 @@ test "a reported voyage goes back in the queue once it needs currents, and its r
     expect desk.is_visible("Under these terms, an analyst still has to give every day its current.")
     expect not desk.is_visible("Issue a report")
 
-    desk.click("Paste weather")
-    desk.type("Rows", "2027-02-01,4,1.25,-0.5\n2027-02-02,7,3.5,-1\n2027-02-03,2,0.5,0.25")
-    desk.click("Add rows")
+    paste_rows(
+      desk,
+      "Paste weather",
+      "2027-02-01,4,1.25,-0.5\n2027-02-02,7,3.5,-1\n2027-02-03,2,0.5,0.25",
+    )
     expect desk.is_visible("Changed since report")
     desk.click("Issue a report")
     desk.click("Issue")

@@ -3,7 +3,7 @@ import test_tabs { css }
 import server/scenarios { wait }
 import ./account { joined, signed_in }
 import ./main { play }
-import ./samples { correct_day, date_of, days_of, entry, feb, open_voyage, row_of }
+import ./samples { correct_day, date_of, days_of, entry, feb, open_voyage, paste_rows, row_of }
 
 test "only a voyage's client can keep its log" with scenarios {
   play(() => {
@@ -170,9 +170,7 @@ test "a mistyped year is refused, whether it's typed or pasted" with scenarios, 
 
     tab.type("Date", "2000-01-01")
     tab.click("Add day")
-    tab.click("Paste days")
-    tab.type("Rows", "2027-02-04,300,24\n0027-02-05,300,24")
-    tab.click("Add rows")
+    paste_rows(tab, "Paste days", "2027-02-04,300,24\n0027-02-05,300,24")
     expect tab.has_text(css("dialog"), "5 Feb 0027 is before 2000. Check the year.")
     expect days_of(ann, id).map(day => "{day.date}") == ["2000-01-01"]
   })

@@ -190,6 +190,13 @@ pub fn issuing(viewer: TestClient, id: Str, remarks: Str = "") -> ExportCall<Int
   Server.reports.issue(id, Seen.of(basis), remarks)
 }
 
+// `button` is "Paste days" or "Paste weather".
+pub fn paste_rows(tab: BrowserTab, button: Str, rows: Str) {
+  tab.click(button)
+  tab.type("Rows", rows)
+  tab.click("Add rows")
+}
+
 // ## Reading back
 
 pub fn days_of(viewer: TestClient, id: Str) -> List<Day> {

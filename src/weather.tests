@@ -1,11 +1,13 @@
 import calls { Seen }
 import tasks
-import test_tabs { BrowserTab, css }
-import server/scenarios { TestClient, becomes_true }
+import test_tabs { css }
+import server/scenarios { becomes_true }
 import ./account { joined, signed_in }
 import ./main { play }
 import ./people { invited }
-import ./samples { correct_weather, days_of, entry, feb, logged_voyage, row_of, set_weather }
+import ./samples {
+  correct_weather, days_of, entry, feb, logged_voyage, paste_rows, row_of, set_weather,
+}
 
 test "a client can't enter or change the weather" with scenarios {
   play(() => {
@@ -101,18 +103,14 @@ test "a client pastes days, and an analyst pastes their weather" with scenarios,
     id = logged_voyage(ann)
     _ = analyst.send(set_weather(id, feb(1), 6, 3))
     client = ann.open_tab("/voyages/{id}")
-    client.click("Paste days")
-    client.type("Rows", "2027-02-03\t162\t12\n2027-02-04\t300\tall day")
-    client.click("Add rows")
+    paste_rows(client, "Paste days", "2027-02-03\t162\t12\n2027-02-04\t300\tall day")
     expect client.has_text(css("dialog"), "Row 2 needs more than 0 and up to 25 hours")
     client.type("Rows", "2027-02-03\t162\t12\n2027-02-04\t300\t25")
     client.click("Add rows")
     expect client.is_visible("Logged 1 new day.")
 
     desk = analyst.open_tab("/voyages/{id}")
-    desk.click("Paste weather")
-    desk.type("Rows", "2027-02-02, 3, 0.5\n2027-02-03, 4, 1,5")
-    desk.click("Add rows")
+    paste_rows(desk, "Paste weather", "2027-02-02, 3, 0.5\n2027-02-03, 4, 1,5")
     expect desk.is_visible(
       "Row 2 may have a decimal comma. For waves of 1.5 m, write 1.5. For a current of 5, write +5, or add headings."
     )
@@ -127,14 +125,6 @@ test "a client pastes days, and an analyst pastes their weather" with scenarios,
   })
 }
 
-fn paste_weather(analyst: TestClient, id: Str, rows: Str) -> BrowserTab {
-  desk = analyst.open_tab("/voyages/{id}")
-  desk.click("Paste weather")
-  desk.type("Rows", rows)
-  desk.click("Add rows")
-  desk
-}
-
 test "a paste's blank fourth column is no current, and a signed one is no decimal comma"
     with scenarios, test_tabs {
   play(() => {
@@ -144,7 +134,7 @@ test "a paste's blank fourth column is no current, and a signed one is no decima
     )
     ann = joined("ann")
     id = logged_voyage(ann)
-    _ = paste_weather(signed_in("admin"), id, rows)
+    paste_rows(signed_in("admin").open_tab("/voyages/{id}"), "Paste weather", rows)
     expect days_of(ann, id).map(day => day.weather) == [saved, none, none]
   })
 }
@@ -158,7 +148,9 @@ test "a paste is refused for a quoted decimal comma, or for headings that have a
     )
     ann = joined("ann")
     id = logged_voyage(ann)
-    expect paste_weather(signed_in("admin"), id, rows).is_visible(refusal)
+    desk = signed_in("admin").open_tab("/voyages/{id}")
+    paste_rows(desk, "Paste weather", rows)
+    expect desk.is_visible(refusal)
     expect days_of(ann, id).all(day => day.weather is none)
   })
 }

@@ -1,6 +1,6 @@
 // Three plots over the same days: speed, wind and waves. A day that counts has a band through all
 // three, so it's plain why the others were left out. Positions are percentages, so the chart fills
-// any width and its text stays the same size.
+// any width and its text stays the same size. It's plain SVG, since Stet has no part for charts.
 import zone
 import ../../share/days { Day, day_name }
 import ../../share/figures { Figures }

@@ -1,4 +1,5 @@
-// A voyage's days, as a table.
+// A voyage's days, as a table. They're changed in dialogs and not in data_table's `grid`, since
+// that saves one cell at a time, and a day's two figures have to be checked together.
 import fields
 import icons { Icon }
 import time

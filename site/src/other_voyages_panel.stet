@@ -57,6 +57,7 @@ pub view OtherVoyagesPanel(others: OtherVoyages) {
         " A client is shown only their own, so their usual speed may differ."
       }
     </p>
+    // This stays a table on a phone, since cards would take more than a screen.
     <data_table.Table table={@table} label="Other voyages" class="two-lines" cards={false}>
       view cell(row, field) {
         match field {

@@ -80,6 +80,7 @@ pub view IssueButton(voyage: ShownVoyage) {
             placeholder="Where the weather came from, or why this replaces an earlier report"
           ></textarea>
         </label>
+        // This keeps the remarks on the analyst's device until the form is reset.
         <drafts.Autosave name="remarks"/>
         <footer>
           <button

@@ -1,4 +1,5 @@
-// The dates that the client changed after they could see the weather.
+// The dates that the client changed after they could see the weather. Each is a sentence, and not a
+// table's row, so that they fit in a dialog and read the same in a spreadsheet.
 import ../../share/figures { Revision }
 import ./wording
 

@@ -7,6 +7,7 @@ import ../../share/figures { Figures }
 import ../../src/unfair_days
 import ./layout { Field }
 
+// This is a list and not a table, so that a long reason is never cut short.
 pub view SetAsideList(figures: Figures) {
   if not figures.has_days_set_aside() { return }
 
@@ -29,6 +30,7 @@ pub view SetAsideList(figures: Figures) {
 // field, or be replaced or removed unseen, so the field and each button remember their own.
 pub view SetAsideDialog(id: Text, day: Day, on.close) {
   // The field starts with the reason that the dialog opened with, and never follows the saved one.
+  // A form that did would take in someone else's change unseen until the first key.
   var opened_with = day.set_aside
   var draft = Draft<Reason?>.blank().preset((edit new) => new.set(@opened_with))
 

@@ -167,6 +167,7 @@ pub view WorkingSteps(figures: Figures, found: Assessment, working: Working) {
   </section>
 }
 
+// The correction's terms make one sum, so they're a list and not a table.
 view CorrectionSteps(figures: Figures, working: Working, logged: Miles, correction: Correction) {
   Correction { added, miles } = correction
 

@@ -15,6 +15,8 @@ pub view DayForm(
   on.misfit: Text,
   on.cancel,
 ) {
+  // `day` is as it stood when the dialog opened. A form that followed the saved weather would take
+  // in someone else's change unseen until the first key, so StopNotice asks about that instead.
   // allow(unchecked-edit): weather_saver makes the Edit, since its save outlasts this form.
   var draft = Draft.of(day.weather)
   live lacks_only_current = day.standing(terms) is :no_current
