@@ -258,7 +258,7 @@ fn State.bears_out(self, reader: Reader, voyage_id: Str, stored: Private<ReportR
 
 // ## The history
 
-// `State.rules` ends with what each entry has to say.
+// What each entry has to say is proved at the end of `State.rules`.
 fn rules_on_recording_changes(before: State, after: State, edit tx: saved_state.Tx) {
   State { voyages, runs, weather, reports, .. } = after
 
@@ -306,7 +306,8 @@ fn rules_on_the_history(before: State, after: State, edit tx: saved_state.Tx) {
     tx.keeps_rule("an entry has its own history's next number", entries_in_order)
   proved require kept_entries_in_order
 
-  // `State.allows` in state.tests overlooks this rule, so it has to follow those that that tests.
+  // Only the first broken rule is reported, and `State.allows` in state.tests overlooks this one.
+  // So keep it after the other rules on a voyage and its history, or it would hide them there.
   entries_by_a_side = after.events.all_changes(before.events, (key, _, added) => {
     added is none or after.client_of(key.0) == tx.user_id or tx.role >= Role.analyst.rank()
   })
